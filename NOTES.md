@@ -1,0 +1,42 @@
+# Notes
+
+## Open questions
+- **When does a team see its breakdown?** As soon as it hands in its sheet. That tells it which of its own words were right, but never the word that it missed, and it can't try again. A team could still pass its words to friends who are out, as it could without the app.
+- **What is "that last detour"?** Nobody times a team between checkpoints, so the team names its last checkpoint and estimates the minutes that it added. The app compares the real total with the total without that checkpoint and those minutes. This never changes a score.
+- **Who wins a tie?** The team that was out for less time. Teams that are level on both share a place.
+- **What if a team is still out, or has no sheet in, at the close?** The organizer is warned and may close anyway, since a team that went home mustn't hold up the results. That team gets no place.
+
+## Rules that always hold
+
+### Who may see and do what
+- An **organizer** sets up events and their courses, opens, starts and closes them, and gives out roles. They see the words, the sheets and the standings at any time, and may do all that a marshal does.
+- A **marshal** records and corrects when teams leave and return. Until the close they see whether a sheet is in, but no words and no scores.
+- A **hiker** is anyone else with an account. They see every event but a draft, may enter one team in each as its captain, and hand in that team's sheet.
+- Only a hiker can enter a team. A captain who is later made a marshal or an organizer is still only a captain in that event.
+- Someone who isn't signed in sees nothing.
+
+### Secrets
+- No team sees a correct word, or a rival's sheet or score, until the event closes. After that, everyone who is signed in does.
+
+### Events
+- Only an organizer changes an event, its course or its words.
+- An event goes from draft to taking entries to underway to closed, and never back. Only a draft can be deleted.
+- Once an event is underway, its course, time limit and penalty don't change.
+- Once an event is closed, nothing in it changes.
+- Every checkpoint has a number of its own, and a word.
+
+### Teams, times and sheets
+- Only its captain enters or renames a team, and a team that has left can't be withdrawn.
+- Only a marshal or an organizer records times, only while the event is underway, and never in an event where they have a team.
+- No team returns before it leaves, and no recorded time is in the future.
+- Only its captain hands in a team's sheet, after the team is back and before the close.
+- Each team hands in only one sheet, which nobody can change or remove.
+- A team whose sheet is in stays recorded as back.
+
+### Scoring
+- A checkpoint scores once for a team, and only with the right word.
+- A valley's bonus goes to a team that has every one of its checkpoints.
+- Any part of a late minute counts as a whole one.
+- A total never goes below zero.
+
+## Other rules that you'd notice
