@@ -1,0 +1,51 @@
+// The forms for an event's details.
+import editing { Draft }
+import ../../share/announcement { Details }
+import ../../src/events
+import ./layout { Field, FormButtons, FormDialog }
+
+pub view NewEventDialog(on.close) {
+  var draft = Draft<Details>.blank()
+
+  <FormDialog title="A new event" on.close={on.close()}>
+    <form
+      edits={edit @draft}
+      key="new-event"
+      on.submit={
+        _ = await Server.events.create(form)
+        on.close()
+      }
+    >
+      <EventFields details={edit @draft}/>
+      <FormButtons submit="Create event" on.cancel={on.close()}/>
+    </form>
+  </FormDialog>
+}
+
+view EventFields(edit details: Draft<Details>) {
+  <Field label="Name" value={edit @details.name} required/>
+  <Field label="Day" type="date" value={edit @details.day} required/>
+  <div class="pair">
+    <Field
+      label="Time limit, in minutes"
+      inputmode="numeric"
+      value={edit @details.terms.time_limit}
+      required
+    />
+    <Field
+      label="Points lost per late minute"
+      inputmode="numeric"
+      value={edit @details.terms.penalty}
+      required
+    />
+  </div>
+  <div>
+    <label>
+      "Briefing"
+      <textarea
+        placeholder="Where to meet, and what to bring"
+        value={edit @details.briefing}
+      ></textarea>
+    </label>
+  </div>
+}

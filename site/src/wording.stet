@@ -1,0 +1,11 @@
+// How the screens write lengths of time.
+
+pub fn minutes(count: Int) -> Text {
+  match (count / 60, count % 60) {
+    (0, rest) => "{rest} min"
+    (hours, 0) => "{hours} h"
+    (hours, rest) => "{hours} h {rest} min"
+  }
+}
+
+expect minutes(45) == "45 min" and minutes(180) == "3 h" and minutes(61) == "1 h 1 min"
