@@ -20,6 +20,10 @@ h2 { font-size: 1.3rem }
 .tiles { display: grid; grid-template-columns: repeat(auto-fill, minmax(min(20rem, 100%), 1fr)); gap: 1rem }
 .pair { display: grid; grid-template-columns: repeat(auto-fit, minmax(min(11rem, 100%), 1fr)); gap: 1rem }
 .short-form { max-width: 32rem }
+.callout { padding: .8rem 1.2rem }
+.callout > p { flex: 1 1 18rem }
+
+@media print { .screen-only { display: none } }
 
 .banner { position: relative; isolation: isolate; overflow: hidden; display: grid; align-content: start; gap: .6rem; background: var(--forest); color: var(--cream) }
 .banner h1 { color: inherit; font-size: clamp(1.6rem, 4vw, 2.4rem); line-height: 1.1 }

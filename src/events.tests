@@ -31,3 +31,19 @@ test "a hiker can't create an event, or see a draft" {
     expect ann.send(Server.events.create(three_valleys())) fails e and e.kind is :forbidden
   })
 }
+
+test "an organizer edits a draft, and then deletes it" with test_tabs {
+  play(() => {
+    olga = signed_in("admin")
+    tab = olga.open_tab("/events/{olga.send(Server.events.create(three_valleys()))}")
+    tab.click("Edit details")
+    tab.type("Points lost per late minute", "5")
+    tab.click("Save")
+    expect tab.texts(css(".facts li"))
+      == ["Monday, March 1, 2027", "3 h limit", "5 points off per late minute"]
+
+    tab.click("Delete draft")
+    tab.click("Delete it")
+    expect tab.address() == "/" and tab.count(css(".event-card")) == 0
+  })
+}

@@ -12,7 +12,8 @@ pub table Role.rank(self) -> Int {
 }
 
 pub fn with_rank(rank: Int) -> Role {
-  Role.all.filter(role => role.rank() <= rank).max_by(role => role.rank()) else :hiker
+  if rank >= Role.organizer.rank() { return :organizer }
+  if rank >= Role.marshal.rank() { :marshal } else { :hiker }
 }
 
 pub fn check_at_least(rank: Int, least: Role) {

@@ -1,7 +1,8 @@
 // The forms for an event's details.
 import editing { Draft }
+import router
 import ../../share/announcement { Details }
-import ../../src/events
+import ../../src/events { Listing }
 import ./layout { Field, FormButtons, FormDialog }
 
 pub view NewEventDialog(on.close) {
@@ -12,12 +13,30 @@ pub view NewEventDialog(on.close) {
       edits={edit @draft}
       key="new-event"
       on.submit={
-        _ = await Server.events.create(form)
-        on.close()
+        id = await Server.events.create(form)
+        router.push("/events/{id}")
       }
     >
       <EventFields details={edit @draft}/>
       <FormButtons submit="Create event" on.cancel={on.close()}/>
+    </form>
+  </FormDialog>
+}
+
+pub view EditEventDialog(listing: Listing, on.close) {
+  var draft = Draft.of(listing.details)
+
+  <FormDialog title="The event's details" on.close={on.close()}>
+    <form
+      edits={edit @draft}
+      key={listing.id}
+      on.submit={
+        await Server.events.update(listing.id, form)
+        on.close()
+      }
+    >
+      <EventFields details={edit @draft}/>
+      <FormButtons submit="Save" on.cancel={on.close()}/>
     </form>
   </FormDialog>
 }

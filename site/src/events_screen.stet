@@ -50,7 +50,7 @@ view EventGroup(title: Str, listings: List<Listing>) {
 view EventCard(listing: Listing) {
   live day = listing.details.day
 
-  <div class="card event-card">
+  <a class="card event-card" href="/events/{listing.id}" aria-label={listing.details.name}>
     <div class="day">
       <small>{locale.month_name(@day.month, short: true)}</small>
       <b>"{@day.day}"</b>
@@ -61,7 +61,7 @@ view EventCard(listing: Listing) {
       <p class="muted">{wording.minutes(listing.details.terms.time_limit)}</p>
       <div class="row"><PhaseBadge phase={listing.phase}/></div>
     </div>
-  </div>
+  </a>
 }
 
 pub view PhaseBadge(phase: Phase) {

@@ -1,4 +1,6 @@
-// How the screens write lengths of time.
+// How the screens write points and lengths of time.
+
+pub fn points(count: Int) -> Text { count.with_noun("point", "points") }
 
 pub fn minutes(count: Int) -> Text {
   match (count / 60, count % 60) {

@@ -1,0 +1,1 @@
+.briefing { max-width: 48rem; font-size: 1.05rem; white-space: pre-line; overflow-wrap: anywhere }

@@ -1,0 +1,24 @@
+// The top of each of an event's screens.
+import icons { Icon }
+import locale
+import ../../src/events { Overview }
+import ./events_screen { PhaseBadge }
+import ./ridge { Ridge }
+import ./wording
+
+pub view EventHeader(overview: Overview) {
+  live details = overview.listing.details
+
+  <title>{@details.name}</title>
+  <div class="banner">
+    <Ridge/>
+    <div class="row"><h1>{@details.name}</h1><PhaseBadge phase={overview.listing.phase}/></div>
+    <ul class="facts">
+      <li><Icon name={icons.calendar}/>{locale.date(@details.day, :full)}</li>
+      <li><Icon name={icons.timer}/>"{wording.minutes(@details.terms.time_limit)} limit"</li>
+      <li>
+        <Icon name={icons.hourglass}/>"{wording.points(@details.terms.penalty)} off per late minute"
+      </li>
+    </ul>
+  </div>
+}
