@@ -40,3 +40,7 @@
 - A total never goes below zero.
 
 ## Other rules that you'd notice
+- Capitals, accents and spaces in a word don't count, but spelling does.
+- No two checkpoints of an event share a word.
+- The app numbers the checkpoints, and never gives a removed one's number to another.
+- Only a valley with no checkpoints can be removed.

@@ -2,8 +2,10 @@
 // test the user themselves.
 import calls
 import server/backend { User }
+import server/private_rows
 import ./roles { Role }
 import ./state { Event, State }
+import ./words { Word }
 
 pub fn check_organizer(user: User) {
   if user.role < Role.organizer.rank() { fail calls.forbidden("Only an organizer can do that.") }
@@ -27,7 +29,7 @@ pub check Viewer {
   pub readonly event: Event,
 }
 
-pub fn viewer(db: State, user: User, event_id: Str) -> Viewer {
+pub fn viewer_of(db: State, user: User, event_id: Str) -> Viewer {
   if db.events.get(event_id) is some(event) and may_see(user, event) {
     return Viewer { id: user.id, role: roles.with_rank(user.role), event_id, event }
   }
@@ -38,5 +40,27 @@ pub fn viewer(db: State, user: User, event_id: Str) -> Viewer {
 // For a call that only the event's organizers may make.
 pub fn organizer(db: State, user: User, event_id: Str) -> Viewer {
   check_organizer(user)
-  viewer(db, user, event_id)
+  viewer_of(db, user, event_id)
+}
+
+// ## Secrets
+
+pub fn Viewer.sees_everything(self) -> Bool { @role is :organizer or @event.phase is :closed }
+
+// The correct words by checkpoint number, or none of them if they're still a secret.
+pub fn visible_words(db: State, viewer: Viewer) -> Map<Int, Word> {
+  claim result.size == 0 or viewer.role is :organizer or viewer.event.phase is :closed
+
+  var visible = Map<Int, Word>()
+  if not viewer.sees_everything() { return visible }
+  for checkpoint in viewer.event.course.checkpoints {
+    visible[checkpoint.number] = posted_word(db, viewer.event_id, checkpoint.number)
+  }
+
+  visible
+}
+
+fn posted_word(db: State, event_id: Str, number: Int) -> Word {
+  stored = db.words.get((event_id, number)) else panic("every checkpoint has a word")
+  stored.read(private_rows.read_as(event_id)) else panic("a word's owner is its event")
 }

@@ -23,7 +23,7 @@ export query list(user: User, db: State) -> List<Listing> {
 }
 
 export query overview(user: User, db: State, event_id: Text) -> Overview {
-  viewer = access.viewer(db, user, event_id)
+  viewer = access.viewer_of(db, user, event_id)
   Overview { listing: Listing(event_id, viewer.event), role: viewer.role }
 }
 
@@ -50,5 +50,6 @@ export mutation delete(user: User, edit db: State, seen: Seen<Listing>) {
   event_id = seen.value.id
   event = access.organizer(db, user, event_id).event
   seen.check_unchanged(Listing(event_id, event))
+  for checkpoint in event.course.checkpoints { db.words.remove((event_id, checkpoint.number)) }
   db.events.remove(event_id)
 }

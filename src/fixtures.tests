@@ -1,6 +1,9 @@
 // The event that the scenes share.
 import time
 import ../share/announcement { Details, Terms }
+import ./account { signed_in }
+import ./courses { CheckpointForm, ValleyForm }
+import ./events
 
 // It's on the day that a scene starts. Teams have three hours, and lose 2 points a minute.
 pub fn three_valleys() -> Details {
@@ -10,4 +13,65 @@ pub fn three_valleys() -> Details {
     briefing: "Start and finish at the Wasdale village hall. Carry a map, a whistle and a pencil.",
     terms: Terms { time_limit: 180, penalty: 2 },
   }
+}
+
+// The checkpoints are numbered from 1 in this order. All of them and the bonuses come to 390.
+const valleys: List<(ValleyForm, List<CheckpointForm>)> = [
+  (
+    ValleyForm { name: "Mosedale", bonus: 30 },
+    [
+      CheckpointForm {
+        name: "Packhorse Bridge",
+        clue: "Under the arch",
+        points: 10,
+        word: "bracken",
+      },
+      CheckpointForm {
+        name: "Ritson's Force",
+        clue: "By the lower pool",
+        points: 20,
+        word: "dipper",
+      },
+      CheckpointForm {
+        name: "Black Sail Pass",
+        clue: "On the iron gate",
+        points: 40,
+        word: "raven",
+      },
+    ],
+  ),
+  (
+    ValleyForm { name: "Lingmell Beck", bonus: 50 },
+    [
+      CheckpointForm { name: "Emerald Pool", clue: "On the rowan", points: 15, word: "juniper" },
+      CheckpointForm { name: "Sty Head", clue: "Behind the rescue box", points: 35, word: "slate" },
+      CheckpointForm { name: "Napes Needle", clue: "At its foot", points: 60, word: "arête" },
+    ],
+  ),
+  (
+    ValleyForm { name: "Miterdale", bonus: 60 },
+    [
+      CheckpointForm {
+        name: "Maiden Castle",
+        clue: "In the stone ring",
+        points: 25,
+        word: "heather",
+      },
+      CheckpointForm { name: "Burnmoor Tarn", clue: "At the outflow", points: 45, word: "curlew" },
+    ],
+  ),
+]
+
+// Has the organizer set up the event and its course, and returns its id.
+pub fn drafted() -> Text {
+  olga = signed_in("admin")
+  event = olga.send(Server.events.create(three_valleys()))
+  for (valley, checkpoints) in valleys {
+    valley_id = olga.send(Server.courses.add_valley(event, valley))
+    for checkpoint in checkpoints {
+      olga.send(Server.courses.add_checkpoint(event, valley_id, checkpoint))
+    }
+  }
+
+  event
 }

@@ -1,21 +1,35 @@
 // What the server saves, and the rules that it follows. Rows are held in memory, and each change is
 // synced to a log on disk before the reply is sent.
 import server/members
+import server/private_rows { Private }
 import server/saved_state
 import server/store
 import ../share/announcement { Details, Phase }
+import ../share/course { Course }
 import ./roles { Role }
+import ./rules
+import ./words { Word }
 
 // A form shows the message that follows each `where`.
 pub type UserName = Text
   where not it.is_blank() and it.char_count() <= 100, "Enter a name of up to 100 characters."
 
-pub data Event { details: Details, phase: Phase = :draft }
+pub data Event {
+  details: Details,
+  phase: Phase = :draft,
+  course: Course = Course {},
+
+  // A checkpoint's number is never used again, since its sign may still be out on the hill.
+  last_number: Size = 0,
+}
 
 pub type State {
   // By user id. Show these to others, and not email addresses.
   pub names: store.Table<Text, UserName> = store.Table(),
   pub events: store.Table<Text, Event> = store.Table(),  // by id
+
+  // By event and checkpoint number. Their owner is the event.
+  pub words: store.Table<(Text, Int), Private<Word>> = store.Table(),
 }
 
 pub State is store.Tables
@@ -38,18 +52,21 @@ pub State is saved_state.Stored {
   staff_role = Role.marshal.rank()  // The lowest rank for an export that takes `Staff`.
 
   // This runs after every change, whichever mutation, job or sign-up made it. If a rule is broken,
-  // nothing is saved. state.tests breaks each one on purpose.
+  // nothing is saved. rules.tests breaks each one on purpose.
   fn rules(before: State, after: State, edit tx: saved_state.Tx) {
-    State { names, events } = after
+    tx.guard_rule("only staff can set someone else's name", rules.own_name(before, after, tx))
 
-    only_own_name = names.all_changes(before.names, (member_id, _, _) => member_id == tx.user_id)
-    tx.guard_rule(
-      "only staff can set someone else's name",
-      only_own_name or tx.role >= Role.marshal.rank(),
+    set_by_organizer = tx.keeps_rule(
+      "only an organizer changes an event or its words",
+      rules.set_by_organizer(before, after, tx),
     )
+    proved require set_by_organizer
+  }
 
-    by_organizer = events.all_changes(before.events, (_, _, _) => tx.role >= Role.organizer.rank())
-    kept_by_organizer = tx.keeps_rule("only an organizer changes an event", by_organizer)
-    proved require kept_by_organizer
+  fn invariants(before: State, after: State, edit checks: saved_state.Checks) {
+    checks.guard_rule(
+      "every checkpoint has a number of its own, a valley and a word",
+      rules.courses_are_whole(before, after),
+    )
   }
 }

@@ -1,0 +1,147 @@
+// An event's valleys and checkpoints.
+import calls { Edit, Seen }
+import server/backend { Tx, User }
+import server/private_rows { Private }
+import ../share/announcement { Name, Points }
+import ../share/course { Bonus, Checkpoint, CheckpointNumber, Clue, Course, Valley }
+import ./access { Viewer }
+import ./state { Event, State }
+import ./words { Word }
+
+// `words` is by checkpoint number, and is empty for someone who may not see them.
+pub data ShownCourse { course: Course, words: Map<Int, Word> }
+
+// What an organizer types about a valley, and about a checkpoint.
+pub data ValleyForm { name: Name, bonus: Bonus = 30 }
+pub data CheckpointForm { name: Name, clue: Clue = "", points: Points = 10, word: Word }
+
+export query show(user: User, db: State, event_id: Text) -> ShownCourse {
+  viewer = access.viewer_of(db, user, event_id)
+  ShownCourse { course: viewer.event.course, words: access.visible_words(db, viewer) }
+}
+
+// ## Valleys
+
+export mutation add_valley(
+  user: User,
+  edit db: State,
+  edit tx: Tx,
+  event_id: Text,
+  typed: ValleyForm,
+) -> Text {
+  var event = access.organizer(db, user, event_id).event
+  id = tx.new_id()
+  event.course.valleys.push(Valley { id, name: typed.name, bonus: typed.bonus })
+  db.events.put(event_id, event)
+  id
+}
+
+export mutation update_valley(
+  user: User,
+  edit db: State,
+  event_id: Text,
+  id: Text,
+  change: Edit<ValleyForm>,
+) -> ValleyForm {
+  var event = access.organizer(db, user, event_id).event
+  at = find_valley(event, id)
+  saved = event.course.valleys[at]
+  typed = change.over(ValleyForm { name: saved.name, bonus: saved.bonus })
+  event.course.valleys[at] = Valley { id, name: typed.name, bonus: typed.bonus }
+  db.events.put(event_id, event)
+  typed
+}
+
+export mutation remove_valley(user: User, edit db: State, event_id: Text, seen: Seen<Valley>) {
+  var event = access.organizer(db, user, event_id).event
+  removed = event.course.valleys.remove(find_valley(event, seen.value.id))
+  seen.check_unchanged(removed)
+  if not event.course.checkpoints_in(removed).is_empty() {
+    fail calls.invalid("Remove the checkpoints in {removed.name} first.")
+  }
+
+  db.events.put(event_id, event)
+}
+
+fn find_valley(event: Event, id: Str) -> Size {
+  event.course.valleys.find_where(valley => valley.id == id)
+    else fail calls.not_found("That valley has been removed.")
+}
+
+// ## Checkpoints
+
+export mutation add_checkpoint(
+  user: User,
+  edit db: State,
+  event_id: Text,
+  valley_id: Text,
+  typed: CheckpointForm,
+) {
+  viewer = access.organizer(db, user, event_id)
+  var event = viewer.event
+  _ = find_valley(event, valley_id)
+  number = CheckpointNumber.of(event.last_number + 1)
+    else fail calls.invalid("This event has used all 999 checkpoint numbers.")
+
+  CheckpointForm { name, clue, points, word } = typed
+  event.last_number = number
+  event.course.checkpoints.push(Checkpoint { number, valley_id, name, clue, points })
+  post_word(edit db, viewer, number, word)
+  db.events.put(event_id, event)
+}
+
+export mutation update_checkpoint(
+  user: User,
+  edit db: State,
+  event_id: Text,
+  number: CheckpointNumber,
+  change: Edit<CheckpointForm>,
+) -> CheckpointForm {
+  viewer = access.organizer(db, user, event_id)
+  var event = viewer.event
+  at = find_checkpoint(event, number)
+  saved = viewer.event.course.checkpoints[at]
+  word = access.visible_words(db, viewer).get(number) else panic("every checkpoint has a word")
+  typed =
+    change.over(CheckpointForm { name: saved.name, clue: saved.clue, points: saved.points, word })
+
+  event.course.checkpoints[at] = Checkpoint {
+    ..saved,
+    name: typed.name,
+    clue: typed.clue,
+    points: typed.points,
+  }
+
+  post_word(edit db, viewer, number, typed.word)
+  db.events.put(event_id, event)
+  typed
+}
+
+export mutation remove_checkpoint(
+  user: User,
+  edit db: State,
+  event_id: Text,
+  seen: Seen<Checkpoint>,
+) {
+  var event = access.organizer(db, user, event_id).event
+  removed = event.course.checkpoints.remove(find_checkpoint(event, seen.value.number))
+  seen.check_unchanged(removed)
+  db.words.remove((event_id, removed.number))
+  db.events.put(event_id, event)
+}
+
+fn find_checkpoint(event: Event, number: CheckpointNumber) -> Size {
+  event.course.checkpoints.find_where(checkpoint => checkpoint.number == number)
+    else fail calls.not_found("That checkpoint has been removed.")
+}
+
+// If two checkpoints had the same word, a visit to one would prove both.
+fn post_word(edit db: State, viewer: Viewer, number: CheckpointNumber, word: Word) {
+  for other, posted in access.visible_words(db, viewer) {
+    if other != number and words.is_match(word, posted) {
+      fail calls.invalid("Checkpoint {other} already has that word.", field: "word")
+    }
+  }
+
+  db.words.put((viewer.event_id, number), Private(viewer.event_id, word))
+}

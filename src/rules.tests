@@ -1,0 +1,61 @@
+// These tests break each rule on purpose. The mutations never do, so nothing else would notice if a
+// rule were weakened or removed.
+import server/private_rows { Private }
+import ../share/announcement { Phase }
+import ../share/course { Checkpoint, Course, Valley }
+import ./fixtures { three_valleys }
+import ./state { Event }
+import ./words { Word }
+
+const noon = Moment.epoch() + 12h
+const cairn = Checkpoint { number: 1, valley_id: "v", name: "Cairn", clue: "", points: 10 }
+
+// The event "e" has one checkpoint.
+fn sample(phase: Phase) -> State {
+  var db = State {}
+  one_valley = Course {
+    valleys: [Valley { id: "v", name: "Dale", bonus: 5 }],
+    checkpoints: [cairn],
+  }
+
+  db.events.put("e", Event { details: three_valleys(), phase, course: one_valley })
+  post(edit db, "raven")
+  db
+}
+
+fn post(edit db: State, word: Word) { db.words.put(("e", 1), Private("e", word)) }
+
+fn edit_event(edit db: State, change: fn(edit Event)) { _ = db.events.update("e", change) }
+
+fn is_allowed(phase: Phase, user_id: Str, role: Role, make_edit: fn(edit State)) -> Bool {
+  before = sample(phase)
+  var after = copy before, tx = saved_state.fake_tx(user_id, noon, role.rank())
+  make_edit(edit after)
+  saved_state.run_rules(before, after, edit tx)
+  tx.broken_rule is none
+}
+
+fn organizer_may(phase: Phase, make_edit: fn(edit State)) -> Bool {
+  is_allowed(phase, "olga", :organizer, make_edit)
+}
+
+test "only staff can set someone else's name" {
+  expect is_allowed(:draft, "ann", :hiker, db => db.names.put("ann", "Ann"))
+  expect not is_allowed(:draft, "bo", :hiker, db => db.names.put("ann", "Ann"))
+  expect is_allowed(:draft, "bo", :marshal, db => db.names.put("ann", "Ann"))
+}
+
+test "only an organizer changes an event or its words" {
+  role = each(Role.all)
+  expect is_allowed(:draft, "olga", role, db => db.events.remove("e")) == (role is :organizer)
+  expect is_allowed(:draft, "olga", role, db => post(edit db, "crow")) == (role is :organizer)
+}
+
+test "every checkpoint has a number of its own, a valley and a word" {
+  expect not organizer_may(:draft, db => db.words.remove(("e", 1)))
+  expect not organizer_may(:draft, db => edit_event(edit db, it => it.course.valleys.clear()))
+  expect not organizer_may(
+    :draft,
+    db => edit_event(edit db, it => it.course.checkpoints.push(cairn)),
+  )
+}
