@@ -19,6 +19,9 @@ h2 { font-size: 1.3rem }
 
 .tiles { display: grid; grid-template-columns: repeat(auto-fill, minmax(min(20rem, 100%), 1fr)); gap: 1rem }
 .pair { display: grid; grid-template-columns: repeat(auto-fit, minmax(min(11rem, 100%), 1fr)); gap: 1rem }
+.marker { display: inline-grid; flex: none; place-items: center; width: 2rem; height: 2rem; border: 2px solid var(--flag); border-radius: 50%; color: var(--flag); font-size: .85rem; font-weight: 700 }
+.word { font-family: ui-monospace, monospace; font-size: .9em; font-weight: 600; letter-spacing: .04em; color: var(--primary-text) }
+.apart { margin-inline-end: auto }
 .short-form { max-width: 32rem }
 .callout { padding: .8rem 1.2rem }
 .callout > p { flex: 1 1 18rem }

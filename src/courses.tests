@@ -1,3 +1,4 @@
+import test_tabs { css }
 import server/scenarios
 import ./account { signed_in }
 import ./fixtures { drafted }
@@ -32,5 +33,42 @@ test "two checkpoints can't share a word, and a valley in use can't be removed" 
       and e.message == "Checkpoint 3 already has that word."
     expect olga.send(Server.courses.remove_valley(event, Seen.of(valley))) fails e
       and e.message == "Remove the checkpoints in Mosedale first."
+  })
+}
+
+// ## Through the page
+
+test "an organizer adds a valley and a checkpoint, edits both, and removes them" with test_tabs {
+  play(() => {
+    tab = signed_in("admin").open_tab("/events/{drafted()}")
+    tab.click("New valley")
+    tab.type("Name", "Eskdale")
+    tab.click("Add valley")
+    expect tab.is_visible("8 checkpoints, worth 390 points with every bonus")
+
+    tab.click("New checkpoint in Eskdale")
+    tab.type("Name", "Doctor Bridge")
+    tab.type("Word on the sign", "Slate")
+    tab.click("Add checkpoint")
+    expect tab.is_visible("Checkpoint 5 already has that word.")
+    tab.type("Word on the sign", "otter")
+    tab.click("Add checkpoint")
+    expect tab.is_visible("9 checkpoints, worth 430 points with every bonus")
+
+    tab.click("Edit Doctor Bridge")
+    tab.type("Points", "12")
+    tab.type("Word on the sign", "heron")
+    tab.click("Save")
+    tab.click("Edit Eskdale")
+    tab.type("Bonus for the whole set", "5")
+    tab.click("Save")
+    expect tab.is_visible("9 checkpoints, worth 407 points with every bonus")
+    expect tab.texts(css(".word")).last() == "heron" and tab.is_visible("+5 for the set")
+
+    for button in ["Edit Doctor Bridge", "Remove checkpoint", "Edit Eskdale", "Remove valley"] {
+      tab.click(button)
+    }
+
+    expect tab.texts(css(".valley h3")) == ["Mosedale", "Lingmell Beck", "Miterdale"]
   })
 }

@@ -9,7 +9,7 @@ import ./state { Event, State }
 pub data Listing { key id: Text, details: Details, phase: Phase }
 
 // `role` is the one that the user has in this event.
-pub data Overview { listing: Listing, role: Role }
+pub data Overview { listing: Listing, role: Role, may_edit: Bool, may_set_course: Bool }
 
 fn Listing.new(id: Str, event: Event) -> Listing {
   Listing { id, details: event.details, phase: event.phase }
@@ -24,7 +24,12 @@ export query list(user: User, db: State) -> List<Listing> {
 
 export query overview(user: User, db: State, event_id: Text) -> Overview {
   viewer = access.viewer_of(db, user, event_id)
-  Overview { listing: Listing(event_id, viewer.event), role: viewer.role }
+  Overview {
+    listing: Listing(event_id, viewer.event),
+    role: viewer.role,
+    may_edit: viewer.role is :organizer,
+    may_set_course: viewer.role is :organizer,
+  }
 }
 
 export mutation create(user: User, edit db: State, edit tx: Tx, details: Details) -> Text {

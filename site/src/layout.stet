@@ -73,8 +73,10 @@ pub view FormDialog(title: Str, on.close, children: view()) {
   </dialog.Dialog>
 }
 
-pub view FormButtons(submit: Str, on.cancel) {
+// `children` is for any other button, which is set apart from these two.
+pub view FormButtons(submit: Str, on.cancel, children: view()) {
   <footer>
+    <div class="apart">children()</div>
     <button type="button" on.click={on.cancel()}>"Cancel"</button>
     <button class="primary">{submit}</button>
   </footer>
