@@ -44,3 +44,6 @@
 - No two checkpoints of an event share a word.
 - The app numbers the checkpoints, and never gives a removed one's number to another.
 - Only a valley with no checkpoints can be removed.
+- An event can't start without checkpoints, or with an empty valley.
+- While an event is underway, an organizer can still correct a word. Every sheet is then checked against the new one.
+- Entries can't be opened or made once the event's day is over in every time zone. Nothing else happens by the date: an organizer starts and closes each event.

@@ -23,3 +23,5 @@ pub table Phase.next(self) -> Phase? {
   :underway => :closed
   :closed   => none
 }
+
+pub fn Phase.has_started(self) -> Bool { self is :underway | :closed }

@@ -5,6 +5,7 @@ import server/private_rows { Private }
 import ../share/announcement { Name, Points }
 import ../share/course { Bonus, Checkpoint, CheckpointNumber, Clue, Course, Valley }
 import ./access { Viewer }
+import ./events
 import ./state { Event, State }
 import ./words { Word }
 
@@ -29,10 +30,11 @@ export mutation add_valley(
   event_id: Text,
   typed: ValleyForm,
 ) -> Text {
-  var event = access.organizer(db, user, event_id).event
+  viewer = access.organizer(db, user, event_id)
+  var event = copy viewer.event
   id = tx.new_id()
   event.course.valleys.push(Valley { id, name: typed.name, bonus: typed.bonus })
-  db.events.put(event_id, event)
+  events.save(edit db, viewer, event)
   id
 }
 
@@ -43,24 +45,26 @@ export mutation update_valley(
   id: Text,
   change: Edit<ValleyForm>,
 ) -> ValleyForm {
-  var event = access.organizer(db, user, event_id).event
+  viewer = access.organizer(db, user, event_id)
+  var event = copy viewer.event
   at = find_valley(event, id)
   saved = event.course.valleys[at]
   typed = change.over(ValleyForm { name: saved.name, bonus: saved.bonus })
   event.course.valleys[at] = Valley { id, name: typed.name, bonus: typed.bonus }
-  db.events.put(event_id, event)
+  events.save(edit db, viewer, event)
   typed
 }
 
 export mutation remove_valley(user: User, edit db: State, event_id: Text, seen: Seen<Valley>) {
-  var event = access.organizer(db, user, event_id).event
+  viewer = access.organizer(db, user, event_id)
+  var event = copy viewer.event
   removed = event.course.valleys.remove(find_valley(event, seen.value.id))
   seen.check_unchanged(removed)
   if not event.course.checkpoints_in(removed).is_empty() {
     fail calls.invalid("Remove the checkpoints in {removed.name} first.")
   }
 
-  db.events.put(event_id, event)
+  events.save(edit db, viewer, event)
 }
 
 fn find_valley(event: Event, id: Str) -> Size {
@@ -78,7 +82,7 @@ export mutation add_checkpoint(
   typed: CheckpointForm,
 ) {
   viewer = access.organizer(db, user, event_id)
-  var event = viewer.event
+  var event = copy viewer.event
   _ = find_valley(event, valley_id)
   number = CheckpointNumber.of(event.last_number + 1)
     else fail calls.invalid("This event has used all 999 checkpoint numbers.")
@@ -87,7 +91,7 @@ export mutation add_checkpoint(
   event.last_number = number
   event.course.checkpoints.push(Checkpoint { number, valley_id, name, clue, points })
   post_word(edit db, viewer, number, word)
-  db.events.put(event_id, event)
+  events.save(edit db, viewer, event)
 }
 
 export mutation update_checkpoint(
@@ -98,7 +102,7 @@ export mutation update_checkpoint(
   change: Edit<CheckpointForm>,
 ) -> CheckpointForm {
   viewer = access.organizer(db, user, event_id)
-  var event = viewer.event
+  var event = copy viewer.event
   at = find_checkpoint(event, number)
   saved = viewer.event.course.checkpoints[at]
   word = access.visible_words(db, viewer).get(number) else panic("every checkpoint has a word")
@@ -113,7 +117,7 @@ export mutation update_checkpoint(
   }
 
   post_word(edit db, viewer, number, typed.word)
-  db.events.put(event_id, event)
+  events.save(edit db, viewer, event)
   typed
 }
 
@@ -123,11 +127,12 @@ export mutation remove_checkpoint(
   event_id: Text,
   seen: Seen<Checkpoint>,
 ) {
-  var event = access.organizer(db, user, event_id).event
+  viewer = access.organizer(db, user, event_id)
+  var event = copy viewer.event
   removed = event.course.checkpoints.remove(find_checkpoint(event, seen.value.number))
   seen.check_unchanged(removed)
   db.words.remove((event_id, removed.number))
-  db.events.put(event_id, event)
+  events.save(edit db, viewer, event)
 }
 
 fn find_checkpoint(event: Event, number: CheckpointNumber) -> Size {

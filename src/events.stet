@@ -2,14 +2,21 @@
 import calls { Edit, Seen }
 import server/backend { Tx, User }
 import ../share/announcement { Details, Phase }
-import ./access
+import ./access { Viewer }
+import ./phases { Progress }
 import ./roles { Role }
 import ./state { Event, State }
 
 pub data Listing { key id: Text, details: Details, phase: Phase }
 
 // `role` is the one that the user has in this event.
-pub data Overview { listing: Listing, role: Role, may_edit: Bool, may_set_course: Bool }
+pub data Overview {
+  listing: Listing,
+  progress: Progress,
+  role: Role,
+  may_edit: Bool,
+  may_set_course: Bool,
+}
 
 fn Listing.new(id: Str, event: Event) -> Listing {
   Listing { id, details: event.details, phase: event.phase }
@@ -27,8 +34,9 @@ export query overview(user: User, db: State, event_id: Text) -> Overview {
   Overview {
     listing: Listing(event_id, viewer.event),
     role: viewer.role,
-    may_edit: viewer.role is :organizer,
-    may_set_course: viewer.role is :organizer,
+    progress: Progress { event_id, phase: viewer.event.phase },
+    may_edit: viewer.role is :organizer and viewer.event.phase is not :closed,
+    may_set_course: viewer.role is :organizer and not viewer.event.phase.has_started(),
   }
 }
 
@@ -45,15 +53,28 @@ export mutation update(
   event_id: Text,
   change: Edit<Details>,
 ) -> Details {
-  event = access.organizer(db, user, event_id).event
-  details = change.over(event.details)
-  db.events.put(event_id, Event { ..event, details })
+  viewer = access.organizer(db, user, event_id)
+  details = change.over(viewer.event.details)
+  save(edit db, viewer, Event { ..viewer.event, details })
   details
+}
+
+// Saves an organizer's edit, unless it's too late for it.
+pub fn save(edit db: State, viewer: Viewer, edited: Event) {
+  saved = viewer.event
+  phases.check_not_closed(saved)
+  if saved.phase.has_started()
+      and (edited.course != saved.course or edited.details.terms != saved.details.terms) {
+    fail calls.invalid("The event is underway, so its course, time limit and penalty are fixed.")
+  }
+
+  db.events.put(viewer.event_id, edited)
 }
 
 export mutation delete(user: User, edit db: State, seen: Seen<Listing>) {
   event_id = seen.value.id
   event = access.organizer(db, user, event_id).event
+  if event.phase is not :draft { fail calls.invalid("Only a draft can be deleted.") }
   seen.check_unchanged(Listing(event_id, event))
   for checkpoint in event.course.checkpoints { db.words.remove((event_id, checkpoint.number)) }
   db.events.remove(event_id)

@@ -1,9 +1,11 @@
 // The event that the scenes share.
+import calls { Seen }
 import time
 import ../share/announcement { Details, Terms }
 import ./account { signed_in }
 import ./courses { CheckpointForm, ValleyForm }
 import ./events
+import ./phases
 
 // It's on the day that a scene starts. Teams have three hours, and lose 2 points a minute.
 pub fn three_valleys() -> Details {
@@ -73,5 +75,18 @@ pub fn drafted() -> Text {
     }
   }
 
+  event
+}
+
+// Has the organizer take the event to its next phase.
+pub fn move_on(event: Str) {
+  olga = signed_in("admin")
+  olga.send(Server.phases.advance(Seen.of(olga.send(Server.events.overview(event)).progress)))
+}
+
+pub fn underway() -> Text {
+  event = drafted()
+  move_on(event)
+  move_on(event)
   event
 }

@@ -6,6 +6,7 @@ import ./account_mail
 import ./courses
 import ./events
 import ./people
+import ./phases
 import ./reset
 import ./state { database }
 
@@ -22,6 +23,7 @@ pub fn add(edit router: backend.Router) {
   courses.add_routes(edit router)
   events.add_routes(edit router)
   people.add_routes(edit router)
+  phases.add_routes(edit router)
   reset.add_routes(edit router)
   backend.add_sign_out(edit router, database)
   router.background(() => account_mail.send_codes(database))

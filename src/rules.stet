@@ -1,6 +1,7 @@
 // The rules about saved data. Each compares the State before a change with the State after it, and
 // state.stet applies them all to every change.
 import server/saved_state { Tx }
+import ../share/announcement { Phase }
 import ./roles { Role }
 import ./state { State }
 
@@ -16,6 +17,30 @@ pub fn set_by_organizer(before: State, after: State, tx: Tx) -> Bool {
   after.events.all_changes(before.events, (_, _, _) => is_organizer)
     and after.words.all_changes(before.words, (_, _, _) => is_organizer)
 }
+
+pub fn phases_in_order(before: State, after: State) -> Bool {
+  after.events.all_changes(before.events, (_, was, now) => match (was?.phase, now?.phase) {
+    (none, some(:draft)) | (some(:draft), none) => true
+    (some(:draft), some(:entries)) => true
+    (some(:entries), some(:underway)) => true
+    (some(:underway), some(:closed)) => true
+    (old_phase, new_phase) => old_phase == new_phase
+  })
+}
+
+pub fn scoring_is_fixed(before: State, after: State) -> Bool {
+  after.events.all_changes(before.events, (_, was, now) => {
+    was?.phase is not some(:underway)
+      or (now?.course == was?.course and now?.details.terms == was?.details.terms)
+  })
+}
+
+pub fn closed_is_final(before: State, after: State) -> Bool {
+  after.events.all_changes(before.events, (id, _, _) => phase_of(before, id) != :closed)
+    and after.words.all_changes(before.words, (key, _, _) => phase_of(before, key.0) != :closed)
+}
+
+fn phase_of(db: State, event_id: Str) -> Phase? { db.events.get(event_id)?.phase }
 
 pub fn courses_are_whole(before: State, after: State) -> Bool {
   after.events.all_changes(before.events, (id, _, _) => is_course_whole(after, id))

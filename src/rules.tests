@@ -1,7 +1,6 @@
 // These tests break each rule on purpose. The mutations never do, so nothing else would notice if a
 // rule were weakened or removed.
 import server/private_rows { Private }
-import ../share/announcement { Phase }
 import ../share/course { Checkpoint, Course, Valley }
 import ./fixtures { three_valleys }
 import ./state { Event }
@@ -58,4 +57,26 @@ test "every checkpoint has a number of its own, a valley and a word" {
     :draft,
     db => edit_event(edit db, it => it.course.checkpoints.push(cairn)),
   )
+}
+
+test "an event only moves on, and only a draft is deleted" {
+  (from, to) = (each(Phase.all), each(Phase.all))
+  if to != from {
+    expect organizer_may(from, db => edit_event(edit db, it => { it.phase = to }))
+      == (Int(to) == Int(from) + 1)
+  }
+
+  expect organizer_may(from, db => db.events.remove("e")) == (from is :draft)
+}
+
+test "the course and its terms are fixed once underway, and all the rest once closed" {
+  phase = each(Phase.all)
+  (is_early, is_open) = (phase is :draft | :entries, phase is not :closed)
+  expect organizer_may(phase, db => edit_event(edit db, it => { it.details.terms.penalty = 9 }))
+    == is_early
+  expect organizer_may(phase, db => edit_event(edit db, it => it.course.checkpoints.clear()))
+    == is_early
+  expect organizer_may(phase, db => edit_event(edit db, it => { it.details.name = "New" }))
+    == is_open
+  expect organizer_may(phase, db => post(edit db, "crow")) == is_open
 }

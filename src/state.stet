@@ -61,6 +61,22 @@ pub State is saved_state.Stored {
       rules.set_by_organizer(before, after, tx),
     )
     proved require set_by_organizer
+
+    phases_in_order = tx.keeps_rule(
+      "an event only moves on, and only a draft is deleted",
+      rules.phases_in_order(before, after),
+    )
+    proved require phases_in_order
+
+    scoring_is_fixed = tx.keeps_rule(
+      "the course and its terms are fixed once underway",
+      rules.scoring_is_fixed(before, after),
+    )
+    proved require scoring_is_fixed
+
+    closed_is_final =
+      tx.keeps_rule("nothing in a closed event changes", rules.closed_is_final(before, after))
+    proved require closed_is_final
   }
 
   fn invariants(before: State, after: State, edit checks: saved_state.Checks) {

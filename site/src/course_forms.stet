@@ -76,7 +76,14 @@ pub view NewCheckpointDialog(event_id: Text, valley: Valley, on.close) {
   </FormDialog>
 }
 
-pub view EditCheckpointDialog(event_id: Text, checkpoint: Checkpoint, word: Word, on.close) {
+// Once the course `is_fixed`, only the word can be changed.
+pub view EditCheckpointDialog(
+  event_id: Text,
+  checkpoint: Checkpoint,
+  word: Word,
+  is_fixed: Bool,
+  on.close,
+) {
   live decision = calls.deciding_on(checkpoint)
   var draft = Draft.of(CheckpointForm {
     name: checkpoint.name,
@@ -95,9 +102,13 @@ pub view EditCheckpointDialog(event_id: Text, checkpoint: Checkpoint, word: Word
         on.close()
       }
     >
-      <CheckpointFields checkpoint={edit @draft}/>
+      <CheckpointFields checkpoint={edit @draft} is_fixed={is_fixed}/>
+      if is_fixed {
+        <p class="muted">"If you correct the word, every sheet is checked against the new one."</p>
+      }
       <FormButtons submit="Save" on.cancel={on.close()}>
         <button
+          hidden={is_fixed}
           type="button"
           class="ghost danger"
           on.click={await Server.courses.remove_checkpoint(event_id, @decision.seen)}
@@ -109,15 +120,22 @@ pub view EditCheckpointDialog(event_id: Text, checkpoint: Checkpoint, word: Word
   </FormDialog>
 }
 
-view CheckpointFields(edit checkpoint: Draft<CheckpointForm>) {
-  <Field label="Name" value={edit @checkpoint.name} required/>
+view CheckpointFields(edit checkpoint: Draft<CheckpointForm>, is_fixed: Bool = false) {
+  <Field label="Name" value={edit @checkpoint.name} disabled={is_fixed} required/>
   <Field
     label="Where to look"
     placeholder="A grid reference, or a clue"
     value={edit @checkpoint.clue}
+    disabled={is_fixed}
   />
   <div class="pair">
-    <Field label="Points" inputmode="numeric" value={edit @checkpoint.points} required/>
+    <Field
+      label="Points"
+      inputmode="numeric"
+      value={edit @checkpoint.points}
+      disabled={is_fixed}
+      required
+    />
     <Field label="Word on the sign" autocomplete="off" value={edit @checkpoint.word} required/>
   </div>
 }

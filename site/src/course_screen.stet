@@ -17,7 +17,7 @@ view CourseScreen(event_id: Text) at "/events/{event_id}" in Shell {
   var is_adding = false
 
   <EventHeader overview={@overview}/>
-  if @overview.may_edit { <OrganizerBar listing={@overview.listing}/> }
+  if @overview.may_edit { <OrganizerBar overview={@overview}/> }
   if not @briefing.is_blank() { <p class="briefing">{@briefing}</p> }
   <header>
     <hgroup>

@@ -35,13 +35,13 @@ pub view EditEventDialog(listing: Listing, on.close) {
         on.close()
       }
     >
-      <EventFields details={edit @draft}/>
+      <EventFields details={edit @draft} has_started={listing.phase.has_started()}/>
       <FormButtons submit="Save" on.cancel={on.close()}/>
     </form>
   </FormDialog>
 }
 
-view EventFields(edit details: Draft<Details>) {
+view EventFields(edit details: Draft<Details>, has_started: Bool = false) {
   <Field label="Name" value={edit @details.name} required/>
   <Field label="Day" type="date" value={edit @details.day} required/>
   <div class="pair">
@@ -49,12 +49,14 @@ view EventFields(edit details: Draft<Details>) {
       label="Time limit, in minutes"
       inputmode="numeric"
       value={edit @details.terms.time_limit}
+      disabled={has_started}
       required
     />
     <Field
       label="Points lost per late minute"
       inputmode="numeric"
       value={edit @details.terms.penalty}
+      disabled={has_started}
       required
     />
   </div>

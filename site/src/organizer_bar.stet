@@ -2,29 +2,74 @@
 import calls
 import router
 import widgets/dialog
-import ../../src/events { Listing }
+import ../../src/events { Listing, Overview }
+import ../../src/phases { Progress }
 import ./event_forms { EditEventDialog }
 
-pub view OrganizerBar(listing: Listing) {
-  live decision = calls.deciding_on(listing)
+pub view OrganizerBar(overview: Overview) {
+  live listing = overview.listing
   var is_editing = false
 
+  step = next_step(overview.progress) else return
+
+  <div class="card row callout screen-only">
+    <p>{step.status}</p>
+    if @listing.phase is :draft { <DeleteButton listing={@listing}/> }
+    <button on.click={@is_editing = true}>"Edit details"</button>
+    <StepButton progress={overview.progress} step={step}/>
+  </div>
+  if @is_editing {
+    <EditEventDialog listing={@listing} on.close={@is_editing = false}/>
+  }
+}
+
+data Step { status: Text, button: Text, warning: Text, accept: Text }
+
+fn next_step(progress: Progress) -> Step? {
+  match progress.phase {
+    :draft => Step {
+      status: "Only organizers can see this draft. Set its course, and then open entries.",
+      button: "Open entries",
+      warning: "Everyone will see the event and its course, but not the words. It can't be deleted after this.",
+      accept: "Open them",
+    }
+    :entries => Step {
+      status: "Teams can enter. Start the event on the day, so that marshals can send them off.",
+      button: "Start the event",
+      warning: "The course, the time limit and the penalty can't change after this.",
+      accept: "Start it",
+    }
+    :underway => Step {
+      status: "The course is fixed, but you can still correct a word that doesn't match its sign.",
+      button: "Close the event",
+      warning: "Everyone will see the words and the sheets, and this can't be undone.",
+      accept: "Close it",
+    }
+    :closed => none
+  }
+}
+
+view StepButton(progress: Progress, step: Step) {
+  live decision = calls.deciding_on(progress)
+
+  fn advance() {
+    if await dialog.confirm("{step.button}?", detail: step.warning, accept: step.accept) {
+      await Server.phases.advance(@decision.seen)
+    }
+  }
+
+  <button class="primary" on.click={await advance()}>{step.button}</button>
+}
+
+view DeleteButton(listing: Listing) {
+  live decision = calls.deciding_on(listing)
+
   fn delete() {
-    if await dialog.confirm(
-      "Delete this draft and its course?",
-      accept: "Delete it",
-      is_destructive: true,
-    ) {
+    if await dialog.confirm("Delete this draft?", accept: "Delete it", is_destructive: true) {
       await Server.events.delete(@decision.seen)
       router.replace("/")
     }
   }
 
-  <div class="card row callout screen-only">
-    <button class="ghost" on.click={await delete()}>"Delete draft"</button>
-    <button on.click={@is_editing = true}>"Edit details"</button>
-  </div>
-  if @is_editing {
-    <EditEventDialog listing={listing} on.close={@is_editing = false}/>
-  }
+  <button class="ghost" on.click={await delete()}>"Delete draft"</button>
 }

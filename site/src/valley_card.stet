@@ -18,7 +18,7 @@ pub view ValleyCard(overview: Overview, shown: ShownCourse, valley: Valley) {
       if valley.bonus > 0 {
         <span class="badge primary">"+{valley.bonus} for the set"</span>
       }
-      if overview.may_edit {
+      if overview.may_set_course {
         <EditButton name={valley.name} on.click={@is_editing = true}/>
       }
     </div>
@@ -68,6 +68,7 @@ view CheckpointRow(overview: Overview, checkpoint: Checkpoint, word: Word?) {
           event_id={overview.listing.id}
           checkpoint={checkpoint}
           word={posted}
+          is_fixed={not overview.may_set_course}
           on.close={@is_editing = false}
         />
       }

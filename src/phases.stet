@@ -1,0 +1,41 @@
+// Moving an event from one phase to the next, and what each phase allows.
+import calls { Seen }
+import time
+import server/backend { Now, User }
+import ../share/announcement { Phase }
+import ../share/course { Course }
+import ./access
+import ./state { Event, State }
+
+// What an organizer goes by in moving an event on.
+pub data Progress { event_id: Text, phase: Phase }
+
+export mutation advance(user: User, now: Now, edit db: State, seen: Seen<Progress>) {
+  event_id = seen.value.event_id
+  event = access.organizer(db, user, event_id).event
+  phase = event.phase.next() else fail calls.invalid("This event has already closed.")
+  seen.check_unchanged(Progress { event_id, phase: event.phase })
+  if phase is :entries { check_day_is_ahead(event, now) }
+  if phase is :underway { check_ready(event.course) }
+  db.events.put(event_id, Event { ..event, phase })
+}
+
+fn check_ready(course: Course) {
+  if course.checkpoints.is_empty() { fail calls.invalid("Add some checkpoints before you start.") }
+  if course.valleys.first_where(valley => course.checkpoints_in(valley).is_empty()) is some(bare) {
+    fail calls.invalid("{bare.name} has no checkpoints. Add one, or remove the valley.")
+  }
+}
+
+// The server doesn't know an event's time zone, so its day has passed once it's over everywhere.
+pub fn check_day_is_ahead(event: Event, now: Moment) {
+  if event.details.day < time.date(now - 12h) {
+    fail calls.invalid("This event's day has passed, so it can't take entries.")
+  }
+}
+
+pub fn check_not_closed(event: Event) {
+  if event.phase is :closed {
+    fail calls.invalid("This event has closed, so nothing in it can change.")
+  }
+}
