@@ -47,3 +47,4 @@
 - An event can't start without checkpoints, or with an empty valley.
 - While an event is underway, an organizer can still correct a word. Every sheet is then checked against the new one.
 - Entries can't be opened or made once the event's day is over in every time zone. Nothing else happens by the date: an organizer starts and closes each event.
+- No two teams in an event share a name. A team can still enter while the event is underway.

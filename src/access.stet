@@ -4,7 +4,7 @@ import calls
 import server/backend { User }
 import server/private_rows
 import ./roles { Role }
-import ./state { Event, State }
+import ./state { Event, State, Team }
 import ./words { Word }
 
 pub fn check_organizer(user: User) {
@@ -15,9 +15,10 @@ fn may_see(user: User, event: Event) -> Bool {
   event.phase is not :draft or user.role >= Role.organizer.rank()
 }
 
-// The events that the user may see, with their ids.
-pub fn events(db: State, user: User) -> List<(Text, Event)> {
-  db.events.all().to_list().filter(((_, event)) => may_see(user, event))
+// A Viewer for each event that the user may see.
+pub fn events(db: State, user: User) -> List<Viewer> {
+  visible = db.events.all().to_list().filter(((_, event)) => may_see(user, event))
+  visible.map(((id, _)) => viewer_of(db, user, id))
 }
 
 // Someone who may see an event, and the role that they have in it. Only this module can make one,
@@ -27,11 +28,15 @@ pub check Viewer {
   pub readonly role: Role,
   pub readonly event_id: Text,
   pub readonly event: Event,
+  pub readonly team: Team?,
 }
 
 pub fn viewer_of(db: State, user: User, event_id: Str) -> Viewer {
   if db.events.get(event_id) is some(event) and may_see(user, event) {
-    return Viewer { id: user.id, role: roles.with_rank(user.role), event_id, event }
+    // A captain is only a hiker in their own event, whatever role they've been given since.
+    team = db.teams.get((event_id, user.id))
+    role: Role = if team is none { roles.with_rank(user.role) } else { :hiker }
+    return Viewer { id: user.id, role, event_id, event, team }
   }
 
   fail calls.not_found("There's no such event.")
@@ -40,7 +45,32 @@ pub fn viewer_of(db: State, user: User, event_id: Str) -> Viewer {
 // For a call that only the event's organizers may make.
 pub fn organizer(db: State, user: User, event_id: Str) -> Viewer {
   check_organizer(user)
-  viewer_of(db, user, event_id)
+  viewer = viewer_of(db, user, event_id)
+  viewer.check_impartial()
+  viewer
+}
+
+fn Viewer.check_impartial(self) {
+  if @team is not none {
+    fail calls.forbidden("You have a team in this event, so you can't help to run it.")
+  }
+}
+
+// ## Teams
+
+pub fn Viewer.check_hiker(self) {
+  if @role is not :hiker {
+    fail calls.forbidden("Organizers and marshals can't enter a team.")
+  }
+}
+
+pub fn Viewer.own_team(self) -> Team {
+  @team else fail calls.not_found("You have no team in this event.")
+}
+
+// The event's teams, with their ids.
+pub fn teams(db: State, viewer: Viewer) -> List<(Text, Team)> {
+  db.teams.all().under(viewer.event_id).map(row => (row.key().1, row.value()))
 }
 
 // ## Secrets

@@ -7,7 +7,8 @@ import ./phases { Progress }
 import ./roles { Role }
 import ./state { Event, State }
 
-pub data Listing { key id: Text, details: Details, phase: Phase }
+// `own_team` is the name of the user's team, if they've entered one.
+pub data Listing { key id: Text, details: Details, phase: Phase, own_team: Text? }
 
 // `role` is the one that the user has in this event.
 pub data Overview {
@@ -18,21 +19,22 @@ pub data Overview {
   may_set_course: Bool,
 }
 
-fn Listing.new(id: Str, event: Event) -> Listing {
-  Listing { id, details: event.details, phase: event.phase }
+fn Listing.new(viewer: Viewer) -> Listing {
+  Event { details, phase, .. } = viewer.event
+  Listing { id: viewer.event_id, details, phase, own_team: viewer.team?.entry.name }
 }
 
 // Gives the events in the order of their days.
 export query list(user: User, db: State) -> List<Listing> {
   access.events(db, user)
-    .map(((id, saved)) => Listing(id, saved))
+    .map(viewer => Listing(viewer))
     .sorted_by(listing => listing.details.day.day_number())
 }
 
 export query overview(user: User, db: State, event_id: Text) -> Overview {
   viewer = access.viewer_of(db, user, event_id)
   Overview {
-    listing: Listing(event_id, viewer.event),
+    listing: Listing(viewer),
     role: viewer.role,
     progress: Progress { event_id, phase: viewer.event.phase },
     may_edit: viewer.role is :organizer and viewer.event.phase is not :closed,
@@ -73,9 +75,10 @@ pub fn save(edit db: State, viewer: Viewer, edited: Event) {
 
 export mutation delete(user: User, edit db: State, seen: Seen<Listing>) {
   event_id = seen.value.id
-  event = access.organizer(db, user, event_id).event
+  viewer = access.organizer(db, user, event_id)
+  event = viewer.event
   if event.phase is not :draft { fail calls.invalid("Only a draft can be deleted.") }
-  seen.check_unchanged(Listing(event_id, event))
+  seen.check_unchanged(Listing(viewer))
   for checkpoint in event.course.checkpoints { db.words.remove((event_id, checkpoint.number)) }
   db.events.remove(event_id)
 }

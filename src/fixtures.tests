@@ -1,11 +1,14 @@
 // The event that the scenes share.
 import calls { Seen }
 import time
+import server/scenarios { TestClient }
 import ../share/announcement { Details, Terms }
-import ./account { signed_in }
+import ../share/entrant { Entry }
+import ./account { joined, signed_in }
 import ./courses { CheckpointForm, ValleyForm }
 import ./events
 import ./phases
+import ./teams
 
 // It's on the day that a scene starts. Teams have three hours, and lose 2 points a minute.
 pub fn three_valleys() -> Details {
@@ -89,4 +92,11 @@ pub fn underway() -> Text {
   move_on(event)
   move_on(event)
   event
+}
+
+// Has someone join and enter a team.
+pub fn entered(event: Str, captain: Str, name: Str) -> TestClient {
+  client = joined(captain)
+  client.send(Server.teams.enter(event, Entry { name }))
+  client
 }

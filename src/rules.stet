@@ -38,6 +38,7 @@ pub fn scoring_is_fixed(before: State, after: State) -> Bool {
 pub fn closed_is_final(before: State, after: State) -> Bool {
   after.events.all_changes(before.events, (id, _, _) => phase_of(before, id) != :closed)
     and after.words.all_changes(before.words, (key, _, _) => phase_of(before, key.0) != :closed)
+    and after.teams.all_changes(before.teams, (key, _, _) => phase_of(before, key.0) != :closed)
 }
 
 fn phase_of(db: State, event_id: Str) -> Phase? { db.events.get(event_id)?.phase }
@@ -53,5 +54,14 @@ fn is_course_whole(db: State, event_id: Str) -> Bool {
     course.checkpoints.count(other => other.number == checkpoint.number) == 1
       and course.valleys.any(valley => valley.id == checkpoint.valley_id)
       and db.words.has((event_id, checkpoint.number))
+  })
+}
+
+// ## Teams
+
+pub fn entered_by_captain(before: State, after: State, tx: Tx) -> Bool {
+  after.teams.all_changes(before.teams, (key, was, now) => {
+    (now?.entry == was?.entry or key.1 == tx.user_id)
+      and (was is not none or tx.role < Role.marshal.rank())
   })
 }

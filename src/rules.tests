@@ -2,14 +2,17 @@
 // rule were weakened or removed.
 import server/private_rows { Private }
 import ../share/course { Checkpoint, Course, Valley }
+import ../share/entrant { Entry }
 import ./fixtures { three_valleys }
-import ./state { Event }
+import ./state { Event, Team }
 import ./words { Word }
 
 const noon = Moment.epoch() + 12h
 const cairn = Checkpoint { number: 1, valley_id: "v", name: "Cairn", clue: "", points: 10 }
 
-// The event "e" has one checkpoint.
+const goats = Team { entry: Entry { name: "Goats" } }
+
+// The event "e" has one checkpoint. Ann's team is waiting to leave.
 fn sample(phase: Phase) -> State {
   var db = State {}
   one_valley = Course {
@@ -19,6 +22,7 @@ fn sample(phase: Phase) -> State {
 
   db.events.put("e", Event { details: three_valleys(), phase, course: one_valley })
   post(edit db, "raven")
+  db.teams.put(("e", "ann"), goats)
   db
 }
 
@@ -79,4 +83,13 @@ test "the course and its terms are fixed once underway, and all the rest once cl
   expect organizer_may(phase, db => edit_event(edit db, it => { it.details.name = "New" }))
     == is_open
   expect organizer_may(phase, db => post(edit db, "crow")) == is_open
+}
+
+test "only a hiker enters a team, and only they change its entry, until the close" {
+  expect is_allowed(:entries, "di", :hiker, db => db.teams.put(("e", "di"), goats))
+  expect not is_allowed(:entries, "di", :marshal, db => db.teams.put(("e", "di"), goats))
+  expect not is_allowed(:entries, "ed", :hiker, db => db.teams.put(("e", "di"), goats))
+  expect not is_allowed(:closed, "di", :hiker, db => db.teams.put(("e", "di"), goats))
+  expect is_allowed(:entries, "ann", :hiker, db => db.teams.remove(("e", "ann")))
+  expect not is_allowed(:entries, "di", each(Role.all), db => db.teams.remove(("e", "ann")))
 }

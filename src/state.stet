@@ -6,6 +6,7 @@ import server/saved_state
 import server/store
 import ../share/announcement { Details, Phase }
 import ../share/course { Course }
+import ../share/entrant { Entry }
 import ./roles { Role }
 import ./rules
 import ./words { Word }
@@ -23,6 +24,8 @@ pub data Event {
   last_number: Size = 0,
 }
 
+pub data Team { entry: Entry }
+
 pub type State {
   // By user id. Show these to others, and not email addresses.
   pub names: store.Table<Text, UserName> = store.Table(),
@@ -30,6 +33,9 @@ pub type State {
 
   // By event and checkpoint number. Their owner is the event.
   pub words: store.Table<(Text, Int), Private<Word>> = store.Table(),
+
+  // By event and team. A team's id is its captain's, so nobody has two in one event.
+  pub teams: store.Table<(Text, Text), Team> = store.Table(),
 }
 
 pub State is store.Tables
@@ -77,6 +83,12 @@ pub State is saved_state.Stored {
     closed_is_final =
       tx.keeps_rule("nothing in a closed event changes", rules.closed_is_final(before, after))
     proved require closed_is_final
+
+    entered_by_captain = tx.keeps_rule(
+      "only a hiker enters a team, and only they change its entry",
+      rules.entered_by_captain(before, after, tx),
+    )
+    proved require entered_by_captain
   }
 
   fn invariants(before: State, after: State, edit checks: saved_state.Checks) {

@@ -8,6 +8,7 @@ import ./course_screen
 import ./events_screen
 import ./people_screen
 import ./reset_screens
+import ./team_screen
 import ./welcome { Welcome }
 
 // The page's settings, which an ordinary app leaves as they are.

@@ -18,6 +18,16 @@ view CourseScreen(event_id: Text) at "/events/{event_id}" in Shell {
 
   <EventHeader overview={@overview}/>
   if @overview.may_edit { <OrganizerBar overview={@overview}/> }
+  if @overview.role is :hiker
+      and @overview.listing.own_team is none
+      and @overview.listing.phase is not :closed {
+    <div class="card row callout screen-only">
+      <p>
+        "Visit any checkpoints you like, in any order. Each has a word to prove that you were there."
+      </p>
+      <a class="button primary" href="/events/{event_id}/team">"Enter a team"</a>
+    </div>
+  }
   if not @briefing.is_blank() { <p class="briefing">{@briefing}</p> }
   <header>
     <hgroup>

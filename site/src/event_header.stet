@@ -1,6 +1,7 @@
 // The top of each of an event's screens.
 import icons { Icon }
 import locale
+import router
 import ../../src/events { Overview }
 import ./events_screen { PhaseBadge }
 import ./ridge { Ridge }
@@ -21,4 +22,21 @@ pub view EventHeader(overview: Overview) {
       </li>
     </ul>
   </div>
+  <EventLinks overview={overview}/>
+}
+
+view EventLinks(overview: Overview) {
+  live id = overview.listing.id
+  live section = router.segments().get(2) else "course"
+
+  <nav class="screen-only" aria-label="This event">
+    <a href="/events/{@id}" aria-current={if @section == "course" { "page" }}>
+      "Course"
+    </a>
+    if overview.role is :hiker {
+      <a href="/events/{@id}/team" aria-current={if @section == "team" { "page" }}>
+        "My team"
+      </a>
+    }
+  </nav>
 }

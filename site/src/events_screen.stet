@@ -58,8 +58,11 @@ view EventCard(listing: Listing) {
     </div>
     <div class="stack">
       <h3>{listing.details.name}</h3>
-      <p class="muted">{wording.minutes(listing.details.terms.time_limit)}</p>
-      <div class="row"><PhaseBadge phase={listing.phase}/></div>
+      <p class="muted">"{wording.minutes(listing.details.terms.time_limit)} on the clock"</p>
+      <div class="row">
+        <PhaseBadge phase={listing.phase}/>
+        if listing.own_team is some(name) { <span class="status primary">{name}</span> }
+      </div>
     </div>
   </a>
 }

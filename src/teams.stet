@@ -1,0 +1,65 @@
+// Entering a team in an event.
+import calls { Edit, Seen }
+import unicode
+import server/backend { Now, User }
+import ../share/entrant { Entry }
+import ./access { Viewer }
+import ./phases
+import ./state { State, Team }
+
+pub data OwnTeam { id: Text, entry: Entry }
+
+// `refusal` says why the user can't enter a team, if they can't.
+pub data TeamPage { team: OwnTeam?, refusal: Text? }
+
+export query mine(user: User, now: Now, db: State, event_id: Text) -> TeamPage {
+  viewer = access.viewer_of(db, user, event_id)
+  var page = TeamPage {
+    team: viewer.team.map(it => OwnTeam { id: viewer.id, entry: it.entry }),
+    refusal: none,
+  }
+
+  check_may_enter(viewer, now) catch error { page.refusal = error.message }
+  page
+}
+
+export mutation enter(user: User, now: Now, edit db: State, event_id: Text, entry: Entry) {
+  viewer = access.viewer_of(db, user, event_id)
+  check_may_enter(viewer, now)
+  check_name_is_free(db, viewer, entry.name)
+  db.teams.insert((event_id, viewer.id), Team { entry })
+}
+
+export mutation update(user: User, edit db: State, event_id: Text, change: Edit<Entry>) -> Entry {
+  viewer = access.viewer_of(db, user, event_id)
+  saved = viewer.own_team()
+  phases.check_not_closed(viewer.event)
+  entry = change.over(saved.entry)
+  check_name_is_free(db, viewer, entry.name)
+  db.teams.put((event_id, viewer.id), Team { ..saved, entry })
+  entry
+}
+
+export mutation withdraw(user: User, edit db: State, event_id: Text, seen: Seen<Entry>) {
+  viewer = access.viewer_of(db, user, event_id)
+  saved = viewer.own_team()
+  phases.check_not_closed(viewer.event)
+  seen.check_unchanged(saved.entry)
+  db.teams.remove((event_id, viewer.id))
+}
+
+fn check_may_enter(viewer: Viewer, now: Moment) {
+  if viewer.event.phase is :closed { fail calls.invalid("This event has closed.") }
+  viewer.check_hiker()
+  if viewer.team is not none { fail calls.invalid("You've already entered a team.") }
+  phases.check_day_is_ahead(viewer.event, now)
+}
+
+// Marshals know a team by its name, so two with the same one could be given each other's times.
+fn check_name_is_free(db: State, viewer: Viewer, name: Str) {
+  for (id, other) in access.teams(db, viewer) {
+    if id != viewer.id and unicode.name_key(other.entry.name) == unicode.name_key(name) {
+      fail calls.invalid("Another team has that name.", field: "name")
+    }
+  }
+}

@@ -1,0 +1,78 @@
+import tasks
+import test_tabs { css }
+import server/scenarios { wait }
+import ./account { joined, signed_in }
+import ./courses
+import ./fixtures { entered, move_on, underway }
+import ./main { play }
+import ./people { invited }
+import ./events
+
+with scenarios
+
+test "a hiker enters a team under a free name, renames it and withdraws it" with test_tabs {
+  play(() => {
+    _ = entered(underway(), "bo", "Bog Trotters")
+    tab = joined("ann").open_tab("/")
+    tab.click("Three Valleys Round")
+    tab.click("Enter a team")
+    tab.type("Team name", "bog trotters ")
+    tab.click("Enter this event")
+    expect tab.is_visible("Another team has that name.")
+    tab.type("Team name", "Scree Queens")
+    tab.click("Enter this event")
+
+    tab.click("Edit team")
+    tab.type("Team name", "Scree Kings")
+    tab.click("Save")
+    tab.click("Events")
+    expect tab.has_text(css(".event-card"), "Scree Kings")
+    tab.back()
+    tab.click("Withdraw")
+    tab.click("Withdraw us")
+    expect tab.is_visible("Enter this event")
+  })
+}
+
+test "of four captains who want the same name at once, one gets it" {
+  play(() => {
+    event = underway()
+    captains = ["ann", "bo", "cy", "di"].map(name => joined(name))
+    entering = Server.teams.enter(event, Entry { name: "Goats" })
+    simulate(only: [], () => {
+      replies = tasks.map_index(captains.size, i => captains[i].post_call(entering))
+      expect replies.count(reply => reply.status() == 200) == 1
+    })
+  })
+}
+
+test "nobody enters twice, as staff, after the day or after the close" {
+  play(() => {
+    event = underway()
+    (ann, bo) = (entered(event, "ann", "Scree Queens"), joined("bo"))
+    entering = Server.teams.enter(event, Entry { name: "Goats" })
+    expect ann.send(entering) fails e and e.message == "You've already entered a team."
+    for staff in [signed_in("admin"), invited("mia", :marshal).0] {
+      expect staff.send(entering) fails e and e.kind is :forbidden
+    }
+
+    wait(27h)
+    expect bo.send(entering) fails e and e.message.starts_with("This event's day has passed")
+    move_on(event)
+    expect bo.send(entering) fails e and e.message == "This event has closed."
+    expect ann.send(Server.teams.withdraw(event, Seen.of(Entry { name: "Scree Queens" }))) fails e
+      and e.message.starts_with("This event has closed")
+  })
+}
+
+test "a captain who is made an organizer still can't see their event's words, or close it" {
+  play(() => {
+    event = underway()
+    (ann, ann_id) = invited("ann")
+    ann.send(Server.teams.enter(event, Entry { name: "Goats" }))
+    signed_in("admin").send(Server.people.set_role(ann_id, :organizer))
+    expect ann.send(Server.courses.show(event)).words.size == 0
+    closing = Server.phases.advance(Seen.of(ann.send(Server.events.overview(event)).progress))
+    expect ann.send(closing) fails e and e.kind is :forbidden
+  })
+}
