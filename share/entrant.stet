@@ -1,6 +1,20 @@
 // What's known about a team.
-import ./announcement { Name }
+import ./announcement { Name, Terms }
 
 pub type Members = Text where it.char_count() <= 200, "Keep the list to 200 characters."
 
 pub data Entry { name: Name, members: Members = "" }
+
+// When a team left and returned, as far as a marshal has recorded it.
+pub data Times { left_at: Moment? = none, returned_at: Moment? = none }
+  where are_in_order(left_at, returned_at), "A team has to leave before it returns."
+
+pub fn are_in_order(left_at: Moment?, returned_at: Moment?) -> Bool {
+  returned = returned_at else return true
+  left_at is some(left) and left <= returned
+}
+
+// This is none until the team is back.
+pub fn Times.time_out(self) -> Duration? { (try @returned_at) - (try @left_at) }
+
+pub fn Times.due_at(self, terms: Terms) -> Moment? { (try @left_at) + 1m * terms.time_limit }

@@ -50,6 +50,14 @@ pub fn organizer(db: State, user: User, event_id: Str) -> Viewer {
   viewer
 }
 
+// For a call that the event's marshals may make, and its organizers too.
+pub fn marshal(db: State, user: User, event_id: Str) -> Viewer {
+  if user.role < Role.marshal.rank() { fail calls.forbidden("Only a marshal can do that.") }
+  viewer = viewer_of(db, user, event_id)
+  viewer.check_impartial()
+  viewer
+}
+
 fn Viewer.check_impartial(self) {
   if @team is not none {
     fail calls.forbidden("You have a team in this event, so you can't help to run it.")
@@ -66,6 +74,11 @@ pub fn Viewer.check_hiker(self) {
 
 pub fn Viewer.own_team(self) -> Team {
   @team else fail calls.not_found("You have no team in this event.")
+}
+
+pub fn team_by_id(db: State, viewer: Viewer, team_id: Str) -> Team {
+  db.teams.get((viewer.event_id, team_id))
+    else fail calls.not_found("That team isn't in this event. It may have withdrawn.")
 }
 
 // The event's teams, with their ids.

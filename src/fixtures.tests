@@ -6,6 +6,7 @@ import ../share/announcement { Details, Terms }
 import ../share/entrant { Entry }
 import ./account { joined, signed_in }
 import ./courses { CheckpointForm, ValleyForm }
+import ./desk { Timing }
 import ./events
 import ./phases
 import ./teams
@@ -99,4 +100,17 @@ pub fn entered(event: Str, captain: Str, name: Str) -> TestClient {
   client = joined(captain)
   client.send(Server.teams.enter(event, Entry { name }))
   client
+}
+
+pub fn timing_of(event: Str, team: Str) -> Seen<Timing> {
+  timings = signed_in("admin").send(Server.desk.list(event))
+  Seen.of(timings.first_where(it => it.entry.name == team) else panic("no such team"))
+}
+
+pub fn leaves(event: Str, team: Str) {
+  signed_in("admin").send(Server.desk.send_off(event, timing_of(event, team)))
+}
+
+pub fn returns(event: Str, team: Str) {
+  signed_in("admin").send(Server.desk.check_in(event, timing_of(event, team)))
 }

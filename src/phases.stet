@@ -39,3 +39,10 @@ pub fn check_not_closed(event: Event) {
     fail calls.invalid("This event has closed, so nothing in it can change.")
   }
 }
+
+pub fn check_underway(event: Event) {
+  check_not_closed(event)
+  if event.phase is not :underway {
+    fail calls.invalid("The organizer hasn't started this event yet.")
+  }
+}

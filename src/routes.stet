@@ -4,6 +4,7 @@ import server/http
 import ./account
 import ./account_mail
 import ./courses
+import ./desk
 import ./events
 import ./people
 import ./phases
@@ -22,6 +23,7 @@ pub fn config() -> http.Config {
 pub fn add(edit router: backend.Router) {
   account.add_routes(edit router)
   courses.add_routes(edit router)
+  desk.add_routes(edit router)
   events.add_routes(edit router)
   people.add_routes(edit router)
   phases.add_routes(edit router)

@@ -2,6 +2,7 @@
 // state.stet applies them all to every change.
 import server/saved_state { Tx }
 import ../share/announcement { Phase }
+import ../share/entrant { Times }
 import ./roles { Role }
 import ./state { State }
 
@@ -64,4 +65,24 @@ pub fn entered_by_captain(before: State, after: State, tx: Tx) -> Bool {
     (now?.entry == was?.entry or key.1 == tx.user_id)
       and (was is not none or tx.role < Role.marshal.rank())
   })
+}
+
+// Adding or removing a team that has times counts as changing them.
+pub fn timed_by_marshal(before: State, after: State, tx: Tx) -> Bool {
+  after.teams.all_changes(before.teams, (key, was, now) => {
+    if (now?.times else Times {}) == (was?.times else Times {}) { return true }
+    tx.role >= Role.marshal.rank()
+      and not before.teams.has((key.0, tx.user_id))
+      and phase_of(before, key.0) == :underway
+  })
+}
+
+pub fn times_have_passed(before: State, after: State, tx: Tx) -> Bool {
+  after.teams.all_new_values(
+    before.teams,
+    team => team.times,
+    times => {
+      (times.left_at else tx.now) <= tx.now and (times.returned_at else tx.now) <= tx.now
+    },
+  )
 }

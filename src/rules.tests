@@ -11,8 +11,9 @@ const noon = Moment.epoch() + 12h
 const cairn = Checkpoint { number: 1, valley_id: "v", name: "Cairn", clue: "", points: 10 }
 
 const goats = Team { entry: Entry { name: "Goats" } }
+const goats_back = Team { ..goats, times: Times { left_at: noon - 3h, returned_at: noon } }
 
-// The event "e" has one checkpoint. Ann's team is waiting to leave.
+// The event "e" has one checkpoint. Ann's team is waiting to leave, and Bo's is back.
 fn sample(phase: Phase) -> State {
   var db = State {}
   one_valley = Course {
@@ -23,6 +24,7 @@ fn sample(phase: Phase) -> State {
   db.events.put("e", Event { details: three_valleys(), phase, course: one_valley })
   post(edit db, "raven")
   db.teams.put(("e", "ann"), goats)
+  db.teams.put(("e", "bo"), goats_back)
   db
 }
 
@@ -92,4 +94,20 @@ test "only a hiker enters a team, and only they change its entry, until the clos
   expect not is_allowed(:closed, "di", :hiker, db => db.teams.put(("e", "di"), goats))
   expect is_allowed(:entries, "ann", :hiker, db => db.teams.remove(("e", "ann")))
   expect not is_allowed(:entries, "di", each(Role.all), db => db.teams.remove(("e", "ann")))
+}
+
+test "only an impartial marshal records times, while the event is underway" {
+  (phase, user_id, role) = (each(Phase.all), each("mia", "ann", "bo"), each(Role.all))
+  expect is_allowed(phase, user_id, role, db => db.teams.put(("e", "ann"), goats_back))
+    == (phase is :underway and user_id == "mia" and role is not :hiker)
+}
+
+test "a captain can't enter with times, or withdraw to be rid of them" {
+  expect not is_allowed(:underway, "di", :hiker, db => db.teams.put(("e", "di"), goats_back))
+  expect not is_allowed(:underway, "bo", :hiker, db => db.teams.remove(("e", "bo")))
+}
+
+test "no recorded time is in the future" {
+  times = each(Times { left_at: noon + 1s }, Times { left_at: noon, returned_at: noon + 1s })
+  expect not organizer_may(:underway, db => db.teams.put(("e", "ann"), Team { ..goats, times }))
 }

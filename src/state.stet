@@ -6,7 +6,7 @@ import server/saved_state
 import server/store
 import ../share/announcement { Details, Phase }
 import ../share/course { Course }
-import ../share/entrant { Entry }
+import ../share/entrant { Entry, Times }
 import ./roles { Role }
 import ./rules
 import ./words { Word }
@@ -24,7 +24,7 @@ pub data Event {
   last_number: Size = 0,
 }
 
-pub data Team { entry: Entry }
+pub data Team { entry: Entry, times: Times = Times {} }
 
 pub type State {
   // By user id. Show these to others, and not email addresses.
@@ -89,6 +89,16 @@ pub State is saved_state.Stored {
       rules.entered_by_captain(before, after, tx),
     )
     proved require entered_by_captain
+
+    timed_by_marshal = tx.keeps_rule(
+      "only an impartial marshal records times, while the event is underway",
+      rules.timed_by_marshal(before, after, tx),
+    )
+    proved require timed_by_marshal
+
+    times_have_passed =
+      tx.keeps_rule("no recorded time is in the future", rules.times_have_passed(before, after, tx))
+    proved require times_have_passed
   }
 
   fn invariants(before: State, after: State, edit checks: saved_state.Checks) {

@@ -2,12 +2,12 @@
 import calls { Edit, Seen }
 import unicode
 import server/backend { Now, User }
-import ../share/entrant { Entry }
+import ../share/entrant { Entry, Times }
 import ./access { Viewer }
 import ./phases
 import ./state { State, Team }
 
-pub data OwnTeam { id: Text, entry: Entry }
+pub data OwnTeam { id: Text, entry: Entry, times: Times }
 
 // `refusal` says why the user can't enter a team, if they can't.
 pub data TeamPage { team: OwnTeam?, refusal: Text? }
@@ -15,7 +15,7 @@ pub data TeamPage { team: OwnTeam?, refusal: Text? }
 export query mine(user: User, now: Now, db: State, event_id: Text) -> TeamPage {
   viewer = access.viewer_of(db, user, event_id)
   var page = TeamPage {
-    team: viewer.team.map(it => OwnTeam { id: viewer.id, entry: it.entry }),
+    team: viewer.team.map(it => OwnTeam { id: viewer.id, entry: it.entry, times: it.times }),
     refusal: none,
   }
 
@@ -44,6 +44,10 @@ export mutation withdraw(user: User, edit db: State, event_id: Text, seen: Seen<
   viewer = access.viewer_of(db, user, event_id)
   saved = viewer.own_team()
   phases.check_not_closed(viewer.event)
+  if saved.times.left_at is not none {
+    fail calls.invalid("Your team has already left, so it can't be withdrawn.")
+  }
+
   seen.check_unchanged(saved.entry)
   db.teams.remove((event_id, viewer.id))
 }

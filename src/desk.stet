@@ -1,0 +1,76 @@
+// The marshals' desk, which records when each team leaves and returns. Times are kept to the
+// second, as they're shown, so that anyone can check a penalty.
+import calls { Seen }
+import server/backend { Now, User }
+import ../share/entrant { Entry, Times }
+import ./access
+import ./phases
+import ./state { State, Team }
+
+// A team as a marshal saw it. Several may share the desk, so the one who presses second is told,
+// and doesn't replace the first one's time.
+pub data Timing { key team_id: Text, entry: Entry, times: Times }
+
+fn Timing.new(team_id: Str, team: Team) -> Timing {
+  Timing { team_id, entry: team.entry, times: team.times }
+}
+
+export query list(user: User, db: State, event_id: Text) -> List<Timing> {
+  viewer = access.marshal(db, user, event_id)
+  access.teams(db, viewer).map(((id, team)) => Timing(id, team))
+}
+
+export mutation send_off(user: User, now: Now, edit db: State, event_id: Text, seen: Seen<Timing>) {
+  team = team_to_time(db, user, event_id, seen.value.team_id)
+  if team.times.left_at is not none { fail calls.invalid("{team.entry.name} has already left.") }
+  record(edit db, event_id, seen, team, now, none)
+}
+
+export mutation check_in(user: User, now: Now, edit db: State, event_id: Text, seen: Seen<Timing>) {
+  team = team_to_time(db, user, event_id, seen.value.team_id)
+  if team.times.returned_at is not none { fail calls.invalid("{team.entry.name} is already back.") }
+  record(edit db, event_id, seen, team, team.times.left_at, now)
+}
+
+// For a time that was noted on paper, or a button that was pressed by mistake.
+export mutation correct(
+  user: User,
+  now: Now,
+  edit db: State,
+  event_id: Text,
+  seen: Seen<Timing>,
+  left_at: Moment?,
+  returned_at: Moment?,
+) {
+  team = team_to_time(db, user, event_id, seen.value.team_id)
+  if (left_at else now) > now or (returned_at else now) > now {
+    fail calls.invalid("That time hasn't come yet.")
+  }
+
+  record(edit db, event_id, seen, team, left_at, returned_at)
+}
+
+fn team_to_time(db: State, user: User, event_id: Str, team_id: Str) -> Team {
+  viewer = access.marshal(db, user, event_id)
+  phases.check_underway(viewer.event)
+  access.team_by_id(db, viewer, team_id)
+}
+
+fn record(
+  edit db: State,
+  event_id: Str,
+  seen: Seen<Timing>,
+  team: Team,
+  left: Moment?,
+  returned: Moment?,
+) {
+  team_id = seen.value.team_id
+  seen.check_unchanged(Timing(team_id, team))
+  (left_at, returned_at) =
+    (left.map(it => it.round_down(1s)), returned.map(it => it.round_down(1s)))
+  if not entrant.are_in_order(left_at, returned_at) {
+    fail calls.invalid("A team has to leave before it returns.")
+  }
+
+  db.teams.put((event_id, team_id), Team { ..team, times: Times { left_at, returned_at } })
+}
