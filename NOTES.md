@@ -49,3 +49,4 @@
 - Entries can't be opened or made once the event's day is over in every time zone. Nothing else happens by the date: an organizer starts and closes each event.
 - No two teams in an event share a name. A team can still enter while the event is underway.
 - Times are by the server's clock, to the whole second. A marshal can correct them until the close, which changes the score.
+- A countdown goes by the device's clock, and is only a guide.

@@ -9,22 +9,29 @@
   --forest: #214735;
   --cream: #f6efdd;
   --flag: light-dark(#b8480f, #f5a06b);
-  --paper: light-dark(#faf7f0, #141311);
+  --background: light-dark(#faf7f0, #141311);
 }
 
-body, .shell { background: var(--paper) }
-h1, h2, h3 { overflow-wrap: anywhere }
+h1, h2, h3 { font-family: var(--font-heading); overflow-wrap: anywhere }
 h1 { font-size: 2rem }
-h2 { font-size: 1.3rem }
+h2 { font-size: 1.5rem }
+.stats > div { padding: .8rem 1rem; border: 1px solid var(--border); border-radius: var(--radius); background: var(--card) }
+.stats { gap: .75rem }
 
 .tiles { display: grid; grid-template-columns: repeat(auto-fill, minmax(min(20rem, 100%), 1fr)); gap: 1rem }
 .pair { display: grid; grid-template-columns: repeat(auto-fit, minmax(min(11rem, 100%), 1fr)); gap: 1rem }
 .marker { display: inline-grid; flex: none; place-items: center; width: 2rem; height: 2rem; border: 2px solid var(--flag); border-radius: 50%; color: var(--flag); font-size: .85rem; font-weight: 700 }
 .word { font-family: ui-monospace, monospace; font-size: .9em; font-weight: 600; letter-spacing: .04em; color: var(--primary-text) }
+.figure { font: 700 clamp(2.2rem, 9vw, 4rem)/1.1 var(--font-heading); font-variant-numeric: lining-nums tabular-nums }
+.two-lines { display: grid; overflow-wrap: anywhere }
+.two-lines small { color: var(--muted-foreground); font-weight: 400 }
+.desk-buttons { flex-wrap: nowrap; --gap: .4rem }
+.desk-buttons > button:enabled:not(.ghost) { border-color: var(--primary); background: var(--primary); color: var(--primary-foreground) }
+dialog { white-space: normal }
 .apart { margin-inline-end: auto }
 .short-form { max-width: 32rem }
 .callout { padding: .8rem 1.2rem }
-.callout > p { flex: 1 1 18rem }
+.callout > p { flex: 1 1 18rem; max-width: none }
 
 @media print { .screen-only { display: none } }
 

@@ -1,4 +1,5 @@
 import tasks
+import test_tabs { css }
 import server/scenarios { wait }
 import ./account { signed_in }
 import ./fixtures { drafted, entered, leaves, move_on, returns, timing_of, underway }
@@ -71,5 +72,50 @@ test "a captain who has left can't withdraw, or time their team even if they're 
     expect ann.send(Server.desk.correct(event, seen, none, none)) fails e and e.kind is :forbidden
     expect ann.send(Server.teams.withdraw(event, Seen.of(seen.value.entry))) fails e
       and e.message == "Your team has already left, so it can't be withdrawn."
+  })
+}
+
+// ## Through the page
+
+test "the desk and the captain both follow a team's clock" with test_tabs {
+  play(() => {
+    event = underway()
+    (ann, _) = (entered(event, "ann", "Goats"), entered(event, "bo", "Hares"))
+    (tab, captain) =
+      (invited("mia", :marshal).0.open_tab("/events/{event}"), ann.open_tab("/events/{event}/team"))
+    tab.click("Marshal's desk")
+    tab.click("Send off Goats")
+    expect tab.texts(css(".stats dd")) == ["1", "1", "0", "0"]
+
+    tab.click("Correct the times of Goats")
+    tab.type("Left at", "06:02:10")
+    tab.click("Save times")
+    wait(Clock.now().round_up(1m) - Clock.now() + 500ms)
+    expect tab.is_visible("0:01:10 left") and captain.is_visible("0:01:10 left")
+    expect captain.has_text(css(".team-clock"), "by 9:02:10") and not captain.is_visible("Withdraw")
+
+    wait(71s)
+    expect tab.texts(css(".stats dd")) == ["1", "0", "1", "0"]
+      and captain.is_visible("0:00:01 over")
+    tab.click("Check in Goats")
+    expect tab.texts(css("td"))[..5]
+      == ["Goats", "Back", "6:02:10 AM", "9:02:11 AM", "3:00:01, 1 min late"]
+  })
+}
+
+test "one press checks in a team that another marshal sent off, even if the reply is lost"
+    with test_tabs {
+  play(() => {
+    event = underway()
+    _ = entered(event, "ann", "Goats")
+    tab = invited("mia", :marshal).0.open_tab("/events/{event}/desk")
+    leaves(event, "Goats")
+    wait(20s)
+    tab.set_network(:lost_reply(1))
+    pressed_at = Clock.now().round_down(1s)
+    tab.click("Check in Goats")
+    wait(45s)
+    expect timing_of(event, "Goats").value.times.returned_at == pressed_at
+    expect tab.texts(css(".stats dd")) == ["0", "0", "0", "1"]
   })
 }

@@ -5,6 +5,7 @@ import site
 import ./layout { Layout }
 import ./account_screen
 import ./course_screen
+import ./desk_screen
 import ./events_screen
 import ./people_screen
 import ./reset_screens

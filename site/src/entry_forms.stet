@@ -44,7 +44,9 @@ pub view TeamHeading(listing: Listing, team: OwnTeam) {
   <header>
     <hgroup><h2>{team.entry.name}</h2><p>{team.entry.members}</p></hgroup>
     if listing.phase is not :closed {
-      <button class="ghost" on.click={await withdraw()}>"Withdraw"</button>
+      if team.times.left_at is none {
+        <button class="ghost" on.click={await withdraw()}>"Withdraw"</button>
+      }
       <button class="ghost" on.click={@is_editing = true}>"Edit team"</button>
     }
   </header>

@@ -37,6 +37,10 @@ view EventLinks(overview: Overview) {
       <a href="/events/{@id}/team" aria-current={if @section == "team" { "page" }}>
         "My team"
       </a>
+    } else {
+      <a href="/events/{@id}/desk" aria-current={if @section == "desk" { "page" }}>
+        "Marshal's desk"
+      </a>
     }
   </nav>
 }

@@ -4,6 +4,7 @@ import ../../src/teams
 import ./entry_forms { EntryForm, TeamHeading }
 import ./event_header { EventHeader }
 import ./layout { Shell }
+import ./team_clock { TeamClock }
 
 view TeamScreen(event_id: Text) at "/events/{event_id}/team" in Shell {
   live overview = await Server.events.overview(event_id)
@@ -12,6 +13,11 @@ view TeamScreen(event_id: Text) at "/events/{event_id}/team" in Shell {
   <EventHeader overview={@overview}/>
   if @mine.team is some(team) {
     <TeamHeading listing={@overview.listing} team={team}/>
+    if @overview.listing.phase is :closed {
+      <p class="empty">"The event closed before your sheet was in, so your team has no score."</p>
+    } else if team.times.returned_at is none {
+      <TeamClock times={team.times} terms={@overview.listing.details.terms}/>
+    }
   } else if @mine.refusal is some(refusal) {
     <p class="empty">{refusal}</p>
   } else {

@@ -1,4 +1,5 @@
-// How the screens write points and lengths of time.
+// How the screens write points and times.
+import locale
 
 pub fn points(count: Int) -> Text { count.with_noun("point", "points") }
 
@@ -11,3 +12,22 @@ pub fn minutes(count: Int) -> Text {
 }
 
 expect minutes(45) == "45 min" and minutes(180) == "3 h" and minutes(61) == "1 h 1 min"
+
+pub fn stopwatch(length: Duration) -> Text {
+  seconds = length.seconds()
+  "{seconds / 3600}:{(seconds / 60 % 60).zero_pad(2)}:{(seconds % 60).zero_pad(2)}"
+}
+
+pub fn countdown(time_left: Duration) -> Text {
+  if time_left < 0s { "{stopwatch(-time_left)} over" } else { "{stopwatch(time_left)} left" }
+}
+
+expect countdown(25h + 2m + 3s) == "25:02:03 left" and countdown(-1s) == "0:00:01 over"
+
+pub fn lateness(late_minutes: Int) -> Text {
+  if late_minutes == 0 { "in time" } else { "{minutes(late_minutes)} late" }
+}
+
+pub fn time_of_day(at: Moment?) -> Text {
+  if at is some(moment) { locale.moment_time(moment, :medium) } else { "—" }
+}

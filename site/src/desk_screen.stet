@@ -1,0 +1,89 @@
+// The marshals' screen, where teams are sent off and checked in.
+import fields
+import extra/data_table
+import ../../share/announcement { Terms }
+import ../../share/entrant { Times }
+import ../../share/scoring
+import ../../src/desk { Timing }
+import ../../src/events { Listing }
+import ./desk_buttons { DeskButtons }
+import ./event_header { EventHeader }
+import ./layout { Shell }
+import ./ticking
+import ./wording
+
+table Status | label: Str    | tone: Literal {
+  waiting    | "Waiting"     | ""
+  out        | "On the hill" | "warning"
+  overdue    | "Overdue"     | "danger"
+  back       | "Back"        | "success"
+}
+
+fn status_of(times: Times, terms: Terms, now: Moment) -> Status {
+  due_at = times.due_at(terms) else return :waiting
+  if times.returned_at is not none { :back } else if now > due_at { :overdue } else { :out }
+}
+
+view DeskScreen(event_id: Text) at "/events/{event_id}/desk" in Shell {
+  live overview = await Server.events.overview(event_id)
+  live timings = await Server.desk.list(event_id)
+  live terms = @overview.listing.details.terms
+  live rows = @timings.map(timing => Row(timing, status_of(timing.times, @terms, ticking.now)))
+
+  <EventHeader overview={@overview}/>
+  if not @overview.listing.phase.has_started() {
+    <p class="alert">"You can send teams off once the organizer has started the event."</p>
+  }
+  <dl class="stats">
+    for status in Status.all {
+      <div><dt>{status.label}</dt><dd>"{@rows.count(row => row.status == status)}"</dd></div>
+    }
+  </dl>
+  <DeskTable listing={@overview.listing} timings={@timings} rows={@rows}/>
+}
+
+data Row { id: Text, name: Text, members: Text, status: Status, times: Times }
+
+Row is fields.Fields
+
+fn Row.new(timing: Timing, status: Status) -> Row {
+  Timing { team_id, entry, times } = timing
+  Row { id: team_id, name: entry.name, members: entry.members, status, times }
+}
+
+// The teams are in the order of their names, so that no row moves from under a marshal's finger.
+view DeskTable(listing: Listing, timings: List<Timing>, rows: List<Row>) {
+  live columns = [
+    data_table.column("name", "Team", cell_class: "wrap", also_shows: ["members"]),
+    data_table.column("status", "Status", cell_class: "card-top"),
+    data_table.column("times.left_at", "Left"),
+    data_table.column("times.returned_at", "Returned"),
+    data_table.column("clock", "Clock", has_data: false),
+    data_table.column("record", "Record", has_data: false),
+  ]
+  live table = data_table.table(rows, row => row.id, @columns, default_sort: "name")
+
+  <data_table.DataTable table={@table} label="Teams" empty="No team has entered yet.">
+    view cell(row, field) {
+      match field {
+        "name" => <div class="two-lines"><b>{row.name}</b><small>{row.members}</small></div>
+        "status" => <span class="badge {row.status.tone}">{row.status.label}</span>
+        "times.left_at" => "{wording.time_of_day(row.times.left_at)}"
+        "times.returned_at" => "{wording.time_of_day(row.times.returned_at)}"
+        "clock" => "{clock_text(row.times, listing.details.terms, ticking.now)}"
+        else => {
+          if listing.phase is :underway
+              and timings.first_where(it => it.team_id == row.id) is some(timing) {
+            <DeskButtons event_id={listing.id} timing={timing}/>
+          }
+        }
+      }
+    }
+  </data_table.DataTable>
+}
+
+fn clock_text(times: Times, terms: Terms, now: Moment) -> Text {
+  due_at = times.due_at(terms) else return "—"
+  time_out = times.time_out() else return wording.countdown(due_at - now)
+  "{wording.stopwatch(time_out)}, {wording.lateness(scoring.minutes_late(terms, time_out))}"
+}
