@@ -3,9 +3,10 @@
 import calls
 import server/backend { User }
 import server/private_rows
+import ../share/course { CheckpointNumber }
 import ./roles { Role }
 import ./state { Event, State, Team }
-import ./words { Word }
+import ./words { Sheet, Word }
 
 pub fn check_organizer(user: User) {
   if user.role < Role.organizer.rank() { fail calls.forbidden("Only an organizer can do that.") }
@@ -94,16 +95,34 @@ pub fn Viewer.sees_everything(self) -> Bool { @role is :organizer or @event.phas
 pub fn visible_words(db: State, viewer: Viewer) -> Map<Int, Word> {
   claim result.size == 0 or viewer.role is :organizer or viewer.event.phase is :closed
 
-  var visible = Map<Int, Word>()
-  if not viewer.sees_everything() { return visible }
-  for checkpoint in viewer.event.course.checkpoints {
-    visible[checkpoint.number] = posted_word(db, viewer.event_id, checkpoint.number)
-  }
-
-  visible
+  if viewer.sees_everything() { posted_words(db, viewer) } else { Map() }
 }
 
-fn posted_word(db: State, event_id: Str, number: Int) -> Word {
-  stored = db.words.get((event_id, number)) else panic("every checkpoint has a word")
-  stored.read(private_rows.read_as(event_id)) else panic("a word's owner is its event")
+// Whether a sheet is in is no secret.
+pub fn has_sheet(db: State, viewer: Viewer, team_id: Str) -> Bool {
+  db.sheets.has((viewer.event_id, team_id))
+}
+
+// A team's sheet and the checkpoints that it proves, if it's in and the viewer may see it.
+pub fn marked_sheet(db: State, viewer: Viewer, team_id: Str) -> (Sheet, List<CheckpointNumber>)? {
+  claim result is none
+    or team_id == viewer.id
+    or viewer.role is :organizer
+    or viewer.event.phase is :closed
+
+  if team_id != viewer.id and not viewer.sees_everything() { return none }
+  stored = try db.sheets.get((viewer.event_id, team_id))
+  sheet = try stored.read(private_rows.read_as(team_id))?.sheet
+  (sheet, words.mark(sheet, viewer.event.course, posted_words(db, viewer)))
+}
+
+fn posted_words(db: State, viewer: Viewer) -> Map<Int, Word> {
+  var posted = Map<Int, Word>()
+  for row in db.words.all().under(viewer.event_id) {
+    stored = row.value()
+    posted[row.key().1] =
+      stored.read(private_rows.read_as(viewer.event_id)) else panic("a word's owner is its event")
+  }
+
+  posted
 }

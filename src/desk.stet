@@ -47,6 +47,10 @@ export mutation correct(
     fail calls.invalid("That time hasn't come yet.")
   }
 
+  if returned_at is none and db.sheets.has((event_id, seen.value.team_id)) {
+    fail calls.invalid("{team.entry.name} has handed in its sheet, so it needs a time of return.")
+  }
+
   record(edit db, event_id, seen, team, left_at, returned_at)
 }
 

@@ -10,6 +10,7 @@ import ./desk { Timing }
 import ./events
 import ./phases
 import ./teams
+import ./words { Sheet }
 
 // It's on the day that a scene starts. Teams have three hours, and lose 2 points a minute.
 pub fn three_valleys() -> Details {
@@ -113,4 +114,21 @@ pub fn leaves(event: Str, team: Str) {
 
 pub fn returns(event: Str, team: Str) {
   signed_in("admin").send(Server.desk.check_in(event, timing_of(event, team)))
+}
+
+// Returns the captain of a new team that has just come back.
+pub fn walked(event: Str, captain: Str, team: Str, time_out: Duration) -> TestClient {
+  (client, now) = (entered(event, captain, team), Clock.now())
+  signed_in("admin").send(Server.desk.correct(event, timing_of(event, team), now - time_out, now))
+  client
+}
+
+// `typed` has a word for each checkpoint in turn, or "-" for one that's left out.
+pub fn sheet_of(typed: Str) -> Sheet {
+  var sheet = Sheet { words: Map() }
+  for i, word in typed.split(' ').list() {
+    if word != "-" { sheet.words[i + 1] = word }
+  }
+
+  sheet
 }

@@ -17,8 +17,8 @@ import ./people
 import ./routes
 import ./state { database }
 
-// Only these functions can look at a saved word.
-claim never uses private_rows.read_as except [access.visible_words]
+// Only these functions can look at a saved word or sheet.
+claim never uses private_rows.read_as except [access.visible_words, access.marked_sheet]
 
 fn main() {
   system.private_file_modes()  // so that this machine's other users can't read what it saves

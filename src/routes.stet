@@ -9,6 +9,7 @@ import ./events
 import ./people
 import ./phases
 import ./reset
+import ./sheets
 import ./state { database }
 import ./teams
 
@@ -28,6 +29,7 @@ pub fn add(edit router: backend.Router) {
   people.add_routes(edit router)
   phases.add_routes(edit router)
   reset.add_routes(edit router)
+  sheets.add_routes(edit router)
   teams.add_routes(edit router)
   backend.add_sign_out(edit router, database)
   router.background(() => account_mail.send_codes(database))

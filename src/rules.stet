@@ -86,3 +86,24 @@ pub fn times_have_passed(before: State, after: State, tx: Tx) -> Bool {
     },
   )
 }
+
+// ## Sheets
+
+pub fn sheet_is_final(before: State, after: State) -> Bool {
+  after.sheets.all_old_rows(before.sheets, _ => false)
+}
+
+pub fn handed_in_by_captain(before: State, after: State, tx: Tx) -> Bool {
+  after.sheets.all_changes(before.sheets, (key, _, now) => {
+    key.1 == tx.user_id and now?.owner == tx.user_id and phase_of(before, key.0) == :underway
+  })
+}
+
+pub fn sheet_means_back(before: State, after: State) -> Bool {
+  after.sheets.all_changes(before.sheets, (key, _, _) => is_back_or_has_no_sheet(after, key))
+    and after.teams.all_changes(before.teams, (key, _, _) => is_back_or_has_no_sheet(after, key))
+}
+
+fn is_back_or_has_no_sheet(db: State, key: (Text, Text)) -> Bool {
+  not db.sheets.has(key) or db.teams.get(key)?.times.returned_at is not none
+}

@@ -3,8 +3,8 @@
 import server/private_rows { Private }
 import ../share/course { Checkpoint, Course, Valley }
 import ../share/entrant { Entry }
-import ./fixtures { three_valleys }
-import ./state { Event, Team }
+import ./fixtures { sheet_of, three_valleys }
+import ./state { Event, Submission, Team }
 import ./words { Word }
 
 const noon = Moment.epoch() + 12h
@@ -13,7 +13,7 @@ const cairn = Checkpoint { number: 1, valley_id: "v", name: "Cairn", clue: "", p
 const goats = Team { entry: Entry { name: "Goats" } }
 const goats_back = Team { ..goats, times: Times { left_at: noon - 3h, returned_at: noon } }
 
-// The event "e" has one checkpoint. Ann's team is waiting to leave, and Bo's is back.
+// The event "e" has one checkpoint. Ann's team is waiting, Bo's is back, and Cy's sheet is in.
 fn sample(phase: Phase) -> State {
   var db = State {}
   one_valley = Course {
@@ -25,10 +25,17 @@ fn sample(phase: Phase) -> State {
   post(edit db, "raven")
   db.teams.put(("e", "ann"), goats)
   db.teams.put(("e", "bo"), goats_back)
+  db.teams.put(("e", "cy"), goats_back)
+  put_sheet(edit db, "cy", "crow")
   db
 }
 
 fn post(edit db: State, word: Word) { db.words.put(("e", 1), Private("e", word)) }
+
+fn put_sheet(edit db: State, team_id: Str, typed: Str) {
+  submission = Submission { sheet: sheet_of(typed), handed_in_at: noon }
+  db.sheets.put(("e", team_id), Private(team_id, submission))
+}
 
 fn edit_event(edit db: State, change: fn(edit Event)) { _ = db.events.update("e", change) }
 
@@ -110,4 +117,22 @@ test "a captain can't enter with times, or withdraw to be rid of them" {
 test "no recorded time is in the future" {
   times = each(Times { left_at: noon + 1s }, Times { left_at: noon, returned_at: noon + 1s })
   expect not organizer_may(:underway, db => db.teams.put(("e", "ann"), Team { ..goats, times }))
+}
+
+test "a sheet is never changed or removed" {
+  role = each(Role.all)
+  expect not is_allowed(:underway, "cy", role, db => put_sheet(edit db, "cy", "raven"))
+  expect not is_allowed(:underway, "cy", role, db => db.sheets.remove(("e", "cy")))
+}
+
+test "only its captain hands in a sheet, while the event is underway" {
+  (phase, user_id) = (each(Phase.all), each("ann", "bo"))
+  expect is_allowed(phase, user_id, each(Role.all), db => put_sheet(edit db, "bo", "raven"))
+    == (phase is :underway and user_id == "bo")
+}
+
+test "a team whose sheet is in is back" {
+  expect not is_allowed(:underway, "ann", :hiker, db => put_sheet(edit db, "ann", "raven"))
+  expect not organizer_may(:underway, db => db.teams.put(("e", "cy"), goats))
+  expect organizer_may(:underway, db => db.teams.put(("e", "bo"), goats))
 }

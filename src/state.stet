@@ -9,7 +9,7 @@ import ../share/course { Course }
 import ../share/entrant { Entry, Times }
 import ./roles { Role }
 import ./rules
-import ./words { Word }
+import ./words { Sheet, Word }
 
 // A form shows the message that follows each `where`.
 pub type UserName = Text
@@ -26,6 +26,8 @@ pub data Event {
 
 pub data Team { entry: Entry, times: Times = Times {} }
 
+pub data Submission { sheet: Sheet, handed_in_at: Moment }
+
 pub type State {
   // By user id. Show these to others, and not email addresses.
   pub names: store.Table<Text, UserName> = store.Table(),
@@ -36,6 +38,9 @@ pub type State {
 
   // By event and team. A team's id is its captain's, so nobody has two in one event.
   pub teams: store.Table<(Text, Text), Team> = store.Table(),
+
+  // By event and team. Their owner is the team.
+  pub sheets: store.Table<(Text, Text), Private<Submission>> = store.Table(),
 }
 
 pub State is store.Tables
@@ -99,9 +104,23 @@ pub State is saved_state.Stored {
     times_have_passed =
       tx.keeps_rule("no recorded time is in the future", rules.times_have_passed(before, after, tx))
     proved require times_have_passed
+
+    sheet_is_final =
+      tx.keeps_rule("a sheet is never changed or removed", rules.sheet_is_final(before, after))
+    proved require sheet_is_final
+
+    handed_in_by_captain = tx.keeps_rule(
+      "only its captain hands in a sheet, while the event is underway",
+      rules.handed_in_by_captain(before, after, tx),
+    )
+    proved require handed_in_by_captain
   }
 
   fn invariants(before: State, after: State, edit checks: saved_state.Checks) {
+    sheet_means_back =
+      checks.keeps_rule("a team whose sheet is in is back", rules.sheet_means_back(before, after))
+    proved require sheet_means_back
+
     checks.guard_rule(
       "every checkpoint has a number of its own, a valley and a word",
       rules.courses_are_whole(before, after),

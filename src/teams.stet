@@ -5,17 +5,19 @@ import server/backend { Now, User }
 import ../share/entrant { Entry, Times }
 import ./access { Viewer }
 import ./phases
+import ./sheets { Breakdown }
 import ./state { State, Team }
 
 pub data OwnTeam { id: Text, entry: Entry, times: Times }
 
 // `refusal` says why the user can't enter a team, if they can't.
-pub data TeamPage { team: OwnTeam?, refusal: Text? }
+pub data TeamPage { team: OwnTeam?, breakdown: Breakdown?, refusal: Text? }
 
 export query mine(user: User, now: Now, db: State, event_id: Text) -> TeamPage {
   viewer = access.viewer_of(db, user, event_id)
   var page = TeamPage {
     team: viewer.team.map(it => OwnTeam { id: viewer.id, entry: it.entry, times: it.times }),
+    breakdown: sheets.breakdown_of(db, viewer, viewer.id),
     refusal: none,
   }
 

@@ -1,9 +1,31 @@
-// The words that are posted at checkpoints, and how they're compared.
+// The words that are posted at checkpoints, and how a team's are checked against them.
 import text_search
 import unicode
+import ../share/course { CheckpointNumber, Course }
 
 pub type Word = Text
   where not it.is_blank() and it.char_count() <= 40, "Enter a word of up to 40 characters."
+
+pub type Answer = Text where it.char_count() <= 40, "No word is longer than 40 characters."
+
+// The words are by checkpoint number, so there's no room for a second guess at one.
+pub data Sheet { words: Map<Int, Answer> }
+
+// Returns the numbers of the checkpoints that the sheet proves.
+pub fn mark(sheet: Sheet, course: Course, posted: Map<Int, Word>) -> List<CheckpointNumber> {
+  claim every checkpoint in course.checkpoints {
+    result.has(checkpoint.number)
+      == (sheet.words.get(checkpoint.number) is some(answer)
+        and posted.get(checkpoint.number) is some(correct)
+        and is_match(answer, correct))
+  }
+
+  course.checkpoints.map(checkpoint => checkpoint.number).filter(number => {
+    sheet.words.get(number) is some(typed)
+      and posted.get(number) is some(word)
+      and is_match(typed, word)
+  })
+}
 
 // Words are copied in the rain and typed on phones, so capitals, accents and spaces don't count.
 fn spelling(word: Str) -> Text { text_search.fold(unicode.name_key(word)).replace(" ", "") }

@@ -1,0 +1,71 @@
+// Handing in a sheet of words, and what it scored.
+import calls
+import time
+import server/backend { Now, User }
+import server/private_rows { Private }
+import ../share/announcement { Terms }
+import ../share/course { CheckpointNumber, Course }
+import ../share/entrant { Entry, Times }
+import ../share/scoring { Score }
+import ./access { Viewer }
+import ./phases
+import ./state { State, Submission }
+import ./words { Sheet, Word }
+
+// `correct_words` is empty for someone who may not see them.
+pub data Breakdown {
+  entry: Entry,
+  times: Times,
+  time_out: time.Seconds,
+  course: Course,
+  terms: Terms,
+  sheet: Sheet,
+  found: List<CheckpointNumber>,
+  score: Score,
+  correct_words: Map<Int, Word>,
+}
+
+// No refusal here depends on the correct words, so a team can't use one to test a guess.
+export mutation hand_in(user: User, now: Now, edit db: State, event_id: Text, sheet: Sheet) {
+  viewer = access.viewer_of(db, user, event_id)
+  team = viewer.own_team()
+  if access.has_sheet(db, viewer, viewer.id) {
+    fail calls.invalid("Your team has already handed in its sheet.")
+  }
+
+  phases.check_underway(viewer.event)
+  if team.times.returned_at is none {
+    fail calls.invalid("Check in with a marshal before you hand in your sheet.")
+  }
+
+  for number, _ in sheet.words {
+    if not viewer.event.course.checkpoints.any(checkpoint => checkpoint.number == number) {
+      fail calls.invalid("There's no checkpoint {number} on this course.")
+    }
+  }
+
+  db.sheets.insert((event_id, viewer.id), Private(viewer.id, Submission {
+    sheet,
+    handed_in_at: now,
+  }))
+}
+
+// Returns none if the team has no sheet in, or the viewer may not see it. A score is never saved,
+// so it follows any correction to a time or a word.
+pub fn breakdown_of(db: State, viewer: Viewer, team_id: Str) -> Breakdown? {
+  (sheet, found) = try access.marked_sheet(db, viewer, team_id)
+  team = access.team_by_id(db, viewer, team_id)
+  time_out = team.times.time_out() else panic("a team whose sheet is in is back")
+  terms = viewer.event.details.terms
+  Breakdown {
+    entry: team.entry,
+    times: team.times,
+    time_out,
+    course: viewer.event.course,
+    terms,
+    score: scoring.score(viewer.event.course, terms, found, time_out),
+    sheet,
+    found,
+    correct_words: access.visible_words(db, viewer),
+  }
+}

@@ -1,0 +1,101 @@
+import calls { Edit }
+import tasks
+import server/scenarios { TestClient, kill, start }
+import ./account { joined, signed_in }
+import ./courses { CheckpointForm }
+import ./desk
+import ./fixtures { entered, leaves, move_on, sheet_of, timing_of, underway, walked }
+import ./main { play }
+import ./teams
+
+with scenarios
+
+fn own_score(captain: TestClient, event: Str) -> Score? {
+  captain.send(Server.teams.mine(event)).breakdown?.score
+}
+
+test "a word only scores at its own checkpoint" {
+  play(() => {
+    event = underway()
+    ann = walked(event, "ann", "Goats", 3h + 1s)
+    ann.send(Server.sheets.hand_in(event, sheet_of("Bracken dipper raven raven juniper ARETE")))
+    expect own_score(ann, event)
+      == Score { points: 130, bonus: 30, late_minutes: 1, penalty: 2, total: 158 }
+  })
+}
+
+test "of two sheets sent at once, one counts, and a third is refused after a restart" {
+  play(() => {
+    event = underway()
+    ann = walked(event, "ann", "Goats", 2h)
+    attempts = ["bracken", "- dipper"].map(typed => Server.sheets.hand_in(event, sheet_of(typed)))
+    replies = simulate(only: [], () => tasks.map_index(2, i => ann.post_call(attempts[i])))
+    expect replies.count(reply => reply.status() == 200) == 1
+
+    kill()
+    start([])
+    expect ann.send(Server.sheets.hand_in(event, sheet_of("- - raven"))) fails e
+      and e.message == "Your team has already handed in its sheet."
+    expect own_score(ann, event)?.total == if replies[0].status() == 200 { 10 } else { 20 }
+  })
+}
+
+test "a sheet that's sent again after a crash or a lost reply is taken as the same one" {
+  play(() => {
+    event = underway()
+    ann = walked(event, "ann", "Goats", 2h)
+    (same_call, handing_in) = (
+      ann.with_header("idempotency-key", "sheet"),
+      Server.sheets.hand_in(event, sheet_of("bracken")),
+    )
+    _ = simulate(() => same_call.post_call(handing_in))
+    same_call.send(handing_in)
+    expect own_score(ann, event)?.total == 10
+  })
+}
+
+test "a sheet is refused with no team, from the hill, with a stray checkpoint or after the close" {
+  play(() => {
+    event = underway()
+    (ann, bo) = (entered(event, "ann", "Goats"), walked(event, "bo", "Hares", 2h))
+    leaves(event, "Goats")
+    handing_in = Server.sheets.hand_in(event, sheet_of("bracken"))
+    expect joined("cy").send(handing_in) fails e and e.message == "You have no team in this event."
+    expect ann.send(handing_in) fails e and e.message.starts_with("Check in with a marshal")
+    expect bo.send(Server.sheets.hand_in(event, sheet_of("- - - - - - - - otter"))) fails e
+      and e.message == "There's no checkpoint 9 on this course."
+
+    move_on(event)
+    expect bo.send(handing_in) fails e and e.message.starts_with("This event has closed")
+  })
+}
+
+test "a score follows a corrected word or time, but its team stays back" {
+  play(() => {
+    (olga, event) = (signed_in("admin"), underway())
+    ann = walked(event, "ann", "Goats", 3h + 10m)
+    ann.send(Server.sheets.hand_in(event, sheet_of("bracken - - - shale")))
+    expect own_score(ann, event)?.total == 0
+
+    saved = CheckpointForm {
+      name: "Sty Head",
+      clue: "Behind the rescue box",
+      points: 35,
+      word: "slate",
+    }
+
+    _ = olga.send(Server.courses.update_checkpoint(event, 5, Edit.of(saved, CheckpointForm {
+      ..saved,
+      word: "shale",
+    })))
+
+    expect own_score(ann, event)?.total == 25
+
+    seen = timing_of(event, "Goats")
+    left_at = seen.value.times.left_at else never
+    expect olga.send(Server.desk.correct(event, seen, left_at, none)) fails e
+      and e.message == "Goats has handed in its sheet, so it needs a time of return."
+    olga.send(Server.desk.correct(event, seen, left_at, left_at + 3h))
+    expect own_score(ann, event)?.total == 45
+  })
+}
