@@ -21,6 +21,7 @@ h2 { font-size: 1.5rem }
 .tiles { display: grid; grid-template-columns: repeat(auto-fill, minmax(min(20rem, 100%), 1fr)); gap: 1rem }
 .pair { display: grid; grid-template-columns: repeat(auto-fit, minmax(min(11rem, 100%), 1fr)); gap: 1rem }
 .marker { display: inline-grid; flex: none; place-items: center; width: 2rem; height: 2rem; border: 2px solid var(--flag); border-radius: 50%; color: var(--flag); font-size: .85rem; font-weight: 700 }
+.marker.punched { background: var(--flag); color: var(--card) }
 .word { font-family: ui-monospace, monospace; font-size: .9em; font-weight: 600; letter-spacing: .04em; color: var(--primary-text) }
 .figure { font: 700 clamp(2.2rem, 9vw, 4rem)/1.1 var(--font-heading); font-variant-numeric: lining-nums tabular-nums }
 .two-lines { display: grid; overflow-wrap: anywhere }

@@ -1,5 +1,6 @@
 import calls { Edit }
 import tasks
+import test_tabs { css }
 import server/scenarios { TestClient, kill, start }
 import ./account { joined, signed_in }
 import ./courses { CheckpointForm }
@@ -97,5 +98,44 @@ test "a score follows a corrected word or time, but its team stays back" {
       and e.message == "Goats has handed in its sheet, so it needs a time of return."
     olga.send(Server.desk.correct(event, seen, left_at, left_at + 3h))
     expect own_score(ann, event)?.total == 45
+  })
+}
+
+// ## Through the page
+
+test "a captain types their words, keeps them through a reload, and reads the breakdown"
+    with test_tabs {
+  play(() => {
+    event = underway()
+    tab = walked(event, "ann", "Goats", 3h + 4m + 1s).open_tab("/events/{event}/team")
+    tab.type("Ritson's Force", "dipper")
+    tab.type("Sty Head", "slat")
+    tab.type("Emerald Pool", " ")
+    tab.type("Maiden Castle", "Heather")
+    tab.type("Burnmoor Tarn", "curlew")
+    tab.reload()
+    expect tab.is_visible("4 of 8 checkpoints filled in")
+    tab.click("Hand in sheet")
+    tab.click("Cancel")
+    expect tab.value("Sty Head") == "slat"
+    tab.click("Hand in sheet")
+    tab.click("Hand it in")
+
+    expect tab.texts(css(".stats dd")).join(" | ")
+      == "90 | 3 of 8 proved | +60 | 1 of 3 complete | −10 | 5 min late × 2 | 140 | of a possible 390"
+    expect tab.texts(css(".earned")) == ["0", "+20", "0", "0", "0", "0", "+25", "+45"]
+    expect tab.texts(css(".marked .badge")) == ["2 short of +30", "3 short of +50", "Complete, +60"]
+    expect tab.is_visible("“slat” isn't the word") and not tab.screen().contains("slate")
+    expect tab.has_text(css("main"), "Out for 3:04:01")
+  })
+}
+
+test "a very late team is shown a total of zero" with test_tabs {
+  play(() => {
+    event = underway()
+    ann = walked(event, "ann", "Goats", 4h)
+    ann.send(Server.sheets.hand_in(event, sheet_of("bracken")))
+    expect ann.open_tab("/events/{event}/team").texts(css(".stats dd"))[4..]
+      == ["−120", "60 min late × 2", "0", "A total stops at zero"]
   })
 }

@@ -1,22 +1,30 @@
 // A captain's screen, which follows their team through the event.
+import ../../src/courses
 import ../../src/events
 import ../../src/teams
 import ./entry_forms { EntryForm, TeamHeading }
 import ./event_header { EventHeader }
 import ./layout { Shell }
+import ./score_card { ScoreCard }
+import ./sheet_form { SheetForm }
 import ./team_clock { TeamClock }
 
 view TeamScreen(event_id: Text) at "/events/{event_id}/team" in Shell {
   live overview = await Server.events.overview(event_id)
+  live shown = await Server.courses.show(event_id)
   live mine = await Server.teams.mine(event_id)
 
   <EventHeader overview={@overview}/>
   if @mine.team is some(team) {
     <TeamHeading listing={@overview.listing} team={team}/>
-    if @overview.listing.phase is :closed {
+    if @mine.breakdown is some(breakdown) {
+      <ScoreCard breakdown={breakdown}/>
+    } else if @overview.listing.phase is :closed {
       <p class="empty">"The event closed before your sheet was in, so your team has no score."</p>
     } else if team.times.returned_at is none {
       <TeamClock times={team.times} terms={@overview.listing.details.terms}/>
+    } else {
+      <SheetForm event_id={event_id} course={@shown.course}/>
     }
   } else if @mine.refusal is some(refusal) {
     <p class="empty">{refusal}</p>

@@ -3,6 +3,10 @@ import locale
 
 pub fn points(count: Int) -> Text { count.with_noun("point", "points") }
 
+pub fn signed(count: Int) -> Text {
+  if count > 0 { "+{count}" } else if count < 0 { "−{-count}" } else { "0" }
+}
+
 pub fn minutes(count: Int) -> Text {
   match (count / 60, count % 60) {
     (0, rest) => "{rest} min"

@@ -1,0 +1,63 @@
+// Where a team that's back types in its words.
+import editing { Draft }
+import widgets/dialog
+import ../../share/course { Checkpoint, CheckpointNumber, Course }
+import ../../src/sheets
+import ../../src/words { Answer, Sheet }
+
+data Line { key number: CheckpointNumber, word: Answer = "" }
+data Typed { lines: List<Line> }
+
+pub view SheetForm(event_id: Text, course: Course) {
+  var draft = Draft.of(Typed { lines: course.checkpoints.map(it => Line { number: it.number }) })
+  live filled = @draft.lines.count(line => not line.word.text().is_blank())
+  live tally = "{@filled} of {course.checkpoints.size} checkpoints filled in"
+
+  fn hand_in(typed: Typed) {
+    answered = typed.lines.filter(line => not line.word.is_blank())
+    sheet = Sheet { words: Map.of(answered, line => (Int(line.number), line.word)) }
+    warning = "You have {@tally}. You can't add or change a word afterward."
+    if await dialog.confirm("Hand in your sheet?", detail: warning, accept: "Hand it in") {
+      await Server.sheets.hand_in(event_id, sheet)
+    }
+  }
+
+  <form class="sheet-form" edits={edit @draft} key={event_id} on.submit={await hand_in(form)}>
+    <p>
+      "Welcome back! Type the word from each checkpoint that you reached, and leave the rest blank. Capitals, accents and spaces don't matter."
+    </p>
+    <div class="tiles">
+      for valley in course.valleys {
+        <div class="card stack">
+          <h3>{valley.name}</h3>
+          for i, checkpoint in course.checkpoints if checkpoint.valley_id == valley.id {
+            <WordField checkpoint={checkpoint} word={edit @draft.lines[i].word}/>
+          }
+        </div>
+      }
+    </div>
+    <div class="card row callout">
+      <p><b>{@tally}</b>". A sheet can only be handed in once."</p>
+      <button class="primary">"Hand in sheet"</button>
+    </div>
+  </form>
+}
+
+// A phone mustn't "correct" a word, or offer it to the next team that borrows it.
+view WordField(checkpoint: Checkpoint, edit word: Draft<Answer>) {
+  <div class="word-field">
+    <span class="marker">"{checkpoint.number}"</span>
+    <div>
+      <label>
+        {checkpoint.name}
+        <input
+          value={edit @word}
+          autocomplete="off"
+          autocapitalize="none"
+          autocorrect="off"
+          spellcheck="false"
+        />
+      </label>
+    </div>
+  </div>
+}
