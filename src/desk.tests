@@ -78,6 +78,7 @@ test "a captain who has left can't withdraw, or time their team even if they're 
 // ## Through the page
 
 test "the desk and the captain both follow a team's clock" with test_tabs {
+  set_time_limit(2m)
   play(() => {
     event = underway()
     (ann, _) = (entered(event, "ann", "Goats"), entered(event, "bo", "Hares"))

@@ -38,16 +38,19 @@ export mutation hand_in(user: User, now: Now, edit db: State, event_id: Text, sh
     fail calls.invalid("Check in with a marshal before you hand in your sheet.")
   }
 
-  for number, _ in sheet.words {
-    if not viewer.event.course.checkpoints.any(checkpoint => checkpoint.number == number) {
-      fail calls.invalid("There's no checkpoint {number} on this course.")
-    }
-  }
+  for number, _ in sheet.words { check_on_course(viewer.event.course, number) }
+  if sheet.detour is some(detour) { check_on_course(viewer.event.course, detour.number) }
 
   db.sheets.insert((event_id, viewer.id), Private(viewer.id, Submission {
     sheet,
     handed_in_at: now,
   }))
+}
+
+fn check_on_course(course: Course, number: Int) {
+  if not course.checkpoints.any(checkpoint => checkpoint.number == number) {
+    fail calls.invalid("There's no checkpoint {number} on this course.")
+  }
 }
 
 // Returns none if the team has no sheet in, or the viewer may not see it. A score is never saved,

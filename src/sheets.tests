@@ -2,6 +2,7 @@ import calls { Edit }
 import tasks
 import test_tabs { css }
 import server/scenarios { TestClient, kill, start }
+import ../share/detours { Detour }
 import ./account { joined, signed_in }
 import ./courses { CheckpointForm }
 import ./desk
@@ -134,8 +135,46 @@ test "a very late team is shown a total of zero" with test_tabs {
   play(() => {
     event = underway()
     ann = walked(event, "ann", "Goats", 4h)
-    ann.send(Server.sheets.hand_in(event, sheet_of("bracken")))
-    expect ann.open_tab("/events/{event}/team").texts(css(".stats dd"))[4..]
+    sheet = Sheet { ..sheet_of("bracken"), detour: Detour { number: 1, minutes: 70 } }
+    ann.send(Server.sheets.hand_in(event, sheet))
+    tab = ann.open_tab("/events/{event}/team")
+    expect tab.is_visible("It made no difference.")
+      and tab.has_text(css(".verdict"), "stops at zero")
+    expect tab.texts(css(".stats dd"))[4..]
       == ["−120", "60 min late × 2", "0", "A total stops at zero"]
+  })
+}
+
+test "a detour is weighed with the bonus that it completed, and only its late minutes"
+    with test_tabs {
+  play(() => {
+    event = underway()
+    tab = walked(event, "ann", "Goats", 3h + 24m + 30s).open_tab("/events/{event}/team")
+    tab.type("Ritson's Force", "dipper")
+    tab.type("Maiden Castle", "heather")
+    tab.type("Burnmoor Tarn", "curlew")
+    tab.type("Last checkpoint", "8. Burnmoor Tarn")
+    tab.click("Hand in sheet")
+    expect tab.is_visible("Say roughly how many minutes your last checkpoint added.")
+    tab.type("Minutes that it added", "40")
+    tab.click("Hand in sheet")
+    tab.click("Hand it in")
+
+    // They have 20 + 25 + 45 + 60 − 25 × 2. Without the tarn they'd have been in time with 20 + 25.
+    expect tab.is_visible("Yes, it gained 55 points.")
+      and tab.texts(css(".verdict b")) == ["100", "45"]
+    expect tab.is_visible(
+      "It earned 105 points with its valley's bonus, and added 50 to the late penalty."
+    )
+    expect tab.attribute(css(".fill:not(.best)"), "style")?.contains("45%") == true
+
+    tab.type("Last checkpoint", "2. Ritson's Force")
+    tab.type("Minutes that it added", "15")
+    expect tab.is_visible("No, it cost 10 points.")
+      and tab.texts(css(".verdict b")) == ["100", "110"]
+    tab.type("Minutes that it added", "10")
+    expect tab.is_visible("It made no difference.")
+    tab.type("Last checkpoint", "5. Sty Head")
+    expect tab.is_visible("No, it cost 20 points.")
   })
 }

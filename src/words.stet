@@ -2,6 +2,7 @@
 import text_search
 import unicode
 import ../share/course { CheckpointNumber, Course }
+import ../share/detours { Detour }
 
 pub type Word = Text
   where not it.is_blank() and it.char_count() <= 40, "Enter a word of up to 40 characters."
@@ -9,7 +10,7 @@ pub type Word = Text
 pub type Answer = Text where it.char_count() <= 40, "No word is longer than 40 characters."
 
 // The words are by checkpoint number, so there's no room for a second guess at one.
-pub data Sheet { words: Map<Int, Answer> }
+pub data Sheet { words: Map<Int, Answer>, detour: Detour? = none }
 
 // Returns the numbers of the checkpoints that the sheet proves.
 pub fn mark(sheet: Sheet, course: Course, posted: Map<Int, Word>) -> List<CheckpointNumber> {

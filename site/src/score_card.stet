@@ -3,10 +3,12 @@ import icons { Icon }
 import ../../share/course { Checkpoint, Valley }
 import ../../share/scoring
 import ../../src/sheets { Breakdown }
+import ./detour_card { DetourCard }
 import ./wording
 
 pub view ScoreCard(breakdown: Breakdown) {
   <Sum breakdown={breakdown}/>
+  <DetourCard breakdown={breakdown}/>
   <div class="tiles">
     for valley in breakdown.course.valleys { <MarkedValley breakdown={breakdown} valley={valley}/> }
   </div>

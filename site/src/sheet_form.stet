@@ -1,12 +1,31 @@
 // Where a team that's back types in its words.
+import calls
 import editing { Draft }
 import widgets/dialog
+import ../../share/announcement { Minutes }
 import ../../share/course { Checkpoint, CheckpointNumber, Course }
+import ../../share/detours { Detour }
 import ../../src/sheets
 import ../../src/words { Answer, Sheet }
+import ./detour_card { CheckpointOptions }
+import ./layout { Field }
 
 data Line { key number: CheckpointNumber, word: Answer = "" }
-data Typed { lines: List<Line> }
+data Typed { lines: List<Line>, last: CheckpointNumber? = none, minutes: Minutes? = none }
+
+fn Typed.sheet(self) -> Sheet {
+  answered = @lines.filter(line => not line.word.is_blank())
+  Sheet { words: Map.of(answered, line => (Int(line.number), line.word)), detour: @detour() }
+}
+
+fn Typed.detour(self) -> Detour? {
+  number = try @last
+  minutes = @minutes else fail calls.invalid(
+    "Say roughly how many minutes your last checkpoint added.",
+    field: "minutes",
+  )
+  Detour { number, minutes }
+}
 
 pub view SheetForm(event_id: Text, course: Course) {
   var draft = Draft.of(Typed { lines: course.checkpoints.map(it => Line { number: it.number }) })
@@ -14,8 +33,7 @@ pub view SheetForm(event_id: Text, course: Course) {
   live tally = "{@filled} of {course.checkpoints.size} checkpoints filled in"
 
   fn hand_in(typed: Typed) {
-    answered = typed.lines.filter(line => not line.word.is_blank())
-    sheet = Sheet { words: Map.of(answered, line => (Int(line.number), line.word)) }
+    sheet = typed.sheet()
     warning = "You have {@tally}. You can't add or change a word afterward."
     if await dialog.confirm("Hand in your sheet?", detail: warning, accept: "Hand it in") {
       await Server.sheets.hand_in(event_id, sheet)
@@ -35,6 +53,21 @@ pub view SheetForm(event_id: Text, course: Course) {
           }
         </div>
       }
+    </div>
+    <div class="card stack">
+      <hgroup>
+        <h3>"Did you go for one more?"</h3>
+        <p>
+          "Tell us about your last detour, and we'll work out whether it paid off. This is optional."
+        </p>
+      </hgroup>
+      <div class="pair short-form">
+        <label>
+          "Last checkpoint"
+          <select value={edit @draft.last}><CheckpointOptions course={course}/></select>
+        </label>
+        <Field label="Minutes that it added" inputmode="numeric" value={edit @draft.minutes}/>
+      </div>
     </div>
     <div class="card row callout">
       <p><b>{@tally}</b>". A sheet can only be handed in once."</p>

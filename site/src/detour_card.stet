@@ -1,0 +1,78 @@
+// Says whether a team's last detour paid off, and lets them weigh up any other.
+import ../../share/announcement { Minutes }
+import ../../share/course { CheckpointNumber, Course }
+import ../../share/detours { Detour }
+import ../../share/scoring { Score }
+import ../../src/sheets { Breakdown }
+import ./layout { Field }
+import ./wording
+
+pub view DetourCard(breakdown: Breakdown) {
+  var number: CheckpointNumber? = breakdown.sheet.detour?.number
+  var minutes: Minutes? = breakdown.sheet.detour?.minutes
+
+  <div class="card detour">
+    <div class="stack">
+      <hgroup>
+        <h2>"Did that last detour pay off?"</h2>
+        <p>"Try any checkpoint and any time. It won't change the score."</p>
+      </hgroup>
+      <div class="pair" data-never-store="">
+        <label>
+          "Last checkpoint"
+          <select value={edit @number}><CheckpointOptions course={breakdown.course}/></select>
+        </label>
+        <Field label="Minutes that it added" type="number" min="1" value={edit @minutes}/>
+      </div>
+    </div>
+    if @number is some(number) and @minutes is some(minutes) {
+      Breakdown { course, terms, found, time_out, .. } = breakdown
+      skipped = detours.score_without(Detour { number, minutes }, course, terms, found, time_out)
+      <Verdict walked={breakdown.score} skipped={skipped}/>
+    } else {
+      <p class="empty">"Choose a checkpoint, and say roughly how many minutes it added."</p>
+    }
+  </div>
+}
+
+pub view CheckpointOptions(course: Course) {
+  <option value="">"Not chosen"</option>
+  for checkpoint in course.checkpoints {
+    <option value={checkpoint.number}>"{checkpoint.number}. {checkpoint.name}"</option>
+  }
+}
+
+view Verdict(walked: Score, skipped: Score) {
+  live gain = walked.total - skipped.total
+  live earned = walked.points + walked.bonus - skipped.points - skipped.bonus
+  live lost = walked.penalty - skipped.penalty
+  live longest = max(1, max(walked.total, skipped.total))
+
+  <div class="stack verdict" role="status">
+    if @gain > 0 {
+      <h3 class="success">"Yes, it gained {wording.points(@gain)}."</h3>
+    } else if @gain < 0 {
+      <h3 class="danger">"No, it cost {wording.points(-@gain)}."</h3>
+    } else {
+      <h3>"It made no difference."</h3>
+    }
+    <Bar label="As walked" total={walked.total} longest={@longest}/>
+    <Bar label="Skipping it" total={skipped.total} longest={@longest}/>
+    <p class="muted">
+      "It earned {wording.points(@earned)}"
+      if walked.bonus > skipped.bonus { " with its valley's bonus" }
+      ", and added {@lost} to the late penalty."
+      if @gain != @earned - @lost { " A total stops at zero, so not all of that counts." }
+    </p>
+  </div>
+}
+
+view Bar(label: Str, total: Int, longest: Int) {
+  <div class="comparison">
+    <span>{label}</span>
+    <div class="track">
+      <div class="fill" class.best={total == longest} style.width="{total * 100 / longest}%"></div>
+    </div>
+    <b>"{total}"</b>
+  </div>
+}
