@@ -15,9 +15,14 @@ fn Timing.new(team_id: Str, team: Team) -> Timing {
   Timing { team_id, entry: team.entry, times: team.times }
 }
 
-export query list(user: User, db: State, event_id: Text) -> List<Timing> {
+pub data ListedTeam { timing: Timing, has_sheet: Bool }
+
+export query list(user: User, db: State, event_id: Text) -> List<ListedTeam> {
   viewer = access.marshal(db, user, event_id)
-  access.teams(db, viewer).map(((id, team)) => Timing(id, team))
+  access.teams(db, viewer).map(((id, team)) => ListedTeam {
+    timing: Timing(id, team),
+    has_sheet: access.has_sheet(db, viewer, id),
+  })
 }
 
 export mutation send_off(user: User, now: Now, edit db: State, event_id: Text, seen: Seen<Timing>) {

@@ -86,7 +86,7 @@ test "the desk and the captain both follow a team's clock" with test_tabs {
       (invited("mia", :marshal).0.open_tab("/events/{event}"), ann.open_tab("/events/{event}/team"))
     tab.click("Marshal's desk")
     tab.click("Send off Goats")
-    expect tab.texts(css(".stats dd")) == ["1", "1", "0", "0"]
+    expect tab.texts(css(".stats dd")) == ["1", "1", "0", "0", "0"]
 
     tab.click("Correct the times of Goats")
     tab.type("Left at", "06:02:10")
@@ -96,7 +96,7 @@ test "the desk and the captain both follow a team's clock" with test_tabs {
     expect captain.has_text(css(".team-clock"), "by 9:02:10") and not captain.is_visible("Withdraw")
 
     wait(71s)
-    expect tab.texts(css(".stats dd")) == ["1", "0", "1", "0"]
+    expect tab.texts(css(".stats dd")) == ["1", "0", "1", "0", "0"]
       and captain.is_visible("0:00:01 over")
     tab.click("Check in Goats")
     expect tab.texts(css("td"))[..5]
@@ -117,6 +117,6 @@ test "one press checks in a team that another marshal sent off, even if the repl
     tab.click("Check in Goats")
     wait(45s)
     expect timing_of(event, "Goats").value.times.returned_at == pressed_at
-    expect tab.texts(css(".stats dd")) == ["0", "0", "0", "1"]
+    expect tab.texts(css(".stats dd")) == ["0", "0", "0", "1", "0"]
   })
 }

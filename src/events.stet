@@ -36,7 +36,7 @@ export query overview(user: User, db: State, event_id: Text) -> Overview {
   Overview {
     listing: Listing(viewer),
     role: viewer.role,
-    progress: Progress { event_id, phase: viewer.event.phase },
+    progress: phases.progress(db, viewer),
     may_edit: viewer.role is :organizer and viewer.event.phase is not :closed,
     may_set_course: viewer.role is :organizer and not viewer.event.phase.has_started(),
   }

@@ -104,7 +104,7 @@ pub fn entered(event: Str, captain: Str, name: Str) -> TestClient {
 }
 
 pub fn timing_of(event: Str, team: Str) -> Seen<Timing> {
-  timings = signed_in("admin").send(Server.desk.list(event))
+  timings = signed_in("admin").send(Server.desk.list(event)).map(it => it.timing)
   Seen.of(timings.first_where(it => it.entry.name == team) else panic("no such team"))
 }
 

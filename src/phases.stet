@@ -4,17 +4,27 @@ import time
 import server/backend { Now, User }
 import ../share/announcement { Phase }
 import ../share/course { Course }
-import ./access
+import ./access { Viewer }
 import ./state { Event, State }
 
-// What an organizer goes by in moving an event on.
-pub data Progress { event_id: Text, phase: Phase }
+// What an organizer goes by in moving an event on. `unfinished` counts the teams that have left and
+// have no sheet in.
+pub data Progress { event_id: Text, phase: Phase, unfinished: Int }
+
+pub fn progress(db: State, viewer: Viewer) -> Progress {
+  unfinished = access.teams(db, viewer).count(((id, team)) => {
+    team.times.left_at is not none and not access.has_sheet(db, viewer, id)
+  })
+
+  Progress { event_id: viewer.event_id, phase: viewer.event.phase, unfinished }
+}
 
 export mutation advance(user: User, now: Now, edit db: State, seen: Seen<Progress>) {
   event_id = seen.value.event_id
-  event = access.organizer(db, user, event_id).event
+  viewer = access.organizer(db, user, event_id)
+  event = viewer.event
   phase = event.phase.next() else fail calls.invalid("This event has already closed.")
-  seen.check_unchanged(Progress { event_id, phase: event.phase })
+  seen.check_unchanged(progress(db, viewer))
   if phase is :entries { check_day_is_ahead(event, now) }
   if phase is :underway { check_ready(event.course) }
   db.events.put(event_id, Event { ..event, phase })

@@ -9,6 +9,7 @@ import ./events
 import ./people
 import ./phases
 import ./reset
+import ./results
 import ./sheets
 import ./state { database }
 import ./teams
@@ -29,6 +30,7 @@ pub fn add(edit router: backend.Router) {
   people.add_routes(edit router)
   phases.add_routes(edit router)
   reset.add_routes(edit router)
+  results.add_routes(edit router)
   sheets.add_routes(edit router)
   teams.add_routes(edit router)
   backend.add_sign_out(edit router, database)

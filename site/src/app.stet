@@ -9,6 +9,7 @@ import ./desk_screen
 import ./events_screen
 import ./people_screen
 import ./reset_screens
+import ./results_screen
 import ./team_screen
 import ./welcome { Welcome }
 

@@ -4,7 +4,7 @@ import extra/data_table
 import ../../share/announcement { Terms }
 import ../../share/entrant { Times }
 import ../../share/scoring
-import ../../src/desk { Timing }
+import ../../src/desk { ListedTeam, Timing }
 import ../../src/events { Listing }
 import ./desk_buttons { DeskButtons }
 import ./event_header { EventHeader }
@@ -16,19 +16,22 @@ table Status | label: Str    | tone: Literal {
   waiting    | "Waiting"     | ""
   out        | "On the hill" | "warning"
   overdue    | "Overdue"     | "danger"
-  back       | "Back"        | "success"
+  back       | "Back"        | "hue-1"
+  finished   | "Sheet in"    | "success"
 }
 
-fn status_of(times: Times, terms: Terms, now: Moment) -> Status {
+fn status_of(team: ListedTeam, terms: Terms, now: Moment) -> Status {
+  if team.has_sheet { return :finished }
+  times = team.timing.times
   due_at = times.due_at(terms) else return :waiting
   if times.returned_at is not none { :back } else if now > due_at { :overdue } else { :out }
 }
 
 view DeskScreen(event_id: Text) at "/events/{event_id}/desk" in Shell {
   live overview = await Server.events.overview(event_id)
-  live timings = await Server.desk.list(event_id)
+  live teams = await Server.desk.list(event_id)
   live terms = @overview.listing.details.terms
-  live rows = @timings.map(timing => Row(timing, status_of(timing.times, @terms, ticking.now)))
+  live rows = @teams.map(team => Row(team.timing, status_of(team, @terms, ticking.now)))
 
   <EventHeader overview={@overview}/>
   if not @overview.listing.phase.has_started() {
@@ -39,7 +42,7 @@ view DeskScreen(event_id: Text) at "/events/{event_id}/desk" in Shell {
       <div><dt>{status.label}</dt><dd>"{@rows.count(row => row.status == status)}"</dd></div>
     }
   </dl>
-  <DeskTable listing={@overview.listing} timings={@timings} rows={@rows}/>
+  <DeskTable listing={@overview.listing} timings={@teams.map(team => team.timing)} rows={@rows}/>
 }
 
 data Row { id: Text, name: Text, members: Text, status: Status, times: Times }

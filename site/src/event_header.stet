@@ -42,5 +42,8 @@ view EventLinks(overview: Overview) {
         "Marshal's desk"
       </a>
     }
+    <a href="/events/{@id}/results" aria-current={if @section == "results" { "page" }}>
+      "Results"
+    </a>
   </nav>
 }

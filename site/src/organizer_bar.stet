@@ -42,11 +42,18 @@ fn next_step(progress: Progress) -> Step? {
     :underway => Step {
       status: "The course is fixed, but you can still correct a word that doesn't match its sign.",
       button: "Close the event",
-      warning: "Everyone will see the words and the sheets, and this can't be undone.",
+      warning: closing_warning(progress.unfinished),
       accept: "Close it",
     }
     :closed => none
   }
+}
+
+fn closing_warning(unfinished: Int) -> Text {
+  warning = "Everyone will see the words and the sheets, and this can't be undone."
+  if unfinished == 0 { return warning }
+  teams = unfinished.with_noun("team", "teams")
+  "Still waiting for a sheet from {teams} that set out. If you close now, they get no score. {warning}"
 }
 
 view StepButton(progress: Progress, step: Step) {

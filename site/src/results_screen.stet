@@ -1,0 +1,124 @@
+// The standings, and each team's breakdown.
+import fields
+import icons { Icon }
+import locale
+import extra/data_table
+import ../../share/scoring { Score }
+import ../../src/events
+import ../../src/results { Standing }
+import ./event_header { EventHeader }
+import ./layout { Shell }
+import ./score_card { ScoreCard }
+import ./wording
+
+view ResultsScreen(event_id: Text) at "/events/{event_id}/results" in Shell {
+  live overview = await Server.events.overview(event_id)
+  live shown = await Server.results.show(event_id)
+
+  <EventHeader overview={@overview}/>
+  if @shown is some(shown) {
+    if @overview.listing.phase is :closed {
+      <Podium standings={shown.standings.filter(standing => standing.place <= 3)}/>
+    } else {
+      <p class="alert">
+        "These are provisional. Only organizers can see them until the event closes."
+      </p>
+    }
+    <Standings event_id={event_id} standings={shown.standings}/>
+    if not shown.unplaced.is_empty() {
+      <p class="muted">"No sheet from {locale.list(shown.unplaced)}."</p>
+    }
+  } else {
+    <div class="empty">
+      <Icon name={icons.lock}/>
+      <p>"The standings, the sheets and the words will be here when the event closes."</p>
+    </div>
+  }
+}
+
+view Podium(standings: List<Standing>) {
+  <div class="tiles">
+    for standing in standings key standing.finish.team_id {
+      <div class="card podium">
+        <span class="medal place-{standing.place}">"{standing.place}"</span>
+        <div>
+          <h3>{standing.finish.entry.name}</h3>
+          <p class="muted">{wording.points(standing.finish.score.total)}</p>
+        </div>
+      </div>
+    }
+  </div>
+}
+
+data Row {
+  id: Text,
+  place: Int,
+  name: Text,
+  time_out: Duration,
+  points: Int,
+  bonus: Int,
+  penalty: Int,
+  total: Int,
+}
+
+Row is fields.Fields
+
+fn Row.new(standing: Standing) -> Row {
+  results.Finish { team_id, entry, score, time_out } = standing.finish
+  Score { points, bonus, penalty, total, .. } = score
+  Row {
+    id: team_id,
+    place: standing.place,
+    name: entry.name,
+    time_out,
+    points,
+    bonus,
+    penalty,
+    total,
+  }
+}
+
+view Standings(event_id: Text, standings: List<Standing>) {
+  live columns = [
+    data_table.column("name", "Team", cell_class: "wrap"),
+    data_table.column("time_out", "Time out", numeric: true),
+    data_table.column("points", "Checkpoints"),
+    data_table.column("bonus", "Bonuses"),
+    data_table.column("penalty", "Penalty"),
+    data_table.column("total", "Total", cell_class: "card-top"),
+  ]
+  live rows = standings.map(standing => Row(standing))
+  live table = data_table.table(@rows, row => row.id, @columns)
+
+  <data_table.DataTable table={@table} label="Standings" empty="No sheet has been handed in.">
+    view cell(row, field) {
+      match field {
+        "name" => <a class="row-link" href="/events/{event_id}/results/{row.id}">
+          "{row.place}. {row.name}"
+        </a>
+        "time_out" => "{wording.stopwatch(row.time_out)}"
+        "points" => "{row.points}"
+        "bonus" => "{wording.signed(row.bonus)}"
+        "penalty" => "{wording.signed(-row.penalty)}"
+        else => <b>"{row.total}"</b>
+      }
+    }
+  </data_table.DataTable>
+}
+
+view BreakdownScreen(
+  event_id: Text,
+  team_id: Text,
+) at "/events/{event_id}/results/{team_id}" in Shell {
+  live overview = await Server.events.overview(event_id)
+  live breakdown = await Server.results.of_team(event_id, team_id)
+
+  <EventHeader overview={@overview}/>
+  <header>
+    <hgroup><h2>{@breakdown.entry.name}</h2><p>{@breakdown.entry.members}</p></hgroup>
+    <a class="button ghost" href="/events/{event_id}/results">
+      <Icon name={icons.arrow_left}/>"All teams"
+    </a>
+  </header>
+  <ScoreCard breakdown={@breakdown}/>
+}

@@ -1,0 +1,76 @@
+import calls { Seen }
+import test_tabs { css }
+import server/scenarios { TestClient }
+import ./account { signed_in }
+import ./events
+import ./fixtures { entered, leaves, move_on, sheet_of, timing_of, underway, walked }
+import ./main { play }
+import ./people { invited }
+import ./phases
+
+with scenarios
+
+fn finished(event: Str, team: Str, time_out: Duration, typed: Str) -> TestClient {
+  captain = walked(event, team.lower_ascii(), team, time_out)
+  captain.send(Server.sheets.hand_in(event, sheet_of(typed)))
+  captain
+}
+
+test "teams are placed by total and then by time, and the close shows every sheet" with test_tabs {
+  set_time_limit(2m)
+  play(() => {
+    (event, other_event) = (underway(), underway())
+    _ = finished(other_event, "Owls", 1h, "bracken")
+    goats = finished(event, "Goats", 2h, "- - raven")
+    _ = finished(event, "Voles", 30m, "bracken")
+    _ = finished(event, "Hares", 3h + 61s, "bracken dipper raven yew")
+    _ = finished(event, "Stoats", 1h, "- - raven")
+    _ = finished(event, "Foxes", 2h, "- - raven")
+    _ = entered(event, "ann", "Snails")
+    tab = goats.open_tab("/events/{event}/results")
+    expect tab.has_text(css("main"), "will be here when the event closes")
+
+    move_on(event)
+    tab.reload()
+    expect tab.texts(css(".row-link"))
+      == ["1. Hares", "2. Stoats", "3. Foxes", "3. Goats", "5. Voles"]
+    expect tab.texts(css("td"))[..6] == ["1. Hares", "3:01:01", "70", "+30", "−4", "96"]
+    expect tab.texts(css(".podium p")) == ["96 points", "40 points", "40 points", "40 points"]
+    expect tab.is_visible("No sheet from Snails.")
+    tab.click("1. Hares")
+    expect tab.is_visible("“yew” isn't the word") and tab.is_visible("The sign said juniper")
+  })
+}
+
+test "before the close, only an organizer can ask for the standings or a rival's sheet" {
+  play(() => {
+    event = underway()
+    (_, hares) = (finished(event, "Goats", 2h, "bracken"), finished(event, "Hares", 2h, "-"))
+    asking = Server.results.of_team(event, timing_of(event, "Goats").value.team_id)
+    for outsider in [hares, invited("mia", :marshal).0] {
+      expect outsider.send(Server.results.show(event)) is none
+      expect outsider.send(asking) fails e
+        and e.message == "Sheets are secret until the event closes."
+    }
+
+    expect signed_in("admin").send(asking).score.total == 10
+  })
+}
+
+test "an organizer is warned of the teams that a close would leave out" with test_tabs {
+  set_time_limit(2m)
+  play(() => {
+    (olga, event) = (signed_in("admin"), underway())
+    _ = (finished(event, "Goats", 2h, "bracken"), walked(event, "bo", "Hares", 2h))
+    _ = (entered(event, "cy", "Stoats"), entered(event, "di", "Snails"))
+    closing = Server.phases.advance(Seen.of(olga.send(Server.events.overview(event)).progress))
+    leaves(event, "Stoats")
+    expect olga.send(closing) fails e and e.code == "changed_elsewhere"
+
+    tab = olga.open_tab("/events/{event}/desk")
+    expect tab.texts(css("td .badge")) == ["Sheet in", "Back", "Waiting", "On the hill"]
+    tab.click("Course")
+    tab.click("Close the event")
+    expect tab.has_text(css("dialog"), "Still waiting for a sheet from 2 teams")
+  })
+}
