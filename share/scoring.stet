@@ -76,3 +76,15 @@ pub fn best_total(course: Course) -> Int {
   everything = course.checkpoints.map(checkpoint => checkpoint.number)
   checkpoint_points(course, everything) + valley_bonuses(course, everything)
 }
+
+// Claiming a checkpoint a second time changes nothing.
+pub proof fn scores_once(
+  course: Course,
+  once: [CheckpointNumber],
+  twice: [CheckpointNumber],
+  number: CheckpointNumber,
+) {
+  require once.has(number) and twice == once + [number]
+  claim checkpoint_points(course, twice) == checkpoint_points(course, once)
+  claim valley_bonuses(course, twice) == valley_bonuses(course, once)
+}

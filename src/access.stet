@@ -33,6 +33,12 @@ pub check Viewer {
 }
 
 pub fn viewer_of(db: State, user: User, event_id: Str) -> Viewer {
+  claim if succeeds { result.id == user.id and result.event_id == event_id }
+  claim if succeeds { db.events.row(event_id)?.phase == result.event.phase }
+  claim if succeeds and result.role is :organizer {
+    user.role >= Role.organizer.rank() and db.teams.row((event_id, user.id)) is none
+  }
+
   if db.events.get(event_id) is some(event) and may_see(user, event) {
     // A captain is only a hiker in their own event, whatever role they've been given since.
     team = db.teams.get((event_id, user.id))

@@ -79,6 +79,6 @@ export mutation delete(user: User, edit db: State, seen: Seen<Listing>) {
   event = viewer.event
   if event.phase is not :draft { fail calls.invalid("Only a draft can be deleted.") }
   seen.check_unchanged(Listing(viewer))
-  for checkpoint in event.course.checkpoints { db.words.remove((event_id, checkpoint.number)) }
+  _ = db.words.remove_range(:under(event_id))
   db.events.remove(event_id)
 }

@@ -99,9 +99,12 @@ pub fn handed_in_by_captain(before: State, after: State, tx: Tx) -> Bool {
   })
 }
 
+// A proof starts from any rows at all, so a change to a team is only blamed if this held before it.
 pub fn sheet_means_back(before: State, after: State) -> Bool {
   after.sheets.all_changes(before.sheets, (key, _, _) => is_back_or_has_no_sheet(after, key))
-    and after.teams.all_changes(before.teams, (key, _, _) => is_back_or_has_no_sheet(after, key))
+    and after.teams.all_changes(before.teams, (key, _, _) => {
+      is_back_or_has_no_sheet(after, key) or not is_back_or_has_no_sheet(before, key)
+    })
 }
 
 fn is_back_or_has_no_sheet(db: State, key: (Text, Text)) -> Bool {
