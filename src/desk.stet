@@ -1,6 +1,6 @@
 // The marshals' desk, which records when each team leaves and returns. Times are kept to the
 // second, as they're shown, so that anyone can check a penalty.
-import calls { Seen }
+import calls { Edit, Seen }
 import server/backend { Now, User }
 import ../share/entrant { Entry, Times }
 import ./access
@@ -26,15 +26,26 @@ export query list(user: User, db: State, event_id: Text) -> List<ListedTeam> {
 }
 
 export mutation send_off(user: User, now: Now, edit db: State, event_id: Text, seen: Seen<Timing>) {
-  team = team_to_time(db, user, event_id, seen.value.team_id)
+  team_id = seen.value.team_id
+  team = team_to_time(db, user, event_id, team_id)
   if team.times.left_at is not none { fail calls.invalid("{team.entry.name} has already left.") }
-  record(edit db, event_id, seen, team, now, none)
+  seen.check_unchanged(Timing(team_id, team))
+  db.teams.put((event_id, team_id), Team { ..team, times: checked_times(now, none) })
 }
 
 export mutation check_in(user: User, now: Now, edit db: State, event_id: Text, seen: Seen<Timing>) {
-  team = team_to_time(db, user, event_id, seen.value.team_id)
+  team_id = seen.value.team_id
+  team = team_to_time(db, user, event_id, team_id)
   if team.times.returned_at is not none { fail calls.invalid("{team.entry.name} is already back.") }
-  record(edit db, event_id, seen, team, team.times.left_at, now)
+  seen.check_unchanged(Timing(team_id, team))
+  db.teams.put((event_id, team_id), Team { ..team, times: checked_times(team.times.left_at, now) })
+}
+
+// What a marshal types, which may be out of order.
+pub data TimesForm { left_at: Moment? = none, returned_at: Moment? = none }
+
+fn TimesForm.new(times: Times) -> TimesForm {
+  TimesForm { left_at: times.left_at, returned_at: times.returned_at }
 }
 
 // For a time that was noted on paper, or a button that was pressed by mistake.
@@ -43,20 +54,22 @@ export mutation correct(
   now: Now,
   edit db: State,
   event_id: Text,
-  seen: Seen<Timing>,
-  left_at: Moment?,
-  returned_at: Moment?,
-) {
-  team = team_to_time(db, user, event_id, seen.value.team_id)
+  team_id: Text,
+  change: Edit<TimesForm>,
+) -> TimesForm {
+  team = team_to_time(db, user, event_id, team_id)
+  TimesForm { left_at, returned_at } = change.over(TimesForm(team.times))
   if (left_at else now) > now or (returned_at else now) > now {
     fail calls.invalid("That time hasn't come yet.")
   }
 
-  if returned_at is none and db.sheets.has((event_id, seen.value.team_id)) {
+  if returned_at is none and db.sheets.has((event_id, team_id)) {
     fail calls.invalid("{team.entry.name} has handed in its sheet, so it needs a time of return.")
   }
 
-  record(edit db, event_id, seen, team, left_at, returned_at)
+  times = checked_times(left_at, returned_at)
+  db.teams.put((event_id, team_id), Team { ..team, times })
+  TimesForm(times)
 }
 
 fn team_to_time(db: State, user: User, event_id: Str, team_id: Str) -> Team {
@@ -65,21 +78,12 @@ fn team_to_time(db: State, user: User, event_id: Str, team_id: Str) -> Team {
   access.team_by_id(db, viewer, team_id)
 }
 
-fn record(
-  edit db: State,
-  event_id: Str,
-  seen: Seen<Timing>,
-  team: Team,
-  left: Moment?,
-  returned: Moment?,
-) {
-  team_id = seen.value.team_id
-  seen.check_unchanged(Timing(team_id, team))
-  (left_at, returned_at) =
-    (left.map(it => it.round_down(1s)), returned.map(it => it.round_down(1s)))
+fn checked_times(left: Moment?, returned: Moment?) -> Times {
+  left_at = left.map(it => it.round_down(1s))
+  returned_at = returned.map(it => it.round_down(1s))
   if not entrant.are_in_order(left_at, returned_at) {
     fail calls.invalid("A team has to leave before it returns.")
   }
 
-  db.teams.put((event_id, team_id), Team { ..team, times: Times { left_at, returned_at } })
+  Times { left_at, returned_at }
 }

@@ -1,8 +1,9 @@
 import tasks
 import test_tabs { css }
+import time
 import server/scenarios { wait }
 import ./account { signed_in }
-import ./fixtures { drafted, entered, leaves, move_on, returns, timing_of, underway }
+import ./fixtures { correction, drafted, entered, leaves, move_on, returns, timing_of, underway }
 import ./main { play }
 import ./people { invited }
 import ./teams
@@ -30,19 +31,18 @@ test "a time can't be in the future or out of order, or replace one that the mar
     _ = entered(event, "ann", "Goats")
     (seen, now) = (timing_of(event, "Goats"), Clock.now())
     for (call, message) in [
-      (Server.desk.correct(event, seen, now + 1m, none), "That time hasn't come yet."),
-      (Server.desk.correct(event, seen, now, now + 1m), "That time hasn't come yet."),
-      (Server.desk.correct(event, seen, now, now - 1m), "A team has to leave before it returns."),
-      (Server.desk.check_in(event, seen), "A team has to leave before it returns."),
+      (correction(event, seen, now + 1m, none), "That time hasn't come yet."),
+      (correction(event, seen, now, now + 1m), "That time hasn't come yet."),
+      (correction(event, seen, now, now - 1m), "A team has to leave before it returns."),
     ] {
       expect olga.send(call) fails e and e.message == message
     }
 
+    expect returns(event, "Goats") fails e and e.message == "A team has to leave before it returns."
     leaves(event, "Goats")
     expect olga.send(Server.desk.send_off(event, seen)) fails e
       and e.message == "Goats has already left."
-    expect olga.send(Server.desk.correct(event, seen, none, none)) fails e
-      and e.code == "changed_elsewhere"
+    expect olga.send(correction(event, seen, none, none)) fails e and e.code == "changed_elsewhere"
   })
 }
 
@@ -69,7 +69,7 @@ test "a captain who has left can't withdraw, or time their team even if they're 
     signed_in("admin").send(Server.people.set_role(ann_id, each(:hiker, :marshal)))
     seen = timing_of(event, "Goats")
     expect ann.send(Server.desk.check_in(event, seen)) fails e and e.kind is :forbidden
-    expect ann.send(Server.desk.correct(event, seen, none, none)) fails e and e.kind is :forbidden
+    expect ann.send(correction(event, seen, none, none)) fails e and e.kind is :forbidden
     expect ann.send(Server.teams.withdraw(event, Seen.of(seen.value.entry))) fails e
       and e.message == "Your team has already left, so it can't be withdrawn."
   })
@@ -89,7 +89,7 @@ test "the desk and the captain both follow a team's clock" with test_tabs {
     expect tab.texts(css(".stats dd")) == ["1", "1", "0", "0", "0"]
 
     tab.click("Correct the times of Goats")
-    tab.type("Left at", "06:02:10")
+    tab.type("Left at", "2027-03-01T06:02:10")
     tab.click("Save times")
     wait(Clock.now().round_up(1m) - Clock.now() + 500ms)
     expect tab.is_visible("0:01:10 left") and captain.is_visible("0:01:10 left")
@@ -118,5 +118,27 @@ test "one press checks in a team that another marshal sent off, even if the repl
     wait(45s)
     expect timing_of(event, "Goats").value.times.returned_at == pressed_at
     expect tab.texts(css(".stats dd")) == ["0", "0", "0", "1", "0"]
+  })
+}
+
+test "correcting a start keeps a return that another marshal records meanwhile" with test_tabs {
+  set_time_limit(2m)
+  play(() => {
+    event = underway()
+    _ = entered(event, "ann", "Goats")
+    leaves(event, "Goats")
+    tab = invited("mia", :marshal).0.open_tab("/events/{event}/desk")
+    tab.click("Correct the times of Goats")
+    tab.type("Left at", "2027-03-01T08:00:05")
+    wait(7s)
+    returns(event, "Goats")
+    returned_at = timing_of(event, "Goats").value.times.returned_at
+    wait(15s)
+
+    // The first press only points out the other marshal's change.
+    tab.click("Save times")
+    tab.click("Save times")
+    times = timing_of(event, "Goats").value.times
+    expect times == Times { left_at: time.parse("2027-03-01T08:00:05Z"), returned_at }
   })
 }

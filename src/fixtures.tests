@@ -1,12 +1,12 @@
 // The event that the scenes share.
-import calls { Seen }
+import calls { Edit, ExportCall, Seen }
 import time
 import server/scenarios { TestClient }
 import ../share/announcement { Details, Terms }
 import ../share/entrant { Entry }
 import ./account { joined, signed_in }
 import ./courses { CheckpointForm, ValleyForm }
-import ./desk { Timing }
+import ./desk { TimesForm, Timing }
 import ./events
 import ./phases
 import ./teams
@@ -108,6 +108,18 @@ pub fn timing_of(event: Str, team: Str) -> Seen<Timing> {
   Seen.of(timings.first_where(it => it.entry.name == team) else panic("no such team"))
 }
 
+// The call that replaces the times that a marshal saw.
+pub fn correction(
+  event: Str,
+  seen: Seen<Timing>,
+  left_at: Moment?,
+  returned_at: Moment?,
+) -> ExportCall<TimesForm> {
+  Timing { team_id, times, .. } = seen.value
+  began = TimesForm { left_at: times.left_at, returned_at: times.returned_at }
+  Server.desk.correct(event, team_id, Edit.of(began, TimesForm { left_at, returned_at }))
+}
+
 pub fn leaves(event: Str, team: Str) {
   signed_in("admin").send(Server.desk.send_off(event, timing_of(event, team)))
 }
@@ -119,7 +131,7 @@ pub fn returns(event: Str, team: Str) {
 // Returns the captain of a new team that has just come back.
 pub fn walked(event: Str, captain: Str, team: Str, time_out: Duration) -> TestClient {
   (client, now) = (entered(event, captain, team), Clock.now())
-  signed_in("admin").send(Server.desk.correct(event, timing_of(event, team), now - time_out, now))
+  _ = signed_in("admin").send(correction(event, timing_of(event, team), now - time_out, now))
   client
 }
 

@@ -5,8 +5,7 @@ import server/scenarios { TestClient, kill, start }
 import ../share/detours { Detour }
 import ./account { joined, signed_in }
 import ./courses { CheckpointForm }
-import ./desk
-import ./fixtures { entered, leaves, move_on, sheet_of, timing_of, underway, walked }
+import ./fixtures { correction, entered, leaves, move_on, sheet_of, timing_of, underway, walked }
 import ./main { play }
 import ./teams
 
@@ -95,9 +94,9 @@ test "a score follows a corrected word or time, but its team stays back" {
 
     seen = timing_of(event, "Goats")
     left_at = seen.value.times.left_at else never
-    expect olga.send(Server.desk.correct(event, seen, left_at, none)) fails e
+    expect olga.send(correction(event, seen, left_at, none)) fails e
       and e.message == "Goats has handed in its sheet, so it needs a time of return."
-    olga.send(Server.desk.correct(event, seen, left_at, left_at + 3h))
+    _ = olga.send(correction(event, seen, left_at, left_at + 3h))
     expect own_score(ann, event)?.total == 45
   })
 }

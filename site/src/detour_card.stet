@@ -46,7 +46,7 @@ view Verdict(walked: Score, skipped: Score) {
   live gain = walked.total - skipped.total
   live earned = walked.points + walked.bonus - skipped.points - skipped.bonus
   live lost = walked.penalty - skipped.penalty
-  live longest = max(1, max(walked.total, skipped.total))
+  live longest = max(walked.total, skipped.total)
 
   <div class="stack verdict" role="status">
     if @gain > 0 {
@@ -71,7 +71,11 @@ view Bar(label: Str, total: Int, longest: Int) {
   <div class="comparison">
     <span>{label}</span>
     <div class="track">
-      <div class="fill" class.best={total == longest} style.width="{total * 100 / longest}%"></div>
+      <div
+        class="fill"
+        class.best={total == longest}
+        style.width="{total * 100 / max(1, longest)}%"
+      ></div>
     </div>
     <b>"{total}"</b>
   </div>

@@ -28,6 +28,7 @@ fn Typed.detour(self) -> Detour? {
 }
 
 pub view SheetForm(event_id: Text, course: Course) {
+  // allow(unchecked-edit): This starts blank, and a sheet never replaces a saved one.
   var draft = Draft.of(Typed { lines: course.checkpoints.map(it => Line { number: it.number }) })
   live filled = @draft.lines.count(line => not line.word.text().is_blank())
   live tally = "{@filled} of {course.checkpoints.size} checkpoints filled in"
@@ -48,7 +49,9 @@ pub view SheetForm(event_id: Text, course: Course) {
       for valley in course.valleys {
         <div class="card stack">
           <h3>{valley.name}</h3>
-          for i, checkpoint in course.checkpoints if checkpoint.valley_id == valley.id {
+          in_valley = course.checkpoints_in(valley)
+          for i, line in @draft.lines {
+            checkpoint = in_valley.first_where(it => it.number == line.number.value()) else continue
             <WordField checkpoint={checkpoint} word={edit @draft.lines[i].word}/>
           }
         </div>
