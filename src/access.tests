@@ -1,9 +1,16 @@
 import server/access_test { Customer }
-import server/scenarios { anonymous }
+import server/scenarios { TestClient, anonymous }
 import server/two_worlds
+import ../share/entrant { Entry }
 import ./account { joined, signed_in }
+import ./desk
+import ./fixtures {
+  entered, leaves, returns, rewording_sty_head, sheet_of, timing_of, underway, walked,
+}
 import ./main { play }
 import ./people { invited }
+import ./sheets
+import ./teams
 
 // This fails if a user can see or change what's another's, or use what's only for staff. It finds
 // each export by itself, so only what's meant to be shared is listed.
@@ -12,6 +19,13 @@ test "each route keeps users apart" with scenarios {
   access_test.run(play, set_up_users, [
     :shared("/_calls/account/join"),
     :shared("/_calls/reset/*"),
+
+    // Events are open to everyone. The tests below cover the secrets in them.
+    :shared_reply("/_calls/events/list"),
+    :shared_input("/_calls/*", "event_id"),
+
+    // This is only compared with the caller's own team, and never used to find one.
+    :shared_input("POST /_calls/teams/update", "was"),
   ])
 }
 
@@ -30,11 +44,67 @@ test "only staff can tell what a member's email address is" with scenarios {
   })
 }
 
+test "before the close, no team or marshal can tell what a word is" with scenarios {
+  set_time_limit(5m)
+  two_worlds.run(play, worlds => {
+    (olga, event) = (signed_in("admin"), underway())
+    (ann, (mia, _)) = (walked(event, "ann", "Goats", 2h), invited("mia", :marshal))
+    ann.send(Server.sheets.hand_in(event, sheet_of("bracken - - - flint")))
+    bo = walked(event, "bo", "Hares", 2h)
+    _ = worlds.secretly_either(
+      owner: olga,
+      outsiders: [ann, bo, copy mia, anonymous()],
+      () => olga.post_call(rewording_sty_head(event, "shale")),
+      () => olga.post_call(rewording_sty_head(event, "granite")),
+    )
+
+    time_another_team(event, mia)
+  })
+}
+
+test "before the close, no rival or marshal can tell what's on a sheet" with scenarios {
+  set_time_limit(5m)
+  two_worlds.run(play, worlds => {
+    event = underway()
+    (ann, bo) = (walked(event, "ann", "Goats", 2h), walked(event, "bo", "Hares", 2h))
+    (mia, _) = invited("mia", :marshal)
+    bo.send(Server.sheets.hand_in(event, sheet_of("bracken")))
+    _ = worlds.secretly_either(
+      owner: ann,
+      outsiders: [bo, copy mia, anonymous()],
+      () => ann.post_call(Server.sheets.hand_in(event, sheet_of("bracken dipper raven"))),
+      () => ann.post_call(Server.sheets.hand_in(event, sheet_of("fern"))),
+    )
+
+    time_another_team(event, mia)
+  })
+}
+
+// two_worlds can't make up these calls, since each needs what the marshal saw.
+fn time_another_team(event: Str, marshal: TestClient) {
+  _ = entered(event, "cy", "Stoats")
+  marshal.send(Server.desk.send_off(event, timing_of(event, "Stoats")))
+  marshal.send(Server.desk.check_in(event, timing_of(event, "Stoats")))
+}
+
 // List what a lower role may use after `except`, so that a route that's added later is refused too.
 const only_for_organizers = """
   /_calls/people/* except /_calls/people/list /_calls/people/invite /_calls/people/withdraw
   /_calls/people/set_disabled
   """
+
+const setting_up: List<Text> = [
+  "/_calls/events/create",
+  "/_calls/events/update",
+  "/_calls/events/delete",
+  "/_calls/phases/advance",
+  "/_calls/courses/add_valley",
+  "/_calls/courses/update_valley",
+  "/_calls/courses/remove_valley",
+  "/_calls/courses/add_checkpoint",
+  "/_calls/courses/update_checkpoint",
+  "/_calls/courses/remove_checkpoint",
+]
 
 // This is called for each of two users, on one server. If the test can't make an export work, it
 // prints a line to add here, and a release waits for that.
@@ -43,11 +113,22 @@ fn set_up_users(name: Str) -> Customer {
   expect signed_out.post("/_calls/sign_out", "").status() == 204
   ((clerk, _), (leaver, leaver_id)) =
     (invited("clerk-{name}", :marshal), invited("left-{name}", :marshal))
+  (finished, waiting) = (underway(), underway())
+  user.send(Server.teams.enter(finished, Entry { name }))
+  user.send(Server.teams.enter(waiting, Entry { name }))
+  leaves(finished, name)
+  returns(finished, name)
+  user.send(Server.sheets.hand_in(finished, sheet_of("bracken {name}")))
+
   Customer {
     people: [user],
     staff: [copy admin, copy clerk],  // They may see every user's data.
-    staff_only: ["/_calls/people/*"],
-    refused: [(signed_out, "/_calls/account/me"), (clerk, only_for_organizers)],
+    staff_only: setting_up + ["/_calls/people/*", "/_calls/desk/*"],
+    refused: [
+      (signed_out, "/_calls/account/me"),
+      (copy clerk, only_for_organizers),
+      (clerk, setting_up.join(" ")),
+    ],
     leavers: [(leaver, admin.new_call(Server.people.set_disabled(leaver_id, true)))],
   }
 }

@@ -10,7 +10,7 @@ import ./desk { TimesForm, Timing }
 import ./events
 import ./phases
 import ./teams
-import ./words { Sheet }
+import ./words { Sheet, Word }
 
 // It's on the day that a scene starts. Teams have three hours, and lose 2 points a minute.
 pub fn three_valleys() -> Details {
@@ -94,6 +94,11 @@ pub fn underway() -> Text {
   move_on(event)
   move_on(event)
   event
+}
+
+pub fn rewording_sty_head(event: Str, word: Word) -> ExportCall<CheckpointForm> {
+  saved = valleys[1].1[1]
+  Server.courses.update_checkpoint(event, 5, Edit.of(saved, CheckpointForm { ..saved, word }))
 }
 
 // Has someone join and enter a team.

@@ -1,11 +1,11 @@
-import calls { Edit }
 import tasks
 import test_tabs { css }
 import server/scenarios { TestClient, kill, start }
 import ../share/detours { Detour }
 import ./account { joined, signed_in }
-import ./courses { CheckpointForm }
-import ./fixtures { correction, entered, leaves, move_on, sheet_of, timing_of, underway, walked }
+import ./fixtures {
+  correction, entered, leaves, move_on, rewording_sty_head, sheet_of, timing_of, underway, walked,
+}
 import ./main { play }
 import ./teams
 
@@ -78,18 +78,7 @@ test "a score follows a corrected word or time, but its team stays back" {
     ann.send(Server.sheets.hand_in(event, sheet_of("bracken - - - shale")))
     expect own_score(ann, event)?.total == 0
 
-    saved = CheckpointForm {
-      name: "Sty Head",
-      clue: "Behind the rescue box",
-      points: 35,
-      word: "slate",
-    }
-
-    _ = olga.send(Server.courses.update_checkpoint(event, 5, Edit.of(saved, CheckpointForm {
-      ..saved,
-      word: "shale",
-    })))
-
+    _ = olga.send(rewording_sty_head(event, "shale"))
     expect own_score(ann, event)?.total == 25
 
     seen = timing_of(event, "Goats")
