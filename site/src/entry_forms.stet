@@ -45,9 +45,9 @@ pub view TeamHeading(listing: Listing, team: OwnTeam) {
     <hgroup><h2>{team.entry.name}</h2><p>{team.entry.members}</p></hgroup>
     if listing.phase is not :closed {
       if team.times.left_at is none {
-        <button class="ghost" on.click={await withdraw()}>"Withdraw"</button>
+        <button on.click={await withdraw()}>"Withdraw"</button>
       }
-      <button class="ghost" on.click={@is_editing = true}>"Edit team"</button>
+      <button on.click={@is_editing = true}>"Edit team"</button>
     }
   </header>
   if @is_editing {

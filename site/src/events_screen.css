@@ -4,3 +4,4 @@
 .day { display: grid; flex: none; justify-items: center; width: 4rem; padding: .6rem 0; border-radius: var(--radius); background: var(--forest); color: var(--cream); line-height: 1.2 }
 .day b { font: 700 1.7rem/1.15 var(--font-heading) }
 .day small { color: inherit; text-transform: uppercase; letter-spacing: .06em; font-size: .72rem }
+.event-card h3, .event-card p { margin: 0 }

@@ -6,3 +6,5 @@ li { flex-wrap: nowrap; column-gap: .75rem }
 .place { flex: 1; min-width: 0; overflow-wrap: anywhere }
 small :global(svg) { margin-inline-end: .2rem }
 .earned { font-size: 1.1rem; font-variant-numeric: tabular-nums }
+small.success { color: var(--primary-text) }
+small.danger { color: var(--destructive) }
