@@ -1,8 +1,11 @@
 import test_tabs { css }
 import server/scenarios
 import ./account { signed_in }
-import ./fixtures { drafted }
+import ./events
+import ./fixtures { drafted, move_on }
 import ./main { play }
+import ./people { invited }
+import ./phases
 
 with scenarios
 
@@ -33,6 +36,32 @@ test "two checkpoints can't share a word, and a valley in use can't be removed" 
       and e.message == "Checkpoint 3 already has that word."
     expect olga.send(Server.courses.remove_valley(event, Seen.of(valley))) fails e
       and e.message == "Remove the checkpoints in Mosedale first."
+  })
+}
+
+test "a hiker or a marshal who calls the server directly can't change an event or its course" {
+  play(() => {
+    event = drafted()
+    move_on(event)
+    (caller, _) = invited("mal", each(:hiker, :marshal))
+    overview = caller.send(Server.events.overview(event))
+    Course { valleys, checkpoints } = caller.send(Server.courses.show(event)).course
+    (valley, stile) =
+      (ValleyForm { name: "Eskdale" }, CheckpointForm { name: "Stile", word: "yew" })
+    details = overview.listing.details
+    replies = [
+      caller.post_call(Server.events.update(event, Edit.of(details, details))),
+      caller.post_call(Server.events.delete(Seen.of(overview.listing))),
+      caller.post_call(Server.phases.advance(Seen.of(overview.progress))),
+      caller.post_call(Server.courses.add_valley(event, valley)),
+      caller.post_call(Server.courses.update_valley(event, valleys[0].id, Edit.of(valley, valley))),
+      caller.post_call(Server.courses.remove_valley(event, Seen.of(valleys[0]))),
+      caller.post_call(Server.courses.add_checkpoint(event, valleys[0].id, stile)),
+      caller.post_call(Server.courses.update_checkpoint(event, 1, Edit.of(stile, stile))),
+      caller.post_call(Server.courses.remove_checkpoint(event, Seen.of(checkpoints[0]))),
+    ]
+
+    expect replies.all(reply => reply.contains("Only an organizer can do that."))
   })
 }
 
