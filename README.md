@@ -25,7 +25,7 @@ All the rest, including everything on the page, that a score is worked out from 
 The app can't stop teams from telling each other words, or one person from using two accounts. Everything at the desk needs a connection, so if that fails, note times on paper and enter them later.
 
 ## Parts
-The desk and the standings are extra/data_table, and the dialogs and icons are Stet's too. An event's sections are links and not widgets/tabs, since each has its own address. No row has enough buttons for widgets/menus, and each save shows in place, so there are no toasts.
+The desk, the standings and People are extra/data_table, and the dialogs, menus, toasts and icons are Stet's too. An event's sections are links and not widgets/tabs, since each has its own address. The desk's buttons aren't in a menu, since a marshal needs them in one press.
 
 ## Putting it online
 Stet's pages are experimental.

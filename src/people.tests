@@ -1,5 +1,5 @@
-import test_tabs { open_tab }
-import server/scenarios { TestClient, anonymous, checkpoint }
+import test_tabs { css }
+import server/scenarios { TestClient, anonymous, checkpoint, wait }
 import ./account { mailed_code, signed_in }
 import ./main { play }
 import ./people
@@ -23,18 +23,58 @@ test "an organizer invites a marshal, demotes them, and disables them" with scen
   play(() => {
     (office, since) = (signed_in("admin").open_tab("/account"), checkpoint())
     office.click("People")
+    office.click("Invite someone")
     office.type("Their name", "ann")
     office.type("Their email", "ann@example.com")
     office.type("Their role", "marshal")
     office.click("Invite")
+    expect office.is_visible("The invitation is on its way.")
+    expect office.texts(css("td .badge, td .status")) == ["Marshal", "Invited", "Organizer"]
     anonymous().send(Server.reset.set_password(mailed_code("ann", since), "a-password"))
 
     ann = signed_in("ann")
     expect ann.send(Server.people.list()).size == 2
-    office.click("Make ann@example.com hiker")
+    office.click("Change ann@example.com")
+    office.click("Make hiker")
     expect ann.send(Server.people.list()) fails e and e.kind is :forbidden
-    office.click("Disable ann@example.com")
+    office.click("Change ann@example.com")
+    office.click("Disable")
     expect ann.send(Server.people.list()) fails e and e.kind is :signed_out
+    expect office.texts(css("td .badge, td .status")) == ["Hiker", "Disabled", "Organizer"]
+  })
+}
+
+test "an organizer finds a hiker by their address, and is asked before promoting them"
+    with scenarios, test_tabs {
+  play(() => {
+    ((ann, _), _) = (invited("ann"), invited("bo"))
+    office = signed_in("admin").open_tab("/people")
+    office.type("Search", "ann@")
+    wait(1s)
+    expect office.texts(css("td b")) == ["ann"]
+    for (answer, role) in [("Cancel", Role.hiker), ("Do it", :organizer)] {
+      office.click("Change ann@example.com")
+      office.click("Make organizer")
+      office.click(answer)
+      expect ann.send(Server.account.me()).role == role
+    }
+  })
+}
+
+test "a withdrawn invitation's link stops working, and an accepted one can't be withdrawn"
+    with scenarios, test_tabs {
+  play(() => {
+    (admin, (_, bo_id)) = (signed_in("admin"), invited("bo"))
+    since = checkpoint()
+    admin.send(Server.people.invite("ann", "ann@example.com", :marshal))
+    accepting = Server.reset.set_password(mailed_code("ann", since), "a-password")
+    office = admin.open_tab("/people")
+    office.click("Change ann@example.com")
+    office.click("Withdraw invitation")
+    expect anonymous().send(accepting) fails e and e.code == "bad-link"
+    expect admin.send(Server.people.withdraw(bo_id)) fails e and e.code == "in_use"
+    office.reload()
+    expect office.texts(css("td b")) == ["bo", "Organizer"]
   })
 }
 
