@@ -59,7 +59,8 @@ export mutation correct(
 ) -> TimesForm {
   team = team_to_time(db, user, event_id, team_id)
   TimesForm { left_at, returned_at } = change.over(TimesForm(team.times))
-  if (left_at else now) > now or (returned_at else now) > now {
+  times = checked_times(left_at, returned_at)
+  if (times.left_at else now) > now or (times.returned_at else now) > now {
     fail calls.invalid("That time hasn't come yet.")
   }
 
@@ -67,7 +68,6 @@ export mutation correct(
     fail calls.invalid("{team.entry.name} has handed in its sheet, so it needs a time of return.")
   }
 
-  times = checked_times(left_at, returned_at)
   db.teams.put((event_id, team_id), Team { ..team, times })
   TimesForm(times)
 }

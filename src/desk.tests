@@ -46,6 +46,16 @@ test "a time can't be in the future or out of order, or replace one that the mar
   })
 }
 
+test "a correction to this very instant is kept to the second, and isn't taken for the future" {
+  play(() => {
+    (olga, event) = (signed_in("admin"), underway())
+    _ = entered(event, "ann", "Goats")
+    seen = timing_of(event, "Goats")
+    now = Clock.now()
+    expect olga.send(correction(event, seen, now, now)).returned_at == now.round_down(1s)
+  })
+}
+
 test "times are only recorded while the event is underway" {
   play(() => {
     event = drafted()
