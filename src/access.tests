@@ -1,14 +1,17 @@
+import calls { Edit, Seen }
 import server/access_test { Customer }
 import server/scenarios { TestClient, anonymous }
 import server/two_worlds
 import ../share/entrant { Entry }
 import ./account { joined, signed_in }
+import ./courses { ValleyForm }
 import ./desk
 import ./fixtures {
-  entered, leaves, returns, rewording_sty_head, sheet_of, timing_of, underway, walked,
+  correction, drafted, entered, leaves, returns, rewording_sty_head, sheet_of, timing_of, underway,
+  walked,
 }
 import ./main { play }
-import ./people { invited }
+import ./people { id_of, invited }
 import ./sheets
 import ./teams
 
@@ -26,6 +29,9 @@ test "each route keeps users apart" with scenarios {
 
     // This is only compared with the caller's own team, and never used to find one.
     :shared_input("POST /_calls/teams/update", "was"),
+
+    // Anyone may choose a name that a team has in another event.
+    :shared_input("POST /_calls/teams/enter", "name"),
   ])
 }
 
@@ -119,11 +125,18 @@ fn set_up_users(name: Str) -> Customer {
   leaves(finished, name)
   returns(finished, name)
   user.send(Server.sheets.hand_in(finished, sheet_of("bracken {name}")))
+  _ = admin.send(correction(finished, timing_of(finished, name), Clock.now() - 2h, Clock.now()))
+  _ = underway()  // This one is left for the test to enter a team in.
+  change_a_draft(admin, name)
+  admin.send(Server.people.invite("guest-{name}", "guest-{name}@example.com", :hiker))
+  admin.send(Server.people.withdraw(id_of(admin, "guest-{name}")))
 
   Customer {
     people: [user],
     staff: [copy admin, copy clerk],  // They may see every user's data.
-    staff_only: setting_up + ["/_calls/people/*", "/_calls/desk/*"],
+
+    // None of these events has closed, so a team's breakdown isn't for others yet.
+    staff_only: setting_up + ["/_calls/people/*", "/_calls/desk/*", "/_calls/results/of_team"],
     refused: [
       (signed_out, "/_calls/account/me"),
       (copy clerk, only_for_organizers),
@@ -131,4 +144,14 @@ fn set_up_users(name: Str) -> Customer {
     ],
     leavers: [(leaver, admin.new_call(Server.people.set_disabled(leaver_id, true)))],
   }
+}
+
+// The test can't make up these calls, since they only work before an event starts.
+fn change_a_draft(organizer: TestClient, name: Str) {
+  event = drafted()
+  course = organizer.send(Server.courses.show(event)).course
+  valley = course.valleys[0]
+  renaming = Edit.of(ValleyForm { name: valley.name, bonus: valley.bonus }, ValleyForm { name })
+  _ = organizer.send(Server.courses.update_valley(event, valley.id, renaming))
+  organizer.send(Server.courses.remove_checkpoint(event, Seen.of(course.checkpoints[0])))
 }
