@@ -2,7 +2,7 @@ import tasks
 import test_tabs { css }
 import time
 import server/scenarios { wait }
-import ./account { signed_in }
+import ./account { joined, signed_in }
 import ./fixtures { correction, drafted, entered, leaves, move_on, returns, timing_of, underway }
 import ./main { play }
 import ./people { invited }
@@ -70,6 +70,22 @@ test "times are only recorded while the event is underway" {
   })
 }
 
+test "a hiker who calls the server directly can't see the desk, or time a rival" {
+  play(() => {
+    event = underway()
+    _ = entered(event, "ann", "Goats")
+    (bo, seen) = (joined("bo"), timing_of(event, "Goats"))
+    replies = [
+      bo.post_call(Server.desk.list(event)),
+      bo.post_call(Server.desk.send_off(event, seen)),
+      bo.post_call(Server.desk.check_in(event, seen)),
+      bo.post_call(correction(event, seen, Clock.now() - 1h, none)),
+    ]
+
+    expect replies.all(reply => reply.contains("Only a marshal can do that."))
+  })
+}
+
 test "a captain who has left can't withdraw, or time their team even if they're made a marshal" {
   play(() => {
     event = underway()
@@ -94,6 +110,7 @@ test "the desk and the captain both follow a team's clock" with test_tabs {
     (ann, _) = (entered(event, "ann", "Goats"), entered(event, "bo", "Hares"))
     (tab, captain) =
       (invited("mia", :marshal).0.open_tab("/events/{event}"), ann.open_tab("/events/{event}/team"))
+    expect captain.texts(css(".figure")) == ["3:00:00"]
     tab.click("Marshal's desk")
     tab.click("Send off Goats")
     expect tab.texts(css(".stats dd")) == ["1", "1", "0", "0", "0"]
@@ -104,6 +121,8 @@ test "the desk and the captain both follow a team's clock" with test_tabs {
     wait(Clock.now().round_up(1m) - Clock.now() + 500ms)
     expect tab.is_visible("0:01:10 left") and captain.is_visible("0:01:10 left")
     expect captain.has_text(css(".team-clock"), "by 9:02:10") and not captain.is_visible("Withdraw")
+    expect captain.has_text(css(".team-clock"), "You left at 6:02:10")
+    expect captain.attribute(css("progress"), "value") == "{3 * 3600 - 70}"
 
     wait(71s)
     expect tab.texts(css(".stats dd")) == ["1", "0", "1", "0", "0"]
@@ -111,6 +130,22 @@ test "the desk and the captain both follow a team's clock" with test_tabs {
     tab.click("Check in Goats")
     expect tab.texts(css("td"))[..5]
       == ["Goats", "Back", "6:02:10 AM", "9:02:11 AM", "3:00:01, 1 min late"]
+  })
+}
+
+test "the desk lists who is walking, and has buttons only while the event is underway"
+    with test_tabs {
+  play(() => {
+    event = drafted()
+    move_on(event)
+    joined("ann").send(Server.teams.enter(event, Entry { name: "Goats", members: "Ann and Al" }))
+    tab = invited("mia", :marshal).0.open_tab("/events/{event}/desk")
+    expect tab.texts(css("td small")) == ["Ann and Al"] and not tab.is_visible("Send off Goats")
+    for has_buttons in [true, false] {
+      move_on(event)
+      tab.reload()
+      expect tab.is_visible("Send off Goats") == has_buttons
+    }
   })
 }
 

@@ -1,7 +1,9 @@
 import test_tabs { css }
+import time
 import server/scenarios
 import ./account { joined, signed_in }
-import ./fixtures { three_valleys }
+import ./courses { CheckpointForm, ValleyForm }
+import ./fixtures { move_on, three_valleys }
 import ./main { play }
 
 with scenarios
@@ -45,5 +47,32 @@ test "an organizer edits a draft, and then deletes it" with test_tabs {
     tab.click("Delete draft")
     tab.click("Delete it")
     expect tab.address() == "/" and tab.count(css(".event-card")) == 0
+  })
+}
+
+// Sets up an event in 2027 with one checkpoint, and moves it on by that many phases.
+fn announce(name: Str, month_and_day: Str, steps: Int) {
+  olga = signed_in("admin")
+  day = time.Date.parse("2027-{month_and_day}") else panic("that isn't a date")
+  event = olga.send(Server.events.create(Details { name, day }))
+  valley = olga.send(Server.courses.add_valley(event, ValleyForm { name: "Eskdale" }))
+  stile = CheckpointForm { name: "Stile", word: "yew" }
+  olga.send(Server.courses.add_checkpoint(event, valley, stile))
+  for _ in 0..steps { move_on(event) }
+}
+
+test "events are listed as underway, then soonest first, then the latest that closed"
+    with test_tabs {
+  play(() => {
+    announce("Thaw", "03-02", 3)
+    announce("Solstice", "06-21", 1)
+    announce("Lambing", "04-30", 1)
+    announce("Harvest", "09-05", 0)
+    announce("Equinox", "03-20", 2)
+    announce("Daffodil", "03-09", 3)
+    tab = joined("ann").open_tab("/")
+    expect tab.texts(css("main h2, main h3")).join(", ")
+      == "On the hill now, Equinox, Coming up, Lambing, Solstice, Past events, Daffodil, Thaw"
+    expect tab.texts(css(".day > *"))[..6] == ["Mar", "20", "2027", "Apr", "30", "2027"]
   })
 }

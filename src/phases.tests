@@ -26,6 +26,7 @@ test "an organizer opens, starts and closes an event, and only then do its words
       tab = ann.open_tab("/events/{event}")
       expect tab.is_visible(badge) and tab.count(css(".word")) == word_count
       expect tab.texts(css(".worth"))[..3] == ["10 pts", "20 pts", "40 pts"]
+      expect tab.texts(css(".place small"))[..2] == ["Under the arch", "By the lower pool"]
       expect not tab.is_visible("Edit details") and not tab.is_visible("Edit Sty Head")
     }
   })

@@ -30,12 +30,17 @@ test "teams are placed by total and then by time, and the close shows every shee
     tab = goats.open_tab("/events/{event}/results")
     expect tab.has_text(css("main"), "will be here when the event closes")
 
+    office = signed_in("admin").open_tab("/events/{event}/results")
+    expect office.has_text(css("main"), "These are provisional.")
+    expect office.count(css(".row-link")) == 5 and office.count(css(".podium")) == 0
+
     move_on(event)
     tab.reload()
     expect tab.texts(css(".row-link"))
       == ["1. Hares", "2. Stoats", "3. Foxes", "3. Goats", "5. Voles"]
     expect tab.texts(css("td"))[..6] == ["1. Hares", "3:01:01", "70", "+30", "−4", "96"]
     expect tab.texts(css(".podium p")) == ["96 points", "40 points", "40 points", "40 points"]
+    expect tab.texts(css(".medal")) == ["1", "2", "3", "3"]
     expect tab.is_visible("No sheet from Snails.")
     tab.click("1. Hares")
     expect tab.is_visible("“yew” isn't the word") and tab.is_visible("The sign said juniper")

@@ -1,6 +1,6 @@
 import tasks
 import test_tabs { css }
-import server/scenarios { TestClient, kill, start }
+import server/scenarios { TestClient, kill, start, wait }
 import ../share/detours { Detour }
 import ./account { joined, signed_in }
 import ./fixtures {
@@ -115,7 +115,8 @@ test "a captain types their words, keeps them through a reload, and reads the br
     expect tab.texts(css(".earned")) == ["0", "+20", "0", "0", "0", "0", "+25", "+45"]
     expect tab.texts(css(".marked .badge")) == ["2 short of +30", "3 short of +50", "Complete, +60"]
     expect tab.is_visible("“slat” isn't the word") and not tab.screen().contains("slate")
-    expect tab.has_text(css("main"), "Out for 3:04:01")
+    expect tab.texts(css(".punched")) == ["2", "7", "8"]
+    expect tab.has_text(css("main"), "Out for 3:04:01, from 5:55:59 AM to 9:00:00 AM.")
   })
 }
 
@@ -130,6 +131,28 @@ test "a very late team is shown a total of zero" with test_tabs {
       and tab.has_text(css(".verdict"), "stops at zero")
     expect tab.texts(css(".stats dd"))[4..]
       == ["−120", "60 min late × 2", "0", "A total stops at zero"]
+  })
+}
+
+test "a penalty that's more than the checkpoints earned comes out of the bonus" with test_tabs {
+  play(() => {
+    event = underway()
+    ann = walked(event, "ann", "Goats", 3h + 40m)
+    ann.send(Server.sheets.hand_in(event, sheet_of("bracken dipper raven")))
+    expect ann.open_tab("/events/{event}/team").texts(css(".stats dd"))[4..]
+      == ["−80", "40 min late × 2", "20", "of a possible 390"]
+  })
+}
+
+test "a captain who is still typing at the close is told that it's too late" with test_tabs {
+  play(() => {
+    event = underway()
+    tab = walked(event, "ann", "Goats", 2h).open_tab("/events/{event}/team")
+    tab.type("Sty Head", "slate")
+    move_on(event)
+    wait(20s)
+    expect tab.has_text(css("main"), "The event closed before your sheet was in")
+    expect not tab.is_visible("Hand in sheet")
   })
 }
 
@@ -160,6 +183,8 @@ test "a detour is weighed with the bonus that it completed, and only its late mi
     tab.type("Minutes that it added", "15")
     expect tab.is_visible("No, it cost 10 points.")
       and tab.texts(css(".verdict b")) == ["100", "110"]
+    expect tab.is_visible("It earned 20 points, and added 30 to the late penalty.")
+    expect tab.attribute(css(".fill:not(.best)"), "style")?.contains("90%") == true
     tab.type("Minutes that it added", "10")
     expect tab.is_visible("It made no difference.")
     tab.type("Last checkpoint", "5. Sty Head")
