@@ -17,12 +17,12 @@ Start reading at share/scoring.stet, then src/rules.stet, which every change has
   - Only a hiker enters a team, and only they change its entry.
   - Only a marshal or an organizer with no team in the event records times, while it's underway, and never a time in the future.
   - Only its captain hands in a team's sheet, once the team is back, and a sheet is never changed or removed.
-- **Secrets.** Only two functions can open a saved word or sheet. Before the close, they give the correct words or another team's sheet only to an organizer with no team in that event. That no reply gives those away in some other way is only tested.
+- **Secrets.** Only two functions can open a saved word or sheet. Before the close, they answer a request for the correct words, or for another team's sheet, only from an organizer with no team in that event. That a team's request for its own sheet brings back nothing else, and that no reply gives a secret away in some other way, is only tested.
 
 ## What's only tested
 All the rest, including everything on the page, that a score is worked out from the right sheet, words and times, the order of the standings, the detour's verdict, and what happens with two people at once, a lost reply or a crash. That each checkpoint has its own number, a valley and a word is checked on every change, and not proved.
 
-The app can't stop teams from telling each other words, or one person from using two accounts. Everything at the desk needs a connection, so if that fails, note times on paper and enter them later.
+The app can't stop teams from telling each other words, one person from using two accounts, or a former organizer from entering an event whose words they've seen. Everything at the desk needs a connection, so if that fails, note times on paper and enter them later.
 
 ## Parts
 The desk, the standings and People are extra/data_table, and the dialogs, menus, toasts and icons are Stet's too. An event's sections are links and not widgets/tabs, since each has its own address. The desk's buttons aren't in a menu, since a marshal needs them in one press.
