@@ -4,6 +4,7 @@ import calls
 import server/backend { User }
 import server/private_rows
 import ../share/course { CheckpointNumber }
+import ./on_record
 import ./roles { Role }
 import ./state { Event, State, Team }
 import ./words { Sheet, Word }
@@ -34,7 +35,12 @@ pub check Viewer {
 
 pub fn viewer_of(db: State, user: User, event_id: Str) -> Viewer {
   claim if succeeds { result.id == user.id and result.event_id == event_id }
-  claim if succeeds { db.events.row(event_id)?.phase == result.event.phase }
+  claim if succeeds { db.events.row(event_id) == result.event }
+  claim if succeeds { db.teams.row((event_id, user.id)) == result.team }
+  claim if succeeds {
+    result.sees_everything() == on_record.may_know_secrets(db, user, event_id)
+  }
+
   claim if succeeds and result.role is :organizer {
     user.role >= Role.organizer.rank() and db.teams.row((event_id, user.id)) is none
   }
@@ -100,6 +106,9 @@ pub fn Viewer.sees_everything(self) -> Bool { @role is :organizer or @event.phas
 // The correct words by checkpoint number, or none of them if they're still a secret.
 pub fn visible_words(db: State, viewer: Viewer) -> Map<Int, Word> {
   claim result.size == 0 or viewer.role is :organizer or viewer.event.phase is :closed
+  claim if viewer.sees_everything() {
+    on_record.are_the_words(db, viewer.event_id, viewer.event.course, result)
+  }
 
   if viewer.sees_everything() { posted_words(db, viewer) } else { Map() }
 }
@@ -115,6 +124,13 @@ pub fn marked_sheet(db: State, viewer: Viewer, team_id: Str) -> (Sheet, List<Che
     or team_id == viewer.id
     or viewer.role is :organizer
     or viewer.event.phase is :closed
+  claim if team_id == viewer.id or viewer.sees_everything() {
+    identical(result?.0, on_record.sheet(db, viewer.event_id, team_id))
+  }
+
+  claim if result is some((sheet, found)) {
+    found == on_record.found(db, viewer.event_id, viewer.event.course, sheet)
+  }
 
   if team_id != viewer.id and not viewer.sees_everything() { return none }
   stored = try db.sheets.get((viewer.event_id, team_id))
@@ -122,13 +138,20 @@ pub fn marked_sheet(db: State, viewer: Viewer, team_id: Str) -> (Sheet, List<Che
   (sheet, words.mark(sheet, viewer.event.course, posted_words(db, viewer)))
 }
 
+// This goes by the course and doesn't walk the table, so that a proof can tell which rows it reads.
 fn posted_words(db: State, viewer: Viewer) -> Map<Int, Word> {
-  var posted = Map<Int, Word>()
-  for row in db.words.all().under(viewer.event_id) {
-    stored = row.value()
-    posted[row.key().1] =
-      stored.read(private_rows.read_as(viewer.event_id)) else panic("a word's owner is its event")
-  }
+  claim on_record.are_the_words(db, viewer.event_id, viewer.event.course, result)
 
-  posted
+  by_number(viewer.event.course.checkpoints.map(it => {
+    (Int(it.number), posted_word(db, viewer.event_id, it.number))
+  }))
+}
+
+fn by_number(posted: [(Int, Word)]) -> Map<Int, Word> { Map.of(posted, it => it) }
+
+fn posted_word(db: State, event_id: Str, number: CheckpointNumber) -> Word {
+  claim on_record.word(db, event_id, number) == result
+
+  stored = db.words.get((event_id, number)) else panic("every checkpoint has a word")
+  stored.read(private_rows.read_as(event_id)) else panic("a word's owner is its event")
 }

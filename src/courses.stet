@@ -6,6 +6,7 @@ import ../share/announcement { Name, Points }
 import ../share/course { Bonus, Checkpoint, CheckpointNumber, Clue, Course, Valley }
 import ./access { Viewer }
 import ./events
+import ./on_record
 import ./state { Event, State }
 import ./words { Word }
 
@@ -17,6 +18,11 @@ pub data ValleyForm { name: Name, bonus: Bonus = 30 }
 pub data CheckpointForm { name: Name, clue: Clue = "", points: Points = 10, word: Word }
 
 export query show(user: User, db: State, event_id: Text) -> ShownCourse {
+  claim if succeeds { db.events.row(event_id)?.course == result.course }
+  claim if succeeds {
+    on_record.are_words_for(db, user, event_id, result.course, result.words)
+  }
+
   viewer = access.viewer_of(db, user, event_id)
   ShownCourse { course: viewer.event.course, words: access.visible_words(db, viewer) }
 }
@@ -127,6 +133,8 @@ export mutation remove_checkpoint(
   event_id: Text,
   seen: Seen<Checkpoint>,
 ) {
+  claim if succeeds { db.words.row((event_id, seen.value.number)) is none }
+
   viewer = access.organizer(db, user, event_id)
   var event = copy viewer.event
   removed = event.course.checkpoints.remove(find_checkpoint(event, seen.value.number))

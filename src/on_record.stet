@@ -1,0 +1,56 @@
+// What the saved rows say, for claims to compare a reply with. None of this is built into the
+// server, and it finds each row for itself, so a slip in access.stet can't change it too.
+import server/backend { User }
+import server/private_rows
+import ../share/course { CheckpointNumber, Course }
+import ./roles { Role }
+import ./state { State }
+import ./words { Sheet, Word }
+
+pub spec fn word(db: State, event_id: Str, number: Int) -> Word? {
+  stored = try db.words.row((event_id, number))
+  stored.read(private_rows.read_as(event_id))
+}
+
+pub spec fn sheet(db: State, event_id: Str, team_id: Str) -> Sheet? {
+  stored = try db.sheets.row((event_id, team_id))
+  stored.read(private_rows.read_as(team_id))?.sheet
+}
+
+// Whether the sheet has the checkpoint's word, at that checkpoint.
+pub spec fn is_proved(db: State, event_id: Str, typed: Sheet, number: Int) -> Bool {
+  typed.words.get(number) is some(answer)
+    and word(db, event_id, number) is some(correct)
+    and words.is_match(answer, correct)
+}
+
+pub spec fn found(db: State, event_id: Str, course: Course, typed: Sheet) -> [CheckpointNumber] {
+  course.checkpoints.map(it => it.number).filter(number => is_proved(db, event_id, typed, number))
+}
+
+// Whether `shown` has the word of each checkpoint on the course, and nothing else.
+pub spec fn are_the_words(db: State, event_id: Str, course: Course, shown: Map<Int, Word>) -> Bool {
+  (every it in course.checkpoints { shown.get(it.number) == word(db, event_id, it.number) })
+    and (every number, _ in shown {
+      any it in course.checkpoints { it.number == number }
+    })
+}
+
+// An event's secrets are open to everyone once it has closed, and until then only to an organizer
+// who has no team in it.
+pub spec fn may_know_secrets(db: State, user: User, event_id: Str) -> Bool {
+  db.events.row(event_id)?.phase is some(:closed)
+    or (user.role >= Role.organizer.rank() and db.teams.row((event_id, user.id)) is none)
+}
+
+// Someone who may know the secrets gets all of the event's words, and anyone else gets none.
+pub spec fn are_words_for(
+  db: State,
+  user: User,
+  event_id: Str,
+  course: Course,
+  shown: Map<Int, Word>,
+) -> Bool {
+  if may_know_secrets(db, user, event_id) { return are_the_words(db, event_id, course, shown) }
+  shown.size == 0
+}
