@@ -3,7 +3,9 @@
 import server/backend { User }
 import server/private_rows
 import ../share/course { CheckpointNumber, Course }
+import ../share/scoring
 import ./roles { Role }
+import ./sheets { Breakdown }
 import ./state { State }
 import ./words { Sheet, Word }
 
@@ -53,4 +55,20 @@ pub spec fn are_words_for(
 ) -> Bool {
   if may_know_secrets(db, user, event_id) { return are_the_words(db, event_id, course, shown) }
   shown.size == 0
+}
+
+// ## Breakdowns
+
+// Whether every part of `shown` but the correct words comes from that team's rows in that event.
+pub spec fn is_breakdown(db: State, event_id: Str, team_id: Str, shown: Breakdown) -> Bool {
+  event = db.events.row(event_id) else return false
+  team = db.teams.row((event_id, team_id)) else return false
+  left_at = team.times.left_at else return false
+  returned_at = team.times.returned_at else return false
+
+  (shown.entry, shown.times, shown.time_out) == (team.entry, team.times, returned_at - left_at)
+    and (shown.course, shown.terms) == (event.course, event.details.terms)
+    and identical(sheet(db, event_id, team_id), some(shown.sheet))
+    and shown.found == found(db, event_id, event.course, shown.sheet)
+    and shown.score == scoring.score(shown.course, shown.terms, shown.found, shown.time_out)
 }

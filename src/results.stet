@@ -5,6 +5,7 @@ import server/backend { User }
 import ../share/entrant { Entry }
 import ../share/scoring { Score }
 import ./access
+import ./on_record
 import ./sheets { Breakdown }
 import ./state { State }
 
@@ -32,6 +33,12 @@ export query show(user: User, db: State, event_id: Text) -> Results? {
 }
 
 export query of_team(user: User, db: State, event_id: Text, team_id: Text) -> Breakdown {
+  claim if succeeds { on_record.may_know_secrets(db, user, event_id) }
+  claim if succeeds {
+    on_record.is_breakdown(db, event_id, team_id, result)
+      and on_record.are_the_words(db, event_id, result.course, result.correct_words)
+  }
+
   viewer = access.viewer_of(db, user, event_id)
   if not viewer.sees_everything() {
     fail calls.forbidden("Sheets are secret until the event closes.")

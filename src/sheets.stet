@@ -8,6 +8,7 @@ import ../share/course { CheckpointNumber, Course }
 import ../share/entrant { Entry, Times }
 import ../share/scoring { Score }
 import ./access { Viewer }
+import ./on_record
 import ./phases
 import ./state { State, Submission }
 import ./words { Sheet, Word }
@@ -27,6 +28,14 @@ pub data Breakdown {
 
 // No refusal here depends on the correct words, so a team can't use one to test a guess.
 export mutation hand_in(user: User, now: Now, edit db: State, event_id: Text, sheet: Sheet) {
+  // What's saved is what the captain sent.
+  claim if succeeds {
+    identical(on_record.sheet(db, event_id, user.id), some(sheet))
+  }
+
+  // Until the close, a team that's back is never turned away with its first sheet.
+  claim if is_owed_a_sheet(old db, event_id, user.id, sheet) { succeeds }
+
   viewer = access.viewer_of(db, user, event_id)
   team = viewer.own_team()
   if access.has_sheet(db, viewer, viewer.id) {
@@ -47,6 +56,20 @@ export mutation hand_in(user: User, now: Now, edit db: State, event_id: Text, sh
   }))
 }
 
+spec fn is_owed_a_sheet(db: State, event_id: Str, team_id: Str, sheet: Sheet) -> Bool {
+  event = db.events.row(event_id) else return false
+  checkpoints = event.course.checkpoints
+  event.phase is :underway
+    and db.teams.row((event_id, team_id))?.times.returned_at is not none
+    and db.sheets.row((event_id, team_id)) is none
+    and (every number, _ in sheet.words {
+      any it in checkpoints { it.number == number }
+    })
+    and (if sheet.detour is some(detour) {
+      any it in checkpoints { it.number == detour.number }
+    })
+}
+
 fn check_on_course(course: Course, number: Int) {
   if not course.checkpoints.any(checkpoint => checkpoint.number == number) {
     fail calls.invalid("There's no checkpoint {number} on this course.")
@@ -56,6 +79,11 @@ fn check_on_course(course: Course, number: Int) {
 // Returns none if the team has no sheet in, or the viewer may not see it. A score is never saved,
 // so it follows any correction to a time or a word.
 pub fn breakdown_of(db: State, viewer: Viewer, team_id: Str) -> Breakdown? {
+  proved require db.events.row(viewer.event_id) == viewer.event
+  claim if succeeds and result is some(shown) {
+    on_record.is_breakdown(db, viewer.event_id, team_id, shown)
+  }
+
   (sheet, found) = try access.marked_sheet(db, viewer, team_id)
   team = access.team_by_id(db, viewer, team_id)
   time_out = team.times.time_out() else panic("a team whose sheet is in is back")

@@ -4,6 +4,7 @@ import unicode
 import server/backend { Now, User }
 import ../share/entrant { Entry, Times }
 import ./access { Viewer }
+import ./on_record
 import ./phases
 import ./sheets { Breakdown }
 import ./state { State, Team }
@@ -14,6 +15,16 @@ pub data OwnTeam { id: Text, entry: Entry, times: Times }
 pub data TeamPage { team: OwnTeam?, breakdown: Breakdown?, refusal: Text? }
 
 export query mine(user: User, now: Now, db: State, event_id: Text) -> TeamPage {
+  // A captain whose sheet is in gets their own team's breakdown.
+  claim if succeeds {
+    (result.breakdown is none) == (on_record.sheet(db, event_id, user.id) is none)
+  }
+
+  claim if succeeds and result.breakdown is some(shown) {
+    on_record.is_breakdown(db, event_id, user.id, shown)
+      and on_record.are_words_for(db, user, event_id, shown.course, shown.correct_words)
+  }
+
   viewer = access.viewer_of(db, user, event_id)
   var page = TeamPage {
     team: viewer.team.map(it => OwnTeam { id: viewer.id, entry: it.entry, times: it.times }),
