@@ -96,7 +96,16 @@ pub fn team_by_id(db: State, viewer: Viewer, team_id: Str) -> Team {
 
 // The event's teams, with their ids.
 pub fn teams(db: State, viewer: Viewer) -> List<(Text, Team)> {
-  db.teams.all().under(viewer.event_id).map(row => (row.key().1, row.value()))
+  claim every (id, team) in result { db.teams.row((viewer.event_id, id)) == team }
+  claim every id: Text {
+    if db.teams.row((viewer.event_id, id)) is not none {
+      any it in result { it.0 == id }
+    }
+  }
+
+  claim result.all_distinct(it => it.0)
+
+  db.teams.all().under(viewer.event_id).to_list().map(((key, team)) => (key.1, team))
 }
 
 // ## Secrets

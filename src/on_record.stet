@@ -4,6 +4,7 @@ import server/backend { User }
 import server/private_rows
 import ../share/course { CheckpointNumber, Course }
 import ../share/scoring
+import ./results { Finish }
 import ./roles { Role }
 import ./sheets { Breakdown }
 import ./state { State }
@@ -71,4 +72,31 @@ pub spec fn is_breakdown(db: State, event_id: Str, team_id: Str, shown: Breakdow
     and identical(sheet(db, event_id, team_id), some(shown.sheet))
     and shown.found == found(db, event_id, event.course, shown.sheet)
     and shown.score == scoring.score(shown.course, shown.terms, shown.found, shown.time_out)
+}
+
+// ## Standings
+
+// Whether each team with a sheet in is there just once, and no other is.
+pub spec fn are_the_finishes(db: State, event_id: Str, shown: [Finish]) -> Bool {
+  (every it in shown { is_finish(db, event_id, it) })
+    and shown.all_distinct(it => it.team_id)
+    and (every id: Text {
+      if db.teams.row((event_id, id)) is not none and sheet(db, event_id, id) is not none {
+        any it in shown { it.team_id == id }
+      }
+    })
+}
+
+// Whether a line of the standings has the entry, the time and the score of the team that it names.
+pub spec fn is_finish(db: State, event_id: Str, shown: Finish) -> Bool {
+  event = db.events.row(event_id) else return false
+  team = db.teams.row((event_id, shown.team_id)) else return false
+  typed = sheet(db, event_id, shown.team_id) else return false
+  left_at = team.times.left_at else return false
+  returned_at = team.times.returned_at else return false
+  proved_numbers = found(db, event_id, event.course, typed)
+
+  (shown.entry, shown.time_out) == (team.entry, returned_at - left_at)
+    and shown.score
+      == scoring.score(event.course, event.details.terms, proved_numbers, shown.time_out)
 }

@@ -4,7 +4,7 @@ import time
 import server/backend { User }
 import ../share/entrant { Entry }
 import ../share/scoring { Score }
-import ./access
+import ./access { Viewer }
 import ./on_record
 import ./sheets { Breakdown }
 import ./state { State }
@@ -17,11 +17,41 @@ pub data Results { standings: List<Standing>, unplaced: List<Text> }
 
 // Returns none while the results are a secret from the user.
 export query show(user: User, db: State, event_id: Text) -> Results? {
+  claim if succeeds {
+    (result is not none) == on_record.may_know_secrets(db, user, event_id)
+  }
+
+  claim if succeeds and result is some(shown) { are_ranked(shown.standings) }
+  claim if succeeds and result is some(shown) {
+    on_record.are_the_finishes(db, event_id, shown.standings.map(it => it.finish))
+  }
+
   viewer = access.viewer_of(db, user, event_id)
   if not viewer.sees_everything() { return none }
 
+  (finishes, unplaced) = gather(db, viewer)
+  Results { standings: rank(finishes), unplaced: unplaced.sorted() }
+}
+
+// A Finish for each team whose sheet is in, and the names of the others.
+fn gather(db: State, viewer: Viewer) -> (List<Finish>, List<Text>) {
+  proved require db.events.row(viewer.event_id) == viewer.event and viewer.sees_everything()
+  claim if succeeds { on_record.are_the_finishes(db, viewer.event_id, result.0) }
+
+  teams = access.teams(db, viewer)
   var finishes = List<Finish>(), unplaced = List<Text>()
-  for (team_id, team) in access.teams(db, viewer) {
+  for done, (team_id, team) in teams {
+    invariant every it in finishes { on_record.is_finish(db, viewer.event_id, it) }
+    invariant finishes.all_distinct(it => it.team_id)
+    invariant every it in finishes {
+      every i in done..teams.size { teams[i].0 != it.team_id }
+    }
+
+    invariant every i in 0..done {
+      on_record.sheet(db, viewer.event_id, teams[i].0) is none
+        or any it in finishes { it.team_id == teams[i].0 }
+    }
+
     match sheets.breakdown_of(db, viewer, team_id) {
       some(Breakdown { entry, score, time_out, .. }) =>
         finishes.push(Finish { team_id, entry, score, time_out })
@@ -29,7 +59,7 @@ export query show(user: User, db: State, event_id: Text) -> Results? {
     }
   }
 
-  Results { standings: rank(finishes), unplaced: unplaced.sorted() }
+  (finishes, unplaced)
 }
 
 export query of_team(user: User, db: State, event_id: Text, team_id: Text) -> Breakdown {
