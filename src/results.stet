@@ -7,7 +7,7 @@ import ../share/scoring { Score }
 import ./access { Viewer }
 import ./on_record
 import ./sheets { Breakdown }
-import ./state { State }
+import ./state { State, Team }
 
 pub data Finish { team_id: Text, entry: Entry, score: Score, time_out: time.Seconds }
 pub data Standing { place: Int, finish: Finish }
@@ -29,37 +29,39 @@ export query show(user: User, db: State, event_id: Text) -> Results? {
   viewer = access.viewer_of(db, user, event_id)
   if not viewer.sees_everything() { return none }
 
-  (finishes, unplaced) = gather(db, viewer)
-  Results { standings: rank(finishes), unplaced: unplaced.sorted() }
+  teams = access.teams(db, viewer)
+  gathered = gather(db, viewer, teams)
+  proof none_is_repeated(teams.map(it => it.0), gathered)
+  prove on_record.are_the_finishes(db, event_id, gathered.filter_map(it => it.1))
+  tabulate(gathered)
 }
 
-// A Finish for each team whose sheet is in, and the names of the others.
-fn gather(db: State, viewer: Viewer) -> (List<Finish>, List<Text>) {
+// Each team's name, and its Finish if its sheet is in.
+pub fn gather(db: State, viewer: Viewer, teams: [(Text, Team)]) -> List<(Text, Finish?)> {
   proved require db.events.row(viewer.event_id) == viewer.event and viewer.sees_everything()
-  claim if succeeds { on_record.are_the_finishes(db, viewer.event_id, result.0) }
 
-  teams = access.teams(db, viewer)
-  var finishes = List<Finish>(), unplaced = List<Text>()
-  for done, (team_id, team) in teams {
-    invariant every it in finishes { on_record.is_finish(db, viewer.event_id, it) }
-    invariant finishes.all_distinct(it => it.team_id)
-    invariant every it in finishes {
-      every i in done..teams.size { teams[i].0 != it.team_id }
-    }
+  teams.map(((id, team)) => (team.entry.name, finish_of(db, viewer, id)))
+}
 
-    invariant every i in 0..done {
-      on_record.sheet(db, viewer.event_id, teams[i].0) is none
-        or any it in finishes { it.team_id == teams[i].0 }
-    }
-
-    match sheets.breakdown_of(db, viewer, team_id) {
-      some(Breakdown { entry, score, time_out, .. }) =>
-        finishes.push(Finish { team_id, entry, score, time_out })
-      none => unplaced.push(team.entry.name)
-    }
+// Returns none if the team has no sheet in.
+fn finish_of(db: State, viewer: Viewer, team_id: Str) -> Finish? {
+  proved require db.events.row(viewer.event_id) == viewer.event and viewer.sees_everything()
+  claim (result is none) == (on_record.sheet(db, viewer.event_id, team_id) is none)
+  claim if result is some(it) {
+    it.team_id == team_id and on_record.is_finish(db, viewer.event_id, it)
   }
 
-  (finishes, unplaced)
+  Breakdown { entry, score, time_out, .. } = try sheets.breakdown_of(db, viewer, team_id)
+  Finish { team_id, entry, score, time_out }
+}
+
+// This isn't given the State, so the results depend on nothing that wasn't gathered.
+fn tabulate(teams: [(Text, Finish?)]) -> Results {
+  claim is_permutation(result.standings.map(it => it.finish), teams.filter_map(it => it.1))
+  claim are_ranked(result.standings)
+
+  unplaced = teams.filter(it => it.1 is none).map(it => it.0)
+  Results { standings: rank(teams.filter_map(it => it.1)), unplaced: unplaced.sorted() }
 }
 
 export query of_team(user: User, db: State, event_id: Text, team_id: Text) -> Breakdown {
@@ -146,4 +148,18 @@ proof fn fewer_are_ahead(finishes: [Finish], a: Finish, b: Finish) {
   }
 
   if finishes.size > 0 { fewer_are_ahead(finishes[1..], a, b) }
+}
+
+proof fn none_is_repeated(ids: [Text], gathered: [(Text, Finish?)]) {
+  require ids.size == gathered.size, ids.all_distinct(id => id)
+  require every i, it in gathered {
+    if it.1 is some(finish) { finish.team_id == ids[i] }
+  }
+
+  claim every finish in gathered.filter_map(it => it.1) { ids.has(finish.team_id) }
+  claim gathered.filter_map(it => it.1).all_distinct(it => it.team_id)
+
+  if ids.size > 0 {
+    none_is_repeated(ids[..ids.size - 1], gathered[..ids.size - 1])
+  }
 }

@@ -80,12 +80,10 @@ fn check_on_course(course: Course, number: Int) {
 // so it follows any correction to a time or a word.
 pub fn breakdown_of(db: State, viewer: Viewer, team_id: Str) -> Breakdown? {
   proved require db.events.row(viewer.event_id) == viewer.event
-  claim if succeeds and result is some(shown) {
-    on_record.is_breakdown(db, viewer.event_id, team_id, shown)
-  }
+  claim if result is some(shown) { on_record.is_breakdown(db, viewer.event_id, team_id, shown) }
 
   (sheet, found) = try access.marked_sheet(db, viewer, team_id)
-  team = access.team_by_id(db, viewer, team_id)
+  team = db.teams.get((viewer.event_id, team_id)) else panic("a team whose sheet is in is back")
   time_out = team.times.time_out() else panic("a team whose sheet is in is back")
   terms = viewer.event.details.terms
   Breakdown {

@@ -1,0 +1,152 @@
+// Proves that no reply depends on a secret that's kept from its caller, by making each call on two
+// States that differ only in such secrets. Nothing runs this code. Add each new export to it.
+import server/backend { Now, User }
+import ../share/course { Course }
+import ./access { Viewer }
+import ./account
+import ./courses
+import ./desk
+import ./events
+import ./on_record
+import ./results
+import ./sheets
+import ./state { State }
+import ./teams
+
+// Whether two States are the same in all that the user is meant to know. In an event whose secrets
+// are kept from them, that's which teams have a sheet in, their own sheet, and which of its words
+// are right. The other sheets and the correct words can be anything.
+spec fn look_alike(a: State, b: State, user: User) -> Bool {
+  identical(a.names, b.names)
+    and identical(a.events, b.events)
+    and identical(a.teams, b.teams)
+    and (every key: (Text, Text) {
+      if key.1 == user.id or on_record.may_know_secrets(a, user, key.0) {
+        identical(a.sheets.row(key), b.sheets.row(key))
+      } else {
+        (a.sheets.row(key) is none) == (b.sheets.row(key) is none)
+      }
+    })
+    and (every key: (Text, Int) {
+      if on_record.may_know_secrets(a, user, key.0) {
+        identical(a.words.row(key), b.words.row(key))
+      } else if on_record.sheet(a, key.0, user.id) is some(own) {
+        on_record.is_proved(a, key.0, own, key.1) == on_record.is_proved(b, key.0, own, key.1)
+      }
+    })
+}
+
+// A refusal could give a secret away too, so it's compared like any other reply.
+type Outcome<T, E> = replied(T) | refused(E)
+
+fn outcome<T, E>(call: fn() -> T fails E) -> Outcome<T, E> {
+  :replied(call() catch refusal { return :refused(refusal) })
+}
+
+inline fn same_reply<T, E>(a: State, b: State, ask: fn(State) -> T fails E) -> ProofOnly<Bool> {
+  (in_a, in_b) = (outcome(() => ask(a)), outcome(() => ask(b)))
+  proof_only(identical(in_a, in_b))
+}
+
+// ## Queries
+
+// Every query that takes the State.
+pub type Query =
+  | me
+  | event_list
+  | overview
+  | course
+  | desk
+  | own_team
+  | standings
+  | breakdown(team_id: Text)
+
+pub fn no_query_tells(
+  a: State,
+  b: State,
+  user: User,
+  now: Now,
+  event_id: Text,
+  asked: Query,
+) -> ProofOnly<Bool> fails nothing {
+  proved require look_alike(a, b, user)
+  claim result
+
+  if outcome(() => access.viewer_of(a, user, event_id)) is :replied(viewer) {
+    proof same_breakdown(a, b, user, viewer, user.id)
+    if asked is :breakdown(team_id) {
+      proof same_breakdown(a, b, user, viewer, team_id)
+    }
+
+    // The standings are made from these lists alone.
+    if asked is :standings and viewer.sees_everything() {
+      (teams_a, teams_b) = (access.teams(a, viewer), access.teams(b, viewer))
+      (in_a, in_b) = (results.gather(a, viewer, teams_a), results.gather(b, viewer, teams_b))
+      prove identical(teams_a, teams_b)
+      prove identical(in_a, in_b)
+    }
+  }
+
+  match asked {
+    :me => same_reply(a, b, db => account.me(user, db))
+    :event_list => same_reply(a, b, db => events.list(user, db))
+    :overview => same_reply(a, b, db => events.overview(user, db, event_id))
+    :course => same_reply(a, b, db => courses.show(user, db, event_id))
+    :desk => same_reply(a, b, db => desk.list(user, db, event_id))
+    :own_team => same_reply(a, b, db => teams.mine(user, now, db, event_id))
+    :standings => same_reply(a, b, db => results.show(user, db, event_id))
+    :breakdown(team_id) => same_reply(a, b, db => results.of_team(user, db, event_id, team_id))
+  }
+}
+
+// ## Lemmas
+
+spec fn is_viewer_of(db: State, user: User, viewer: Viewer) -> Bool {
+  viewer.id == user.id
+    and db.events.row(viewer.event_id) == viewer.event
+    and viewer.sees_everything() == on_record.may_know_secrets(db, user, viewer.event_id)
+}
+
+proof fn same_marks(a: State, b: State, user: User, event_id: Text, course: Course, team_id: Text) {
+  require look_alike(a, b, user),
+    team_id == user.id or on_record.may_know_secrets(a, user, event_id)
+  claim identical(on_record.sheet(a, event_id, team_id), on_record.sheet(b, event_id, team_id))
+  claim if on_record.sheet(a, event_id, team_id) is some(typed) {
+    on_record.found(a, event_id, course, typed) == on_record.found(b, event_id, course, typed)
+  }
+
+  if on_record.sheet(a, event_id, team_id) is some(typed) {
+    prove every it in course.checkpoints {
+      on_record.is_proved(a, event_id, typed, it.number)
+        == on_record.is_proved(b, event_id, typed, it.number)
+    }
+
+    filter_same(
+      course.checkpoints.map(it => it.number),
+      number => on_record.is_proved(a, event_id, typed, number),
+      number => on_record.is_proved(b, event_id, typed, number),
+    )
+  }
+}
+
+proof fn same_breakdown(a: State, b: State, user: User, viewer: Viewer, team_id: Text) {
+  require look_alike(a, b, user), is_viewer_of(a, user, viewer)
+  claim if sheets.breakdown_of(a, viewer, team_id) returns in_a
+      and sheets.breakdown_of(b, viewer, team_id) returns in_b {
+    identical(in_a, in_b)
+  }
+
+  if team_id == user.id or viewer.sees_everything() {
+    same_marks(a, b, user, viewer.event_id, viewer.event.course, team_id)
+  }
+
+  prove if access.visible_words(a, viewer) returns in_a
+      and access.visible_words(b, viewer) returns in_b {
+    identical(in_a, in_b)
+  }
+
+  prove if access.marked_sheet(a, viewer, team_id) returns in_a
+      and access.marked_sheet(b, viewer, team_id) returns in_b {
+    identical(in_a, in_b)
+  }
+}
