@@ -148,13 +148,19 @@ fn find_checkpoint(event: Event, number: CheckpointNumber) -> Size {
     else fail calls.not_found("That checkpoint has been removed.")
 }
 
-// If two checkpoints had the same word, a visit to one would prove both.
 fn post_word(edit db: State, viewer: Viewer, number: CheckpointNumber, word: Word) {
-  for other, posted in access.visible_words(db, viewer) {
-    if other != number and words.is_match(word, posted) {
+  check_word_is_free(access.visible_words(db, viewer), number, word)
+  db.words.put((viewer.event_id, number), Private(viewer.event_id, word))
+}
+
+// If two checkpoints had the same word, a visit to one would prove both.
+fn check_word_is_free(posted: Map<Int, Word>, number: CheckpointNumber, word: Word) {
+  claim succeeds
+    == every other, taken in posted { other == number or not words.is_match(word, taken) }
+
+  for other, taken in posted {
+    if other != number and words.is_match(word, taken) {
       fail calls.invalid("Checkpoint {other} already has that word.", field: "word")
     }
   }
-
-  db.words.put((viewer.event_id, number), Private(viewer.event_id, word))
 }

@@ -1,25 +1,28 @@
 // Proves that no reply depends on a secret that's kept from its caller, by making each call on two
 // States that differ only in such secrets. Nothing runs this code. Add each new export to it.
-import server/backend { Now, User }
-import ../share/course { Course }
+import calls { Edit, Seen }
+import server/backend { Now, Tx, User }
+import ../share/announcement { Details }
+import ../share/course { Checkpoint, CheckpointNumber, Course, Valley }
+import ../share/entrant { Entry }
 import ./access { Viewer }
 import ./account
-import ./courses
-import ./desk
-import ./events
+import ./courses { CheckpointForm, ValleyForm }
+import ./desk { TimesForm, Timing }
+import ./events { Listing }
 import ./on_record
+import ./phases { Progress }
 import ./results
 import ./sheets
 import ./state { State }
 import ./teams
+import ./words { Sheet }
 
 // Whether two States are the same in all that the user is meant to know. In an event whose secrets
 // are kept from them, that's which teams have a sheet in, their own sheet, and which of its words
 // are right. The other sheets and the correct words can be anything.
 spec fn look_alike(a: State, b: State, user: User) -> Bool {
-  identical(a.names, b.names)
-    and identical(a.events, b.events)
-    and identical(a.teams, b.teams)
+  same_open_rows(a, b)
     and (every key: (Text, Text) {
       if key.1 == user.id or on_record.may_know_secrets(a, user, key.0) {
         identical(a.sheets.row(key), b.sheets.row(key))
@@ -34,6 +37,10 @@ spec fn look_alike(a: State, b: State, user: User) -> Bool {
         on_record.is_proved(a, key.0, own, key.1) == on_record.is_proved(b, key.0, own, key.1)
       }
     })
+}
+
+spec fn same_open_rows(a: State, b: State) -> Bool {
+  identical(a.names, b.names) and identical(a.events, b.events) and identical(a.teams, b.teams)
 }
 
 // A refusal could give a secret away too, so it's compared like any other reply.
@@ -96,6 +103,141 @@ pub fn no_query_tells(
     :own_team => same_reply(a, b, db => teams.mine(user, now, db, event_id))
     :standings => same_reply(a, b, db => results.show(user, db, event_id))
     :breakdown(team_id) => same_reply(a, b, db => results.of_team(user, db, event_id, team_id))
+  }
+}
+
+// ## Mutations
+
+// Makes the call on a copy of each State. It has to reply in the same way, and leave the same rows
+// for everyone to see.
+inline fn same_effect<T, E>(
+  a: State,
+  b: State,
+  call: fn(edit State) -> T fails E,
+) -> ProofOnly<Bool> {
+  ((in_a, after_a), (in_b, after_b)) = (dry_run(a, call), dry_run(b, call))
+  proof_only(identical(in_a, in_b) and same_open_rows(after_a, after_b))
+}
+
+inline fn dry_run<T, E>(db: State, call: fn(edit State) -> T fails E) -> (Outcome<T, E>, State) {
+  var after = copy db
+  reply = call(edit after) catch refusal { return (:refused(refusal), copy db) }
+  (:replied(reply), after)
+}
+
+pub type TeamCall = enter(Entry) | update(Edit<Entry>) | withdraw(Seen<Entry>) | hand_in(Sheet)
+
+pub fn no_team_call_tells(
+  a: State,
+  b: State,
+  user: User,
+  now: Now,
+  id: Text,
+  call: TeamCall,
+) -> ProofOnly<Bool> fails nothing {
+  proved require look_alike(a, b, user)
+  claim result
+
+  match call {
+    :enter(entry) => same_effect(a, b, db => teams.enter(user, now, edit db, id, entry))
+    :update(change) => same_effect(a, b, db => teams.update(user, edit db, id, change))
+    :withdraw(seen) => same_effect(a, b, db => teams.withdraw(user, edit db, id, seen))
+    :hand_in(sheet) => same_effect(a, b, db => sheets.hand_in(user, now, edit db, id, sheet))
+  }
+}
+
+pub type DeskCall = send_off(Seen<Timing>) | check_in(Seen<Timing>) | correct(Text, Edit<TimesForm>)
+
+pub fn no_desk_call_tells(
+  a: State,
+  b: State,
+  user: User,
+  now: Now,
+  id: Text,
+  call: DeskCall,
+) -> ProofOnly<Bool> fails nothing {
+  proved require look_alike(a, b, user)
+  claim result
+
+  match call {
+    :send_off(seen) => same_effect(a, b, db => desk.send_off(user, now, edit db, id, seen))
+    :check_in(seen) => same_effect(a, b, db => desk.check_in(user, now, edit db, id, seen))
+    :correct(team_id, change) =>
+      same_effect(a, b, db => desk.correct(user, now, edit db, id, team_id, change))
+  }
+}
+
+// These matter since an organizer of one event may be a captain in another.
+pub type EventCall =
+  | create(Details)
+  | update(Edit<Details>)
+  | delete(Seen<Listing>)
+  | advance(Seen<Progress>)
+
+pub fn no_event_call_tells(
+  a: State,
+  b: State,
+  user: User,
+  tx: Tx,
+  id: Text,
+  call: EventCall,
+) -> ProofOnly<Bool> fails nothing {
+  proved require look_alike(a, b, user)
+  claim result
+
+  match call {
+    :create(details) => same_effect(a, b, db => {
+      var own_tx = copy tx
+
+      // allow(lost-edit): This is a dry run.
+      events.create(user, edit db, edit own_tx, details)
+    })
+    :update(change) => same_effect(a, b, db => events.update(user, edit db, id, change))
+    :delete(seen) => same_effect(a, b, db => events.delete(user, edit db, seen))
+    :advance(seen) => same_effect(a, b, db => phases.advance(user, tx.now, edit db, seen))
+  }
+}
+
+pub type CourseCall =
+  | add_valley(ValleyForm)
+  | update_valley(Text, Edit<ValleyForm>)
+  | remove_valley(Seen<Valley>)
+  | add_checkpoint(Text, CheckpointForm)
+  | update_checkpoint(CheckpointNumber, Edit<CheckpointForm>)
+  | remove_checkpoint(Seen<Checkpoint>)
+
+pub fn no_course_call_tells(
+  a: State,
+  b: State,
+  user: User,
+  tx: Tx,
+  id: Text,
+  call: CourseCall,
+) -> ProofOnly<Bool> fails nothing {
+  proved require look_alike(a, b, user)
+  claim result
+
+  if outcome(() => access.organizer(a, user, id)) is :replied(viewer) {
+    (in_a, in_b) = (access.visible_words(a, viewer), access.visible_words(b, viewer))
+    prove identical(in_a, in_b)
+  }
+
+  match call {
+    :add_valley(typed) => same_effect(a, b, db => {
+      var own_tx = copy tx
+
+      // allow(lost-edit): This is a dry run.
+      courses.add_valley(user, edit db, edit own_tx, id, typed)
+    })
+    :update_valley(valley_id, change) =>
+      same_effect(a, b, db => courses.update_valley(user, edit db, id, valley_id, change))
+    :remove_valley(seen) => same_effect(a, b, db => courses.remove_valley(user, edit db, id, seen))
+    :add_checkpoint(valley_id, typed) =>
+      same_effect(a, b, db => courses.add_checkpoint(user, edit db, id, valley_id, typed))
+    :update_checkpoint(number, change) =>
+      same_effect(a, b, db => courses.update_checkpoint(user, edit db, id, number, change))
+    :remove_checkpoint(seen) =>
+      same_effect(a, b, db => courses.remove_checkpoint(user, edit db, id, seen))
   }
 }
 

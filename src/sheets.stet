@@ -47,9 +47,7 @@ export mutation hand_in(user: User, now: Now, edit db: State, event_id: Text, sh
     fail calls.invalid("Check in with a marshal before you hand in your sheet.")
   }
 
-  for number, _ in sheet.words { check_on_course(viewer.event.course, number) }
-  if sheet.detour is some(detour) { check_on_course(viewer.event.course, detour.number) }
-
+  check_fits(viewer.event.course, sheet)
   db.sheets.insert((event_id, viewer.id), Private(viewer.id, Submission {
     sheet,
     handed_in_at: now,
@@ -58,16 +56,26 @@ export mutation hand_in(user: User, now: Now, edit db: State, event_id: Text, sh
 
 spec fn is_owed_a_sheet(db: State, event_id: Str, team_id: Str, sheet: Sheet) -> Bool {
   event = db.events.row(event_id) else return false
-  checkpoints = event.course.checkpoints
   event.phase is :underway
     and db.teams.row((event_id, team_id))?.times.returned_at is not none
     and db.sheets.row((event_id, team_id)) is none
-    and (every number, _ in sheet.words {
-      any it in checkpoints { it.number == number }
-    })
+    and fits(event.course, sheet)
+}
+
+spec fn fits(course: Course, sheet: Sheet) -> Bool {
+  (every number, _ in sheet.words {
+    any it in course.checkpoints { it.number == number }
+  })
     and (if sheet.detour is some(detour) {
-      any it in checkpoints { it.number == detour.number }
+      any it in course.checkpoints { it.number == detour.number }
     })
+}
+
+fn check_fits(course: Course, sheet: Sheet) {
+  claim succeeds == fits(course, sheet)
+
+  for number, _ in sheet.words { check_on_course(course, number) }
+  if sheet.detour is some(detour) { check_on_course(course, detour.number) }
 }
 
 fn check_on_course(course: Course, number: Int) {
