@@ -14,6 +14,7 @@ import ./main { play }
 import ./people { id_of, invited }
 import ./sheets
 import ./teams
+import ./results
 
 // This fails if a user can see or change what's another's, or use what's only for staff. It finds
 // each export by itself, so only what's meant to be shared is listed.
@@ -47,6 +48,9 @@ test "only staff can tell what a member's email address is" with scenarios {
       () => admin.post_call(Server.people.invite("Ann", "ann@example.com", :hiker)),
       () => admin.post_call(Server.people.invite("Ann", "amy@example.com", :hiker)),
     )
+
+    // two_worlds can't make up a sheet.
+    _ = bo.post_call(Server.sheets.hand_in("none", sheet_of("bracken")))
   })
 }
 
@@ -83,6 +87,50 @@ test "before the close, no rival or marshal can tell what's on a sheet" with sce
     )
 
     time_another_team(event, mia)
+  })
+}
+
+// An organizer's role opens every route to them, so only their team keeps these secrets from them.
+// Bo's sheet is in, and Di's isn't yet.
+test "a captain who is made an organizer can't tell what a word or a rival's sheet is"
+    with scenarios {
+  set_time_limit(5m)
+  is_word_secret = each(true, false)
+  two_worlds.run(play, worlds => {
+    (olga, event) = (signed_in("admin"), underway())
+    ann = walked(event, "ann", "Goats", 2h)
+    (bo, di) = (walked(event, "bo", "Hares", 2h), walked(event, "di", "Voles", 2h))
+    bo.send(Server.sheets.hand_in(event, sheet_of("bracken - - - flint")))
+    for name in ["bo", "di"] {
+      olga.send(Server.people.set_role(id_of(olga, name), :organizer))
+    }
+
+    expect bo.send(Server.account.me()).role is :organizer
+
+    _ = if is_word_secret {
+      worlds.secretly_either(
+        owner: olga,
+        outsiders: [copy bo, di],
+        () => olga.post_call(rewording_sty_head(event, "shale")),
+        () => olga.post_call(rewording_sty_head(event, "granite")),
+      )
+    } else {
+      worlds.secretly_either(
+        owner: ann,
+        outsiders: [copy bo, di],
+        () => ann.post_call(Server.sheets.hand_in(event, sheet_of("bracken dipper raven"))),
+        () => ann.post_call(Server.sheets.hand_in(event, sheet_of("fern"))),
+      )
+    }
+
+    // If these weren't refused, they'd confirm a guess at the word, or show a rival's score.
+    _ = bo.post_call(rewording_sty_head(event, "shale"))
+    _ = bo.post_call(Server.results.of_team(event, id_of(olga, "ann")))
+
+    // two_worlds can't make up the calls that accept and withdraw an invitation.
+    _ = invited("ed")
+    bo.send(Server.people.invite("Flo", "flo@example.com", :hiker))
+    bo.send(Server.people.withdraw(id_of(bo, "flo")))
   })
 }
 
