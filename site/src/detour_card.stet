@@ -1,8 +1,7 @@
 // Says whether a team's last detour paid off, and lets them weigh up any other.
 import ../../share/announcement { Minutes }
 import ../../share/course { CheckpointNumber, Course }
-import ../../share/detours { Detour }
-import ../../share/scoring { Score }
+import ../../share/detours { Detour, Verdict }
 import ../../src/sheets { Breakdown }
 import ./layout { Field }
 import ./wording
@@ -27,8 +26,7 @@ pub view DetourCard(breakdown: Breakdown) {
     </div>
     if @number is some(number) and @minutes is some(minutes) {
       Breakdown { course, terms, found, time_out, .. } = breakdown
-      skipped = detours.score_without(Detour { number, minutes }, course, terms, found, time_out)
-      <Verdict walked={breakdown.score} skipped={skipped}/>
+      <VerdictPanel verdict={detours.weigh(Detour { number, minutes }, course, terms, found, time_out)}/>
     } else {
       <p class="empty">"Choose a checkpoint, and say roughly how many minutes it added."</p>
     }
@@ -42,27 +40,23 @@ pub view CheckpointOptions(course: Course) {
   }
 }
 
-view Verdict(walked: Score, skipped: Score) {
-  live gain = walked.total - skipped.total
-  live earned = walked.points + walked.bonus - skipped.points - skipped.bonus
-  live lost = walked.penalty - skipped.penalty
-  live longest = max(walked.total, skipped.total)
+view VerdictPanel(verdict: Verdict) {
+  Verdict { answer, walked, skipped, gain, earned, lost } = verdict
+  longest = max(walked.total, skipped.total)
 
   <div class="stack verdict" role="status">
-    if @gain > 0 {
-      <h3 class="success">"Yes, it gained {wording.points(@gain)}."</h3>
-    } else if @gain < 0 {
-      <h3 class="danger">"No, it cost {wording.points(-@gain)}."</h3>
-    } else {
-      <h3>"It made no difference."</h3>
+    match answer {
+      :paid_off => <h3 class="success">"Yes, it gained {wording.points(gain)}."</h3>
+      :cost_points => <h3 class="danger">"No, it cost {wording.points(-gain)}."</h3>
+      :no_difference => <h3>"It made no difference."</h3>
     }
-    <Bar label="As walked" total={walked.total} longest={@longest}/>
-    <Bar label="Skipping it" total={skipped.total} longest={@longest}/>
+    <Bar label="As walked" total={walked.total} longest={longest}/>
+    <Bar label="Skipping it" total={skipped.total} longest={longest}/>
     <p class="muted">
-      "It earned {wording.points(@earned)}"
+      "It earned {wording.points(earned)}"
       if walked.bonus > skipped.bonus { " with its valley's bonus" }
-      ", and added {@lost} to the late penalty."
-      if @gain != @earned - @lost { " A total stops at zero, so not all of that counts." }
+      ", and added {lost} to the late penalty."
+      if gain != earned - lost { " A total stops at zero, so not all of that counts." }
     </p>
   </div>
 }
