@@ -1,5 +1,6 @@
 // What the saved rows say, for claims to compare a reply with. None of this is built into the
 // server, and it finds each row for itself, so a slip in access.stet can't change it too.
+import unicode
 import server/backend { User }
 import server/private_rows
 import ../share/course { CheckpointNumber, Course }
@@ -56,6 +57,15 @@ pub spec fn are_words_for(
 ) -> Bool {
   if may_know_secrets(db, user, event_id) { return are_the_words(db, event_id, course, shown) }
   shown.size == 0
+}
+
+// Whether no other team in the event has the name.
+pub spec fn is_name_free(db: State, event_id: Str, team_id: Str, name: Str) -> Bool {
+  every id: Text {
+    if id != team_id and db.teams.row((event_id, id)) is some(other) {
+      unicode.name_key(other.entry.name) != unicode.name_key(name)
+    }
+  }
 }
 
 // ## Breakdowns

@@ -1,8 +1,10 @@
 // The rules about saved data. Each compares the State before a change with the State after it, and
 // state.stet applies them all to every change.
+import unicode
 import server/saved_state { Tx }
 import ../share/announcement { Phase }
 import ../share/entrant { Times }
+import ./on_record
 import ./roles { Role }
 import ./state { State }
 
@@ -65,6 +67,27 @@ pub fn entered_by_captain(before: State, after: State, tx: Tx) -> Bool {
     (now?.entry == was?.entry or key.1 == tx.user_id)
       and (was is not none or tx.role < Role.marshal.rank())
   })
+}
+
+pub fn names_are_distinct(before: State, after: State) -> Bool {
+  after.teams.all_changes(before.teams, (key, was, now) => {
+    name = now?.entry.name else return true
+    was?.entry.name == name or is_only_team_named(after, key, name)
+  })
+}
+
+fn is_only_team_named(db: State, key: (Text, Text), name: Str) -> Bool {
+  claim result == on_record.is_name_free(db, key.0, key.1, name)
+
+  wanted = unicode.name_key(name)
+  for ((_, id), other) in db.teams.all().under(key.0).to_list() {
+    if id != key.1 and unicode.name_key(other.entry.name) == wanted {
+      prove db.teams.row((key.0, id)) == other
+      return false
+    }
+  }
+
+  true
 }
 
 // Adding or removing a team that has times counts as changing them.

@@ -1,6 +1,7 @@
 // These tests break each rule on purpose. The mutations never do, so nothing else would notice if a
 // rule were weakened or removed.
 import server/private_rows { Private }
+import ../share/announcement { Name }
 import ../share/course { Checkpoint, Course, Valley }
 import ../share/entrant { Entry }
 import ./fixtures { sheet_of, three_valleys }
@@ -10,8 +11,11 @@ import ./words { Word }
 const noon = Moment.epoch() + 12h
 const cairn = Checkpoint { number: 1, valley_id: "v", name: "Cairn", clue: "", points: 10 }
 
-const goats = Team { entry: Entry { name: "Goats" } }
-const goats_back = Team { ..goats, times: Times { left_at: noon - 3h, returned_at: noon } }
+fn waiting(name: Name) -> Team { Team { entry: Entry { name } } }
+
+fn back(name: Name) -> Team {
+  Team { entry: Entry { name }, times: Times { left_at: noon - 3h, returned_at: noon } }
+}
 
 // The event "e" has one checkpoint. Ann's team is waiting, Bo's is back, and Cy's sheet is in.
 fn sample(phase: Phase) -> State {
@@ -23,9 +27,9 @@ fn sample(phase: Phase) -> State {
 
   db.events.put("e", Event { details: three_valleys(), phase, course: one_valley })
   post(edit db, "raven")
-  db.teams.put(("e", "ann"), goats)
-  db.teams.put(("e", "bo"), goats_back)
-  db.teams.put(("e", "cy"), goats_back)
+  db.teams.put(("e", "ann"), waiting("Ann"))
+  db.teams.put(("e", "bo"), back("Bo"))
+  db.teams.put(("e", "cy"), back("Cy"))
   put_sheet(edit db, "cy", "crow")
   db
 }
@@ -95,28 +99,44 @@ test "the course and its terms are fixed once underway, and all the rest once cl
 }
 
 test "only a hiker enters a team, and only they change its entry, until the close" {
-  expect is_allowed(:entries, "di", :hiker, db => db.teams.put(("e", "di"), goats))
-  expect not is_allowed(:entries, "di", :marshal, db => db.teams.put(("e", "di"), goats))
-  expect not is_allowed(:entries, "ed", :hiker, db => db.teams.put(("e", "di"), goats))
-  expect not is_allowed(:closed, "di", :hiker, db => db.teams.put(("e", "di"), goats))
+  expect is_allowed(:entries, "di", :hiker, db => db.teams.put(("e", "di"), waiting("Di")))
+  expect not is_allowed(:entries, "di", :marshal, db => db.teams.put(("e", "di"), waiting("Di")))
+  expect not is_allowed(:entries, "ed", :hiker, db => db.teams.put(("e", "di"), waiting("Di")))
+  expect not is_allowed(:closed, "di", :hiker, db => db.teams.put(("e", "di"), waiting("Di")))
   expect is_allowed(:entries, "ann", :hiker, db => db.teams.remove(("e", "ann")))
   expect not is_allowed(:entries, "di", each(Role.all), db => db.teams.remove(("e", "ann")))
 }
 
+test "no two teams in an event share a name" {
+  captain = each("ann", "di")  // Ann renames her team, and Di enters one.
+  expect not is_allowed(
+    :entries,
+    captain,
+    :hiker,
+    db => db.teams.put(("e", captain), waiting(" bO")),
+  )
+  expect is_allowed(:entries, captain, :hiker, db => db.teams.put(("e", captain), waiting("Bob")))
+  expect is_allowed(:entries, "ann", :hiker, db => db.teams.put(("e", "ann"), waiting("ANN")))
+  expect is_allowed(:entries, captain, :hiker, db => db.teams.put(("f", captain), waiting("Bo")))
+}
+
 test "only an impartial marshal records times, while the event is underway" {
   (phase, user_id, role) = (each(Phase.all), each("mia", "ann", "bo"), each(Role.all))
-  expect is_allowed(phase, user_id, role, db => db.teams.put(("e", "ann"), goats_back))
+  expect is_allowed(phase, user_id, role, db => db.teams.put(("e", "ann"), back("Ann")))
     == (phase is :underway and user_id == "mia" and role is not :hiker)
 }
 
 test "a captain can't enter with times, or withdraw to be rid of them" {
-  expect not is_allowed(:underway, "di", :hiker, db => db.teams.put(("e", "di"), goats_back))
+  expect not is_allowed(:underway, "di", :hiker, db => db.teams.put(("e", "di"), back("Di")))
   expect not is_allowed(:underway, "bo", :hiker, db => db.teams.remove(("e", "bo")))
 }
 
 test "no recorded time is in the future" {
   times = each(Times { left_at: noon + 1s }, Times { left_at: noon, returned_at: noon + 1s })
-  expect not organizer_may(:underway, db => db.teams.put(("e", "ann"), Team { ..goats, times }))
+  expect not organizer_may(:underway, db => db.teams.put(("e", "ann"), Team {
+    ..waiting("Ann"),
+    times,
+  }))
 }
 
 test "a sheet is never changed or removed" {
@@ -133,6 +153,6 @@ test "only its captain hands in a sheet, while the event is underway" {
 
 test "a team whose sheet is in is back" {
   expect not is_allowed(:underway, "ann", :hiker, db => put_sheet(edit db, "ann", "raven"))
-  expect not organizer_may(:underway, db => db.teams.put(("e", "cy"), goats))
-  expect organizer_may(:underway, db => db.teams.put(("e", "bo"), goats))
+  expect not organizer_may(:underway, db => db.teams.put(("e", "cy"), waiting("Cy")))
+  expect organizer_may(:underway, db => db.teams.put(("e", "bo"), waiting("Bo")))
 }

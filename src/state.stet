@@ -121,6 +121,12 @@ pub State is saved_state.Stored {
       checks.keeps_rule("a team whose sheet is in is back", rules.sheet_means_back(before, after))
     proved require sheet_means_back
 
+    names_are_distinct = checks.keeps_rule(
+      "no two teams in an event share a name",
+      rules.names_are_distinct(before, after),
+    )
+    proved require names_are_distinct
+
     checks.guard_rule(
       "every checkpoint has a number of its own, a valley and a word",
       rules.courses_are_whole(before, after),

@@ -74,6 +74,8 @@ fn check_may_enter(viewer: Viewer, now: Moment) {
 
 // Marshals know a team by its name, so two with the same one could be given each other's times.
 fn check_name_is_free(db: State, viewer: Viewer, name: Str) {
+  claim succeeds == on_record.is_name_free(db, viewer.event_id, viewer.id, name)
+
   for (id, other) in access.teams(db, viewer) {
     if id != viewer.id and unicode.name_key(other.entry.name) == unicode.name_key(name) {
       fail calls.invalid("Another team has that name.", field: "name")

@@ -26,7 +26,9 @@ pub view DetourCard(breakdown: Breakdown) {
     </div>
     if @number is some(number) and @minutes is some(minutes) {
       Breakdown { course, terms, found, time_out, .. } = breakdown
-      <VerdictPanel verdict={detours.weigh(Detour { number, minutes }, course, terms, found, time_out)}/>
+      <VerdictPanel
+        verdict={detours.weigh(Detour { number, minutes }, course, terms, found, time_out)}
+      />
     } else {
       <p class="empty">"Choose a checkpoint, and say roughly how many minutes it added."</p>
     }
