@@ -22,3 +22,7 @@ pub data Course { valleys: List<Valley> = [], checkpoints: List<Checkpoint> = []
 pub fn Course.checkpoints_in(self, valley: Valley) -> List<Checkpoint> {
   @checkpoints.filter(checkpoint => checkpoint.valley_id == valley.id)
 }
+
+pub fn Course.has_checkpoint(self, number: Int) -> Bool {
+  @checkpoints.any(checkpoint => checkpoint.number == number)
+}

@@ -87,6 +87,11 @@ export mutation add_checkpoint(
   valley_id: Text,
   typed: CheckpointForm,
 ) {
+  claim if succeeds {
+    db.events.row(event_id) is some(saved)
+      and on_record.word(db, event_id, saved.last_number) == typed.word
+  }
+
   viewer = access.organizer(db, user, event_id)
   var event = copy viewer.event
   _ = find_valley(event, valley_id)
@@ -98,6 +103,11 @@ export mutation add_checkpoint(
   event.course.checkpoints.push(Checkpoint { number, valley_id, name, clue, points })
   post_word(edit db, viewer, number, word)
   events.save(edit db, viewer, event)
+  prove on_record.is_word_free(db, event_id, viewer.event.course, number, word)
+  prove on_record.is_word_free(db, event_id, event.course, number, word)
+  prove every it in event.course.checkpoints {
+    it.number == number or viewer.event.course.has_checkpoint(it.number)
+  }
 }
 
 export mutation update_checkpoint(
@@ -107,6 +117,8 @@ export mutation update_checkpoint(
   number: CheckpointNumber,
   change: Edit<CheckpointForm>,
 ) -> CheckpointForm {
+  claim if succeeds { on_record.word(db, event_id, number) == result.word }
+
   viewer = access.organizer(db, user, event_id)
   var event = copy viewer.event
   at = find_checkpoint(event, number)
@@ -124,6 +136,9 @@ export mutation update_checkpoint(
 
   post_word(edit db, viewer, number, typed.word)
   events.save(edit db, viewer, event)
+  prove on_record.is_word_free(db, event_id, viewer.event.course, number, typed.word)
+  prove on_record.is_word_free(db, event_id, event.course, number, typed.word)
+  prove every it in event.course.checkpoints { viewer.event.course.has_checkpoint(it.number) }
   typed
 }
 

@@ -18,8 +18,12 @@ import ./routes
 import ./secrecy
 import ./state { database }
 
-// Only these functions can look at a saved word or sheet.
-claim never uses private_rows.read_as except [access.visible_words, access.marked_sheet]
+// Only these functions can look at a saved word or sheet. The rules compare words, and show none.
+claim never uses private_rows.read_as except [
+  access.visible_words,
+  access.marked_sheet,
+  state.State.rules,
+]
 
 fn main() {
   system.private_file_modes()  // so that this machine's other users can't read what it saves

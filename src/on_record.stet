@@ -59,6 +59,21 @@ pub spec fn are_words_for(
   shown.size == 0
 }
 
+// Whether no other checkpoint on the course has the word.
+pub spec fn is_word_free(
+  db: State,
+  event_id: Str,
+  course: Course,
+  number: Int,
+  wanted: Word,
+) -> Bool {
+  every it in course.checkpoints {
+    if it.number != number and word(db, event_id, it.number) is some(other) {
+      not words.is_match(wanted, other)
+    }
+  }
+}
+
 // Whether no other team in the event has the name.
 pub spec fn is_name_free(db: State, event_id: Str, team_id: Str, name: Str) -> Bool {
   every id: Text {

@@ -1,12 +1,14 @@
 // The rules about saved data. Each compares the State before a change with the State after it, and
 // state.stet applies them all to every change.
 import unicode
+import server/private_rows
 import server/saved_state { Tx }
 import ../share/announcement { Phase }
 import ../share/entrant { Times }
 import ./on_record
 import ./roles { Role }
 import ./state { State }
+import ./words { Word }
 
 pub fn own_name(before: State, after: State, tx: Tx) -> Bool {
   tx.role >= Role.marshal.rank()
@@ -58,6 +60,37 @@ fn is_course_whole(db: State, event_id: Str) -> Bool {
       and course.valleys.any(valley => valley.id == checkpoint.valley_id)
       and db.words.has((event_id, checkpoint.number))
   })
+}
+
+// This tests each word that's saved, and the word of each checkpoint that's added.
+pub fn words_are_distinct(before: State, after: State) -> Bool {
+  after.words.all_changes(before.words, (key, _, _) => is_word_unique(after, key.0, key.1))
+    and after.events.all_changes(before.events, (id, was, now) => {
+      event = now else return true
+      event.course.checkpoints.all(it => {
+        was?.course.has_checkpoint(it.number) == true or is_word_unique(after, id, it.number)
+      })
+    })
+}
+
+fn is_word_unique(db: State, event_id: Str, number: Int) -> Bool {
+  claim result
+    == (if db.events.row(event_id) is some(saved)
+        and on_record.word(db, event_id, number) is some(posted) {
+          on_record.is_word_free(db, event_id, saved.course, number, posted)
+        })
+
+  event = db.events.get(event_id) else return true
+  word = saved_word(db, event_id, number) else return true
+  event.course.checkpoints.all(it => {
+    it.number == number
+      or not (saved_word(db, event_id, it.number) is some(other) and words.is_match(word, other))
+  })
+}
+
+fn saved_word(db: State, event_id: Str, number: Int) -> Word? {
+  stored = try db.words.get((event_id, number))
+  stored.read(private_rows.read_as(event_id))
 }
 
 // ## Teams

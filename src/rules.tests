@@ -44,7 +44,10 @@ fn put_sheet(edit db: State, team_id: Str, typed: Str) {
 fn edit_event(edit db: State, change: fn(edit Event)) { _ = db.events.update("e", change) }
 
 fn is_allowed(phase: Phase, user_id: Str, role: Role, make_edit: fn(edit State)) -> Bool {
-  before = sample(phase)
+  is_allowed_on(sample(phase), user_id, role, make_edit)
+}
+
+fn is_allowed_on(before: State, user_id: Str, role: Role, make_edit: fn(edit State)) -> Bool {
   var after = copy before, tx = saved_state.fake_tx(user_id, noon, role.rank())
   make_edit(edit after)
   saved_state.run_rules(before, after, edit tx)
@@ -74,6 +77,33 @@ test "every checkpoint has a number of its own, a valley and a word" {
     :draft,
     db => edit_event(edit db, it => it.course.checkpoints.push(cairn)),
   )
+}
+
+fn add_stile(edit db: State, word: Word) {
+  edit_event(edit db, it => {
+    it.course.checkpoints.push(Checkpoint { ..cairn, number: 2, name: "Stile" })
+    it.last_number = 2
+  })
+
+  db.words.put(("e", 2), Private("e", word))
+}
+
+test "no two checkpoints of an event share a word" {
+  expect organizer_may(:draft, db => add_stile(edit db, "crow"))
+  expect not organizer_may(:draft, db => add_stile(edit db, each("raven", " Rá ven")))
+
+  var before = sample(:underway)
+  add_stile(edit before, "crow")
+  expect is_allowed_on(before, "olga", :organizer, db => post(edit db, "RAVEN"))
+  expect not is_allowed_on(before, "olga", :organizer, db => post(edit db, "Crow"))
+}
+
+test "a new checkpoint can't take up a word that was left behind, if another has it" {
+  word: Word = each("raven", "crow")
+  var before = sample(:draft)
+  before.words.put(("e", 2), Private("e", word))
+  expect is_allowed_on(before, "olga", :organizer, db => add_stile(edit db, word))
+    == (word == "crow")
 }
 
 test "an event only moves on, and only a draft is deleted" {

@@ -79,7 +79,7 @@ fn check_fits(course: Course, sheet: Sheet) {
 }
 
 fn check_on_course(course: Course, number: Int) {
-  if not course.checkpoints.any(checkpoint => checkpoint.number == number) {
+  if not course.has_checkpoint(number) {
     fail calls.invalid("There's no checkpoint {number} on this course.")
   }
 }

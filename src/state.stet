@@ -89,6 +89,14 @@ pub State is saved_state.Stored {
       tx.keeps_rule("nothing in a closed event changes", rules.closed_is_final(before, after))
     proved require closed_is_final
 
+    // This isn't an invariant, since a later Stet may take more spellings to match. A closed
+    // event's words can't be mended, and mustn't then stop the server from starting.
+    words_are_distinct = tx.keeps_rule(
+      "no two checkpoints of an event share a word",
+      rules.words_are_distinct(before, after),
+    )
+    proved require words_are_distinct
+
     entered_by_captain = tx.keeps_rule(
       "only a hiker enters a team, and only they change its entry",
       rules.entered_by_captain(before, after, tx),
