@@ -39,6 +39,9 @@ export mutation add_valley(
   viewer = access.organizer(db, user, event_id)
   var event = copy viewer.event
   id = tx.new_id()
+
+  // A proof can't know that a new id is unlike the others.
+  if event.course.valleys.any(valley => valley.id == id) { panic("a new id is already in use") }
   event.course.valleys.push(Valley { id, name: typed.name, bonus: typed.bonus })
   events.save(edit db, viewer, event)
   id

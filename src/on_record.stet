@@ -59,6 +59,17 @@ pub spec fn are_words_for(
   shown.size == 0
 }
 
+// Whether each checkpoint has a valley, a word, and a number of its own that has been given out.
+pub spec fn is_course_whole(db: State, event_id: Str) -> Bool {
+  event = db.events.row(event_id) else return true
+  event.course.checkpoints.all_distinct(it => it.number)
+    and (every it in event.course.checkpoints {
+      it.number <= event.last_number
+        and (any valley in event.course.valleys { valley.id == it.valley_id })
+        and db.words.row((event_id, it.number)) is not none
+    })
+}
+
 // Whether no other checkpoint on the course has the word.
 pub spec fn is_word_free(
   db: State,

@@ -7,7 +7,7 @@ import ../share/announcement { Phase }
 import ../share/entrant { Times }
 import ./on_record
 import ./roles { Role }
-import ./state { State }
+import ./state { Event, State }
 import ./words { Word }
 
 pub fn own_name(before: State, after: State, tx: Tx) -> Bool {
@@ -48,18 +48,41 @@ pub fn closed_is_final(before: State, after: State) -> Bool {
 
 fn phase_of(db: State, event_id: Str) -> Phase? { db.events.get(event_id)?.phase }
 
+// A proof starts from any rows at all, so a change is only blamed if the course was whole before
+// it. A start tests every saved course, since each is new to it.
 pub fn courses_are_whole(before: State, after: State) -> Bool {
-  after.events.all_changes(before.events, (id, _, _) => is_course_whole(after, id))
-    and after.words.all_changes(before.words, (key, _, _) => is_course_whole(after, key.0))
+  after.events.all_changes(before.events, (id, _, _) => stays_whole(before, after, id))
+    and after.words.all_changes(before.words, (key, _, _) => stays_whole(before, after, key.0))
+}
+
+fn stays_whole(before: State, after: State, event_id: Str) -> Bool {
+  is_course_whole(after, event_id) or not is_course_whole(before, event_id)
 }
 
 fn is_course_whole(db: State, event_id: Str) -> Bool {
-  course = db.events.get(event_id)?.course else return true
-  course.checkpoints.all(checkpoint => {
-    course.checkpoints.count(other => other.number == checkpoint.number) == 1
-      and course.valleys.any(valley => valley.id == checkpoint.valley_id)
-      and db.words.has((event_id, checkpoint.number))
+  claim result == on_record.is_course_whole(db, event_id)
+
+  Event { course, last_number, .. } = db.events.get(event_id) else return true
+  Set.of(course.checkpoints.map(it => it.number)).size == course.checkpoints.size
+    and course.checkpoints.all(checkpoint => {
+      checkpoint.number <= last_number
+        and course.valleys.any(valley => valley.id == checkpoint.valley_id)
+        and db.words.has((event_id, checkpoint.number))
+    })
+}
+
+// A valley that was there twice would give its bonus twice.
+pub fn valleys_are_distinct(before: State, after: State) -> Bool {
+  after.events.all_changes(before.events, (_, was, now) => {
+    has_each_valley_once(now) or not has_each_valley_once(was)
   })
+}
+
+fn has_each_valley_once(event: Event?) -> Bool {
+  claim result == (if event is some(saved) { saved.course.valleys.all_distinct(it => it.id) })
+
+  valleys = event?.course.valleys else return true
+  Set.of(valleys.map(it => it.id)).size == valleys.size
 }
 
 // This tests each word that's saved, and the word of each checkpoint that's added.

@@ -25,7 +25,7 @@ fn sample(phase: Phase) -> State {
     checkpoints: [cairn],
   }
 
-  db.events.put("e", Event { details: three_valleys(), phase, course: one_valley })
+  db.events.put("e", Event { details: three_valleys(), phase, course: one_valley, last_number: 1 })
   post(edit db, "raven")
   db.teams.put(("e", "ann"), waiting("Ann"))
   db.teams.put(("e", "bo"), back("Bo"))
@@ -77,6 +77,34 @@ test "every checkpoint has a number of its own, a valley and a word" {
     :draft,
     db => edit_event(edit db, it => it.course.checkpoints.push(cairn)),
   )
+
+  // The next checkpoint would be given the cairn's number.
+  expect not organizer_may(:draft, db => edit_event(edit db, it => { it.last_number = 0 }))
+}
+
+test "a valley is in its course only once" {
+  id = each("v", "w")
+  valley = Valley { id, name: "Glen", bonus: 9 }
+  expect organizer_may(:draft, db => edit_event(edit db, it => it.course.valleys.push(valley)))
+    == (id == "w")
+}
+
+// A change is let off if the course was broken before it, so a start mustn't let one in.
+test "a start refuses a saved course that has a valley or a checkpoint twice" {
+  (empty, is_valley_twice) = (State {}, each(true, false))
+  var saved = copy empty
+  saved.events.put("e", sample(:closed).events.get("e") else never)
+  post(edit saved, "raven")
+  edit_event(edit saved, it => {
+    if is_valley_twice {
+      it.course.valleys.push(copy it.course.valleys[0])
+    } else {
+      it.course.checkpoints.push(cairn)
+    }
+  })
+
+  expect valleys_are_distinct(empty, saved) == not is_valley_twice
+  expect courses_are_whole(empty, saved) == is_valley_twice
 }
 
 fn add_stile(edit db: State, word: Word) {

@@ -135,9 +135,13 @@ pub State is saved_state.Stored {
     )
     proved require names_are_distinct
 
-    checks.guard_rule(
+    courses_are_whole = checks.keeps_rule(
       "every checkpoint has a number of its own, a valley and a word",
       rules.courses_are_whole(before, after),
     )
+    proved require courses_are_whole
+
+    valleys_are_distinct = checks.keeps_rule("a valley is in its course only once", rules.valleys_are_distinct(before, after))
+    proved require valleys_are_distinct
   }
 }
