@@ -18,9 +18,17 @@ pub fn own_name(before: State, after: State, tx: Tx) -> Bool {
 // ## Events
 
 pub fn set_by_organizer(before: State, after: State, tx: Tx) -> Bool {
-  is_organizer = tx.role >= Role.organizer.rank()
-  after.events.all_changes(before.events, (_, _, _) => is_organizer)
-    and after.words.all_changes(before.words, (_, _, _) => is_organizer)
+  after.events.all_changes(before.events, (id, _, _) => is_impartial(before, tx, :organizer, id))
+    and after.words.all_changes(
+      before.words,
+      (key, _, _) => is_impartial(before, tx, :organizer, key.0),
+    )
+}
+
+// A captain is only a captain in their own event, whatever role they've been given since.
+fn is_impartial(db: State, tx: Tx, least: Role, event_id: Str) -> Bool {
+  is_captain = db.events.has(event_id) and db.teams.has((event_id, tx.user_id))
+  tx.role >= least.rank() and not is_captain
 }
 
 pub fn phases_in_order(before: State, after: State) -> Bool {
@@ -150,9 +158,7 @@ fn is_only_team_named(db: State, key: (Text, Text), name: Str) -> Bool {
 pub fn timed_by_marshal(before: State, after: State, tx: Tx) -> Bool {
   after.teams.all_changes(before.teams, (key, was, now) => {
     if (now?.times else Times {}) == (was?.times else Times {}) { return true }
-    tx.role >= Role.marshal.rank()
-      and not before.teams.has((key.0, tx.user_id))
-      and phase_of(before, key.0) == :underway
+    is_impartial(before, tx, :marshal, key.0) and phase_of(before, key.0) == :underway
   })
 }
 

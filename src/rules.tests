@@ -70,6 +70,15 @@ test "only an organizer changes an event or its words" {
   expect is_allowed(:draft, "olga", role, db => post(edit db, "crow")) == (role is :organizer)
 }
 
+test "a captain who is made an organizer can't close their event, or change its words" {
+  user_id = each("olga", "ann")
+  expect is_allowed(:underway, user_id, :organizer, db => post(edit db, "crow"))
+    == (user_id == "olga")
+  expect is_allowed(:underway, user_id, :organizer, db => edit_event(edit db, it => {
+    it.phase = :closed
+  })) == (user_id == "olga")
+}
+
 test "every checkpoint has a number of its own, a valley and a word" {
   expect not organizer_may(:draft, db => db.words.remove(("e", 1)))
   expect not organizer_may(:draft, db => edit_event(edit db, it => it.course.valleys.clear()))

@@ -68,7 +68,7 @@ pub State is saved_state.Stored {
     tx.guard_rule("only staff can set someone else's name", rules.own_name(before, after, tx))
 
     set_by_organizer = tx.keeps_rule(
-      "only an organizer changes an event or its words",
+      "only an impartial organizer changes an event or its words",
       rules.set_by_organizer(before, after, tx),
     )
     proved require set_by_organizer
