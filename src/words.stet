@@ -29,7 +29,14 @@ pub fn mark(sheet: Sheet, course: Course, posted: Map<Int, Word>) -> List<Checkp
 }
 
 // Words are copied in the rain and typed on phones, so capitals, accents and spaces don't count.
-fn spelling(word: Str) -> Text { text_search.fold(unicode.name_key(word)).replace(" ", "") }
+fn spelling(word: Str) -> Text {
+  var letters = ""
+  for letter in text_search.fold(unicode.name_key(word)).chars {
+    if not letter.is_space() { letters.push_char(letter) }
+  }
+
+  letters
+}
 
 pub fn is_match(typed: Str, posted: Str) -> Bool {
   typed_spelling = spelling(typed)

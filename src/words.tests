@@ -1,0 +1,29 @@
+// Each letter, and the ways in which it may be written or typed.
+const letters: List<List<Text>> = [
+  ["a", "A", "á", "Ä", "a\u{301}"],
+  ["e", "E", "ê", "É", "e\u{302}"],
+  ["n", "N", "ñ", "Ñ", "n\u{303}"],
+]
+
+const gaps: List<Text> = ["", " ", "\t", "\u{a0}", "\u{2009}", "\u{3000}"]
+
+type Letter = Int where 0 <= it < 3
+type Form = Int where 0 <= it < 5
+type Gap = Int where 0 <= it < 6
+type Strokes = List<(Letter, Form, Gap)> where it.size <= 3
+
+fn written(strokes: Strokes) -> Text {
+  strokes.map(((letter, form, gap)) => "{letters[letter][form]}{gaps[gap]}").join("")
+}
+
+test "two words match just when they have the same letters" (typed: Strokes, posted: Strokes) {
+  has_same_letters = typed.map(it => it.0) == posted.map(it => it.0)
+  expect is_match(written(typed), written(posted)) == (has_same_letters and typed.size > 0)
+}
+
+test "a word matches itself however it's written" (word: Strokes) {
+  plain = word.map(it => copy letters[it.0][0]).join("")
+  expect is_match("{written(word)}x", "{plain}x")
+}
+
+expect is_match(each("blue\tbell", "blue\u{2009}bell"), "bluebell")
