@@ -95,6 +95,9 @@ export mutation add_checkpoint(
       and on_record.word(db, event_id, saved.last_number) == typed.word
   }
 
+  // A team that copies the sign exactly will score.
+  claim if succeeds { words.is_match(typed.word, typed.word) }
+
   viewer = access.organizer(db, user, event_id)
   var event = copy viewer.event
   _ = find_valley(event, valley_id)
@@ -121,6 +124,7 @@ export mutation update_checkpoint(
   change: Edit<CheckpointForm>,
 ) -> CheckpointForm {
   claim if succeeds { on_record.word(db, event_id, number) == result.word }
+  claim if succeeds { words.is_match(result.word, result.word) }
 
   viewer = access.organizer(db, user, event_id)
   var event = copy viewer.event
@@ -167,6 +171,10 @@ fn find_checkpoint(event: Event, number: CheckpointNumber) -> Size {
 }
 
 fn post_word(edit db: State, viewer: Viewer, number: CheckpointNumber, word: Word) {
+  if not words.is_match(word, word) {
+    fail calls.invalid("Enter a word that's more than spaces and accents.", field: "word")
+  }
+
   check_word_is_free(access.visible_words(db, viewer), number, word)
   db.words.put((viewer.event_id, number), Private(viewer.event_id, word))
 }

@@ -2,7 +2,7 @@ import test_tabs { css }
 import server/scenarios
 import ./account { signed_in }
 import ./events
-import ./fixtures { drafted, move_on }
+import ./fixtures { drafted, move_on, rewording_sty_head }
 import ./main { play }
 import ./people { invited }
 import ./phases
@@ -36,6 +36,17 @@ test "two checkpoints can't share a word, and a valley in use can't be removed" 
       and e.message == "Checkpoint 3 already has that word."
     expect olga.send(Server.courses.remove_valley(event, Seen.of(valley))) fails e
       and e.message == "Remove the checkpoints in Mosedale first."
+  })
+}
+
+test "a word that no team could match is refused" {
+  play(() => {
+    (olga, event, accent) = (signed_in("admin"), drafted(), "\u{301}")
+    valley = copy olga.send(Server.courses.show(event)).course.valleys[0]
+    stile = CheckpointForm { name: "Stile", word: accent }
+    expect olga.send(Server.courses.add_checkpoint(event, valley.id, stile)) fails e
+      and e.message == "Enter a word that's more than spaces and accents."
+    expect olga.send(rewording_sty_head(event, accent)) fails e and e.field == "word"
   })
 }
 
