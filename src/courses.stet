@@ -18,6 +18,7 @@ pub data ValleyForm { name: Name, bonus: Bonus = 30 }
 pub data CheckpointForm { name: Name, clue: Clue = "", points: Points = 10, word: Word }
 
 export query show(user: User, db: State, event_id: Text) -> ShownCourse {
+  claim if on_record.is_announced(db, event_id) { succeeds }
   claim if succeeds { db.events.row(event_id)?.course == result.course }
   claim if succeeds {
     on_record.are_words_for(db, user, event_id, result.course, result.words)

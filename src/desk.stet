@@ -4,6 +4,7 @@ import calls { Edit, Seen }
 import server/backend { Now, User }
 import ../share/entrant { Entry, Times }
 import ./access
+import ./on_record
 import ./phases
 import ./state { State, Team }
 
@@ -26,6 +27,12 @@ export query list(user: User, db: State, event_id: Text) -> List<ListedTeam> {
 }
 
 export mutation send_off(user: User, now: Now, edit db: State, event_id: Text, seen: Seen<Timing>) {
+  claim if succeeds {
+    on_record.times(db, event_id, seen.value.team_id) is some(saved)
+      and saved.left_at == now.round_down(1s)
+      and saved.returned_at is none
+  }
+
   team_id = seen.value.team_id
   team = team_to_time(db, user, event_id, team_id)
   if team.times.left_at is not none { fail calls.invalid("{team.entry.name} has already left.") }
@@ -34,6 +41,12 @@ export mutation send_off(user: User, now: Now, edit db: State, event_id: Text, s
 }
 
 export mutation check_in(user: User, now: Now, edit db: State, event_id: Text, seen: Seen<Timing>) {
+  claim if succeeds {
+    on_record.times(db, event_id, seen.value.team_id) is some(saved)
+      and saved.returned_at == now.round_down(1s)
+      and saved.left_at == seen.value.times.left_at.map(it => it.round_down(1s))
+  }
+
   team_id = seen.value.team_id
   team = team_to_time(db, user, event_id, team_id)
   if team.times.returned_at is not none { fail calls.invalid("{team.entry.name} is already back.") }

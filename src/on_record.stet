@@ -4,6 +4,7 @@ import unicode
 import server/backend { User }
 import server/private_rows
 import ../share/course { CheckpointNumber, Course }
+import ../share/entrant { Times }
 import ../share/scoring
 import ./results { Finish }
 import ./roles { Role }
@@ -19,6 +20,15 @@ pub spec fn word(db: State, event_id: Str, number: Int) -> Word? {
 pub spec fn sheet(db: State, event_id: Str, team_id: Str) -> Sheet? {
   stored = try db.sheets.row((event_id, team_id))
   stored.read(private_rows.read_as(team_id))?.sheet
+}
+
+pub spec fn times(db: State, event_id: Str, team_id: Str) -> Times? {
+  db.teams.row((event_id, team_id))?.times
+}
+
+// Anyone who is signed in may ask about an event that's past its draft.
+pub spec fn is_announced(db: State, event_id: Str) -> Bool {
+  db.events.row(event_id) is some(event) and event.phase is not :draft
 }
 
 // Whether the sheet has the checkpoint's word, at that checkpoint.

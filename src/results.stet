@@ -17,6 +17,7 @@ pub data Results { standings: List<Standing>, unplaced: List<Text> }
 
 // Returns none while the results are a secret from the user.
 export query show(user: User, db: State, event_id: Text) -> Results? {
+  claim if on_record.is_announced(db, event_id) { succeeds }
   claim if succeeds {
     (result is not none) == on_record.may_know_secrets(db, user, event_id)
   }
@@ -65,7 +66,10 @@ fn tabulate(teams: [(Text, Finish?)]) -> Results {
 }
 
 export query of_team(user: User, db: State, event_id: Text, team_id: Text) -> Breakdown {
-  claim if succeeds { on_record.may_know_secrets(db, user, event_id) }
+  claim succeeds
+    == (on_record.may_know_secrets(db, user, event_id)
+      and db.events.row(event_id) is not none
+      and on_record.sheet(db, event_id, team_id) is not none)
   claim if succeeds {
     on_record.is_breakdown(db, event_id, team_id, result)
       and on_record.are_the_words(db, event_id, result.course, result.correct_words)

@@ -141,7 +141,10 @@ pub State is saved_state.Stored {
     )
     proved require courses_are_whole
 
-    valleys_are_distinct = checks.keeps_rule("a valley is in its course only once", rules.valleys_are_distinct(before, after))
+    valleys_are_distinct = checks.keeps_rule(
+      "a valley is in its course only once",
+      rules.valleys_are_distinct(before, after),
+    )
     proved require valleys_are_distinct
   }
 }

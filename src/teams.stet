@@ -15,6 +15,8 @@ pub data OwnTeam { id: Text, entry: Entry, times: Times }
 pub data TeamPage { team: OwnTeam?, breakdown: Breakdown?, refusal: Text? }
 
 export query mine(user: User, now: Now, db: State, event_id: Text) -> TeamPage {
+  claim if on_record.is_announced(db, event_id) { succeeds }
+
   // A captain whose sheet is in gets their own team's breakdown.
   claim if succeeds {
     (result.breakdown is none) == (on_record.sheet(db, event_id, user.id) is none)
