@@ -23,10 +23,12 @@
 - An event goes from draft to taking entries to underway to closed, and never back. Only a draft can be deleted.
 - Once an event is underway, its course, time limit and penalty don't change.
 - Once an event is closed, nothing in it changes.
-- Every checkpoint has a number of its own, and a word.
+- Every checkpoint has a number of its own, and a word that no other checkpoint of the event has.
+- A valley is in its course only once.
 
 ### Teams, times and sheets
 - Only its captain enters or renames a team, and a team that has left can't be withdrawn.
+- No two teams in an event share a name.
 - Only a marshal or an organizer records times, only while the event is underway, and never in an event where they have a team.
 - No team returns before it leaves, and no recorded time is in the future.
 - Only its captain hands in a team's sheet, after the team is back and before the close.
@@ -35,19 +37,20 @@
 
 ### Scoring
 - A checkpoint scores once for a team, and only with the right word.
-- A valley's bonus goes to a team that has every one of its checkpoints.
+- A valley's bonus goes, once, to a team that has every one of its checkpoints.
 - Any part of a late minute counts as a whole one.
 - A total never goes below zero.
+- Each team with a sheet in is in the standings once, and a higher total is ahead.
 
 ## Other rules that you'd notice
 - Capitals, accents and spaces in a word don't count, but spelling does.
-- No two checkpoints of an event share a word.
+- A word has to be more than spaces and accents.
 - The app numbers the checkpoints, and never gives a removed one's number to another.
 - Only a valley with no checkpoints can be removed.
 - An event can't start without checkpoints, or with an empty valley.
 - While an event is underway, an organizer can still correct a word. Every sheet is then checked against the new one.
 - Entries can't be opened or made once the event's day is over in every time zone. Nothing else happens by the date: an organizer starts and closes each event.
-- No two teams in an event share a name. A team can still enter while the event is underway.
+- A team can still enter while the event is underway.
 - Times are by the server's clock, to the whole second. A marshal can correct them until the close, which changes the score.
 - A countdown goes by the device's clock, and is only a guide.
 - A sheet has one word for each checkpoint. A wrong word, or one that's put at the wrong checkpoint, scores nothing and costs nothing.

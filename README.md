@@ -7,20 +7,33 @@ A web app for timed hiking contests. An organizer sets a course of valleys and c
 
 Those two settings add the first organizer, who invites marshals on the People screen. Hikers create their own accounts with a mailed code, which `stet run` prints. Organizers can demote or disable each other.
 
-Start reading at share/scoring.stet, then src/rules.stet, which every change has to pass, and src/access.stet, which says who may see what. The screens are in site/src/.
+Start reading at share/scoring.stet, then src/rules.stet, which every change has to pass, and src/access.stet, which says who may see what. The screens are in site/src/. Two files are only for proofs: src/on_record.stet says what a reply should hold, and src/secrecy.stet proves that none gives a secret away.
 
 ## What's proved
-- **Scoring.** Given the checkpoints that a team found, each scores once, a bonus takes a whole valley, any part of a late minute counts as a whole one, and the total is never below zero. A team that's back in time loses nothing.
-- **Marking.** A checkpoint counts as found just when the word typed for it matches its own. What counts as a match is only tested.
+The proofs are about calls that reply or refuse, and not ones that panic. They trust Stet's store, and sign-in to say who is calling. They stop at the server's reply, so what the page draws is only tested.
+
+- **Scoring.** Each checkpoint scores once, a bonus takes a whole valley, any part of a late minute counts as a whole one, and the total is never below zero. A team that's back in time loses nothing.
+- **What a score is made from.** A breakdown has that team's saved sheet and times in that event, and is scored by the event's saved words, course, limit and penalty. A checkpoint counts just when the word typed for it matches its own. The saved sheet is the one that the captain sent, a saved word is the one that the organizer typed, and the desk's two buttons save the server's time. What counts as a match is only tested, and so is saving a corrected time, or the points, bonuses, limit and penalty that an organizer typed.
+- **Handing in.** While the event is underway, a team that's back can hand in its first sheet, if that names only the course's checkpoints. It then gets its breakdown.
+- **The standings** have each team with a sheet once, with its own score and time out. A higher total is ahead, less time out breaks a tie, and level teams share a place. The list of teams with no sheet is only tested.
+- **The detour** is said to have paid off just when the real total is higher than the total without that checkpoint and those minutes, and to have cost points just when it's lower. One whose checkpoint wasn't proved never pays off, and one never costs points if the team was back in time. That the page passes in the right breakdown is only tested.
+- **Secrets.** Until an event closes, anyone but an organizer with no team in it gets the same replies and refusals whatever is on the other teams' sheets, and whatever the words are. All that they can learn is which sheets are in and, once their own is, which of its words are right. After the close, everyone gets the words, the standings and any team's sheet.
+  - This covers the calls that src/secrecy.stet lists, which today are all those about events, courses, teams, the desk, sheets and results. Add each new one there. The calls about accounts and people are only tested, and nothing checks how long a reply takes.
+  - Whatever is added later, only two functions and the rules can open a saved word or sheet. Those two give the words, or a rival's sheet, only to someone who may see them.
 - **Every change to saved data** keeps these rules:
-  - Only an organizer changes an event or its words. An event never goes back a phase, its course, limit and penalty are fixed once it's underway, and nothing in it changes once it's closed.
-  - Only a hiker enters a team, and only they change its entry.
+  - Only an organizer with no team in an event changes it or its words. An event never goes back a phase, its course, limit and penalty are fixed once it's underway, and nothing in it changes once it's closed.
+  - Every checkpoint has a number of its own, a valley and a word, and no two in an event have words that match.
+  - A valley is in its course only once. For a new valley, that its id is unused is checked on every call.
+  - Only a hiker enters a team, and only they change its entry. No two teams in an event share a name. Which names count as the same is only tested.
   - Only a marshal or an organizer with no team in the event records times, while it's underway, and never a time in the future.
   - Only its captain hands in a team's sheet, once the team is back, and a sheet is never changed or removed.
-- **Secrets.** Only two functions can open a saved word or sheet. Before the close, they answer a request for the correct words, or for another team's sheet, only from an organizer with no team in that event. That a team's request for its own sheet brings back nothing else, and that no reply gives a secret away in some other way, is only tested.
+
+Rows that another release saved are tested as the server starts, for the rules about numbers, valleys, names and being back, and that each checkpoint has a word. The other rules only see changes.
 
 ## What's only tested
-All the rest, including everything on the page, that a score is worked out from the right sheet, words and times, the order of the standings, the detour's verdict, and what happens with two people at once, a lost reply or a crash. That each checkpoint has its own number, a valley and a word is checked on every change, and not proved.
+All the rest, including everything on the page, accounts and roles, what an event needs before it can start, that a removed checkpoint's number isn't used again, and what happens with two people at once, a lost reply or a crash. That only staff can set someone else's name is checked on every change, and not proved.
+
+The standings, the detour's verdict and the matching of words are also compared with plain models on drawn input. Scenes that are played twice, with different secrets, try the routes as a rival, a marshal, a visitor, and a captain who has since been made an organizer.
 
 The app can't stop teams from telling each other words, one person from using two accounts, or a former organizer from entering an event whose words they've seen. Everything at the desk needs a connection, so if that fails, note times on paper and enter them later.
 

@@ -110,6 +110,8 @@ export mutation add_checkpoint(
   event.course.checkpoints.push(Checkpoint { number, valley_id, name, clue, points })
   post_word(edit db, viewer, number, word)
   events.save(edit db, viewer, event)
+
+  // These steps are for the rule that no two checkpoints share a word.
   prove on_record.is_word_free(db, event_id, viewer.event.course, number, word)
   prove on_record.is_word_free(db, event_id, event.course, number, word)
   prove every it in event.course.checkpoints {
@@ -144,6 +146,8 @@ export mutation update_checkpoint(
 
   post_word(edit db, viewer, number, typed.word)
   events.save(edit db, viewer, event)
+
+  // These steps are for the rule that no two checkpoints share a word.
   prove on_record.is_word_free(db, event_id, viewer.event.course, number, typed.word)
   prove on_record.is_word_free(db, event_id, event.course, number, typed.word)
   prove every it in event.course.checkpoints { viewer.event.course.has_checkpoint(it.number) }
