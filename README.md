@@ -18,7 +18,7 @@ The proofs are about calls that reply or refuse, and not ones that panic. They t
 - **The standings** have each team with a sheet once, with its own score and time out. A higher total is ahead, less time out breaks a tie, and level teams share a place. The list of teams with no sheet is only tested.
 - **The detour** is said to have paid off just when the real total is higher than the total without that checkpoint and those minutes, and to have cost points just when it's lower. One whose checkpoint wasn't proved never pays off, and one never costs points if the team was back in time. That the page passes in the right breakdown is only tested.
 - **Secrets.** Until an event closes, anyone but an organizer with no team in it gets the same replies and refusals whatever is on the other teams' sheets, and whatever the words are. All that they can learn is which sheets are in and, once their own is, which of its words are right. After the close, everyone gets the words, the standings and any team's sheet.
-  - This covers the calls that src/secrecy.stet lists, which today are all those about events, courses, teams, the desk, sheets and results. Add each new one there. The calls about accounts and people are only tested, and nothing checks how long a reply takes.
+  - This covers the calls that src/secrecy.stet lists, which today are all those about events, courses, teams, the desk, sheets and results. Add each new one there. The calls about accounts and people are only tested, and so is that a call doesn't copy a word or a sheet that it's sent into a row that others can see. Nothing checks how long a reply takes.
   - Whatever is added later, only two functions and the rules can open a saved word or sheet. Those two give the words, or a rival's sheet, only to someone who may see them.
 - **Every change to saved data** keeps these rules:
   - Only an organizer with no team in an event changes it or its words. An event never goes back a phase, its course, limit and penalty are fixed once it's underway, and nothing in it changes once it's closed.
