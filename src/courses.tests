@@ -112,3 +112,17 @@ test "an organizer adds a valley and a checkpoint, edits both, and removes them"
     expect tab.texts(css(".valley h3")) == ["Mosedale", "Lingmell Beck", "Miterdale"]
   })
 }
+
+test "a team can read the whole of a long clue" with test_tabs {
+  set_time_limit(2m)
+  play(() => {
+    (olga, event) = (signed_in("admin"), drafted())
+    valley = copy olga.send(Server.courses.show(event)).course.valleys[0]
+    clue: Clue = "NY 1834 0921. Follow the wall north from the gate, and look behind the boulder"
+    fold = CheckpointForm { name: "Old Sheepfold", clue, word: "wheatear" }
+    olga.send(Server.courses.add_checkpoint(event, valley.id, fold))
+    move_on(event)
+    tab = invited("ann").0.open_tab("/events/{event}")
+    expect not tab.overflows_horizontally(css("small", text: clue))
+  })
+}
