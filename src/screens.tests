@@ -1,0 +1,58 @@
+// Each screen about events, drawn in a real browser with the longest text that people may type.
+import test_tabs { BrowserTab, css }
+import server/scenarios
+import ../share/announcement { Details }
+import ../share/entrant { Entry }
+import ./account { joined, signed_in }
+import ./courses { CheckpointForm, ValleyForm }
+import ./fixtures { leaves, move_on, returns, sheet_of, three_valleys, timing_of }
+import ./main { play }
+import ./events
+import ./sheets
+import ./teams
+
+fn filler(pattern: Str, size: Int) -> Text { pattern.repeat(size).first_bytes(size) }
+
+fn expect_all_readable(tab: BrowserTab, address: Str) {
+  tab.visit(address)
+  expect not tab.overflows_horizontally(css("html"))
+  expect not tab.overflows_horizontally(
+    css("main :is(h1, h2, h3, p, li, small, b, span, a, label)")
+  )
+}
+
+test "no screen cuts off what someone typed, or is pushed sideways by it"
+    with scenarios, test_tabs {
+  set_time_limit(3m)
+  (pattern, width) = (each("over the stile ", "m"), each(390, 1280))
+  play(() => {
+    (olga, ann, name, long) =
+      (signed_in("admin"), joined("ann"), filler(pattern, 60), filler(pattern, 200))
+    details = Details { ..three_valleys(), name, briefing: filler(pattern, 1_000) }
+    event = olga.send(Server.events.create(details))
+    valley = olga.send(Server.courses.add_valley(event, ValleyForm { name }))
+    checkpoint = CheckpointForm { name, clue: long, word: filler(pattern, 40) }
+    olga.send(Server.courses.add_checkpoint(event, valley, checkpoint))
+    move_on(event)
+    move_on(event)
+    ann.send(Server.teams.enter(event, Entry { name, members: long }))
+    leaves(event, name)
+    returns(event, name)
+
+    (office, tab) = (olga.open_tab("/"), ann.open_tab("/"))
+    office.resize(width, 800)
+    tab.resize(width, 800)
+    for screen in ["", "/desk", "/results"] {
+      expect_all_readable(office, "/events/{event}{screen}")
+    }
+
+    for address in ["/", "/events/{event}/team"] { expect_all_readable(tab, address) }
+
+    ann.send(Server.sheets.hand_in(event, sheet_of(filler("w", 40))))
+    team_id = timing_of(event, name).value.team_id
+    move_on(event)
+    for screen in ["", "/team", "/results", "/results/{team_id}"] {
+      expect_all_readable(tab, "/events/{event}{screen}")
+    }
+  })
+}
