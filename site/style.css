@@ -12,7 +12,11 @@
   --background: light-dark(#faf7f0, #141311);
 }
 
-h1, h2, h3 { font-family: var(--font-heading); overflow-wrap: anywhere }
+/* Whatever people type is shown whole, where the look would keep it to one line. */
+h1, h2, h3, p, label, .event-card .status { overflow-wrap: anywhere }
+.list small, .event-card .status { white-space: normal }
+
+h1, h2, h3 { font-family: var(--font-heading) }
 h1 { font-size: 2rem }
 h2 { font-size: 1.5rem }
 .stats > div { padding: .8rem 1rem; border: 1px solid var(--border); border-radius: var(--radius); background: var(--card) }
