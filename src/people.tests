@@ -1,10 +1,12 @@
 import test_tabs { css }
 import server/scenarios { TestClient, anonymous, checkpoint, wait }
 import ./account { mailed_code, signed_in }
+import ./fixtures { move_on, sheet_of, underway, walked }
 import ./main { play }
 import ./people
 import ./reset
 import ./roles { Role }
+import ./sheets
 
 // Returns someone whom the admin has invited, and their account's id.
 pub fn invited(name: Str, role: Role = :hiker) -> (TestClient, Text) {
@@ -95,5 +97,36 @@ test "an organizer can disable another, even the first, but not themselves" with
     ann.send(Server.people.set_disabled(id_of(ann, "admin"), true))
     expect first.send(Server.people.list()) fails e and e.kind is :signed_out
     expect ann.send(Server.people.set_disabled(ann_id, true)) fails e and e.kind is :forbidden
+  })
+}
+
+test "a captain who is made a marshal can't lock a rival out before their sheet is in"
+    with scenarios {
+  play(() => {
+    (olga, event) = (signed_in("admin"), underway())
+    (ann, bo) = (walked(event, "ann", "Goats", 2h), walked(event, "bo", "Hares", 2h))
+    olga.send(Server.people.set_role(id_of(olga, "ann"), each(:marshal, :organizer)))
+    disabling = Server.people.set_disabled(id_of(olga, "bo"), true)
+    expect ann.send(disabling) fails e and e.kind is :forbidden
+    expect bo.send(Server.sheets.hand_in(event, sheet_of("bracken"))) succeeds
+
+    move_on(event)
+    expect ann.send(disabling) succeeds
+  })
+}
+
+test "a captain who is made an organizer can't get at the words or the desk by another account"
+    with scenarios {
+  play(() => {
+    (olga, event, role) = (signed_in("admin"), underway(), each(Role.marshal, :organizer))
+    (ann, (_, spare_id)) = (walked(event, "ann", "Goats", 2h), invited("ann2"))
+    olga.send(Server.people.set_role(id_of(olga, "ann"), :organizer))
+    expect ann.send(Server.people.invite("Ann", "ann3@example.com", role)) fails e
+      and e.kind is :forbidden
+    expect ann.send(Server.people.set_role(spare_id, role)) fails e and e.kind is :forbidden
+
+    // If she could do this, nobody would be left to close the event.
+    expect ann.send(Server.people.set_role(id_of(olga, "admin"), :hiker)) fails e
+      and e.kind is :forbidden
   })
 }
