@@ -1,7 +1,8 @@
 // Who may see and do what. Queries and mutations get their rows from these functions, and don't
 // test the user themselves.
 import calls
-import server/backend { User }
+import server/backend { Staff, User }
+import server/members
 import server/private_rows
 import ../share/course { CheckpointNumber }
 import ./on_record
@@ -75,6 +76,16 @@ fn Viewer.check_impartial(self) {
   if @team is not none {
     fail calls.forbidden("You have a team in this event, so you can't help to run it.")
   }
+}
+
+// ## Accounts
+
+// What every change to someone else's account needs. Whoever has it could lock a rival out, or give
+// a role to a second account of their own, so it isn't for someone who is still competing.
+pub fn over_accounts(db: State, staff: Staff) -> members.Permission {
+  claim succeeds == not on_record.is_competing(db, staff.id)
+
+  members.as_staff(staff)
 }
 
 // ## Teams

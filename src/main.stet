@@ -10,6 +10,7 @@ import server/compression
 import server/config
 import server/earlier_pages
 import server/http
+import server/members
 import server/private_rows
 import server/saved_state
 import ./access
@@ -24,6 +25,9 @@ claim never uses private_rows.read_as except [
   access.marked_sheet,
   state.State.rules,
 ]
+
+// Staff can only change someone else's account with this function's leave.
+claim never uses members.as_staff except [access.over_accounts]
 
 fn main() {
   system.private_file_modes()  // so that this machine's other users can't read what it saves

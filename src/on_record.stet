@@ -31,6 +31,15 @@ pub spec fn is_announced(db: State, event_id: Str) -> Bool {
   db.events.row(event_id) is some(event) and event.phase is not :draft
 }
 
+// Whether they have a team in an event that hasn't closed.
+pub spec fn is_competing(db: State, user_id: Str) -> Bool {
+  any event_id: Text {
+    db.events.row(event_id) is some(event)
+      and event.phase is not :closed
+      and db.teams.row((event_id, user_id)) is not none
+  }
+}
+
 // Whether the sheet has the checkpoint's word, at that checkpoint.
 pub spec fn is_proved(db: State, event_id: Str, typed: Sheet, number: Int) -> Bool {
   typed.words.get(number) is some(answer)
