@@ -12,7 +12,7 @@
 - An **organizer** sets up events and their courses, opens, starts and closes them, and gives out roles. They see the words, the sheets and the standings at any time, and may do all that a marshal does.
 - A **marshal** records and corrects when teams leave and return. Until the close they see whether a sheet is in, but no words and no scores. They also see everyone's name and email address, and can invite or disable a hiker.
 - A **hiker** is anyone else with an account. They see every event but a draft, may enter one team in each as its captain, and hand in that team's sheet.
-- Only a hiker can enter a team. A captain who is later made a marshal or an organizer is still only a captain in that event.
+- Only a hiker can enter a team. A captain who is later made a marshal or an organizer is still only a captain in that event. Until it closes, they can't invite or disable anyone, or change a role.
 - Someone who isn't signed in sees nothing.
 
 ### Secrets

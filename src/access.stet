@@ -85,6 +85,14 @@ fn Viewer.check_impartial(self) {
 pub fn over_accounts(db: State, staff: Staff) -> members.Permission {
   claim succeeds == not on_record.is_competing(db, staff.id)
 
+  for (event_id, event) in db.events.all().to_list() {
+    if event.phase is not :closed and db.teams.has((event_id, staff.id)) {
+      fail calls.forbidden(
+        "You have a team in {event.details.name}, so you can't change accounts until it closes."
+      )
+    }
+  }
+
   members.as_staff(staff)
 }
 

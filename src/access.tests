@@ -129,8 +129,12 @@ test "a captain who is made an organizer can't tell what a word or a rival's she
 
     // two_worlds can't make up the calls that accept and withdraw an invitation.
     _ = invited("ed")
-    bo.send(Server.people.invite("Flo", "flo@example.com", :hiker))
-    bo.send(Server.people.withdraw(id_of(bo, "flo")))
+    inviting = Server.people.invite("Flo", "flo@example.com", :hiker)
+    expect bo.send(inviting) fails e and e.kind is :forbidden
+    olga.send(inviting)
+    withdrawing = Server.people.withdraw(id_of(bo, "flo"))
+    expect bo.send(withdrawing) fails e and e.kind is :forbidden
+    olga.send(withdrawing)
   })
 }
 

@@ -1,6 +1,6 @@
 // What marshals and organizers do to other people's accounts. Each can change those of a lower
 // rank, and organizers can also demote or disable each other. Nobody can change their own, so an
-// organizer is always left.
+// organizer is always left. Someone with a team in an event can't change any until it closes.
 //
 // Nothing here sets a password or an address, since whoever can do that can sign in as anyone, and
 // read what's private to them. People choose their own passwords, by a link that's mailed to them.
