@@ -25,6 +25,16 @@ test "a word only scores at its own checkpoint" {
   })
 }
 
+test "a word that was pasted in with a zero-width space still scores" {
+  play(() => {
+    event = underway()
+    _ = signed_in("admin").send(rewording_sty_head(event, "slate\u{200b}"))
+    ann = walked(event, "ann", "Goats", 2h)
+    ann.send(Server.sheets.hand_in(event, sheet_of("- - - - slate")))
+    expect own_score(ann, event)?.total == 35
+  })
+}
+
 test "of two sheets sent at once, one counts, and a third is refused after a restart" {
   play(() => {
     event = underway()
