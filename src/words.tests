@@ -27,3 +27,13 @@ test "a word matches itself however it's written" (word: Strokes) {
 }
 
 expect is_match(each("blue\tbell", "blue\u{2009}bell"), "bluebell")
+
+test "no character that can't be seen makes a word wrong, or is a word by itself" {
+  for code in 0..=0x10ffff {
+    unseen = Char.of(code) else continue
+    if unseen.is_space() or unicode.is_default_ignorable(unseen) {
+      expect is_match("blue{unseen}bell{unseen}", "bluebell")
+      expect is_match("bluebell", "{unseen}bluebell") and not is_match("{unseen}", "{unseen}")
+    }
+  }
+}
