@@ -43,7 +43,7 @@
 - Each team with a sheet in is in the standings once, and a higher total is ahead.
 
 ## Other rules that you'd notice
-- Capitals, accents and spaces in a word don't count, but spelling does.
+- Capitals, accents, spaces and invisible characters in a word don't count, but spelling does.
 - A word has to be more than spaces and accents.
 - The app numbers the checkpoints, and never gives a removed one's number to another.
 - Only a valley with no checkpoints can be removed.
