@@ -1,6 +1,7 @@
 import tasks
 import test_tabs { css }
 import server/scenarios { wait }
+import ../share/announcement { Name }
 import ./account { joined, signed_in }
 import ./courses
 import ./fixtures { entered, move_on, underway }
@@ -31,6 +32,25 @@ test "a hiker enters a team under a free name, renames it and withdraws it" with
     tab.click("Withdraw")
     tab.click("Withdraw us")
     expect tab.is_visible("Enter this event")
+  })
+}
+
+test "a team can't take a name that a marshal couldn't tell from another's, or couldn't see" {
+  play(() => {
+    event = underway()
+    (_, bo) = (entered(event, "ann", "Ann's Goats"), entered(event, "bo", "Hares"))
+    cy = joined("cy")
+    for (name, message) in [
+      ("Ann's  Goats", "Another team has that name."),
+      ("Ann’s Goats", "Another team has that name."),
+      ("Ann's Goats\u{200b}", "Another team has that name."),
+      ("\u{200e}", "Enter a name that can be read."),
+    ] {
+      entry = Entry { name: Name.of(name) else never }
+      renaming = Server.teams.update(event, Edit.of(Entry { name: "Hares" }, entry))
+      expect cy.send(Server.teams.enter(event, entry)) fails e and e.message == message
+      expect bo.send(renaming) fails e and e.message == message
+    }
   })
 }
 
