@@ -1,6 +1,5 @@
 // What the saved rows say, for claims to compare a reply with. None of this is built into the
 // server, and it finds each row for itself, so a slip in access.stet can't change it too.
-import unicode
 import server/backend { User }
 import server/private_rows
 import ../share/course { CheckpointNumber, Course }
@@ -104,11 +103,11 @@ pub spec fn is_word_free(
   }
 }
 
-// Whether no other team in the event has the name.
+// Whether no other team in the event has a name that's spelled the same.
 pub spec fn is_name_free(db: State, event_id: Str, team_id: Str, name: Str) -> Bool {
   every id: Text {
     if id != team_id and db.teams.row((event_id, id)) is some(other) {
-      unicode.name_key(other.entry.name) != unicode.name_key(name)
+      words.spelling(other.entry.name) != words.spelling(name)
     }
   }
 }

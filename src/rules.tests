@@ -6,7 +6,7 @@ import ../share/course { Checkpoint, Course, Valley }
 import ../share/entrant { Entry }
 import ./fixtures { sheet_of, three_valleys }
 import ./state { Event, Submission, Team }
-import ./words { Word }
+import ./words { Strokes, Word, plainly, written }
 
 const noon = Moment.epoch() + 12h
 const cairn = Checkpoint { number: 1, valley_id: "v", name: "Cairn", clue: "", points: 10 }
@@ -185,6 +185,17 @@ test "no two teams in an event share a name" {
   expect is_allowed(:entries, captain, :hiker, db => db.teams.put(("e", captain), waiting("Bob")))
   expect is_allowed(:entries, "ann", :hiker, db => db.teams.put(("e", "ann"), waiting("ANN")))
   expect is_allowed(:entries, captain, :hiker, db => db.teams.put(("f", captain), waiting("Bo")))
+}
+
+fn may_enter(before: State, name: Name) -> Bool {
+  is_allowed_on(before, "ed", :hiker, db => db.teams.put(("e", "ed"), waiting(name)))
+}
+
+test "two names clash just when they have the same letters" (first: Strokes, second: Strokes) {
+  var before = sample(:entries)
+  before.teams.put(("e", "di"), waiting("Team {written(first)}"))
+  expect not may_enter(before, "Team {plainly(first)}")
+  expect may_enter(before, "Team {written(second)}") == (plainly(second) != plainly(first))
 }
 
 test "only an impartial marshal records times, while the event is underway" {

@@ -30,7 +30,7 @@ pub fn mark(sheet: Sheet, course: Course, posted: Map<Int, Word>) -> List<Checkp
 
 // Words are copied in the rain and typed on phones, so capitals, accents and spaces don't count.
 // Nor does a character that can't be seen, which pasted text often has.
-fn spelling(word: Str) -> Text {
+pub fn spelling(word: Str) -> Text {
   var letters = ""
   for letter in text_search.fold(unicode.name_key(word)).chars {
     if not letter.is_space() and not unicode.is_default_ignorable(letter) {

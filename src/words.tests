@@ -7,14 +7,16 @@ const letters: List<List<Text>> = [
 
 const gaps: List<Text> = ["", " ", "\t", "\u{a0}", "\u{2009}", "\u{3000}"]
 
-type Letter = Int where 0 <= it < 3
-type Form = Int where 0 <= it < 5
-type Gap = Int where 0 <= it < 6
-type Strokes = List<(Letter, Form, Gap)> where it.size <= 3
+pub type Letter = Int where 0 <= it < 3
+pub type Form = Int where 0 <= it < 5
+pub type Gap = Int where 0 <= it < 6
+pub type Strokes = List<(Letter, Form, Gap)> where it.size <= 3
 
-fn written(strokes: Strokes) -> Text {
+pub fn written(strokes: Strokes) -> Text {
   strokes.map(((letter, form, gap)) => "{letters[letter][form]}{gaps[gap]}").join("")
 }
+
+pub fn plainly(strokes: Strokes) -> Text { strokes.map(it => copy letters[it.0][0]).join("") }
 
 test "two words match just when they have the same letters" (typed: Strokes, posted: Strokes) {
   has_same_letters = typed.map(it => it.0) == posted.map(it => it.0)
@@ -22,8 +24,7 @@ test "two words match just when they have the same letters" (typed: Strokes, pos
 }
 
 test "a word matches itself however it's written" (word: Strokes) {
-  plain = word.map(it => copy letters[it.0][0]).join("")
-  expect is_match("{written(word)}x", "{plain}x")
+  expect is_match("{written(word)}x", "{plainly(word)}x")
 }
 
 expect is_match(each("blue\tbell", "blue\u{2009}bell"), "bluebell")
