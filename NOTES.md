@@ -44,7 +44,8 @@
 
 ## Other rules that you'd notice
 - Capitals, accents, spaces and invisible characters in a word don't count, but spelling does.
-- A word has to be more than spaces and accents.
+- Team names are compared in the same way, so "Bog Trotters" and "bogtrotters" can't both enter.
+- A word or a team's name has to be more than spaces, accents and invisible characters.
 - The app numbers the checkpoints, and never gives a removed one's number to another.
 - Only a valley with no checkpoints can be removed.
 - An event can't start without checkpoints, or with an empty valley.

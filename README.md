@@ -28,7 +28,7 @@ The proofs are about calls that reply or refuse, and not ones that panic. They t
   - Only a marshal or an organizer with no team in the event records times, while it's underway, and never a time in the future.
   - Only its captain hands in a team's sheet, once the team is back, and a sheet is never changed or removed.
 
-Rows that another release saved are tested as the server starts, for the rules about numbers, valleys, names and being back, and that each checkpoint has a word. The other rules only see changes.
+Rows that another release saved are tested as the server starts, for the rules about numbers, valleys and being back, and that each checkpoint has a word. The other rules only see changes.
 
 ## What's only tested
 All the rest, including everything on the page, accounts and roles, what an event needs before it can start, that a removed checkpoint's number isn't used again, and what happens with two people at once, a lost reply or a crash. That only staff can set someone else's name is checked on every change, and not proved.

@@ -1,6 +1,5 @@
 // The rules about saved data. Each compares the State before a change with the State after it, and
 // state.stet applies them all to every change.
-import unicode
 import server/private_rows
 import server/saved_state { Tx }
 import ../share/announcement { Phase }
@@ -143,9 +142,9 @@ pub fn names_are_distinct(before: State, after: State) -> Bool {
 fn is_only_team_named(db: State, key: (Text, Text), name: Str) -> Bool {
   claim result == on_record.is_name_free(db, key.0, key.1, name)
 
-  wanted = unicode.name_key(name)
+  wanted = words.spelling(name)
   for ((_, id), other) in db.teams.all().under(key.0).to_list() {
-    if id != key.1 and unicode.name_key(other.entry.name) == wanted {
+    if id != key.1 and words.spelling(other.entry.name) == wanted {
       prove db.teams.row((key.0, id)) == other
       return false
     }

@@ -97,6 +97,13 @@ pub State is saved_state.Stored {
     )
     proved require words_are_distinct
 
+    // Nor is this, since names are compared as words are.
+    names_are_distinct = tx.keeps_rule(
+      "no two teams in an event share a name",
+      rules.names_are_distinct(before, after),
+    )
+    proved require names_are_distinct
+
     entered_by_captain = tx.keeps_rule(
       "only a hiker enters a team, and only they change its entry",
       rules.entered_by_captain(before, after, tx),
@@ -128,12 +135,6 @@ pub State is saved_state.Stored {
     sheet_means_back =
       checks.keeps_rule("a team whose sheet is in is back", rules.sheet_means_back(before, after))
     proved require sheet_means_back
-
-    names_are_distinct = checks.keeps_rule(
-      "no two teams in an event share a name",
-      rules.names_are_distinct(before, after),
-    )
-    proved require names_are_distinct
 
     courses_are_whole = checks.keeps_rule(
       "every checkpoint has a number of its own, a valley and a word",

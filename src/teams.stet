@@ -1,6 +1,5 @@
 // Entering a team in an event.
 import calls { Edit, Seen }
-import unicode
 import server/backend { Now, User }
 import ../share/entrant { Entry, Times }
 import ./access { Viewer }
@@ -8,6 +7,7 @@ import ./on_record
 import ./phases
 import ./sheets { Breakdown }
 import ./state { State, Team }
+import ./words
 
 pub data OwnTeam { id: Text, entry: Entry, times: Times }
 
@@ -41,7 +41,7 @@ export query mine(user: User, now: Now, db: State, event_id: Text) -> TeamPage {
 export mutation enter(user: User, now: Now, edit db: State, event_id: Text, entry: Entry) {
   viewer = access.viewer_of(db, user, event_id)
   check_may_enter(viewer, now)
-  check_name_is_free(db, viewer, entry.name)
+  check_name(db, viewer, entry.name)
   db.teams.insert((event_id, viewer.id), Team { entry })
 }
 
@@ -50,7 +50,7 @@ export mutation update(user: User, edit db: State, event_id: Text, change: Edit<
   saved = viewer.own_team()
   phases.check_not_closed(viewer.event)
   entry = change.over(saved.entry)
-  check_name_is_free(db, viewer, entry.name)
+  check_name(db, viewer, entry.name)
   db.teams.put((event_id, viewer.id), Team { ..saved, entry })
   entry
 }
@@ -74,12 +74,18 @@ fn check_may_enter(viewer: Viewer, now: Moment) {
   phases.check_day_is_ahead(viewer.event, now)
 }
 
-// Marshals know a team by its name, so two with the same one could be given each other's times.
-fn check_name_is_free(db: State, viewer: Viewer, name: Str) {
-  claim succeeds == on_record.is_name_free(db, viewer.event_id, viewer.id, name)
+// Marshals know a team by its name, so two that read the same could be given each other's times.
+fn check_name(db: State, viewer: Viewer, name: Str) {
+  claim succeeds
+    == (words.spelling(name) != "" and on_record.is_name_free(db, viewer.event_id, viewer.id, name))
+
+  wanted = words.spelling(name)
+  if wanted.is_empty() {
+    fail calls.invalid("Enter a name that can be read.", field: "name")
+  }
 
   for (id, other) in access.teams(db, viewer) {
-    if id != viewer.id and unicode.name_key(other.entry.name) == unicode.name_key(name) {
+    if id != viewer.id and words.spelling(other.entry.name) == wanted {
       fail calls.invalid("Another team has that name.", field: "name")
     }
   }
