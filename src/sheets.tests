@@ -201,3 +201,23 @@ test "a detour is weighed with the bonus that it completed, and only its late mi
     expect tab.is_visible("No, it cost 20 points.")
   })
 }
+
+test "a sheet that couldn't be sent still has its words after a reload" with test_tabs {
+  play(() => {
+    event = underway()
+    ann = walked(event, "ann", "Goats", 2h)
+    tab = ann.open_tab("/events/{event}/team")
+    tab.type("Sty Head", "slate")
+    tab.set_network(:offline)
+    tab.click("Hand in sheet")
+    tab.click("Hand it in")
+    wait(2m)
+    tab.set_network(:ok)
+    tab.reload()
+    expect tab.value("Sty Head") == "slate"
+
+    tab.click("Hand in sheet")
+    tab.click("Hand it in")
+    expect own_score(ann, event)?.total == 35
+  })
+}
