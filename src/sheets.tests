@@ -1,10 +1,11 @@
 import tasks
-import test_tabs { css }
-import server/scenarios { TestClient, kill, start, wait }
+import test_tabs { BrowserTab, css }
+import server/scenarios { TestClient, becomes_true, kill, start, wait }
 import ../share/detours { Detour }
 import ./account { joined, signed_in }
 import ./fixtures {
-  correction, entered, leaves, move_on, rewording_sty_head, sheet_of, timing_of, underway, walked,
+  correction, entered, leaves, move_on, returns, rewording_sty_head, sheet_of, timing_of, underway,
+  walked,
 }
 import ./main { play }
 import ./teams
@@ -219,5 +220,53 @@ test "a sheet that couldn't be sent still has its words after a reload" with tes
     tab.click("Hand in sheet")
     tab.click("Hand it in")
     expect own_score(ann, event)?.total == 35
+  })
+}
+
+type Interruption = reload | second_thoughts | no_signal | other_screen | new_tab | checked_in_again
+
+fn interrupt(edit tab: BrowserTab, ann: TestClient, event: Str, interruption: Interruption) {
+  match interruption {
+    :reload => tab.reload()
+    :second_thoughts => for button in ["Hand in sheet", "Cancel"] { tab.click(button) }
+    :no_signal => {
+      tab.set_network(:offline)
+      for button in ["Hand in sheet", "Hand it in"] { tab.click(button) }
+      wait(1m)
+      tab.set_network(:ok)
+    }
+    :other_screen => for link in ["Course", "My team"] { tab.click(link) }
+    :new_tab => {
+      tab.close()
+      tab = ann.open_tab("/events/{event}/team")
+    }
+    :checked_in_again => {
+      seen = timing_of(event, "Goats")
+      _ = signed_in("admin").send(correction(event, seen, seen.value.times.left_at, none))
+      expect becomes_true(1m, () => not tab.is_visible("Hand in sheet"))
+      wait(2s)  // A page drops keys for this long after the field that had them has gone.
+      returns(event, "Goats")
+      expect becomes_true(1m, () => tab.is_visible("Hand in sheet"))
+    }
+  }
+}
+
+test "whatever interrupts a captain, the sheet that they hand in has all that they typed"
+    with test_tabs {
+  set_time_limit(3m)
+  (first, second) = (each(Interruption.all), each(Interruption.all))
+  play(() => {
+    event = underway()
+    ann = walked(event, "ann", "Goats", 2h)
+    var tab = ann.open_tab("/events/{event}/team")
+    tab.type("Ritson's Force", "dipper")
+    tab.type("Last checkpoint", "5. Sty Head")
+    tab.type("Minutes that it added", "20")
+    interrupt(edit tab, ann, event, first)
+    tab.type("Sty Head", "slate")
+    interrupt(edit tab, ann, event, second)
+    for button in ["Hand in sheet", "Hand it in"] { tab.click(button) }
+    expect ann.send(Server.teams.mine(event)).breakdown?.sheet
+      == Sheet { ..sheet_of("- dipper - - slate"), detour: Detour { number: 5, minutes: 20 } }
   })
 }
