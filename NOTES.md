@@ -54,4 +54,5 @@
 - A team can still enter while the event is underway.
 - Times are by the server's clock, to the whole second. A marshal can correct them until the close, which changes the score.
 - A countdown goes by the device's clock, and is only a guide.
+- What a captain types on a sheet stays on their device until it's handed in, or they sign out.
 - A sheet has one word for each checkpoint. A wrong word, or one that's put at the wrong checkpoint, scores nothing and costs nothing.

@@ -2,7 +2,7 @@ import tasks
 import test_tabs { BrowserTab, css }
 import server/scenarios { TestClient, becomes_true, kill, start, wait }
 import ../share/detours { Detour }
-import ./account { joined, signed_in }
+import ./account { joined, sign_in_by_form, signed_in }
 import ./fixtures {
   correction, entered, leaves, move_on, returns, rewording_sty_head, sheet_of, timing_of, underway,
   walked,
@@ -268,5 +268,32 @@ test "whatever interrupts a captain, the sheet that they hand in has all that th
     for button in ["Hand in sheet", "Hand it in"] { tab.click(button) }
     expect ann.send(Server.teams.mine(event)).breakdown?.sheet
       == Sheet { ..sheet_of("- dipper - - slate"), detour: Detour { number: 5, minutes: 20 } }
+  })
+}
+
+test "a sheet that's in is never called unsaved, even if its reply was lost" with test_tabs {
+  play(() => {
+    event = underway()
+    tab = walked(event, "ann", "Goats", 2h).open_tab("/events/{event}/team")
+    tab.type("Sty Head", "slate")
+    tab.click("Hand in sheet")
+    tab.set_network(each(:ok, :lost_reply(1), :lost_reply(100)))
+    tab.click("Hand it in")
+    wait(2m)
+    tab.set_network(:ok)
+    tab.reload()
+    expect tab.is_visible("“slate” is right") and not tab.screen().contains("been saved")
+  })
+}
+
+test "signing out takes an unsent sheet off the device" with test_tabs {
+  play(() => {
+    event = underway()
+    tab = walked(event, "ann", "Goats", 2h).open_tab("/events/{event}/team")
+    tab.type("Sty Head", "slate")
+    tab.click("Sign out")
+    sign_in_by_form(tab, "ann", "a-password")
+    tab.visit("/events/{event}/team")
+    expect tab.value("Sty Head") == ""
   })
 }

@@ -13,8 +13,8 @@ import ./results_screen
 import ./team_screen
 import ./welcome { Welcome }
 
-// The page's settings, which an ordinary app leaves as they are.
-const config = site.Config {}
+// Teams borrow each other's phones, so the draft of a sheet mustn't outlast a sign-out.
+const config = site.Config { erase_unsent_at_sign_out: true }
 
 // This takes a screen's place if there's no such address, or if a query that the screen awaits is
 // refused.

@@ -1,5 +1,6 @@
 // Where a team that's back types in its words.
 import calls
+import drafts
 import editing { Draft }
 import widgets/dialog
 import ../../share/announcement { Minutes }
@@ -33,18 +34,25 @@ pub view SheetForm(event_id: Text, course: Course) {
   live filled = @draft.lines.count(line => not line.word.text().is_blank())
   live tally = "{@filled} of {course.checkpoints.size} checkpoints filled in"
 
-  fn hand_in(typed: Typed) {
+  // Returns false if the captain thinks better of it.
+  fn hand_in(typed: Typed) -> Bool {
     sheet = typed.sheet()
     warning = "You have {@tally}. You can't add or change a word afterward."
-    if await dialog.confirm("Hand in your sheet?", detail: warning, accept: "Hand it in") {
-      await Server.sheets.hand_in(event_id, sheet)
-    }
+    is_sure = await dialog.confirm("Hand in your sheet?", detail: warning, accept: "Hand it in")
+    if is_sure { await Server.sheets.hand_in(event_id, sheet) }
+    is_sure
   }
 
-  <form class="sheet-form" edits={edit @draft} key={event_id} on.submit={await hand_in(form)}>
+  <form
+    class="sheet-form"
+    edits={edit @draft}
+    key={event_id}
+    on.submit={if await hand_in(form) { form.reset() }}
+  >
     <p>
       "Welcome back! Type the word from each checkpoint that you reached, and leave the rest blank. Capitals, accents and spaces don't matter."
     </p>
+    <drafts.Autosave name="sheet"/>
     <div class="tiles">
       for valley in course.valleys {
         <div class="card stack">

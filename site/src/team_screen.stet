@@ -1,4 +1,5 @@
 // A captain's screen, which follows their team through the event.
+import drafts
 import ../../src/courses
 import ../../src/events
 import ../../src/teams
@@ -26,6 +27,9 @@ view TeamScreen(event_id: Text) at "/events/{event_id}/team" in Shell {
     } else {
       <SheetForm event_id={event_id} course={@shown.course}/>
     }
+
+    // Once a sheet is in, what's left of its draft is of no use.
+    if @mine.breakdown is none { <drafts.UnsavedDrafts/> }
   } else if @mine.refusal is some(refusal) {
     <p class="empty">{refusal}</p>
   } else {
