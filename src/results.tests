@@ -106,3 +106,13 @@ test "an organizer is warned of the teams that a close would leave out" with tes
     expect tab.has_text(css("dialog"), "Still waiting for a sheet from 2 teams")
   })
 }
+
+test "an organizer is warned of a team whose times are still on paper" with test_tabs {
+  play(() => {
+    event = underway()
+    _ = (finished(event, "Goats", 2h, "bracken"), entered(event, "bo", "Hares"))
+    tab = signed_in("admin").open_tab("/events/{event}")
+    tab.click("Close the event")
+    expect tab.has_text(css("dialog"), "No start is recorded for 1 team")
+  })
+}
