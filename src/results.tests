@@ -3,7 +3,7 @@ import test_tabs { css }
 import server/scenarios { TestClient }
 import ./account { signed_in }
 import ./events
-import ./fixtures { entered, leaves, move_on, sheet_of, timing_of, underway, walked }
+import ./fixtures { entered, leaves, move_on, returns, sheet_of, timing_of, underway, walked }
 import ./main { play }
 import ./people { invited }
 import ./phases
@@ -114,5 +114,29 @@ test "an organizer is warned of a team whose times are still on paper" with test
     tab = signed_in("admin").open_tab("/events/{event}")
     tab.click("Close the event")
     expect tab.has_text(css("dialog"), "No start is recorded for 1 team")
+  })
+}
+
+type Stage = waiting | out | back | sheet_in
+
+test "the warning before a close counts every team that will get no place" with test_tabs {
+  set_time_limit(2m)
+  stages = [each(Stage.all), each(Stage.all)]
+  play(() => {
+    (olga, event) = (signed_in("admin"), underway())
+    for i, stage in stages {
+      (team, captain) = ("Team {i}", entered(event, "captain{i}", "Team {i}"))
+      if stage is not :waiting { leaves(event, team) }
+      if stage is :back | :sheet_in { returns(event, team) }
+      if stage is :sheet_in {
+        captain.send(Server.sheets.hand_in(event, sheet_of("bracken")))
+      }
+    }
+
+    tab = olga.open_tab("/events/{event}")
+    tab.click("Close the event")
+    warned_of = tab.texts(css("dialog")).join(" ").words().list().sum(word => word.to_int() else 0)
+    tab.click("Close it")
+    expect olga.send(Server.results.show(event))?.unplaced.size == warned_of
   })
 }
