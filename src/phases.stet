@@ -8,15 +8,18 @@ import ./access { Viewer }
 import ./state { Event, State }
 
 // What an organizer goes by in moving an event on. `unfinished` counts the teams that have left and
-// have no sheet in.
-pub data Progress { event_id: Text, phase: Phase, unfinished: Int }
+// have no sheet in, and `unstarted` those with no start recorded, whose times may be on paper.
+pub data Progress { event_id: Text, phase: Phase, unfinished: Int, unstarted: Int }
 
 pub fn progress(db: State, viewer: Viewer) -> Progress {
-  unfinished = access.teams(db, viewer).count(((id, team)) => {
+  // Teams only matter to the close, so a new entry doesn't get in the way of the start.
+  teams = if viewer.event.phase is :underway { access.teams(db, viewer) } else { [] }
+  unstarted = teams.count(((_, team)) => team.times.left_at is none)
+  unfinished = teams.count(((id, team)) => {
     team.times.left_at is not none and not access.has_sheet(db, viewer, id)
   })
 
-  Progress { event_id: viewer.event_id, phase: viewer.event.phase, unfinished }
+  Progress { event_id: viewer.event_id, phase: viewer.event.phase, unfinished, unstarted }
 }
 
 export mutation advance(user: User, now: Now, edit db: State, seen: Seen<Progress>) {

@@ -5,7 +5,7 @@ import ../share/announcement { Details, Terms }
 import ./account { joined, signed_in }
 import ./courses { CheckpointForm, ValleyForm }
 import ./events
-import ./fixtures { drafted, move_on, three_valleys, underway }
+import ./fixtures { drafted, entered, move_on, three_valleys, underway }
 import ./main { play }
 
 with scenarios
@@ -39,6 +39,16 @@ test "if two organizers both press Start, the second doesn't close the event" {
     starting = Server.phases.advance(Seen.of(olga.send(Server.events.overview(event)).progress))
     olga.send(starting)
     expect olga.send(starting) fails e and e.code == "changed_elsewhere"
+  })
+}
+
+test "a team that enters while the organizer is asked doesn't hold up the start" {
+  play(() => {
+    (olga, event) = (signed_in("admin"), drafted())
+    move_on(event)
+    starting = Server.phases.advance(Seen.of(olga.send(Server.events.overview(event)).progress))
+    _ = entered(event, "ann", "Goats")
+    expect olga.send(starting) succeeds
   })
 }
 

@@ -42,19 +42,26 @@ fn next_step(progress: Progress) -> Step? {
     :underway => Step {
       status: "The course is fixed, but you can still correct a word that doesn't match its sign.",
       button: "Close the event",
-      warning: closing_warning(progress.unfinished),
+      warning: closing_warning(progress),
       accept: "Close it",
     }
     :closed => none
   }
 }
 
-fn closing_warning(unfinished: Int) -> Text {
-  warning = "Everyone will see the words and the sheets, and this can't be undone."
-  if unfinished == 0 { return warning }
-  teams = unfinished.with_noun("team", "teams")
-  "Still waiting for a sheet from {teams} that set out. If you close now, they get no score. {warning}"
+fn closing_warning(progress: Progress) -> Text {
+  Progress { unfinished, unstarted, .. } = progress
+  var warning = ""
+  if unfinished > 0 {
+    warning.add("Still waiting for a sheet from {teams(unfinished)} that set out. ")
+  }
+
+  if unstarted > 0 { warning.add("No start is recorded for {teams(unstarted)}. ") }
+  if not warning.is_empty() { warning.add("If you close now, they get no score. ") }
+  "{warning}Everyone will see the words and the sheets, and this can't be undone."
 }
+
+fn teams(count: Int) -> Text { count.with_noun("team", "teams") }
 
 view StepButton(progress: Progress, step: Step) {
   live decision = calls.deciding_on(progress)
