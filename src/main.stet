@@ -26,8 +26,9 @@ claim never uses private_rows.read_as except [
   state.State.rules,
 ]
 
-// Staff can only change someone else's account with this function's leave.
+// Only this function gives the permission to change someone else's account.
 claim never uses members.as_staff except [access.over_accounts]
+claim never uses members.allowed_by_app
 
 fn main() {
   system.private_file_modes()  // so that this machine's other users can't read what it saves
