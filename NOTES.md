@@ -5,6 +5,12 @@
 - **What is "that last detour"?** Nobody times a team between checkpoints, so the team names its last checkpoint and estimates the minutes that it added. The app compares the real total with the total without that checkpoint and those minutes. This never changes a score.
 - **Who wins a tie?** The team that was out for less time. Teams that are level on both share a place.
 - **What if a team is still out, or has no sheet in, at the close?** The organizer is warned and may close anyway, since a team that went home mustn't hold up the results. That team gets no place.
+- **Should a sheet be due soon after the check-in?** Today it isn't, so a team can check in early, go back out for more words, and hand them in with no penalty. A deadline would stop that, but could shut out a team with a flat phone. Likewise, the course is shown as soon as entries open, so signs shouldn't go up early.
+- **May a former organizer enter an event whose words they could have seen?** Today they may, once they're made a hiker. To refuse them, the app would have to record who has been an organizer during each event.
+- **Should teams have numbers?** Marshals know a team only by its name. A cheat can still copy a rival's with letters from another alphabet, or marks that reverse text. A captain can also rename their team, or change who is walking, while it's out.
+- **Should scores be saved at the close?** Today they're always worked out afresh, so a release that changes how words match or how points add up also changes past results.
+- **Should a marshal's press count from when it was made?** Today it counts from when it reaches the server, so on a bad connection a check-in can be up to 30 seconds late, and cost a late minute. The marshal can correct it. Going by the device would trust its clock.
+- **May a captain who is made staff change accounts?** Not until their event closes or they withdraw, since they could lock a rival out, or read the words from a second account. The price is that another organizer has to do it meanwhile.
 
 ## Rules that always hold
 
@@ -22,7 +28,7 @@
 - Only an organizer changes an event, its course or its words.
 - An event goes from draft to taking entries to underway to closed, and never back. Only a draft can be deleted.
 - Once an event is underway, its course, time limit and penalty don't change.
-- Once an event is closed, nothing in it changes.
+- Once an event is closed, nothing that's saved in it changes.
 - Every checkpoint has a number of its own, and a word that no other checkpoint of the event has.
 - A valley is in its course only once.
 
@@ -53,6 +59,7 @@
 - Entries can't be opened or made once the event's day is over in every time zone. Nothing else happens by the date: an organizer starts and closes each event.
 - A team can still enter while the event is underway.
 - Times are by the server's clock, to the whole second. A marshal can correct them until the close, which changes the score.
+- A corrected time is read in the device's time zone. In the hour that repeats when the clocks go back, it's taken as the first of the two.
 - A countdown goes by the device's clock, and is only a guide.
 - What a captain types on a sheet stays on their device until it's handed in, or they sign out.
 - A sheet has one word for each checkpoint. A wrong word, or one that's put at the wrong checkpoint, scores nothing and costs nothing.

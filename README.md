@@ -20,22 +20,23 @@ The proofs are about calls that reply or refuse, and not ones that panic. They t
 - **Secrets.** Until an event closes, anyone but an organizer with no team in it gets the same replies and refusals whatever is on the other teams' sheets, and whatever the words are. All that they can learn is which sheets are in and, once their own is, which of its words are right. After the close, everyone gets the words, the standings and any team's sheet.
   - This covers the calls that src/secrecy.stet lists, which today are all those about events, courses, teams, the desk, sheets and results. Add each new one there. The calls about accounts and people are only tested, and so is that a call doesn't copy a word or a sheet that it's sent into a row that others can see. Nothing checks how long a reply takes.
   - Whatever is added later, only two functions and the rules can open a saved word or sheet. Those two give the words, or a rival's sheet, only to someone who may see them.
+- **Accounts.** A marshal or an organizer with a team in an event that hasn't closed is refused the permission that it takes to invite or disable someone, or change their role.
 - **Every change to saved data** keeps these rules:
-  - Only an organizer with no team in an event changes it or its words. An event never goes back a phase, its course, limit and penalty are fixed once it's underway, and nothing in it changes once it's closed.
+  - Only an organizer with no team in an event changes it or its words. An event never goes back a phase, its course, limit and penalty are fixed once it's underway, and nothing that's saved in it changes once it's closed. Scores aren't saved, so a release that scores differently would change past results.
   - Every checkpoint has a number of its own, a valley and a word, and no two in an event have words that match.
   - A valley is in its course only once. For a new valley, that its id is unused is checked on every call.
-  - Only a hiker enters a team, and only they change its entry. No two teams in an event share a name. Which names count as the same is only tested.
+  - Only a hiker enters a team, and only they change its entry. No team takes a name that another in the event has. Which names count as the same is only tested.
   - Only a marshal or an organizer with no team in the event records times, while it's underway, and never a time in the future.
   - Only its captain hands in a team's sheet, once the team is back, and a sheet is never changed or removed.
 
 Rows that another release saved are tested as the server starts, for the rules about numbers, valleys and being back, and that each checkpoint has a word. The other rules only see changes.
 
 ## What's only tested
-All the rest, including everything on the page, accounts and roles, what an event needs before it can start, that a removed checkpoint's number isn't used again, and what happens with two people at once, a lost reply or a crash. That only staff can set someone else's name is checked on every change, and not proved.
+All the rest, including everything on the page, the other rules about accounts and roles, the warning before a close, what an event needs before it can start, that a removed checkpoint's number isn't used again, and what happens with two people at once, a lost reply or a crash. That only staff can set someone else's name is checked on every change, and not proved.
 
-The standings, the detour's verdict and the matching of words are also compared with plain models on drawn input. Scenes that are played twice, with different secrets, try the routes as a rival, a marshal, a visitor, and a captain who has since been made an organizer.
+The standings, the detour's verdict and the matching of words and names are also compared with plain models on drawn input. An event's screens are measured in Chromium with the longest text that's allowed. Scenes that are played twice, with different secrets, try the routes as a rival, a marshal, a visitor, and a captain who has since been made an organizer.
 
-The app can't stop teams from telling each other words, one person from using two accounts, or a former organizer from entering an event whose words they've seen. Everything at the desk needs a connection, so if that fails, note times on paper and enter them later.
+The app can't stop teams from telling each other words, one person from using two accounts, a team from going back out after its check-in, or a former organizer from entering an event whose words they've seen. Everything at the desk needs a connection, so if that fails, note times on paper and enter them later.
 
 ## Parts
 The desk, the standings and People are extra/data_table, and the dialogs, menus, toasts and icons are Stet's too. An event's sections are links and not widgets/tabs, since each has its own address. The desk's buttons aren't in a menu, since a marshal needs them in one press.
