@@ -9,9 +9,11 @@ pub type Briefing = Text where it.char_count() <= 1_000, "Keep the briefing to 1
 // The longest contests of this kind last two days.
 pub type Minutes = Int where 1 <= it <= 2_880, "Enter from 1 to 2,880 minutes."
 pub type Points = Int where 1 <= it <= 1_000, "Enter from 1 to 1,000 points."
+pub type HandInMinutes = Int where 1 <= it <= 240, "Enter from 1 to 240 minutes."
 
 // Each team has `time_limit` from when it leaves, and loses `penalty` for each minute over that.
-pub data Terms { time_limit: Minutes = 240, penalty: Points = 2 }
+// Once it's back, it has `hand_in_time` to hand in its sheet.
+pub data Terms { time_limit: Minutes = 240, penalty: Points = 2, hand_in_time: HandInMinutes = 15 }
 
 pub data Details { name: Name, day: time.Date, briefing: Briefing = "", terms: Terms = Terms {} }
 

@@ -6,7 +6,7 @@ import ../share/announcement { Phase }
 import ../share/entrant { Times }
 import ./on_record
 import ./roles { Role }
-import ./state { Event, State }
+import ./state { Event, State, Team }
 import ./words { Word }
 
 pub fn own_name(before: State, after: State, tx: Tx) -> Bool {
@@ -153,12 +153,17 @@ fn is_only_team_named(db: State, key: (Text, Text), name: Str) -> Bool {
   true
 }
 
+// That includes when a team's time for handing in began, so nobody else can make a sheet due later.
 // Adding or removing a team that has times counts as changing them.
 pub fn timed_by_marshal(before: State, after: State, tx: Tx) -> Bool {
   after.teams.all_changes(before.teams, (key, was, now) => {
-    if (now?.times else Times {}) == (was?.times else Times {}) { return true }
+    if recorded_times(now) == recorded_times(was) { return true }
     is_impartial(before, tx, :marshal, key.0) and phase_of(before, key.0) == :underway
   })
+}
+
+fn recorded_times(team: Team?) -> (Times, Moment?) {
+  (team?.times else Times {}, team?.hand_in_start())
 }
 
 pub fn times_have_passed(before: State, after: State, tx: Tx) -> Bool {
@@ -180,6 +185,14 @@ pub fn sheet_is_final(before: State, after: State) -> Bool {
 pub fn handed_in_by_captain(before: State, after: State, tx: Tx) -> Bool {
   after.sheets.all_changes(before.sheets, (key, _, now) => {
     key.1 == tx.user_id and now?.owner == tx.user_id and phase_of(before, key.0) == :underway
+  })
+}
+
+pub fn handed_in_on_time(before: State, after: State, tx: Tx) -> Bool {
+  after.sheets.all_changes(before.sheets, (key, _, _) => {
+    before.events.get(key.0) is some(event)
+      and before.teams.get(key)?.sheet_due_at(event.details.terms) is some(due_at)
+      and tx.now.round_down(1s) <= due_at
   })
 }
 

@@ -158,6 +158,10 @@ test "the course and its terms are fixed once underway, and all the rest once cl
   (is_early, is_open) = (phase is :draft | :entries, phase is not :closed)
   expect organizer_may(phase, db => edit_event(edit db, it => { it.details.terms.penalty = 9 }))
     == is_early
+  expect organizer_may(phase, db => edit_event(edit db, it => {
+    it.details.terms.hand_in_time = 9
+  })) == is_early
+
   expect organizer_may(phase, db => edit_event(edit db, it => it.course.checkpoints.clear()))
     == is_early
   expect organizer_may(phase, db => edit_event(edit db, it => { it.details.name = "New" }))
@@ -233,4 +237,34 @@ test "a team whose sheet is in is back" {
   expect not is_allowed(:underway, "ann", :hiker, db => put_sheet(edit db, "ann", "raven"))
   expect not organizer_may(:underway, db => db.teams.put(("e", "cy"), waiting("Cy")))
   expect organizer_may(:underway, db => db.teams.put(("e", "bo"), waiting("Bo")))
+}
+
+test "a sheet is taken up to the second when it's due, and no later" {
+  (ago, hand_in_time) = (each(0s, 60s, 61s, 15m, 15m + 1s, 4h, 4h + 1s), each(1, 15, 240))
+  times = Times { left_at: noon - 9h, returned_at: noon - ago }
+
+  // The first was typed in from paper, and the second is as an earlier release saved it.
+  team = each(
+    Team {
+      ..back("Bo"),
+      times: Times { ..times, returned_at: noon - 8h },
+      hand_in_from: noon - ago,
+    },
+    Team { ..back("Bo"), times },
+  )
+
+  var before = sample(:underway)
+  edit_event(edit before, it => { it.details.terms.hand_in_time = hand_in_time })
+  before.teams.put(("e", "bo"), team)
+  expect is_allowed_on(before, "bo", :hiker, db => put_sheet(edit db, "bo", "raven"))
+    == (ago <= 1m * hand_in_time)
+}
+
+test "only an impartial marshal makes a sheet due later, while the event is underway" {
+  (phase, user_id, role) = (each(Phase.all), each("mia", "ann", "bo"), each(Role.all))
+  var before = sample(phase)
+  before.teams.put(("e", "bo"), Team { ..back("Bo"), hand_in_from: noon - 1h })
+  later = Team { ..back("Bo"), hand_in_from: each(some(noon), none) }
+  expect is_allowed_on(before, user_id, role, db => db.teams.put(("e", "bo"), later))
+    == (phase is :underway and user_id == "mia" and role is not :hiker)
 }

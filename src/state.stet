@@ -4,7 +4,7 @@ import server/members
 import server/private_rows { Private }
 import server/saved_state
 import server/store
-import ../share/announcement { Details, Phase }
+import ../share/announcement { Details, Phase, Terms }
 import ../share/course { Course }
 import ../share/entrant { Entry, Times }
 import ./roles { Role }
@@ -24,7 +24,24 @@ pub data Event {
   last_number: Size = 0,
 }
 
-pub data Team { entry: Entry, times: Times = Times {} }
+pub data Team {
+  entry: Entry,
+  times: Times = Times {},
+
+  // When its time for handing in began. An earlier release didn't save this.
+  hand_in_from: Moment? = none,
+}
+
+// This is none until the team is back. If no start was saved, the time runs from its return.
+pub fn Team.hand_in_start(self) -> Moment? {
+  returned_at = try @times.returned_at
+  @hand_in_from else returned_at
+}
+
+// The last second in which its sheet is taken.
+pub fn Team.sheet_due_at(self, terms: Terms) -> Moment? {
+  (try @hand_in_start()) + 1m * terms.hand_in_time
+}
 
 pub data Submission { sheet: Sheet, handed_in_at: Moment }
 
@@ -129,6 +146,12 @@ pub State is saved_state.Stored {
       rules.handed_in_by_captain(before, after, tx),
     )
     proved require handed_in_by_captain
+
+    handed_in_on_time = tx.keeps_rule(
+      "no sheet is taken after it's due",
+      rules.handed_in_on_time(before, after, tx),
+    )
+    proved require handed_in_on_time
   }
 
   fn invariants(before: State, after: State, edit checks: saved_state.Checks) {
