@@ -16,13 +16,14 @@ fn Timing.new(team_id: Str, team: Team) -> Timing {
   Timing { team_id, entry: team.entry, times: team.times }
 }
 
-pub data ListedTeam { timing: Timing, has_sheet: Bool }
+pub data ListedTeam { timing: Timing, has_sheet: Bool, sheet_due_at: Moment? }
 
 export query list(user: User, db: State, event_id: Text) -> List<ListedTeam> {
   viewer = access.marshal(db, user, event_id)
   access.teams(db, viewer).map(((id, team)) => ListedTeam {
     timing: Timing(id, team),
     has_sheet: access.has_sheet(db, viewer, id),
+    sheet_due_at: team.sheet_due_at(viewer.event.details.terms),
   })
 }
 
@@ -37,7 +38,7 @@ export mutation send_off(user: User, now: Now, edit db: State, event_id: Text, s
   team = team_to_time(db, user, event_id, team_id)
   if team.times.left_at is not none { fail calls.invalid("{team.entry.name} has already left.") }
   seen.check_unchanged(Timing(team_id, team))
-  db.teams.put((event_id, team_id), Team { ..team, times: checked_times(now, none) })
+  db.teams.put((event_id, team_id), with_times(team, checked_times(now, none), now))
 }
 
 export mutation check_in(user: User, now: Now, edit db: State, event_id: Text, seen: Seen<Timing>) {
@@ -47,11 +48,13 @@ export mutation check_in(user: User, now: Now, edit db: State, event_id: Text, s
       and saved.left_at == seen.value.times.left_at.map(it => it.round_down(1s))
   }
 
+  claim if succeeds { has_full_time(db, event_id, seen.value.team_id, now) }
+
   team_id = seen.value.team_id
   team = team_to_time(db, user, event_id, team_id)
   if team.times.returned_at is not none { fail calls.invalid("{team.entry.name} is already back.") }
   seen.check_unchanged(Timing(team_id, team))
-  db.teams.put((event_id, team_id), Team { ..team, times: checked_times(team.times.left_at, now) })
+  db.teams.put((event_id, team_id), with_times(team, checked_times(team.times.left_at, now), now))
 }
 
 // What a marshal types, which may be out of order.
@@ -70,6 +73,14 @@ export mutation correct(
   team_id: Text,
   change: Edit<TimesForm>,
 ) -> TimesForm {
+  // Typing in a return starts the time for handing in, and correcting one doesn't move it.
+  claim if succeeds and result.returned_at is not none {
+    match on_record.sheet_due_at(old db, event_id, team_id) {
+      none => has_full_time(db, event_id, team_id, now)
+      due_at => on_record.sheet_due_at(db, event_id, team_id) == due_at
+    }
+  }
+
   team = team_to_time(db, user, event_id, team_id)
   TimesForm { left_at, returned_at } = change.over(TimesForm(team.times))
   times = checked_times(left_at, returned_at)
@@ -81,7 +92,7 @@ export mutation correct(
     fail calls.invalid("{team.entry.name} has handed in its sheet, so it needs a time of return.")
   }
 
-  db.teams.put((event_id, team_id), Team { ..team, times })
+  db.teams.put((event_id, team_id), with_times(team, times, now))
   TimesForm(times)
 }
 
@@ -89,6 +100,18 @@ fn team_to_time(db: State, user: User, event_id: Str, team_id: Str) -> Team {
   viewer = access.marshal(db, user, event_id)
   phases.check_underway(viewer.event)
   access.team_by_id(db, viewer, team_id)
+}
+
+// The time for handing in starts when a return is first recorded, and ends if that's taken back.
+fn with_times(team: Team, times: Times, now: Moment) -> Team {
+  if times.returned_at is none { return Team { ..team, times, hand_in_from: none } }
+  Team { ..team, times, hand_in_from: team.hand_in_start() else now.round_down(1s) }
+}
+
+// Whether the team's time for handing in runs from this second.
+spec fn has_full_time(db: State, event_id: Str, team_id: Str, now: Moment) -> Bool {
+  on_record.sheet_due_at(db, event_id, team_id) is some(due_at)
+    and on_record.hand_in_ends(db, event_id, now.round_down(1s)) == due_at
 }
 
 fn checked_times(left: Moment?, returned: Moment?) -> Times {

@@ -67,7 +67,7 @@ pub fn save(edit db: State, viewer: Viewer, edited: Event) {
   phases.check_not_closed(saved)
   if saved.phase.has_started()
       and (edited.course != saved.course or edited.details.terms != saved.details.terms) {
-    fail calls.invalid("The event is underway, so its course, time limit and penalty are fixed.")
+    fail calls.invalid("The event is underway, so its course, time limits and penalty are fixed.")
   }
 
   db.events.put(viewer.event_id, edited)

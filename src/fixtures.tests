@@ -2,7 +2,7 @@
 import calls { Edit, ExportCall, Seen }
 import time
 import server/scenarios { TestClient }
-import ../share/announcement { Details, Terms }
+import ../share/announcement { Details, HandInMinutes, Terms }
 import ../share/entrant { Entry }
 import ./account { joined, signed_in }
 import ./courses { CheckpointForm, ValleyForm }
@@ -70,10 +70,12 @@ const valleys: List<(ValleyForm, List<CheckpointForm>)> = [
 ]
 
 // Has the organizer set up the event and its course, and returns its id.
-pub fn drafted() -> Text {
+pub fn drafted() -> Text { drafted_as(three_valleys(), valleys) }
+
+fn drafted_as(details: Details, course: [(ValleyForm, List<CheckpointForm>)]) -> Text {
   olga = signed_in("admin")
-  event = olga.send(Server.events.create(three_valleys()))
-  for (valley, checkpoints) in valleys {
+  event = olga.send(Server.events.create(details))
+  for (valley, checkpoints) in course {
     valley_id = olga.send(Server.courses.add_valley(event, valley))
     for checkpoint in checkpoints {
       olga.send(Server.courses.add_checkpoint(event, valley_id, checkpoint))
@@ -91,6 +93,16 @@ pub fn move_on(event: Str) {
 
 pub fn underway() -> Text {
   event = drafted()
+  move_on(event)
+  move_on(event)
+  event
+}
+
+// Like `underway`, but with only Miterdale, whose words "heather curlew" are worth 130.
+pub fn short_round(hand_in_time: HandInMinutes = 15) -> Text {
+  var details = three_valleys()
+  details.terms.hand_in_time = hand_in_time
+  event = drafted_as(details, valleys[2..])
   move_on(event)
   move_on(event)
   event

@@ -25,6 +25,18 @@ pub spec fn times(db: State, event_id: Str, team_id: Str) -> Times? {
   db.teams.row((event_id, team_id))?.times
 }
 
+// A team that's back with no start saved for its time for handing in counts from its return.
+pub spec fn sheet_due_at(db: State, event_id: Str, team_id: Str) -> Moment? {
+  team = try db.teams.row((event_id, team_id))
+  returned_at = try team.times.returned_at
+  hand_in_ends(db, event_id, team.hand_in_from else returned_at)
+}
+
+// When the event's time for handing in is over, if it runs from `start`.
+pub spec fn hand_in_ends(db: State, event_id: Str, start: Moment) -> Moment? {
+  start + 1m * (try db.events.row(event_id)).details.terms.hand_in_time
+}
+
 // Anyone who is signed in may ask about an event that's past its draft.
 pub spec fn is_announced(db: State, event_id: Str) -> Bool {
   db.events.row(event_id) is some(event) and event.phase is not :draft

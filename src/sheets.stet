@@ -33,8 +33,8 @@ export mutation hand_in(user: User, now: Now, edit db: State, event_id: Text, sh
     identical(on_record.sheet(db, event_id, user.id), some(sheet))
   }
 
-  // Until the close, a team that's back is never turned away with its first sheet.
-  claim if is_owed_a_sheet(old db, event_id, user.id, sheet) { succeeds }
+  // Until the close, a first sheet is taken just when its team is back and it isn't overdue.
+  claim succeeds == is_owed_a_sheet(old db, event_id, user.id, sheet, now)
 
   viewer = access.viewer_of(db, user, event_id)
   team = viewer.own_team()
@@ -43,8 +43,10 @@ export mutation hand_in(user: User, now: Now, edit db: State, event_id: Text, sh
   }
 
   phases.check_underway(viewer.event)
-  if team.times.returned_at is none {
-    fail calls.invalid("Check in with a marshal before you hand in your sheet.")
+  due_at = team.sheet_due_at(viewer.event.details.terms)
+    else fail calls.invalid("Check in with a marshal before you hand in your sheet.")
+  if now.round_down(1s) > due_at {
+    fail calls.invalid("Your sheet is overdue. See a marshal, who can give you more time.")
   }
 
   check_fits(viewer.event.course, sheet)
@@ -54,10 +56,11 @@ export mutation hand_in(user: User, now: Now, edit db: State, event_id: Text, sh
   }))
 }
 
-spec fn is_owed_a_sheet(db: State, event_id: Str, team_id: Str, sheet: Sheet) -> Bool {
+spec fn is_owed_a_sheet(db: State, event_id: Str, team_id: Str, sheet: Sheet, now: Moment) -> Bool {
   event = db.events.row(event_id) else return false
   event.phase is :underway
-    and db.teams.row((event_id, team_id))?.times.returned_at is not none
+    and on_record.sheet_due_at(db, event_id, team_id) is some(due_at)
+    and now.round_down(1s) <= due_at
     and db.sheets.row((event_id, team_id)) is none
     and fits(event.course, sheet)
 }

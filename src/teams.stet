@@ -9,7 +9,7 @@ import ./sheets { Breakdown }
 import ./state { State, Team }
 import ./words
 
-pub data OwnTeam { id: Text, entry: Entry, times: Times }
+pub data OwnTeam { id: Text, entry: Entry, times: Times, sheet_due_at: Moment? }
 
 // `refusal` says why the user can't enter a team, if they can't.
 pub data TeamPage { team: OwnTeam?, breakdown: Breakdown?, refusal: Text? }
@@ -27,9 +27,16 @@ export query mine(user: User, now: Now, db: State, event_id: Text) -> TeamPage {
       and on_record.are_words_for(db, user, event_id, shown.course, shown.correct_words)
   }
 
+  claim if succeeds { result.team?.sheet_due_at == on_record.sheet_due_at(db, event_id, user.id) }
+
   viewer = access.viewer_of(db, user, event_id)
   var page = TeamPage {
-    team: viewer.team.map(it => OwnTeam { id: viewer.id, entry: it.entry, times: it.times }),
+    team: viewer.team.map(it => OwnTeam {
+      id: viewer.id,
+      entry: it.entry,
+      times: it.times,
+      sheet_due_at: it.sheet_due_at(viewer.event.details.terms),
+    }),
     breakdown: sheets.breakdown_of(db, viewer, viewer.id),
     refusal: none,
   }
