@@ -143,6 +143,7 @@ fn time_another_team(event: Str, marshal: TestClient) {
   _ = entered(event, "cy", "Stoats")
   marshal.send(Server.desk.send_off(event, timing_of(event, "Stoats")))
   marshal.send(Server.desk.check_in(event, timing_of(event, "Stoats")))
+  marshal.send(Server.desk.give_more_time(event, timing_of(event, "Stoats")))
 }
 
 // List what a lower role may use after `except`, so that a route that's added later is refused too.
@@ -176,6 +177,7 @@ fn set_up_users(name: Str) -> Customer {
   user.send(Server.teams.enter(waiting, Entry { name }))
   leaves(finished, name)
   returns(finished, name)
+  admin.send(Server.desk.give_more_time(finished, timing_of(finished, name)))
   user.send(Server.sheets.hand_in(finished, sheet_of("bracken {name}")))
   _ = admin.send(correction(finished, timing_of(finished, name), Clock.now() - 2h, Clock.now()))
   _ = underway()  // This one is left for the test to enter a team in.

@@ -1,12 +1,16 @@
 // When a sheet is due, and who can change that.
+import calls { ExportCall }
+import tasks
 import time
 import server/scenarios { TestClient, wait }
 import ./account { signed_in }
 import ./desk
 import ./fixtures {
-  correction, entered, leaves, returns, sheet_of, short_round, timing_of, underway, walked,
+  correction, entered, leaves, move_on, returns, sheet_of, short_round, timing_of, underway, walked,
 }
 import ./main { play }
+import ./people { id_of, invited }
+import ./roles { Role }
 import ./sheets
 import ./teams
 
@@ -25,6 +29,10 @@ fn due_at(captain: TestClient, event: Str) -> Moment? {
 
 fn set_times(event: Str, team: Str, left_at: Moment?, returned_at: Moment?) {
   _ = signed_in("admin").send(correction(event, timing_of(event, team), left_at, returned_at))
+}
+
+fn more_time(event: Str, team: Str) -> ExportCall<()> {
+  Server.desk.give_more_time(event, timing_of(event, team))
 }
 
 // Hands in both words, and returns the team's total.
@@ -95,5 +103,66 @@ test "a check-in that's taken back and made again starts the time afresh" {
     }
 
     expect due_at(ann, event) == at("09:45:00")
+  })
+}
+
+test "more time can be given as often as it's needed, and changes no score" {
+  play(() => {
+    (event, (mia, _)) = (short_round(), invited("mia", :marshal))
+    ann = entered(event, "ann", "Goats")
+    set_times(event, "Goats", at("05:00:00"), at("08:01:00"))
+    for (asked, due) in [("09:10:00", "09:25:00"), ("09:40:00", "09:55:00")] {
+      wait_until(asked)
+      mia.send(more_time(event, "Goats"))
+      expect due_at(ann, event) == at(due)
+    }
+
+    expect hand_in(ann, event) == 128
+  })
+}
+
+test "no more time for a captain who asks, a team that's out or done, or a closed event" {
+  play(() => {
+    (olga, event) = (signed_in("admin"), short_round())
+    (ann, bo) = (walked(event, "ann", "Goats", 2h), walked(event, "bo", "Hares", 2h))
+    (_, due) = (entered(event, "cy", "Stoats"), due_at(ann, event))
+    leaves(event, "Stoats")
+    _ = hand_in(bo, event)
+    wait(1m)
+    for role in Role.all {
+      olga.send(Server.people.set_role(id_of(olga, "ann"), role))
+      expect ann.send(more_time(event, "Goats")) fails e and e.kind is :forbidden
+    }
+
+    expect olga.send(more_time(event, "Stoats")) fails e and e.message.ends_with("isn't back yet.")
+    expect olga.send(more_time(event, "Hares")) fails e
+      and e.message.ends_with("has already handed in its sheet.")
+    move_on(event)
+    expect olga.send(more_time(event, "Goats")) fails e
+      and e.message.starts_with("This event has closed")
+    expect due_at(ann, event) == due
+  })
+}
+
+test "an overdue sheet that's sent as two marshals give more time is in just if it was taken" {
+  play(() => {
+    event = short_round()
+    ann = walked(event, "ann", "Goats", 2h)
+    (mia, max) = (invited("mia", :marshal).0, invited("max", :marshal).0)
+    wait_until("09:30:00")
+    giving = more_time(event, "Goats")
+    requests = [
+      ann.new_call(Server.sheets.hand_in(event, sheet_of("heather"))),
+      mia.new_call(giving),
+      max.new_call(giving),
+    ]
+
+    replies = simulate(only: [], () => tasks.map_index(3, i => requests[i].send()))
+    is_in = ann.send(Server.teams.mine(event)).breakdown is not none
+    expect if is_in { replies[0].status() == 200 } else { replies[0].contains("is overdue") }
+    expect replies[1..].any(reply => reply.status() == 200)
+    expect replies[1..].all(
+      it => it.status() == 200 or (is_in and it.contains("already handed in"))
+    )
   })
 }

@@ -96,6 +96,32 @@ export mutation correct(
   TimesForm(times)
 }
 
+// For a team whose phone has gone flat. Its whole time for handing in runs again from now.
+export mutation give_more_time(
+  user: User,
+  now: Now,
+  edit db: State,
+  event_id: Text,
+  seen: Seen<Timing>,
+) {
+  claim if succeeds { has_full_time(db, event_id, seen.value.team_id, now) }
+  claim if succeeds { (old db).sheets.row((event_id, seen.value.team_id)) is none }
+
+  // So no score changes.
+  claim on_record.times(db, event_id, seen.value.team_id)
+    == on_record.times(old db, event_id, seen.value.team_id)
+
+  team_id = seen.value.team_id
+  team = team_to_time(db, user, event_id, team_id)
+  if team.times.returned_at is none { fail calls.invalid("{team.entry.name} isn't back yet.") }
+  if db.sheets.has((event_id, team_id)) {
+    fail calls.invalid("{team.entry.name} has already handed in its sheet.")
+  }
+
+  seen.check_unchanged(Timing(team_id, team))
+  db.teams.put((event_id, team_id), Team { ..team, hand_in_from: now.round_down(1s) })
+}
+
 fn team_to_time(db: State, user: User, event_id: Str, team_id: Str) -> Team {
   viewer = access.marshal(db, user, event_id)
   phases.check_underway(viewer.event)

@@ -79,6 +79,7 @@ test "a hiker who calls the server directly can't see the desk, or time a rival"
       bo.post_call(Server.desk.list(event)),
       bo.post_call(Server.desk.send_off(event, seen)),
       bo.post_call(Server.desk.check_in(event, seen)),
+      bo.post_call(Server.desk.give_more_time(event, seen)),
       bo.post_call(correction(event, seen, Clock.now() - 1h, none)),
     ]
 

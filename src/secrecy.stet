@@ -146,7 +146,7 @@ pub fn no_team_call_tells(
   }
 }
 
-pub type DeskCall = send_off(Seen<Timing>) | check_in(Seen<Timing>) | correct(Text, Edit<TimesForm>)
+pub type DeskCall = send_off(Seen<Timing>) | check_in(Seen<Timing>) | correct(Text, Edit<TimesForm>) | give_more_time(Seen<Timing>)
 
 pub fn no_desk_call_tells(
   a: State,
@@ -164,6 +164,8 @@ pub fn no_desk_call_tells(
     :check_in(seen) => same_effect(a, b, db => desk.check_in(user, now, edit db, id, seen))
     :correct(team_id, change) =>
       same_effect(a, b, db => desk.correct(user, now, edit db, id, team_id, change))
+    :give_more_time(seen) =>
+      same_effect(a, b, db => desk.give_more_time(user, now, edit db, id, seen))
   }
 }
 
