@@ -1,8 +1,9 @@
 // When a sheet is due, and who can change that.
 import calls { ExportCall }
 import tasks
+import test_tabs { css }
 import time
-import server/scenarios { TestClient, wait }
+import server/scenarios { TestClient, kill, start, wait }
 import ./account { signed_in }
 import ./desk
 import ./fixtures {
@@ -10,6 +11,7 @@ import ./fixtures {
 }
 import ./main { play }
 import ./people { id_of, invited }
+import ./results
 import ./roles { Role }
 import ./sheets
 import ./teams
@@ -164,5 +166,57 @@ test "an overdue sheet that's sent as two marshals give more time is in just if 
     expect replies[1..].all(
       it => it.status() == 200 or (is_in and it.contains("already handed in"))
     )
+  })
+}
+
+// ## Through the page
+
+test "a sheet that's a second late is refused and kept, and taken once a marshal gives more time"
+    with test_tabs {
+  set_time_limit(2m)
+  play(() => {
+    (event, (mia, _)) = (short_round(), invited("mia", :marshal))
+    (ann, bo) = (entered(event, "ann", "Goats"), entered(event, "bo", "Hares"))
+    wait_until("10:00:00")
+    for team in ["Goats", "Hares"] { leaves(event, team) }
+    wait_until("12:59:00")
+    for team in ["Goats", "Hares"] { returns(event, team) }
+
+    wait_until("13:13:30")
+    (rival, tab) = (ann.open_tab("/events/{event}/team"), bo.open_tab("/events/{event}/team"))
+    desk = mia.open_tab("/events/{event}/desk")
+    tab.type("Maiden Castle", "heather")
+    tab.type("Burnmoor Tarn", "curlew")
+    wait_until("13:14:00.100")
+    for captain in [rival, tab] {
+      expect captain.is_visible("Your sheet is due at 1:14:00 PM, with 0:00:00 left.")
+    }
+
+    expect desk.texts(css("td .badge")) == ["Back", "Back"]
+    expect hand_in(ann, event) == 130
+    wait_until("13:14:01")
+    for button in ["Hand in sheet", "Hand it in"] { tab.click(button) }
+    expect tab.is_visible("Your sheet is overdue. See a marshal, who can give you more time.")
+    tab.reload()
+    expect (tab.value("Maiden Castle"), tab.value("Burnmoor Tarn")) == ("heather", "curlew")
+    expect tab.is_visible("Your sheet was due at 1:14:00 PM. See a marshal for more time.")
+    desk.reload()
+    expect desk.texts(css("td .badge")) == ["Sheet in", "Sheet overdue"]
+    expect desk.texts(css(".stats dd")) == ["0", "0", "0", "0", "1", "1"]
+    expect desk.is_disabled("More time for Goats")
+
+    wait_until("13:40:00")
+    desk.click("More time for Hares")
+    expect desk.texts(css("td .badge")) == ["Sheet in", "Back"]
+    expect desk.is_visible("Sheet due 1:55:00 PM")
+    kill()
+    start([])
+    wait_until("13:50:00")
+    tab.reload()
+    expect tab.has_text(css(".sheet-clock"), "is due at 1:55:00 PM")
+    for button in ["Hand in sheet", "Hand it in"] { tab.click(button) }
+    standings = signed_in("admin").send(Server.results.show(event))?.standings else never
+    expect standings.map(it => (it.place, it.finish.score.total, it.finish.time_out))
+      == [(1, 130, 2h + 59m), (1, 130, 2h + 59m)]
   })
 }

@@ -114,7 +114,7 @@ test "the desk and the captain both follow a team's clock" with test_tabs {
     expect captain.texts(css(".figure")) == ["3:00:00"]
     tab.click("Marshal's desk")
     tab.click("Send off Goats")
-    expect tab.texts(css(".stats dd")) == ["1", "1", "0", "0", "0"]
+    expect tab.texts(css(".stats dd")) == ["1", "1", "0", "0", "0", "0"]
 
     tab.click("Correct the times of Goats")
     tab.type("Left at", "2027-03-01T06:02:10")
@@ -126,11 +126,11 @@ test "the desk and the captain both follow a team's clock" with test_tabs {
     expect captain.attribute(css("progress"), "value") == "{3 * 3600 - 70}"
 
     wait(71s)
-    expect tab.texts(css(".stats dd")) == ["1", "0", "1", "0", "0"]
+    expect tab.texts(css(".stats dd")) == ["1", "0", "1", "0", "0", "0"]
       and captain.is_visible("0:00:01 over")
     tab.click("Check in Goats")
-    expect tab.texts(css("td"))[..5]
-      == ["Goats", "Back", "6:02:10 AM", "9:02:11 AM", "3:00:01, 1 min late"]
+    expect tab.texts(css("td"))[..4] == ["Goats", "Back", "6:02:10 AM", "9:02:11 AM"]
+    expect tab.is_visible("3:00:01, 1 min late") and tab.is_visible("Sheet due 9:17:11 AM")
   })
 }
 
@@ -163,7 +163,7 @@ test "one press checks in a team that another marshal sent off, even if the repl
     tab.click("Check in Goats")
     wait(45s)
     expect timing_of(event, "Goats").value.times.returned_at == pressed_at
-    expect tab.texts(css(".stats dd")) == ["0", "0", "0", "1", "0"]
+    expect tab.texts(css(".stats dd")) == ["0", "0", "0", "1", "0", "0"]
   })
 }
 

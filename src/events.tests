@@ -40,9 +40,17 @@ test "an organizer edits a draft, and then deletes it" with test_tabs {
     tab = olga.open_tab("/events/{olga.send(Server.events.create(three_valleys()))}")
     tab.click("Edit details")
     tab.type("Points lost per late minute", "5")
+    expect tab.value("Minutes for handing in") == "15"
+    for minutes in ["0", "241"] {
+      tab.type("Minutes for handing in", minutes)
+      tab.click("Save")
+      expect tab.is_visible("Enter from 1 to 240 minutes.")
+    }
+
+    tab.type("Minutes for handing in", "240")
     tab.click("Save")
     expect tab.texts(css(".facts li"))
-      == ["Monday, March 1, 2027", "3 h limit", "5 points off per late minute"]
+      == ["Monday, March 1, 2027", "3 h limit", "5 points off per late minute", "4 h to hand in"]
 
     tab.click("Delete draft")
     tab.click("Delete it")

@@ -87,11 +87,16 @@ test "once an event is underway a word can be corrected, but its scoring can't c
     richer = Edit.of(saved, CheckpointForm { ..saved, points: 99 })
     shorter =
       Edit.of(three_valleys(), Details { ..three_valleys(), terms: Terms { time_limit: 5 } })
+    var slower = three_valleys()
+    slower.terms.hand_in_time = 240
     listing = olga.send(Server.events.overview(event)).listing
     expect olga.send(Server.courses.update_checkpoint(event, 5, richer)) fails e
       and e.message.contains("are fixed")
-    expect olga.send(Server.events.update(event, shorter)) fails e
-      and e.message.contains("are fixed")
+    for change in [shorter, Edit.of(three_valleys(), slower)] {
+      expect olga.send(Server.events.update(event, change)) fails e
+        and e.message.contains("are fixed")
+    }
+
     expect olga.send(Server.events.delete(Seen.of(listing))) fails e
       and e.message == "Only a draft can be deleted."
 

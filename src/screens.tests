@@ -46,6 +46,9 @@ test "no screen cuts off what someone typed, or is pushed sideways by it"
       expect_all_readable(office, "/events/{event}{screen}")
     }
 
+    office.visit("/events/{event}/desk")
+    expect office.bounding_boxes(css("td button")).all(box => box.x + box.width <= F64(width))
+
     for address in ["/", "/events/{event}/team"] { expect_all_readable(tab, address) }
 
     ann.send(Server.sheets.hand_in(event, sheet_of(filler("w", 40))))

@@ -5,13 +5,13 @@ import icons { Icon }
 import ../../src/desk { TimesForm, Timing }
 import ./layout { Field, FormButtons, FormDialog }
 
-pub view DeskButtons(event_id: Text, timing: Timing) {
+pub view DeskButtons(event_id: Text, timing: Timing, owes_sheet: Bool) {
   // allow(unchecked-edit): One press has to check in a team that another marshal sent off.
   live seen = calls.Seen.of(timing)
   live name = timing.entry.name
   var is_correcting = false
 
-  // Both buttons keep their places, so that a double tap on the first can't press the second.
+  // The buttons keep their places, so that a double tap on one can't press the next.
   <div class="row desk-buttons">
     <button
       aria-label="Send off {@name}"
@@ -26,6 +26,13 @@ pub view DeskButtons(event_id: Text, timing: Timing) {
       on.click={await Server.desk.check_in(event_id, @seen)}
     >
       "Check in"
+    </button>
+    <button
+      aria-label="More time for {@name}"
+      disabled={not owes_sheet}
+      on.click={await Server.desk.give_more_time(event_id, @seen)}
+    >
+      "More time"
     </button>
     <button
       class="ghost icon"

@@ -1,5 +1,8 @@
-/* On a phone the counts share one row, so that the teams aren't pushed off the screen. */
+/* On a phone the counts are kept small, so that the teams aren't pushed off the screen. */
 @media (max-width: 40rem) {
-  .stats { display: flex; flex-wrap: nowrap; justify-content: space-between }
-  .stats > div { flex: none; padding: 0; border: 0; background: none; text-align: center }
+  .stats { display: grid; grid-template-columns: repeat(3, 1fr) }
+  .stats > div { padding: 0; border: 0; background: none; text-align: center }
 }
+
+/* There's always room for the second line, so that no row moves as a sheet comes in. */
+.clock { min-height: 2lh; align-content: center }

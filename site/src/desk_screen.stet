@@ -17,21 +17,22 @@ table Status | label: Str    | tone: Literal {
   out        | "On the hill" | "warning"
   overdue    | "Overdue"     | "danger"
   back       | "Back"        | "hue-1"
+  late_sheet | "Sheet overdue" | "danger"
   finished   | "Sheet in"    | "success"
 }
 
 fn status_of(team: ListedTeam, terms: Terms, now: Moment) -> Status {
   if team.has_sheet { return :finished }
-  times = team.timing.times
-  due_at = times.due_at(terms) else return :waiting
-  if times.returned_at is not none { :back } else if now > due_at { :overdue } else { :out }
+  if team.sheet_due_at is some(due_at) { return if now > due_at { :late_sheet } else { :back } }
+  back_by = team.timing.times.due_at(terms) else return :waiting
+  if now > back_by { :overdue } else { :out }
 }
 
 view DeskScreen(event_id: Text) at "/events/{event_id}/desk" in Shell {
   live overview = await Server.events.overview(event_id)
   live teams = await Server.desk.list(event_id)
   live terms = @overview.listing.details.terms
-  live rows = @teams.map(team => Row(team.timing, status_of(team, @terms, ticking.now)))
+  live rows = @teams.map(team => Row(team, status_of(team, @terms, ticking.now)))
 
   <EventHeader overview={@overview}/>
   if not @overview.listing.phase.has_started() {
@@ -45,13 +46,14 @@ view DeskScreen(event_id: Text) at "/events/{event_id}/desk" in Shell {
   <DeskTable listing={@overview.listing} timings={@teams.map(team => team.timing)} rows={@rows}/>
 }
 
-data Row { id: Text, name: Text, members: Text, status: Status, times: Times }
+data Row { id: Text, name: Text, members: Text, status: Status, times: Times, sheet_due_at: Moment? }
 
 Row is fields.Fields
 
-fn Row.new(timing: Timing, status: Status) -> Row {
-  Timing { team_id, entry, times } = timing
-  Row { id: team_id, name: entry.name, members: entry.members, status, times }
+fn Row.new(team: ListedTeam, status: Status) -> Row {
+  Timing { team_id, entry, times } = team.timing
+  sheet_due_at = if team.has_sheet { none } else { team.sheet_due_at }
+  Row { id: team_id, name: entry.name, members: entry.members, status, times, sheet_due_at }
 }
 
 // The teams are in the order of their names, so that no row moves from under a marshal's finger.
@@ -73,11 +75,14 @@ view DeskTable(listing: Listing, timings: List<Timing>, rows: List<Row>) {
         "status" => <span class="badge {row.status.tone}">{row.status.label}</span>
         "times.left_at" => "{wording.time_of_day(row.times.left_at)}"
         "times.returned_at" => "{wording.time_of_day(row.times.returned_at)}"
-        "clock" => "{clock_text(row.times, listing.details.terms, ticking.now)}"
+        "clock" => <div class="two-lines clock">
+          <span>{clock_text(row.times, listing.details.terms, ticking.now)}</span>
+          if row.sheet_due_at is some(due_at) { <small>"Sheet due {wording.time_of_day(due_at)}"</small> }
+        </div>
         else => {
           if listing.phase is :underway
               and timings.first_where(it => it.team_id == row.id) is some(timing) {
-            <DeskButtons event_id={listing.id} timing={timing}/>
+            <DeskButtons event_id={listing.id} timing={timing} owes_sheet={row.sheet_due_at is not none}/>
           }
         }
       }

@@ -59,6 +59,13 @@ view EventFields(edit details: Draft<Details>, has_started: Bool = false) {
       disabled={has_started}
       required
     />
+    <Field
+      label="Minutes for handing in"
+      inputmode="numeric"
+      value={edit @details.terms.hand_in_time}
+      disabled={has_started}
+      required
+    />
   </div>
   <div>
     <label>

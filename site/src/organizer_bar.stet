@@ -36,7 +36,7 @@ fn next_step(progress: Progress) -> Step? {
     :entries => Step {
       status: "Teams can enter. Start the event on the day, so that marshals can send them off.",
       button: "Start the event",
-      warning: "The course, the time limit and the penalty can't change after this.",
+      warning: "The course, the time limits and the penalty can't change after this.",
       accept: "Start it",
     }
     :underway => Step {

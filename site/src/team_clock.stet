@@ -1,4 +1,4 @@
-// What a team sees before it leaves, and while it's out.
+// What a team sees before it leaves, while it's out, and until its sheet is in.
 import ../../share/announcement { Terms }
 import ../../share/entrant { Times }
 import ./ticking
@@ -26,4 +26,17 @@ pub view TeamClock(times: Times, terms: Terms) {
       <p>"Your clock starts when a marshal sends you off."</p>
     }
   </div>
+}
+
+// The device's clock may be wrong, so this never stops a captain from trying to hand in.
+pub view SheetClock(due_at: Moment) {
+  live time_left = due_at - ticking.now
+
+  <p class="alert sheet-clock" class.danger={@time_left < 0s}>
+    if @time_left < 0s {
+      "Your sheet was due at {wording.time_of_day(due_at)}. See a marshal for more time."
+    } else {
+      "Your sheet is due at {wording.time_of_day(due_at)}, with {wording.countdown(@time_left)}."
+    }
+  </p>
 }

@@ -8,7 +8,7 @@ import ./event_header { EventHeader }
 import ./layout { Shell }
 import ./score_card { ScoreCard }
 import ./sheet_form { SheetForm }
-import ./team_clock { TeamClock }
+import ./team_clock { SheetClock, TeamClock }
 
 view TeamScreen(event_id: Text) at "/events/{event_id}/team" in Shell {
   live overview = await Server.events.overview(event_id)
@@ -22,10 +22,11 @@ view TeamScreen(event_id: Text) at "/events/{event_id}/team" in Shell {
       <ScoreCard breakdown={breakdown}/>
     } else if @overview.listing.phase is :closed {
       <p class="empty">"The event closed before your sheet was in, so your team has no score."</p>
-    } else if team.times.returned_at is none {
-      <TeamClock times={team.times} terms={@overview.listing.details.terms}/>
-    } else {
+    } else if team.sheet_due_at is some(due_at) {
+      <SheetClock due_at={due_at}/>
       <SheetForm event_id={event_id} course={@shown.course}/>
+    } else {
+      <TeamClock times={team.times} terms={@overview.listing.details.terms}/>
     }
 
     // Once a sheet is in, what's left of its draft is of no use.
