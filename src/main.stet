@@ -30,6 +30,9 @@ claim never uses private_rows.read_as except [
 claim never uses members.as_staff except [access.over_accounts]
 claim never uses members.allowed_by_app
 
+// Only this function changes a role.
+claim never uses members.set_role except [people.give_role]
+
 fn main() {
   system.private_file_modes()  // so that this machine's other users can't read what it saves
   host = settings.host("HOST") else "127.0.0.1"

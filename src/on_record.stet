@@ -42,6 +42,11 @@ pub spec fn is_announced(db: State, event_id: Str) -> Bool {
   db.events.row(event_id) is some(event) and event.phase is not :draft
 }
 
+// Whether the event exists and hasn't closed. It may be a draft.
+pub spec fn is_open(db: State, event_id: Str) -> Bool {
+  db.events.row(event_id) is some(event) and event.phase is not :closed
+}
+
 // Whether they have a team in an event that hasn't closed.
 pub spec fn is_competing(db: State, user_id: Str) -> Bool {
   any event_id: Text {

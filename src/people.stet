@@ -12,6 +12,7 @@ import ./access
 import ./account
 import ./account { UserName }
 import ./account_mail
+import ./on_record
 import ./roles
 import ./roles { Role }
 import ./state { database, State }
@@ -70,7 +71,7 @@ Invitation is backend.Change {
     if @role is not :hiker { roles.check_at_least(staff.role, :organizer) }
     permission = access.over_accounts(db, staff)
     member = password_reset.invite(edit tx, @email, permission, database)
-    members.set_role(edit tx, member.id, @role.rank(), permission, database)
+    give_role(edit db, edit tx, member.id, @role, permission)
     db.names.put(member.id, @name)
   }
 }
@@ -83,7 +84,19 @@ export mutation withdraw(staff: Staff, edit db: State, edit tx: Tx, id: Text) {
 
 export mutation set_role(staff: Staff, edit db: State, edit tx: Tx, id: Text, role: Role) {
   roles.check_at_least(staff.role, :organizer)
-  members.set_role(edit tx, id, role.rank(), access.over_accounts(db, staff), database)
+  give_role(edit db, edit tx, id, role, access.over_accounts(db, staff))
+}
+
+// Every change of role is made here, so that no event misses an organizer who stands down.
+pub fn give_role(edit db: State, edit tx: Tx, id: Str, role: Role, permission: members.Permission) {
+  spec was_organizer = (old tx).members.get(id) is some(it) and it.role >= Role.organizer.rank()
+  claim every event_id: Text {
+    (db.former_organizers.row((event_id, id)) is not none)
+      == ((old db).former_organizers.row((event_id, id)) is not none
+        or (succeeds and was_organizer and on_record.is_open(db, event_id)))
+  }
+
+  members.set_role(edit tx, id, role.rank(), permission, database)
 }
 
 // For someone who has left. They're signed out and can't sign in, and their rows stay.

@@ -132,6 +132,21 @@ pub fn entered_by_captain(before: State, after: State, tx: Tx) -> Bool {
   })
 }
 
+// `tx.role` is from when the request began, so this goes by the account.
+pub fn entered_without_words(before: State, after: State, tx: Tx) -> Bool {
+  after.teams.all_changes(before.teams, (key, was, _) => {
+    if was is not none { return true }
+    is_organizer = tx.members.get(key.1) is some(account) and account.role >= Role.organizer.rank()
+    not is_organizer and not after.former_organizers.has(key)
+  })
+}
+
+pub fn organizers_are_remembered(before: State, after: State) -> Bool {
+  after.former_organizers.all_changes(before.former_organizers, (key, _, now) => {
+    now is not none or not after.events.has(key.0)
+  })
+}
+
 pub fn names_are_distinct(before: State, after: State) -> Bool {
   after.teams.all_changes(before.teams, (key, was, now) => {
     name = now?.entry.name else return true

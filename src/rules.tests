@@ -178,6 +178,24 @@ test "only a hiker enters a team, and only they change its entry, until the clos
   expect not is_allowed(:entries, "di", each(Role.all), db => db.teams.remove(("e", "ann")))
 }
 
+test "a former organizer can't enter their event, but keeps a team that they had in it" {
+  (event_id, captain) = (each("e", "f"), each("ann", "di"))  // Ann has a team, and Di enters one.
+  var before = sample(:entries)
+  before.former_organizers.put((event_id, captain), ())
+  expect is_allowed_on(before, captain, :hiker, db => db.teams.put(("e", captain), waiting("Owls")))
+    == (event_id == "f" or captain == "ann")
+}
+
+test "an event never forgets a former organizer" {
+  var before = sample(:draft)
+  before.former_organizers.put(("e", "di"), ())
+  is_deleted = each(true, false)
+  expect is_allowed_on(before, "olga", :organizer, db => {
+    db.former_organizers.remove(("e", "di"))
+    if is_deleted { db.events.remove("e") }
+  }) == is_deleted
+}
+
 test "no two teams in an event share a name" {
   captain = each("ann", "di")  // Ann renames her team, and Di enters one.
   expect not is_allowed(

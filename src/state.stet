@@ -58,6 +58,9 @@ pub type State {
 
   // By event and team. Their owner is the team.
   pub sheets: store.Table<(Text, Text), Private<Submission>> = store.Table(),
+
+  // By event and user. They stopped being an organizer while the event existed and hadn't closed.
+  pub former_organizers: store.Table<(Text, Text), ()> = store.Table(),
 }
 
 pub State is store.Tables
@@ -126,6 +129,18 @@ pub State is saved_state.Stored {
       rules.entered_by_captain(before, after, tx),
     )
     proved require entered_by_captain
+
+    entered_without_words = tx.keeps_rule(
+      "nobody enters an event whose words they could have read as an organizer",
+      rules.entered_without_words(before, after, tx),
+    )
+    proved require entered_without_words
+
+    organizers_are_remembered = tx.keeps_rule(
+      "an event never forgets a former organizer",
+      rules.organizers_are_remembered(before, after),
+    )
+    proved require organizers_are_remembered
 
     timed_by_marshal = tx.keeps_rule(
       "only an impartial marshal records times, while the event is underway",
