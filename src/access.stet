@@ -1,7 +1,7 @@
 // Who may see and do what. Queries and mutations get their rows from these functions, and don't
 // test the user themselves.
 import calls
-import server/backend { Staff, User }
+import server/backend { Staff, Tx, User }
 import server/members
 import server/private_rows
 import ../share/course { CheckpointNumber }
@@ -98,9 +98,22 @@ pub fn over_accounts(db: State, staff: Staff) -> members.Permission {
 
 // ## Teams
 
-pub fn Viewer.check_hiker(self) {
-  if @role is not :hiker {
+pub fn check_hiker(role: Role) {
+  if role is not :hiker {
     fail calls.forbidden("Organizers and marshals can't enter a team.")
+  }
+}
+
+// A user's role is from when their request began, and they may have been promoted since.
+pub fn check_still_hiker(tx: Tx, user: User) {
+  if tx.members.get(user.id) is some(account) { check_hiker(roles.with_rank(account.role)) }
+}
+
+pub fn check_never_organized(db: State, viewer: Viewer) {
+  if db.former_organizers.has((viewer.event_id, viewer.id)) {
+    fail calls.forbidden(
+      "You can't enter this event. You've been an organizer since it was created, so you could have read its words."
+    )
   }
 }
 

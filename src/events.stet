@@ -80,5 +80,6 @@ export mutation delete(user: User, edit db: State, seen: Seen<Listing>) {
   if event.phase is not :draft { fail calls.invalid("Only a draft can be deleted.") }
   seen.check_unchanged(Listing(viewer))
   _ = db.words.remove_range(:under(event_id))
+  _ = db.former_organizers.remove_range(:under(event_id))
   db.events.remove(event_id)
 }

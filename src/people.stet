@@ -96,7 +96,12 @@ pub fn give_role(edit db: State, edit tx: Tx, id: Str, role: Role, permission: m
         or (succeeds and was_organizer and on_record.is_open(db, event_id)))
   }
 
+  held = tx.members.get(id)?.role else Role.hiker.rank()
   members.set_role(edit tx, id, role.rank(), permission, database)
+  if held < Role.organizer.rank() { return }
+  for (event_id, event) in db.events.all().to_list() {
+    if event.phase is not :closed { db.former_organizers.put((event_id, id), ()) }
+  }
 }
 
 // For someone who has left. They're signed out and can't sign in, and their rows stay.

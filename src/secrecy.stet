@@ -131,7 +131,7 @@ pub fn no_team_call_tells(
   a: State,
   b: State,
   user: User,
-  now: Now,
+  tx: Tx,
   id: Text,
   call: TeamCall,
 ) -> ProofOnly<Bool> fails nothing {
@@ -139,10 +139,15 @@ pub fn no_team_call_tells(
   claim result
 
   match call {
-    :enter(entry) => same_effect(a, b, db => teams.enter(user, now, edit db, id, entry))
+    :enter(entry) => same_effect(a, b, db => {
+      var own_tx = copy tx
+
+      // allow(lost-edit): This is a dry run.
+      teams.enter(user, edit db, edit own_tx, id, entry)
+    })
     :update(change) => same_effect(a, b, db => teams.update(user, edit db, id, change))
     :withdraw(seen) => same_effect(a, b, db => teams.withdraw(user, edit db, id, seen))
-    :hand_in(sheet) => same_effect(a, b, db => sheets.hand_in(user, now, edit db, id, sheet))
+    :hand_in(sheet) => same_effect(a, b, db => sheets.hand_in(user, tx.now, edit db, id, sheet))
   }
 }
 

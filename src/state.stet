@@ -59,7 +59,8 @@ pub type State {
   // By event and team. Their owner is the team.
   pub sheets: store.Table<(Text, Text), Private<Submission>> = store.Table(),
 
-  // By event and user. They stopped being an organizer while the event existed and hadn't closed.
+  // By event and user. They were an organizer while the event was open, and may not enter it.
+  // The row is only added as their role changes.
   pub former_organizers: store.Table<(Text, Text), ()> = store.Table(),
 }
 

@@ -1,6 +1,6 @@
 // Entering a team in an event.
 import calls { Edit, Seen }
-import server/backend { Now, User }
+import server/backend { Now, Tx, User }
 import ../share/entrant { Entry, Times }
 import ./access { Viewer }
 import ./on_record
@@ -27,7 +27,9 @@ export query mine(user: User, now: Now, db: State, event_id: Text) -> TeamPage {
       and on_record.are_words_for(db, user, event_id, shown.course, shown.correct_words)
   }
 
-  claim if succeeds { result.team?.sheet_due_at == on_record.sheet_due_at(db, event_id, user.id) }
+  claim if succeeds {
+    result.team?.sheet_due_at == on_record.sheet_due_at(db, event_id, user.id)
+  }
 
   viewer = access.viewer_of(db, user, event_id)
   var page = TeamPage {
@@ -41,13 +43,14 @@ export query mine(user: User, now: Now, db: State, event_id: Text) -> TeamPage {
     refusal: none,
   }
 
-  check_may_enter(viewer, now) catch error { page.refusal = error.message }
+  check_may_enter(db, viewer, now) catch error { page.refusal = error.message }
   page
 }
 
-export mutation enter(user: User, now: Now, edit db: State, event_id: Text, entry: Entry) {
+export mutation enter(user: User, edit db: State, edit tx: Tx, event_id: Text, entry: Entry) {
   viewer = access.viewer_of(db, user, event_id)
-  check_may_enter(viewer, now)
+  check_may_enter(db, viewer, tx.now)
+  access.check_still_hiker(tx, user)
   check_name(db, viewer, entry.name)
   db.teams.insert((event_id, viewer.id), Team { entry })
 }
@@ -74,10 +77,11 @@ export mutation withdraw(user: User, edit db: State, event_id: Text, seen: Seen<
   db.teams.remove((event_id, viewer.id))
 }
 
-fn check_may_enter(viewer: Viewer, now: Moment) {
+fn check_may_enter(db: State, viewer: Viewer, now: Moment) {
   if viewer.event.phase is :closed { fail calls.invalid("This event has closed.") }
-  viewer.check_hiker()
+  access.check_hiker(viewer.role)
   if viewer.team is not none { fail calls.invalid("You've already entered a team.") }
+  access.check_never_organized(db, viewer)
   phases.check_day_is_ahead(viewer.event, now)
 }
 
