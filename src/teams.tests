@@ -4,7 +4,7 @@ import server/scenarios { wait }
 import ../share/announcement { Name }
 import ./account { joined, signed_in }
 import ./courses
-import ./fixtures { entered, move_on, underway }
+import ./fixtures { correction, entered, leaves, move_on, returns, timing_of, underway }
 import ./main { play }
 import ./people { invited }
 import ./events
@@ -94,5 +94,23 @@ test "a captain who is made an organizer still can't see their event's words, or
     expect ann.send(Server.courses.show(event)).words.size == 0
     closing = Server.phases.advance(Seen.of(ann.send(Server.events.overview(event)).progress))
     expect ann.send(closing) fails e and e.kind is :forbidden
+  })
+}
+
+test "a team's name and walkers can't change while it has a start recorded" {
+  play(() => {
+    event = underway()
+    ann = entered(event, "ann", "Goats")
+    kites = Entry { name: "Red Kites", members: "Ann and Al" }
+    _ = ann.send(Server.teams.update(event, Edit.of(Entry { name: "Goats" }, kites)))
+    edited = each(Entry { ..kites, name: "Hares" }, Entry { ..kites, members: "Ann" })
+    editing = Server.teams.update(event, Edit.of(kites, edited))
+    leaves(event, "Red Kites")
+    expect ann.send(editing) fails e and e.message.starts_with("Your team has already left")
+    returns(event, "Red Kites")
+    expect ann.send(editing) fails e and e.message.starts_with("Your team has already left")
+
+    _ = signed_in("admin").send(correction(event, timing_of(event, "Red Kites"), none, none))
+    expect ann.send(editing) == edited
   })
 }
