@@ -132,6 +132,12 @@ pub fn entered_by_captain(before: State, after: State, tx: Tx) -> Bool {
   })
 }
 
+pub fn entry_is_fixed(before: State, after: State) -> Bool {
+  after.teams.all_changes(before.teams, (_, was, now) => {
+    was?.times.left_at is none or now?.entry == was?.entry
+  })
+}
+
 // `tx.role` is from when the request began, so this goes by the account.
 pub fn entered_without_words(before: State, after: State, tx: Tx) -> Bool {
   after.teams.all_changes(before.teams, (key, was, _) => {

@@ -178,6 +178,16 @@ test "only a hiker enters a team, and only they change its entry, until the clos
   expect not is_allowed(:entries, "di", each(Role.all), db => db.teams.remove(("e", "ann")))
 }
 
+test "a team's name and walkers are fixed while it has a start" {
+  times = each(Times {}, Times { left_at: noon }, back("Ann").times)
+  entry = each(Entry { name: "Owls" }, Entry { name: "Ann", members: "Al" })
+  var before = sample(:underway)
+  _ = before.teams.update(("e", "ann"), it => { it.times = times })
+  expect is_allowed_on(before, "ann", :hiker, db => {
+    _ = db.teams.update(("e", "ann"), it => { it.entry = entry })
+  }) == (times.left_at is none)
+}
+
 test "a former organizer can't enter their event, but keeps a team that they had in it" {
   (event_id, captain) = (each("e", "f"), each("ann", "di"))  // Ann has a team, and Di enters one.
   var before = sample(:entries)

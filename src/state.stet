@@ -131,6 +131,12 @@ pub State is saved_state.Stored {
     )
     proved require entered_by_captain
 
+    entry_is_fixed = tx.keeps_rule(
+      "a team's name and walkers are fixed while it has a start",
+      rules.entry_is_fixed(before, after),
+    )
+    proved require entry_is_fixed
+
     entered_without_words = tx.keeps_rule(
       "nobody enters an event whose words they could have read as an organizer",
       rules.entered_without_words(before, after, tx),
