@@ -123,6 +123,7 @@ test "the desk and the captain both follow a team's clock" with test_tabs {
     expect tab.is_visible("0:01:10 left") and captain.is_visible("0:01:10 left")
     expect captain.has_text(css(".team-clock"), "by 9:02:10") and not captain.is_visible("Withdraw")
     expect captain.has_text(css(".team-clock"), "You left at 6:02:10")
+    expect not captain.is_visible("Edit team")
     expect captain.attribute(css("progress"), "value") == "{3 * 3600 - 70}"
 
     wait(71s)

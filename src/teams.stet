@@ -59,6 +59,10 @@ export mutation update(user: User, edit db: State, event_id: Text, change: Edit<
   viewer = access.viewer_of(db, user, event_id)
   saved = viewer.own_team()
   phases.check_not_closed(viewer.event)
+  if saved.times.left_at is not none {
+    fail calls.invalid("Your team has already left, so its name and walkers can't change.")
+  }
+
   entry = change.over(saved.entry)
   check_name(db, viewer, entry.name)
   db.teams.put((event_id, viewer.id), Team { ..saved, entry })
