@@ -153,6 +153,25 @@ pub fn organizers_are_remembered(before: State, after: State) -> Bool {
   })
 }
 
+pub fn numbers_are_kept(before: State, after: State) -> Bool {
+  after.teams.all_changes(before.teams, (_, was, now) => match (was?.number, now?.number) {
+    (none, some(number)) => number > 0
+    (some(old_number), some(number)) => number == old_number or old_number == 0
+    else => true
+  })
+}
+
+// A number has to be recorded as the team's by the change that gives it, and the record stays.
+pub fn numbers_are_unique(before: State, after: State) -> Bool {
+  after.team_numbers.all_old_rows(before.team_numbers, _ => false)
+    and after.teams.all_changes(before.teams, (key, was, now) => {
+      number = now?.number else return true
+      if number == 0 or was?.number == number { return true }
+      after.team_numbers.get((key.0, number)) == key.1
+        and not before.team_numbers.has((key.0, number))
+    })
+}
+
 pub fn names_are_distinct(before: State, after: State) -> Bool {
   after.teams.all_changes(before.teams, (key, was, now) => {
     name = now?.entry.name else return true

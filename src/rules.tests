@@ -27,11 +27,18 @@ fn sample(phase: Phase) -> State {
 
   db.events.put("e", Event { details: three_valleys(), phase, course: one_valley, last_number: 1 })
   post(edit db, "raven")
-  db.teams.put(("e", "ann"), waiting("Ann"))
-  db.teams.put(("e", "bo"), back("Bo"))
-  db.teams.put(("e", "cy"), back("Cy"))
+  put_team(edit db, ("e", "ann"), waiting("Ann"))
+  put_team(edit db, ("e", "bo"), back("Bo"))
+  put_team(edit db, ("e", "cy"), back("Cy"))
   put_sheet(edit db, "cy", "crow")
   db
+}
+
+// A team that's replaced keeps its number, and a new one gets the next.
+fn put_team(edit db: State, key: (Text, Text), team: Team) {
+  number = db.teams.get(key)?.number else (db.team_numbers.size() + 1)
+  db.team_numbers.put((key.0, number), key.1)
+  db.teams.put(key, Team { ..team, number })
 }
 
 fn post(edit db: State, word: Word) { db.words.put(("e", 1), Private("e", word)) }
@@ -170,10 +177,15 @@ test "the course and its terms are fixed once underway, and all the rest once cl
 }
 
 test "only a hiker enters a team, and only they change its entry, until the close" {
-  expect is_allowed(:entries, "di", :hiker, db => db.teams.put(("e", "di"), waiting("Di")))
-  expect not is_allowed(:entries, "di", :marshal, db => db.teams.put(("e", "di"), waiting("Di")))
-  expect not is_allowed(:entries, "ed", :hiker, db => db.teams.put(("e", "di"), waiting("Di")))
-  expect not is_allowed(:closed, "di", :hiker, db => db.teams.put(("e", "di"), waiting("Di")))
+  expect is_allowed(:entries, "di", :hiker, db => put_team(edit db, ("e", "di"), waiting("Di")))
+  expect not is_allowed(
+    :entries,
+    "di",
+    :marshal,
+    db => put_team(edit db, ("e", "di"), waiting("Di")),
+  )
+  expect not is_allowed(:entries, "ed", :hiker, db => put_team(edit db, ("e", "di"), waiting("Di")))
+  expect not is_allowed(:closed, "di", :hiker, db => put_team(edit db, ("e", "di"), waiting("Di")))
   expect is_allowed(:entries, "ann", :hiker, db => db.teams.remove(("e", "ann")))
   expect not is_allowed(:entries, "di", each(Role.all), db => db.teams.remove(("e", "ann")))
 }
@@ -188,12 +200,47 @@ test "a team's name and walkers are fixed while it has a start" {
   }) == (times.left_at is none)
 }
 
+test "a team enters with a number that no team in its event has had, even one that withdrew" {
+  (captain, number, is_recorded) = (each("ann", "di"), each(0..=5), each(true, false))
+  var before = sample(:entries)
+  before.teams.remove(("e", "ann"))
+  before.team_numbers.put(("f", 4), "ed")
+  expect is_allowed_on(before, captain, :hiker, db => {
+    db.teams.put(("e", captain), Team { ..waiting("Owls"), number })
+    if is_recorded { db.team_numbers.put(("e", number), captain) }
+  }) == (number > 3 and is_recorded)
+}
+
+test "a team's number never changes, and is never freed" {
+  number = each(0, 4)
+  expect not is_allowed(:entries, "ann", :hiker, db => {
+    db.teams.put(("e", "ann"), Team { ..waiting("Ann"), number })
+    db.team_numbers.put(("e", number), "ann")
+  })
+
+  expect not is_allowed(:entries, "ann", :hiker, db => {
+    db.teams.remove(("e", "ann"))
+    db.team_numbers.remove(("e", 1))
+  })
+}
+
+test "a start refuses two saved teams that have one number" {
+  var saved = sample(:closed)
+  expect numbers_are_unique(State {}, saved)
+  _ = saved.teams.update(("e", "bo"), it => { it.number = 1 })
+  expect not numbers_are_unique(State {}, saved)
+}
+
 test "a former organizer can't enter their event, but keeps a team that they had in it" {
   (event_id, captain) = (each("e", "f"), each("ann", "di"))  // Ann has a team, and Di enters one.
   var before = sample(:entries)
   before.former_organizers.put((event_id, captain), ())
-  expect is_allowed_on(before, captain, :hiker, db => db.teams.put(("e", captain), waiting("Owls")))
-    == (event_id == "f" or captain == "ann")
+  expect is_allowed_on(
+    before,
+    captain,
+    :hiker,
+    db => put_team(edit db, ("e", captain), waiting("Owls")),
+  ) == (event_id == "f" or captain == "ann")
 }
 
 test "an event never forgets a former organizer" {
@@ -212,38 +259,48 @@ test "no two teams in an event share a name" {
     :entries,
     captain,
     :hiker,
-    db => db.teams.put(("e", captain), waiting(" bO")),
+    db => put_team(edit db, ("e", captain), waiting(" bO")),
   )
-  expect is_allowed(:entries, captain, :hiker, db => db.teams.put(("e", captain), waiting("Bob")))
-  expect is_allowed(:entries, "ann", :hiker, db => db.teams.put(("e", "ann"), waiting("ANN")))
-  expect is_allowed(:entries, captain, :hiker, db => db.teams.put(("f", captain), waiting("Bo")))
+  expect is_allowed(
+    :entries,
+    captain,
+    :hiker,
+    db => put_team(edit db, ("e", captain), waiting("Bob")),
+  )
+  expect is_allowed(:entries, "ann", :hiker, db => put_team(edit db, ("e", "ann"), waiting("ANN")))
+  expect is_allowed(
+    :entries,
+    captain,
+    :hiker,
+    db => put_team(edit db, ("f", captain), waiting("Bo")),
+  )
 }
 
 fn may_enter(before: State, name: Name) -> Bool {
-  is_allowed_on(before, "ed", :hiker, db => db.teams.put(("e", "ed"), waiting(name)))
+  is_allowed_on(before, "ed", :hiker, db => put_team(edit db, ("e", "ed"), waiting(name)))
 }
 
 test "two names clash just when they have the same letters" (first: Strokes, second: Strokes) {
   var before = sample(:entries)
-  before.teams.put(("e", "di"), waiting("Team {written(first)}"))
+  put_team(edit before, ("e", "di"), waiting("Team {written(first)}"))
   expect not may_enter(before, "Team {plainly(first)}")
   expect may_enter(before, "Team {written(second)}") == (plainly(second) != plainly(first))
 }
 
 test "only an impartial marshal records times, while the event is underway" {
   (phase, user_id, role) = (each(Phase.all), each("mia", "ann", "bo"), each(Role.all))
-  expect is_allowed(phase, user_id, role, db => db.teams.put(("e", "ann"), back("Ann")))
+  expect is_allowed(phase, user_id, role, db => put_team(edit db, ("e", "ann"), back("Ann")))
     == (phase is :underway and user_id == "mia" and role is not :hiker)
 }
 
 test "a captain can't enter with times, or withdraw to be rid of them" {
-  expect not is_allowed(:underway, "di", :hiker, db => db.teams.put(("e", "di"), back("Di")))
+  expect not is_allowed(:underway, "di", :hiker, db => put_team(edit db, ("e", "di"), back("Di")))
   expect not is_allowed(:underway, "bo", :hiker, db => db.teams.remove(("e", "bo")))
 }
 
 test "no recorded time is in the future" {
   times = each(Times { left_at: noon + 1s }, Times { left_at: noon, returned_at: noon + 1s })
-  expect not organizer_may(:underway, db => db.teams.put(("e", "ann"), Team {
+  expect not organizer_may(:underway, db => put_team(edit db, ("e", "ann"), Team {
     ..waiting("Ann"),
     times,
   }))
@@ -263,8 +320,8 @@ test "only its captain hands in a sheet, while the event is underway" {
 
 test "a team whose sheet is in is back" {
   expect not is_allowed(:underway, "ann", :hiker, db => put_sheet(edit db, "ann", "raven"))
-  expect not organizer_may(:underway, db => db.teams.put(("e", "cy"), waiting("Cy")))
-  expect organizer_may(:underway, db => db.teams.put(("e", "bo"), waiting("Bo")))
+  expect not organizer_may(:underway, db => put_team(edit db, ("e", "cy"), waiting("Cy")))
+  expect organizer_may(:underway, db => put_team(edit db, ("e", "bo"), waiting("Bo")))
 }
 
 test "a sheet is taken up to the second when it's due, and no later" {
@@ -283,7 +340,7 @@ test "a sheet is taken up to the second when it's due, and no later" {
 
   var before = sample(:underway)
   edit_event(edit before, it => { it.details.terms.hand_in_time = hand_in_time })
-  before.teams.put(("e", "bo"), team)
+  put_team(edit before, ("e", "bo"), team)
   expect is_allowed_on(before, "bo", :hiker, db => put_sheet(edit db, "bo", "raven"))
     == (ago <= 1m * hand_in_time)
 }
@@ -291,8 +348,8 @@ test "a sheet is taken up to the second when it's due, and no later" {
 test "only an impartial marshal makes a sheet due later, while the event is underway" {
   (phase, user_id, role) = (each(Phase.all), each("mia", "ann", "bo"), each(Role.all))
   var before = sample(phase)
-  before.teams.put(("e", "bo"), Team { ..back("Bo"), hand_in_from: noon - 1h })
+  put_team(edit before, ("e", "bo"), Team { ..back("Bo"), hand_in_from: noon - 1h })
   later = Team { ..back("Bo"), hand_in_from: each(some(noon), none) }
-  expect is_allowed_on(before, user_id, role, db => db.teams.put(("e", "bo"), later))
+  expect is_allowed_on(before, user_id, role, db => put_team(edit db, ("e", "bo"), later))
     == (phase is :underway and user_id == "mia" and role is not :hiker)
 }

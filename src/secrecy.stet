@@ -40,7 +40,7 @@ spec fn look_alike(a: State, b: State, user: User) -> Bool {
 }
 
 spec fn same_open_rows(a: State, b: State) -> Bool {
-  identical(a.names, b.names) and identical(a.events, b.events) and identical(a.teams, b.teams) and identical(a.former_organizers, b.former_organizers)
+  identical(a.names, b.names) and identical(a.events, b.events) and identical(a.teams, b.teams) and identical(a.team_numbers, b.team_numbers) and identical(a.former_organizers, b.former_organizers)
 }
 
 // A refusal could give a secret away too, so it's compared like any other reply.

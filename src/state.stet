@@ -30,6 +30,9 @@ pub data Team {
 
   // When its time for handing in began. An earlier release didn't save this.
   hand_in_from: Moment? = none,
+
+  // This is 0 in a row from before teams had numbers, until the server gives it one as it starts.
+  number: Size = 0,
 }
 
 // This is none until the team is back. If no start was saved, the time runs from its return.
@@ -55,6 +58,9 @@ pub type State {
 
   // By event and team. A team's id is its captain's, so nobody has two in one event.
   pub teams: store.Table<(Text, Text), Team> = store.Table(),
+
+  // By event and number, the id of the team that was given it. A row stays if its team withdraws.
+  pub team_numbers: store.Table<(Text, Int), Text> = store.Table(),
 
   // By event and team. Their owner is the team.
   pub sheets: store.Table<(Text, Text), Private<Submission>> = store.Table(),
@@ -137,6 +143,12 @@ pub State is saved_state.Stored {
     )
     proved require entry_is_fixed
 
+    numbers_are_kept = tx.keeps_rule(
+      "a team enters with a number, which never changes",
+      rules.numbers_are_kept(before, after),
+    )
+    proved require numbers_are_kept
+
     entered_without_words = tx.keeps_rule(
       "nobody enters an event whose words they could have read as an organizer",
       rules.entered_without_words(before, after, tx),
@@ -180,6 +192,12 @@ pub State is saved_state.Stored {
     sheet_means_back =
       checks.keeps_rule("a team whose sheet is in is back", rules.sheet_means_back(before, after))
     proved require sheet_means_back
+
+    numbers_are_unique = checks.keeps_rule(
+      "no other team in its event ever has a team's number",
+      rules.numbers_are_unique(before, after),
+    )
+    proved require numbers_are_unique
 
     courses_are_whole = checks.keeps_rule(
       "every checkpoint has a number of its own, a valley and a word",
