@@ -10,17 +10,18 @@ import ./state { State, Team }
 
 // A team as a marshal saw it. Several may share the desk, so the one who presses second is told,
 // and doesn't replace the first one's time.
-pub data Timing { key team_id: Text, entry: Entry, times: Times }
+pub data Timing { key team_id: Text, number: Size, entry: Entry, times: Times }
 
 fn Timing.new(team_id: Str, team: Team) -> Timing {
-  Timing { team_id, entry: team.entry, times: team.times }
+  Timing { team_id, number: team.number, entry: team.entry, times: team.times }
 }
 
 pub data ListedTeam { timing: Timing, has_sheet: Bool, sheet_due_at: Moment? }
 
+// Gives the teams in the order of their numbers.
 export query list(user: User, db: State, event_id: Text) -> List<ListedTeam> {
   viewer = access.marshal(db, user, event_id)
-  access.teams(db, viewer).map(((id, team)) => ListedTeam {
+  access.teams(db, viewer).sorted_by(((_, team)) => team.number).map(((id, team)) => ListedTeam {
     timing: Timing(id, team),
     has_sheet: access.has_sheet(db, viewer, id),
     sheet_due_at: team.sheet_due_at(viewer.event.details.terms),

@@ -130,7 +130,7 @@ test "the desk and the captain both follow a team's clock" with test_tabs {
     expect tab.texts(css(".stats dd")) == ["1", "0", "1", "0", "0", "0"]
       and captain.is_visible("0:00:01 over")
     tab.click("Check in Goats")
-    expect tab.texts(css("td"))[..4] == ["Goats", "Back", "6:02:10 AM", "9:02:11 AM"]
+    expect tab.texts(css("td"))[..4] == ["#1 Goats", "Back", "6:02:10 AM", "9:02:11 AM"]
     expect tab.is_visible("3:00:01, 1 min late") and tab.is_visible("Sheet due 9:17:11 AM")
   })
 }

@@ -100,7 +100,7 @@ test "an organizer is warned of the teams that a close would leave out" with tes
     expect olga.send(closing) fails e and e.code == "changed_elsewhere"
 
     tab = olga.open_tab("/events/{event}/desk")
-    expect tab.texts(css("td .badge")) == ["Sheet in", "Back", "Waiting", "On the hill"]
+    expect tab.texts(css("td .badge")) == ["Sheet in", "Back", "On the hill", "Waiting"]
     tab.click("Course")
     tab.click("Close the event")
     expect tab.has_text(css("dialog"), "Still waiting for a sheet from 2 teams")

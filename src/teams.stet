@@ -3,13 +3,14 @@ import calls { Edit, Seen }
 import server/backend { Now, Tx, User }
 import ../share/entrant { Entry, Times }
 import ./access { Viewer }
+import ./numbers
 import ./on_record
 import ./phases
 import ./sheets { Breakdown }
 import ./state { State, Team }
 import ./words
 
-pub data OwnTeam { id: Text, entry: Entry, times: Times, sheet_due_at: Moment? }
+pub data OwnTeam { id: Text, number: Size, entry: Entry, times: Times, sheet_due_at: Moment? }
 
 // `refusal` says why the user can't enter a team, if they can't.
 pub data TeamPage { team: OwnTeam?, breakdown: Breakdown?, refusal: Text? }
@@ -35,6 +36,7 @@ export query mine(user: User, now: Now, db: State, event_id: Text) -> TeamPage {
   var page = TeamPage {
     team: viewer.team.map(it => OwnTeam {
       id: viewer.id,
+      number: it.number,
       entry: it.entry,
       times: it.times,
       sheet_due_at: it.sheet_due_at(viewer.event.details.terms),
@@ -52,7 +54,8 @@ export mutation enter(user: User, edit db: State, edit tx: Tx, event_id: Text, e
   check_may_enter(db, viewer, tx.now)
   access.check_still_hiker(tx, user)
   check_name(db, viewer, entry.name)
-  db.teams.insert((event_id, viewer.id), Team { entry })
+  number = numbers.take_next(edit db, event_id, viewer.id)
+  db.teams.insert((event_id, viewer.id), Team { entry, number })
 }
 
 export mutation update(user: User, edit db: State, event_id: Text, change: Edit<Entry>) -> Entry {
@@ -89,7 +92,7 @@ fn check_may_enter(db: State, viewer: Viewer, now: Moment) {
   phases.check_day_is_ahead(viewer.event, now)
 }
 
-// Marshals know a team by its name, so two that read the same could be given each other's times.
+// Two teams whose names read the same would be easy to mix up, even with their numbers.
 fn check_name(db: State, viewer: Viewer, name: Str) {
   claim succeeds
     == (words.spelling(name) != "" and on_record.is_name_free(db, viewer.event_id, viewer.id, name))

@@ -9,6 +9,7 @@ import ../../src/events { Listing }
 import ./desk_buttons { DeskButtons }
 import ./event_header { EventHeader }
 import ./layout { Shell }
+import ./team_name { TeamName }
 import ./ticking
 import ./wording
 
@@ -46,32 +47,32 @@ view DeskScreen(event_id: Text) at "/events/{event_id}/desk" in Shell {
   <DeskTable listing={@overview.listing} timings={@teams.map(team => team.timing)} rows={@rows}/>
 }
 
-data Row { id: Text, name: Text, members: Text, status: Status, times: Times, sheet_due_at: Moment? }
+data Row { id: Text, number: Size, name: Text, members: Text, status: Status, times: Times, sheet_due_at: Moment? }
 
 Row is fields.Fields
 
 fn Row.new(team: ListedTeam, status: Status) -> Row {
-  Timing { team_id, entry, times } = team.timing
+  Timing { team_id, number, entry, times } = team.timing
   sheet_due_at = if team.has_sheet { none } else { team.sheet_due_at }
-  Row { id: team_id, name: entry.name, members: entry.members, status, times, sheet_due_at }
+  Row { id: team_id, number, name: entry.name, members: entry.members, status, times, sheet_due_at }
 }
 
-// The teams are in the order of their names, so that no row moves from under a marshal's finger.
+// The teams are in the order of their numbers, so that no row moves from under a marshal's finger.
 view DeskTable(listing: Listing, timings: List<Timing>, rows: List<Row>) {
   live columns = [
-    data_table.column("name", "Team", cell_class: "wrap", also_shows: ["members"]),
+    data_table.column("name", "Team", cell_class: "wrap", also_shows: ["number", "members"]),
     data_table.column("status", "Status", cell_class: "card-top"),
     data_table.column("times.left_at", "Left"),
     data_table.column("times.returned_at", "Returned"),
     data_table.column("clock", "Clock", has_data: false),
     data_table.column("record", "Record", has_data: false),
   ]
-  live table = data_table.table(rows, row => row.id, @columns, default_sort: "name")
+  live table = data_table.table(rows, row => row.id, @columns)
 
   <data_table.DataTable table={@table} label="Teams" empty="No team has entered yet.">
     view cell(row, field) {
       match field {
-        "name" => <div class="two-lines"><b>{row.name}</b><small>{row.members}</small></div>
+        "name" => <div class="two-lines"><b><TeamName number={row.number} name={row.name}/></b><small>{row.members}</small></div>
         "status" => <span class="badge {row.status.tone}">{row.status.label}</span>
         "times.left_at" => "{wording.time_of_day(row.times.left_at)}"
         "times.returned_at" => "{wording.time_of_day(row.times.returned_at)}"
