@@ -14,6 +14,7 @@ import server/members
 import server/private_rows
 import server/saved_state
 import ./access
+import ./numbers
 import ./people
 import ./routes
 import ./secrecy
@@ -43,6 +44,7 @@ fn main() {
     // After a deploy, a returning visitor then downloads only what has changed in the scripts.
     earlier_pages.remember(edit page, database.upload_folder().path)
     people.add_first_admin()
+    numbers.number_saved_teams()
 
     // Up to four cores serve requests. They share what's provided above, and each has its own
     // copy of anything that's created inside this call (stet doc SERVICE.cores).

@@ -50,7 +50,13 @@ pub fn scoring_is_fixed(before: State, after: State) -> Bool {
 pub fn closed_is_final(before: State, after: State) -> Bool {
   after.events.all_changes(before.events, (id, _, _) => phase_of(before, id) != :closed)
     and after.words.all_changes(before.words, (key, _, _) => phase_of(before, key.0) != :closed)
-    and after.teams.all_changes(before.teams, (key, _, _) => phase_of(before, key.0) != :closed)
+    and after.teams.all_changes(before.teams, (key, was, now) => {
+      phase_of(before, key.0) != :closed or only_gets_a_number(was, now)
+    })
+}
+
+fn only_gets_a_number(was: Team?, now: Team?) -> Bool {
+  now is some(team) and was == Team { ..team, number: 0 }
 }
 
 fn phase_of(db: State, event_id: Str) -> Phase? { db.events.get(event_id)?.phase }

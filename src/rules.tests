@@ -224,6 +224,16 @@ test "a team's number never changes, and is never freed" {
   })
 }
 
+test "a closed event's team may be given its first number, and nothing else with it" {
+  var before = sample(:closed)
+  before.teams.put(("e", "di"), waiting("Di"))
+  name: Name = each("Di", "Owls")
+  expect is_allowed_on(before, "di", :hiker, db => {
+    db.teams.put(("e", "di"), Team { ..waiting(name), number: 4 })
+    db.team_numbers.put(("e", 4), "di")
+  }) == (name == "Di")
+}
+
 test "a start refuses two saved teams that have one number" {
   var saved = sample(:closed)
   expect numbers_are_unique(State {}, saved)
