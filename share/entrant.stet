@@ -5,6 +5,20 @@ pub type Members = Text where it.char_count() <= 200, "Keep the list to 200 char
 
 pub data Entry { name: Name, members: Members = "" }
 
+// What a team is known by.
+pub data Label { key number: Size, name: Name }
+
+// For a sentence or a title. The number comes first, where nothing in the name can move it, and the
+// marks that would reverse the rest of the sentence are left out.
+pub fn Label.text(self) -> Text {
+  var plain = ""
+  for letter in @name.chars {
+    if letter is not '\u{202a}'..='\u{202e}' | '\u{2066}'..='\u{2069}' { plain.push_char(letter) }
+  }
+
+  "Team {@number} ({plain})"
+}
+
 // When a team left and returned, as far as a marshal has recorded it.
 pub data Times { left_at: Moment? = none, returned_at: Moment? = none }
   where are_in_order(left_at, returned_at), "A team has to leave before it returns."

@@ -136,9 +136,10 @@ test "no more time for a captain who asks, a team that's out or done, or a close
       expect ann.send(more_time(event, "Goats")) fails e and e.kind is :forbidden
     }
 
-    expect olga.send(more_time(event, "Stoats")) fails e and e.message.ends_with("isn't back yet.")
+    expect olga.send(more_time(event, "Stoats")) fails e
+      and e.message == "Team 3 (Stoats) isn't back yet."
     expect olga.send(more_time(event, "Hares")) fails e
-      and e.message.ends_with("has already handed in its sheet.")
+      and e.message == "Team 2 (Hares) has already handed in its sheet."
     move_on(event)
     expect olga.send(more_time(event, "Goats")) fails e
       and e.message.starts_with("This event has closed")
@@ -203,10 +204,10 @@ test "a sheet that's a second late is refused and kept, and taken once a marshal
     desk.reload()
     expect desk.texts(css("td .badge")) == ["Sheet in", "Sheet overdue"]
     expect desk.texts(css(".stats dd")) == ["0", "0", "0", "0", "1", "1"]
-    expect desk.is_disabled("More time for Goats")
+    expect desk.is_disabled("More time for Team 1 (Goats)")
 
     wait_until("13:40:00")
-    desk.click("More time for Hares")
+    desk.click("More time for Team 2 (Hares)")
     expect desk.texts(css("td .badge")) == ["Sheet in", "Back"]
     expect desk.is_visible("Sheet due 1:55:00 PM")
     kill()

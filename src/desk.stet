@@ -37,7 +37,10 @@ export mutation send_off(user: User, now: Now, edit db: State, event_id: Text, s
 
   team_id = seen.value.team_id
   team = team_to_time(db, user, event_id, team_id)
-  if team.times.left_at is not none { fail calls.invalid("{team.entry.name} has already left.") }
+  if team.times.left_at is not none {
+    fail calls.invalid("{team.label().text()} has already left.")
+  }
+
   seen.check_unchanged(Timing(team_id, team))
   db.teams.put((event_id, team_id), with_times(team, checked_times(now, none), now))
 }
@@ -53,7 +56,10 @@ export mutation check_in(user: User, now: Now, edit db: State, event_id: Text, s
 
   team_id = seen.value.team_id
   team = team_to_time(db, user, event_id, team_id)
-  if team.times.returned_at is not none { fail calls.invalid("{team.entry.name} is already back.") }
+  if team.times.returned_at is not none {
+    fail calls.invalid("{team.label().text()} is already back.")
+  }
+
   seen.check_unchanged(Timing(team_id, team))
   db.teams.put((event_id, team_id), with_times(team, checked_times(team.times.left_at, now), now))
 }
@@ -90,7 +96,9 @@ export mutation correct(
   }
 
   if returned_at is none and db.sheets.has((event_id, team_id)) {
-    fail calls.invalid("{team.entry.name} has handed in its sheet, so it needs a time of return.")
+    fail calls.invalid(
+      "{team.label().text()} has handed in its sheet, so it needs a time of return."
+    )
   }
 
   db.teams.put((event_id, team_id), with_times(team, times, now))
@@ -114,9 +122,9 @@ export mutation give_more_time(
 
   team_id = seen.value.team_id
   team = team_to_time(db, user, event_id, team_id)
-  if team.times.returned_at is none { fail calls.invalid("{team.entry.name} isn't back yet.") }
+  if team.times.returned_at is none { fail calls.invalid("{team.label().text()} isn't back yet.") }
   if db.sheets.has((event_id, team_id)) {
-    fail calls.invalid("{team.entry.name} has already handed in its sheet.")
+    fail calls.invalid("{team.label().text()} has already handed in its sheet.")
   }
 
   seen.check_unchanged(Timing(team_id, team))

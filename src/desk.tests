@@ -20,7 +20,7 @@ test "of two marshals who check a team in at once, the second is told that it's 
     simulate(only: [], () => {
       replies = tasks.map_index(2, i => marshals[i].post_call(pressing))
       expect replies.count(reply => reply.status() == 200) == 1
-      expect replies.any(reply => reply.contains("Goats is already back."))
+      expect replies.any(reply => reply.contains("Team 1 (Goats) is already back."))
     })
   })
 }
@@ -41,7 +41,7 @@ test "a time can't be in the future or out of order, or replace one that the mar
     expect returns(event, "Goats") fails e and e.message == "A team has to leave before it returns."
     leaves(event, "Goats")
     expect olga.send(Server.desk.send_off(event, seen)) fails e
-      and e.message == "Goats has already left."
+      and e.message == "Team 1 (Goats) has already left."
     expect olga.send(correction(event, seen, none, none)) fails e and e.code == "changed_elsewhere"
   })
 }
@@ -113,10 +113,10 @@ test "the desk and the captain both follow a team's clock" with test_tabs {
       (invited("mia", :marshal).0.open_tab("/events/{event}"), ann.open_tab("/events/{event}/team"))
     expect captain.texts(css(".figure")) == ["3:00:00"]
     tab.click("Marshal's desk")
-    tab.click("Send off Goats")
+    tab.click("Send off Team 1 (Goats)")
     expect tab.texts(css(".stats dd")) == ["1", "1", "0", "0", "0", "0"]
 
-    tab.click("Correct the times of Goats")
+    tab.click("Correct the times of Team 1 (Goats)")
     tab.type("Left at", "2027-03-01T06:02:10")
     tab.click("Save times")
     wait(Clock.now().round_up(1m) - Clock.now() + 500ms)
@@ -129,8 +129,10 @@ test "the desk and the captain both follow a team's clock" with test_tabs {
     wait(71s)
     expect tab.texts(css(".stats dd")) == ["1", "0", "1", "0", "0", "0"]
       and captain.is_visible("0:00:01 over")
-    tab.click("Check in Goats")
-    expect tab.texts(css("td"))[..4] == ["#1 Goats", "Back", "6:02:10 AM", "9:02:11 AM"]
+    row_below = tab.bounding_box("Send off Team 2 (Hares)").y
+    tab.click("Check in Team 1 (Goats)")
+    expect tab.bounding_box("Send off Team 2 (Hares)").y == row_below
+    expect tab.texts(css("td"))[..4] == ["Team 1 Goats", "Back", "6:02:10 AM", "9:02:11 AM"]
     expect tab.is_visible("3:00:01, 1 min late") and tab.is_visible("Sheet due 9:17:11 AM")
   })
 }
@@ -142,11 +144,12 @@ test "the desk lists who is walking, and has buttons only while the event is und
     move_on(event)
     joined("ann").send(Server.teams.enter(event, Entry { name: "Goats", members: "Ann and Al" }))
     tab = invited("mia", :marshal).0.open_tab("/events/{event}/desk")
-    expect tab.texts(css("td small")) == ["Ann and Al"] and not tab.is_visible("Send off Goats")
+    expect tab.texts(css("td small")) == ["Ann and Al"]
+      and not tab.is_visible("Send off Team 1 (Goats)")
     for has_buttons in [true, false] {
       move_on(event)
       tab.reload()
-      expect tab.is_visible("Send off Goats") == has_buttons
+      expect tab.is_visible("Send off Team 1 (Goats)") == has_buttons
     }
   })
 }
@@ -161,7 +164,7 @@ test "one press checks in a team that another marshal sent off, even if the repl
     wait(20s)
     tab.set_network(:lost_reply(1))
     pressed_at = Clock.now().round_down(1s)
-    tab.click("Check in Goats")
+    tab.click("Check in Team 1 (Goats)")
     wait(45s)
     expect timing_of(event, "Goats").value.times.returned_at == pressed_at
     expect tab.texts(css(".stats dd")) == ["0", "0", "0", "1", "0", "0"]
@@ -175,7 +178,7 @@ test "correcting a start keeps a return that another marshal records meanwhile" 
     _ = entered(event, "ann", "Goats")
     leaves(event, "Goats")
     tab = invited("mia", :marshal).0.open_tab("/events/{event}/desk")
-    tab.click("Correct the times of Goats")
+    tab.click("Correct the times of Team 1 (Goats)")
     tab.type("Left at", "2027-03-01T08:00:05")
     wait(7s)
     returns(event, "Goats")

@@ -2,13 +2,14 @@
 import calls { Edit, Seen }
 import server/backend { Tx, User }
 import ../share/announcement { Details, Phase }
+import ../share/entrant { Label }
 import ./access { Viewer }
 import ./phases { Progress }
 import ./roles { Role }
 import ./state { Event, State }
 
-// `own_team` is the name of the user's team, if they've entered one.
-pub data Listing { key id: Text, details: Details, phase: Phase, own_team: Text? }
+// `own_team` is the user's team, if they've entered one.
+pub data Listing { key id: Text, details: Details, phase: Phase, own_team: Label? }
 
 // `role` is the one that the user has in this event.
 pub data Overview {
@@ -21,7 +22,7 @@ pub data Overview {
 
 fn Listing.new(viewer: Viewer) -> Listing {
   Event { details, phase, .. } = viewer.event
-  Listing { id: viewer.event_id, details, phase, own_team: viewer.team?.entry.name }
+  Listing { id: viewer.event_id, details, phase, own_team: viewer.team?.label() }
 }
 
 // Gives the events in the order of their days.

@@ -1,14 +1,15 @@
 // Each team has a number, which is shown wherever the team is named.
 import calls { Seen }
 import tasks
-import test_tabs { css }
+import test_tabs { BrowserTab, css }
 import server/scenarios { TestClient, kill, start, wait }
 import ../share/announcement { Name }
-import ../share/entrant { Entry }
+import ../share/entrant { Entry, Label }
 import ./account { joined, signed_in }
 import ./desk
-import ./fixtures { entered, timing_of, underway }
+import ./fixtures { entered, move_on, sheet_of, timing_of, underway, walked }
 import ./main { play }
+import ./sheets
 import ./teams
 
 with scenarios
@@ -74,10 +75,62 @@ test "the desk starts in the order of the numbers, and finds a team by its numbe
     }
 
     desk = signed_in("admin").open_tab("/events/{event}/desk")
-    expect desk.texts(css(".team-number")).join(" ") == "#1 #2 #3 #4 #5 #6 #7 #8 #9 #10"
+    expect desk.texts(css(".team-number")) == List.filled_by(10, i => "Team {i + 1}")
     expect desk.texts(css(".team-name bdi")).join(" ") == names.join(" ")
     desk.type("Search", "10")
     wait(1s)
-    expect desk.texts(css(".team-name")) == ["#10 Deer"]
+    expect desk.texts(css(".team-name")) == ["Team 10 Deer"]
   })
+}
+
+// Each name is drawn clear of its number, and after it.
+fn expect_named(tab: BrowserTab, expected: List<Text>) {
+  expect tab.texts(css(".team-name")) == expected
+  names = tab.bounding_boxes(css(".team-name bdi"))
+  for i, number in tab.bounding_boxes(css(".team-number")) {
+    expect number.x + number.width <= names[i].x and names.all(name => not name.overlaps(number))
+  }
+}
+
+test "each screen that names a team shows its number, which no name can disturb" with test_tabs {
+  set_time_limit(3m)
+
+  // The second name ends any isolation that it's put in, and then reverses all that follows.
+  copied: Name = each(look_alike, "\u{2069}\u{202e}setiK deR")
+  play(() => {
+    event = underway()
+    (ann, bo) = (walked(event, "ann", "Red Kites", 2h), walked(event, "bo", copied, 1h))
+    cy = entered(event, "cy", "\u{202e}2# \u{5d0}")
+    (first, second, third) = ("Team 1 Red Kites", "Team 2 {copied}", "Team 3 \u{202e}2# \u{5d0}")
+    for (captain, named) in [(ann, first), (bo, second)] {
+      captain.send(Server.sheets.hand_in(event, sheet_of("bracken")))
+      tab = captain.open_tab("/")
+      expect_named(tab, [named])
+      tab.visit("/events/{event}/team")
+      expect_named(tab, [named])
+    }
+
+    own = cy.open_tab("/events/{event}/team")
+    own.click("Withdraw")
+    expect own.is_visible("Withdraw Team 3 (2# \u{5d0})?")
+
+    office = signed_in("admin").open_tab("/events/{event}/desk")
+    expect_named(office, [first, second, third])
+    office.click("Correct the times of Team 1 (Red Kites)")
+    expect office.is_visible("The times of Team 1 (Red Kites)")
+
+    // These are the podium, the standings, and the teams with no sheet.
+    move_on(event)
+    office.visit("/events/{event}/results")
+    expect_named(office, [second, first, second, first, third])
+    office.click("2. {first}")
+    expect_named(office, [first])
+  })
+}
+
+test "in a sentence, a team's number comes first, and its name has no mark that reverses text" {
+  mark =
+    each("\u{202a}\u{202b}\u{202c}\u{202d}\u{202e}\u{2066}\u{2067}\u{2068}\u{2069}".chars.list())
+  name = Name.of("{mark}3 Kites{mark}") else never
+  expect Label { number: 12, name }.text() == "Team 12 (3 Kites)"
 }

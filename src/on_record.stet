@@ -138,7 +138,8 @@ pub spec fn is_breakdown(db: State, event_id: Str, team_id: Str, shown: Breakdow
   left_at = team.times.left_at else return false
   returned_at = team.times.returned_at else return false
 
-  (shown.entry, shown.times, shown.time_out) == (team.entry, team.times, returned_at - left_at)
+  (shown.number, shown.entry) == (team.number, team.entry)
+    and (shown.times, shown.time_out) == (team.times, returned_at - left_at)
     and (shown.course, shown.terms) == (event.course, event.details.terms)
     and identical(sheet(db, event_id, team_id), some(shown.sheet))
     and shown.found == found(db, event_id, event.course, shown.sheet)
@@ -158,7 +159,7 @@ pub spec fn are_the_finishes(db: State, event_id: Str, shown: [Finish]) -> Bool 
     })
 }
 
-// Whether a line of the standings has the entry, the time and the score of the team that it names.
+// Whether a line of the standings has the number, entry, time and score of the team that it names.
 pub spec fn is_finish(db: State, event_id: Str, shown: Finish) -> Bool {
   event = db.events.row(event_id) else return false
   team = db.teams.row((event_id, shown.team_id)) else return false
@@ -167,7 +168,7 @@ pub spec fn is_finish(db: State, event_id: Str, shown: Finish) -> Bool {
   returned_at = team.times.returned_at else return false
   proved_numbers = found(db, event_id, event.course, typed)
 
-  (shown.entry, shown.time_out) == (team.entry, returned_at - left_at)
+  (shown.number, shown.entry, shown.time_out) == (team.number, team.entry, returned_at - left_at)
     and shown.score
       == scoring.score(event.course, event.details.terms, proved_numbers, shown.time_out)
 }

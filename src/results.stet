@@ -2,18 +2,18 @@
 import calls
 import time
 import server/backend { User }
-import ../share/entrant { Entry }
+import ../share/entrant { Entry, Label }
 import ../share/scoring { Score }
 import ./access { Viewer }
 import ./on_record
 import ./sheets { Breakdown }
 import ./state { State, Team }
 
-pub data Finish { team_id: Text, entry: Entry, score: Score, time_out: time.Seconds }
+pub data Finish { team_id: Text, number: Size, entry: Entry, score: Score, time_out: time.Seconds }
 pub data Standing { place: Int, finish: Finish }
 
-// `unplaced` has the names of the teams with no sheet in.
-pub data Results { standings: List<Standing>, unplaced: List<Text> }
+// `unplaced` has the teams with no sheet in.
+pub data Results { standings: List<Standing>, unplaced: List<Label> }
 
 // Returns none while the results are a secret from the user.
 export query show(user: User, db: State, event_id: Text) -> Results? {
@@ -37,11 +37,11 @@ export query show(user: User, db: State, event_id: Text) -> Results? {
   tabulate(gathered)
 }
 
-// Each team's name, and its Finish if its sheet is in.
-pub fn gather(db: State, viewer: Viewer, teams: [(Text, Team)]) -> List<(Text, Finish?)> {
+// Each team's label, and its Finish if its sheet is in.
+pub fn gather(db: State, viewer: Viewer, teams: [(Text, Team)]) -> List<(Label, Finish?)> {
   proved require db.events.row(viewer.event_id) == viewer.event and viewer.sees_everything()
 
-  teams.map(((id, team)) => (team.entry.name, finish_of(db, viewer, id)))
+  teams.map(((id, team)) => (team.label(), finish_of(db, viewer, id)))
 }
 
 // Returns none if the team has no sheet in.
@@ -52,17 +52,20 @@ fn finish_of(db: State, viewer: Viewer, team_id: Str) -> Finish? {
     it.team_id == team_id and on_record.is_finish(db, viewer.event_id, it)
   }
 
-  Breakdown { entry, score, time_out, .. } = try sheets.breakdown_of(db, viewer, team_id)
-  Finish { team_id, entry, score, time_out }
+  Breakdown { number, entry, score, time_out, .. } = try sheets.breakdown_of(db, viewer, team_id)
+  Finish { team_id, number, entry, score, time_out }
 }
 
 // This isn't given the State, so the results depend on nothing that wasn't gathered.
-fn tabulate(teams: [(Text, Finish?)]) -> Results {
+fn tabulate(teams: [(Label, Finish?)]) -> Results {
   claim is_permutation(result.standings.map(it => it.finish), teams.filter_map(it => it.1))
   claim are_ranked(result.standings)
 
   unplaced = teams.filter(it => it.1 is none).map(it => it.0)
-  Results { standings: rank(teams.filter_map(it => it.1)), unplaced: unplaced.sorted() }
+  Results {
+    standings: rank(teams.filter_map(it => it.1)),
+    unplaced: unplaced.sorted_by(it => it.name[..]),
+  }
 }
 
 export query of_team(user: User, db: State, event_id: Text, team_id: Text) -> Breakdown {
@@ -154,7 +157,7 @@ proof fn fewer_are_ahead(finishes: [Finish], a: Finish, b: Finish) {
   if finishes.size > 0 { fewer_are_ahead(finishes[1..], a, b) }
 }
 
-proof fn none_is_repeated(ids: [Text], gathered: [(Text, Finish?)]) {
+proof fn none_is_repeated(ids: [Text], gathered: [(Label, Finish?)]) {
   require ids.size == gathered.size, ids.all_distinct(id => id)
   require every i, it in gathered {
     if it.1 is some(finish) { finish.team_id == ids[i] }

@@ -24,6 +24,7 @@ test "places are what an organizer would write down a sorted list" (drawn: List<
   for i, (total, seconds) in drawn {
     finishes.push(Finish {
       team_id: "{i}",
+      number: i + 1,
       entry: Entry { name: "Team {drawn.size - i}" },
       score: Score { points: i, bonus: 0, late_minutes: 0, penalty: 0, total },
       time_out: Duration.from_seconds(seconds),
@@ -63,13 +64,15 @@ test "teams are placed by total and then by time, and the close shows every shee
 
     move_on(event)
     tab.reload()
-    expect tab.texts(css(".row-link"))
-      == ["1. Hares", "2. Stoats", "3. Foxes", "3. Goats", "5. Voles"]
-    expect tab.texts(css("td"))[..6] == ["1. Hares", "3:01:01", "70", "+30", "−4", "96"]
+    expect tab.texts(css(".row-link")) == [
+      "1. Team 3 Hares", "2. Team 4 Stoats", "3. Team 5 Foxes", "3. Team 1 Goats",
+      "5. Team 2 Voles",
+    ]
+    expect tab.texts(css("td"))[..6] == ["1. Team 3 Hares", "3:01:01", "70", "+30", "−4", "96"]
     expect tab.texts(css(".podium p")) == ["96 points", "40 points", "40 points", "40 points"]
     expect tab.texts(css(".medal")) == ["1", "2", "3", "3"]
-    expect tab.is_visible("No sheet from Snails.")
-    tab.click("1. Hares")
+    expect tab.texts(css(".unplaced .team-name")) == ["Team 6 Snails"]
+    tab.click("1. Team 3 Hares")
     expect tab.is_visible("“yew” isn't the word") and tab.is_visible("The sign said juniper")
   })
 }

@@ -15,6 +15,7 @@ import ./words { Sheet, Word }
 
 // `correct_words` is empty for someone who may not see them.
 pub data Breakdown {
+  number: Size,
   entry: Entry,
   times: Times,
   time_out: time.Seconds,
@@ -98,6 +99,7 @@ pub fn breakdown_of(db: State, viewer: Viewer, team_id: Str) -> Breakdown? {
   time_out = team.times.time_out() else panic("a team whose sheet is in is back")
   terms = viewer.event.details.terms
   Breakdown {
+    number: team.number,
     entry: team.entry,
     times: team.times,
     time_out,

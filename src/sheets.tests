@@ -95,7 +95,7 @@ test "a score follows a corrected word or time, but its team stays back" {
     seen = timing_of(event, "Goats")
     left_at = seen.value.times.left_at else never
     expect olga.send(correction(event, seen, left_at, none)) fails e
-      and e.message == "Goats has handed in its sheet, so it needs a time of return."
+      and e.message == "Team 1 (Goats) has handed in its sheet, so it needs a time of return."
     _ = olga.send(correction(event, seen, left_at, left_at + 3h))
     expect own_score(ann, event)?.total == 45
   })

@@ -6,7 +6,7 @@ import server/saved_state
 import server/store
 import ../share/announcement { Details, Phase, Terms }
 import ../share/course { Course }
-import ../share/entrant { Entry, Times }
+import ../share/entrant { Entry, Label, Times }
 import ./roles { Role }
 import ./rules
 import ./words { Sheet, Word }
@@ -34,6 +34,8 @@ pub data Team {
   // This is 0 in a row from before teams had numbers, until the server gives it one as it starts.
   number: Size = 0,
 }
+
+pub fn Team.label(self) -> Label { Label { number: @number, name: @entry.name } }
 
 // This is none until the team is back. If no start was saved, the time runs from its return.
 pub fn Team.hand_in_start(self) -> Moment? {

@@ -2,13 +2,14 @@
 import calls
 import editing { Draft }
 import icons { Icon }
+import ../../share/entrant { Label }
 import ../../src/desk { TimesForm, Timing }
 import ./layout { Field, FormButtons, FormDialog }
 
 pub view DeskButtons(event_id: Text, timing: Timing, owes_sheet: Bool) {
   // allow(unchecked-edit): One press has to check in a team that another marshal sent off.
   live seen = calls.Seen.of(timing)
-  live name = timing.entry.name
+  live name = Label { number: timing.number, name: timing.entry.name }.text()
   var is_correcting = false
 
   // The buttons keep their places, so that a double tap on one can't press the next.
@@ -43,15 +44,15 @@ pub view DeskButtons(event_id: Text, timing: Timing, owes_sheet: Bool) {
     </button>
   </div>
   if @is_correcting {
-    <CorrectionDialog event_id={event_id} timing={timing} on.close={@is_correcting = false}/>
+    <CorrectionDialog event_id={event_id} timing={timing} name={@name} on.close={@is_correcting = false}/>
   }
 }
 
-view CorrectionDialog(event_id: Text, timing: Timing, on.close) {
+view CorrectionDialog(event_id: Text, timing: Timing, name: Text, on.close) {
   live times = timing.times
   var draft = Draft.of(TimesForm { left_at: @times.left_at, returned_at: @times.returned_at })
 
-  <FormDialog title="The times of {timing.entry.name}" on.close={on.close()}>
+  <FormDialog title="The times of {name}" on.close={on.close()}>
     <form
       edits={edit @draft}
       key={timing.team_id}

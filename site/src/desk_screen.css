@@ -5,4 +5,5 @@
 }
 
 /* There's always room for the second line, so that no row moves as a sheet comes in. */
-.clock { min-height: 2lh; align-content: center }
+.clock { min-height: 2lh }
+@media (min-width: 40.01rem) { .clock { align-content: center } }

@@ -78,7 +78,7 @@ view DeskTable(listing: Listing, timings: List<Timing>, rows: List<Row>) {
         "times.returned_at" => "{wording.time_of_day(row.times.returned_at)}"
         "clock" => <div class="two-lines clock">
           <span>{clock_text(row.times, listing.details.terms, ticking.now)}</span>
-          if row.sheet_due_at is some(due_at) { <small>"Sheet due {wording.time_of_day(due_at)}"</small> }
+          if row.sheet_due_at is some(due_at) { <span class="muted">"Sheet due {wording.time_of_day(due_at)}"</span> }
         </div>
         else => {
           if listing.phase is :underway

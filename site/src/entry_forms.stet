@@ -2,10 +2,11 @@
 import calls
 import editing { Draft }
 import widgets/dialog
-import ../../share/entrant { Entry }
+import ../../share/entrant { Entry, Label }
 import ../../src/events { Listing }
 import ../../src/teams { OwnTeam }
 import ./layout { Field, FormButtons, FormDialog }
+import ./team_name { TeamName }
 
 pub view EntryForm(event_id: Text) {
   var draft = Draft<Entry>.blank()
@@ -32,8 +33,9 @@ pub view TeamHeading(listing: Listing, team: OwnTeam) {
   var is_editing = false
 
   fn withdraw() {
+    label = Label { number: team.number, name: team.entry.name }
     if await dialog.confirm(
-      "Withdraw {team.entry.name}?",
+      "Withdraw {label.text()}?",
       accept: "Withdraw us",
       is_destructive: true,
     ) {
@@ -42,7 +44,7 @@ pub view TeamHeading(listing: Listing, team: OwnTeam) {
   }
 
   <header>
-    <hgroup><h2>{team.entry.name}</h2><p>{team.entry.members}</p></hgroup>
+    <hgroup><h2><TeamName number={team.number} name={team.entry.name}/></h2><p>{team.entry.members}</p></hgroup>
     if listing.phase is not :closed and team.times.left_at is none {
       <button on.click={await withdraw()}>"Withdraw"</button>
       <button on.click={@is_editing = true}>"Edit team"</button>

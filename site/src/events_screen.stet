@@ -6,6 +6,7 @@ import ../../src/account
 import ../../src/events { Listing }
 import ./event_forms { NewEventDialog }
 import ./layout { Shell }
+import ./team_name { TeamName }
 import ./wording
 
 view EventsScreen() at "/" in Shell {
@@ -61,7 +62,7 @@ view EventCard(listing: Listing) {
       <p class="muted">"{wording.minutes(listing.details.terms.time_limit)} on the clock"</p>
       <div class="row">
         <PhaseBadge phase={listing.phase}/>
-        if listing.own_team is some(name) { <span class="status primary">{name}</span> }
+        if listing.own_team is some(team) { <span class="status primary"><TeamName number={team.number} name={team.name}/></span> }
       </div>
     </div>
   </a>

@@ -1,7 +1,6 @@
 // The standings, and each team's breakdown.
 import fields
 import icons { Icon }
-import locale
 import extra/data_table
 import ../../share/scoring { Score }
 import ../../src/events
@@ -9,6 +8,7 @@ import ../../src/results { Standing }
 import ./event_header { EventHeader }
 import ./layout { Shell }
 import ./score_card { ScoreCard }
+import ./team_name { TeamName }
 import ./wording
 
 view ResultsScreen(event_id: Text) at "/events/{event_id}/results" in Shell {
@@ -26,7 +26,10 @@ view ResultsScreen(event_id: Text) at "/events/{event_id}/results" in Shell {
     }
     <Standings event_id={event_id} standings={shown.standings}/>
     if not shown.unplaced.is_empty() {
-      <p class="muted">"No sheet from {locale.list(shown.unplaced)}."</p>
+      <p class="row muted unplaced">
+        "No sheet from"
+        for team in shown.unplaced { " "<TeamName number={team.number} name={team.name}/> }
+      </p>
     }
   } else {
     <div class="empty">
@@ -42,7 +45,7 @@ view Podium(standings: List<Standing>) {
       <div class="card podium">
         <span class="medal place-{standing.place}">"{standing.place}"</span>
         <div>
-          <h3>{standing.finish.entry.name}</h3>
+          <h3><TeamName number={standing.finish.number} name={standing.finish.entry.name}/></h3>
           <p class="muted">{wording.points(standing.finish.score.total)}</p>
         </div>
       </div>
@@ -53,6 +56,7 @@ view Podium(standings: List<Standing>) {
 data Row {
   id: Text,
   place: Int,
+  number: Size,
   name: Text,
   time_out: Duration,
   points: Int,
@@ -64,11 +68,12 @@ data Row {
 Row is fields.Fields
 
 fn Row.new(standing: Standing) -> Row {
-  results.Finish { team_id, entry, score, time_out } = standing.finish
+  results.Finish { team_id, number, entry, score, time_out } = standing.finish
   Score { points, bonus, penalty, total, .. } = score
   Row {
     id: team_id,
     place: standing.place,
+    number,
     name: entry.name,
     time_out,
     points,
@@ -80,7 +85,7 @@ fn Row.new(standing: Standing) -> Row {
 
 view Standings(event_id: Text, standings: List<Standing>) {
   live columns = [
-    data_table.column("name", "Team", cell_class: "wrap"),
+    data_table.column("name", "Team", cell_class: "wrap", also_shows: ["number"]),
     data_table.column("time_out", "Time out", numeric: true),
     data_table.column("points", "Checkpoints"),
     data_table.column("bonus", "Bonuses"),
@@ -94,7 +99,7 @@ view Standings(event_id: Text, standings: List<Standing>) {
     view cell(row, field) {
       match field {
         "name" => <a class="row-link" href="/events/{event_id}/results/{row.id}">
-          "{row.place}. {row.name}"
+          "{row.place}. "<TeamName number={row.number} name={row.name}/>
         </a>
         "time_out" => "{wording.stopwatch(row.time_out)}"
         "points" => "{row.points}"
@@ -115,7 +120,7 @@ view BreakdownScreen(
 
   <EventHeader overview={@overview}/>
   <header>
-    <hgroup><h2>{@breakdown.entry.name}</h2><p>{@breakdown.entry.members}</p></hgroup>
+    <hgroup><h2><TeamName number={@breakdown.number} name={@breakdown.entry.name}/></h2><p>{@breakdown.entry.members}</p></hgroup>
     <a class="button ghost" href="/events/{event_id}/results">
       <Icon name={icons.arrow_left}/>"All teams"
     </a>
