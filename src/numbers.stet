@@ -21,7 +21,8 @@ pub fn number_saved_teams() {
 fn number_teams_in(edit db: State, event_id: Str) {
   for key in db.teams.keys_in(:under(event_id)) {
     invariant every id: (Text, Text) {
-      db.teams.row(id)?.times == (old db).teams.row(id)?.times
+      db.teams.row(id)?.entry == (old db).teams.row(id)?.entry
+        and db.teams.row(id)?.times == (old db).teams.row(id)?.times
         and db.teams.row(id)?.hand_in_from == (old db).teams.row(id)?.hand_in_from
     }
 

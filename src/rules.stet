@@ -199,6 +199,28 @@ fn is_only_team_named(db: State, key: (Text, Text), name: Str) -> Bool {
   true
 }
 
+pub fn no_name_is_repeated(before: State, after: State) -> Bool {
+  after.teams.all_changes(before.teams, (key, was, now) => {
+    name = now?.entry.name else return true
+    was?.entry.name == name or not has_namesake(after, key, name)
+  })
+}
+
+fn has_namesake(db: State, key: (Text, Text), name: Str) -> Bool {
+  claim result == any id: Text {
+    id != key.1 and db.teams.row((key.0, id))?.entry.name == name
+  }
+
+  for ((_, id), other) in db.teams.all().under(key.0).to_list() {
+    if id != key.1 and other.entry.name == name {
+      prove db.teams.row((key.0, id)) == other
+      return true
+    }
+  }
+
+  false
+}
+
 // That includes when a team's time for handing in began, so nobody else can make a sheet due later.
 // Adding or removing a team that has times counts as changing them.
 pub fn timed_by_marshal(before: State, after: State, tx: Tx) -> Bool {

@@ -286,6 +286,20 @@ test "no two teams in an event share a name" {
   )
 }
 
+fn passes_start(first: Name, second: Name, second_event: Str = "e") -> Bool {
+  var saved = State {}
+  saved.teams.put(("e", "ann"), waiting(first))
+  saved.teams.put((second_event, "bo"), waiting(second))
+  no_name_is_repeated(State {}, saved)
+}
+
+test "a start refuses a repeated name, and takes any pair that an earlier release let in" {
+  expect not passes_start("Red Kites", "Red Kites")
+  expect passes_start("Red Kites", "Red Kites", second_event: "f")
+  expect passes_start("Red Kites", each("RedKites", "Red  Kites", "Réd Kites", "Red Kites\u{200b}"))
+  expect passes_start("Ann's Goats", "Ann’s Goats") and passes_start("\u{200e}", "\u{200f}")
+}
+
 fn may_enter(before: State, name: Name) -> Bool {
   is_allowed_on(before, "ed", :hiker, db => put_team(edit db, ("e", "ed"), waiting(name)))
 }

@@ -126,7 +126,7 @@ pub State is saved_state.Stored {
     )
     proved require words_are_distinct
 
-    // Nor is this, since names are compared as words are.
+    // Nor is this, since names are compared as words are. A start only looks for exact repeats.
     names_are_distinct = tx.keeps_rule(
       "no two teams in an event share a name",
       rules.names_are_distinct(before, after),
@@ -200,6 +200,13 @@ pub State is saved_state.Stored {
       rules.numbers_are_unique(before, after),
     )
     proved require numbers_are_unique
+
+    // Every release has refused this much, however it compared names.
+    no_name_is_repeated = checks.keeps_rule(
+      "no two teams in an event have exactly the same name",
+      rules.no_name_is_repeated(before, after),
+    )
+    proved require no_name_is_repeated
 
     courses_are_whole = checks.keeps_rule(
       "every checkpoint has a number of its own, a valley and a word",

@@ -1,9 +1,10 @@
-// Starting on rows that an earlier release saved.
+// Starting on rows that an earlier release saved. A scene's start doesn't test the invariants, so
+// test/repeated_name.stet does that.
 import time
 import server/private_rows { Private }
 import server/rules
 import server/saved_state
-import server/scenarios { checkpoint, main_host, run_command, send_sigterm, start }
+import server/scenarios { main_host, send_sigterm, start }
 import server/store
 import ../share/announcement { Briefing, Minutes, Name, Phase, Points }
 import ../share/course { Checkpoint, CheckpointNumber, Course, Valley }
@@ -137,38 +138,5 @@ test "a team that was already back has 15 minutes from its return, even if that'
     expect olga.send(Server.desk.list("e"))[0].sheet_due_at == returned_at + 15m
     _ = olga.send(correction("e", seen, seen.value.times.left_at, returned_at + 9m))
     expect olga.send(Server.desk.list("e"))[0].sheet_due_at == returned_at + 15m
-  })
-}
-
-fn save_names(first: Name, second: Name, second_event: Str = "e") {
-  save_old_rows(db => {
-    for event in ["e", "f"] { db.add_event(event, :closed) }
-    db.teams.put(("e", "ann"), Team { entry: Entry { name: first } })
-    db.teams.put((second_event, "bo"), Team { entry: Entry { name: second } })
-  })
-}
-
-test "the server doesn't start if two saved teams in an event have exactly the same name" {
-  play(() => {
-    save_names("Red Kites", "Red Kites")
-    ran = run_command("DATA=old")
-    expect ran.exit_code == 1 and ran.stderr.contains("have exactly the same name")
-  })
-}
-
-test "the server starts with any two names that an earlier release let in" {
-  (first, second, event): (Name, Name, Str) = each(
-    ("Red Kites", "Red Kites", "f"),
-    ("Red Kites", "RedKites", "e"),
-    ("Red Kites", "Red Kites\u{200b}", "e"),
-    ("Red Kites", "Réd Kites", "e"),
-    ("Ann's Goats", "Ann’s Goats", "e"),
-    ("\u{200e}", "\u{200f}", "e"),
-  )
-
-  play(() => {
-    save_names(first, second, second_event: event)
-    start(["DATA=old"])
-    expect signed_in("admin").send(Server.desk.list(event)).last()?.timing.entry.name == second
   })
 }
