@@ -31,7 +31,7 @@ h2 { font-size: 1.5rem }
 .two-lines { display: grid; overflow-wrap: anywhere }
 .two-lines small { color: var(--muted-foreground); font-weight: 400 }
 .desk-buttons { flex-wrap: nowrap; --gap: .4rem }
-@media (max-width: 40rem) { .desk-buttons { flex-wrap: wrap } }
+@media (max-width: 72rem) { .desk-buttons { display: grid; grid-template-columns: repeat(2, max-content); padding-block: .2rem } }
 .desk-buttons > button:enabled:not(.ghost) { border-color: var(--primary); background: var(--primary); color: var(--primary-foreground) }
 dialog { white-space: normal }
 .apart { margin-inline-end: auto }

@@ -24,7 +24,7 @@ fn expect_all_readable(tab: BrowserTab, address: Str) {
 test "no screen cuts off what someone typed, or is pushed sideways by it"
     with scenarios, test_tabs {
   set_time_limit(3m)
-  (pattern, width) = (each("over the stile ", "m"), each(390, 1280))
+  (pattern, width) = (each("over the stile ", "m"), each(390, 1024, 1280))
   play(() => {
     (olga, ann, name, long) =
       (signed_in("admin"), joined("ann"), filler(pattern, 60), filler(pattern, 200))

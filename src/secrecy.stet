@@ -40,7 +40,11 @@ spec fn look_alike(a: State, b: State, user: User) -> Bool {
 }
 
 spec fn same_open_rows(a: State, b: State) -> Bool {
-  identical(a.names, b.names) and identical(a.events, b.events) and identical(a.teams, b.teams) and identical(a.team_numbers, b.team_numbers) and identical(a.former_organizers, b.former_organizers)
+  identical(a.names, b.names)
+    and identical(a.events, b.events)
+    and identical(a.teams, b.teams)
+    and identical(a.team_numbers, b.team_numbers)
+    and identical(a.former_organizers, b.former_organizers)
 }
 
 // A refusal could give a secret away too, so it's compared like any other reply.
@@ -151,7 +155,11 @@ pub fn no_team_call_tells(
   }
 }
 
-pub type DeskCall = send_off(Seen<Timing>) | check_in(Seen<Timing>) | correct(Text, Edit<TimesForm>) | give_more_time(Seen<Timing>)
+pub type DeskCall =
+  | send_off(Seen<Timing>)
+  | check_in(Seen<Timing>)
+  | correct(Text, Edit<TimesForm>)
+  | give_more_time(Seen<Timing>)
 
 pub fn no_desk_call_tells(
   a: State,

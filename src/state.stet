@@ -183,10 +183,8 @@ pub State is saved_state.Stored {
     )
     proved require handed_in_by_captain
 
-    handed_in_on_time = tx.keeps_rule(
-      "no sheet is taken after it's due",
-      rules.handed_in_on_time(before, after, tx),
-    )
+    handed_in_on_time =
+      tx.keeps_rule("no sheet is taken after it's due", rules.handed_in_on_time(before, after, tx))
     proved require handed_in_on_time
   }
 

@@ -44,7 +44,12 @@ pub view DeskButtons(event_id: Text, timing: Timing, owes_sheet: Bool) {
     </button>
   </div>
   if @is_correcting {
-    <CorrectionDialog event_id={event_id} timing={timing} name={@name} on.close={@is_correcting = false}/>
+    <CorrectionDialog
+      event_id={event_id}
+      timing={timing}
+      name={@name}
+      on.close={@is_correcting = false}
+    />
   }
 }
 

@@ -6,4 +6,8 @@
 
 /* There's always room for the second line, so that no row moves as a sheet comes in. */
 .clock { min-height: 2lh }
-@media (min-width: 40.01rem) { .clock { align-content: center } }
+
+@media (min-width: 56.01rem) {
+  .stats { display: grid; grid-template-columns: repeat(6, 1fr) }
+  .clock { align-content: center }
+}

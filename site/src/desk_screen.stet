@@ -13,18 +13,21 @@ import ./team_name { TeamName }
 import ./ticking
 import ./wording
 
-table Status | label: Str    | tone: Literal {
-  waiting    | "Waiting"     | ""
-  out        | "On the hill" | "warning"
-  overdue    | "Overdue"     | "danger"
-  back       | "Back"        | "hue-1"
+table Status | label: Str      | tone: Literal {
+  waiting    | "Waiting"       | ""
+  out        | "On the hill"   | "warning"
+  overdue    | "Overdue"       | "danger"
+  back       | "Back"          | "hue-1"
   late_sheet | "Sheet overdue" | "danger"
-  finished   | "Sheet in"    | "success"
+  finished   | "Sheet in"      | "success"
 }
 
 fn status_of(team: ListedTeam, terms: Terms, now: Moment) -> Status {
   if team.has_sheet { return :finished }
-  if team.sheet_due_at is some(due_at) { return if now > due_at { :late_sheet } else { :back } }
+  if team.sheet_due_at is some(due_at) {
+    return if now > due_at { :late_sheet } else { :back }
+  }
+
   back_by = team.timing.times.due_at(terms) else return :waiting
   if now > back_by { :overdue } else { :out }
 }
@@ -47,7 +50,15 @@ view DeskScreen(event_id: Text) at "/events/{event_id}/desk" in Shell {
   <DeskTable listing={@overview.listing} timings={@teams.map(team => team.timing)} rows={@rows}/>
 }
 
-data Row { id: Text, number: Size, name: Text, members: Text, status: Status, times: Times, sheet_due_at: Moment? }
+data Row {
+  id: Text,
+  number: Size,
+  name: Text,
+  members: Text,
+  status: Status,
+  times: Times,
+  sheet_due_at: Moment?,
+}
 
 Row is fields.Fields
 
@@ -72,18 +83,26 @@ view DeskTable(listing: Listing, timings: List<Timing>, rows: List<Row>) {
   <data_table.DataTable table={@table} label="Teams" empty="No team has entered yet.">
     view cell(row, field) {
       match field {
-        "name" => <div class="two-lines"><b><TeamName number={row.number} name={row.name}/></b><small>{row.members}</small></div>
+        "name" => <div class="two-lines">
+          <b><TeamName number={row.number} name={row.name}/></b><small>{row.members}</small>
+        </div>
         "status" => <span class="badge {row.status.tone}">{row.status.label}</span>
         "times.left_at" => "{wording.time_of_day(row.times.left_at)}"
         "times.returned_at" => "{wording.time_of_day(row.times.returned_at)}"
         "clock" => <div class="two-lines clock">
           <span>{clock_text(row.times, listing.details.terms, ticking.now)}</span>
-          if row.sheet_due_at is some(due_at) { <span class="muted">"Sheet due {wording.time_of_day(due_at)}"</span> }
+          if row.sheet_due_at is some(due_at) {
+            <span class="muted">"Sheet due {wording.time_of_day(due_at)}"</span>
+          }
         </div>
         else => {
           if listing.phase is :underway
               and timings.first_where(it => it.team_id == row.id) is some(timing) {
-            <DeskButtons event_id={listing.id} timing={timing} owes_sheet={row.sheet_due_at is not none}/>
+            <DeskButtons
+              event_id={listing.id}
+              timing={timing}
+              owes_sheet={row.sheet_due_at is not none}
+            />
           }
         }
       }

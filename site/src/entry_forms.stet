@@ -44,7 +44,9 @@ pub view TeamHeading(listing: Listing, team: OwnTeam) {
   }
 
   <header>
-    <hgroup><h2><TeamName number={team.number} name={team.entry.name}/></h2><p>{team.entry.members}</p></hgroup>
+    <hgroup>
+      <h2><TeamName number={team.number} name={team.entry.name}/></h2><p>{team.entry.members}</p>
+    </hgroup>
     if listing.phase is not :closed and team.times.left_at is none {
       <button on.click={await withdraw()}>"Withdraw"</button>
       <button on.click={@is_editing = true}>"Edit team"</button>

@@ -21,7 +21,8 @@ pub view EventHeader(overview: Overview) {
         <Icon name={icons.hourglass}/>"{wording.points(@details.terms.penalty)} off per late minute"
       </li>
       <li>
-        <Icon name={icons.clipboard_check}/>"{wording.minutes(@details.terms.hand_in_time)} to hand in"
+        <Icon name={icons.clipboard_check}/>
+        "{wording.minutes(@details.terms.hand_in_time)} to hand in"
       </li>
     </ul>
   </div>

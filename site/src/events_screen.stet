@@ -62,7 +62,9 @@ view EventCard(listing: Listing) {
       <p class="muted">"{wording.minutes(listing.details.terms.time_limit)} on the clock"</p>
       <div class="row">
         <PhaseBadge phase={listing.phase}/>
-        if listing.own_team is some(team) { <span class="status primary"><TeamName number={team.number} name={team.name}/></span> }
+        if listing.own_team is some(team) {
+          <span class="status primary"><TeamName number={team.number} name={team.name}/></span>
+        }
       </div>
     </div>
   </a>

@@ -120,7 +120,10 @@ view BreakdownScreen(
 
   <EventHeader overview={@overview}/>
   <header>
-    <hgroup><h2><TeamName number={@breakdown.number} name={@breakdown.entry.name}/></h2><p>{@breakdown.entry.members}</p></hgroup>
+    <hgroup>
+      <h2><TeamName number={@breakdown.number} name={@breakdown.entry.name}/></h2>
+      <p>{@breakdown.entry.members}</p>
+    </hgroup>
     <a class="button ghost" href="/events/{event_id}/results">
       <Icon name={icons.arrow_left}/>"All teams"
     </a>
