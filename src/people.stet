@@ -90,10 +90,10 @@ export mutation set_role(staff: Staff, edit db: State, edit tx: Tx, id: Text, ro
 // Every change of role is made here, so that no event misses an organizer who stands down.
 pub fn give_role(edit db: State, edit tx: Tx, id: Str, role: Role, permission: members.Permission) {
   spec was_organizer = (old tx).members.get(id) is some(it) and it.role >= Role.organizer.rank()
-  claim every event_id: Text {
-    (db.former_organizers.row((event_id, id)) is not none)
-      == ((old db).former_organizers.row((event_id, id)) is not none
-        or (succeeds and was_organizer and on_record.is_open(db, event_id)))
+  claim every key: (Text, Text) {
+    (db.former_organizers.row(key) is not none)
+      == ((old db).former_organizers.row(key) is not none
+        or (succeeds and was_organizer and key.1 == id and on_record.is_open(db, key.0)))
   }
 
   held = tx.members.get(id)?.role else Role.hiker.rank()
