@@ -33,6 +33,7 @@ test "each route keeps users apart" with scenarios {
 
     // Anyone may choose a name that a team has in another event.
     :shared_input("POST /_calls/teams/enter", "name"),
+    :shared_input("POST /_calls/teams/update", "name"),
   ])
 }
 
