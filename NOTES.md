@@ -6,7 +6,7 @@ There are none.
 ## Rules that always hold
 
 ### Who may see and do what
-- An **organizer** sets up events and their courses, opens, starts and closes them, and gives out roles. They see the words, the sheets and the standings at any time, and may do all that a marshal does.
+- An **organizer** sets up events and their courses, opens, starts and closes them, makes rulings, and gives out roles. They see the words, the sheets, the standings and the rulings at any time, and may do all that a marshal does.
 - A **marshal** records and corrects when teams leave and return, and gives more time for a sheet. Until the close they see whether a sheet is in, but no words and no scores. They also see everyone's name and email address, and can invite or disable a hiker.
 - A **hiker** is anyone else with an account. They see every event but a draft, may enter one team in each as its captain, and hand in that team's sheet.
 - Only a hiker can enter a team. A captain who is later made a marshal or an organizer keeps their team, and is still only a captain in that event. Until it closes or they withdraw, they can't invite or disable anyone, or change a role.
@@ -15,6 +15,7 @@ There are none.
 
 ### Secrets
 - No team sees a correct word, or a rival's sheet or score, until the event closes. After that, everyone who is signed in does.
+- Until the close, no ruling shows a team a correct word, or anything about a rival. Only an organizer with no team in the event sees the record and its reasons. Everyone sees which checkpoints are void, a captain sees which rulings are in force on their own team, and marshals learn nothing of a ruling on a team. After the close, everyone who is signed in sees the whole record.
 
 ### Events
 - Only an organizer changes an event, its course or its words.
@@ -25,7 +26,7 @@ There are none.
 - A valley is in its course only once.
 
 ### Teams, times and sheets
-- Only its captain enters or renames a team, and a team that has left can't be withdrawn.
+- Only its captain enters or renames a team, and a team can't be withdrawn if it has left, or if any ruling names it, even a revoked one.
 - While a team has a start recorded, its name and its list of walkers don't change.
 - A team's number never changes, and no other team in its event ever has it.
 - No two teams in an event share a name. The server won't start if two that are saved have exactly the same one.
@@ -36,12 +37,19 @@ There are none.
 - Each team hands in only one sheet, which nobody can change or remove.
 - A team whose sheet is in stays recorded as back.
 
+### Rulings
+- Only an organizer with no team in the event makes or revokes a ruling, and only while it's underway.
+- Each ruling and each revocation has a reason, and records who made it and when.
+- No ruling is ever edited or removed, and one is revoked only once. Scores and places are exactly those that the rulings in force give.
+
 ### Scoring
-- A checkpoint scores once for a team, and only with the right word.
-- A valley's bonus goes, once, to a team that has every one of its checkpoints.
+- A checkpoint scores once for a team, and only with the right word or a ruling that allows it. A void one scores for nobody.
+- A valley's bonus goes, once, to a team that has every one of its checkpoints that isn't void. If all of them are void, nobody gets it.
+- A team's time taken is its time out less its credits, and never below zero. The penalty goes by that.
 - Any part of a late minute counts as a whole one.
 - A total never goes below zero.
-- Each team with a sheet in is in the standings once, and a higher total is ahead.
+- Each team with a sheet in is in the standings once, unless it's disqualified, and a higher total is ahead.
+- A disqualified team has no place, and the others are placed as if it had never entered. The results list it once, apart.
 
 ## Other rules that you'd notice
 - Capitals, accents, spaces and invisible characters in a word don't count, but spelling does.
@@ -70,7 +78,17 @@ There are none.
 - What a captain types on a sheet stays on their device until it's handed in, or they sign out.
 - A sheet has one word for each checkpoint. A wrong word, or one that's put at the wrong checkpoint, scores nothing and costs nothing.
 - A team sees its breakdown as soon as it hands in. That tells it which of its own words were right, but never a word that it missed.
-- A team names its last detour, and estimates the minutes that it added. The app compares the real total with the total without that checkpoint and those minutes. This never changes a score.
-- Less time out wins a tie. Teams that are level on both share a place.
+- A team names its last detour, and estimates the minutes that it added. The app compares the real total with the total without that checkpoint and those minutes. This never changes a score. Both totals follow the rulings in force, and skipping a checkpoint that was allowed gives up its points like any other.
+- Less time taken wins a tie. Teams that are level on both share a place.
 - An organizer is warned of teams that are still out or have no sheet in, and may close anyway. Those teams get no place.
+- A reason has 1 to 200 characters, and has to be more than spaces, accents and invisible characters.
+- A void checkpoint is marked on the course, the sheet and every breakdown, and leaves the possible total. A sheet with a word for it is still taken.
+- A checkpoint can be allowed for a team whose sheet is in, whatever was typed, unless the team has already proved it or it's void. The breakdown shows what was typed, marked as allowed, even if the word is later corrected to match.
+- An allowed checkpoint that's then voided scores nothing, and scores again if the voiding is revoked.
+- A credit is 1 to 2,880 whole minutes, for a team that's back, with or without a sheet in. Credits add up, and don't change the desk, the recorded times or when a sheet is due. If a marshal takes the return back, a credit stays in force for when the team is back again.
+- A team can be disqualified whether or not it has left. It can still be timed, hand in and see its breakdown, and it still counts in the warning before a close.
+- Apart from credits, a ruling that's already in force is refused. One that has been revoked can be made afresh.
+- Each event's rulings are numbered from 1 as they're made, and listed oldest first, with the revoked ones marked.
+- A captain isn't shown a revoked ruling until the close, but is told that there has been one if they try to withdraw.
+- A ruling or a revocation that's still on its way when its sender stops being an organizer is refused.
 - Scores are worked out afresh, and not saved, so a release that scores differently also changes past results.
