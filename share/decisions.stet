@@ -1,0 +1,47 @@
+// What an organizer can rule, and what the rulings in force do to a team's day. A day is scored as
+// it always was, from the course that's left, the checkpoints that count and the time taken.
+import ./announcement { Minutes }
+import ./course { CheckpointNumber, Course }
+
+// Voiding a checkpoint is a ruling on the course, and the others are on one team.
+pub type Decision = void(CheckpointNumber) | allow(CheckpointNumber) | credit(Minutes) | disqualify
+
+pub fn voided(in_force: [Decision]) -> List<CheckpointNumber> {
+  claim every number: CheckpointNumber { result.has(number) == in_force.has(:void(number)) }
+
+  in_force.filter_map(it => if it is :void(number) { some(number) } else { none })
+}
+
+// A valley whose checkpoints are all void is left empty, and so gives no bonus.
+pub fn course_left(course: Course, void: [CheckpointNumber]) -> Course {
+  claim result.valleys == course.valleys
+  claim every it in result.checkpoints { course.checkpoints.has(it) and not void.has(it.number) }
+  claim every it in course.checkpoints { void.has(it.number) or result.checkpoints.has(it) }
+
+  Course { ..course, checkpoints: course.checkpoints.filter(it => not void.has(it.number)) }
+}
+
+// The checkpoints that a team has proved, by their words or by a ruling.
+pub fn counted(
+  course: Course,
+  found: [CheckpointNumber],
+  in_force: [Decision],
+) -> List<CheckpointNumber> {
+  claim every number: CheckpointNumber {
+    result.has(number)
+      == (course.has_checkpoint(number) and (found.has(number) or in_force.has(:allow(number))))
+  }
+
+  course.checkpoints
+    .map(it => it.number)
+    .filter(number => found.has(number) or in_force.has(:allow(number)))
+}
+
+pub fn minutes_credited(in_force: [Decision]) -> Int {
+  in_force.sum(it => if it is :credit(minutes) { Int(minutes) } else { 0 })
+}
+
+pub fn time_taken(time_out: Duration, in_force: [Decision]) -> Duration {
+  credit = 1m * minutes_credited(in_force)
+  if credit < time_out { time_out - credit } else { 0s }
+}
