@@ -3,6 +3,9 @@
 import ./announcement { Minutes }
 import ./course { CheckpointNumber, Course }
 
+pub type Reason = Text
+  where not it.is_blank() and it.char_count() <= 200, "Enter a reason of up to 200 characters."
+
 // Voiding a checkpoint is a ruling on the course, and the others are on one team.
 pub type Decision = void(CheckpointNumber) | allow(CheckpointNumber) | credit(Minutes) | disqualify
 

@@ -3,11 +3,12 @@
 import calls
 import server/backend { Staff, Tx, User }
 import server/members
-import server/private_rows
+import server/private_rows { Private }
 import ../share/course { CheckpointNumber }
+import ../share/decisions { Decision }
 import ./on_record
 import ./roles { Role }
-import ./state { Event, State, Team }
+import ./state { Event, Note, State, Team, whole_course }
 import ./words { Sheet, Word }
 
 pub fn check_organizer(user: User) {
@@ -195,4 +196,36 @@ fn posted_word(db: State, event_id: Str, number: CheckpointNumber) -> Word {
 
   stored = db.words.get((event_id, number)) else panic("every checkpoint has a word")
   stored.read(private_rows.read_as(event_id)) else panic("a word's owner is its event")
+}
+
+// ## Rulings
+
+// A user's role is from when their request began, and they may have been demoted since.
+pub fn check_still_organizer(tx: Tx, user: User) {
+  if tx.members.get(user.id) is some(account) and account.role < Role.organizer.rank() {
+    fail calls.forbidden("Only an organizer can do that.")
+  }
+}
+
+// Which checkpoints are void is no secret.
+pub fn void_checkpoints(db: State, viewer: Viewer) -> List<CheckpointNumber> {
+  claim result == on_record.void(db, viewer.event_id)
+
+  decisions.voided(in_force(db, viewer, whole_course))
+}
+
+fn in_force(db: State, viewer: Viewer, subject: Str) -> List<Decision> {
+  claim result == on_record.in_force(db, viewer.event_id, subject)
+
+  db.rulings.read((viewer.event_id, subject), rulings => {
+    rulings.filter_map(it => if it.revoked is none { some(it.decision) } else { none })
+  }) else []
+}
+
+// A reason may quote a word, so this is none while those are a secret.
+pub fn visible_note(viewer: Viewer, stored: Private<Note>) -> Note? {
+  claim result is none or viewer.role is :organizer or viewer.event.phase is :closed
+
+  if not viewer.sees_everything() { return none }
+  stored.read(private_rows.read_as(viewer.event_id))
 }

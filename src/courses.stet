@@ -11,7 +11,7 @@ import ./state { Event, State }
 import ./words { Word }
 
 // `words` is by checkpoint number, and is empty for someone who may not see them.
-pub data ShownCourse { course: Course, words: Map<Int, Word> }
+pub data ShownCourse { course: Course, void: List<CheckpointNumber>, words: Map<Int, Word> }
 
 // What an organizer types about a valley, and about a checkpoint.
 pub data ValleyForm { name: Name, bonus: Bonus = 30 }
@@ -20,12 +20,17 @@ pub data CheckpointForm { name: Name, clue: Clue = "", points: Points = 10, word
 export query show(user: User, db: State, event_id: Text) -> ShownCourse {
   claim if on_record.is_announced(db, event_id) { succeeds }
   claim if succeeds { db.events.row(event_id)?.course == result.course }
+  claim if succeeds { result.void == on_record.void(db, event_id) }
   claim if succeeds {
     on_record.are_words_for(db, user, event_id, result.course, result.words)
   }
 
   viewer = access.viewer_of(db, user, event_id)
-  ShownCourse { course: viewer.event.course, words: access.visible_words(db, viewer) }
+  ShownCourse {
+    course: viewer.event.course,
+    void: access.void_checkpoints(db, viewer),
+    words: access.visible_words(db, viewer),
+  }
 }
 
 // ## Valleys

@@ -9,6 +9,7 @@ import ./courses { CheckpointForm, ValleyForm }
 import ./desk { TimesForm, Timing }
 import ./events
 import ./phases
+import ./sheets
 import ./teams
 import ./words { Sheet, Word }
 
@@ -152,6 +153,13 @@ pub fn walked(event: Str, captain: Str, team: Str, time_out: Duration) -> TestCl
   client
 }
 
+// Returns the captain of a new team whose sheet is in.
+pub fn finished(event: Str, team: Str, time_out: Duration, typed: Str) -> TestClient {
+  captain = walked(event, team.lower_ascii(), team, time_out)
+  captain.send(Server.sheets.hand_in(event, sheet_of(typed)))
+  captain
+}
+
 // `typed` has a word for each checkpoint in turn, or "-" for one that's left out.
 pub fn sheet_of(typed: Str) -> Sheet {
   var sheet = Sheet { words: Map() }
@@ -161,3 +169,6 @@ pub fn sheet_of(typed: Str) -> Sheet {
 
   sheet
 }
+
+// Has the organizer make or revoke a ruling.
+pub fn rule(call: ExportCall<()>) { signed_in("admin").send(call) }

@@ -20,10 +20,11 @@ import ./routes
 import ./secrecy
 import ./state { database }
 
-// Only these functions can look at a saved word or sheet. The rules compare words, and show none.
+// Only these functions can look at a saved word, sheet or reason. The rules show nothing.
 claim never uses private_rows.read_as except [
   access.visible_words,
   access.marked_sheet,
+  access.visible_note,
   state.State.rules,
 ]
 

@@ -3,12 +3,13 @@
 import server/backend { User }
 import server/private_rows
 import ../share/course { CheckpointNumber, Course }
+import ../share/decisions { Decision }
 import ../share/entrant { Times }
 import ../share/scoring
 import ./results { Finish }
 import ./roles { Role }
 import ./sheets { Breakdown }
-import ./state { State }
+import ./state { Ruling, State, whole_course }
 import ./words { Sheet, Word }
 
 pub spec fn word(db: State, event_id: Str, number: Int) -> Word? {
@@ -129,6 +130,22 @@ pub spec fn is_name_free(db: State, event_id: Str, team_id: Str, name: Str) -> B
   }
 }
 
+// ## Rulings
+
+pub spec fn rulings(db: State, event_id: Str, subject: Str) -> List<Ruling> {
+  db.rulings.row((event_id, subject)) else []
+}
+
+// What has been ruled, and not revoked.
+pub spec fn in_force(db: State, event_id: Str, subject: Str) -> [Decision] {
+  rulings(db, event_id, subject)
+    .filter_map(it => if it.revoked is none { some(it.decision) } else { none })
+}
+
+pub spec fn void(db: State, event_id: Str) -> [CheckpointNumber] {
+  decisions.voided(in_force(db, event_id, whole_course))
+}
+
 // ## Breakdowns
 
 // Whether every part of `shown` but the correct words comes from that team's rows in that event.
@@ -143,7 +160,13 @@ pub spec fn is_breakdown(db: State, event_id: Str, team_id: Str, shown: Breakdow
     and (shown.course, shown.terms) == (event.course, event.details.terms)
     and identical(sheet(db, event_id, team_id), some(shown.sheet))
     and shown.found == found(db, event_id, event.course, shown.sheet)
-    and shown.score == scoring.score(shown.course, shown.terms, shown.found, shown.time_out)
+    and shown.void == void(db, event_id)
+    and shown.score == scoring.score(
+      decisions.course_left(shown.course, shown.void),
+      shown.terms,
+      shown.found,
+      shown.time_out,
+    )
 }
 
 // ## Standings
@@ -167,8 +190,8 @@ pub spec fn is_finish(db: State, event_id: Str, shown: Finish) -> Bool {
   left_at = team.times.left_at else return false
   returned_at = team.times.returned_at else return false
   proved_numbers = found(db, event_id, event.course, typed)
+  course = decisions.course_left(event.course, void(db, event_id))
 
   (shown.number, shown.entry, shown.time_out) == (team.number, team.entry, returned_at - left_at)
-    and shown.score
-      == scoring.score(event.course, event.details.terms, proved_numbers, shown.time_out)
+    and shown.score == scoring.score(course, event.details.terms, proved_numbers, shown.time_out)
 }

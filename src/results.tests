@@ -1,20 +1,16 @@
 import calls { Seen }
 import test_tabs { css }
-import server/scenarios { TestClient }
+import server/scenarios
 import ./account { signed_in }
 import ./events
-import ./fixtures { entered, leaves, move_on, returns, sheet_of, timing_of, underway, walked }
+import ./fixtures {
+  entered, finished, leaves, move_on, returns, sheet_of, timing_of, underway, walked,
+}
 import ./main { play }
 import ./people { invited }
 import ./phases
 
 with scenarios
-
-fn finished(event: Str, team: Str, time_out: Duration, typed: Str) -> TestClient {
-  captain = walked(event, team.lower_ascii(), team, time_out)
-  captain.send(Server.sheets.hand_in(event, sheet_of(typed)))
-  captain
-}
 
 // With so few totals and times, most lists have ties.
 type Few = Int where 0 <= it <= 2

@@ -10,6 +10,7 @@ import ./people
 import ./phases
 import ./reset
 import ./results
+import ./rulings
 import ./sheets
 import ./state { database }
 import ./teams
@@ -31,6 +32,7 @@ pub fn add(edit router: backend.Router) {
   phases.add_routes(edit router)
   reset.add_routes(edit router)
   results.add_routes(edit router)
+  rulings.add_routes(edit router)
   sheets.add_routes(edit router)
   teams.add_routes(edit router)
   backend.add_sign_out(edit router, database)

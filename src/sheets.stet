@@ -5,6 +5,7 @@ import server/backend { Now, User }
 import server/private_rows { Private }
 import ../share/announcement { Terms }
 import ../share/course { CheckpointNumber, Course }
+import ../share/decisions
 import ../share/entrant { Entry, Times }
 import ../share/scoring { Score }
 import ./access { Viewer }
@@ -23,6 +24,7 @@ pub data Breakdown {
   terms: Terms,
   sheet: Sheet,
   found: List<CheckpointNumber>,
+  void: List<CheckpointNumber>,
   score: Score,
   correct_words: Map<Int, Word>,
 }
@@ -82,14 +84,14 @@ fn check_fits(course: Course, sheet: Sheet) {
   if sheet.detour is some(detour) { check_on_course(course, detour.number) }
 }
 
-fn check_on_course(course: Course, number: Int) {
+pub fn check_on_course(course: Course, number: Int) {
   if not course.has_checkpoint(number) {
     fail calls.invalid("There's no checkpoint {number} on this course.")
   }
 }
 
 // Returns none if the team has no sheet in, or the viewer may not see it. A score is never saved,
-// so it follows any correction to a time or a word.
+// so it follows any correction to a time or a word, and the rulings in force.
 pub fn breakdown_of(db: State, viewer: Viewer, team_id: Str) -> Breakdown? {
   proved require db.events.row(viewer.event_id) == viewer.event
   claim if result is some(shown) { on_record.is_breakdown(db, viewer.event_id, team_id, shown) }
@@ -98,6 +100,8 @@ pub fn breakdown_of(db: State, viewer: Viewer, team_id: Str) -> Breakdown? {
   team = db.teams.get((viewer.event_id, team_id)) else panic("a team whose sheet is in is back")
   time_out = team.times.time_out() else panic("a team whose sheet is in is back")
   terms = viewer.event.details.terms
+  void = access.void_checkpoints(db, viewer)
+  course_left = decisions.course_left(viewer.event.course, void)
   Breakdown {
     number: team.number,
     entry: team.entry,
@@ -105,9 +109,10 @@ pub fn breakdown_of(db: State, viewer: Viewer, team_id: Str) -> Breakdown? {
     time_out,
     course: viewer.event.course,
     terms,
-    score: scoring.score(viewer.event.course, terms, found, time_out),
+    score: scoring.score(course_left, terms, found, time_out),
     sheet,
     found,
+    void,
     correct_words: access.visible_words(db, viewer),
   }
 }

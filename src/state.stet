@@ -6,6 +6,7 @@ import server/saved_state
 import server/store
 import ../share/announcement { Details, Phase, Terms }
 import ../share/course { Course }
+import ../share/decisions { Decision, Reason }
 import ../share/entrant { Entry, Label, Times }
 import ./roles { Role }
 import ./rules
@@ -50,6 +51,20 @@ pub fn Team.sheet_due_at(self, terms: Terms) -> Moment? {
 
 pub data Submission { sheet: Sheet, handed_in_at: Moment }
 
+// Why a ruling was made or revoked, by whom and when.
+pub data Note { reason: Reason, author_id: Text, at: Moment }
+
+// An event's rulings are numbered as they're made. A note's owner is the event.
+pub data Ruling {
+  number: Size,
+  decision: Decision,
+  made: Private<Note>,
+  revoked: Private<Note>? = none,
+}
+
+// A ruling's subject is the id of the team that it names, or else this, which is nobody's id.
+pub const whole_course: Text = ""
+
 pub type State {
   // By user id. Show these to others, and not email addresses.
   pub names: store.Table<Text, UserName> = store.Table(),
@@ -70,6 +85,9 @@ pub type State {
   // By event and user. They were an organizer while the event was open, and may not enter it.
   // The row is only added as their role changes.
   pub former_organizers: store.Table<(Text, Text), ()> = store.Table(),
+
+  // By event and subject, oldest first. So a score reads two rows, and neither is about a rival.
+  pub rulings: store.Table<(Text, Text), List<Ruling>> = store.Table(),
 }
 
 pub State is store.Tables

@@ -1,0 +1,100 @@
+// Making and revoking rulings, and the record of them.
+import calls
+import server/backend { Tx, User }
+import server/private_rows { Private }
+import ../share/course { CheckpointNumber }
+import ../share/decisions { Decision, Reason }
+import ../share/entrant { Label }
+import ./access { Viewer }
+import ./account
+import ./phases
+import ./sheets
+import ./state { Note, Ruling, State, whole_course }
+import ./words
+
+// ## The record
+
+pub data ShownNote { reason: Reason, author: Text, at: Moment }
+
+// `subject` is the team's id, or `whole_course`, for which there's no `team`.
+pub data ListedRuling {
+  key number: Size,
+  subject: Text,
+  team: Label?,
+  decision: Decision,
+  made: ShownNote,
+  revoked: ShownNote?,
+}
+
+// Gives the rulings oldest first, or none while the record is a secret from the user.
+export query list(user: User, db: State, event_id: Text) -> List<ListedRuling>? {
+  viewer = access.viewer_of(db, user, event_id)
+  if not viewer.sees_everything() { return none }
+
+  on_teams = access.teams(db, viewer).flat_map(((id, team)) => listed(db, viewer, id, team.label()))
+  (listed(db, viewer, whole_course, none) + on_teams).sorted_by(it => it.number)
+}
+
+fn listed(db: State, viewer: Viewer, subject: Str, team: Label?) -> List<ListedRuling> {
+  saved(db, viewer, subject).map(it => ListedRuling {
+    number: it.number,
+    subject,
+    team,
+    decision: it.decision,
+    made: shown(db, viewer, it.made),
+    revoked: it.revoked.map(note => shown(db, viewer, note)),
+  })
+}
+
+fn saved(db: State, viewer: Viewer, subject: Str) -> List<Ruling> {
+  db.rulings.get((viewer.event_id, subject)) else []
+}
+
+fn shown(db: State, viewer: Viewer, stored: Private<Note>) -> ShownNote {
+  note = access.visible_note(viewer, stored) else panic("a note's owner is its event")
+  ShownNote { reason: note.reason, author: account.name_of(db, note.author_id), at: note.at }
+}
+
+// ## Making a ruling
+
+export mutation void(
+  user: User,
+  edit db: State,
+  edit tx: Tx,
+  event_id: Text,
+  number: CheckpointNumber,
+  reason: Reason,
+) {
+  viewer = referee(db, tx, user, event_id)
+  check_can_score(db, viewer, number)
+  record(edit db, viewer, whole_course, :void(number), signed(viewer, tx.now, reason))
+}
+
+fn referee(db: State, tx: Tx, user: User, event_id: Str) -> Viewer {
+  viewer = access.organizer(db, user, event_id)
+  access.check_still_organizer(tx, user)
+  phases.check_underway(viewer.event)
+  viewer
+}
+
+fn check_can_score(db: State, viewer: Viewer, number: CheckpointNumber) {
+  sheets.check_on_course(viewer.event.course, number)
+  if access.void_checkpoints(db, viewer).has(number) {
+    fail calls.invalid("Checkpoint {number} is already void.")
+  }
+}
+
+fn signed(viewer: Viewer, now: Moment, reason: Reason) -> Private<Note> {
+  if words.spelling(reason).is_empty() {
+    fail calls.invalid("Enter a reason that can be read.", field: "reason")
+  }
+
+  Private(viewer.event_id, Note { reason, author_id: viewer.id, at: now.round_down(1s) })
+}
+
+fn record(edit db: State, viewer: Viewer, subject: Str, decision: Decision, made: Private<Note>) {
+  earlier = db.rulings.all().under(viewer.event_id).map(row => row.read(it => it.size)).sum()
+  var rulings = saved(db, viewer, subject)
+  rulings.push(Ruling { number: earlier + 1, decision, made })
+  db.rulings.put((viewer.event_id, subject), rulings)
+}

@@ -1,0 +1,85 @@
+// The rulings, as the server takes them.
+import calls { CallError, ExportCall }
+import tasks
+import server/scenarios { TestClient }
+import ./account { signed_in }
+import ./courses
+import ./fixtures { entered, finished, leaves, returns, rule, sheet_of, underway }
+import ./main { play }
+import ./people { invited }
+import ./results
+import ./sheets
+import ./teams
+
+with scenarios
+
+fn total_of(captain: TestClient, event: Str) -> Int? {
+  captain.send(Server.teams.mine(event)).breakdown?.score.total
+}
+
+// Each team's place, name and total, as an organizer sees them.
+fn table_of(event: Str) -> Text {
+  standings = signed_in("admin").send(Server.results.show(event))?.standings else never
+  standings.map(it => "{it.place} {it.finish.entry.name} {it.finish.score.total}").join(", ")
+}
+
+fn record_of(event: Str) -> List<ListedRuling> {
+  signed_in("admin").send(Server.rulings.list(event)) else never
+}
+
+fn refusal(call: ExportCall<()>) -> Text {
+  rule(call) catch error { return error.message }
+  "It wasn't refused."
+}
+
+// ## Voiding
+
+test "a void checkpoint scores for nobody, and its valley's bonus needs only the others" {
+  play(() => {
+    (event, other_event) = (underway(), underway())
+    goats = finished(event, "Goats", 2h + 50m, "bracken dipper")
+    _ = finished(event, "Hares", 2h + 55m, "bracken dipper raven")
+    _ = finished(other_event, "Owls", 2h, "- - raven")
+    stoats = entered(event, "stoats", "Stoats")
+    leaves(event, "Stoats")
+    expect table_of(event) == "1 Hares 100, 2 Goats 30"
+
+    rule(Server.rulings.void(event, 3, "The sign was stolen"))
+    expect table_of(event) == "1 Goats 60, 2 Hares 60" and total_of(goats, event) == 60
+    expect stoats.send(Server.courses.show(event)).void == [3]
+    expect table_of(other_event) == "1 Owls 40" and record_of(other_event).is_empty()
+
+    returns(event, "Stoats")
+    stoats.send(Server.sheets.hand_in(event, sheet_of("- - raven")))
+    expect total_of(stoats, event) == 0
+  })
+}
+
+test "a valley whose checkpoints are all void gives no bonus" {
+  play(() => {
+    event = underway()
+    _ = finished(event, "Goats", 2h, "- - - - - - heather curlew")
+    _ = finished(event, "Hares", 1h, "-")
+    expect table_of(event) == "1 Goats 130, 2 Hares 0"
+    rule(Server.rulings.void(event, 7, "Stolen"))
+    expect table_of(event) == "1 Goats 105, 2 Hares 0"
+    rule(Server.rulings.void(event, 8, "Stolen"))
+    expect table_of(event) == "1 Hares 0, 2 Goats 0"
+    expect refusal(Server.rulings.void(event, 8, "Again")) == "Checkpoint 8 is already void."
+  })
+}
+
+test "if two organizers void a checkpoint at once, there's one ruling" {
+  play(() => {
+    event = underway()
+    organizers = [signed_in("admin"), invited("otto", :organizer).0]
+    voiding = Server.rulings.void(event, 1, "Stolen")
+    simulate(only: [], () => {
+      replies = tasks.map_index(2, i => organizers[i].post_call(voiding))
+      expect replies.count(reply => reply.status() == 200) == 1
+      expect replies.any(reply => reply.contains("Checkpoint 1 is already void."))
+    })
+
+    expect record_of(event).map(it => (it.number, it.decision)) == [(1, :void(1))]
+  })
+}
