@@ -165,6 +165,7 @@ const setting_up: List<Text> = [
   "/_calls/courses/update_checkpoint",
   "/_calls/courses/remove_checkpoint",
   "/_calls/rulings/void",
+  "/_calls/rulings/revoke",
 ]
 
 // This is called for each of two users, on one server. If the test can't make an export work, it

@@ -3,12 +3,14 @@ import calls { Edit, ExportCall, Seen }
 import time
 import server/scenarios { TestClient }
 import ../share/announcement { Details, HandInMinutes, Terms }
+import ../share/decisions { Reason }
 import ../share/entrant { Entry }
 import ./account { joined, signed_in }
 import ./courses { CheckpointForm, ValleyForm }
 import ./desk { TimesForm, Timing }
 import ./events
 import ./phases
+import ./rulings { ListedRuling }
 import ./sheets
 import ./teams
 import ./words { Sheet, Word }
@@ -172,3 +174,11 @@ pub fn sheet_of(typed: Str) -> Sheet {
 
 // Has the organizer make or revoke a ruling.
 pub fn rule(call: ExportCall<()>) { signed_in("admin").send(call) }
+
+pub fn record_of(event: Str) -> List<ListedRuling> {
+  signed_in("admin").send(Server.rulings.list(event)) else never
+}
+
+pub fn revoking(event: Str, number: Size, reason: Reason = "A mistake") -> ExportCall<()> {
+  Server.rulings.revoke(event, record_of(event)[number - 1].subject, number, reason)
+}

@@ -6,7 +6,7 @@ import ../share/announcement { Phase }
 import ../share/entrant { Times }
 import ./on_record
 import ./roles { Role }
-import ./state { Event, State, Team }
+import ./state { Event, Ruling, State, Team }
 import ./words { Word }
 
 pub fn own_name(before: State, after: State, tx: Tx) -> Bool {
@@ -274,4 +274,30 @@ pub fn sheet_means_back(before: State, after: State) -> Bool {
 
 fn is_back_or_has_no_sheet(db: State, key: (Text, Text)) -> Bool {
   not db.sheets.has(key) or db.teams.get(key)?.times.returned_at is not none
+}
+
+// ## Rulings
+
+// `tx.role` is from when the request began, so this goes by the account too.
+pub fn ruled_by_organizer(before: State, after: State, tx: Tx) -> Bool {
+  after.rulings.all_changes(before.rulings, (key, _, _) => {
+    is_demoted =
+      tx.members.get(tx.user_id) is some(account) and account.role < Role.organizer.rank()
+    is_impartial(before, tx, :organizer, key.0)
+      and not is_demoted
+      and phase_of(before, key.0) == :underway
+  })
+}
+
+// A ruling may be revoked if it's in force, and that's all that ever happens to one.
+pub fn rulings_are_kept(before: State, after: State) -> Bool {
+  after.rulings.all_changes(before.rulings, (_, was, now) => {
+    (earlier, later) = (was else [], now else [])
+    for i, ruling in earlier {
+      kept = later.get(i) else return false
+      if kept != ruling and Ruling { ..kept, revoked: none } != ruling { return false }
+    }
+
+    true
+  })
 }

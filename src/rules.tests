@@ -3,9 +3,10 @@
 import server/private_rows { Private }
 import ../share/announcement { Name }
 import ../share/course { Checkpoint, Course, Valley }
+import ../share/decisions { Decision, Reason }
 import ../share/entrant { Entry }
 import ./fixtures { sheet_of, three_valleys }
-import ./state { Event, Submission, Team }
+import ./state { Event, Note, Submission, Team, whole_course }
 import ./words { Strokes, Word, plainly, written }
 
 const noon = Moment.epoch() + 12h
@@ -376,4 +377,54 @@ test "only an impartial marshal makes a sheet due later, while the event is unde
   later = Team { ..back("Bo"), hand_in_from: each(some(noon), none) }
   expect is_allowed_on(before, user_id, role, db => put_team(edit db, ("e", "bo"), later))
     == (phase is :underway and user_id == "mia" and role is not :hiker)
+}
+
+fn note(reason: Reason) -> Private<Note> {
+  Private("e", Note { reason, author_id: "olga", at: noon })
+}
+
+fn ruling(decision: Decision, revoked: Reason? = none) -> Ruling {
+  Ruling { number: 1, decision, made: note("Stolen"), revoked: revoked.map(it => note(it)) }
+}
+
+fn put_rulings(edit db: State, rulings: List<Ruling>) {
+  db.rulings.put(("e", whole_course), rulings)
+}
+
+test "only an impartial organizer makes or revokes a ruling, while the event is underway" {
+  (phase, user_id, role) = (each(Phase.all), each("olga", "ann"), each(Role.all))
+  var before = sample(phase)
+  put_rulings(edit before, [ruling(:void(1))])
+  changed: List<Ruling> = if each(true, false) {
+    [ruling(:void(1), "Found")]
+  } else {
+    [ruling(:void(1)), ruling(:void(2))]
+  }
+
+  expect is_allowed_on(before, user_id, role, db => put_rulings(edit db, changed))
+    == (phase is :underway and user_id == "olga" and role is :organizer)
+}
+
+fn may_become(earlier: List<Ruling>, later: List<Ruling>?) -> Bool {
+  var before = sample(:underway)
+  put_rulings(edit before, earlier)
+  is_allowed_on(before, "olga", :organizer, db => match later {
+    some(rulings) => put_rulings(edit db, rulings)
+    none => db.rulings.remove(("e", whole_course))
+  })
+}
+
+test "no ruling is ever edited or removed, and nor is its revocation" {
+  (standing, revoked) = (ruling(:void(1)), ruling(:void(1), "Found"))
+  expect may_become([standing], [revoked]) and may_become([revoked], [revoked, standing])
+  expect not may_become([standing], none) and not may_become([revoked, standing], [revoked])
+  expect not may_become([revoked], [each(standing, ruling(:void(1), "Seen"))])
+
+  edited = each(
+    Ruling { ..standing, number: 2 },
+    Ruling { ..standing, made: note("Lost") },
+    ruling(:void(2)),
+    ruling(:void(2), "Found"),
+  )
+  expect not may_become([standing], [edited])
 }

@@ -98,3 +98,26 @@ fn record(edit db: State, viewer: Viewer, subject: Str, decision: Decision, made
   rulings.push(Ruling { number: earlier + 1, decision, made })
   db.rulings.put((viewer.event_id, subject), rulings)
 }
+
+// ## Revoking one
+
+export mutation revoke(
+  user: User,
+  edit db: State,
+  edit tx: Tx,
+  event_id: Text,
+  subject: Text,
+  number: Size,
+  reason: Reason,
+) {
+  viewer = referee(db, tx, user, event_id)
+  var rulings = saved(db, viewer, subject)
+  at = rulings.find_where(it => it.number == number)
+    else fail calls.not_found("There's no such ruling.")
+  if rulings[at].revoked is not none {
+    fail calls.invalid("Ruling {number} has already been revoked.")
+  }
+
+  rulings[at].revoked = signed(viewer, tx.now, reason)
+  db.rulings.put((event_id, subject), rulings)
+}

@@ -1,10 +1,12 @@
 // The rulings, as the server takes them.
 import calls { CallError, ExportCall }
 import tasks
-import server/scenarios { TestClient }
+import server/scenarios { TestClient, wait }
 import ./account { signed_in }
 import ./courses
-import ./fixtures { entered, finished, leaves, returns, rule, sheet_of, underway }
+import ./fixtures {
+  entered, finished, leaves, record_of, returns, revoking, rule, sheet_of, underway,
+}
 import ./main { play }
 import ./people { invited }
 import ./results
@@ -21,10 +23,6 @@ fn total_of(captain: TestClient, event: Str) -> Int? {
 fn table_of(event: Str) -> Text {
   standings = signed_in("admin").send(Server.results.show(event))?.standings else never
   standings.map(it => "{it.place} {it.finish.entry.name} {it.finish.score.total}").join(", ")
-}
-
-fn record_of(event: Str) -> List<ListedRuling> {
-  signed_in("admin").send(Server.rulings.list(event)) else never
 }
 
 fn refusal(call: ExportCall<()>) -> Text {
@@ -52,6 +50,10 @@ test "a void checkpoint scores for nobody, and its valley's bonus needs only the
     returns(event, "Stoats")
     stoats.send(Server.sheets.hand_in(event, sheet_of("- - raven")))
     expect total_of(stoats, event) == 0
+
+    rule(revoking(event, 1))
+    expect table_of(event) == "1 Hares 100, 2 Stoats 40, 3 Goats 30"
+    expect stoats.send(Server.courses.show(event)).void.is_empty()
   })
 }
 
@@ -81,5 +83,49 @@ test "if two organizers void a checkpoint at once, there's one ruling" {
     })
 
     expect record_of(event).map(it => (it.number, it.decision)) == [(1, :void(1))]
+  })
+}
+
+// ## The record
+
+test "a ruling is revoked once, stays on the record, and can be made afresh" {
+  play(() => {
+    (event, (otto, _)) = (underway(), invited("otto", :organizer))
+    _ = finished(event, "Goats", 2h, "- - raven")
+    made_at = Clock.now().round_down(1s)
+    rule(Server.rulings.void(event, 3, "Stolen"))
+    wait(5m)
+    otto.send(revoking(event, 1, "Found in the bracken"))
+    expect refusal(revoking(event, 1)) == "Ruling 1 has already been revoked."
+    expect refusal(Server.rulings.revoke(event, whole_course, 2, "Why"))
+      == "There's no such ruling."
+    expect record_of(event) == [
+      ListedRuling {
+        number: 1,
+        subject: whole_course,
+        team: none,
+        decision: :void(3),
+        made: ShownNote { reason: "Stolen", author: "Organizer", at: made_at },
+        revoked: ShownNote { reason: "Found in the bracken", author: "otto", at: made_at + 5m },
+      },
+    ]
+
+    rule(Server.rulings.void(event, 3, "Stolen again"))
+    expect record_of(event).map(it => (it.number, it.revoked is none)) == [(1, false), (2, true)]
+    expect table_of(event) == "1 Goats 0"
+  })
+}
+
+test "if two organizers revoke a ruling at once, the record has the reason of the one who won" {
+  play(() => {
+    event = underway()
+    organizers = [signed_in("admin"), invited("otto", :organizer).0]
+    rule(Server.rulings.void(event, 1, "Stolen"))
+    attempts = [revoking(event, 1, "First"), revoking(event, 1, "Second")]
+    replies =
+      simulate(only: [], () => tasks.map_index(2, i => organizers[i].post_call(attempts[i])))
+    expect replies.count(reply => reply.status() == 200) == 1
+    expect record_of(event)[0].revoked?.reason
+      == if replies[0].status() == 200 { "First" } else { "Second" }
   })
 }

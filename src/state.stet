@@ -204,6 +204,16 @@ pub State is saved_state.Stored {
     handed_in_on_time =
       tx.keeps_rule("no sheet is taken after it's due", rules.handed_in_on_time(before, after, tx))
     proved require handed_in_on_time
+
+    ruled_by_organizer = tx.keeps_rule(
+      "only an impartial organizer makes or revokes a ruling, while the event is underway",
+      rules.ruled_by_organizer(before, after, tx),
+    )
+    proved require ruled_by_organizer
+
+    rulings_are_kept =
+      tx.keeps_rule("no ruling is ever edited or removed", rules.rulings_are_kept(before, after))
+    proved require rulings_are_kept
   }
 
   fn invariants(before: State, after: State, edit checks: saved_state.Checks) {
