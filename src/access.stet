@@ -214,6 +214,18 @@ pub fn void_checkpoints(db: State, viewer: Viewer) -> List<CheckpointNumber> {
   decisions.voided(in_force(db, viewer, whole_course))
 }
 
+// What's in force on a team, if the viewer may know. A marshal or a rival is given nothing.
+pub fn rulings_on(db: State, viewer: Viewer, team_id: Str) -> List<Decision> {
+  claim if team_id == viewer.id or viewer.sees_everything() {
+    result == on_record.in_force(db, viewer.event_id, team_id)
+  } else {
+    result.is_empty()
+  }
+
+  if team_id != viewer.id and not viewer.sees_everything() { return [] }
+  in_force(db, viewer, team_id)
+}
+
 fn in_force(db: State, viewer: Viewer, subject: Str) -> List<Decision> {
   claim result == on_record.in_force(db, viewer.event_id, subject)
 

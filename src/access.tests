@@ -165,6 +165,7 @@ const setting_up: List<Text> = [
   "/_calls/courses/update_checkpoint",
   "/_calls/courses/remove_checkpoint",
   "/_calls/rulings/void",
+  "/_calls/rulings/allow",
   "/_calls/rulings/revoke",
 ]
 

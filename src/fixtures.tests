@@ -3,6 +3,7 @@ import calls { Edit, ExportCall, Seen }
 import time
 import server/scenarios { TestClient }
 import ../share/announcement { Details, HandInMinutes, Terms }
+import ../share/course { CheckpointNumber }
 import ../share/decisions { Reason }
 import ../share/entrant { Entry }
 import ./account { joined, signed_in }
@@ -128,6 +129,8 @@ pub fn timing_of(event: Str, team: Str) -> Seen<Timing> {
   Seen.of(timings.first_where(it => it.entry.name == team) else panic("no such team"))
 }
 
+pub fn id_of_team(event: Str, team: Str) -> Text { timing_of(event, team).value.team_id }
+
 // The call that replaces the times that a marshal saw.
 pub fn correction(
   event: Str,
@@ -174,6 +177,15 @@ pub fn sheet_of(typed: Str) -> Sheet {
 
 // Has the organizer make or revoke a ruling.
 pub fn rule(call: ExportCall<()>) { signed_in("admin").send(call) }
+
+pub fn allowing(
+  event: Str,
+  team: Str,
+  number: CheckpointNumber,
+  reason: Reason = "A slip",
+) -> ExportCall<()> {
+  Server.rulings.allow(event, id_of_team(event, team), number, reason)
+}
 
 pub fn record_of(event: Str) -> List<ListedRuling> {
   signed_in("admin").send(Server.rulings.list(event)) else never

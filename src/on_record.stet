@@ -154,6 +154,7 @@ pub spec fn is_breakdown(db: State, event_id: Str, team_id: Str, shown: Breakdow
   team = db.teams.row((event_id, team_id)) else return false
   left_at = team.times.left_at else return false
   returned_at = team.times.returned_at else return false
+  course = decisions.course_left(event.course, void(db, event_id))
 
   (shown.number, shown.entry) == (team.number, team.entry)
     and (shown.times, shown.time_out) == (team.times, returned_at - left_at)
@@ -161,12 +162,9 @@ pub spec fn is_breakdown(db: State, event_id: Str, team_id: Str, shown: Breakdow
     and identical(sheet(db, event_id, team_id), some(shown.sheet))
     and shown.found == found(db, event_id, event.course, shown.sheet)
     and shown.void == void(db, event_id)
-    and shown.score == scoring.score(
-      decisions.course_left(shown.course, shown.void),
-      shown.terms,
-      shown.found,
-      shown.time_out,
-    )
+    and shown.rulings == in_force(db, event_id, team_id)
+    and shown.counted == decisions.counted(course, shown.found, shown.rulings)
+    and shown.score == scoring.score(course, shown.terms, shown.counted, shown.time_out)
 }
 
 // ## Standings
@@ -189,9 +187,10 @@ pub spec fn is_finish(db: State, event_id: Str, shown: Finish) -> Bool {
   typed = sheet(db, event_id, shown.team_id) else return false
   left_at = team.times.left_at else return false
   returned_at = team.times.returned_at else return false
-  proved_numbers = found(db, event_id, event.course, typed)
+  ruled = in_force(db, event_id, shown.team_id)
   course = decisions.course_left(event.course, void(db, event_id))
+  counted = decisions.counted(course, found(db, event_id, event.course, typed), ruled)
 
   (shown.number, shown.entry, shown.time_out) == (team.number, team.entry, returned_at - left_at)
-    and shown.score == scoring.score(course, event.details.terms, proved_numbers, shown.time_out)
+    and shown.score == scoring.score(course, event.details.terms, counted, shown.time_out)
 }

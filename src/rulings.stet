@@ -70,6 +70,31 @@ export mutation void(
   record(edit db, viewer, whole_course, :void(number), signed(viewer, tx.now, reason))
 }
 
+export mutation allow(
+  user: User,
+  edit db: State,
+  edit tx: Tx,
+  event_id: Text,
+  team_id: Text,
+  number: CheckpointNumber,
+  reason: Reason,
+) {
+  viewer = referee(db, tx, user, event_id)
+  team = access.team_by_id(db, viewer, team_id).label()
+  check_can_score(db, viewer, number)
+  (_, found) = access.marked_sheet(db, viewer, team_id)
+    else fail calls.invalid("{team.text()} has no sheet in.")
+  if found.has(number) {
+    fail calls.invalid("{team.text()} has already proved checkpoint {number}.")
+  }
+
+  if access.rulings_on(db, viewer, team_id).has(:allow(number)) {
+    fail calls.invalid("Checkpoint {number} is already allowed for {team.text()}.")
+  }
+
+  record(edit db, viewer, team_id, :allow(number), signed(viewer, tx.now, reason))
+}
+
 fn referee(db: State, tx: Tx, user: User, event_id: Str) -> Viewer {
   viewer = access.organizer(db, user, event_id)
   access.check_still_organizer(tx, user)

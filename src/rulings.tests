@@ -5,7 +5,8 @@ import server/scenarios { TestClient, wait }
 import ./account { signed_in }
 import ./courses
 import ./fixtures {
-  entered, finished, leaves, record_of, returns, revoking, rule, sheet_of, underway,
+  allowing, entered, finished, leaves, record_of, returns, revoking, rewording_sty_head, rule,
+  sheet_of, underway, walked,
 }
 import ./main { play }
 import ./people { invited }
@@ -68,6 +69,7 @@ test "a valley whose checkpoints are all void gives no bonus" {
     rule(Server.rulings.void(event, 8, "Stolen"))
     expect table_of(event) == "1 Hares 0, 2 Goats 0"
     expect refusal(Server.rulings.void(event, 8, "Again")) == "Checkpoint 8 is already void."
+    expect refusal(allowing(event, "Hares", 8)) == "Checkpoint 8 is already void."
   })
 }
 
@@ -83,6 +85,50 @@ test "if two organizers void a checkpoint at once, there's one ruling" {
     })
 
     expect record_of(event).map(it => (it.number, it.decision)) == [(1, :void(1))]
+  })
+}
+
+// ## Allowing
+
+test "an allowed checkpoint counts as proved for that team alone, and only once" {
+  play(() => {
+    event = underway()
+    goats = finished(event, "Goats", 2h, "- - - juniper slat arête")
+    _ = (
+      finished(event, "Hares", 2h, "- - - juniper slat arête"),
+      walked(event, "cy", "Stoats", 2h),
+    )
+    expect table_of(event) == "1 Goats 75, 1 Hares 75"
+
+    rule(allowing(event, "Goats", 5))
+    expect table_of(event) == "1 Goats 160, 2 Hares 75"
+    expect goats.send(Server.teams.mine(event)).breakdown?.sheet.words.get(5) == "slat"
+    expect refusal(allowing(event, "Goats", 4)) == "Team 1 (Goats) has already proved checkpoint 4."
+    expect refusal(allowing(event, "Goats", 5))
+      == "Checkpoint 5 is already allowed for Team 1 (Goats)."
+    expect refusal(allowing(event, "Stoats", 5)) == "Team 3 (Stoats) has no sheet in."
+
+    _ = signed_in("admin").send(rewording_sty_head(event, "slat"))
+    expect table_of(event) == "1 Goats 160, 1 Hares 160"
+    rule(Server.rulings.void(event, 5, "The sign was misprinted"))
+    expect table_of(event) == "1 Goats 125, 1 Hares 125"
+  })
+}
+
+test "a checkpoint that was left blank can be allowed, and scores whenever it isn't void" {
+  play(() => {
+    event = underway()
+    _ = finished(event, "Goats", 2h, "- - - - - - heather")
+    rule(allowing(event, "Goats", 8))
+    expect table_of(event) == "1 Goats 130"
+    rule(Server.rulings.void(event, 8, "Stolen"))
+    expect table_of(event) == "1 Goats 85"
+    rule(revoking(event, 2))
+    expect table_of(event) == "1 Goats 130"
+    rule(revoking(event, 1))
+    expect table_of(event) == "1 Goats 25"
+    rule(allowing(event, "Goats", 8))
+    expect table_of(event) == "1 Goats 130"
   })
 }
 

@@ -5,7 +5,7 @@ import server/backend { Now, User }
 import server/private_rows { Private }
 import ../share/announcement { Terms }
 import ../share/course { CheckpointNumber, Course }
-import ../share/decisions
+import ../share/decisions { Decision }
 import ../share/entrant { Entry, Times }
 import ../share/scoring { Score }
 import ./access { Viewer }
@@ -14,7 +14,9 @@ import ./phases
 import ./state { State, Submission }
 import ./words { Sheet, Word }
 
-// `correct_words` is empty for someone who may not see them.
+// `found` is the checkpoints whose words are right, and `counted` those that score, given the ones
+// that are `void` and the `rulings` in force on the team. `correct_words` is empty for someone who
+// may not see them.
 pub data Breakdown {
   number: Size,
   entry: Entry,
@@ -25,6 +27,8 @@ pub data Breakdown {
   sheet: Sheet,
   found: List<CheckpointNumber>,
   void: List<CheckpointNumber>,
+  rulings: List<Decision>,
+  counted: List<CheckpointNumber>,
   score: Score,
   correct_words: Map<Int, Word>,
 }
@@ -100,8 +104,9 @@ pub fn breakdown_of(db: State, viewer: Viewer, team_id: Str) -> Breakdown? {
   team = db.teams.get((viewer.event_id, team_id)) else panic("a team whose sheet is in is back")
   time_out = team.times.time_out() else panic("a team whose sheet is in is back")
   terms = viewer.event.details.terms
-  void = access.void_checkpoints(db, viewer)
+  (void, rulings) = (access.void_checkpoints(db, viewer), access.rulings_on(db, viewer, team_id))
   course_left = decisions.course_left(viewer.event.course, void)
+  counted = decisions.counted(course_left, found, rulings)
   Breakdown {
     number: team.number,
     entry: team.entry,
@@ -109,10 +114,12 @@ pub fn breakdown_of(db: State, viewer: Viewer, team_id: Str) -> Breakdown? {
     time_out,
     course: viewer.event.course,
     terms,
-    score: scoring.score(course_left, terms, found, time_out),
+    score: scoring.score(course_left, terms, counted, time_out),
     sheet,
     found,
     void,
+    rulings,
+    counted,
     correct_words: access.visible_words(db, viewer),
   }
 }
