@@ -166,6 +166,7 @@ const setting_up: List<Text> = [
   "/_calls/courses/remove_checkpoint",
   "/_calls/rulings/void",
   "/_calls/rulings/allow",
+  "/_calls/rulings/credit",
   "/_calls/rulings/revoke",
 ]
 

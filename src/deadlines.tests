@@ -217,7 +217,7 @@ test "a sheet that's a second late is refused and kept, and taken once a marshal
     expect tab.has_text(css(".sheet-clock"), "is due at 1:55:00 PM")
     for button in ["Hand in sheet", "Hand it in"] { tab.click(button) }
     standings = signed_in("admin").send(Server.results.show(event))?.standings else never
-    expect standings.map(it => (it.place, it.finish.score.total, it.finish.time_out))
+    expect standings.map(it => (it.place, it.finish.score.total, it.finish.time_taken))
       == [(1, 130, 2h + 59m), (1, 130, 2h + 59m)]
   })
 }

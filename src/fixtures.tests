@@ -2,7 +2,7 @@
 import calls { Edit, ExportCall, Seen }
 import time
 import server/scenarios { TestClient }
-import ../share/announcement { Details, HandInMinutes, Terms }
+import ../share/announcement { Details, HandInMinutes, Minutes, Terms }
 import ../share/course { CheckpointNumber }
 import ../share/decisions { Reason }
 import ../share/entrant { Entry }
@@ -185,6 +185,10 @@ pub fn allowing(
   reason: Reason = "A slip",
 ) -> ExportCall<()> {
   Server.rulings.allow(event, id_of_team(event, team), number, reason)
+}
+
+pub fn crediting(event: Str, team: Str, minutes: Minutes) -> ExportCall<()> {
+  Server.rulings.credit(event, id_of_team(event, team), minutes, "Stopped for a casualty")
 }
 
 pub fn record_of(event: Str) -> List<ListedRuling> {

@@ -164,7 +164,8 @@ pub spec fn is_breakdown(db: State, event_id: Str, team_id: Str, shown: Breakdow
     and shown.void == void(db, event_id)
     and shown.rulings == in_force(db, event_id, team_id)
     and shown.counted == decisions.counted(course, shown.found, shown.rulings)
-    and shown.score == scoring.score(course, shown.terms, shown.counted, shown.time_out)
+    and shown.time_taken == decisions.time_taken(shown.time_out, shown.rulings)
+    and shown.score == scoring.score(course, shown.terms, shown.counted, shown.time_taken)
 }
 
 // ## Standings
@@ -191,6 +192,7 @@ pub spec fn is_finish(db: State, event_id: Str, shown: Finish) -> Bool {
   course = decisions.course_left(event.course, void(db, event_id))
   counted = decisions.counted(course, found(db, event_id, event.course, typed), ruled)
 
-  (shown.number, shown.entry, shown.time_out) == (team.number, team.entry, returned_at - left_at)
-    and shown.score == scoring.score(course, event.details.terms, counted, shown.time_out)
+  (shown.number, shown.entry) == (team.number, team.entry)
+    and shown.time_taken == decisions.time_taken(returned_at - left_at, ruled)
+    and shown.score == scoring.score(course, event.details.terms, counted, shown.time_taken)
 }

@@ -9,7 +9,14 @@ import ./on_record
 import ./sheets { Breakdown }
 import ./state { State, Team }
 
-pub data Finish { team_id: Text, number: Size, entry: Entry, score: Score, time_out: time.Seconds }
+pub data Finish {
+  team_id: Text,
+  number: Size,
+  entry: Entry,
+  score: Score,
+  time_taken: time.Seconds,
+}
+
 pub data Standing { place: Int, finish: Finish }
 
 // `unplaced` has the teams with no sheet in.
@@ -52,8 +59,8 @@ fn finish_of(db: State, viewer: Viewer, team_id: Str) -> Finish? {
     it.team_id == team_id and on_record.is_finish(db, viewer.event_id, it)
   }
 
-  Breakdown { number, entry, score, time_out, .. } = try sheets.breakdown_of(db, viewer, team_id)
-  Finish { team_id, number, entry, score, time_out }
+  Breakdown { number, entry, score, time_taken, .. } = try sheets.breakdown_of(db, viewer, team_id)
+  Finish { team_id, number, entry, score, time_taken }
 }
 
 // This isn't given the State, so the results depend on nothing that wasn't gathered.
@@ -113,7 +120,7 @@ fn rank(finishes: [Finish]) -> List<Standing> {
 }
 
 fn beats(a: Finish, b: Finish) -> Bool {
-  a.score.total > b.score.total or (a.score.total == b.score.total and a.time_out < b.time_out)
+  a.score.total > b.score.total or (a.score.total == b.score.total and a.time_taken < b.time_taken)
 }
 
 // ## The rule for places
@@ -132,7 +139,7 @@ spec fn are_ranked(standings: [Standing]) -> Bool {
 
 // This doesn't call `beats`, or a slip there would change the rule along with the code.
 spec fn is_ahead(a: Finish, b: Finish) -> Bool {
-  if a.score.total == b.score.total { return a.time_out < b.time_out }
+  if a.score.total == b.score.total { return a.time_taken < b.time_taken }
   a.score.total > b.score.total
 }
 

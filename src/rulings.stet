@@ -2,6 +2,7 @@
 import calls
 import server/backend { Tx, User }
 import server/private_rows { Private }
+import ../share/announcement { Minutes }
 import ../share/course { CheckpointNumber }
 import ../share/decisions { Decision, Reason }
 import ../share/entrant { Label }
@@ -93,6 +94,21 @@ export mutation allow(
   }
 
   record(edit db, viewer, team_id, :allow(number), signed(viewer, tx.now, reason))
+}
+
+export mutation credit(
+  user: User,
+  edit db: State,
+  edit tx: Tx,
+  event_id: Text,
+  team_id: Text,
+  minutes: Minutes,
+  reason: Reason,
+) {
+  viewer = referee(db, tx, user, event_id)
+  team = access.team_by_id(db, viewer, team_id)
+  if team.times.returned_at is none { fail calls.invalid("{team.label().text()} isn't back yet.") }
+  record(edit db, viewer, team_id, :credit(minutes), signed(viewer, tx.now, reason))
 }
 
 fn referee(db: State, tx: Tx, user: User, event_id: Str) -> Viewer {

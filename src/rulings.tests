@@ -4,9 +4,10 @@ import tasks
 import server/scenarios { TestClient, wait }
 import ./account { signed_in }
 import ./courses
+import ./desk
 import ./fixtures {
-  allowing, entered, finished, leaves, record_of, returns, revoking, rewording_sty_head, rule,
-  sheet_of, underway, walked,
+  allowing, correction, crediting, entered, id_of_team, timing_of, finished, leaves, record_of,
+  returns, revoking, rewording_sty_head, rule, sheet_of, underway, walked,
 }
 import ./main { play }
 import ./people { invited }
@@ -129,6 +130,86 @@ test "a checkpoint that was left blank can be allowed, and scores whenever it is
     expect table_of(event) == "1 Goats 25"
     rule(allowing(event, "Goats", 8))
     expect table_of(event) == "1 Goats 130"
+  })
+}
+
+// ## Crediting
+
+fn time_and_total(captain: TestClient, event: Str) -> (Duration, Int) {
+  breakdown = captain.send(Server.teams.mine(event)).breakdown else never
+  (breakdown.time_taken, breakdown.score.total)
+}
+
+test "credits add up, and come off the time for the penalty and for ties, down to zero" {
+  play(() => {
+    (olga, event) = (signed_in("admin"), underway())
+    goats = finished(event, "Goats", 3h + 24m + 30s, "- dipper - - - - heather curlew")
+    _ = finished(event, "Hares", 2h + 59m + 45s, "- dipper - - - - heather curlew")
+    desk = olga.send(Server.desk.list(event))
+    expect time_and_total(goats, event) == (3h + 24m + 30s, 100)
+
+    rule(crediting(event, "Goats", 20))
+    expect time_and_total(goats, event) == (3h + 4m + 30s, 140)
+    rule(crediting(event, "Goats", 5))
+    expect time_and_total(goats, event) == (2h + 59m + 30s, 150)
+    expect table_of(event) == "1 Goats 150, 2 Hares 150"
+    expect olga.send(Server.desk.list(event)) == desk
+
+    rule(revoking(event, 1))
+    expect time_and_total(goats, event) == (3h + 19m + 30s, 110)
+    rule(crediting(event, "Goats", 300))
+    expect time_and_total(goats, event) == (0s, 150)
+  })
+}
+
+test "a credit is 1 to 2,880 whole minutes" {
+  (minutes, is_taken) =
+    each(("0", false), ("1", true), ("2880", true), ("2881", false), ("1.5", false))
+  play(() => {
+    event = underway()
+    _ = walked(event, "ann", "Goats", 2h)
+    team = id_of_team(event, "Goats")
+    body = `{"event_id":"EVENT","team_id":"TEAM","minutes":MINUTES,"reason":"A casualty"}`
+      .replace("EVENT", event)
+      .replace("TEAM", team)
+      .replace("MINUTES", minutes)
+    expect signed_in("admin").post("/_calls/rulings/credit", body).status()
+      == if is_taken { 200 } else { 400 }
+    expect record_of(event).size == if is_taken { 1 } else { 0 }
+  })
+}
+
+test "a credit waits for a team to be back, and then counts for a sheet that comes later" {
+  play(() => {
+    (olga, event) = (signed_in("admin"), underway())
+    goats = entered(event, "ann", "Goats")
+    leaves(event, "Goats")
+    expect refusal(crediting(event, "Goats", 20)) == "Team 1 (Goats) isn't back yet."
+
+    wait(3h + 30m)
+    returns(event, "Goats")
+    due_at = goats.send(Server.teams.mine(event)).team?.sheet_due_at
+    for _ in 0..2 { rule(crediting(event, "Goats", 10)) }
+    expect goats.send(Server.teams.mine(event)).team?.sheet_due_at == due_at
+
+    // The credits outlast a return that's taken back.
+    (seen, now) = (timing_of(event, "Goats"), Clock.now())
+    _ = olga.send(correction(event, seen, seen.value.times.left_at, none))
+    _ = olga.send(correction(event, timing_of(event, "Goats"), now - 3h - 30m, now))
+    goats.send(Server.sheets.hand_in(event, sheet_of("- - raven")))
+    expect time_and_total(goats, event) == (3h + 10m, 20)
+  })
+}
+
+test "a credit that's sent again after a crash or a lost reply is only given once" {
+  play(() => {
+    event = underway()
+    _ = walked(event, "ann", "Goats", 2h)
+    same_call = signed_in("admin").with_header("idempotency-key", "credit")
+    giving = crediting(event, "Goats", 20)
+    _ = simulate(() => same_call.post_call(giving))
+    same_call.send(giving)
+    expect record_of(event).map(it => it.decision) == [:credit(20)]
   })
 }
 

@@ -15,8 +15,8 @@ import ./state { State, Submission }
 import ./words { Sheet, Word }
 
 // `found` is the checkpoints whose words are right, and `counted` those that score, given the ones
-// that are `void` and the `rulings` in force on the team. `correct_words` is empty for someone who
-// may not see them.
+// that are `void` and the `rulings` in force on the team. `time_out` is as it was recorded, and
+// `time_taken` is what counts. `correct_words` is empty for someone who may not see them.
 pub data Breakdown {
   number: Size,
   entry: Entry,
@@ -29,6 +29,7 @@ pub data Breakdown {
   void: List<CheckpointNumber>,
   rulings: List<Decision>,
   counted: List<CheckpointNumber>,
+  time_taken: time.Seconds,
   score: Score,
   correct_words: Map<Int, Word>,
 }
@@ -107,6 +108,7 @@ pub fn breakdown_of(db: State, viewer: Viewer, team_id: Str) -> Breakdown? {
   (void, rulings) = (access.void_checkpoints(db, viewer), access.rulings_on(db, viewer, team_id))
   course_left = decisions.course_left(viewer.event.course, void)
   counted = decisions.counted(course_left, found, rulings)
+  time_taken = decisions.time_taken(time_out, rulings)
   Breakdown {
     number: team.number,
     entry: team.entry,
@@ -114,12 +116,13 @@ pub fn breakdown_of(db: State, viewer: Viewer, team_id: Str) -> Breakdown? {
     time_out,
     course: viewer.event.course,
     terms,
-    score: scoring.score(course_left, terms, counted, time_out),
+    score: scoring.score(course_left, terms, counted, time_taken),
     sheet,
     found,
     void,
     rulings,
     counted,
+    time_taken,
     correct_words: access.visible_words(db, viewer),
   }
 }

@@ -58,7 +58,7 @@ data Row {
   place: Int,
   number: Size,
   name: Text,
-  time_out: Duration,
+  time_taken: Duration,
   points: Int,
   bonus: Int,
   penalty: Int,
@@ -68,14 +68,14 @@ data Row {
 Row is fields.Fields
 
 fn Row.new(standing: Standing) -> Row {
-  results.Finish { team_id, number, entry, score, time_out } = standing.finish
+  results.Finish { team_id, number, entry, score, time_taken } = standing.finish
   Score { points, bonus, penalty, total, .. } = score
   Row {
     id: team_id,
     place: standing.place,
     number,
     name: entry.name,
-    time_out,
+    time_taken,
     points,
     bonus,
     penalty,
@@ -86,7 +86,7 @@ fn Row.new(standing: Standing) -> Row {
 view Standings(event_id: Text, standings: List<Standing>) {
   live columns = [
     data_table.column("name", "Team", cell_class: "wrap", also_shows: ["number"]),
-    data_table.column("time_out", "Time out", numeric: true),
+    data_table.column("time_taken", "Time taken", numeric: true),
     data_table.column("points", "Checkpoints"),
     data_table.column("bonus", "Bonuses"),
     data_table.column("penalty", "Penalty"),
@@ -101,7 +101,7 @@ view Standings(event_id: Text, standings: List<Standing>) {
         "name" => <a class="row-link" href="/events/{event_id}/results/{row.id}">
           "{row.place}. "<TeamName number={row.number} name={row.name}/>
         </a>
-        "time_out" => "{wording.stopwatch(row.time_out)}"
+        "time_taken" => "{wording.stopwatch(row.time_taken)}"
         "points" => "{row.points}"
         "bonus" => "{wording.signed(row.bonus)}"
         "penalty" => "{wording.signed(-row.penalty)}"
