@@ -167,6 +167,7 @@ const setting_up: List<Text> = [
   "/_calls/rulings/void",
   "/_calls/rulings/allow",
   "/_calls/rulings/credit",
+  "/_calls/rulings/disqualify",
   "/_calls/rulings/revoke",
 ]
 

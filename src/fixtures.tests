@@ -191,6 +191,10 @@ pub fn crediting(event: Str, team: Str, minutes: Minutes) -> ExportCall<()> {
   Server.rulings.credit(event, id_of_team(event, team), minutes, "Stopped for a casualty")
 }
 
+pub fn disqualifying(event: Str, team: Str) -> ExportCall<()> {
+  Server.rulings.disqualify(event, id_of_team(event, team), "Took the bus")
+}
+
 pub fn record_of(event: Str) -> List<ListedRuling> {
   signed_in("admin").send(Server.rulings.list(event)) else never
 }

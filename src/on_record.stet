@@ -170,12 +170,18 @@ pub spec fn is_breakdown(db: State, event_id: Str, team_id: Str, shown: Breakdow
 
 // ## Standings
 
-// Whether each team with a sheet in is there just once, and no other is.
+pub spec fn is_placed(db: State, event_id: Str, team_id: Str) -> Bool {
+  sheet(db, event_id, team_id) is not none and not in_force(db, event_id, team_id).has(:disqualify)
+}
+
+// Whether each team that has a sheet in and isn't disqualified is there just once, and no other is.
 pub spec fn are_the_finishes(db: State, event_id: Str, shown: [Finish]) -> Bool {
-  (every it in shown { is_finish(db, event_id, it) })
+  (every it in shown {
+    is_placed(db, event_id, it.team_id) and is_finish(db, event_id, it)
+  })
     and shown.all_distinct(it => it.team_id)
     and (every id: Text {
-      if db.teams.row((event_id, id)) is not none and sheet(db, event_id, id) is not none {
+      if db.teams.row((event_id, id)) is not none and is_placed(db, event_id, id) {
         any it in shown { it.team_id == id }
       }
     })

@@ -19,8 +19,21 @@ pub data Finish {
 
 pub data Standing { place: Int, finish: Finish }
 
-// `unplaced` has the teams with no sheet in.
-pub data Results { standings: List<Standing>, unplaced: List<Label> }
+pub data Disqualified { key team_id: Text, team: Label, has_sheet: Bool }
+
+// `unplaced` has the teams with no sheet in, apart from those that are `disqualified`.
+pub data Results {
+  standings: List<Standing>,
+  unplaced: List<Label>,
+  disqualified: List<Disqualified>,
+}
+
+// Where a team goes in the results.
+pub type Listed = placed(Finish) | unplaced(Label) | disqualified(Disqualified)
+
+fn Listed.finish(self) -> Finish? {
+  if self is :placed(finish) { finish } else { none }
+}
 
 // Returns none while the results are a secret from the user.
 export query show(user: User, db: State, event_id: Text) -> Results? {
@@ -40,38 +53,44 @@ export query show(user: User, db: State, event_id: Text) -> Results? {
   teams = access.teams(db, viewer)
   gathered = gather(db, viewer, teams)
   proof none_is_repeated(teams.map(it => it.0), gathered)
-  prove on_record.are_the_finishes(db, event_id, gathered.filter_map(it => it.1))
+  prove on_record.are_the_finishes(db, event_id, gathered.filter_map(it => it.finish()))
   tabulate(gathered)
 }
 
-// Each team's label, and its Finish if its sheet is in.
-pub fn gather(db: State, viewer: Viewer, teams: [(Text, Team)]) -> List<(Label, Finish?)> {
+pub fn gather(db: State, viewer: Viewer, teams: [(Text, Team)]) -> List<Listed> {
   proved require db.events.row(viewer.event_id) == viewer.event and viewer.sees_everything()
 
-  teams.map(((id, team)) => (team.label(), finish_of(db, viewer, id)))
+  teams.map(((id, team)) => listing_of(db, viewer, id, team.label()))
 }
 
-// Returns none if the team has no sheet in.
-fn finish_of(db: State, viewer: Viewer, team_id: Str) -> Finish? {
+fn listing_of(db: State, viewer: Viewer, team_id: Str, team: Label) -> Listed {
   proved require db.events.row(viewer.event_id) == viewer.event and viewer.sees_everything()
-  claim (result is none) == (on_record.sheet(db, viewer.event_id, team_id) is none)
-  claim if result is some(it) {
+  claim (result is :placed(_)) == on_record.is_placed(db, viewer.event_id, team_id)
+  claim if result is :placed(it) {
     it.team_id == team_id and on_record.is_finish(db, viewer.event_id, it)
   }
 
-  Breakdown { number, entry, score, time_taken, .. } = try sheets.breakdown_of(db, viewer, team_id)
-  Finish { team_id, number, entry, score, time_taken }
+  if access.rulings_on(db, viewer, team_id).has(:disqualify) {
+    has_sheet = access.has_sheet(db, viewer, team_id)
+    return :disqualified(Disqualified { team_id, team, has_sheet })
+  }
+
+  Breakdown { number, entry, score, time_taken, .. } =
+    sheets.breakdown_of(db, viewer, team_id) else return :unplaced(team)
+  :placed(Finish { team_id, number, entry, score, time_taken })
 }
 
 // This isn't given the State, so the results depend on nothing that wasn't gathered.
-fn tabulate(teams: [(Label, Finish?)]) -> Results {
-  claim is_permutation(result.standings.map(it => it.finish), teams.filter_map(it => it.1))
+fn tabulate(teams: [Listed]) -> Results {
+  claim is_permutation(result.standings.map(it => it.finish), teams.filter_map(it => it.finish()))
   claim are_ranked(result.standings)
 
-  unplaced = teams.filter(it => it.1 is none).map(it => it.0)
+  unplaced = teams.filter_map(it => if it is :unplaced(team) { some(team) } else { none })
+  disqualified = teams.filter_map(it => if it is :disqualified(team) { some(team) } else { none })
   Results {
-    standings: rank(teams.filter_map(it => it.1)),
+    standings: rank(teams.filter_map(it => it.finish())),
     unplaced: unplaced.sorted_by(it => it.name[..]),
+    disqualified: disqualified.sorted_by(it => it.team.name[..]),
   }
 }
 
@@ -164,14 +183,14 @@ proof fn fewer_are_ahead(finishes: [Finish], a: Finish, b: Finish) {
   if finishes.size > 0 { fewer_are_ahead(finishes[1..], a, b) }
 }
 
-proof fn none_is_repeated(ids: [Text], gathered: [(Label, Finish?)]) {
+proof fn none_is_repeated(ids: [Text], gathered: [Listed]) {
   require ids.size == gathered.size, ids.all_distinct(id => id)
   require every i, it in gathered {
-    if it.1 is some(finish) { finish.team_id == ids[i] }
+    if it is :placed(finish) { finish.team_id == ids[i] }
   }
 
-  claim every finish in gathered.filter_map(it => it.1) { ids.has(finish.team_id) }
-  claim gathered.filter_map(it => it.1).all_distinct(it => it.team_id)
+  claim every finish in gathered.filter_map(it => it.finish()) { ids.has(finish.team_id) }
+  claim gathered.filter_map(it => it.finish()).all_distinct(it => it.team_id)
 
   if ids.size > 0 {
     none_is_repeated(ids[..ids.size - 1], gathered[..ids.size - 1])

@@ -6,7 +6,7 @@ import ../share/announcement { Phase }
 import ../share/entrant { Times }
 import ./on_record
 import ./roles { Role }
-import ./state { Event, Ruling, State, Team }
+import ./state { Event, Ruling, State, Team, whole_course }
 import ./words { Word }
 
 pub fn own_name(before: State, after: State, tx: Tx) -> Bool {
@@ -300,4 +300,15 @@ pub fn rulings_are_kept(before: State, after: State) -> Bool {
 
     true
   })
+}
+
+// The record finds a team's rulings by way of the team.
+pub fn named_teams_stay(before: State, after: State) -> Bool {
+  after.teams.all_changes(
+    before.teams,
+    (key, _, now) => now is not none or not after.rulings.has(key),
+  )
+    and after.rulings.all_changes(before.rulings, (key, was, _) => {
+      was is not none or key.1 == whole_course or after.teams.has(key)
+    })
 }

@@ -6,7 +6,7 @@ import ../share/course { Checkpoint, Course, Valley }
 import ../share/decisions { Decision, Reason }
 import ../share/entrant { Entry }
 import ./fixtures { sheet_of, three_valleys }
-import ./state { Event, Note, Submission, Team, whole_course }
+import ./state { Event, Note, Submission, Team }
 import ./words { Strokes, Word, plainly, written }
 
 const noon = Moment.epoch() + 12h
@@ -427,4 +427,15 @@ test "no ruling is ever edited or removed, and nor is its revocation" {
     ruling(:void(2), "Found"),
   )
   expect not may_become([standing], [edited])
+}
+
+test "a team that a ruling names is in its event, and stays there even if that's revoked" {
+  named = each("ann", "di")
+  rulings: List<Ruling> = [ruling(:disqualify, revoked: each(none, some("A mistake")))]
+  expect organizer_may(:underway, db => db.rulings.put(("e", named), rulings)) == (named == "ann")
+
+  var before = sample(:underway)
+  before.rulings.put(("e", named), rulings)
+  expect is_allowed_on(before, "ann", :hiker, db => db.teams.remove(("e", "ann")))
+    == (named == "di")
 }

@@ -111,6 +111,23 @@ export mutation credit(
   record(edit db, viewer, team_id, :credit(minutes), signed(viewer, tx.now, reason))
 }
 
+export mutation disqualify(
+  user: User,
+  edit db: State,
+  edit tx: Tx,
+  event_id: Text,
+  team_id: Text,
+  reason: Reason,
+) {
+  viewer = referee(db, tx, user, event_id)
+  team = access.team_by_id(db, viewer, team_id).label()
+  if access.rulings_on(db, viewer, team_id).has(:disqualify) {
+    fail calls.invalid("{team.text()} is already disqualified.")
+  }
+
+  record(edit db, viewer, team_id, :disqualify, signed(viewer, tx.now, reason))
+}
+
 fn referee(db: State, tx: Tx, user: User, event_id: Str) -> Viewer {
   viewer = access.organizer(db, user, event_id)
   access.check_still_organizer(tx, user)

@@ -1,13 +1,14 @@
 // The rulings, as the server takes them.
-import calls { CallError, ExportCall }
+import calls { ExportCall, Seen }
 import tasks
 import server/scenarios { TestClient, wait }
+import ../share/entrant { Entry }
 import ./account { signed_in }
 import ./courses
 import ./desk
 import ./fixtures {
-  allowing, correction, crediting, entered, id_of_team, timing_of, finished, leaves, record_of,
-  returns, revoking, rewording_sty_head, rule, sheet_of, underway, walked,
+  allowing, correction, crediting, disqualifying, entered, id_of_team, timing_of, finished, leaves,
+  record_of, returns, revoking, rewording_sty_head, rule, sheet_of, underway, walked,
 }
 import ./main { play }
 import ./people { invited }
@@ -210,6 +211,75 @@ test "a credit that's sent again after a crash or a lost reply is only given onc
     _ = simulate(() => same_call.post_call(giving))
     same_call.send(giving)
     expect record_of(event).map(it => it.decision) == [:credit(20)]
+  })
+}
+
+// ## Disqualifying
+
+test "the others are placed as if a disqualified team had never entered" {
+  play(() => {
+    event = underway()
+    _ = finished(event, "Goats", 2h, "- - - juniper slate arête")
+    for team in ["Hares", "Stoats"] { _ = finished(event, team, 2h, "- - - - - - heather curlew") }
+    _ = finished(event, "Voles", 2h, "- - raven")
+    expect table_of(event) == "1 Goats 160, 2 Hares 130, 2 Stoats 130, 4 Voles 40"
+
+    rule(disqualifying(event, "Goats"))
+    expect table_of(event) == "1 Hares 130, 1 Stoats 130, 3 Voles 40"
+    expect refusal(disqualifying(event, "Goats")) == "Team 1 (Goats) is already disqualified."
+    rule(revoking(event, 1))
+    expect table_of(event) == "1 Goats 160, 2 Hares 130, 2 Stoats 130, 4 Voles 40"
+    expect signed_in("admin").send(Server.results.show(event))?.disqualified == some([])
+  })
+}
+
+test "a disqualified team can still be timed and hand in, and is only listed as disqualified" {
+  play(() => {
+    event = underway()
+    owls = entered(event, "ann", "Owls")
+    _ = (entered(event, "bo", "Newts"), entered(event, "cy", "Snails"))
+    leaves(event, "Owls")
+    for team in ["Owls", "Newts"] { rule(disqualifying(event, team)) }
+    returns(event, "Owls")
+    owls.send(Server.sheets.hand_in(event, sheet_of("- - - - - - heather curlew")))
+    expect total_of(owls, event) == 130
+    expect owls.send(Server.teams.mine(event)).team?.rulings == some([:disqualify])
+
+    shown = signed_in("admin").send(Server.results.show(event)) else never
+    expect shown.standings.is_empty() and shown.unplaced.map(it => it.name) == ["Snails"]
+    expect shown.disqualified.map(it => (it.team.name, it.has_sheet))
+      == [("Newts", false), ("Owls", true)]
+  })
+}
+
+test "a team that a ruling names can't withdraw, even once that's revoked" {
+  is_revoked = each(true, false)
+  play(() => {
+    event = underway()
+    (newts, snails) = (entered(event, "ann", "Newts"), entered(event, "bo", "Snails"))
+    rule(disqualifying(event, "Newts"))
+    rule(Server.rulings.void(event, 1, "Stolen"))
+    if is_revoked { rule(revoking(event, 1)) }
+    expect newts.send(Server.teams.withdraw(event, Seen.of(Entry { name: "Newts" }))) fails e
+      and e.message == "There has been a ruling on your team, so it can't be withdrawn."
+    snails.send(Server.teams.withdraw(event, Seen.of(Entry { name: "Snails" })))
+  })
+}
+
+test "a team that withdraws just as it's disqualified either goes with no ruling, or stays with one" {
+  play(() => {
+    (olga, event) = (signed_in("admin"), underway())
+    withdrawing = Server.teams.withdraw(event, Seen.of(Entry { name: "Newts" }))
+    requests = [
+      entered(event, "ann", "Newts").new_call(withdrawing),
+      olga.new_call(disqualifying(event, "Newts")),
+    ]
+    replies = simulate(only: [], () => tasks.map_index(2, i => requests[i].send()))
+    expect (
+      replies.map(it => it.status()),
+      olga.send(Server.desk.list(event)).size,
+      record_of(event).size,
+    ) is ([200, 404], 0, 0) | ([400, 200], 1, 1)
   })
 }
 

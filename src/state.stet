@@ -214,6 +214,12 @@ pub State is saved_state.Stored {
     rulings_are_kept =
       tx.keeps_rule("no ruling is ever edited or removed", rules.rulings_are_kept(before, after))
     proved require rulings_are_kept
+
+    named_teams_stay = tx.keeps_rule(
+      "a team that a ruling names is in its event, and is never withdrawn",
+      rules.named_teams_stay(before, after),
+    )
+    proved require named_teams_stay
   }
 
   fn invariants(before: State, after: State, edit checks: saved_state.Checks) {

@@ -1,6 +1,7 @@
 // Entering a team in an event.
 import calls { Edit, Seen }
 import server/backend { Now, Tx, User }
+import ../share/decisions { Decision }
 import ../share/entrant { Entry, Times }
 import ./access { Viewer }
 import ./numbers
@@ -10,7 +11,15 @@ import ./sheets { Breakdown }
 import ./state { State, Team }
 import ./words
 
-pub data OwnTeam { id: Text, number: Size, entry: Entry, times: Times, sheet_due_at: Moment? }
+// `rulings` are those in force on the team.
+pub data OwnTeam {
+  id: Text,
+  number: Size,
+  entry: Entry,
+  times: Times,
+  sheet_due_at: Moment?,
+  rulings: List<Decision>,
+}
 
 // `refusal` says why the user can't enter a team, if they can't.
 pub data TeamPage { team: OwnTeam?, breakdown: Breakdown?, refusal: Text? }
@@ -32,6 +41,10 @@ export query mine(user: User, now: Now, db: State, event_id: Text) -> TeamPage {
     result.team?.sheet_due_at == on_record.sheet_due_at(db, event_id, user.id)
   }
 
+  claim if succeeds and result.team is some(own) {
+    own.rulings == on_record.in_force(db, event_id, user.id)
+  }
+
   viewer = access.viewer_of(db, user, event_id)
   var page = TeamPage {
     team: viewer.team.map(it => OwnTeam {
@@ -40,6 +53,7 @@ export query mine(user: User, now: Now, db: State, event_id: Text) -> TeamPage {
       entry: it.entry,
       times: it.times,
       sheet_due_at: it.sheet_due_at(viewer.event.details.terms),
+      rulings: access.rulings_on(db, viewer, viewer.id),
     }),
     breakdown: sheets.breakdown_of(db, viewer, viewer.id),
     refusal: none,
@@ -78,6 +92,10 @@ export mutation withdraw(user: User, edit db: State, event_id: Text, seen: Seen<
   phases.check_not_closed(viewer.event)
   if saved.times.left_at is not none {
     fail calls.invalid("Your team has already left, so it can't be withdrawn.")
+  }
+
+  if db.rulings.has((event_id, viewer.id)) {
+    fail calls.invalid("There has been a ruling on your team, so it can't be withdrawn.")
   }
 
   seen.check_unchanged(saved.entry)
