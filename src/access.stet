@@ -200,13 +200,6 @@ fn posted_word(db: State, event_id: Str, number: CheckpointNumber) -> Word {
 
 // ## Rulings
 
-// A user's role is from when their request began, and they may have been demoted since.
-pub fn check_still_organizer(tx: Tx, user: User) {
-  if tx.members.get(user.id) is some(account) and account.role < Role.organizer.rank() {
-    fail calls.forbidden("Only an organizer can do that.")
-  }
-}
-
 // Which checkpoints are void is no secret.
 pub fn void_checkpoints(db: State, viewer: Viewer) -> List<CheckpointNumber> {
   claim result == on_record.void(db, viewer.event_id)

@@ -1,20 +1,22 @@
 import calls { Edit, Seen }
 import server/access_test { Customer }
-import server/scenarios { TestClient, anonymous }
+import server/scenarios { Reply, TestClient, anonymous }
 import server/two_worlds
+import ../share/decisions { Reason }
 import ../share/entrant { Entry }
 import ./account { joined, signed_in }
 import ./courses { ValleyForm }
 import ./desk
 import ./fixtures {
-  correction, drafted, entered, leaves, returns, rewording_sty_head, sheet_of, timing_of, underway,
-  walked,
+  allowing, correction, crediting, disqualifying, drafted, entered, finished, id_of_team, revoking,
+  rule, leaves, returns, rewording_sty_head, sheet_of, timing_of, underway, walked,
 }
 import ./main { play }
 import ./people { id_of, invited }
 import ./sheets
 import ./teams
 import ./results
+import ./rulings
 
 // This fails if a user can see or change what's another's, or use what's only for staff. It finds
 // each export by itself, so only what's meant to be shared is listed.
@@ -139,6 +141,70 @@ test "a captain who is made an organizer can't tell what a word or a rival's she
   })
 }
 
+test "before the close, no rival or marshal can tell that there's a ruling on a team"
+    with scenarios {
+  set_time_limit(5m)
+  two_worlds.run(play, worlds => {
+    (event, (otto, _), (mia, _)) =
+      (underway(), invited("otto", :organizer), invited("mia", :marshal))
+    _ = finished(event, "Goats", 2h, "- - - - slat")
+    (hares, goats_id) = (finished(event, "Hares", 2h, "bracken"), id_of_team(event, "Goats"))
+    voles = entered(event, "di", "Voles")
+    on_goats = [
+      allowing(event, "Goats", 5),
+      crediting(event, "Goats", 20),
+      disqualifying(event, "Goats"),
+    ]
+
+    // A new id shows how many changes have been saved, so the second world saves as many.
+    _ = worlds.secretly_either(
+      owner: otto,
+      outsiders: [copy hares, copy voles, copy mia, anonymous()],
+      () => on_goats.map(call => otto.post_call(call))[2],
+      () => on_goats.map(_ => otto.post_call(rewording_sty_head(event, "slate")))[2],
+    )
+
+    // The numbers that these get would tell how many came before.
+    otto.send(Server.rulings.void(event, 2, "Stolen"))
+    otto.send(crediting(event, "Hares", 5))
+
+    // If these weren't refused first, they'd say whether there's such a ruling.
+    for outsider in [hares, copy mia] {
+      _ = outsider.post_call(Server.rulings.revoke(event, goats_id, 1, "Why"))
+      _ = outsider.post_call(Server.results.of_team(event, goats_id))
+    }
+
+    // A ruling on one team doesn't hold another to its entry.
+    entry = Entry { name: "Voles" }
+    _ = voles.send(Server.teams.update(event, Edit.of(entry, entry)))
+    voles.send(Server.teams.withdraw(event, Seen.of(entry)))
+
+    time_another_team(event, mia)
+  })
+}
+
+test "before the close, no team or marshal can tell what a reason is" with scenarios {
+  set_time_limit(5m)
+  two_worlds.run(play, worlds => {
+    (olga, event) = (signed_in("admin"), underway())
+    (goats, (mia, _)) = (finished(event, "Goats", 2h, "- - - - slat"), invited("mia", :marshal))
+    _ = worlds.secretly_either(
+      owner: olga,
+      outsiders: [goats, copy mia, anonymous()],
+      () => rule_each_way(event, "The sign said slate"),
+      () => rule_each_way(event, "The sign said shale"),
+    )
+
+    time_another_team(event, mia)
+  })
+}
+
+fn rule_each_way(event: Str, reason: Reason) -> Reply {
+  rule(allowing(event, "Goats", 5, reason))
+  for number in [1, 2] { rule(Server.rulings.void(event, number, reason)) }
+  signed_in("admin").post_call(revoking(event, 2, reason))
+}
+
 // two_worlds can't make up these calls, since each needs what the marshal saw.
 fn time_another_team(event: Str, marshal: TestClient) {
   _ = entered(event, "cy", "Stoats")
@@ -178,16 +244,19 @@ fn set_up_users(name: Str) -> Customer {
   expect signed_out.post("/_calls/sign_out", "").status() == 204
   ((clerk, _), (leaver, leaver_id)) =
     (invited("clerk-{name}", :marshal), invited("left-{name}", :marshal))
-  (finished, waiting) = (underway(), underway())
-  user.send(Server.teams.enter(finished, Entry { name }))
+  (walked_in, waiting) = (underway(), underway())
+  user.send(Server.teams.enter(walked_in, Entry { name }))
   user.send(Server.teams.enter(waiting, Entry { name }))
-  leaves(finished, name)
-  returns(finished, name)
-  admin.send(Server.desk.give_more_time(finished, timing_of(finished, name)))
-  user.send(Server.sheets.hand_in(finished, sheet_of("bracken {name}")))
-  _ = admin.send(correction(finished, timing_of(finished, name), Clock.now() - 2h, Clock.now()))
+  _ = user.send(Server.teams.update(waiting, Edit.of(Entry { name }, Entry { name })))
+  leaves(walked_in, name)
+  returns(walked_in, name)
+  admin.send(Server.desk.give_more_time(walked_in, timing_of(walked_in, name)))
+  user.send(Server.sheets.hand_in(walked_in, sheet_of("bracken {name}")))
+  _ = admin.send(correction(walked_in, timing_of(walked_in, name), Clock.now() - 2h, Clock.now()))
   _ = underway()  // This one is left for the test to enter a team in.
   change_a_draft(admin, name)
+  admin.send(Server.rulings.allow(walked_in, id_of(admin, name), 2, "For {name}"))
+  admin.send(Server.rulings.revoke(walked_in, id_of(admin, name), 1, "Not for {name}"))
   admin.send(Server.people.invite("guest-{name}", "guest-{name}@example.com", :hiker))
   admin.send(Server.people.withdraw(id_of(admin, "guest-{name}")))
 

@@ -1,7 +1,7 @@
 // The event that the scenes share.
 import calls { Edit, ExportCall, Seen }
 import time
-import server/scenarios { TestClient }
+import server/scenarios { TestClient, wait }
 import ../share/announcement { Details, HandInMinutes, Minutes, Terms }
 import ../share/course { CheckpointNumber }
 import ../share/decisions { Reason }
@@ -173,6 +173,12 @@ pub fn sheet_of(typed: Str) -> Sheet {
   }
 
   sheet
+}
+
+// Waits for a new second and returns it, so that a call that's sent next is stamped with it.
+pub fn next_second() -> Moment {
+  wait(Clock.now().round_down(1s) + 1s - Clock.now())
+  Clock.now().round_down(1s)
 }
 
 // Has the organizer make or revoke a ruling.

@@ -278,14 +278,9 @@ fn is_back_or_has_no_sheet(db: State, key: (Text, Text)) -> Bool {
 
 // ## Rulings
 
-// `tx.role` is from when the request began, so this goes by the account too.
 pub fn ruled_by_organizer(before: State, after: State, tx: Tx) -> Bool {
   after.rulings.all_changes(before.rulings, (key, _, _) => {
-    is_demoted =
-      tx.members.get(tx.user_id) is some(account) and account.role < Role.organizer.rank()
-    is_impartial(before, tx, :organizer, key.0)
-      and not is_demoted
-      and phase_of(before, key.0) == :underway
+    is_impartial(before, tx, :organizer, key.0) and phase_of(before, key.0) == :underway
   })
 }
 

@@ -1,6 +1,6 @@
 // Making and revoking rulings, and the record of them.
 import calls
-import server/backend { Tx, User }
+import server/backend { Now, User }
 import server/private_rows { Private }
 import ../share/announcement { Minutes }
 import ../share/course { CheckpointNumber }
@@ -60,27 +60,27 @@ fn shown(db: State, viewer: Viewer, stored: Private<Note>) -> ShownNote {
 
 export mutation void(
   user: User,
+  now: Now,
   edit db: State,
-  edit tx: Tx,
   event_id: Text,
   number: CheckpointNumber,
   reason: Reason,
 ) {
-  viewer = referee(db, tx, user, event_id)
+  viewer = referee(db, user, event_id)
   check_can_score(db, viewer, number)
-  record(edit db, viewer, whole_course, :void(number), signed(viewer, tx.now, reason))
+  record(edit db, viewer, whole_course, :void(number), signed(viewer, now, reason))
 }
 
 export mutation allow(
   user: User,
+  now: Now,
   edit db: State,
-  edit tx: Tx,
   event_id: Text,
   team_id: Text,
   number: CheckpointNumber,
   reason: Reason,
 ) {
-  viewer = referee(db, tx, user, event_id)
+  viewer = referee(db, user, event_id)
   team = access.team_by_id(db, viewer, team_id).label()
   check_can_score(db, viewer, number)
   (_, found) = access.marked_sheet(db, viewer, team_id)
@@ -93,44 +93,43 @@ export mutation allow(
     fail calls.invalid("Checkpoint {number} is already allowed for {team.text()}.")
   }
 
-  record(edit db, viewer, team_id, :allow(number), signed(viewer, tx.now, reason))
+  record(edit db, viewer, team_id, :allow(number), signed(viewer, now, reason))
 }
 
 export mutation credit(
   user: User,
+  now: Now,
   edit db: State,
-  edit tx: Tx,
   event_id: Text,
   team_id: Text,
   minutes: Minutes,
   reason: Reason,
 ) {
-  viewer = referee(db, tx, user, event_id)
+  viewer = referee(db, user, event_id)
   team = access.team_by_id(db, viewer, team_id)
   if team.times.returned_at is none { fail calls.invalid("{team.label().text()} isn't back yet.") }
-  record(edit db, viewer, team_id, :credit(minutes), signed(viewer, tx.now, reason))
+  record(edit db, viewer, team_id, :credit(minutes), signed(viewer, now, reason))
 }
 
 export mutation disqualify(
   user: User,
+  now: Now,
   edit db: State,
-  edit tx: Tx,
   event_id: Text,
   team_id: Text,
   reason: Reason,
 ) {
-  viewer = referee(db, tx, user, event_id)
+  viewer = referee(db, user, event_id)
   team = access.team_by_id(db, viewer, team_id).label()
   if access.rulings_on(db, viewer, team_id).has(:disqualify) {
     fail calls.invalid("{team.text()} is already disqualified.")
   }
 
-  record(edit db, viewer, team_id, :disqualify, signed(viewer, tx.now, reason))
+  record(edit db, viewer, team_id, :disqualify, signed(viewer, now, reason))
 }
 
-fn referee(db: State, tx: Tx, user: User, event_id: Str) -> Viewer {
+fn referee(db: State, user: User, event_id: Str) -> Viewer {
   viewer = access.organizer(db, user, event_id)
-  access.check_still_organizer(tx, user)
   phases.check_underway(viewer.event)
   viewer
 }
@@ -161,14 +160,14 @@ fn record(edit db: State, viewer: Viewer, subject: Str, decision: Decision, made
 
 export mutation revoke(
   user: User,
+  now: Now,
   edit db: State,
-  edit tx: Tx,
   event_id: Text,
   subject: Text,
   number: Size,
   reason: Reason,
 ) {
-  viewer = referee(db, tx, user, event_id)
+  viewer = referee(db, user, event_id)
   var rulings = saved(db, viewer, subject)
   at = rulings.find_where(it => it.number == number)
     else fail calls.not_found("There's no such ruling.")
@@ -176,6 +175,6 @@ export mutation revoke(
     fail calls.invalid("Ruling {number} has already been revoked.")
   }
 
-  rulings[at].revoked = signed(viewer, tx.now, reason)
+  rulings[at].revoked = signed(viewer, now, reason)
   db.rulings.put((event_id, subject), rulings)
 }

@@ -8,7 +8,7 @@ import ./courses
 import ./desk
 import ./fixtures {
   allowing, correction, crediting, disqualifying, entered, id_of_team, timing_of, finished, leaves,
-  record_of, returns, revoking, rewording_sty_head, rule, sheet_of, underway, walked,
+  next_second, record_of, returns, revoking, rewording_sty_head, rule, sheet_of, underway, walked,
 }
 import ./main { play }
 import ./people { invited }
@@ -289,9 +289,10 @@ test "a ruling is revoked once, stays on the record, and can be made afresh" {
   play(() => {
     (event, (otto, _)) = (underway(), invited("otto", :organizer))
     _ = finished(event, "Goats", 2h, "- - raven")
-    made_at = Clock.now().round_down(1s)
+    made_at = next_second()
     rule(Server.rulings.void(event, 3, "Stolen"))
     wait(5m)
+    revoked_at = next_second()
     otto.send(revoking(event, 1, "Found in the bracken"))
     expect refusal(revoking(event, 1)) == "Ruling 1 has already been revoked."
     expect refusal(Server.rulings.revoke(event, whole_course, 2, "Why"))
@@ -303,7 +304,7 @@ test "a ruling is revoked once, stays on the record, and can be made afresh" {
         team: none,
         decision: :void(3),
         made: ShownNote { reason: "Stolen", author: "Organizer", at: made_at },
-        revoked: ShownNote { reason: "Found in the bracken", author: "otto", at: made_at + 5m },
+        revoked: ShownNote { reason: "Found in the bracken", author: "otto", at: revoked_at },
       },
     ]
 

@@ -11,7 +11,7 @@ import ../share/course { Checkpoint, CheckpointNumber, Course, Valley }
 import ../share/entrant { Entry, Times }
 import ./account { joined, signed_in }
 import ./desk
-import ./fixtures { correction, sheet_of, timing_of }
+import ./fixtures { correction, record_of, sheet_of, timing_of }
 import ./main { play }
 import ./results
 import ./state { Submission, UserName }
@@ -103,8 +103,9 @@ test "a closed event with look-alike names starts, with a number for each team a
       expect olga.send(Server.desk.list("e")).map(it => (it.timing.number, it.timing.entry.name))
         == [(1, "Bog Trotters"), (2, "Bog  Trotters")]
       standings = olga.send(Server.results.show("e"))?.standings else never
-      expect standings.map(it => (it.finish.team_id, it.finish.score.total))
-        == [("ann", 130), ("bo", 126)]
+      expect standings.map(it => (it.place, it.finish.team_id, it.finish.score.total))
+        == [(1, "ann", 130), (2, "bo", 126)]
+      expect record_of("e").is_empty()
     }
   })
 }
