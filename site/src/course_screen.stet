@@ -1,5 +1,6 @@
 // An event's first screen has its course, which an organizer can change there.
 import icons { Icon }
+import ../../share/decisions
 import ../../share/scoring
 import ../../src/courses
 import ../../src/events
@@ -33,7 +34,9 @@ view CourseScreen(event_id: Text) at "/events/{event_id}" in Shell {
     <hgroup>
       <h2>"The course"</h2>
       size = @shown.course.checkpoints.size.with_noun("checkpoint", "checkpoints")
-      <p>"{size}, worth {wording.points(scoring.best_total(@shown.course))} with every bonus"</p>
+      void = if @shown.void.is_empty() { "" } else { "{@shown.void.size} void, " }
+      best = scoring.best_total(decisions.course_left(@shown.course, @shown.void))
+      <p>"{size}, {void}worth {wording.points(best)} with every bonus"</p>
     </hgroup>
     if @overview.may_set_course {
       <button class="screen-only" on.click={@is_adding = true}>

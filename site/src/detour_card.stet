@@ -1,6 +1,7 @@
 // Says whether a team's last detour paid off, and lets them weigh up any other.
 import ../../share/announcement { Minutes }
 import ../../share/course { CheckpointNumber, Course }
+import ../../share/decisions
 import ../../share/detours { Detour, Verdict }
 import ../../src/sheets { Breakdown }
 import ./layout { Field }
@@ -19,15 +20,18 @@ pub view DetourCard(breakdown: Breakdown) {
       <div class="pair" data-never-store="">
         <label>
           "Last checkpoint"
-          <select value={edit @number}><CheckpointOptions course={breakdown.course}/></select>
+          <select value={edit @number}>
+            <CheckpointOptions course={breakdown.course} void={breakdown.void}/>
+          </select>
         </label>
         <Field label="Minutes that it added" type="number" min="1" value={edit @minutes}/>
       </div>
     </div>
     if @number is some(number) and @minutes is some(minutes) {
-      Breakdown { course, terms, found, time_out, .. } = breakdown
+      Breakdown { terms, counted, time_taken, .. } = breakdown
+      course = decisions.course_left(breakdown.course, breakdown.void)
       <VerdictPanel
-        verdict={detours.weigh(Detour { number, minutes }, course, terms, found, time_out)}
+        verdict={detours.weigh(Detour { number, minutes }, course, terms, counted, time_taken)}
       />
     } else {
       <p class="empty">"Choose a checkpoint, and say roughly how many minutes it added."</p>
@@ -35,10 +39,11 @@ pub view DetourCard(breakdown: Breakdown) {
   </div>
 }
 
-pub view CheckpointOptions(course: Course) {
+pub view CheckpointOptions(course: Course, void: List<CheckpointNumber>) {
   <option value="">"Not chosen"</option>
   for checkpoint in course.checkpoints {
-    <option value={checkpoint.number}>"{checkpoint.number}. {checkpoint.name}"</option>
+    mark = if void.has(checkpoint.number) { " (void)" } else { "" }
+    <option value={checkpoint.number}>"{checkpoint.number}.{mark} {checkpoint.name}"</option>
   }
 }
 

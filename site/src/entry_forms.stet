@@ -48,7 +48,7 @@ pub view TeamHeading(listing: Listing, team: OwnTeam) {
       <h2><TeamName number={team.number} name={team.entry.name}/></h2><p>{team.entry.members}</p>
     </hgroup>
     if listing.phase is not :closed and team.times.left_at is none {
-      <button on.click={await withdraw()}>"Withdraw"</button>
+      if team.rulings.is_empty() { <button on.click={await withdraw()}>"Withdraw"</button> }
       <button on.click={@is_editing = true}>"Edit team"</button>
     }
   </header>

@@ -4,9 +4,10 @@ import icons { Icon }
 import extra/data_table
 import ../../share/scoring { Score }
 import ../../src/events
-import ../../src/results { Standing }
+import ../../src/results { Disqualified, Standing }
 import ./event_header { EventHeader }
 import ./layout { Shell }
+import ./ruling_marks { TeamRulings }
 import ./score_card { ScoreCard }
 import ./team_name { TeamName }
 import ./wording
@@ -24,12 +25,20 @@ view ResultsScreen(event_id: Text) at "/events/{event_id}/results" in Shell {
         "These are provisional. Only organizers can see them until the event closes."
       </p>
     }
-    <Standings event_id={event_id} standings={shown.standings}/>
+    empty = if shown.disqualified.any(it => it.has_sheet) {
+      "No team has a place."
+    } else {
+      "No sheet has been handed in."
+    }
+    <Standings event_id={event_id} standings={shown.standings} empty={empty}/>
     if not shown.unplaced.is_empty() {
       <p class="row muted unplaced">
         "No sheet from"
         for team in shown.unplaced { " "<TeamName number={team.number} name={team.name}/> }
       </p>
+    }
+    if not shown.disqualified.is_empty() {
+      <DisqualifiedTeams event_id={event_id} teams={shown.disqualified}/>
     }
   } else {
     <div class="empty">
@@ -37,6 +46,23 @@ view ResultsScreen(event_id: Text) at "/events/{event_id}/results" in Shell {
       <p>"The standings, the sheets and the words will be here when the event closes."</p>
     </div>
   }
+}
+
+view DisqualifiedTeams(event_id: Text, teams: List<Disqualified>) {
+  <p class="row muted disqualified">
+    "Disqualified"
+    for listed in teams {
+      Disqualified { team_id, team, has_sheet } = listed
+      " "
+      if has_sheet {
+        <a href="/events/{event_id}/results/{team_id}">
+          <TeamName number={team.number} name={team.name}/>
+        </a>
+      } else {
+        <TeamName number={team.number} name={team.name}/>
+      }
+    }
+  </p>
 }
 
 view Podium(standings: List<Standing>) {
@@ -83,7 +109,7 @@ fn Row.new(standing: Standing) -> Row {
   }
 }
 
-view Standings(event_id: Text, standings: List<Standing>) {
+view Standings(event_id: Text, standings: List<Standing>, empty: Text) {
   live columns = [
     data_table.column("name", "Team", cell_class: "wrap", also_shows: ["number"]),
     data_table.column("time_taken", "Time taken", numeric: true),
@@ -95,7 +121,7 @@ view Standings(event_id: Text, standings: List<Standing>) {
   live rows = standings.map(standing => Row(standing))
   live table = data_table.table(@rows, row => row.id, @columns)
 
-  <data_table.DataTable table={@table} label="Standings" empty="No sheet has been handed in.">
+  <data_table.DataTable table={@table} label="Standings" empty={empty}>
     view cell(row, field) {
       match field {
         "name" => <a class="row-link" href="/events/{event_id}/results/{row.id}">
@@ -128,5 +154,6 @@ view BreakdownScreen(
       <Icon name={icons.arrow_left}/>"All teams"
     </a>
   </header>
+  <TeamRulings rulings={@breakdown.rulings}/>
   <ScoreCard breakdown={@breakdown}/>
 }

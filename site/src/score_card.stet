@@ -1,9 +1,11 @@
 // A team's score, and where each point came from.
 import icons { Icon }
 import ../../share/course { Checkpoint, Valley }
+import ../../share/decisions
 import ../../share/scoring
 import ../../src/sheets { Breakdown }
 import ./detour_card { DetourCard }
+import ./ruling_marks { VoidBadge }
 import ./wording
 
 pub view ScoreCard(breakdown: Breakdown) {
@@ -15,19 +17,21 @@ pub view ScoreCard(breakdown: Breakdown) {
 }
 
 view Sum(breakdown: Breakdown) {
-  Breakdown { score, course, found, times, terms, time_out, .. } = breakdown
-  complete = course.valleys.count(valley => scoring.is_complete(course, valley, found))
+  Breakdown { score, counted, times, terms, time_out, time_taken, .. } = breakdown
+  course = decisions.course_left(breakdown.course, breakdown.void)
+  complete = course.valleys.count(valley => scoring.is_complete(course, valley, counted))
+  possible = course.valleys.count(valley => not course.checkpoints_in(valley).is_empty())
 
   <dl class="stats">
     <div>
       <dt>"Checkpoints"</dt>
       <dd>"{score.points}"</dd>
-      <dd>"{found.size} of {course.checkpoints.size} proved"</dd>
+      <dd>"{counted.size} of {course.checkpoints.size} proved"</dd>
     </div>
     <div>
       <dt>"Valley bonuses"</dt>
       <dd>{wording.signed(score.bonus)}</dd>
-      <dd>"{complete} of {course.valleys.size} complete"</dd>
+      <dd>"{complete} of {possible} complete"</dd>
     </div>
     <div>
       <dt>"Late penalty"</dt>
@@ -54,18 +58,27 @@ view Sum(breakdown: Breakdown) {
   </dl>
 
   (left, back) = (wording.time_of_day(times.left_at), wording.time_of_day(times.returned_at))
+  credit = decisions.minutes_credited(breakdown.rulings)
 
-  <p class="muted">"Out for {wording.stopwatch(time_out)}, from {left} to {back}."</p>
+  <p class="muted">
+    "Out for {wording.stopwatch(time_out)}, from {left} to {back}."
+    if credit > 0 {
+      " Less a credit of {wording.minutes(credit)}, the time taken is {wording.stopwatch(time_taken)}."
+    }
+  </p>
 }
 
 view MarkedValley(breakdown: Breakdown, valley: Valley) {
   live checkpoints = breakdown.course.checkpoints_in(valley)
-  live missing = @checkpoints.count(checkpoint => not breakdown.found.has(checkpoint.number))
+  live needed = @checkpoints.filter(checkpoint => not breakdown.void.has(checkpoint.number))
+  live missing = @needed.count(checkpoint => not breakdown.counted.has(checkpoint.number))
 
   <div class="card marked">
     <div class="row">
       <h3>{valley.name}</h3>
-      if @missing == 0 {
+      if @needed.is_empty() {
+        <span class="badge">"All void, no bonus"</span>
+      } else if @missing == 0 {
         <span class="badge success">"Complete, +{valley.bonus}"</span>
       } else if valley.bonus > 0 {
         <span class="badge">"{@missing} short of +{valley.bonus}"</span>
@@ -81,13 +94,24 @@ view MarkedValley(breakdown: Breakdown, valley: Valley) {
 
 view MarkedLine(breakdown: Breakdown, checkpoint: Checkpoint) {
   live is_found = breakdown.found.has(checkpoint.number)
+  live is_void = breakdown.void.has(checkpoint.number)
+  live is_counted = breakdown.counted.has(checkpoint.number)
+  live is_allowed = @is_counted and breakdown.rulings.has(:allow(checkpoint.number))
 
   <li>
-    <span class="marker" class.punched={@is_found}>"{checkpoint.number}"</span>
+    <span class="marker" class.punched={@is_counted}>"{checkpoint.number}"</span>
     <div class="place">
       {checkpoint.name}
+      if @is_void { " "<VoidBadge/> }
       match breakdown.sheet.words.get(checkpoint.number) {
+        none if @is_allowed => <small class="success">
+          <Icon name={icons.gavel}/>"Left blank, and allowed"
+        </small>
         none => <small>"Left blank"</small>
+        some(typed) if @is_void => <small>"“{typed}” doesn't count"</small>
+        some(typed) if @is_allowed => <small class="success">
+          <Icon name={icons.gavel}/>"“{typed}” was allowed"
+        </small>
         some(typed) if @is_found => <small class="success">
           <Icon name={icons.check}/>"“{typed}” is right"
         </small>
@@ -99,8 +123,8 @@ view MarkedLine(breakdown: Breakdown, checkpoint: Checkpoint) {
         <small>"The sign said " <span class="word">{word}</span></small>
       }
     </div>
-    <b class="earned" class.muted={not @is_found}>
-      if @is_found { "+{checkpoint.points}" } else { "0" }
+    <b class="earned" class.muted={not @is_counted}>
+      if @is_counted { "+{checkpoint.points}" } else { "0" }
     </b>
   </li>
 }

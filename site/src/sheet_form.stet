@@ -10,6 +10,7 @@ import ../../src/sheets
 import ../../src/words { Answer, Sheet }
 import ./detour_card { CheckpointOptions }
 import ./layout { Field }
+import ./ruling_marks { VoidBadge }
 
 data Line { key number: CheckpointNumber, word: Answer = "" }
 data Typed { lines: List<Line>, last: CheckpointNumber? = none, minutes: Minutes? = none }
@@ -28,7 +29,7 @@ fn Typed.detour(self) -> Detour? {
   Detour { number, minutes }
 }
 
-pub view SheetForm(event_id: Text, course: Course) {
+pub view SheetForm(event_id: Text, course: Course, void: List<CheckpointNumber>) {
   // allow(unchecked-edit): This starts blank, and a sheet never replaces a saved one.
   var draft = Draft.of(Typed { lines: course.checkpoints.map(it => Line { number: it.number }) })
   live filled = @draft.lines.count(line => not line.word.text().is_blank())
@@ -60,7 +61,11 @@ pub view SheetForm(event_id: Text, course: Course) {
           in_valley = course.checkpoints_in(valley)
           for i, line in @draft.lines {
             checkpoint = in_valley.first_where(it => it.number == line.number.value()) else continue
-            <WordField checkpoint={checkpoint} word={edit @draft.lines[i].word}/>
+            <WordField
+              checkpoint={checkpoint}
+              is_void={void.has(checkpoint.number)}
+              word={edit @draft.lines[i].word}
+            />
           }
         </div>
       }
@@ -75,7 +80,7 @@ pub view SheetForm(event_id: Text, course: Course) {
       <div class="pair short-form">
         <label>
           "Last checkpoint"
-          <select value={edit @draft.last}><CheckpointOptions course={course}/></select>
+          <select value={edit @draft.last}><CheckpointOptions course={course} void={void}/></select>
         </label>
         <Field label="Minutes that it added" inputmode="numeric" value={edit @draft.minutes}/>
       </div>
@@ -88,12 +93,15 @@ pub view SheetForm(event_id: Text, course: Course) {
 }
 
 // A phone mustn't "correct" a word, or offer it to the next team that borrows it.
-view WordField(checkpoint: Checkpoint, edit word: Draft<Answer>) {
+view WordField(checkpoint: Checkpoint, is_void: Bool, edit word: Draft<Answer>) {
   <div class="word-field">
     <span class="marker">"{checkpoint.number}"</span>
     <div>
       <label>
-        {checkpoint.name}
+        <span>
+          {checkpoint.name}
+          if is_void { " "<VoidBadge/> }
+        </span>
         <input
           value={edit @word}
           autocomplete="off"

@@ -6,6 +6,7 @@ import ../../src/teams
 import ./entry_forms { EntryForm, TeamHeading }
 import ./event_header { EventHeader }
 import ./layout { Shell }
+import ./ruling_marks { TeamRulings }
 import ./score_card { ScoreCard }
 import ./sheet_form { SheetForm }
 import ./team_clock { SheetClock, TeamClock }
@@ -18,13 +19,14 @@ view TeamScreen(event_id: Text) at "/events/{event_id}/team" in Shell {
   <EventHeader overview={@overview}/>
   if @mine.team is some(team) {
     <TeamHeading listing={@overview.listing} team={team}/>
+    <TeamRulings rulings={team.rulings}/>
     if @mine.breakdown is some(breakdown) {
       <ScoreCard breakdown={breakdown}/>
     } else if @overview.listing.phase is :closed {
       <p class="empty">"The event closed before your sheet was in, so your team has no score."</p>
     } else if team.sheet_due_at is some(due_at) {
       <SheetClock due_at={due_at}/>
-      <SheetForm event_id={event_id} course={@shown.course}/>
+      <SheetForm event_id={event_id} course={@shown.course} void={@shown.void}/>
     } else {
       <TeamClock times={team.times} terms={@overview.listing.details.terms}/>
     }

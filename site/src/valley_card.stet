@@ -5,6 +5,7 @@ import ../../src/courses { ShownCourse }
 import ../../src/events { Overview }
 import ../../src/words { Word }
 import ./course_forms { EditCheckpointDialog, EditValleyDialog, NewCheckpointDialog }
+import ./ruling_marks { VoidBadge }
 
 pub view ValleyCard(overview: Overview, shown: ShownCourse, valley: Valley) {
   live event_id = overview.listing.id
@@ -15,7 +16,9 @@ pub view ValleyCard(overview: Overview, shown: ShownCourse, valley: Valley) {
   <div class="card valley">
     <div class="row">
       <h3>{valley.name}</h3>
-      if valley.bonus > 0 {
+      if not @checkpoints.is_empty() and @checkpoints.all(it => shown.void.has(it.number)) {
+        <span class="badge">"All void, no bonus"</span>
+      } else if valley.bonus > 0 {
         <span class="badge primary">"+{valley.bonus} for the set"</span>
       }
       if overview.may_set_course {
@@ -28,6 +31,7 @@ pub view ValleyCard(overview: Overview, shown: ShownCourse, valley: Valley) {
         <CheckpointRow
           overview={overview}
           checkpoint={checkpoint}
+          is_void={shown.void.has(checkpoint.number)}
           word={shown.words.get(checkpoint.number)}
         />
       }
@@ -50,7 +54,7 @@ pub view ValleyCard(overview: Overview, shown: ShownCourse, valley: Valley) {
   </div>
 }
 
-view CheckpointRow(overview: Overview, checkpoint: Checkpoint, word: Word?) {
+view CheckpointRow(overview: Overview, checkpoint: Checkpoint, is_void: Bool, word: Word?) {
   var is_editing = false
 
   <li>
@@ -60,7 +64,11 @@ view CheckpointRow(overview: Overview, checkpoint: Checkpoint, word: Word?) {
       <small>{checkpoint.clue}</small>
       if word is some(posted) { <span class="word">{posted}</span> }
     </div>
-    <b class="worth">"{checkpoint.points}"<span class="muted">" pts"</span></b>
+    if is_void {
+      <VoidBadge/>
+    } else {
+      <b class="worth">"{checkpoint.points}"<span class="muted">" pts"</span></b>
+    }
     if overview.may_edit and word is some(posted) {
       <EditButton name={checkpoint.name} on.click={@is_editing = true}/>
       if @is_editing {

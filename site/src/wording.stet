@@ -1,5 +1,6 @@
-// How the screens write points and times.
+// How the screens write points, times and rulings.
 import locale
+import ../../share/decisions { Decision }
 
 pub fn points(count: Int) -> Text { count.with_noun("point", "points") }
 
@@ -34,4 +35,13 @@ pub fn lateness(late_minutes: Int) -> Text {
 
 pub fn time_of_day(at: Moment?) -> Text {
   if at is some(moment) { locale.moment_time(moment, :medium) } else { "—" }
+}
+
+pub fn ruling(decision: Decision) -> Text {
+  match decision {
+    :void(number) => "Checkpoint {number} voided"
+    :allow(number) => "Checkpoint {number} allowed"
+    :credit(credited) => "{minutes(credited)} credited"
+    :disqualify => "Disqualified"
+  }
 }
