@@ -18,6 +18,7 @@ pub data Overview {
   role: Role,
   may_edit: Bool,
   may_set_course: Bool,
+  may_rule: Bool,
 }
 
 fn Listing.new(viewer: Viewer) -> Listing {
@@ -40,6 +41,7 @@ export query overview(user: User, db: State, event_id: Text) -> Overview {
     progress: phases.progress(db, viewer),
     may_edit: viewer.role is :organizer and viewer.event.phase is not :closed,
     may_set_course: viewer.role is :organizer and not viewer.event.phase.has_started(),
+    may_rule: viewer.role is :organizer and viewer.event.phase is :underway,
   }
 }
 

@@ -1,13 +1,14 @@
 // What the screens show of the rulings, and how an organizer makes one.
 import test_tabs { BrowserTab, css }
-import server/scenarios { becomes_true }
+import server/scenarios { becomes_true, wait }
 import ../share/detours { Detour }
 import ./account { signed_in }
 import ./fixtures {
-  allowing, crediting, disqualifying, entered, finished, leaves, move_on, returns, revoking, rule,
-  sheet_of, underway, walked,
+  allowing, crediting, disqualifying, entered, finished, leaves, move_on, next_second, record_of,
+  returns, revoking, rule, sheet_of, underway, walked,
 }
 import ./main { play }
+import ./people { invited }
 import ./rulings
 import ./sheets
 import ./words { Sheet }
@@ -151,5 +152,100 @@ test "a disqualified team sees that and its score, and the results list it once,
     expect newts.texts(css(".disqualified .team-name bdi")) == ["Newts", "Owls"]
     newts.click(css(".disqualified a"))
     expect newts.texts(css(".total dd"))[0] == "130" and newts.count(css(".in-force")) == 1
+  })
+}
+
+// ## The record
+
+fn choose_team(tab: BrowserTab, typed: Str, label: Str) {
+  tab.type("Team", typed)
+  tab.click(css("[role=option]", text: label))
+}
+
+test "an organizer makes each kind of ruling, and the record lists them oldest first" {
+  play(() => {
+    event = underway()
+    _ = (finished(event, "Goats", 2h, "- - - - slat"), entered(event, "bo", "Newts"))
+    tab = signed_in("admin").open_tab("/events/{event}")
+    tab.click("Rulings")
+    expect tab.is_visible("No ruling has been made.")
+
+    tab.click("Disqualify a team")
+    choose_team(tab, "new", "Team 2 (Newts)")
+    tab.type(css("[name=reason]"), "Took the bus")
+    tab.click("Disqualify it")
+
+    tab.click("Void a checkpoint")
+    tab.type("Checkpoint", "3. Black Sail Pass")
+    tab.type(css("[name=reason]"), " ")
+    tab.click("Void it")
+    expect tab.is_visible("Enter a reason of up to 200 characters.")
+    tab.type(css("[name=reason]"), "Stolen")
+    tab.click("Void it")
+
+    tab.click("Credit time")
+    choose_team(tab, "2", "Team 2 (Newts)")
+    tab.type("Minutes", "2881")
+    tab.type(css("[name=reason]"), "A casualty")
+    tab.click("Credit it")
+    expect tab.is_visible("Enter from 1 to 2,880 minutes.")
+    tab.type("Minutes", "75")
+    tab.click("Credit it")
+    expect tab.is_visible("Team 2 (Newts) isn't back yet.")
+    choose_team(tab, "1", "Team 1 (Goats)")
+    tab.click("Credit it")
+
+    tab.click("Allow a checkpoint")
+    choose_team(tab, "goat", "Team 1 (Goats)")
+    tab.type("Checkpoint", "5. Sty Head")
+    tab.type(css("[name=reason]"), "slat for slate")
+    tab.click("Allow it")
+
+    expect tab.texts(css(".ruling > b")) == [
+      "1. Disqualified",
+      "2. Checkpoint 3 voided",
+      "3. 1 h 15 min credited",
+      "4. Checkpoint 5 allowed",
+    ]
+    expect tab.texts(css(".ruling .team-name")) == ["Team 2 Newts", "Team 1 Goats", "Team 1 Goats"]
+    expect tab.texts(css(".note > bdi"))
+      == ["Took the bus", "Stolen", "A casualty", "slat for slate"]
+  })
+}
+
+test "a revoked ruling is marked, and a rival sees both reasons, names and times after the close" {
+  set_time_limit(2m)
+  play(() => {
+    (event, (otto, _)) = (underway(), invited("otto", :organizer))
+    goats = finished(event, "Goats", 2h, "- - - - slat").open_tab("/events/{event}/rulings")
+    hares = finished(event, "Hares", 2h, "bracken").open_tab("/events/{event}/rulings")
+    wait(Clock.now().round_down(1m) + 1m - Clock.now())
+    rule(allowing(event, "Goats", 5, "slat for slate"))
+    rule(Server.rulings.void(event, 3, "Stolen"))
+    for tab in [goats, hares] { expect_soon(tab, "Void checkpoints: 3.") }
+    expect goats.texts(css(".in-force"))[1..] == ["Rulings on this team: Checkpoint 5 allowed."]
+    expect hares.count(css(".in-force")) == 1 and hares.count(css("main button")) == 0
+
+    office = otto.open_tab("/events/{event}/rulings")
+    office.click("Revoke ruling 1")
+    office.type(css("[name=reason]"), "No photo")
+    wait(Clock.now().round_down(1m) + 1m - Clock.now())
+    office.click("Revoke it")
+    expect office.texts(css("td button")) == ["Revoke"]
+
+    move_on(event)
+    expect_soon(hares, "No photo")
+    expect hares.texts(css("td .badge")) == ["Revoked", "In force"]
+    expect hares.texts(css(".note > *"))[..6] == [
+      "slat for slate",
+      "Organizer",
+      "Mar 1, 2027, 9:01:00 AM",
+      "No photo",
+      "otto",
+      "Mar 1, 2027, 9:02:00 AM",
+    ]
+
+    office.reload()
+    expect not office.is_visible("Void a checkpoint") and office.count(css("td button")) == 0
   })
 }

@@ -10,6 +10,7 @@ import ./events_screen
 import ./people_screen
 import ./reset_screens
 import ./results_screen
+import ./rulings_screen
 import ./team_screen
 import ./welcome { Welcome }
 

@@ -49,5 +49,8 @@ view EventLinks(overview: Overview) {
     <a href="/events/{@id}/results" aria-current={if @section == "results" { "page" }}>
       "Results"
     </a>
+    <a href="/events/{@id}/rulings" aria-current={if @section == "rulings" { "page" }}>
+      "Rulings"
+    </a>
   </nav>
 }

@@ -1,0 +1,2 @@
+.revoked { color: var(--muted-foreground); text-decoration: line-through }
+.ruling, .note { padding-block: .3rem }
