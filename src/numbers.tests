@@ -7,7 +7,9 @@ import ../share/announcement { Name }
 import ../share/entrant { Entry, Label }
 import ./account { joined, signed_in }
 import ./desk
-import ./fixtures { entered, move_on, sheet_of, timing_of, underway, walked }
+import ./fixtures {
+  disqualifying, entered, move_on, revoking, rule, sheet_of, timing_of, underway, walked,
+}
 import ./main { play }
 import ./sheets
 import ./teams
@@ -118,6 +120,13 @@ test "each screen that names a team shows its number, which no name can disturb"
     expect_named(office, [first, second, third])
     office.click("Correct the times of Team 1 (Red Kites)")
     expect office.is_visible("The times of Team 1 (Red Kites)")
+
+    rule(disqualifying(event, copied))
+    office.visit("/events/{event}/results")
+    expect_named(office, [first, third, second])
+    office.click("Rulings")
+    expect_named(office, [second])
+    rule(revoking(event, 1))
 
     // These are the podium, the standings, and the teams with no sheet.
     move_on(event)

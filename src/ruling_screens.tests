@@ -90,7 +90,7 @@ test "a credit shows in the breakdown, the detour and the standings, and not at 
     goats = walked(event, "ann", "Goats", 3h + 24m + 30s)
     rule(crediting(event, "Goats", 20))
     tab = goats.open_tab("/events/{event}/team")
-    expect tab.texts(css(".in-force")) == ["Rulings on this team: 20 min credited."]
+    expect tab.texts(css(".in-force")) == ["Rulings on this team: Credit of 20 min."]
 
     typed = sheet_of("- dipper - - - - heather curlew")
     goats.send(Server.sheets.hand_in(event, Sheet {
@@ -204,12 +204,44 @@ test "an organizer makes each kind of ruling, and the record lists them oldest f
     expect tab.texts(css(".ruling > b")) == [
       "1. Disqualified",
       "2. Checkpoint 3 voided",
-      "3. 1 h 15 min credited",
+      "3. Credit of 1 h 15 min",
       "4. Checkpoint 5 allowed",
     ]
     expect tab.texts(css(".ruling .team-name")) == ["Team 2 Newts", "Team 1 Goats", "Team 1 Goats"]
     expect tab.texts(css(".note > bdi"))
       == ["Took the bus", "Stolen", "A casualty", "slat for slate"]
+  })
+}
+
+test "an organizer allows a checkpoint from a team's sheet, which nobody else is offered" {
+  play(() => {
+    event = underway()
+    _ = finished(event, "Hares", 2h, "bracken")
+    goats = finished(event, "Goats", 2h, "bracken dipper raven juniper slat arête")
+    rule(Server.rulings.void(event, 7, "Stolen"))
+    tab = signed_in("admin").open_tab("/events/{event}/results")
+    tab.click("1. Team 2 Goats")
+    expect tab.texts(css(".marked li:has(button) .marker")) == ["5", "8"]
+    expect goats.open_tab("/events/{event}/team").count(css(".marked button")) == 0
+
+    // The reason isn't kept on the device.
+    tab.click("Allow checkpoint 5")
+    tab.type(css("[name=reason]"), "slat for slate")
+    tab.reload()
+    tab.click("Allow checkpoint 5")
+    expect tab.value(css("[name=reason]")) == ""
+
+    expect tab.texts(css("dialog p"))[..2]
+      == ["Checkpoint 5, for Team 2 (Goats)", "They typed slat"]
+    tab.type(css("[name=reason]"), "slat for slate")
+    tab.click("Allow it")
+    expect tab.is_visible("“slat” was allowed") and tab.texts(css(".total dd"))[0] == "260"
+    expect tab.texts(css(".marked li:has(button) .marker")) == ["8"]
+    expect record_of(event)[1].team?.name == "Goats" and record_of(event)[1].decision == :allow(5)
+
+    move_on(event)
+    tab.reload()
+    expect tab.count(css(".marked button")) == 0
   })
 }
 

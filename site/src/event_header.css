@@ -9,4 +9,5 @@ nav a:hover, nav a[aria-current] { color: var(--foreground) }
 nav a[aria-current] { border-color: var(--flag) }
 
 @media (max-width: 56rem) { .banner { padding: 1.1rem 1.1rem 2.5rem; --ridge-height: 4rem } }
+@media (max-width: 28rem) { nav { justify-content: space-between; gap: .5rem } }
 @media print { .banner { padding: 0; border-radius: 0; background: none; color: black } }

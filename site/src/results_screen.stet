@@ -2,11 +2,14 @@
 import fields
 import icons { Icon }
 import extra/data_table
+import ../../share/course { CheckpointNumber }
+import ../../share/entrant { Label }
 import ../../share/scoring { Score }
 import ../../src/events
 import ../../src/results { Disqualified, Standing }
 import ./event_header { EventHeader }
 import ./layout { Shell }
+import ./ruling_forms { Missed, RulingDialog }
 import ./ruling_marks { TeamRulings }
 import ./score_card { ScoreCard }
 import ./team_name { TeamName }
@@ -143,6 +146,7 @@ view BreakdownScreen(
 ) at "/events/{event_id}/results/{team_id}" in Shell {
   live overview = await Server.events.overview(event_id)
   live breakdown = await Server.results.of_team(event_id, team_id)
+  var allowing: CheckpointNumber? = none
 
   <EventHeader overview={@overview}/>
   <header>
@@ -155,5 +159,18 @@ view BreakdownScreen(
     </a>
   </header>
   <TeamRulings rulings={@breakdown.rulings}/>
-  <ScoreCard breakdown={@breakdown}/>
+  <ScoreCard breakdown={@breakdown} may_allow={@overview.may_rule} on.allow={@allowing = value}/>
+  if @allowing is some(number) {
+    <RulingDialog
+      event_id={event_id}
+      kind={:allow}
+      given={Missed {
+        team_id,
+        team: Label { number: @breakdown.number, name: @breakdown.entry.name },
+        number,
+        typed: @breakdown.sheet.words.get(number),
+      }}
+      on.close={@allowing = none}
+    />
+  }
 }

@@ -18,14 +18,11 @@ pub table Kind | title: Str           | submit: Str     | effect: Str {
   disqualify   | "Disqualify a team"  | "Disqualify it" | "It will get no place, but can still be timed and hand in."
 }
 
-// The form asks for the team and the checkpoint, unless they're given.
-pub view RulingDialog(
-  event_id: Text,
-  kind: Kind,
-  team: (Text, Label)? = none,
-  number: CheckpointNumber? = none,
-  on.close,
-) {
+// A line of a team's sheet that didn't score.
+pub data Missed { team_id: Text, team: Label, number: CheckpointNumber, typed: Text? }
+
+// The form asks for the team and the checkpoint, unless they're `given` from a sheet.
+pub view RulingDialog(event_id: Text, kind: Kind, given: Missed? = none, on.close) {
   <FormDialog title={kind.title} on.close={on.close()}>
     // A reason may quote a word, and a team may use this device later.
     // allow(unchecked-edit): This adds a ruling, and replaces nothing.
@@ -42,21 +39,11 @@ pub view RulingDialog(
         on.close()
       }
     >
-      if team is some((id, label)) {
-        <p>
-          <b>
-            if number is some(given) { "Checkpoint {given}, for " } else { "For " }
-            {label.text()}
-          </b>
-        </p>
-        <input type="hidden" name="team_id" value={id}/>
-      } else if kind is not :void {
-        <TeamField event_id={event_id}/>
-      }
-      if number is some(given) {
-        <input type="hidden" name="number" value={given}/>
-      } else if kind is :void | :allow {
-        <CheckpointField event_id={event_id}/>
+      if given is some(missed) {
+        <MissedFields missed={missed}/>
+      } else {
+        if kind is not :void { <TeamField event_id={event_id}/> }
+        if kind is :void | :allow { <CheckpointField event_id={event_id}/> }
       }
       if kind is :credit {
         <Field label="Minutes" name="minutes" inputmode="numeric" required/>
@@ -66,6 +53,21 @@ pub view RulingDialog(
       <FormButtons submit={kind.submit} on.cancel={on.close()}/>
     </form>
   </FormDialog>
+}
+
+view MissedFields(missed: Missed) {
+  <div>
+    <p><b>"Checkpoint {missed.number}, for {missed.team.text()}"</b></p>
+    <p>
+      if missed.typed is some(typed) {
+        "They typed " <bdi class="word">{typed}</bdi>
+      } else {
+        "They left it blank."
+      }
+    </p>
+  </div>
+  <input type="hidden" name="team_id" value={missed.team_id}/>
+  <input type="hidden" name="number" value={missed.number}/>
 }
 
 view TeamField(event_id: Text) {
@@ -78,7 +80,7 @@ view TeamField(event_id: Text) {
 
   live matches = @options?.filter(it => text_search.contains(it.label, @typed))
 
-  <div>
+  <div class="team-field">
     <label>
       "Team"
       <combobox.SearchableSelect

@@ -1,2 +1,3 @@
 .revoked { color: var(--muted-foreground); text-decoration: line-through }
 .ruling, .note { padding-block: .3rem }
+.note bdi { overflow: clip }

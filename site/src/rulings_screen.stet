@@ -73,7 +73,7 @@ fn Row.new(listed: ListedRuling) -> Row {
 
 view Record(event_id: Text, record: List<ListedRuling>, may_revoke: Bool) {
   live columns = [
-    data_table.column("number", "Ruling", cell_class: "wrap", also_shows: ["ruling", "team"]),
+    data_table.column("ruling", "Ruling", cell_class: "wrap", also_shows: ["number", "team"]),
     data_table.column("reason", "Reason", cell_class: "wrap"),
     data_table.column("status", "Status", cell_class: "wrap"),
   ]
@@ -85,13 +85,13 @@ view Record(event_id: Text, record: List<ListedRuling>, may_revoke: Bool) {
     view cell(row, field) {
       listed = record.first_where(it => it.number == row.number) else return
       match field {
-        "number" => <div class="two-lines ruling">
+        "ruling" => <div class="two-lines ruling">
           <b class.revoked={listed.revoked is not none}>"{row.number}. {row.ruling}"</b>
           if listed.team is some(team) { <TeamName number={team.number} name={team.name}/> }
         </div>
         "reason" => <Note note={listed.made}/>
         else => {
-          <div class="row status-line">
+          <div class="row">
             <span class="badge" class.success={listed.revoked is none}>{row.status}</span>
             if may_revoke and listed.revoked is none {
               <button

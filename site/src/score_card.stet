@@ -1,6 +1,6 @@
 // A team's score, and where each point came from.
 import icons { Icon }
-import ../../share/course { Checkpoint, Valley }
+import ../../share/course { Checkpoint, CheckpointNumber, Valley }
 import ../../share/decisions
 import ../../share/scoring
 import ../../src/sheets { Breakdown }
@@ -8,11 +8,18 @@ import ./detour_card { DetourCard }
 import ./ruling_marks { VoidBadge }
 import ./wording
 
-pub view ScoreCard(breakdown: Breakdown) {
+pub view ScoreCard(breakdown: Breakdown, may_allow: Bool = false, on.allow: CheckpointNumber) {
   <Sum breakdown={breakdown}/>
   <DetourCard breakdown={breakdown}/>
   <div class="tiles">
-    for valley in breakdown.course.valleys { <MarkedValley breakdown={breakdown} valley={valley}/> }
+    for valley in breakdown.course.valleys {
+      <MarkedValley
+        breakdown={breakdown}
+        valley={valley}
+        may_allow={may_allow}
+        on.allow={on.allow(value)}
+      />
+    }
   </div>
 }
 
@@ -68,7 +75,12 @@ view Sum(breakdown: Breakdown) {
   </p>
 }
 
-view MarkedValley(breakdown: Breakdown, valley: Valley) {
+view MarkedValley(
+  breakdown: Breakdown,
+  valley: Valley,
+  may_allow: Bool,
+  on.allow: CheckpointNumber,
+) {
   live checkpoints = breakdown.course.checkpoints_in(valley)
   live needed = @checkpoints.filter(checkpoint => not breakdown.void.has(checkpoint.number))
   live missing = @needed.count(checkpoint => not breakdown.counted.has(checkpoint.number))
@@ -86,13 +98,18 @@ view MarkedValley(breakdown: Breakdown, valley: Valley) {
     </div>
     <ul class="list">
       for checkpoint in @checkpoints {
-        <MarkedLine breakdown={breakdown} checkpoint={checkpoint}/>
+        <MarkedLine
+          breakdown={breakdown}
+          checkpoint={checkpoint}
+          may_allow={may_allow}
+          on.allow={on.allow(checkpoint.number)}
+        />
       }
     </ul>
   </div>
 }
 
-view MarkedLine(breakdown: Breakdown, checkpoint: Checkpoint) {
+view MarkedLine(breakdown: Breakdown, checkpoint: Checkpoint, may_allow: Bool, on.allow) {
   live is_found = breakdown.found.has(checkpoint.number)
   live is_void = breakdown.void.has(checkpoint.number)
   live is_counted = breakdown.counted.has(checkpoint.number)
@@ -123,6 +140,15 @@ view MarkedLine(breakdown: Breakdown, checkpoint: Checkpoint) {
         <small>"The sign said " <span class="word">{word}</span></small>
       }
     </div>
+    if may_allow and not @is_counted and not @is_void {
+      <button
+        class="screen-only"
+        aria-label="Allow checkpoint {checkpoint.number}"
+        on.click={on.allow()}
+      >
+        "Allow"
+      </button>
+    }
     <b class="earned" class.muted={not @is_counted}>
       if @is_counted { "+{checkpoint.points}" } else { "0" }
     </b>

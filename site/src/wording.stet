@@ -41,7 +41,7 @@ pub fn ruling(decision: Decision) -> Text {
   match decision {
     :void(number) => "Checkpoint {number} voided"
     :allow(number) => "Checkpoint {number} allowed"
-    :credit(credited) => "{minutes(credited)} credited"
+    :credit(credited) => "Credit of {minutes(credited)}"
     :disqualify => "Disqualified"
   }
 }
