@@ -230,6 +230,7 @@ fn in_force(db: State, viewer: Viewer, subject: Str) -> List<Decision> {
 // A reason may quote a word, so this is none while those are a secret.
 pub fn visible_note(viewer: Viewer, stored: Private<Note>) -> Note? {
   claim result is none or viewer.role is :organizer or viewer.event.phase is :closed
+  claim if viewer.sees_everything() { result == on_record.note(viewer.event_id, stored) }
 
   if not viewer.sees_everything() { return none }
   stored.read(private_rows.read_as(viewer.event_id))

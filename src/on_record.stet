@@ -1,7 +1,7 @@
 // What the saved rows say, for claims to compare a reply with. None of this is built into the
 // server, and it finds each row for itself, so a slip in access.stet can't change it too.
 import server/backend { User }
-import server/private_rows
+import server/private_rows { Private }
 import ../share/course { CheckpointNumber, Course }
 import ../share/decisions { Decision }
 import ../share/entrant { Times }
@@ -9,7 +9,7 @@ import ../share/scoring
 import ./results { Finish }
 import ./roles { Role }
 import ./sheets { Breakdown }
-import ./state { Ruling, State, whole_course }
+import ./state { Note, Ruling, State, whole_course }
 import ./words { Sheet, Word }
 
 pub spec fn word(db: State, event_id: Str, number: Int) -> Word? {
@@ -146,6 +146,10 @@ pub spec fn void(db: State, event_id: Str) -> [CheckpointNumber] {
   decisions.voided(in_force(db, event_id, whole_course))
 }
 
+pub spec fn note(event_id: Str, stored: Private<Note>) -> Note? {
+  stored.read(private_rows.read_as(event_id))
+}
+
 // ## Breakdowns
 
 // Whether every part of `shown` but the correct words comes from that team's rows in that event.
@@ -170,8 +174,12 @@ pub spec fn is_breakdown(db: State, event_id: Str, team_id: Str, shown: Breakdow
 
 // ## Standings
 
+pub spec fn is_disqualified(db: State, event_id: Str, team_id: Str) -> Bool {
+  in_force(db, event_id, team_id).has(:disqualify)
+}
+
 pub spec fn is_placed(db: State, event_id: Str, team_id: Str) -> Bool {
-  sheet(db, event_id, team_id) is not none and not in_force(db, event_id, team_id).has(:disqualify)
+  sheet(db, event_id, team_id) is not none and not is_disqualified(db, event_id, team_id)
 }
 
 // Whether each team that has a sheet in and isn't disqualified is there just once, and no other is.

@@ -47,6 +47,14 @@ export query show(user: User, db: State, event_id: Text) -> Results? {
     on_record.are_the_finishes(db, event_id, shown.standings.map(it => it.finish))
   }
 
+  claim if succeeds and result is some(shown) {
+    every id: Text {
+      (any it in shown.disqualified { it.team_id == id })
+        == (db.teams.row((event_id, id)) is not none
+          and on_record.is_disqualified(db, event_id, id))
+    }
+  }
+
   viewer = access.viewer_of(db, user, event_id)
   if not viewer.sees_everything() { return none }
 
@@ -66,6 +74,8 @@ pub fn gather(db: State, viewer: Viewer, teams: [(Text, Team)]) -> List<Listed> 
 fn listing_of(db: State, viewer: Viewer, team_id: Str, team: Label) -> Listed {
   proved require db.events.row(viewer.event_id) == viewer.event and viewer.sees_everything()
   claim (result is :placed(_)) == on_record.is_placed(db, viewer.event_id, team_id)
+  claim (result is :disqualified(_)) == on_record.is_disqualified(db, viewer.event_id, team_id)
+  claim if result is :disqualified(it) { it.team_id == team_id }
   claim if result is :placed(it) {
     it.team_id == team_id and on_record.is_finish(db, viewer.event_id, it)
   }

@@ -2,8 +2,9 @@
 // States that differ only in such secrets. Nothing runs this code. Add each new export to it.
 import calls { Edit, Seen }
 import server/backend { Now, Tx, User }
-import ../share/announcement { Details }
+import ../share/announcement { Details, Minutes }
 import ../share/course { Checkpoint, CheckpointNumber, Course, Valley }
+import ../share/decisions { Reason }
 import ../share/entrant { Entry }
 import ./access { Viewer }
 import ./account
@@ -13,14 +14,17 @@ import ./events { Listing }
 import ./on_record
 import ./phases { Progress }
 import ./results
+import ./rulings
 import ./sheets
-import ./state { State }
+import ./state { State, whole_course }
 import ./teams
 import ./words { Sheet }
 
 // Whether two States are the same in all that the user is meant to know. In an event whose secrets
 // are kept from them, that's which teams have a sheet in, their own sheet, and which of its words
-// are right. The other sheets and the correct words can be anything.
+// are right. It's also which checkpoints are void, what's in force on their own team, and whether a
+// ruling has ever named it. The other sheets, the correct words, the reasons and the rest of the
+// record can be anything.
 spec fn look_alike(a: State, b: State, user: User) -> Bool {
   same_open_rows(a, b)
     and (every key: (Text, Text) {
@@ -35,6 +39,14 @@ spec fn look_alike(a: State, b: State, user: User) -> Bool {
         identical(a.words.row(key), b.words.row(key))
       } else if on_record.sheet(a, key.0, user.id) is some(own) {
         on_record.is_proved(a, key.0, own, key.1) == on_record.is_proved(b, key.0, own, key.1)
+      }
+    })
+    and (every key: (Text, Text) {
+      if on_record.may_know_secrets(a, user, key.0) {
+        identical(a.rulings.row(key), b.rulings.row(key))
+      } else if key.1 == user.id or key.1 == whole_course {
+        on_record.in_force(a, key.0, key.1) == on_record.in_force(b, key.0, key.1)
+          and (key.1 != user.id or (a.rulings.row(key) is none) == (b.rulings.row(key) is none))
       }
     })
 }
@@ -61,41 +73,21 @@ inline fn same_reply<T, E>(a: State, b: State, ask: fn(State) -> T fails E) -> P
 
 // ## Queries
 
-// Every query that takes the State.
-pub type Query =
-  | me
-  | event_list
-  | overview
-  | course
-  | desk
-  | own_team
-  | standings
-  | breakdown(team_id: Text)
+// These four proofs cover every query that takes the State. As one, they'd take too long.
+pub type EventQuery = me | event_list | overview | course | desk
 
-pub fn no_query_tells(
+pub fn no_event_query_tells(
   a: State,
   b: State,
   user: User,
-  now: Now,
   event_id: Text,
-  asked: Query,
+  asked: EventQuery,
 ) -> ProofOnly<Bool> fails nothing {
   proved require look_alike(a, b, user)
   claim result
 
   if outcome(() => access.viewer_of(a, user, event_id)) is :replied(viewer) {
-    proof same_breakdown(a, b, user, viewer, user.id)
-    if asked is :breakdown(team_id) {
-      proof same_breakdown(a, b, user, viewer, team_id)
-    }
-
-    // The standings are made from these lists alone.
-    if asked is :standings and viewer.sees_everything() {
-      (teams_a, teams_b) = (access.teams(a, viewer), access.teams(b, viewer))
-      (in_a, in_b) = (results.gather(a, viewer, teams_a), results.gather(b, viewer, teams_b))
-      prove identical(teams_a, teams_b)
-      prove identical(in_a, in_b)
-    }
+    proof same_rulings(a, b, user, viewer)
   }
 
   match asked {
@@ -104,10 +96,68 @@ pub fn no_query_tells(
     :overview => same_reply(a, b, db => events.overview(user, db, event_id))
     :course => same_reply(a, b, db => courses.show(user, db, event_id))
     :desk => same_reply(a, b, db => desk.list(user, db, event_id))
+  }
+}
+
+pub type SheetQuery = own_team | breakdown(team_id: Text)
+
+pub fn no_sheet_query_tells(
+  a: State,
+  b: State,
+  user: User,
+  now: Now,
+  event_id: Text,
+  asked: SheetQuery,
+) -> ProofOnly<Bool> fails nothing {
+  proved require look_alike(a, b, user)
+  claim result
+
+  if outcome(() => access.viewer_of(a, user, event_id)) is :replied(viewer) {
+    proof same_rulings(a, b, user, viewer)
+    proof same_breakdown(a, b, user, viewer, user.id)
+    if asked is :breakdown(team_id) {
+      proof same_breakdown(a, b, user, viewer, team_id)
+    }
+  }
+
+  match asked {
     :own_team => same_reply(a, b, db => teams.mine(user, now, db, event_id))
-    :standings => same_reply(a, b, db => results.show(user, db, event_id))
     :breakdown(team_id) => same_reply(a, b, db => results.of_team(user, db, event_id, team_id))
   }
+}
+
+pub fn no_standings_tell(a: State, b: State, user: User, event_id: Text) -> ProofOnly<Bool>
+    fails nothing {
+  proved require look_alike(a, b, user)
+  claim result
+
+  // The standings are made from these lists alone.
+  if outcome(() => access.viewer_of(a, user, event_id)) is :replied(viewer)
+      and viewer.sees_everything() {
+    (teams_a, teams_b) = (access.teams(a, viewer), access.teams(b, viewer))
+    (in_a, in_b) = (results.gather(a, viewer, teams_a), results.gather(b, viewer, teams_b))
+    prove identical(teams_a, teams_b)
+    prove identical(in_a, in_b)
+  }
+
+  same_reply(a, b, db => results.show(user, db, event_id))
+}
+
+pub fn no_record_tells(a: State, b: State, user: User, event_id: Text) -> ProofOnly<Bool>
+    fails nothing {
+  proved require look_alike(a, b, user)
+  claim result
+
+  // Apart from the rulings on the course, the record is made from these lists alone.
+  if outcome(() => access.viewer_of(a, user, event_id)) is :replied(viewer)
+      and viewer.sees_everything() {
+    (teams_a, teams_b) = (access.teams(a, viewer), access.teams(b, viewer))
+    (in_a, in_b) = (rulings.gather(a, viewer, teams_a), rulings.gather(b, viewer, teams_b))
+    prove identical(teams_a, teams_b)
+    prove identical(in_a, in_b)
+  }
+
+  same_reply(a, b, db => rulings.list(user, db, event_id))
 }
 
 // ## Mutations
@@ -256,6 +306,38 @@ pub fn no_course_call_tells(
   }
 }
 
+pub type RulingCall =
+  | void(CheckpointNumber)
+  | allow(Text, CheckpointNumber)
+  | credit(Text, Minutes)
+  | disqualify(Text)
+  | revoke(Text, Size)
+
+pub fn no_ruling_call_tells(
+  a: State,
+  b: State,
+  user: User,
+  now: Now,
+  id: Text,
+  call: RulingCall,
+  reason: Reason,
+) -> ProofOnly<Bool> fails nothing {
+  proved require look_alike(a, b, user)
+  claim result
+
+  match call {
+    :void(number) => same_effect(a, b, db => rulings.void(user, now, edit db, id, number, reason))
+    :allow(team_id, number) =>
+      same_effect(a, b, db => rulings.allow(user, now, edit db, id, team_id, number, reason))
+    :credit(team_id, minutes) =>
+      same_effect(a, b, db => rulings.credit(user, now, edit db, id, team_id, minutes, reason))
+    :disqualify(team_id) =>
+      same_effect(a, b, db => rulings.disqualify(user, now, edit db, id, team_id, reason))
+    :revoke(subject, number) =>
+      same_effect(a, b, db => rulings.revoke(user, now, edit db, id, subject, number, reason))
+  }
+}
+
 // ## Lemmas
 
 spec fn is_viewer_of(db: State, user: User, viewer: Viewer) -> Bool {
@@ -284,6 +366,12 @@ proof fn same_marks(a: State, b: State, user: User, event_id: Text, course: Cour
       number => on_record.is_proved(b, event_id, typed, number),
     )
   }
+}
+
+proof fn same_rulings(a: State, b: State, user: User, viewer: Viewer) {
+  require look_alike(a, b, user), is_viewer_of(a, user, viewer)
+  claim identical(access.void_checkpoints(a, viewer), access.void_checkpoints(b, viewer))
+  claim identical(access.rulings_on(a, viewer, user.id), access.rulings_on(b, viewer, user.id))
 }
 
 proof fn same_breakdown(a: State, b: State, user: User, viewer: Viewer, team_id: Text) {

@@ -46,6 +46,7 @@ export query mine(user: User, now: Now, db: State, event_id: Text) -> TeamPage {
   }
 
   viewer = access.viewer_of(db, user, event_id)
+  rulings = access.rulings_on(db, viewer, viewer.id)
   var page = TeamPage {
     team: viewer.team.map(it => OwnTeam {
       id: viewer.id,
@@ -53,7 +54,7 @@ export query mine(user: User, now: Now, db: State, event_id: Text) -> TeamPage {
       entry: it.entry,
       times: it.times,
       sheet_due_at: it.sheet_due_at(viewer.event.details.terms),
-      rulings: access.rulings_on(db, viewer, viewer.id),
+      rulings,
     }),
     breakdown: sheets.breakdown_of(db, viewer, viewer.id),
     refusal: none,
