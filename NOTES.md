@@ -1,7 +1,7 @@
 # Notes
 
 ## Open questions
-There are none.
+- May a second word be one that another checkpoint of the event already has? The ticket only says that it may match its own first word. It's refused, as a first word is, since a visit to one checkpoint would then prove both. So a spare sign needs a word that's not in use in the event.
 
 ## Rules that always hold
 
@@ -14,7 +14,7 @@ There are none.
 - Someone who isn't signed in sees nothing.
 
 ### Secrets
-- No team sees a correct word, or a rival's sheet or score, until the event closes. After that, everyone who is signed in does.
+- No team sees a correct word, first or second, or a rival's sheet or score, until the event closes. After that, everyone who is signed in does.
 - Until the close, no ruling shows a team a correct word, or anything about a rival. Only an organizer with no team in the event sees the record and its reasons. Everyone sees which checkpoints are void, a captain sees which rulings are in force on their own team, and marshals learn nothing of a ruling on a team. After the close, everyone who is signed in sees the whole record.
 
 ### Events
@@ -22,7 +22,7 @@ There are none.
 - An event goes from draft to taking entries to underway to closed, and never back. Only a draft can be deleted.
 - Once an event is underway, its course, time limit, penalty and time for handing in don't change.
 - Once an event is closed, nothing that's saved in it changes, except that a team from before there were numbers is given one.
-- Every checkpoint has a number of its own, and a word that no other checkpoint of the event has.
+- Every checkpoint has a number of its own and a word, and may have one second word. No other checkpoint of the event has either of them, as its first word or its second.
 - A valley is in its course only once.
 
 ### Teams, times and sheets
@@ -43,7 +43,8 @@ There are none.
 - No ruling is ever edited or removed, and one is revoked only once. Scores and places are exactly those that the rulings in force give.
 
 ### Scoring
-- A checkpoint scores once for a team, and only with the right word or a ruling that allows it. A void one scores for nobody.
+- A checkpoint scores once for a team, and only with one of its words, whichever was typed, or a ruling that allows it. A void one scores for nobody.
+- Giving a checkpoint a second word never lowers a total, and a checkpoint with none is scored by its first word alone.
 - A valley's bonus goes, once, to a team that has every one of its checkpoints that isn't void. If all of them are void, nobody gets it.
 - A team's time taken is its time out less its credits, and never below zero. The penalty goes by that.
 - Any part of a late minute counts as a whole one.
@@ -58,7 +59,11 @@ There are none.
 - The app numbers the checkpoints, and never gives a removed one's number to another.
 - Only a valley with no checkpoints can be removed.
 - An event can't start without checkpoints, or with an empty valley.
-- While an event is underway, an organizer can still correct a word. Every sheet is then checked against the new one.
+- While an event is underway, an organizer can still correct a word, and add, change or remove a second one. Every sheet is then checked against the words as they now are. That isn't a ruling, and needs no reason.
+- A second word has up to 40 characters, and is matched as the first is. It may match its own first word, which changes nothing.
+- An empty box for a second word, or any number of spaces of any kind, means none. One with only accents or invisible characters, such as a zero-width space, is refused.
+- Editing one of a checkpoint's words, or anything else about it, leaves the other word as it was. Removing the checkpoint removes both.
+- Wherever a checkpoint's first word is shown, its second is beside it. A breakdown doesn't say which of the two a team matched.
 - Entries can't be opened or made once the event's day is over in every time zone. Nothing else happens by the date: an organizer starts and closes each event.
 - The course is shown once entries open, so signs shouldn't go up early.
 - A team can still enter while the event is underway.
@@ -83,7 +88,7 @@ There are none.
 - An organizer is warned of teams that are still out or have no sheet in, and may close anyway. Those teams get no place.
 - A reason has 1 to 200 characters, and has to be more than spaces, accents and invisible characters.
 - A void checkpoint is marked on the course, the sheet and every breakdown, and leaves the possible total. A sheet with a word for it is still taken.
-- A checkpoint can be allowed for a team whose sheet is in, whatever was typed, unless the team has already proved it or it's void. The breakdown shows what was typed, marked as allowed, even if the word is later corrected to match.
+- A checkpoint can be allowed for a team whose sheet is in, whatever was typed, unless the team has already proved it with either word, or it's void. The breakdown shows what was typed, marked as allowed, even if a word is later corrected or added to match.
 - An allowed checkpoint that's then voided scores nothing, and scores again if the voiding is revoked.
 - A credit is 1 to 2,880 whole minutes, for a team that's back, with or without a sheet in. Credits add up, and don't change the desk, the recorded times or when a sheet is due. If a marshal takes the return back, a credit stays in force for when the team is back again.
 - A team can be disqualified whether or not it has left. It can still be timed, hand in and see its breakdown, and it still counts in the warning before a close.
