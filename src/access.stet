@@ -9,7 +9,7 @@ import ../share/decisions { Decision }
 import ./on_record
 import ./roles { Role }
 import ./state { Event, Note, State, Team, whole_course }
-import ./words { Sheet, Word }
+import ./words { Posted, Sheet }
 
 pub fn check_organizer(user: User) {
   if user.role < Role.organizer.rank() { fail calls.forbidden("Only an organizer can do that.") }
@@ -146,7 +146,7 @@ pub fn teams(db: State, viewer: Viewer) -> List<(Text, Team)> {
 pub fn Viewer.sees_everything(self) -> Bool { @role is :organizer or @event.phase is :closed }
 
 // The correct words by checkpoint number, or none of them if they're still a secret.
-pub fn visible_words(db: State, viewer: Viewer) -> Map<Int, Word> {
+pub fn visible_words(db: State, viewer: Viewer) -> Map<Int, Posted> {
   claim result.size == 0 or viewer.role is :organizer or viewer.event.phase is :closed
   claim if viewer.sees_everything() {
     on_record.are_the_words(db, viewer.event_id, viewer.event.course, result)
@@ -181,18 +181,18 @@ pub fn marked_sheet(db: State, viewer: Viewer, team_id: Str) -> (Sheet, List<Che
 }
 
 // This goes by the course and doesn't walk the table, so that a proof can tell which rows it reads.
-fn posted_words(db: State, viewer: Viewer) -> Map<Int, Word> {
+fn posted_words(db: State, viewer: Viewer) -> Map<Int, Posted> {
   claim on_record.are_the_words(db, viewer.event_id, viewer.event.course, result)
 
   by_number(viewer.event.course.checkpoints.map(it => {
-    (Int(it.number), posted_word(db, viewer.event_id, it.number))
+    (Int(it.number), posted_at(db, viewer.event_id, it.number))
   }))
 }
 
-fn by_number(posted: [(Int, Word)]) -> Map<Int, Word> { Map.of(posted, it => it) }
+fn by_number(posted: [(Int, Posted)]) -> Map<Int, Posted> { Map.of(posted, it => it) }
 
-fn posted_word(db: State, event_id: Str, number: CheckpointNumber) -> Word {
-  claim on_record.word(db, event_id, number) == result
+fn posted_at(db: State, event_id: Str, number: CheckpointNumber) -> Posted {
+  claim on_record.posted(db, event_id, number) == result
 
   stored = db.words.get((event_id, number)) else panic("every checkpoint has a word")
   stored.read(private_rows.read_as(event_id)) else panic("a word's owner is its event")

@@ -8,10 +8,10 @@ import ./access { Viewer }
 import ./events
 import ./on_record
 import ./state { Event, State }
-import ./words { Word }
+import ./words { Posted, Word }
 
 // `words` is by checkpoint number, and is empty for someone who may not see them.
-pub data ShownCourse { course: Course, void: List<CheckpointNumber>, words: Map<Int, Word> }
+pub data ShownCourse { course: Course, void: List<CheckpointNumber>, words: Map<Int, Posted> }
 
 // What an organizer types about a valley, and about a checkpoint.
 pub data ValleyForm { name: Name, bonus: Bonus = 30 }
@@ -98,7 +98,7 @@ export mutation add_checkpoint(
 ) {
   claim if succeeds {
     db.events.row(event_id) is some(saved)
-      and on_record.word(db, event_id, saved.last_number) == typed.word
+      and on_record.posted(db, event_id, saved.last_number)?.first == typed.word
   }
 
   // A team that copies the sign exactly will score.
@@ -117,8 +117,8 @@ export mutation add_checkpoint(
   events.save(edit db, viewer, event)
 
   // These steps are for the rule that no two checkpoints share a word.
-  prove on_record.is_word_free(db, event_id, viewer.event.course, number, word)
-  prove on_record.is_word_free(db, event_id, event.course, number, word)
+  prove on_record.are_words_free(db, event_id, viewer.event.course, number, Posted { first: word })
+  prove on_record.are_words_free(db, event_id, event.course, number, Posted { first: word })
   prove every it in event.course.checkpoints {
     it.number == number or viewer.event.course.has_checkpoint(it.number)
   }
@@ -131,14 +131,15 @@ export mutation update_checkpoint(
   number: CheckpointNumber,
   change: Edit<CheckpointForm>,
 ) -> CheckpointForm {
-  claim if succeeds { on_record.word(db, event_id, number) == result.word }
+  claim if succeeds { on_record.posted(db, event_id, number)?.first == result.word }
   claim if succeeds { words.is_match(result.word, result.word) }
 
   viewer = access.organizer(db, user, event_id)
   var event = copy viewer.event
   at = find_checkpoint(event, number)
   saved = viewer.event.course.checkpoints[at]
-  word = access.visible_words(db, viewer).get(number) else panic("every checkpoint has a word")
+  word =
+    access.visible_words(db, viewer).get(number)?.first else panic("every checkpoint has a word")
   typed =
     change.over(CheckpointForm { name: saved.name, clue: saved.clue, points: saved.points, word })
 
@@ -153,8 +154,11 @@ export mutation update_checkpoint(
   events.save(edit db, viewer, event)
 
   // These steps are for the rule that no two checkpoints share a word.
-  prove on_record.is_word_free(db, event_id, viewer.event.course, number, typed.word)
-  prove on_record.is_word_free(db, event_id, event.course, number, typed.word)
+  prove on_record.are_words_free(db, event_id, viewer.event.course, number, Posted {
+    first: typed.word,
+  })
+
+  prove on_record.are_words_free(db, event_id, event.course, number, Posted { first: typed.word })
   prove every it in event.course.checkpoints { viewer.event.course.has_checkpoint(it.number) }
   typed
 }
@@ -186,16 +190,15 @@ fn post_word(edit db: State, viewer: Viewer, number: CheckpointNumber, word: Wor
   }
 
   check_word_is_free(access.visible_words(db, viewer), number, word)
-  db.words.put((viewer.event_id, number), Private(viewer.event_id, word))
+  db.words.put((viewer.event_id, number), Private(viewer.event_id, Posted { first: word }))
 }
 
 // If two checkpoints had the same word, a visit to one would prove both.
-fn check_word_is_free(posted: Map<Int, Word>, number: CheckpointNumber, word: Word) {
-  claim succeeds
-    == every other, taken in posted { other == number or not words.is_match(word, taken) }
+fn check_word_is_free(posted: Map<Int, Posted>, number: CheckpointNumber, word: Word) {
+  claim succeeds == every other, taken in posted { other == number or not taken.accepts(word) }
 
   for other, taken in posted {
-    if other != number and words.is_match(word, taken) {
+    if other != number and taken.accepts(word) {
       fail calls.invalid("Checkpoint {other} already has that word.", field: "word")
     }
   }

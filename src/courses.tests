@@ -23,7 +23,8 @@ test "a removed checkpoint takes its word with it, and its number isn't used aga
     }))
 
     shown = olga.send(Server.courses.show(event))
-    expect shown.words.keys() == [1, 2, 3, 4, 5, 6, 7, 9] and shown.words.get(9) == "curlew"
+    expect shown.words.keys() == [1, 2, 3, 4, 5, 6, 7, 9]
+      and shown.words.get(9) == Posted { first: "curlew" }
   })
 }
 

@@ -10,9 +10,9 @@ import ./results { Finish }
 import ./roles { Role }
 import ./sheets { Breakdown }
 import ./state { Note, Ruling, State, whole_course }
-import ./words { Sheet, Word }
+import ./words { Posted, Sheet }
 
-pub spec fn word(db: State, event_id: Str, number: Int) -> Word? {
+pub spec fn posted(db: State, event_id: Str, number: Int) -> Posted? {
   stored = try db.words.row((event_id, number))
   stored.read(private_rows.read_as(event_id))
 }
@@ -57,20 +57,29 @@ pub spec fn is_competing(db: State, user_id: Str) -> Bool {
   }
 }
 
-// Whether the sheet has the checkpoint's word, at that checkpoint.
+// Whether the text matches the checkpoint's first word, or its second if it has one.
+pub spec fn is_word_of(db: State, event_id: Str, number: Int, text: Str) -> Bool {
+  Posted { first, second } = posted(db, event_id, number) else return false
+  words.is_match(text, first) or (second is some(spare) and words.is_match(text, spare))
+}
+
+// Whether the sheet has one of the checkpoint's words, at that checkpoint.
 pub spec fn is_proved(db: State, event_id: Str, typed: Sheet, number: Int) -> Bool {
-  typed.words.get(number) is some(answer)
-    and word(db, event_id, number) is some(correct)
-    and words.is_match(answer, correct)
+  typed.words.get(number) is some(answer) and is_word_of(db, event_id, number, answer)
 }
 
 pub spec fn found(db: State, event_id: Str, course: Course, typed: Sheet) -> [CheckpointNumber] {
   course.checkpoints.map(it => it.number).filter(number => is_proved(db, event_id, typed, number))
 }
 
-// Whether `shown` has the word of each checkpoint on the course, and nothing else.
-pub spec fn are_the_words(db: State, event_id: Str, course: Course, shown: Map<Int, Word>) -> Bool {
-  (every it in course.checkpoints { shown.get(it.number) == word(db, event_id, it.number) })
+// Whether `shown` has the words of each checkpoint on the course, and nothing else.
+pub spec fn are_the_words(
+  db: State,
+  event_id: Str,
+  course: Course,
+  shown: Map<Int, Posted>,
+) -> Bool {
+  (every it in course.checkpoints { shown.get(it.number) == posted(db, event_id, it.number) })
     and (every number, _ in shown {
       any it in course.checkpoints { it.number == number }
     })
@@ -89,7 +98,7 @@ pub spec fn are_words_for(
   user: User,
   event_id: Str,
   course: Course,
-  shown: Map<Int, Word>,
+  shown: Map<Int, Posted>,
 ) -> Bool {
   if may_know_secrets(db, user, event_id) { return are_the_words(db, event_id, course, shown) }
   shown.size == 0
@@ -106,17 +115,18 @@ pub spec fn is_course_whole(db: State, event_id: Str) -> Bool {
     })
 }
 
-// Whether no other checkpoint on the course has the word.
-pub spec fn is_word_free(
+// Whether no other checkpoint on the course has either of the words, as its first or its second.
+pub spec fn are_words_free(
   db: State,
   event_id: Str,
   course: Course,
   number: Int,
-  wanted: Word,
+  wanted: Posted,
 ) -> Bool {
   every it in course.checkpoints {
-    if it.number != number and word(db, event_id, it.number) is some(other) {
-      not words.is_match(wanted, other)
+    if it.number != number {
+      not is_word_of(db, event_id, it.number, wanted.first)
+        and not (wanted.second is some(second) and is_word_of(db, event_id, it.number, second))
     }
   }
 }

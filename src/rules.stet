@@ -7,7 +7,7 @@ import ../share/entrant { Times }
 import ./on_record
 import ./roles { Role }
 import ./state { Event, Ruling, State, Team, whole_course }
-import ./words { Word }
+import ./words { Posted }
 
 pub fn own_name(before: State, after: State, tx: Tx) -> Bool {
   tx.role >= Role.marshal.rank()
@@ -98,33 +98,34 @@ fn has_each_valley_once(event: Event?) -> Bool {
   Set.of(valleys.map(it => it.id)).size == valleys.size
 }
 
-// This tests each word that's saved, and the word of each checkpoint that's added.
+// This tests each word that's saved, and the words of each checkpoint that's added.
 pub fn words_are_distinct(before: State, after: State) -> Bool {
-  after.words.all_changes(before.words, (key, _, _) => is_word_unique(after, key.0, key.1))
+  after.words.all_changes(before.words, (key, _, _) => are_words_unique(after, key.0, key.1))
     and after.events.all_changes(before.events, (id, was, now) => {
       event = now else return true
       event.course.checkpoints.all(it => {
-        was?.course.has_checkpoint(it.number) == true or is_word_unique(after, id, it.number)
+        was?.course.has_checkpoint(it.number) == true or are_words_unique(after, id, it.number)
       })
     })
 }
 
-fn is_word_unique(db: State, event_id: Str, number: Int) -> Bool {
+fn are_words_unique(db: State, event_id: Str, number: Int) -> Bool {
   claim result
     == (if db.events.row(event_id) is some(saved)
-        and on_record.word(db, event_id, number) is some(posted) {
-          on_record.is_word_free(db, event_id, saved.course, number, posted)
+        and on_record.posted(db, event_id, number) is some(posted) {
+          on_record.are_words_free(db, event_id, saved.course, number, posted)
         })
 
   event = db.events.get(event_id) else return true
-  word = saved_word(db, event_id, number) else return true
+  Posted { first, second } = saved_words(db, event_id, number) else return true
   event.course.checkpoints.all(it => {
-    it.number == number
-      or not (saved_word(db, event_id, it.number) is some(other) and words.is_match(word, other))
+    if it.number == number { return true }
+    other = saved_words(db, event_id, it.number) else return true
+    not other.accepts(first) and not (second is some(word) and other.accepts(word))
   })
 }
 
-fn saved_word(db: State, event_id: Str, number: Int) -> Word? {
+fn saved_words(db: State, event_id: Str, number: Int) -> Posted? {
   stored = try db.words.get((event_id, number))
   stored.read(private_rows.read_as(event_id))
 }

@@ -7,7 +7,7 @@ import ../share/decisions { Decision, Reason }
 import ../share/entrant { Entry }
 import ./fixtures { sheet_of, three_valleys }
 import ./state { Event, Note, Submission, Team }
-import ./words { Strokes, Word, plainly, written }
+import ./words { Posted, Strokes, Word, plainly, written }
 
 const noon = Moment.epoch() + 12h
 const cairn = Checkpoint { number: 1, valley_id: "v", name: "Cairn", clue: "", points: 10 }
@@ -42,7 +42,9 @@ fn put_team(edit db: State, key: (Text, Text), team: Team) {
   db.teams.put(key, Team { ..team, number })
 }
 
-fn post(edit db: State, word: Word) { db.words.put(("e", 1), Private("e", word)) }
+fn post(edit db: State, first: Word, second: Word? = none) {
+  db.words.put(("e", 1), Private("e", Posted { first, second }))
+}
 
 fn put_sheet(edit db: State, team_id: Str, typed: Str) {
   submission = Submission { sheet: sheet_of(typed), handed_in_at: noon }
@@ -124,13 +126,13 @@ test "a start refuses a saved course that has a valley or a checkpoint twice" {
   expect courses_are_whole(empty, saved) == is_valley_twice
 }
 
-fn add_stile(edit db: State, word: Word) {
+fn add_stile(edit db: State, first: Word, second: Word? = none) {
   edit_event(edit db, it => {
     it.course.checkpoints.push(Checkpoint { ..cairn, number: 2, name: "Stile" })
     it.last_number = 2
   })
 
-  db.words.put(("e", 2), Private("e", word))
+  db.words.put(("e", 2), Private("e", Posted { first, second }))
 }
 
 test "no two checkpoints of an event share a word" {
@@ -143,10 +145,34 @@ test "no two checkpoints of an event share a word" {
   expect not is_allowed_on(before, "olga", :organizer, db => post(edit db, "Crow"))
 }
 
+test "a second word may match its own first, but neither word of another checkpoint" {
+  var before = sample(:draft)
+  post(edit before, "raven", second: "crow")
+  expect is_allowed_on(before, "olga", :organizer, db => add_stile(edit db, "yew", second: "YEW"))
+  add_stile(edit before, "yew", second: "ash")
+
+  word: Word = each("Ráven", "C row", "oak")
+  expect is_allowed_on(before, "olga", :organizer, db => {
+    db.words.put(
+      ("e", 2),
+      Private(
+        "e",
+        each(Posted { first: word, second: "ash" }, Posted { first: "yew", second: word }),
+      ),
+    )
+  }) == (word == "oak")
+}
+
+test "only an organizer with no team in the event changes a second word, and not after the close" {
+  (phase, user_id, role) = (each(Phase.all), each("olga", "ann"), each(Role.all))
+  expect is_allowed(phase, user_id, role, db => post(edit db, "raven", second: "crow"))
+    == (phase is not :closed and user_id == "olga" and role is :organizer)
+}
+
 test "a new checkpoint can't take up a word that was left behind, if another has it" {
   word: Word = each("raven", "crow")
   var before = sample(:draft)
-  before.words.put(("e", 2), Private("e", word))
+  before.words.put(("e", 2), Private("e", Posted { first: word }))
   expect is_allowed_on(before, "olga", :organizer, db => add_stile(edit db, word))
     == (word == "crow")
 }

@@ -12,7 +12,7 @@ import ./access { Viewer }
 import ./on_record
 import ./phases
 import ./state { State, Submission }
-import ./words { Sheet, Word }
+import ./words { Posted, Sheet }
 
 // `found` is the checkpoints whose words are right, and `counted` those that score, given the ones
 // that are `void` and the `rulings` in force on the team. `time_out` is as it was recorded, and
@@ -31,7 +31,7 @@ pub data Breakdown {
   counted: List<CheckpointNumber>,
   time_taken: time.Seconds,
   score: Score,
-  correct_words: Map<Int, Word>,
+  correct_words: Map<Int, Posted>,
 }
 
 // No refusal here depends on the correct words, so a team can't use one to test a guess.

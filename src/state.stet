@@ -10,7 +10,7 @@ import ../share/decisions { Decision, Reason }
 import ../share/entrant { Entry, Label, Times }
 import ./roles { Role }
 import ./rules
-import ./words { Sheet, Word }
+import ./words { Posted, Sheet }
 
 // A form shows the message that follows each `where`.
 pub type UserName = Text
@@ -71,7 +71,7 @@ pub type State {
   pub events: store.Table<Text, Event> = store.Table(),  // by id
 
   // By event and checkpoint number. Their owner is the event.
-  pub words: store.Table<(Text, Int), Private<Word>> = store.Table(),
+  pub words: store.Table<(Text, Int), Private<Posted>> = store.Table(),
 
   // By event and team. A team's id is its captain's, so nobody has two in one event.
   pub teams: store.Table<(Text, Text), Team> = store.Table(),

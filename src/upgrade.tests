@@ -10,13 +10,14 @@ import ../share/announcement { Briefing, Minutes, Name, Phase, Points }
 import ../share/course { Checkpoint, CheckpointNumber, Course, Valley }
 import ../share/entrant { Entry, Times }
 import ./account { joined, signed_in }
+import ./courses
 import ./desk
 import ./fixtures { correction, record_of, sheet_of, timing_of }
 import ./main { play }
 import ./results
 import ./state { Submission, UserName }
 import ./teams
-import ./words { Word }
+import ./words { Posted, Word }
 
 with scenarios
 
@@ -106,6 +107,8 @@ test "a closed event with look-alike names starts, with a number for each team a
       expect standings.map(it => (it.place, it.finish.team_id, it.finish.score.total))
         == [(1, "ann", 130), (2, "bo", 126)]
       expect record_of("e").is_empty()
+      expect olga.send(Server.courses.show("e")).words.values()
+        == [Posted { first: "heather", second: none }, Posted { first: "curlew", second: none }]
     }
   })
 }

@@ -1,3 +1,5 @@
+import ../share/course { Checkpoint }
+
 // Each letter, and the ways in which it may be written or typed.
 const letters: List<List<Text>> = [
   ["a", "A", "á", "Ä", "a\u{301}"],
@@ -25,6 +27,19 @@ test "two words match just when they have the same letters" (typed: Strokes, pos
 
 test "a word matches itself however it's written" (word: Strokes) {
   expect is_match("{written(word)}x", "{plainly(word)}x")
+}
+
+test "a sheet proves a checkpoint just when it has the letters of either word" (
+  typed: Strokes,
+  first: Strokes,
+  second: Strokes?,
+) {
+  cairn = Checkpoint { number: 1, valley_id: "v", name: "Cairn", clue: "", points: 10 }
+  var sheet = Sheet { words: Map() }, posted = Map<Int, Posted>()
+  sheet.words[1] = "x{written(typed)}"
+  posted[1] = Posted { first: "x{written(first)}", second: second.map(it => "x{written(it)}") }
+  is_right = plainly(typed) == plainly(first) or plainly(typed) == second.map(it => plainly(it))
+  expect mark(sheet, Course { checkpoints: [cairn] }, posted).has(1) == is_right
 }
 
 expect is_match(each("blue\tbell", "blue\u{2009}bell"), "bluebell")

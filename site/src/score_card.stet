@@ -137,7 +137,7 @@ view MarkedLine(breakdown: Breakdown, checkpoint: Checkpoint, may_allow: Bool, o
         </small>
       }
       if not @is_found and breakdown.correct_words.get(checkpoint.number) is some(word) {
-        <small>"The sign said " <span class="word">{word}</span></small>
+        <small>"The sign said " <span class="word">{word.first}</span></small>
       }
     </div>
     if may_allow and not @is_counted and not @is_void {

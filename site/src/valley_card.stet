@@ -32,7 +32,7 @@ pub view ValleyCard(overview: Overview, shown: ShownCourse, valley: Valley) {
           overview={overview}
           checkpoint={checkpoint}
           is_void={shown.void.has(checkpoint.number)}
-          word={shown.words.get(checkpoint.number)}
+          word={shown.words.get(checkpoint.number)?.first}
         />
       }
     </ul>
