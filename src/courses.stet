@@ -13,9 +13,26 @@ import ./words { Posted, Word }
 // `words` is by checkpoint number, and is empty for someone who may not see them.
 pub data ShownCourse { course: Course, void: List<CheckpointNumber>, words: Map<Int, Posted> }
 
+// The box for a second word. This isn't a `Word?`, since a form would read a zero-width space as
+// none, and so remove a word where it should refuse.
+pub type SecondWord = Text
+  where it.is_blank() or it.char_count() <= 40, "Keep the second word to 40 characters."
+
 // What an organizer types about a valley, and about a checkpoint.
 pub data ValleyForm { name: Name, bonus: Bonus = 30 }
-pub data CheckpointForm { name: Name, clue: Clue = "", points: Points = 10, word: Word }
+
+pub data CheckpointForm {
+  name: Name,
+  clue: Clue = "",
+  points: Points = 10,
+  word: Word,
+  second_word: SecondWord = "",
+}
+
+fn form_of(checkpoint: Checkpoint, posted: Posted) -> CheckpointForm {
+  Checkpoint { name, clue, points, .. } = checkpoint
+  CheckpointForm { name, clue, points, word: posted.first, second_word: posted.second else "" }
+}
 
 export query show(user: User, db: State, event_id: Text) -> ShownCourse {
   claim if on_record.is_announced(db, event_id) { succeeds }
@@ -110,15 +127,16 @@ export mutation add_checkpoint(
   number = CheckpointNumber.of(event.last_number + 1)
     else fail calls.invalid("This event has used all 999 checkpoint numbers.")
 
-  CheckpointForm { name, clue, points, word } = typed
+  CheckpointForm { name, clue, points, .. } = typed
+  posted = words_on(typed)
   event.last_number = number
   event.course.checkpoints.push(Checkpoint { number, valley_id, name, clue, points })
-  post_word(edit db, viewer, number, word)
+  post_words(edit db, viewer, number, posted)
   events.save(edit db, viewer, event)
 
   // These steps are for the rule that no two checkpoints share a word.
-  prove on_record.are_words_free(db, event_id, viewer.event.course, number, Posted { first: word })
-  prove on_record.are_words_free(db, event_id, event.course, number, Posted { first: word })
+  prove on_record.are_words_free(db, event_id, viewer.event.course, number, posted)
+  prove on_record.are_words_free(db, event_id, event.course, number, posted)
   prove every it in event.course.checkpoints {
     it.number == number or viewer.event.course.has_checkpoint(it.number)
   }
@@ -138,10 +156,9 @@ export mutation update_checkpoint(
   var event = copy viewer.event
   at = find_checkpoint(event, number)
   saved = viewer.event.course.checkpoints[at]
-  word =
-    access.visible_words(db, viewer).get(number)?.first else panic("every checkpoint has a word")
-  typed =
-    change.over(CheckpointForm { name: saved.name, clue: saved.clue, points: saved.points, word })
+  earlier = access.visible_words(db, viewer).get(number) else panic("every checkpoint has a word")
+  typed = change.over(form_of(saved, earlier))
+  posted = words_on(typed)
 
   event.course.checkpoints[at] = Checkpoint {
     ..saved,
@@ -150,17 +167,14 @@ export mutation update_checkpoint(
     points: typed.points,
   }
 
-  post_word(edit db, viewer, number, typed.word)
+  post_words(edit db, viewer, number, posted)
   events.save(edit db, viewer, event)
 
   // These steps are for the rule that no two checkpoints share a word.
-  prove on_record.are_words_free(db, event_id, viewer.event.course, number, Posted {
-    first: typed.word,
-  })
-
-  prove on_record.are_words_free(db, event_id, event.course, number, Posted { first: typed.word })
+  prove on_record.are_words_free(db, event_id, viewer.event.course, number, posted)
+  prove on_record.are_words_free(db, event_id, event.course, number, posted)
   prove every it in event.course.checkpoints { viewer.event.course.has_checkpoint(it.number) }
-  typed
+  form_of(event.course.checkpoints[at], posted)
 }
 
 export mutation remove_checkpoint(
@@ -184,22 +198,37 @@ fn find_checkpoint(event: Event, number: CheckpointNumber) -> Size {
     else fail calls.not_found("That checkpoint has been removed.")
 }
 
-fn post_word(edit db: State, viewer: Viewer, number: CheckpointNumber, word: Word) {
-  if not words.is_match(word, word) {
+// Refuses a word that no team could match.
+fn words_on(typed: CheckpointForm) -> Posted {
+  if not words.is_match(typed.word, typed.word) {
     fail calls.invalid("Enter a word that's more than spaces and accents.", field: "word")
   }
 
-  check_word_is_free(access.visible_words(db, viewer), number, word)
-  db.words.put((viewer.event_id, number), Private(viewer.event_id, Posted { first: word }))
+  if typed.second_word.chars.all(it => it.is_space()) { return Posted { first: typed.word } }
+  if Word.of(typed.second_word) is some(second) and words.is_match(second, second) {
+    return Posted { first: typed.word, second }
+  }
+
+  fail calls.invalid(
+    "Enter a word that's more than accents and invisible characters, or leave this empty.",
+    field: "second_word",
+  )
+}
+
+fn post_words(edit db: State, viewer: Viewer, number: CheckpointNumber, posted: Posted) {
+  in_use = access.visible_words(db, viewer)
+  check_word_is_free(in_use, number, posted.first, "word")
+  if posted.second is some(second) { check_word_is_free(in_use, number, second, "second_word") }
+  db.words.put((viewer.event_id, number), Private(viewer.event_id, posted))
 }
 
 // If two checkpoints had the same word, a visit to one would prove both.
-fn check_word_is_free(posted: Map<Int, Posted>, number: CheckpointNumber, word: Word) {
-  claim succeeds == every other, taken in posted { other == number or not taken.accepts(word) }
+fn check_word_is_free(in_use: Map<Int, Posted>, number: CheckpointNumber, word: Word, field: Str) {
+  claim succeeds == every other, taken in in_use { other == number or not taken.accepts(word) }
 
-  for other, taken in posted {
+  for other, taken in in_use {
     if other != number and taken.accepts(word) {
-      fail calls.invalid("Checkpoint {other} already has that word.", field: "word")
+      fail calls.invalid("Checkpoint {other} already has that word.", field: field)
     }
   }
 }

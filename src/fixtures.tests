@@ -7,10 +7,11 @@ import ../share/course { CheckpointNumber }
 import ../share/decisions { Reason }
 import ../share/entrant { Entry }
 import ./account { joined, signed_in }
-import ./courses { CheckpointForm, ValleyForm }
+import ./courses { CheckpointForm, SecondWord, ValleyForm }
 import ./desk { TimesForm, Timing }
 import ./events
 import ./phases
+import ./results
 import ./rulings { ListedRuling }
 import ./sheets
 import ./teams
@@ -117,6 +118,40 @@ pub fn rewording_sty_head(event: Str, word: Word) -> ExportCall<CheckpointForm> 
   Server.courses.update_checkpoint(event, 5, Edit.of(saved, CheckpointForm { ..saved, word }))
 }
 
+// The call that an organizer sends by opening a checkpoint's form now, editing it and saving.
+pub fn editing(
+  event: Str,
+  number: CheckpointNumber,
+  change: fn(edit CheckpointForm),
+) -> ExportCall<CheckpointForm> {
+  shown = signed_in("admin").send(Server.courses.show(event))
+  checkpoint = shown.course.checkpoints.first_where(it => it.number == number) else never
+  posted = shown.words.get(number) else never
+  saved = CheckpointForm {
+    name: checkpoint.name,
+    clue: checkpoint.clue,
+    points: checkpoint.points,
+    word: posted.first,
+    second_word: posted.second else "",
+  }
+
+  var typed = copy saved
+  change(edit typed)
+  Server.courses.update_checkpoint(event, number, Edit.of(saved, typed))
+}
+
+pub fn seconding(
+  event: Str,
+  number: CheckpointNumber,
+  word: SecondWord,
+) -> ExportCall<CheckpointForm> {
+  editing(event, number, it => { it.second_word = word })
+}
+
+pub fn give_second(event: Str, number: CheckpointNumber, word: SecondWord) {
+  _ = signed_in("admin").send(seconding(event, number, word))
+}
+
 // Has someone join and enter a team.
 pub fn entered(event: Str, captain: Str, name: Str) -> TestClient {
   client = joined(captain)
@@ -173,6 +208,16 @@ pub fn sheet_of(typed: Str) -> Sheet {
   }
 
   sheet
+}
+
+pub fn total_of(captain: TestClient, event: Str) -> Int? {
+  captain.send(Server.teams.mine(event)).breakdown?.score.total
+}
+
+// Each team's place, name and total, as an organizer sees them.
+pub fn table_of(event: Str) -> Text {
+  standings = signed_in("admin").send(Server.results.show(event))?.standings else never
+  standings.map(it => "{it.place} {it.finish.entry.name} {it.finish.score.total}").join(", ")
 }
 
 // Waits for a new second and returns it, so that a call that's sent next is stamped with it.

@@ -8,7 +8,8 @@ import ./courses
 import ./desk
 import ./fixtures {
   allowing, correction, crediting, disqualifying, entered, id_of_team, timing_of, finished, leaves,
-  next_second, record_of, returns, revoking, rewording_sty_head, rule, sheet_of, underway, walked,
+  next_second, record_of, returns, revoking, rewording_sty_head, rule, sheet_of, table_of, total_of,
+  underway, walked,
 }
 import ./main { play }
 import ./people { invited }
@@ -17,16 +18,6 @@ import ./sheets
 import ./teams
 
 with scenarios
-
-fn total_of(captain: TestClient, event: Str) -> Int? {
-  captain.send(Server.teams.mine(event)).breakdown?.score.total
-}
-
-// Each team's place, name and total, as an organizer sees them.
-fn table_of(event: Str) -> Text {
-  standings = signed_in("admin").send(Server.results.show(event))?.standings else never
-  standings.map(it => "{it.place} {it.finish.entry.name} {it.finish.score.total}").join(", ")
-}
 
 fn refusal(call: ExportCall<()>) -> Text {
   rule(call) catch error { return error.message }
