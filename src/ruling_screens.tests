@@ -17,7 +17,7 @@ with scenarios, test_tabs
 
 fn stats(tab: BrowserTab) -> Text { tab.texts(css(".stats dd")).join(" | ") }
 
-fn expect_soon(tab: BrowserTab, text: Str) {
+pub fn expect_soon(tab: BrowserTab, text: Str) {
   expect becomes_true(1m, () => tab.has_text(css("main"), text))
 }
 

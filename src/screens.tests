@@ -21,7 +21,7 @@ fn expect_all_readable(tab: BrowserTab, address: Str) {
   tab.visit(address)
   expect not tab.overflows_horizontally(css("html"))
   expect not tab.overflows_horizontally(
-    css("main :is(h1, h2, h3, p, li, small, b, span, a, label)")
+    css("main :is(h1, h2, h3, p, li, small, b, span, bdi.word, a, label)")
   )
 }
 
@@ -35,7 +35,13 @@ test "no screen cuts off what someone typed, or is pushed sideways by it"
     details = Details { ..three_valleys(), name, briefing: filler(pattern, 1_000) }
     event = olga.send(Server.events.create(details))
     valley = olga.send(Server.courses.add_valley(event, ValleyForm { name }))
-    checkpoint = CheckpointForm { name, clue: long, word: filler(pattern, 40) }
+    checkpoint = CheckpointForm {
+      name,
+      clue: long,
+      word: filler(pattern, 40),
+      second_word: filler("n", 40),
+    }
+
     olga.send(Server.courses.add_checkpoint(event, valley, checkpoint))
     move_on(event)
     move_on(event)
@@ -49,6 +55,11 @@ test "no screen cuts off what someone typed, or is pushed sideways by it"
     for screen in ["", "/desk", "/results"] {
       expect_all_readable(office, "/events/{event}{screen}")
     }
+
+    office.visit("/events/{event}")
+    expect office.count(css(".word")) == 2
+    office.click(css(".valley li button"))
+    expect_dialog_fits(office, width)
 
     office.visit("/events/{event}/desk")
     expect office.bounding_boxes(css("td button")).all(box => box.x + box.width <= F64(width))

@@ -3,7 +3,7 @@ import calls
 import editing { Draft }
 import ../../share/course { Checkpoint, Valley }
 import ../../src/courses { CheckpointForm, ValleyForm }
-import ../../src/words { Word }
+import ../../src/words { Posted }
 import ./layout { Field, FormButtons, FormDialog }
 
 pub view NewValleyDialog(event_id: Text, on.close) {
@@ -76,11 +76,11 @@ pub view NewCheckpointDialog(event_id: Text, valley: Valley, on.close) {
   </FormDialog>
 }
 
-// Once the course `is_fixed`, only the word can be changed.
+// Once the course `is_fixed`, only the words can be changed.
 pub view EditCheckpointDialog(
   event_id: Text,
   checkpoint: Checkpoint,
-  word: Word,
+  posted: Posted,
   is_fixed: Bool,
   on.close,
 ) {
@@ -89,7 +89,8 @@ pub view EditCheckpointDialog(
     name: checkpoint.name,
     clue: checkpoint.clue,
     points: checkpoint.points,
-    word,
+    word: posted.first,
+    second_word: posted.second else "",
   })
 
   <FormDialog title="Checkpoint {checkpoint.number}" on.close={on.close()}>
@@ -104,7 +105,7 @@ pub view EditCheckpointDialog(
     >
       <CheckpointFields checkpoint={edit @draft} is_fixed={is_fixed}/>
       if is_fixed {
-        <p class="muted">"If you correct the word, every sheet is checked against the new one."</p>
+        <p class="muted">"If you change either word, every sheet is checked again."</p>
       }
       <FormButtons submit="Save" on.cancel={on.close()}>
         <button
@@ -128,14 +129,20 @@ view CheckpointFields(edit checkpoint: Draft<CheckpointForm>, is_fixed: Bool = f
     value={edit @checkpoint.clue}
     disabled={is_fixed}
   />
+  <Field
+    label="Points"
+    inputmode="numeric"
+    value={edit @checkpoint.points}
+    disabled={is_fixed}
+    required
+  />
   <div class="pair">
-    <Field
-      label="Points"
-      inputmode="numeric"
-      value={edit @checkpoint.points}
-      disabled={is_fixed}
-      required
-    />
     <Field label="Word on the sign" autocomplete="off" value={edit @checkpoint.word} required/>
+    <Field
+      label="Second word"
+      placeholder="If there's a spare sign"
+      autocomplete="off"
+      value={edit @checkpoint.second_word}
+    />
   </div>
 }

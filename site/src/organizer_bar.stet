@@ -40,7 +40,7 @@ fn next_step(progress: Progress) -> Step? {
       accept: "Start it",
     }
     :underway => Step {
-      status: "The course is fixed, but you can still correct a word that doesn't match its sign.",
+      status: "The course is fixed, but you can still correct a word, or add a second for a spare sign.",
       button: "Close the event",
       warning: closing_warning(progress),
       accept: "Close it",

@@ -5,6 +5,7 @@ import ../../share/decisions
 import ../../share/scoring
 import ../../src/sheets { Breakdown }
 import ./detour_card { DetourCard }
+import ./posted_words { PostedWords }
 import ./ruling_marks { VoidBadge }
 import ./wording
 
@@ -136,8 +137,8 @@ view MarkedLine(breakdown: Breakdown, checkpoint: Checkpoint, may_allow: Bool, o
           <Icon name={icons.x}/>"“{typed}” isn't the word"
         </small>
       }
-      if not @is_found and breakdown.correct_words.get(checkpoint.number) is some(word) {
-        <small>"The sign said " <span class="word">{word.first}</span></small>
+      if not @is_found and breakdown.correct_words.get(checkpoint.number) is some(posted) {
+        <small>"The sign said " <PostedWords posted={posted}/></small>
       }
     </div>
     if may_allow and not @is_counted and not @is_void {

@@ -3,8 +3,9 @@ import icons { Icon }
 import ../../share/course { Checkpoint, Valley }
 import ../../src/courses { ShownCourse }
 import ../../src/events { Overview }
-import ../../src/words { Word }
+import ../../src/words { Posted }
 import ./course_forms { EditCheckpointDialog, EditValleyDialog, NewCheckpointDialog }
+import ./posted_words { PostedWords }
 import ./ruling_marks { VoidBadge }
 
 pub view ValleyCard(overview: Overview, shown: ShownCourse, valley: Valley) {
@@ -32,7 +33,7 @@ pub view ValleyCard(overview: Overview, shown: ShownCourse, valley: Valley) {
           overview={overview}
           checkpoint={checkpoint}
           is_void={shown.void.has(checkpoint.number)}
-          word={shown.words.get(checkpoint.number)?.first}
+          words={shown.words.get(checkpoint.number)}
         />
       }
     </ul>
@@ -54,7 +55,7 @@ pub view ValleyCard(overview: Overview, shown: ShownCourse, valley: Valley) {
   </div>
 }
 
-view CheckpointRow(overview: Overview, checkpoint: Checkpoint, is_void: Bool, word: Word?) {
+view CheckpointRow(overview: Overview, checkpoint: Checkpoint, is_void: Bool, words: Posted?) {
   var is_editing = false
 
   <li>
@@ -62,20 +63,20 @@ view CheckpointRow(overview: Overview, checkpoint: Checkpoint, is_void: Bool, wo
     <div class="place">
       {checkpoint.name}
       <small>{checkpoint.clue}</small>
-      if word is some(posted) { <span class="word">{posted}</span> }
+      if words is some(posted) { <PostedWords posted={posted}/> }
     </div>
     if is_void {
       <VoidBadge/>
     } else {
       <b class="worth">"{checkpoint.points}"<span class="muted">" pts"</span></b>
     }
-    if overview.may_edit and word is some(posted) {
+    if overview.may_edit and words is some(posted) {
       <EditButton name={checkpoint.name} on.click={@is_editing = true}/>
       if @is_editing {
         <EditCheckpointDialog
           event_id={overview.listing.id}
           checkpoint={checkpoint}
-          word={posted}
+          posted={posted}
           is_fixed={not overview.may_set_course}
           on.close={@is_editing = false}
         />
