@@ -8,8 +8,8 @@ import ./account { joined, signed_in }
 import ./courses { ValleyForm }
 import ./desk
 import ./fixtures {
-  allowing, correction, crediting, disqualifying, drafted, entered, finished, id_of_team, revoking,
-  rule, leaves, returns, rewording_sty_head, sheet_of, timing_of, underway, walked,
+  allowing, correction, crediting, disqualifying, drafted, editing, entered, finished, id_of_team,
+  revoking, rule, leaves, returns, rewording_sty_head, sheet_of, timing_of, underway, walked,
 }
 import ./main { play }
 import ./people { id_of, invited }
@@ -69,6 +69,31 @@ test "before the close, no team or marshal can tell what a word is" with scenari
       outsiders: [ann, bo, copy mia, anonymous()],
       () => olga.post_call(rewording_sty_head(event, "shale")),
       () => olga.post_call(rewording_sty_head(event, "granite")),
+    )
+
+    time_another_team(event, mia)
+  })
+}
+
+// The Goats typed "slate", which is right in both worlds.
+test "before the close, no team or marshal can tell that there's a second word, or which it matched"
+    with scenarios {
+  set_time_limit(5m)
+  two_worlds.run(play, worlds => {
+    (olga, event) = (signed_in("admin"), underway())
+    (goats, (mia, _)) = (finished(event, "Goats", 2h, "- - - - slate"), invited("mia", :marshal))
+    hares = walked(event, "bo", "Hares", 2h)
+    unchanged = editing(event, 5, _ => {})
+    with_second = editing(event, 5, it => {
+      it.word = "shale"
+      it.second_word = "slate"
+    })
+
+    _ = worlds.secretly_either(
+      owner: olga,
+      outsiders: [goats, hares, copy mia, anonymous()],
+      () => olga.post_call(unchanged),
+      () => olga.post_call(with_second),
     )
 
     time_another_team(event, mia)

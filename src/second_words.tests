@@ -1,14 +1,16 @@
 // A checkpoint's second word.
 import calls { Seen }
+import tasks
 import server/scenarios { kill, start }
 import ../share/course { CheckpointNumber }
 import ./account { signed_in }
 import ./courses { CheckpointForm, SecondWord }
 import ./fixtures {
-  allowing, drafted, editing, finished, give_second, record_of, revoking, rule, seconding, table_of,
-  total_of, underway, walked,
+  allowing, drafted, editing, entered, finished, give_second, move_on, record_of, revoking, rule,
+  seconding, table_of, total_of, underway, walked,
 }
 import ./main { play }
+import ./people { id_of, invited }
 import ./rulings
 import ./sheets
 import ./words { Answer, Posted, Sheet, Word }
@@ -162,5 +164,57 @@ test "neither of a checkpoint's words can be another's first or second" {
           and e.field == field
       }
     }
+  })
+}
+
+test "only an organizer with no team in the event sets a second word, and not after the close" {
+  play(() => {
+    (olga, event) = (signed_in("admin"), underway())
+    give_second(event, 3, "crow")
+    captain = entered(event, "ann", "Goats")
+    olga.send(Server.people.set_role(id_of(olga, "ann"), :organizer))
+    changes = [seconding(event, 2, "ouzel"), seconding(event, 3, "rook"), seconding(event, 3, "")]
+    for caller in [invited("bo").0, invited("mia", :marshal).0, captain] {
+      for call in changes { expect caller.send(call) fails e and e.kind is :forbidden }
+    }
+
+    move_on(event)
+    for call in changes {
+      expect olga.send(call) fails e and e.message.starts_with("This event has closed")
+    }
+
+    expect words_at(event, 2) == Posted { first: "dipper", second: none }
+    expect words_at(event, 3) == Posted { first: "raven", second: "crow" }
+  })
+}
+
+// ## Two organizers at once
+
+test "if two organizers each change one of the words at once, neither undoes the other" {
+  play(() => {
+    event = underway()
+    organizers = [signed_in("admin"), invited("otto", :organizer).0]
+    attempts = [editing(event, 3, it => { it.word = "rook" }), seconding(event, 3, "crow")]
+    replies =
+      simulate(only: [], () => tasks.map_index(2, i => organizers[i].post_call(attempts[i])))
+    expect replies.count(reply => reply.status() == 200) == 1
+    expect words_at(event, 3)
+      == if replies[0].status() == 200 {
+        Posted { first: "rook", second: none }
+      } else {
+        Posted { first: "raven", second: "crow" }
+      }
+  })
+}
+
+test "if two checkpoints are given the same second word at once, only one gets it" {
+  play(() => {
+    event = underway()
+    organizers = [signed_in("admin"), invited("otto", :organizer).0]
+    attempts = [seconding(event, 2, "crow"), seconding(event, 3, "CROW")]
+    replies =
+      simulate(only: [], () => tasks.map_index(2, i => organizers[i].post_call(attempts[i])))
+    expect replies.count(reply => reply.contains("already has that word.")) == 1
+    expect (words_at(event, 2)?.second is none) != (words_at(event, 3)?.second is none)
   })
 }

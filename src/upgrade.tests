@@ -12,7 +12,7 @@ import ../share/entrant { Entry, Times }
 import ./account { joined, signed_in }
 import ./courses
 import ./desk
-import ./fixtures { correction, record_of, sheet_of, timing_of }
+import ./fixtures { correction, give_second, record_of, sheet_of, table_of, timing_of }
 import ./main { play }
 import ./results
 import ./state { Submission, UserName }
@@ -142,5 +142,25 @@ test "a team that was already back has 15 minutes from its return, even if that'
     expect olga.send(Server.desk.list("e"))[0].sheet_due_at == returned_at + 15m
     _ = olga.send(correction("e", seen, seen.value.times.left_at, returned_at + 9m))
     expect olga.send(Server.desk.list("e"))[0].sheet_due_at == returned_at + 15m
+  })
+}
+
+test "a checkpoint that an earlier release saved can be given a second word" {
+  play(() => {
+    handed_in_at = Clock.now().round_down(1s)
+    save_old_rows(db => {
+      db.add_event("e", :underway)
+      db.teams.put(("e", "ann"), back_at("Goats", handed_in_at))
+      submission = Submission { sheet: sheet_of("heather plover"), handed_in_at }
+      db.sheets.put(("e", "ann"), Private("ann", submission))
+    })
+
+    start(["DATA=old"])
+    expect table_of("e") == "1 Goats 25"
+    give_second("e", 2, "plover")
+
+    // The saved rows are now a mix of the old kind and the new.
+    start(["DATA=old"])
+    expect table_of("e") == "1 Goats 130"
   })
 }
