@@ -88,3 +88,18 @@ pub proof fn scores_once(
   claim checkpoint_points(course, twice) == checkpoint_points(course, once)
   claim valley_bonuses(course, twice) == valley_bonuses(course, once)
 }
+
+// Proving more checkpoints never lowers a total.
+pub proof fn more_never_scores_less(
+  course: Course,
+  terms: Terms,
+  fewer: [CheckpointNumber],
+  more: [CheckpointNumber],
+  time_out: Duration,
+) {
+  require every number: CheckpointNumber {
+    if fewer.has(number) { more.has(number) }
+  }
+
+  claim score(course, terms, more, time_out).total >= score(course, terms, fewer, time_out).total
+}

@@ -115,11 +115,8 @@ export mutation add_checkpoint(
 ) {
   claim if succeeds {
     db.events.row(event_id) is some(saved)
-      and on_record.posted(db, event_id, saved.last_number)?.first == typed.word
+      and is_posted_as_typed(db, event_id, saved.last_number, typed)
   }
-
-  // A team that copies the sign exactly will score.
-  claim if succeeds { words.is_match(typed.word, typed.word) }
 
   viewer = access.organizer(db, user, event_id)
   var event = copy viewer.event
@@ -135,7 +132,6 @@ export mutation add_checkpoint(
   events.save(edit db, viewer, event)
 
   // These steps are for the rule that no two checkpoints share a word.
-  prove on_record.are_words_free(db, event_id, viewer.event.course, number, posted)
   prove on_record.are_words_free(db, event_id, event.course, number, posted)
   prove every it in event.course.checkpoints {
     it.number == number or viewer.event.course.has_checkpoint(it.number)
@@ -149,8 +145,26 @@ export mutation update_checkpoint(
   number: CheckpointNumber,
   change: Edit<CheckpointForm>,
 ) -> CheckpointForm {
-  claim if succeeds { on_record.posted(db, event_id, number)?.first == result.word }
-  claim if succeeds { words.is_match(result.word, result.word) }
+  spec was = on_record.posted(old db, event_id, number)
+  claim if succeeds { is_posted_as_typed(db, event_id, number, result) }
+  claim if succeeds { db.words.differs_only_at((old db).words, (event_id, number)) }
+
+  // The form began from the saved words, and one that the organizer didn't edit stays as it was.
+  claim if succeeds {
+    saved_form(old db, event_id, number) is some(began)
+      and change.over(began) returns sent
+      and is_posted_as_typed(db, event_id, number, sent)
+      and (if sent.second_word == began.second_word {
+        on_record.posted(db, event_id, number)?.second == was?.second
+      })
+  }
+
+  // So results.second_word_never_lowers applies to this call.
+  claim if succeeds
+      and (old db).events.row(event_id)?.phase is some(:underway)
+      and was == Posted { first: result.word, second: none } {
+    on_record.only_gains_second_words(old db, db, event_id)
+  }
 
   viewer = access.organizer(db, user, event_id)
   var event = copy viewer.event
@@ -171,7 +185,6 @@ export mutation update_checkpoint(
   events.save(edit db, viewer, event)
 
   // These steps are for the rule that no two checkpoints share a word.
-  prove on_record.are_words_free(db, event_id, viewer.event.course, number, posted)
   prove on_record.are_words_free(db, event_id, event.course, number, posted)
   prove every it in event.course.checkpoints { viewer.event.course.has_checkpoint(it.number) }
   form_of(event.course.checkpoints[at], posted)
@@ -200,22 +213,33 @@ fn find_checkpoint(event: Event, number: CheckpointNumber) -> Size {
 
 // Refuses a word that no team could match.
 fn words_on(typed: CheckpointForm) -> Posted {
+  claim if succeeds { are_as_typed(result, typed) }
+
   if not words.is_match(typed.word, typed.word) {
     fail calls.invalid("Enter a word that's more than spaces and accents.", field: "word")
   }
 
-  if typed.second_word.chars.all(it => it.is_space()) { return Posted { first: typed.word } }
-  if Word.of(typed.second_word) is some(second) and words.is_match(second, second) {
-    return Posted { first: typed.word, second }
+  second = Word.of(typed.second_word)
+  is_fit = match second {
+    some(word) => words.is_match(word, word)
+    none => typed.second_word.chars.all(it => it.is_space())
   }
 
-  fail calls.invalid(
-    "Enter a word that's more than accents and invisible characters, or leave this empty.",
-    field: "second_word",
-  )
+  if not is_fit {
+    fail calls.invalid(
+      "Enter a word that's more than accents and invisible characters, or leave this empty.",
+      field: "second_word",
+    )
+  }
+
+  Posted { first: typed.word, second }
 }
 
 fn post_words(edit db: State, viewer: Viewer, number: CheckpointNumber, posted: Posted) {
+  claim if succeeds and viewer.sees_everything() {
+    on_record.are_words_free(db, viewer.event_id, viewer.event.course, number, posted)
+  }
+
   in_use = access.visible_words(db, viewer)
   check_word_is_free(in_use, number, posted.first, "word")
   if posted.second is some(second) { check_word_is_free(in_use, number, second, "second_word") }
@@ -224,11 +248,41 @@ fn post_words(edit db: State, viewer: Viewer, number: CheckpointNumber, posted: 
 
 // If two checkpoints had the same word, a visit to one would prove both.
 fn check_word_is_free(in_use: Map<Int, Posted>, number: CheckpointNumber, word: Word, field: Str) {
-  claim succeeds == every other, taken in in_use { other == number or not taken.accepts(word) }
+  claim succeeds == every other, taken in in_use {
+    if other != number {
+      not words.is_match(word, taken.first)
+        and not (taken.second is some(second) and words.is_match(word, second))
+    }
+  }
 
   for other, taken in in_use {
     if other != number and taken.accepts(word) {
       fail calls.invalid("Checkpoint {other} already has that word.", field: field)
     }
   }
+}
+
+// ## What the claims mean
+
+spec fn is_posted_as_typed(db: State, event_id: Str, number: Int, typed: CheckpointForm) -> Bool {
+  on_record.posted(db, event_id, number) is some(posted) and are_as_typed(posted, typed)
+}
+
+// Whether these are the words on the form, with no second just when that box has only spaces, and a
+// team that copies either sign exactly will score.
+spec fn are_as_typed(posted: Posted, typed: CheckpointForm) -> Bool {
+  Posted { first, second } = posted
+  first == typed.word
+    and words.is_match(first, first)
+    and (second is none) == typed.second_word.is_blank()
+    and (if second is none { typed.second_word.chars.all(it => it.is_space()) })
+    and (if second is some(spare) { spare == typed.second_word and words.is_match(spare, spare) })
+}
+
+spec fn saved_form(db: State, event_id: Str, number: Int) -> CheckpointForm? {
+  checkpoints = (try db.events.row(event_id)).course.checkpoints
+  Checkpoint { name, clue, points, .. } =
+    checkpoints[try checkpoints.find_where(it => it.number == number)]
+  Posted { first, second } = try on_record.posted(db, event_id, number)
+  CheckpointForm { name, clue, points, word: first, second_word: second else "" }
 }

@@ -85,6 +85,18 @@ pub spec fn are_the_words(
     })
 }
 
+// Whether all that's changed in the event is that checkpoints with no second word may now have one.
+pub spec fn only_gains_second_words(before: State, after: State, event_id: Str) -> Bool {
+  before.events.row(event_id) == after.events.row(event_id)
+    and identical(before.teams, after.teams)
+    and identical(before.sheets, after.sheets)
+    and identical(before.rulings, after.rulings)
+    and (every number: Int {
+      (was, now) = (posted(before, event_id, number), posted(after, event_id, number))
+      now == was or (now?.first == was?.first and was?.second is none)
+    })
+}
+
 // An event's secrets are open to everyone once it has closed, and until then only to an organizer
 // who has no team in it.
 pub spec fn may_know_secrets(db: State, user: User, event_id: Str) -> Bool {
