@@ -10,34 +10,58 @@ Those two settings add the first organizer, who invites marshals on the People s
 Start reading at share/scoring.stet and share/decisions.stet, then src/rules.stet, which every change has to pass, and src/access.stet, which says who may see what. The screens are in site/src/. Two files are only for proofs: src/on_record.stet says what a reply should hold, and src/secrecy.stet proves that none gives a secret away.
 
 ## What's proved
-The proofs are about calls that reply or refuse, and not ones that panic. They trust Stet's store, and sign-in to say who is calling. They stop at the server's reply, so what the page draws is only tested.
+These limits apply to every rule below.
+- The proofs stop at the server's reply, so what the page shows, keeps and sends is only tested. They trust Stet's store, and sign-in to say who is calling, and say nothing of a call that panics.
+- Which words match, which names count as the same and which reasons can be read are only tested.
+- Unless a rule says so, it's only tested that a fair request is taken, and that saving one thing leaves the rest alone, such as another team's times.
 
-- **Scoring.** Each checkpoint scores once, a bonus takes a whole valley, any part of a late minute counts as a whole one, and the total is never below zero. A team that's back in time loses nothing.
-- **What a score is made from.** A breakdown has that team's saved number, sheet and times in that event, and is scored by the event's saved words, course, limit and penalty, and the rulings in force. A checkpoint counts just when it isn't void, and either the word typed for it matches its first word or its second, if it has one, or it's allowed for that team. A bonus needs only the checkpoints that aren't void, and at least one. The time taken is the time out less the credits, and never below zero. A revoked ruling plays no part, and with none in force a day scores as it did before there were rulings. The saved sheet is the one that the captain sent, a saved word is the one that the organizer typed, and Send off and Check in save the server's time. What counts as a match is only tested, and so is saving a corrected time, or the points, bonuses and terms that an organizer typed.
-- **Second words.** A checkpoint's form saves both words as they were typed, and no second only if that box has nothing but spaces. An edit is taken only if it began from the saved words, and it leaves as it was any word that the organizer didn't edit, along with every other checkpoint's. Giving a checkpoint its second word while the event is underway, with the first left alone, lowers no total on a breakdown or in the standings. That a fair second word is taken, and that an earlier release's words open with no second, are only tested.
-- **Handing in.** While the event is underway, a team's first sheet is taken just when the team is back, the second when it's due hasn't passed, and it names only the course's checkpoints. The team then gets its breakdown.
-- **When a sheet is due.** Checking a team in, typing in its return or giving it more time makes its sheet due the event's full period from that second. Correcting a return doesn't move it. More time is only given to a team that's back with no sheet in, and leaves its times as they were. The captain is sent the due time that's enforced. That a fair request for more time is granted, and the due time that the desk is sent, are only tested.
-- **Making a ruling.** One is taken just when an organizer with no team in the event gives a readable reason while it's underway, and the checkpoint is on the course and not void, or the team is in the event. To be allowed a checkpoint, a team needs a sheet in that hasn't proved it, and to be credited it has to be back. Only a credit is taken when the same is already in force. The record then gains just that ruling, with the reason, the caller and the server's time, and a credit leaves every team's times as they were. Such an organizer can revoke a ruling just when it's in force, which is recorded in the same way. What counts as readable is only tested.
-- **The record** that's sent has every ruling on the course or on a team, in the order of their numbers, with its own reasons, authors' names and times. That the numbers go up as rulings are made, that none is listed twice, and the team's name beside each are only tested.
-- **The standings** have each team that has a sheet and isn't disqualified once, and no other, with its own number, score and time taken. A higher total is ahead, less time taken breaks a tie, and level teams share a place. The teams listed as disqualified are just those that are. That each is listed once, and the list of teams with no sheet, are only tested.
-- **The detour** is said to have paid off just when the real total is higher than the total without that checkpoint and those minutes, and to have cost points just when it's lower. One whose checkpoint wasn't proved never pays off, and one never costs points if the team was back in time. That the page passes in the right breakdown, with its rulings, is only tested.
-- **Secrets.** Until an event closes, anyone but an organizer with no team in it gets the same replies and refusals whatever is on the other teams' sheets, whatever has been ruled on those teams, and whatever the words, first or second, and the reasons are. All that they can learn is which sheets are in, which checkpoints are void, what's in force on their own team and whether a ruling has ever named it, and, once their own sheet is in, which of its words are right. After the close, everyone gets the words, the standings, any team's sheet and the record.
-  - This covers the calls that src/secrecy.stet lists, which today are all those about events, courses, teams, the desk, sheets, results and rulings. Add each new one there. The calls about accounts and people are only tested, and so is that a call doesn't copy a word, a sheet or a reason that it's sent into a row that others can see. Nothing checks how long a reply takes, and anyone whose page is open can tell that something was saved, though not what.
-  - Whatever is added later, only three functions and the rules can open a saved word, sheet or reason. Those three give the words, a rival's sheet or a reason only to someone who may see them. What a ruling decided isn't locked up in that way.
-- **Accounts.** A marshal or an organizer with a team in an event that hasn't closed is refused the permission that it takes to invite or disable someone, or change their role.
-- **Former organizers.** Only one function changes a role. When that's an organizer's, it records them in every event that hasn't closed, and it records nobody else. That someone who isn't recorded can still enter is only tested.
-- **Every change to saved data** keeps these rules:
-  - Only an organizer with no team in an event changes it or its words. An event never goes back a phase, and its course, limit, penalty and time for handing in are fixed once it's underway. Once it's closed, its details, course, words, teams and sheets don't change, except that a team with no number may be given one. Scores aren't saved, so a release that scores differently would change past results.
-  - Every checkpoint has a number of its own, a valley and a word, and no two in an event have words that match, whether first or second.
-  - A valley is in its course only once. For a new valley, that its id is unused is checked on every call.
-  - Only a hiker enters a team, and only they change its entry, which is fixed while it has a start recorded. No team takes a name that another in the event has. Which names count as the same is only tested.
-  - Nobody enters an event while they're an organizer, or if it has recorded them as a former one, and that record lasts as long as the event.
-  - A team enters with a number, which never changes, and which no other team in its event has had. That the numbers go up from 1, and that every team from an earlier release gets one, are only tested.
-  - Only a marshal or an organizer with no team in the event records times or moves when a team's time for handing in began, and only while it's underway. No start or return is in the future.
-  - Only its captain hands in a team's sheet, once the team is back and no later than it's due, and a sheet is never changed or removed.
-  - Only an organizer with no team in the event makes or revokes a ruling, and only while it's underway. No ruling is edited or removed, and nor is its revocation. A team that a ruling names is never withdrawn.
+### Scores
+- **Scoring.** Each checkpoint scores once, and a bonus takes a whole valley. Any part of a late minute counts as a whole one, and a team that's back in time loses nothing. A total is never below zero.
+- **What a score is made from.** A breakdown has that team's saved number, sheet and times. It's scored by the event's saved words, course, limit and penalty, and the rulings in force.
+- **What counts.** A checkpoint counts if the team typed either of its words there, or it's allowed for that team, and not otherwise. A void one never counts. A bonus needs all of the valley's checkpoints that aren't void, and at least one.
+- **Rulings in a score.** The time taken is the time out less the credits, and never below zero. A revoked ruling plays no part. With none in force, the words and the times alone give the score.
+- **A second word costs nobody.** Adding one to a checkpoint that had none, while the event is underway, lowers no total. Changing or removing a word can.
+- **The standings** list each team that has a sheet in and isn't disqualified once, with its own number, score and time taken, and no other team. A higher total is ahead, less time taken breaks a tie, and level teams share a place.
+- **The disqualified list** has every disqualified team and no other. That each is there once, under its own name and number, is only tested, and so is the list of teams with no sheet.
+- **The detour** paid off if the real total is higher than the total without that checkpoint and those minutes, and cost points if it's lower. It never pays off if its checkpoint didn't count, and never costs points if the team was back in time. The page works this out, and that it starts from the right breakdown and rulings is only tested.
 
-Rows that another release saved are tested as the server starts, for the rules about checkpoints' and teams' numbers, valleys and being back, that each checkpoint has a word, and that no two teams in an event have exactly the same name. The other rules only see changes.
+### What's saved
+- **Words.** A checkpoint's form saves both words as they were typed, and a second box with only spaces means none. An edit is refused if the words have changed since it began. It leaves alone any word that wasn't edited, and every other checkpoint's. Saving the points, bonuses and terms is only tested, and so is that an earlier release's words open with no second.
+- **Times.** Send off and Check in save the server's time. That a corrected time is saved as it was typed is only tested.
+- **Handing in.** While the event is underway, a team's first sheet is always taken if the team is back, the sheet isn't overdue, and it names only the course's checkpoints. Any other is refused. It's saved as the captain sent it, and the team then gets its breakdown.
+- **When a sheet is due.** Checking a team in, typing in its return or giving it more time starts the event's full time for handing in. Correcting a return doesn't move it. More time only goes to a team that's back with no sheet in, and leaves its times as they were. The captain is sent the due time that's enforced. The one that the desk is sent is only tested.
+- **Making a ruling.** While the event is underway, an organizer with no team in it can always make one, with a readable reason, if these hold, and not otherwise:
+  - Any team that it names is in the event, and any checkpoint is on the course and isn't void.
+  - To be allowed a checkpoint, the team has a sheet in that hasn't proved it. To be credited time, it's back.
+  - The same ruling isn't already in force, unless it's a credit.
+- **Recording a ruling.** The record gains just that ruling, with its reason, its author and the server's time. A credit changes no team's recorded times. Such an organizer can revoke any ruling that's in force, and no other, and that's recorded in the same way.
+- **The record** lists every ruling in order of number, with its own reasons, authors and times. It's only tested that the numbers go up as rulings are made, that nothing extra is listed, and that the team's name beside each is right.
+
+### Secrets
+Until an event closes, its words, other teams' sheets, the rulings on other teams and all reasons are kept from everyone but an organizer with no team in it. No reply or refusal hints at them. All that anyone else can learn is which sheets are in, which checkpoints are void, what's in force on their own team, whether a ruling has ever named it and, once their own sheet is in, which of its words are right. After the close, everyone who is signed in gets the words, the standings, every sheet and the record.
+- This covers the calls that src/secrecy.stet lists, which today are all but those about accounts and people. Add each new one there.
+- It's only tested that those other calls give nothing away, and that no call copies a word, a sheet or a reason that it's sent to where others can see it.
+- Nothing checks how long a reply takes, and anyone whose page is open can tell that something was saved, though not what.
+- Even in code that's added later, only three functions and the rules about saved data can open a saved word, sheet or reason. The three give a secret only to someone who may see it. What a ruling decided isn't locked up in that way.
+
+### Roles
+- A marshal or an organizer who has a team in an event that hasn't closed can't invite or disable anyone, or change a role.
+- When an organizer's role is changed, every event that hasn't closed records them as a former organizer, for as long as the event lasts. No other change of role records anyone.
+- Nobody enters an event while they're an organizer, or if it has recorded them as a former one.
+
+### Every change to saved data
+- Only an organizer with no team in an event changes it or its words.
+- An event never goes back a phase. Once it's underway, its course, limit, penalty and time for handing in are fixed.
+- Once it's closed, its details, course, words, teams and sheets don't change, except that a team with no number may be given one. Scores aren't saved, so a release that scores differently changes past results.
+- Every checkpoint has a number of its own, a valley and a word. No two in an event share a word, first or second.
+- A valley is in its course only once. That a new valley's id is unused is checked on every call.
+- Only a hiker enters a team. Only its captain changes its name or walkers, and not while it has a start recorded. No team takes a name that another in the event has.
+- A team enters with a number that no other team in its event has had, and it never changes. That the numbers go up from 1, and that every team from an earlier release gets one, are only tested.
+- Only a marshal or an organizer with no team in the event records times or gives more time for a sheet, and only while it's underway. No start or return is in the future.
+- Only its captain hands in a team's sheet, once the team is back and no later than it's due. A sheet is never changed or removed.
+- Only an organizer with no team in the event makes or revokes a ruling, and only while it's underway. No ruling or revocation is edited or removed. A team that a ruling names is never withdrawn.
+
+Data that an earlier release saved may not meet all of these. As it starts, the server checks only that no checkpoint, valley or team number is repeated, that each checkpoint has a valley and a word, that a team whose sheet is in is back, and that no two teams in an event have exactly the same name.
 
 ## What's only tested
 All the rest, including everything on the page, the other rules about accounts and roles, the warning before a close, what an event needs before it can start, that a removed checkpoint's number isn't used again, and what happens with two people at once, a ruling that arrives after its sender is demoted, a lost reply or a crash. That only staff can set someone else's name is checked on every change, and not proved.
