@@ -26,3 +26,36 @@ README.md or NOTES.md allows each of these, or leaves it open. I saw each one, a
 - **On the night when the clocks go back, the second 1:30 can't be typed.** A team that left at 23:00 in London and was back at the second 1:30 was saved as out for 2:30 and in time, and not for 3:30 and 30 minutes late.
 - **An organizer who was demoted under the first release can compete.** One read an event's words, was made a hiker, and entered that event after the upgrade.
 - **A look-alike name is taken,** such as "Goats" with a Cyrillic "а". The numbers tell the two teams apart.
+
+## 2027-01-09, at 8aa79e9
+I looked where the review above didn't, on the built server, by its calls and in Chromium:
+- **Accounts:** joining over an invitation, two organizers demoting each other at once, a request held open across a demotion, a second ADMIN_EMAIL, and the links in mail.
+- **The page:** each table's search, the team picker, Enter on a sheet, a sheet in two tabs and in two events, a canceled or conflicting correction, a 45-second outage at the desk, a slow first load, Back after a sign-out, printing, other languages and zones, and typing on a sheet of 999 checkpoints.
+- **Input:** one checkpoint twice on a sheet, markup and control characters in names, punctuation and Turkish capitals in words, odd credits, and days from the year 0 to 9999.
+- **Data:** 150 sheets racing the close, a second server on one folder, and a data file that was cut short, damaged or missing. I didn't try a backup or a real mail relay.
+
+I found no wrong sum or wrong place, and two more bugs. The two above aren't fixed yet.
+
+### Bugs
+**1. The desk's search misses teams that match, and lists teams that don't.**
+- Input: 30 teams, with no digits in their names, are sent off on 2027-01-09. At the desk, search for "27", "Team 27" and "On the hill". In another event, let a team's sheet go overdue, and search for "overdue".
+- Right answer: Team 27 for the first two, all 30 for the third, and the overdue team for the last, since that's what their rows say. Marshals go by a team's number, and a test says that the desk "finds a team by its number".
+- What it did:
+  - "27" listed all 30 teams, with Team 1 at the top and Team 27 on the second page. "7", "9" and "20" listed all 30 too. Before any team had left, "27" found just Team 27.
+  - "Team 27" gave "No results". So did "Team 2" in the standings of an event where Team 2 had a place.
+  - "On the hill" gave "No results", under a count that said 30 were on the hill.
+  - "overdue" and "Sheet overdue" didn't find the team marked "Sheet overdue", and "Sheet in" found none of four teams marked so. "Overdue" does find a team that's overdue on the hill, and "Back" and "Waiting" work, so a marshal has reason to trust an empty answer.
+
+**2. On a slow first load, the sheet empties the boxes that the captain has filled in.** This is minor, since it lasts a few seconds and the words are quoted.
+- Input: a team is back, and its captain opens its sheet in a browser that has nothing cached, is set to American English and UTC, and has 120 kbit/s with 400 ms of delay. They type "bracken" and "dipper" as soon as the boxes show.
+- Right answer: the words stay in their boxes. NOTES.md says "What a captain types on a sheet stays on their device until it's handed in, or they sign out."
+- What it did: 5 seconds after they showed, both boxes were emptied (at 400 kbit/s, under 3 seconds). A notice said "This page has changed, and your text may not have been saved", and quoted the words without their checkpoints. After a reload they were gone from that too. With the page cached, or the browser set to British English, the words stayed.
+
+### For the owner to decide
+I saw each of these, and README.md and NOTES.md allow it or leave it open.
+- **An organizer's printout of the course has every word on it.** Printing drops the buttons and the event's links, so it looks like a handout for the teams, and nothing marks it as secret.
+- **A marshal can stop a team from handing in.** One disabled a captain who was back, and the sheet was refused. The desk still showed the team as "Back", with its sheet due and no sign of why it wasn't coming. It needs no reason, and isn't among the rulings.
+- **Remove checkpoint takes one press, with no question and no undo.** Its clue and words go, and its number can't be had again, so a sign that's already printed is then wrong.
+- **Punctuation counts as spelling.** "raven." scored 0 for "raven", and so did "devil's bit" for "devil's-bit". A phone may add the full stop for two spaces, and the sheet says only that capitals, accents and spaces don't matter.
+- **Each organizer that ADMIN_EMAIL adds is named "Organizer", and nobody can change their name.** I added two. The record gives only a name for who made a ruling, so it can't tell them apart.
+- **A demoted organizer can read words for 2 to 3 seconds more.** I began a call for the course as an organizer, was demoted, and finished the call with the id of an event created after that. It returned the words, and I could then enter that event, which NOTES.md rules out. I don't count it as a bug, since the event has to be set up, and its id known, within those seconds. After 3 seconds the call was refused.
