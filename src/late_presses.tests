@@ -1,9 +1,12 @@
 // A marshal is warned of a Send off or Check in that's confirmed long after its press.
+import test_server { NetworkMode }
 import test_tabs { BrowserTab, css }
 import time
 import server/scenarios { becomes_true, wait }
 import ./account { signed_in }
-import ./fixtures { correction, entered, sheet_of, timing_of, total_of, underway }
+import ./fixtures {
+  correction, entered, leaves, sheet_of, short_round, timing_of, total_of, underway,
+}
 import ./main { play }
 import ./people { invited }
 import ./sheets
@@ -52,5 +55,87 @@ test "a marshal is warned of a check-in that a lost signal held up, and can put 
     expect total_of(ann, event) == 100 and warnings(tab) == [warning]
     tab.click("Dismiss the warning about Team 1 (Goats)")
     expect warnings(tab).is_empty()
+  })
+}
+
+table Press | label: Str {
+  send_off  | "Send off"
+  check_in  | "Check in"
+}
+
+// The times of day that a text gives, as they're written for this morning.
+fn times_in(text: Str) -> List<Text> {
+  text.split(' ').list().filter(word => word.has(':')).map(word => Text(word))
+}
+
+fn written(at: Moment) -> Text { "{at}"[12..19] }
+
+type Meanwhile = watches | searches | leaves_the_desk
+
+test "a press is warned of just when it's confirmed over 5 seconds later, with both of its times" {
+  set_time_limit(2m)
+  (press, meanwhile) = (each(Press.all), each(Meanwhile.all))
+  (trouble, length) = each(
+    (NetworkMode.offline, 2s),
+    (NetworkMode.offline, 4_900ms),
+    (NetworkMode.offline, 5_100ms),
+    (NetworkMode.offline, 20s),
+    (NetworkMode.lost_request(test_server.every_time), 8s),
+    (NetworkMode.lost_reply(test_server.every_time), 8s),
+  )
+
+  play(() => {
+    event = short_round()
+    _ = entered(event, "ann", "Goats")
+    if press is :check_in { leaves(event, "Goats") }
+    tab = signed_in("admin").open_tab("/events/{event}/desk")
+    wait(3s)
+    tab.set_network(trouble)
+    pressed_at = Clock.now()
+    tab.click("{press.label} Team 1 (Goats)")
+    match meanwhile {
+      :watches => {}
+      :searches => tab.type("Search", "Hares")
+      :leaves_the_desk => tab.click("Account")
+    }
+
+    wait(pressed_at + length - Clock.now())
+    tab.set_network(:ok)
+    wait(30s)
+
+    times = timing_of(event, "Goats").value.times
+    saved = times.returned_at else times.left_at else never
+    expected: List<List<Text>> = if length > 5s {
+      [[written(pressed_at), written(saved)]]
+    } else {
+      []
+    }
+
+    for _ in 0..2 {
+      expect warnings(tab).map(it => times_in(it)) == expected
+      expect warnings(tab).all(it => it.starts_with("{press.label} for Team 1 (Goats) "))
+      tab.reload()
+    }
+  })
+}
+
+test "each late press has a warning of its own, which only its marshal sees and dismisses" {
+  play(() => {
+    event = short_round()
+    _ = (entered(event, "ann", "Goats"), entered(event, "bo", "Hares"))
+    desk = "/events/{event}/desk"
+    (tab, other) = (invited("mia", :marshal).0.open_tab(desk), signed_in("admin").open_tab(desk))
+    tab.set_network(:offline)
+    for team in ["Team 1 (Goats)", "Team 2 (Hares)"] {
+      tab.click("Send off {team}")
+      wait(10s)
+    }
+
+    tab.set_network(:ok)
+    wait(10s)
+    expect warnings(tab).size == 2 and warnings(other).is_empty()
+    tab.click("Dismiss the warning about Team 1 (Goats)")
+    tab.reload()
+    expect warnings(tab).map(it => it.contains("Team 2 (Hares)")) == [true]
   })
 }
