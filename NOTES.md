@@ -73,6 +73,7 @@
 - If a marshal takes a team's start back, its captain can change its entry again.
 - Times are by the server's clock, to the whole second. A marshal can correct them until the close, which changes the score.
 - A marshal's press counts from when it reaches the server, and so does a sheet.
+- If a Send off or Check in is confirmed more than 5 seconds after the press, that marshal is warned, even if only the reply was slow. Each warning gives the team, the time of the press by the device's clock and the time saved. It stays on every screen of that device until it's dismissed or they sign out, and correcting the time doesn't dismiss it.
 - A corrected time is read in the device's time zone. In the hour that repeats when the clocks go back, it's taken as the first of the two.
 - An event's time for handing in is 1 to 240 minutes, and 15 unless it's changed.
 - That time runs from when a team's return is recorded, by the button or typed in. Correcting the return doesn't move it, but taking it back and recording it again starts it afresh. For a return from before sheets were due, it runs from the return itself.

@@ -27,7 +27,7 @@ These limits apply to every rule below.
 
 ### What's saved
 - **Words.** A checkpoint's form saves both words as they were typed, and a second box with only spaces means none. An edit is refused if the words have changed since it began. It leaves alone any word that wasn't edited, and every other checkpoint's. Saving the points, bonuses and terms is only tested, and so is that an earlier release's words open with no second.
-- **Times.** Send off and Check in save the server's time. That a corrected time is saved as it was typed is only tested.
+- **Times.** Send off and Check in save the server's time, and reply with the time that they saved. That a corrected time is saved as it was typed is only tested.
 - **Handing in.** While the event is underway, a team's first sheet is always taken if the team is back, the sheet isn't overdue, and it names only the course's checkpoints. Any other is refused. It's saved as the captain sent it, and the team then gets its breakdown.
 - **When a sheet is due.** Checking a team in, typing in its return or giving it more time starts the event's full time for handing in. Correcting a return doesn't move it. More time only goes to a team that's back with no sheet in, and leaves its times as they were. The captain is sent the due time that's enforced. The one that the desk is sent is only tested.
 - **Making a ruling.** While the event is underway, an organizer with no team in it can always make one, with a readable reason, if these hold, and not otherwise:
@@ -68,10 +68,16 @@ All the rest, including everything on the page, the other rules about accounts a
 
 The standings, a score with rulings, the detour's verdict and the matching of words, second words and names are also compared with plain models on drawn input. An event's screens are measured in Chromium with the longest text that's allowed, and with names that reverse text. Scenes start the server on rows in an earlier release's types, and a script starts the built server on a repeated name. Scenes that are played twice, with different secrets, try the routes as a rival, a marshal, a visitor, and a captain who has since been made an organizer.
 
-The app can't stop teams from telling each other words, one person from using two accounts, or a team from using its time for handing in to visit a checkpoint near the finish. Roles that were held before the app began to record former organizers can't be known, so someone who had already been made a hiker by then can still enter an event whose words they saw. Everything at the desk needs a connection, so if that fails, note times on paper and enter them later.
+The app can't stop teams from telling each other words, one person from using two accounts, or a team from using its time for handing in to visit a checkpoint near the finish. Roles that were held before the app began to record former organizers can't be known, so someone who had already been made a hiker by then can still enter an event whose words they saw.
+
+Everything at the desk needs a connection, and a Send off or Check in is saved with the time when it reaches the server.
+- One that's confirmed more than 5 seconds after the press gets a warning with both times, for the marshal to correct. A shorter delay gets none, though it can still tip a team into a late minute.
+- The time of the press is by the device's clock, which may be wrong. Only that marshal sees the warning, on that device, and signing out erases it.
+- There's no warning if the page is closed or reloaded before the press is confirmed.
+- A press that can't reach the server for 30 seconds isn't saved. The marshal is told so, but not when they pressed, so in a long outage note times on paper and enter them later.
 
 ## Parts
-The desk, the standings, the record of rulings and People are extra/data_table, a ruling's team is picked with widgets/combobox, and the dialogs, menus, toasts and icons are Stet's too. A checkpoint is picked from a plain select, as it is for a detour, since a course is short enough to scroll. An event's sections are links and not widgets/tabs, since each has its own address. The desk's buttons aren't in a menu, since a marshal needs them in one press.
+The desk, the standings, the record of rulings and People are extra/data_table, a ruling's team is picked with widgets/combobox, and the dialogs, menus, toasts and icons are Stet's too. A checkpoint is picked from a plain select, as it is for a detour, since a course is short enough to scroll. An event's sections are links and not widgets/tabs, since each has its own address. The desk's buttons aren't in a menu, since a marshal needs them in one press. The warning of a late press isn't a toast, since several would pile up over those buttons, where these scroll in a strip of their own.
 
 ## Putting it online
 Stet's pages are experimental.

@@ -233,8 +233,8 @@ fn rule_each_way(event: Str, reason: Reason) -> Reply {
 // two_worlds can't make up these calls, since each needs what the marshal saw.
 fn time_another_team(event: Str, marshal: TestClient) {
   _ = entered(event, "cy", "Stoats")
-  marshal.send(Server.desk.send_off(event, timing_of(event, "Stoats")))
-  marshal.send(Server.desk.check_in(event, timing_of(event, "Stoats")))
+  _ = marshal.send(Server.desk.send_off(event, timing_of(event, "Stoats")))
+  _ = marshal.send(Server.desk.check_in(event, timing_of(event, "Stoats")))
   marshal.send(Server.desk.give_more_time(event, timing_of(event, "Stoats")))
 }
 

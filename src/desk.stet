@@ -28,10 +28,18 @@ export query list(user: User, db: State, event_id: Text) -> List<ListedTeam> {
   })
 }
 
-export mutation send_off(user: User, now: Now, edit db: State, event_id: Text, seen: Seen<Timing>) {
+// Returns the time that was saved.
+export mutation send_off(
+  user: User,
+  now: Now,
+  edit db: State,
+  event_id: Text,
+  seen: Seen<Timing>,
+) -> Moment {
   claim if succeeds {
     on_record.times(db, event_id, seen.value.team_id) is some(saved)
       and saved.left_at == now.round_down(1s)
+      and saved.left_at == result
       and saved.returned_at is none
   }
 
@@ -43,12 +51,21 @@ export mutation send_off(user: User, now: Now, edit db: State, event_id: Text, s
 
   seen.check_unchanged(Timing(team_id, team))
   db.teams.put((event_id, team_id), with_times(team, checked_times(now, none), now))
+  now.round_down(1s)
 }
 
-export mutation check_in(user: User, now: Now, edit db: State, event_id: Text, seen: Seen<Timing>) {
+// Returns the time that was saved.
+export mutation check_in(
+  user: User,
+  now: Now,
+  edit db: State,
+  event_id: Text,
+  seen: Seen<Timing>,
+) -> Moment {
   claim if succeeds {
     on_record.times(db, event_id, seen.value.team_id) is some(saved)
       and saved.returned_at == now.round_down(1s)
+      and saved.returned_at == result
       and saved.left_at == seen.value.times.left_at.map(it => it.round_down(1s))
   }
 
@@ -62,6 +79,7 @@ export mutation check_in(user: User, now: Now, edit db: State, event_id: Text, s
 
   seen.check_unchanged(Timing(team_id, team))
   db.teams.put((event_id, team_id), with_times(team, checked_times(team.times.left_at, now), now))
+  now.round_down(1s)
 }
 
 // What a marshal types, which may be out of order.

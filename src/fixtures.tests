@@ -179,11 +179,11 @@ pub fn correction(
 }
 
 pub fn leaves(event: Str, team: Str) {
-  signed_in("admin").send(Server.desk.send_off(event, timing_of(event, team)))
+  _ = signed_in("admin").send(Server.desk.send_off(event, timing_of(event, team)))
 }
 
 pub fn returns(event: Str, team: Str) {
-  signed_in("admin").send(Server.desk.check_in(event, timing_of(event, team)))
+  _ = signed_in("admin").send(Server.desk.check_in(event, timing_of(event, team)))
 }
 
 // Returns the captain of a new team that has just come back.

@@ -1,6 +1,6 @@
 // A marshal is warned of a Send off or Check in that's confirmed long after its press.
 import test_server { NetworkMode }
-import test_tabs { BrowserTab, css }
+import test_tabs { BrowserTab, css, role }
 import time
 import server/scenarios { becomes_true, wait }
 import ./account { signed_in }
@@ -137,5 +137,45 @@ test "each late press has a warning of its own, which only its marshal sees and 
     tab.click("Dismiss the warning about Team 1 (Goats)")
     tab.reload()
     expect warnings(tab).map(it => it.contains("Team 2 (Hares)")) == [true]
+  })
+}
+
+test "a press that can't be sent for 30 seconds isn't saved, and the marshal is told" {
+  play(() => {
+    event = short_round()
+    _ = entered(event, "ann", "Goats")
+    tab = signed_in("admin").open_tab("/events/{event}/desk")
+    tab.set_network(:offline)
+    tab.click("Send off Team 1 (Goats)")
+    tab.type("Search", each("", "Hares"))
+    wait(45s)
+    tab.set_network(:ok)
+    wait(30s)
+    expect timing_of(event, "Goats").value.times.left_at is none
+    expect tab.texts(role(:alert)) == ["The server can't be reached. Please try again. Dismiss"]
+  })
+}
+
+test "a warning is in view on a long desk, fits the longest name, and moves no row" {
+  set_time_limit(2m)
+  width = each(360, 1280)
+  play(() => {
+    (event, name) = (short_round(), "m".repeat(60))
+    _ = entered(event, "ann", name)
+    for i in 0..12 { _ = entered(event, "rival{i}", "Rivals {i}") }
+    tab = signed_in("admin").open_tab("/events/{event}/desk")
+    tab.resize(width, 800)
+    tab.set_network(:offline)
+    tab.click("Send off Team 1 ({name})")
+    top = tab.bounding_box(css("tbody")).y
+    wait(8s)
+    tab.set_network(:ok)
+    wait(5s)
+
+    shown = tab.bounding_box(css(".late-press"))
+    expect shown.y >= 0.0 and shown.y + shown.height <= 800.0
+    expect not shown.overlaps(tab.bounding_box(css("nav[aria-label=Main]")))
+    expect not tab.overflows_horizontally(css("html, .late-presses"))
+    expect tab.bounding_box(css("tbody")).y == top
   })
 }

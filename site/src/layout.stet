@@ -5,6 +5,7 @@ import router
 import widgets/dialog
 import widgets/toasts
 import ../../src/account
+import ./late_presses { LatePresses }
 import ./sign_in { SignInAgain }
 
 // Goes around every screen.
@@ -55,7 +56,10 @@ pub view Shell(children: view()) in Layout {
         <button class="ghost" on.click={Server.sign_out("/")}>"Sign out"</button>
       </div>
     </header>
-    <main class="flow">children()</main>
+    <main class="flow">
+      children()
+      <LatePresses/>
+    </main>
   </div>
 }
 
