@@ -1,11 +1,18 @@
 // Characters that can't be seen count for nothing, wherever they're typed.
-import server/scenarios
+import calls { Edit }
+import test_tabs
+import server/scenarios { anonymous }
+import ../share/announcement { Details }
 import ../share/entrant { Entry }
 import ./account { joined, signed_in }
+import ./courses { CheckpointForm, ValleyForm }
+import ./events
 import ./fixtures {
-  entered, finished, rewording_sty_head, seconding, total_of, underway,
+  drafted, editing, three_valleys, walked, entered, finished, rewording_sty_head, seconding,
+  total_of, underway,
 }
 import ./main { play }
+import ./people
 import ./rulings
 import ./teams
 
@@ -46,5 +53,41 @@ test "a word of one Braille letter is taken, and scores when it's typed" {
     _ = signed_in("admin").send(rewording_sty_head(event, "\u{2801}"))
     expect total_of(finished(event, "Goats", 2h, "- - - - \u{2801}"), event) == 35
     expect total_of(finished(event, "Hares", 2h, "- - - - \u{2802}"), event) == 0
+  })
+}
+
+test "nothing else can be named with just a character that can't be seen" {
+  name = each(blanks)
+  play(() => {
+    (olga, event, details) = (signed_in("admin"), drafted(), Details { ..three_valleys(), name })
+    valley = copy olga.send(Server.courses.show(event)).course.valleys[0]
+    (was, now) = (ValleyForm { name: valley.name, bonus: valley.bonus }, ValleyForm { name })
+    replies = [
+      olga.post_call(Server.events.create(details)),
+      olga.post_call(Server.events.update(event, Edit.of(three_valleys(), details))),
+      olga.post_call(Server.courses.add_valley(event, now)),
+      olga.post_call(Server.courses.update_valley(event, valley.id, Edit.of(was, now))),
+      olga.post_call(Server.courses.add_checkpoint(event, valley.id, CheckpointForm {
+        name,
+        word: "otter",
+      })),
+      olga.post_call(editing(event, 1, it => { it.name = name })),
+      olga.post_call(Server.people.invite(name, "ann@example.com", :hiker)),
+      anonymous().post_call(Server.account.join(name, "bo@example.com", "a-password", none)),
+    ]
+
+    for reply in replies { expect reply.contains("Enter a name that can be read.") }
+  })
+}
+
+test "a box with just a character that can't be seen isn't filled in" with test_tabs {
+  play(() => {
+    event = underway()
+    ann = walked(event, "ann", "Goats", 2h)
+    tab = ann.open_tab("/events/{event}/team")
+    tab.paste("Sty Head", each("\u{200b}", "\u{2800}", "\u{fffb} \u{fffc}"))
+    expect tab.value("Sty Head") != "" and tab.is_visible("0 of 8 checkpoints filled in")
+    for button in ["Hand in sheet", "Hand it in"] { tab.click(button) }
+    expect ann.send(Server.teams.mine(event)).breakdown?.sheet.words.size == 0
   })
 }

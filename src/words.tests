@@ -1,3 +1,4 @@
+import unicode
 import ../share/course { Checkpoint }
 
 // Each letter, and the ways in which it may be written or typed.
@@ -44,12 +45,47 @@ test "a sheet proves a checkpoint just when it has the letters of either word" (
 
 expect is_match(each("blue\tbell", "blue\u{2009}bell"), "bluebell")
 
+// The characters that don't count, by Unicode's own lists and not the app's.
+fn uncounted() -> Set<Int> {
+  var codes = Set.of([0x2800, 0xfffc])
+  for property in ["White_Space", "Default_Ignorable_Code_Point", "Control", "Format"] {
+    ranges = unicode.property_ranges(property) else never
+    for i in 0..ranges.size by 2 {
+      for code in ranges[i]..=ranges[i + 1] { _ = codes.add(code) }
+    }
+  }
+
+  codes
+}
+
 test "no character that can't be seen makes a word wrong, or is a word by itself" {
-  for code in 0..=0x10ffff {
-    unseen = Char.of(code) else continue
-    if unseen.is_space() or unicode.is_default_ignorable(unseen) {
-      expect is_match("blue{unseen}bell{unseen}", "bluebell")
-      expect is_match("bluebell", "{unseen}bluebell") and not is_match("{unseen}", "{unseen}")
+  for code in uncounted() {
+    unseen = Char.of(code) else never
+    expect is_match("blue{unseen}bell{unseen}", "bluebell")
+    expect is_match("bluebell", "{unseen}bluebell") and not is_match("{unseen}", "{unseen}")
+  }
+}
+
+// Each pair is one letter, though it's typed as two characters: ê, й, が and 가.
+test "a character that doesn't count changes no match, even in the middle of a letter" {
+  (start, end) =
+    each(("e", "\u{302}"), ("и", "\u{306}"), ("か", "\u{3099}"), ("\u{1100}", "\u{1161}"))
+  for code in uncounted() {
+    expect spelling("{start}{Char.of(code) else never}{end}") == spelling("{start}{end}")
+  }
+}
+
+test "every other letter, digit, punctuation mark and symbol counts" {
+  left_out = uncounted()
+  for code in 0..=0x1ffff {
+    letter = Char.of(code) else continue
+
+    // Arabic's tatweel only stretches a word, and is dropped as an accent is.
+    if left_out.has(code) or letter == '\u{640}' { continue }
+    if unicode.is_letter(letter)
+        or unicode.is_digit(letter)
+        or unicode.is_punctuation_or_symbol(letter) {
+      expect is_match("{letter}", "{letter}") and not is_match("raven{letter}", "raven")
     }
   }
 }
