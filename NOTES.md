@@ -43,6 +43,7 @@
 - No ruling is ever edited or removed, and one is revoked only once. Scores and places are exactly those that the rulings in force give.
 
 ### Scoring
+- Adding a character that doesn't count never changes which words or names match.
 - A checkpoint scores once for a team, and only with one of its words, whichever was typed, or a ruling that allows it. A void one scores for nobody.
 - Giving a checkpoint a second word never lowers a total, and a checkpoint with none is scored by its first word alone.
 - A valley's bonus goes, once, to a team that has every one of its checkpoints that isn't void. If all of them are void, nobody gets it.
@@ -54,8 +55,10 @@
 
 ## Other rules that you'd notice
 - Capitals, accents, spaces and invisible characters in a word don't count, but spelling does.
+- The invisible characters are Unicode's control, format and default-ignorable ones, the Braille blank U+2800 and U+FFFC. Those that are spaces, such as a tab, count as spaces.
 - Team names are compared in the same way, so "Bog Trotters" and "bogtrotters" can't both enter. Look-alike letters from another alphabet count as different.
-- A word or a team's name has to be more than spaces, accents and invisible characters.
+- A word or a team's name has to be more than spaces, accents and invisible characters. The name of an event, a valley, a checkpoint or a person has to be more than spaces and invisible characters, and a box on a sheet with only those is left out.
+- A saved name, word or reason that would now be refused is still shown. Such a name can stay through an edit. Such a word has to be corrected when its checkpoint is next edited, and one that's blank matches nothing.
 - The app numbers the checkpoints, and never gives a removed one's number to another.
 - Only a valley with no checkpoints can be removed.
 - An event can't start without checkpoints, or with an empty valley.

@@ -68,6 +68,8 @@ All the rest, including everything on the page, the other rules about accounts a
 
 The standings, a score with rulings, the detour's verdict and the matching of words, second words and names are also compared with plain models on drawn input. An event's screens are measured in Chromium with the longest text that's allowed, and with names that reverse text. Scenes start the server on rows in an earlier release's types, and a script starts the built server on a repeated name. Scenes that are played twice, with different secrets, try the routes as a rival, a marshal, a visitor, and a captain who has since been made an organizer.
 
+Spaces, Unicode's control, format and default-ignorable characters, U+2800 and U+FFFC don't count in a word or a name, even on a sheet from an earlier release. Other characters may still look blank in some fonts, and those count.
+
 The app can't stop teams from telling each other words, one person from using two accounts, or a team from using its time for handing in to visit a checkpoint near the finish. Roles that were held before the app began to record former organizers can't be known, so someone who had already been made a hiker by then can still enter an event whose words they saw.
 
 Everything at the desk needs a connection, and a Send off or Check in is saved with the time when it reaches the server.

@@ -6,6 +6,7 @@ import ../share/announcement { Name, Points }
 import ../share/course { Bonus, Checkpoint, CheckpointNumber, Clue, Course, Valley }
 import ./access { Viewer }
 import ./events
+import ./names
 import ./on_record
 import ./state { Event, State }
 import ./words { Posted, Word }
@@ -60,6 +61,7 @@ export mutation add_valley(
   typed: ValleyForm,
 ) -> Text {
   viewer = access.organizer(db, user, event_id)
+  names.check_visible(typed.name)
   var event = copy viewer.event
   id = tx.new_id()
 
@@ -82,6 +84,7 @@ export mutation update_valley(
   at = find_valley(event, id)
   saved = event.course.valleys[at]
   typed = change.over(ValleyForm { name: saved.name, bonus: saved.bonus })
+  names.check_visible(typed.name, was: saved.name)
   event.course.valleys[at] = Valley { id, name: typed.name, bonus: typed.bonus }
   events.save(edit db, viewer, event)
   typed
@@ -125,6 +128,7 @@ export mutation add_checkpoint(
     else fail calls.invalid("This event has used all 999 checkpoint numbers.")
 
   CheckpointForm { name, clue, points, .. } = typed
+  names.check_visible(name)
   posted = words_on(typed)
   event.last_number = number
   event.course.checkpoints.push(Checkpoint { number, valley_id, name, clue, points })
@@ -172,6 +176,7 @@ export mutation update_checkpoint(
   saved = viewer.event.course.checkpoints[at]
   earlier = access.visible_words(db, viewer).get(number) else panic("every checkpoint has a word")
   typed = change.over(form_of(saved, earlier))
+  names.check_visible(typed.name, was: saved.name)
   posted = words_on(typed)
 
   event.course.checkpoints[at] = Checkpoint {

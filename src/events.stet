@@ -4,6 +4,7 @@ import server/backend { Tx, User }
 import ../share/announcement { Details, Phase }
 import ../share/entrant { Label }
 import ./access { Viewer }
+import ./names
 import ./phases { Progress }
 import ./roles { Role }
 import ./state { Event, State }
@@ -47,6 +48,7 @@ export query overview(user: User, db: State, event_id: Text) -> Overview {
 
 export mutation create(user: User, edit db: State, edit tx: Tx, details: Details) -> Text {
   access.check_organizer(user)
+  names.check_visible(details.name)
   id = tx.new_id()
   db.events.insert(id, Event { details })
   id
@@ -60,6 +62,7 @@ export mutation update(
 ) -> Details {
   viewer = access.organizer(db, user, event_id)
   details = change.over(viewer.event.details)
+  names.check_visible(details.name, was: viewer.event.details.name)
   save(edit db, viewer, Event { ..viewer.event, details })
   details
 }

@@ -12,6 +12,7 @@ import ./access
 import ./account
 import ./account { UserName }
 import ./account_mail
+import ./names
 import ./on_record
 import ./roles
 import ./roles { Role }
@@ -60,6 +61,7 @@ export query list(staff: Staff) -> List<Person> {
 // Checking the mail settings needs a port, which a transaction can't use. So this returns `After`,
 // and Invitation's `save` is the transaction.
 export mutation invite(_: Staff, name: UserName, email: Text, role: Role) -> After<Invitation, ()> {
+  names.check_visible(name)
   account_mail.check_can_send()
   After(Invitation { name, email, role })
 }

@@ -82,7 +82,9 @@ export mutation update(user: User, edit db: State, event_id: Text, change: Edit<
   }
 
   entry = change.over(saved.entry)
-  check_name(db, viewer, entry.name)
+
+  // A name that an earlier release took may stay, even if it would now be refused.
+  if entry.name != saved.entry.name { check_name(db, viewer, entry.name) }
   db.teams.put((event_id, viewer.id), Team { ..saved, entry })
   entry
 }

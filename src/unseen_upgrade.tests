@@ -1,5 +1,7 @@
 // Starting on rows that were saved while the Braille blank counted as a letter.
+import calls { Edit }
 import test_tabs { css }
+import server/backend { fake_user }
 import server/private_rows { Private }
 import server/rules
 import server/saved_state
@@ -9,9 +11,10 @@ import ../share/announcement { Name }
 import ../share/entrant { Entry, Times }
 import ./account { signed_in }
 import ./courses
-import ./fixtures { sheet_of, three_valleys, underway }
+import ./fixtures { editing, sheet_of, three_valleys, underway }
 import ./main { play }
 import ./state { Event, Note, Ruling, Submission, Team, whole_course }
+import ./teams
 import ./words { Posted }
 
 with scenarios
@@ -45,13 +48,14 @@ fn start_on_old_rows() {
     earlier = saved_state.Database<State>.new()
     with saved_state.Store = earlier.open_in("old", state.store_options) {
       earlier.change(rules.no_caller(), (db, _) => {
-        event = Event {
+        var event = Event {
           details: three_valleys(),
           phase: :underway,
           course: shown.course,
           last_number: 8,
         }
 
+        event.course.checkpoints[7].name = "\u{2800}"
         db.events.put("e", event)
         for number, posted in shown.words { db.words.put(("e", number), Private("e", posted)) }
         db.words.put(("e", 8), Private("e", Posted { first: "\u{2800}" }))
@@ -87,5 +91,25 @@ test "names, words and reasons that would now be refused still open, and old she
     expect tab.texts(css(".note > bdi")) == ["\u{2800}"]
     tab.click("Results")
     expect tab.texts(css("td")) == ["1. Team 1 Goats", "2:00:00", "40", "0", "0", "40"]
+  })
+}
+
+test "two saved teams whose names now count as the same can each still change their walkers" {
+  var db = state.State {}
+  db.events.put("e", Event { details: three_valleys(), phase: :entries })
+  for i, name in names {
+    db.teams.put(("e", "{i}"), Team { entry: Entry { name }, number: i + 1 })
+  }
+
+  for i, name in names {
+    edited = Entry { name, members: "Ann and Al" }
+    expect teams.update(fake_user("{i}"), edit db, "e", Edit.of(Entry { name }, edited)) == edited
+  }
+}
+
+test "a saved checkpoint whose name and word would now be refused can have its word corrected" {
+  play(() => {
+    start_on_old_rows()
+    expect signed_in("admin").send(editing("e", 8, it => { it.word = "curlew" })).name == "\u{2800}"
   })
 }

@@ -5,6 +5,7 @@ import unicode
 import server/store
 import ../share/course { CheckpointNumber, Course }
 import ../share/detours { Detour }
+import ../share/unseen { is_unseen }
 
 pub type Word = Text
   where not it.is_blank() and it.char_count() <= 40, "Enter a word of up to 40 characters."
@@ -48,16 +49,15 @@ pub fn mark(sheet: Sheet, course: Course, posted: Map<Int, Posted>) -> List<Chec
 }
 
 // Words are copied in the rain and typed on phones, so capitals, accents and spaces don't count.
-// Nor does a character that can't be seen, which pasted text often has.
+// Nor does a character that can't be seen. Those and the spaces go first, since one could keep
+// apart the two halves of a letter such as й.
 pub fn spelling(word: Str) -> Text {
   var letters = ""
-  for letter in text_search.fold(unicode.name_key(word)).chars {
-    if not letter.is_space() and not unicode.is_default_ignorable(letter) {
-      letters.push_char(letter)
-    }
+  for letter in word.chars {
+    if not letter.is_space() and not is_unseen(letter) { letters.push_char(letter) }
   }
 
-  letters
+  text_search.fold(unicode.name_key(letters))
 }
 
 pub fn is_match(typed: Str, posted: Str) -> Bool {
