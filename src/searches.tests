@@ -1,0 +1,79 @@
+// Searching for teams, at the desk and in the standings.
+import test_tabs { BrowserTab, css }
+import time
+import server/scenarios { wait }
+import ../share/announcement { Name }
+import ../share/entrant { Entry }
+import ./account { joined, signed_in }
+import ./fixtures { correction, entered, leaves, sheet_of, timing_of, underway, walked }
+import ./main { play }
+import ./sheets
+import ./teams
+
+with scenarios, test_tabs
+
+// The numbers of the teams that a search lists, from every page.
+fn found(tab: BrowserTab, typed: Str) -> List<Int> {
+  tab.type("Search", typed)
+  wait(1s)
+  var numbers = List<Int>()
+  loop {
+    for label in tab.texts(css("td .team-number")) { numbers.push(label[5..].to_int() else never) }
+    if not tab.is_visible("Next page") or tab.is_disabled("Next page") { return numbers }
+    tab.click("Next page")
+  }
+}
+
+test "a number finds its own team among thirty that are out, and no date or time is searched" {
+  set_time_limit(2m)
+  play(() => {
+    (olga, event) = (signed_in("admin"), underway())
+    left_at = time.parse("2027-03-01T09:27:20Z") else never
+    wait(left_at - Clock.now())
+    for size in 1..=30 {
+      name = Name.of("B{"a".repeat(size)}") else never
+      _ = entered(event, "captain{size}", name)
+      _ = olga.send(correction(event, timing_of(event, name), left_at, none))
+    }
+
+    tab = olga.open_tab("/events/{event}/desk")
+    expect found(tab, "27") == [27] and found(tab, "team 27") == [27]
+    expect found(tab, "Team 2") == [2] and found(tab, "20") == [20]
+    expect found(tab, "2027").is_empty() and found(tab, "Team 31").is_empty()
+    expect found(tab, "On the hill") == List.filled_by(30, i => i + 1)
+  })
+}
+
+// Teams 1 to 6 have each status in turn.
+fn six_teams() -> Text {
+  (olga, event) = (signed_in("admin"), underway())
+  _ = entered(event, "ann", "Goats")
+  joined("bo").send(Server.teams.enter(event, Entry { name: "Hares", members: "Ann and Al" }))
+  _ = (
+    entered(event, "cy", "Owls"),
+    entered(event, "di", "Stoats"),
+    walked(event, "ed", "Robins", 2h),
+  )
+  wait(16m)
+  leaves(event, "Hares")
+  now = Clock.now()
+  _ = olga.send(correction(event, timing_of(event, "Owls"), now - 4h, none))
+  _ = olga.send(correction(event, timing_of(event, "Stoats"), now - 2h, now))
+  walked(event, "flo", "Route 66", 2h).send(Server.sheets.hand_in(event, sheet_of("bracken")))
+  event
+}
+
+test "the desk finds a team by its name, walkers or status, and the standings by name or number" {
+  play(() => {
+    tab = signed_in("admin").open_tab("/events/{six_teams()}/desk")
+    expect tab.texts(css("td .badge"))
+      == ["Waiting", "On the hill", "Overdue", "Back", "Sheet overdue", "Sheet in"]
+    expect found(tab, "overdue") == [3, 5]
+    expect found(tab, "Sheet overdue") == [5] and found(tab, "Sheet in") == [6]
+    expect found(tab, "OATS") == [1, 4] and found(tab, "ann") == [2] and found(tab, "66") == [6]
+
+    tab.click("Results")
+    for typed in ["Team 6", "6", "route"] { expect found(tab, typed) == [6] }
+    expect found(tab, "Team 5").is_empty()
+  })
+}
