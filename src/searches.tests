@@ -77,3 +77,56 @@ test "the desk finds a team by its name, walkers or status, and the standings by
     expect found(tab, "Team 5").is_empty()
   })
 }
+
+// What may be searched for in each of the six teams, at the desk. The first is its name.
+const wordings: List<List<Text>> = [
+  ["goats", "waiting"],
+  ["hares", "ann and al", "on the hill"],
+  ["owls", "overdue"],
+  ["stoats", "back"],
+  ["robins", "sheet overdue"],
+  ["route 66", "sheet in"],
+]
+
+fn by_hand(typed: Str, is_desk: Bool) -> List<Int> {
+  wanted = typed.lower_ascii()
+  listed: List<Int> = if is_desk { [1, 2, 3, 4, 5, 6] } else { [6] }
+  listed.filter(number => {
+    texts = wordings[number - 1]
+    wanted == "{number}"
+      or wanted == "team {number}"
+      or texts[0].contains(wanted)
+      or (is_desk and texts.any(text => text.contains(wanted)))
+  })
+}
+
+// Each word that the rows show, each pair of them both ways round, and the parts of the date.
+fn searches_from(rows: [Text]) -> Set<Text> {
+  var searches = Set.of(
+    "{Clock.now()}".replace("T", "-").replace(":", "-").split('-').list().map(it => Text(it))
+  )
+  for row in rows {
+    words = row.split(' ').list()
+    for i, word in words {
+      _ = searches.add(word.upper_ascii())
+      _ = searches.add(word.first_bytes(2))
+      next = words.get(i + 1) else continue
+      _ = searches.add("{word} {next}")
+      _ = searches.add("{next} {word}")
+    }
+  }
+
+  searches
+}
+
+test "whatever is typed, and whenever, a search lists just the teams that a marshal would pick out" {
+  set_time_limit(3m)
+  (delay, screen) = (each(0s, 17h + 6m), each("desk", "results"))
+  play(() => {
+    wait(delay)
+    tab = signed_in("admin").open_tab("/events/{six_teams()}/{screen}")
+    for typed in searches_from(tab.texts(css("tbody tr"))) {
+      expect (typed, found(tab, typed)) == (typed, by_hand(typed, screen == "desk"))
+    }
+  })
+}
