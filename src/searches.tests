@@ -130,3 +130,29 @@ test "whatever is typed, and whenever, a search lists just the teams that a mars
     }
   })
 }
+
+test "a search can be cleared when it finds nobody, and follows a status as it changes" {
+  play(() => {
+    tab = signed_in("admin").open_tab("/events/{six_teams()}/desk")
+    expect found(tab, "otters").is_empty() and not tab.is_visible("No team has entered yet.")
+    tab.click("Clear filters")
+    expect tab.value("Search") == "" and tab.count(css("td .team-number")) == 6
+
+    expect found(tab, "Sheet overdue") == [5]
+    wait(16m)
+    expect tab.texts(css("td .team-number")) == ["Team 4", "Team 5"]
+  })
+}
+
+test "a name is found however its case, accents, spaces and invisible characters are typed" {
+  play(() => {
+    event = underway()
+    _ = (entered(event, "ann", "Goats"), entered(event, "bo", "Ar\u{200b}ête  Club, 50%"))
+    tab = signed_in("admin").open_tab("/events/{event}/desk")
+    for typed in ["ARÊTE CLUB", " arete\u{a0}club ", "are\u{2800}te", "b, 50%"] {
+      expect found(tab, typed) == [2]
+    }
+
+    expect found(tab, " ") == [1, 2] and found(tab, "club arete").is_empty()
+  })
+}

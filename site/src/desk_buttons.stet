@@ -18,14 +18,18 @@ pub view DeskButtons(event_id: Text, timing: Timing, owes_sheet: Bool) {
     <button
       aria-label="Send off {@name}"
       disabled={timing.times.left_at is not none}
-      on.click={await send_timed("Send off", @name, () => await Server.desk.send_off(event_id, @seen))}
+      on.click={
+        await send_timed("Send off", @name, () => await Server.desk.send_off(event_id, @seen))
+      }
     >
       "Send off"
     </button>
     <button
       aria-label="Check in {@name}"
       disabled={timing.times.left_at is none or timing.times.returned_at is not none}
-      on.click={await send_timed("Check in", @name, () => await Server.desk.check_in(event_id, @seen))}
+      on.click={
+        await send_timed("Check in", @name, () => await Server.desk.check_in(event_id, @seen))
+      }
     >
       "Check in"
     </button>

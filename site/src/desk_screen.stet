@@ -10,6 +10,7 @@ import ./desk_buttons { DeskButtons }
 import ./event_header { EventHeader }
 import ./layout { Shell }
 import ./team_name { TeamName }
+import ./team_search
 import ./ticking
 import ./wording
 
@@ -58,6 +59,7 @@ data Row {
   status: Status,
   times: Times,
   sheet_due_at: Moment?,
+  found_by: Text = "",
 }
 
 Row is fields.Fields
@@ -71,14 +73,20 @@ fn Row.new(team: ListedTeam, status: Status) -> Row {
 // The teams are in the order of their numbers, so that no row moves from under a marshal's finger.
 view DeskTable(listing: Listing, timings: List<Timing>, rows: List<Row>) {
   live columns = [
-    data_table.column("name", "Team", cell_class: "wrap", also_shows: ["number", "members"]),
+    data_table.column("name", "Team", cell_class: "wrap", also_shows: ["found_by"]),
     data_table.column("status", "Status", cell_class: "card-top"),
     data_table.column("times.left_at", "Left"),
     data_table.column("times.returned_at", "Returned"),
     data_table.column("clock", "Clock", has_data: false),
     data_table.column("record", "Record", has_data: false),
   ]
-  live table = data_table.table(rows, row => row.id, @columns)
+  var query = data_table.Query {}
+  live found = rows
+    .filter(row => {
+      team_search.finds(@query.search, row.number, [row.name, row.members, row.status.label])
+    })
+    .map(row => Row { ..row, found_by: @query.search })
+  live table = data_table.table(@found, row => row.id, @columns, @query, on.query: @query = value)
 
   <data_table.DataTable table={@table} label="Teams" empty="No team has entered yet.">
     view cell(row, field) {

@@ -13,6 +13,7 @@ import ./ruling_forms { Missed, RulingDialog }
 import ./ruling_marks { TeamRulings }
 import ./score_card { ScoreCard }
 import ./team_name { TeamName }
+import ./team_search
 import ./wording
 
 view ResultsScreen(event_id: Text) at "/events/{event_id}/results" in Shell {
@@ -92,6 +93,7 @@ data Row {
   bonus: Int,
   penalty: Int,
   total: Int,
+  found_by: Text = "",
 }
 
 Row is fields.Fields
@@ -114,15 +116,19 @@ fn Row.new(standing: Standing) -> Row {
 
 view Standings(event_id: Text, standings: List<Standing>, empty: Text) {
   live columns = [
-    data_table.column("name", "Team", cell_class: "wrap", also_shows: ["number"]),
+    data_table.column("name", "Team", cell_class: "wrap", also_shows: ["found_by"]),
     data_table.column("time_taken", "Time taken", numeric: true),
     data_table.column("points", "Checkpoints"),
     data_table.column("bonus", "Bonuses"),
     data_table.column("penalty", "Penalty"),
     data_table.column("total", "Total", cell_class: "card-top"),
   ]
-  live rows = standings.map(standing => Row(standing))
-  live table = data_table.table(@rows, row => row.id, @columns)
+  var query = data_table.Query {}
+  live found = standings
+    .map(standing => Row(standing))
+    .filter(row => team_search.finds(@query.search, row.number, [row.name]))
+    .map(row => Row { ..row, found_by: @query.search })
+  live table = data_table.table(@found, row => row.id, @columns, @query, on.query: @query = value)
 
   <data_table.DataTable table={@table} label="Standings" empty={empty}>
     view cell(row, field) {
