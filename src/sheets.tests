@@ -4,8 +4,8 @@ import server/scenarios { TestClient, becomes_true, kill, start, wait }
 import ../share/detours { Detour }
 import ./account { joined, sign_in_by_form, signed_in }
 import ./fixtures {
-  correction, entered, leaves, move_on, returns, rewording_sty_head, sheet_of, timing_of, underway,
-  walked,
+  correction, crediting, entered, leaves, move_on, returns, rewording_sty_head, rule, sheet_of,
+  timing_of, underway, walked,
 }
 import ./main { play }
 import ./teams
@@ -200,6 +200,34 @@ test "a detour is weighed with the bonus that it completed, and only its late mi
     expect tab.is_visible("It made no difference.")
     tab.type("Last checkpoint", "5. Sty Head")
     expect tab.is_visible("No, it cost 20 points.")
+  })
+}
+
+test "a detour that's longer than the whole walk, before any credit, gets no verdict"
+    with test_tabs {
+  play(() => {
+    event = underway()
+    tab = walked(event, "ann", "Goats", 3h + 24m + 30s).open_tab("/events/{event}/team")
+    tab.type("Ritson's Force", "dipper")
+    tab.type("Maiden Castle", "heather")
+    tab.type("Burnmoor Tarn", "curlew")
+    tab.type("Last checkpoint", "8. Burnmoor Tarn")
+    tab.type("Minutes that it added", "900")
+    for button in ["Hand in sheet", "Hand it in"] { tab.click(button) }
+    too_long = "A detour can't be longer than the whole walk."
+    expect tab.is_visible(too_long) and tab.count(css(".verdict")) == 0
+    expect tab.texts(css(".total dd"))[0] == "100"
+
+    for (walked_total, gain) in [("100", 55), ("140", 95)] {
+      tab.type("Minutes that it added", "204")
+      expect tab.is_visible("Yes, it gained {gain} points.") and not tab.is_visible(too_long)
+      expect tab.texts(css(".verdict b")) == [walked_total, "45"]
+      tab.type("Minutes that it added", "205")
+      expect tab.is_visible(too_long) and tab.count(css(".verdict")) == 0
+
+      rule(crediting(event, "Goats", 20))
+      tab.reload()
+    }
   })
 }
 
