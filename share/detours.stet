@@ -1,6 +1,7 @@
 // Whether going for one more checkpoint paid off.
 import ./announcement { Minutes, Terms }
 import ./course { CheckpointNumber, Course }
+import ./decisions { Decision }
 import ./scoring { Score }
 
 // `minutes` is the team's own estimate of how much longer the checkpoint made its day.
@@ -20,16 +21,34 @@ pub data Verdict {
   lost: Int,
 }
 
+// Gives none if the detour is longer than the whole walk. That goes by the time out as it was
+// recorded, while the scores go by the time taken, which is less any credit in `rulings`.
 pub fn weigh(
   detour: Detour,
   course: Course,
   terms: Terms,
   found: [CheckpointNumber],
   time_out: Duration,
+  rulings: [Decision],
+) -> Verdict? {
+  claim (result is none) == (detour.minutes * 60_000_000 > time_out.micros())
+  claim if result is some(verdict) {
+    verdict == compare(detour, course, terms, found, decisions.time_taken(time_out, rulings))
+  }
+
+  compare(detour, course, terms, found, decisions.time_taken(time_out, rulings))
+}
+
+fn compare(
+  detour: Detour,
+  course: Course,
+  terms: Terms,
+  found: [CheckpointNumber],
+  time_taken: Duration,
 ) -> Verdict {
   spec others = found.filter(number => number != detour.number)
-  claim result.walked == scoring.score(course, terms, found, time_out)
-  claim result.skipped == scoring.score(course, terms, others, time_out - 1m * detour.minutes)
+  claim result.walked == scoring.score(course, terms, found, time_taken)
+  claim result.skipped == scoring.score(course, terms, others, time_taken - 1m * detour.minutes)
   claim result.gain == result.walked.total - result.skipped.total
   claim (result.answer is :paid_off) == (result.gain > 0)
   claim (result.answer is :cost_points) == (result.gain < 0)
@@ -40,7 +59,7 @@ pub fn weigh(
   // A team is never told that a checkpoint it didn't prove paid off, or that a detour cost points
   // when it was back in time. Nor is a detour blamed for more minutes than it took.
   claim if not found.has(detour.number) { result.earned == 0 and result.answer is not :paid_off }
-  claim if time_out <= 1m * terms.time_limit {
+  claim if time_taken <= 1m * terms.time_limit {
     result.lost == 0 and result.answer is not :cost_points
   }
 
@@ -48,8 +67,8 @@ pub fn weigh(
   claim result.earned >= 0 and -result.lost <= result.gain <= result.earned
 
   kept = found.filter(number => number != detour.number)
-  walked = scoring.score(course, terms, found, time_out)
-  skipped = scoring.score(course, terms, kept, time_out - 1m * detour.minutes)
+  walked = scoring.score(course, terms, found, time_taken)
+  skipped = scoring.score(course, terms, kept, time_taken - 1m * detour.minutes)
   gain = walked.total - skipped.total
   Verdict {
     answer: if gain > 0 { :paid_off } else if gain < 0 { :cost_points } else { :no_difference },

@@ -51,6 +51,7 @@ test "the verdict is what two days that are counted by hand would give" (
   penalty: Few,
   seconds: Seconds,
   minutes: Small,
+  credit: Small?,
 ) {
   (at, terms) = (Int(last) % stops.size, Terms { time_limit, penalty: penalty + 1 })
   var found = List<CheckpointNumber>(), fewer = copy stops
@@ -59,17 +60,22 @@ test "the verdict is what two days that are counted by hand would give" (
   }
 
   fewer[at].is_found = false
-  (earned, lost) = by_hand(stops, terms, seconds)
-  (earned_anyway, lost_anyway) = by_hand(fewer, terms, seconds - minutes * 60)
+  seconds_taken = seconds - (credit else 0) * 60
+  (earned, lost) = by_hand(stops, terms, seconds_taken)
+  (earned_anyway, lost_anyway) = by_hand(fewer, terms, seconds_taken - minutes * 60)
   (walked, skipped) = (max(0, earned - lost), max(0, earned_anyway - lost_anyway))
 
-  verdict = weigh(
+  rulings: List<Decision> = if credit is some(credited) { [:credit(credited)] } else { [] }
+  weighed = weigh(
     Detour { number: at + 1, minutes },
     course_of(stops),
     terms,
     found,
     Duration.from_seconds(seconds),
+    rulings,
   )
+  expect (weighed is none) == (minutes * 60 > seconds)
+  verdict = weighed else return
   expect (verdict.walked.total, verdict.skipped.total) == (walked, skipped)
   expect (verdict.earned, verdict.lost) == (earned - earned_anyway, lost - lost_anyway)
   if walked > skipped {
@@ -81,9 +87,10 @@ test "the verdict is what two days that are counted by hand would give" (
   }
 }
 
-test "a detour that's said to be longer than the whole day is only blamed for the late minutes" {
+test "a detour may take the whole day and no more, and is only blamed for the late minutes" {
   course = course_of([Stop { valley: 1, points: 10, is_found: true }])
-  terms = Terms { time_limit: 60, penalty: 3 }
-  verdict = weigh(Detour { number: 1, minutes: 2_880 }, course, terms, [1], 61m + 1s)
+  (terms, detour) = (Terms { time_limit: 60, penalty: 3 }, Detour { number: 1, minutes: 62 })
+  verdict = weigh(detour, course, terms, [1], 62m, []) else never
   expect (verdict.answer, verdict.gain, verdict.earned, verdict.lost) == (:paid_off, 11, 17, 6)
+  expect weigh(detour, course, terms, [1], 62m - 1s, []) is none
 }

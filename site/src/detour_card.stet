@@ -28,11 +28,12 @@ pub view DetourCard(breakdown: Breakdown) {
       </div>
     </div>
     if @number is some(number) and @minutes is some(minutes) {
-      Breakdown { terms, counted, time_taken, .. } = breakdown
+      Breakdown { terms, counted, time_out, rulings, .. } = breakdown
       course = decisions.course_left(breakdown.course, breakdown.void)
-      <VerdictPanel
-        verdict={detours.weigh(Detour { number, minutes }, course, terms, counted, time_taken)}
-      />
+      match detours.weigh(Detour { number, minutes }, course, terms, counted, time_out, rulings) {
+        some(verdict) => <VerdictPanel verdict={verdict}/>
+        none => <p class="empty" role="status">"A detour can't be longer than the whole walk."</p>
+      }
     } else {
       <p class="empty">"Choose a checkpoint, and say roughly how many minutes it added."</p>
     }
