@@ -91,6 +91,7 @@
 - A sheet has one word for each checkpoint. A wrong word, or one that's put at the wrong checkpoint, scores nothing and costs nothing.
 - A team sees its breakdown as soon as it hands in. That tells it which of its own words were right, but never a word that it missed.
 - A team names its last detour, and estimates the minutes that it added. The app compares the real total with the total without that checkpoint and those minutes. This never changes a score. Both totals follow the rulings in force, and skipping a checkpoint that was allowed gives up its points like any other.
+- A detour of more minutes than the team's time out, before any credit, gets no verdict, and the team is told that it can't be longer than the whole walk. Its sheet is still taken.
 - Less time taken wins a tie. Teams that are level on both share a place.
 - An organizer is warned of teams that are still out or have no sheet in, and may close anyway. Those teams get no place.
 - A reason has 1 to 200 characters, and has to be more than spaces, accents and invisible characters.

@@ -23,7 +23,7 @@ These limits apply to every rule below.
 - **A second word costs nobody.** Adding one to a checkpoint that had none, while the event is underway, lowers no total. Changing or removing a word can.
 - **The standings** list each team that has a sheet in and isn't disqualified once, with its own number, score and time taken, and no other team. A higher total is ahead, less time taken breaks a tie, and level teams share a place.
 - **The disqualified list** has every disqualified team and no other. That each is there once, under its own name and number, is only tested, and so is the list of teams with no sheet.
-- **The detour** paid off if the real total is higher than the total without that checkpoint and those minutes, and cost points if it's lower. It never pays off if its checkpoint didn't count, and never costs points if the team was back in time. The page works this out, and that it starts from the right breakdown and rulings is only tested.
+- **The detour** gets a verdict just when its minutes are no more than the team's time out, before any credit. It paid off if the real total is higher than the total without that checkpoint and those minutes, and cost points if it's lower. It never pays off if its checkpoint didn't count, and never costs points if the team was back in time. The page works this out, and that it starts from the right breakdown and rulings is only tested.
 
 ### What's saved
 - **Words.** A checkpoint's form saves both words as they were typed, and a second box with only spaces means none. An edit is refused if the words have changed since it began. It leaves alone any word that wasn't edited, and every other checkpoint's. Saving the points, bonuses and terms is only tested, and so is that an earlier release's words open with no second.

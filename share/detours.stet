@@ -36,6 +36,7 @@ pub fn weigh(
     verdict == compare(detour, course, terms, found, decisions.time_taken(time_out, rulings))
   }
 
+  if 1m * detour.minutes > time_out { return none }
   compare(detour, course, terms, found, decisions.time_taken(time_out, rulings))
 }
 
