@@ -1,6 +1,6 @@
 // What a captain types on a sheet stays on their device until it's handed in or they sign out.
-import test_tabs { BrowserTab }
-import server/scenarios { anonymous, as_user, wait }
+import test_tabs { BrowserTab, TabStorageArea, open_tab }
+import server/scenarios { anonymous, as_user, becomes_true, wait }
 import ./account { sign_in_by_form, signed_in }
 import ./fixtures { entered, leaves, returns, total_of, underway }
 import ./main { play }
@@ -63,5 +63,98 @@ test "a captain's words are still there after each way in which a session can en
 
     for button in ["Hand in sheet", "Hand it in"] { tab.click(button) }
     expect total_of(signed_in("ann"), event) == 30
+  })
+}
+
+fn has_a_word(text: Str) -> Bool { text.contains("bracken") or text.contains("dipper") }
+
+// Whether the page shows either word, or can read one in the device's storage.
+fn knows_a_word(tab: BrowserTab) -> Bool {
+  has_a_word(tab.screen()) or TabStorageArea.all.any(area => {
+    tab.stored_keys(area).any(key => has_a_word(tab.stored(area, key) else never))
+  })
+}
+
+type Next = signs_in | reloads | reopens | rival_signs_in | rival_reloads
+
+test "however a session ends and whoever signs in next, the words are kept for their captain alone" {
+  set_time_limit(3m)
+  (ending, next) = (each(Ending.all), each(Next.all))
+  play(() => {
+    event = underway()
+    var tab = half_filled(event)
+    sheet = tab.address()
+    end_session(ending)
+    expect becomes_true(1m, () => tab.is_visible("Sign in"))
+    match next {
+      :reloads | :rival_reloads => tab.reload()
+      :reopens => {
+        tab.close()
+        tab = open_tab(sheet, browser: "ann")
+      }
+      else => {}
+    }
+
+    expect not has_a_word(tab.screen())
+    if next is :rival_signs_in | :rival_reloads {
+      sign_in_by_form(tab, "bo", "a-password")
+      expect boxes(tab) == ["", ""] and not knows_a_word(tab)
+      tab.click("Sign out")
+      tab.visit(sheet)
+    }
+
+    sign_in_by_form(tab, "ann", "a-password")
+    expect boxes(tab) == ["bracken", "dipper"]
+  })
+}
+
+type Beforehand =
+  | nothing
+  | reloaded
+  | other_screen
+  | other_screen_reloaded
+  | other_tab
+  | closed_tab
+  | not_sent
+  | still_sending
+  | session_ended
+
+test "signing out erases the words, wherever the captain is and whatever came before" {
+  set_time_limit(3m)
+  beforehand = each(Beforehand.all)
+  play(() => {
+    event = underway()
+    var tab = half_filled(event)
+    sheet = tab.address()
+    match beforehand {
+      :nothing => {}
+      :reloaded => tab.reload()
+      :other_screen => tab.click("Account")
+      :other_screen_reloaded => tab.visit("/")
+      :other_tab => tab = open_tab("/", browser: "ann")
+      :closed_tab => {
+        tab.close()
+        tab = open_tab("/", browser: "ann")
+      }
+      :not_sent | :still_sending => {
+        tab.set_network(:offline)
+        for button in ["Hand in sheet", "Hand it in"] { tab.click(button) }
+        wait(if beforehand is :not_sent { 1m } else { 2s })
+      }
+      :session_ended => {
+        end_session(:disabled)
+        tab.reload()
+        sign_in_by_form(tab, "ann", "a-password")
+      }
+    }
+
+    tab.click("Sign out")
+    wait(1m)
+    tab.set_network(:ok)
+    tab.visit("/")
+    sign_in_by_form(tab, "ann", "a-password")
+    expect not knows_a_word(tab)
+    tab.visit(sheet)
+    expect boxes(tab) == ["", ""] and not knows_a_word(tab)
   })
 }
