@@ -34,6 +34,7 @@
 - Only a marshal or an organizer records times, only while the event is underway, and never in an event where they have a team.
 - No team returns before it leaves, and no recorded time is in the future.
 - Only its captain hands in a team's sheet, after the team is back and before the close.
+- What a captain types on a sheet stays on their device until it's handed in or they sign out, and no other team is shown it before the close.
 - No sheet is taken after it's due, and only someone who may record that team's times can make it due later.
 - Each team hands in only one sheet, which nobody can change or remove.
 - A team whose sheet is in stays recorded as back.
@@ -79,7 +80,7 @@
 - If a marshal takes a team's start back, its captain can change its entry again.
 - Times are by the server's clock, to the whole second. A marshal can correct them until the close, which changes the score.
 - A marshal's press counts from when it reaches the server, and so does a sheet.
-- If a Send off or Check in is confirmed more than 5 seconds after the press, that marshal is warned, even if only the reply was slow. Each warning gives the team, the time of the press by the device's clock and the time saved. It stays on every screen of that device until it's dismissed or they sign out, and correcting the time doesn't dismiss it.
+- If a Send off or Check in is confirmed more than 5 seconds after the press, that marshal is warned, even if only the reply was slow. Each warning gives the team, the time of the press by the device's clock and the time saved. It stays on every screen of that device until it's dismissed, they sign out or someone else signs in, and correcting the time doesn't dismiss it.
 - A corrected time is read in the device's time zone. In the hour that repeats when the clocks go back, it's taken as the first of the two.
 - An event's time for handing in is 1 to 240 minutes, and 15 unless it's changed.
 - That time runs from when a team's return is recorded, by the button or typed in. Correcting the return doesn't move it, but taking it back and recording it again starts it afresh. For a return from before sheets were due, it runs from the return itself.
@@ -87,7 +88,7 @@
 - More time can be given to a team that's back with no sheet in, as often as needed, even before its sheet is overdue. The full period then runs from that moment, and no score changes.
 - The captain sees when their sheet is due, and the desk shows whose is overdue.
 - A countdown, and whether a screen says "overdue", go by the device's clock, and are only a guide.
-- What a captain types on a sheet stays on their device until it's handed in, or they sign out.
+- Only the Sign out button erases the words on a sheet that isn't in. If a session ends in any other way, they wait for that captain's next sign-in on that device, even if someone else signs in meanwhile. They go if the sheet isn't opened for six months.
 - A sheet has one word for each checkpoint. A wrong word, or one that's put at the wrong checkpoint, scores nothing and costs nothing.
 - A team sees its breakdown as soon as it hands in. That tells it which of its own words were right, but never a word that it missed.
 - A team names its last detour, and estimates the minutes that it added. The app compares the real total with the total without that checkpoint and those minutes. This never changes a score. Both totals follow the rulings in force, and skipping a checkpoint that was allowed gives up its points like any other.

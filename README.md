@@ -72,9 +72,11 @@ Spaces, Unicode's control, format and default-ignorable characters, U+2800 and U
 
 The app can't stop teams from telling each other words, one person from using two accounts, or a team from using its time for handing in to visit a checkpoint near the finish. Roles that were held before the app began to record former organizers can't be known, so someone who had already been made a hiker by then can still enter an event whose words they saw.
 
+A sheet's words stay in the browser's storage until it's handed in or its captain signs out. The app shows them to nobody else, but the browser's developer tools would, so a captain should sign out of a borrowed phone.
+
 Everything at the desk needs a connection, and a Send off or Check in is saved with the time when it reaches the server.
 - One that's confirmed more than 5 seconds after the press gets a warning with both times, for the marshal to correct. A shorter delay gets none, though it can still tip a team into a late minute.
-- The time of the press is by the device's clock, which may be wrong. Only that marshal sees the warning, on that device, and signing out erases it.
+- The time of the press is by the device's clock, which may be wrong. Only that marshal sees the warning, on that device, and it's erased if they sign out or someone else signs in there.
 - There's no warning if the page is closed or reloaded before the press is confirmed.
 - A press that can't reach the server for 30 seconds isn't saved. The marshal is told so, but not when they pressed, so in a long outage note times on paper and enter them later.
 

@@ -1,7 +1,8 @@
 // What a captain types on a sheet stays on their device until it's handed in or they sign out.
-import test_tabs { BrowserTab, TabStorageArea, open_tab }
-import server/scenarios { anonymous, as_user, becomes_true, wait }
-import ./account { sign_in_by_form, signed_in }
+import test_server
+import test_tabs { BrowserTab, TabStorageArea, open_blank_tab, open_tab }
+import server/scenarios { anonymous, as_user, becomes_true, checkpoint, wait }
+import ./account { mailed_code, sign_in_by_form, signed_in }
 import ./fixtures { entered, leaves, returns, total_of, underway }
 import ./main { play }
 import ./people { id_of }
@@ -117,6 +118,9 @@ type Beforehand =
   | closed_tab
   | not_sent
   | still_sending
+  | sending_in_other_tab
+  | sending_and_closed
+  | unanswered
   | session_ended
 
 test "signing out erases the words, wherever the captain is and whatever came before" {
@@ -136,10 +140,14 @@ test "signing out erases the words, wherever the captain is and whatever came be
         tab.close()
         tab = open_tab("/", browser: "ann")
       }
-      :not_sent | :still_sending => {
-        tab.set_network(:offline)
+      :not_sent | :still_sending | :sending_and_closed | :sending_in_other_tab | :unanswered => {
+        other = open_tab("/", browser: "ann")
+        tab.set_network(
+          if beforehand is :unanswered { :lost_request(test_server.every_time) } else { :offline }
+        )
         for button in ["Hand in sheet", "Hand it in"] { tab.click(button) }
         wait(if beforehand is :not_sent { 1m } else { 2s })
+        if beforehand is :sending_in_other_tab { tab = other } else { other.close() }
       }
       :session_ended => {
         end_session(:disabled)
@@ -149,6 +157,11 @@ test "signing out erases the words, wherever the captain is and whatever came be
     }
 
     tab.click("Sign out")
+    if beforehand is :sending_and_closed {
+      tab.close()
+      tab = open_blank_tab(browser: "ann")
+    }
+
     wait(1m)
     tab.set_network(:ok)
     tab.visit("/")
@@ -156,5 +169,24 @@ test "signing out erases the words, wherever the captain is and whatever came be
     expect not knows_a_word(tab)
     tab.visit(sheet)
     expect boxes(tab) == ["", ""] and not knows_a_word(tab)
+  })
+}
+
+test "a new password by a mailed link, for the captain or a rival, isn't the captain's sign-out" {
+  set_time_limit(2m)
+  name = each("ann", "bo")
+  play(() => {
+    tab = half_filled(underway())
+    (sheet, since) = (tab.address(), checkpoint())
+    tab.visit("/forgot-password")
+    tab.type("Email", "{name}@example.com")
+    tab.click("Send a link")
+    tab.visit("/reset#{mailed_code(name, since)}")
+    tab.type("Password", "another-password")
+    tab.click("Set password")
+    tab.click("Sign in with it")
+    sign_in_by_form(tab, "ann", if name == "ann" { "another-password" } else { "a-password" })
+    tab.visit(sheet)
+    expect boxes(tab) == ["bracken", "dipper"]
   })
 }

@@ -1,7 +1,6 @@
 // The page. Each screen is a view with an address. To add one, write it in a file of its own and
 // import that file here.
 import calls { CallError }
-import site
 import ./layout { Layout }
 import ./account_screen
 import ./course_screen
@@ -13,9 +12,6 @@ import ./results_screen
 import ./rulings_screen
 import ./team_screen
 import ./welcome { Welcome }
-
-// Teams borrow each other's phones, so the draft of a sheet mustn't outlast a sign-out.
-const config = site.Config { erase_unsent_at_sign_out: true }
 
 // This takes a screen's place if there's no such address, or if a query that the screen awaits is
 // refused.

@@ -7,6 +7,7 @@ import widgets/toasts
 import ../../src/account
 import ./late_presses { LatePresses }
 import ./sign_in { SignInAgain }
+import ./sign_out { SignOutButton }
 
 // Goes around every screen.
 pub view Layout(children: view()) {
@@ -53,7 +54,7 @@ pub view Shell(children: view()) in Layout {
       <div class="row">
         <Avatar name={@me.name}/>
         <span class="wide-only">{@me.name}</span>
-        <button class="ghost" on.click={Server.sign_out("/")}>"Sign out"</button>
+        <SignOutButton/>
       </div>
     </header>
     <main class="flow">
