@@ -148,15 +148,17 @@ async function open_slowly(person, path) {
     values: boxes => run(`[...document.querySelectorAll("${boxes}")].map(box => box.value)`),
 
     // Types as soon as the box takes typing.
-    type: (boxes, index, text) => until(`${boxes} to take typing`, async () => {
+    type: (boxes, index, text) => until(`a box at ${path} to take typing`, async () => {
       const box = `document.querySelectorAll("${boxes}")[${index}]`;
       if (!await run(`${box}.focus(); ${box} === document.activeElement`)) return false;
       await ask("Input.insertText", { text });
       return await run(`${box}.value !== ""`);
     }),
 
+    // Presses as soon as the button is enabled.
     press: label => until(`"${label}"`, () => run(`{
-      const button = [...document.querySelectorAll("button")].find(it => it.innerText === "${label}");
+      const button = [...document.querySelectorAll("button:enabled")]
+        .find(it => (it.ariaLabel ?? it.innerText) === "${label}");
       button?.click();
       Boolean(button);
     }`)),
@@ -179,9 +181,8 @@ const lost_text = /may not have been saved|has changed/;
 
 // ## The checks
 
-async function sheet_keeps_its_words() {
-  const ann = await entered("ann", ["send_off", "check_in"]), boxes = ".word-field input";
-  const tab = await open_slowly(ann, `/events/${event_id}/team`);
+async function sheet_keeps_its_words(ann) {
+  const tab = await open_slowly(ann, `/events/${event_id}/team`), boxes = ".word-field input";
   await tab.type(boxes, 0, "bracken");
   await tab.type(boxes, 1, "dipper");
   await tab.finish_loading();
@@ -197,5 +198,49 @@ async function sheet_keeps_its_words() {
   assert.equal((await until("the sheet", async () => (await mine()).breakdown)).score.total, 30);
 }
 
-await sheet_keeps_its_words();
-process.exit();
+// Each box on the screen keeps whatever it takes.
+async function boxes_keep_typing(person, path) {
+  const tab = await open_slowly(person, path), boxes = "main input:not([type=checkbox])";
+  const count = await until(`a box at ${path}`, async () => (await tab.values(boxes))?.length);
+  const typed = Array.from({ length: count }, (_, index) => `${index + 1}`);
+  for (const [index, text] of typed.entries()) await tab.type(boxes, index, text);
+  await tab.finish_loading();
+  assert.deepEqual(await tab.values(boxes), typed, path);
+  assert.doesNotMatch(await tab.run("document.body.innerText"), lost_text, path);
+}
+
+// A press that had to wait for the script would be dropped, or saved late with no warning.
+async function desk_saves_a_press(label, field) {
+  const tab = await open_slowly(olga, `/events/${event_id}/desk`);
+  await tab.press(label);
+  const pressed_at = Date.now();
+  await tab.finish_loading();
+  const teams = await call(olga, "desk/list", { event_id });
+  const { times } = teams.find(it => label.endsWith(`(${it.timing.entry.name})`)).timing;
+  assert(times[field], `"${label}" was dropped`);
+  const is_warned = /slow to be confirmed/.test(await tab.run("document.body.innerText"));
+  assert(new Date(times[field]) - pressed_at <= 5_000 || is_warned, `"${label}" was saved late`);
+}
+
+const [ann, bo, cy] = [
+  await entered("ann", ["send_off", "check_in"]),
+  await entered("bo", ["send_off", "check_in"]),
+  await entered("cy", ["send_off", "check_in"]),
+];
+
+await call(cy, "sheets/hand_in", { event_id, sheet: { words: [] } });
+await entered("di", []);
+await entered("ed", ["send_off"]);
+const [flo, event] = [await joined("flo"), `/events/${event_id}`];
+
+const failures = (await Promise.allSettled([
+  sheet_keeps_its_words(ann),
+  ...[bo, cy, flo].map(hiker => boxes_keep_typing(hiker, `${event}/team`)),
+  ...[`${event}/desk`, `${event}/results`, `${event}/rulings`, "/people", "/account"]
+    .map(path => boxes_keep_typing(olga, path)),
+  desk_saves_a_press("Send off Team 4 (di)", "left_at"),
+  desk_saves_a_press("Check in Team 5 (ed)", "returned_at"),
+])).filter(outcome => outcome.status === "rejected");
+
+for (const { reason } of failures) console.error(reason.message);
+process.exit(failures.length > 0 ? 1 : 0);
