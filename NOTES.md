@@ -89,6 +89,7 @@
 - The captain sees when their sheet is due, and the desk shows whose is overdue.
 - A countdown, and whether a screen says "overdue", go by the device's clock, and are only a guide.
 - Only the Sign out button erases the words on a sheet that isn't in. If a session ends in any other way, they wait for that captain's next sign-in on that device, even if someone else signs in meanwhile. They go if the sheet isn't opened for six months.
+- While the page is still loading, a sheet has no boxes, and Send off and Check in can't be pressed.
 - A sheet has one word for each checkpoint. A wrong word, or one that's put at the wrong checkpoint, scores nothing and costs nothing.
 - A team sees its breakdown as soon as it hands in. That tells it which of its own words were right, but never a word that it missed.
 - A team names its last detour, and estimates the minutes that it added. The app compares the real total with the total without that checkpoint and those minutes. This never changes a score. Both totals follow the rulings in force, and skipping a checkpoint that was allowed gives up its points like any other.

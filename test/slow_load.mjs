@@ -94,8 +94,8 @@ async function entered(name, presses) {
 // ## Chromium, by its DevTools protocol
 
 const chromium = spawn(
-  new URL("../scripts/chromium.sh", import.meta.url).pathname,
-  ["--headless", "--no-sandbox", "--remote-debugging-pipe", "--user-data-dir=profile", "--lang=en-US"],
+  `${import.meta.dirname}/../scripts/chromium.sh`,
+  "--headless --no-sandbox --remote-debugging-pipe --user-data-dir=profile --lang=en-US".split(" "),
   {
     env: { ...process.env, REAL_CHROME: CHROME ?? CHROME_PATH ?? "", TZ: "UTC" },
     stdio: ["ignore", "ignore", "ignore", "pipe", "pipe"],
@@ -103,6 +103,7 @@ const chromium = spawn(
 );
 
 process.on("exit", () => chromium.kill());
+chromium.on("exit", () => assert.fail("Chromium stopped"));
 
 // Only the page's script calls the server, so a tab that has called it has been taken over.
 const waiting = new Map(), taken_over = new Set();
@@ -110,8 +111,9 @@ let unread = "";
 chromium.stdio[4].setEncoding("utf8").on("data", text => {
   const messages = (unread + text).split("\0");
   unread = messages.pop();
-  for (const { id, result, params, sessionId } of messages.map(it => JSON.parse(it))) {
+  for (const { id, result, method, params, sessionId } of messages.map(it => JSON.parse(it))) {
     waiting.get(id)?.(result);
+    if (method === "Page.frameNavigated") taken_over.delete(sessionId);
     if (params?.request?.url.includes("/_calls/")) taken_over.add(sessionId);
   }
 });
@@ -136,6 +138,7 @@ async function open_slowly(person, path) {
   );
 
   await ask("Network.enable", {});
+  await ask("Page.enable", {});
   await ask("Emulation.setFocusEmulationEnabled", { enabled: true });
   for (const [name, value] of person.map(cookie => cookie.split("="))) {
     await ask("Network.setCookie", { name, value, url: site });
@@ -170,8 +173,8 @@ async function open_slowly(person, path) {
     },
 
     async reload() {
-      taken_over.delete(sessionId);
-      await ask("Page.reload", {});
+      await run("window.is_old = true; location.reload()");
+      await until("the reload", () => run("!window.is_old"));
       await this.finish_loading();
     },
   };
@@ -243,4 +246,7 @@ const failures = (await Promise.allSettled([
 ])).filter(outcome => outcome.status === "rejected");
 
 for (const { reason } of failures) console.error(reason.message);
-process.exit(failures.length > 0 ? 1 : 0);
+
+// Chromium has to stop writing its profile before this folder is removed.
+chromium.removeAllListeners("exit").on("exit", () => process.exit(failures.length > 0 ? 1 : 0));
+send("Browser.close", {});

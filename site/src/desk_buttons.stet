@@ -6,6 +6,7 @@ import ../../share/entrant { Label }
 import ../../src/desk { TimesForm, Timing }
 import ./late_presses { send_timed }
 import ./layout { Field, FormButtons, FormDialog }
+import ./loading
 
 pub view DeskButtons(event_id: Text, timing: Timing, owes_sheet: Bool) {
   // allow(unchecked-edit): One press has to check in a team that another marshal sent off.
@@ -17,7 +18,7 @@ pub view DeskButtons(event_id: Text, timing: Timing, owes_sheet: Bool) {
   <div class="row desk-buttons">
     <button
       aria-label="Send off {@name}"
-      disabled={timing.times.left_at is not none}
+      disabled={not loading.has_script or timing.times.left_at is not none}
       on.click={
         await send_timed("Send off", @name, () => await Server.desk.send_off(event_id, @seen))
       }
@@ -26,7 +27,11 @@ pub view DeskButtons(event_id: Text, timing: Timing, owes_sheet: Bool) {
     </button>
     <button
       aria-label="Check in {@name}"
-      disabled={timing.times.left_at is none or timing.times.returned_at is not none}
+      disabled={
+        not loading.has_script
+          or timing.times.left_at is none
+          or timing.times.returned_at is not none
+      }
       on.click={
         await send_timed("Check in", @name, () => await Server.desk.check_in(event_id, @seen))
       }

@@ -6,6 +6,7 @@ import ../../src/teams
 import ./entry_forms { EntryForm, TeamHeading }
 import ./event_header { EventHeader }
 import ./layout { Shell }
+import ./loading
 import ./ruling_marks { TeamRulings }
 import ./score_card { ScoreCard }
 import ./sheet_form { SheetForm }
@@ -26,7 +27,11 @@ view TeamScreen(event_id: Text) at "/events/{event_id}/team" in Shell {
       <p class="empty">"The event closed before your sheet was in, so your team has no score."</p>
     } else if team.sheet_due_at is some(due_at) {
       <SheetClock due_at={due_at}/>
-      <SheetForm event_id={event_id} course={@shown.course} void={@shown.void}/>
+      if loading.has_script {
+        <SheetForm event_id={event_id} course={@shown.course} void={@shown.void}/>
+      } else {
+        <p class="empty">"Loading your sheet…"</p>
+      }
     } else {
       <TeamClock times={team.times} terms={@overview.listing.details.terms}/>
     }
