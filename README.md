@@ -66,7 +66,7 @@ Data that an earlier release saved may not meet all of these. As it starts, the 
 ## What's only tested
 All the rest, including everything on the page, the other rules about accounts and roles, the warning before a close, what an event needs before it can start, that a removed checkpoint's number isn't used again, and what happens with two people at once, a ruling that arrives after its sender is demoted, a lost reply or a crash. That only staff can set someone else's name is checked on every change, and not proved.
 
-The standings, a score with rulings, the detour's verdict, the search for teams and the matching of words, second words and names are also compared with plain models on drawn input. An event's screens are measured in Chromium with the longest text that's allowed, and with names that reverse text. Scenes start the server on rows in an earlier release's types, and a script starts the built server on a repeated name. Another types and presses in the built page on a slow first load. Scenes that are played twice, with different secrets, try the routes as a rival, a marshal, a visitor, and a captain who has since been made an organizer.
+The standings, a score with rulings, the detour's verdict and the matching of words, second words and names are also compared with plain models on drawn input. So is the search for teams, on every word that their rows show. An event's screens are measured in Chromium with the longest text that's allowed, and with names that reverse text. Scenes start the server on rows in an earlier release's types, and a script starts the built server on a repeated name. Another types and presses in the built page on a slow first load. Scenes that are played twice, with different secrets, try the routes as a rival, a marshal, a visitor, and a captain who has since been made an organizer.
 
 Spaces, Unicode's control, format and default-ignorable characters, U+2800 and U+FFFC don't count in a word or a name, even on a sheet from an earlier release. Other characters may still look blank in some fonts, and those count.
 
