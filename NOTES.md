@@ -1,7 +1,7 @@
 # Notes
 
 ## Open questions
-- Do accents count in a search? The ticket only says that capitals don't. They didn't count before, and don't in a word or a name, so "arete" still finds "Arête".
+None.
 
 ## Rules that always hold
 
