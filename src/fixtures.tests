@@ -200,6 +200,25 @@ pub fn finished(event: Str, team: Str, time_out: Duration, typed: Str) -> TestCl
   captain
 }
 
+// Teams 1 to 6 have each status in turn.
+pub fn six_teams() -> Text {
+  (olga, event) = (signed_in("admin"), underway())
+  _ = entered(event, "ann", "Goats")
+  joined("bo").send(Server.teams.enter(event, Entry { name: "Hares", members: "Ann and Al" }))
+  _ = (
+    entered(event, "cy", "Owls"),
+    entered(event, "di", "Stoats"),
+    walked(event, "ed", "Robins", 2h),
+  )
+  wait(16m)
+  leaves(event, "Hares")
+  now = Clock.now()
+  _ = olga.send(correction(event, timing_of(event, "Owls"), now - 4h, none))
+  _ = olga.send(correction(event, timing_of(event, "Stoats"), now - 2h, now))
+  walked(event, "flo", "Route 66", 2h).send(Server.sheets.hand_in(event, sheet_of("bracken")))
+  event
+}
+
 // `typed` has a word for each checkpoint in turn, or "-" for one that's left out.
 pub fn sheet_of(typed: Str) -> Sheet {
   var sheet = Sheet { words: Map() }

@@ -3,12 +3,9 @@ import test_tabs { BrowserTab, css }
 import time
 import server/scenarios { wait }
 import ../share/announcement { Name }
-import ../share/entrant { Entry }
-import ./account { joined, signed_in }
-import ./fixtures { correction, entered, leaves, sheet_of, timing_of, underway, walked }
+import ./account { signed_in }
+import ./fixtures { correction, entered, six_teams, timing_of, underway }
 import ./main { play }
-import ./sheets
-import ./teams
 
 with scenarios, test_tabs
 
@@ -42,25 +39,6 @@ test "a number finds its own team among thirty that are out, and no date or time
     expect found(tab, "2027").is_empty() and found(tab, "Team 31").is_empty()
     expect found(tab, "On the hill") == List.filled_by(30, i => i + 1)
   })
-}
-
-// Teams 1 to 6 have each status in turn.
-fn six_teams() -> Text {
-  (olga, event) = (signed_in("admin"), underway())
-  _ = entered(event, "ann", "Goats")
-  joined("bo").send(Server.teams.enter(event, Entry { name: "Hares", members: "Ann and Al" }))
-  _ = (
-    entered(event, "cy", "Owls"),
-    entered(event, "di", "Stoats"),
-    walked(event, "ed", "Robins", 2h),
-  )
-  wait(16m)
-  leaves(event, "Hares")
-  now = Clock.now()
-  _ = olga.send(correction(event, timing_of(event, "Owls"), now - 4h, none))
-  _ = olga.send(correction(event, timing_of(event, "Stoats"), now - 2h, now))
-  walked(event, "flo", "Route 66", 2h).send(Server.sheets.hand_in(event, sheet_of("bracken")))
-  event
 }
 
 test "the desk finds a team by its name, walkers or status, and the standings by name or number" {
