@@ -29,6 +29,7 @@ None.
 - Only its captain enters or renames a team, and a team can't be withdrawn if it has left, or if any ruling names it, even a revoked one.
 - While a team has a start recorded, its name and its list of walkers don't change.
 - A team's number never changes, and no other team in its event ever has it.
+- At any width from 360 pixels up, a marshal sees a team's number and all of its buttons together, without scrolling sideways.
 - A search lists exactly the teams that its rule, below, gives, whatever the date and time.
 - No two teams in an event share a name. The server won't start if two that are saved have exactly the same one.
 - Only a marshal or an organizer records times, only while the event is underway, and never in an event where they have a team.
@@ -75,6 +76,7 @@ None.
 - A former organizer who is refused entry is told why. An invitation as an organizer counts as being one, unless it's withdrawn. A captain who has been an organizer since the event was created, and withdraws, can't enter it again.
 - Each event's teams are numbered from 1 as they enter, and one that withdraws and enters again gets a new number. Teams from before there were numbers are numbered in the order of their captains' ids.
 - A team's number is shown wherever it's named, and no name can disturb it. The desk starts in the order of the numbers.
+- The desk shows each team's name, walkers, status, times and clock in full. A team has a card up to 768 pixels, two lines with its buttons beside them up to 1,023, and a table's row from there. It can be sorted in each.
 - A search of the desk or the standings finds each team whose name contains all that was typed, in one piece. At the desk, so do its walkers and its status as it's worded there. A number, alone or after "Team", also finds the team whose number is written just so. Times and scores aren't searched.
 - Capitals, accents and invisible characters don't count in a search. Nor do spaces at either end, and several in a row count as one.
 - If a marshal takes a team's start back, its captain can change its entry again.

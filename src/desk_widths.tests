@@ -1,5 +1,5 @@
 // The desk in windows of every width, measured in a real browser.
-import test_tabs { BrowserTab, css, open_blank_tab }
+import test_tabs { BoundingBox, BrowserTab, css, open_blank_tab }
 import time
 import server/scenarios { anonymous, checkpoint, wait }
 import ../share/announcement { Name }
@@ -56,6 +56,10 @@ test "on a tablet held upright, a marshal sees whose Check in they press" {
   play(() => {
     tab = open_desk(six_teams(), 820, 1180)
     expect fits(tab, 820)
+    number = tab.bounding_box(css(".team-number", text: "Team 2"))
+    expect BoundingBox { ..number, width: 820.0 }.overlaps(
+      tab.bounding_box("Check in Team 2 (Hares)")
+    )
     tab.click("Check in Team 2 (Hares)")
     expect tab.texts(css("td .badge"))
       == ["Waiting", "Back", "Overdue", "Back", "Sheet overdue", "Sheet in"]

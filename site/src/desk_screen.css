@@ -11,3 +11,35 @@
   .stats { display: grid; grid-template-columns: repeat(6, 1fr) }
   .clock { align-content: center }
 }
+
+/* Between a phone's cards and the full table, a row has two lines, with its buttons beside both.
+   No width depends on a status or a time, so a press moves nothing. */
+@media screen and (48rem < width < 64rem) {
+  .teams :global(:is(table, thead, tbody)) { display: block }
+  .teams :global(tbody tr) {
+    display: grid;
+    grid-template:
+      "team team     team  status record" 1fr
+      "left returned clock clock  record" / 7.5rem 7.5rem 1fr 8rem auto;
+    gap: .25rem 0;
+    padding-block: .6rem;
+    border-bottom: 1px solid var(--border);
+  }
+
+  .teams :global(td) { height: auto; min-width: 0; padding: 0; border: 0; white-space: normal }
+  .teams :global(td[data-label=Team]) { grid-area: team }
+  .teams :global(td[data-label=Status]) { grid-area: status; justify-self: end }
+  .teams :global(td[data-label=Left]) { grid-area: left }
+  .teams :global(td[data-label=Returned]) { grid-area: returned }
+  .teams :global(td[data-label=Clock]) { grid-area: clock }
+  .teams :global(td[data-label=Record]) { grid-area: record; padding-inline-start: 1.25rem }
+  .badge { margin: 0 }
+  .clock { align-content: end }
+
+  /* The headers are no longer above their cells, so they only sort, and each time is labeled. */
+  .teams :global(thead tr) { display: flex; align-items: center; border-bottom: 1px solid var(--border) }
+  .teams :global(thead tr)::before { content: "Sort by"; margin-inline-end: 1.5rem; color: var(--muted-foreground) }
+  .teams :global(th) { align-content: center; box-shadow: none }
+  .teams :global(th:not(:has(button))) { opacity: 0 }
+  .teams :global(td:is([data-label=Left], [data-label=Returned]))::before { content: attr(data-label); display: block; color: var(--muted-foreground) }
+}

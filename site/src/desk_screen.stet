@@ -88,7 +88,7 @@ view DeskTable(listing: Listing, timings: List<Timing>, rows: List<Row>) {
     .map(row => Row { ..row, found_by: @query.search })
   live table = data_table.table(@found, row => row.id, @columns, @query, on.query: @query = value)
 
-  <data_table.DataTable table={@table} label="Teams" empty="No team has entered yet.">
+  <data_table.DataTable table={@table} label="Teams" class="teams" empty="No team has entered yet.">
     view cell(row, field) {
       match field {
         "name" => <div class="two-lines">
