@@ -77,6 +77,7 @@ None.
 - Each event's teams are numbered from 1 as they enter, and one that withdraws and enters again gets a new number. Teams from before there were numbers are numbered in the order of their captains' ids.
 - A team's number is shown wherever it's named, and no name can disturb it. The desk starts in the order of the numbers.
 - The desk shows each team's name, walkers, status, times and clock in full. A team has a card up to 768 pixels, two lines with its buttons beside them up to 1,023, and a table's row from there. It can be sorted in each.
+- Your own name in the top bar is cut short if it doesn't fit.
 - A search of the desk or the standings finds each team whose name contains all that was typed, in one piece. At the desk, so do its walkers and its status as it's worded there. A number, alone or after "Team", also finds the team whose number is written just so. Times and scores aren't searched.
 - Capitals, accents and invisible characters don't count in a search. Nor do spaces at either end, and several in a row count as one.
 - If a marshal takes a team's start back, its captain can change its entry again.

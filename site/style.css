@@ -16,6 +16,10 @@
 h1, h2, h3, p, label, .event-card .status { overflow-wrap: anywhere }
 .list small, .event-card .status { white-space: normal }
 
+/* Only your own name in the top bar is cut short, since the bar has to stay one row in the window. */
+@media (width > 48rem) { .shell > header > .row { flex-shrink: 1; min-width: 0 } }
+.shell > header .wide-only { overflow: hidden; text-overflow: ellipsis; white-space: nowrap }
+
 h1, h2, h3 { font-family: var(--font-heading) }
 h1 { font-size: 2rem }
 h2 { font-size: 1.5rem }

@@ -43,3 +43,8 @@
   .teams :global(th:not(:has(button))) { opacity: 0 }
   .teams :global(td:is([data-label=Left], [data-label=Returned]))::before { content: attr(data-label); display: block; color: var(--muted-foreground) }
 }
+
+/* In the full table, a clock wraps if it needs more than the other columns leave on a touch screen,
+   as after a start in the wrong year. They leave less once the buttons are in one line. */
+@media (width >= 64rem) { .clock { width: max-content; max-width: calc(100vw - 52rem); white-space: normal } }
+@media (width > 72rem) { .clock { max-width: min(100vw - 60.5rem, 15rem) } }
