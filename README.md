@@ -66,7 +66,7 @@ Data that an earlier release saved may not meet all of these. As it starts, the 
 ## What's only tested
 All the rest, including everything on the page, the other rules about accounts and roles, the warning before a close, what an event needs before it can start, that a removed checkpoint's number isn't used again, and what happens with two people at once, a ruling that arrives after its sender is demoted, a lost reply or a crash. That only staff can set someone else's name is checked on every change, and not proved.
 
-The standings, a score with rulings, the detour's verdict and the matching of words, second words and names are also compared with plain models on drawn input. So is the search for teams, on every word that their rows show. An event's screens are measured in Chromium with the longest text that's allowed, and with names that reverse text. Scenes start the server on rows in an earlier release's types, and a script starts the built server on a repeated name. Another types and presses in the built page on a slow first load. Scenes that are played twice, with different secrets, try the routes as a rival, a marshal, a visitor, and a captain who has since been made an organizer.
+The standings, a score with rulings, the detour's verdict and the matching of words, second words and names are also compared with plain models on drawn input. So is the search for teams, on every word that their rows show. An event's screens are measured in Chromium with the longest text that's allowed, and with names that reverse text. The desk is measured at every tenth pixel of width from 360 to 1,440, with a mouse and with a touch screen, but only in Chromium, with its usual fonts and text size. Scenes start the server on rows in an earlier release's types, and a script starts the built server on a repeated name. Another types and presses in the built page on a slow first load. Scenes that are played twice, with different secrets, try the routes as a rival, a marshal, a visitor, and a captain who has since been made an organizer.
 
 Spaces, Unicode's control, format and default-ignorable characters, U+2800 and U+FFFC don't count in a word or a name, even on a sheet from an earlier release. Other characters may still look blank in some fonts, and those count.
 
@@ -81,7 +81,7 @@ Everything at the desk needs a connection, and a Send off or Check in is saved w
 - A press that can't reach the server for 30 seconds isn't saved. The marshal is told so, but not when they pressed, so in a long outage note times on paper and enter them later.
 
 ## Parts
-The desk, the standings, the record of rulings and People are extra/data_table, a ruling's team is picked with widgets/combobox, and the dialogs, menus, toasts and icons are Stet's too. The desk and the standings use the table's search box with a rule of their own, in site/src/team_search.stet. A checkpoint is picked from a plain select, as it is for a detour, since a course is short enough to scroll. An event's sections are links and not widgets/tabs, since each has its own address. The desk's buttons aren't in a menu, since a marshal needs them in one press. The warning of a late press isn't a toast, since several would pile up over those buttons, where these scroll in a strip of their own.
+The desk, the standings, the record of rulings and People are extra/data_table, a ruling's team is picked with widgets/combobox, and the dialogs, menus, toasts and icons are Stet's too. The desk and the standings use the table's search box with a rule of their own, in site/src/team_search.stet. Between a phone's cards and the full table, site/src/desk_screen.css gives each of the desk's rows two lines. It doesn't use the table's cards there, since those are over twice as tall, and put the buttons far below the number. A checkpoint is picked from a plain select, as it is for a detour, since a course is short enough to scroll. An event's sections are links and not widgets/tabs, since each has its own address. The desk's buttons aren't in a menu, since a marshal needs them in one press. The warning of a late press isn't a toast, since several would pile up over those buttons, where these scroll in a strip of their own.
 
 ## Putting it online
 Stet's pages are experimental.
