@@ -128,6 +128,25 @@ test "on a tablet, the desk still fits once it's searched or sorted" {
   })
 }
 
+test "with its Status column hidden, the desk still finds a status, and fits a tablet" {
+  set_time_limit(2m)
+  play(() => {
+    tab = open_desk(six_teams(), 820, 1180)
+    tab.click(css("th button", text: "Team"))
+    tab.click("Columns")
+    tab.click(css("label", text: "Status"))
+    tab.press("escape")
+    tab.type("Search", "overdue")
+    wait(1s)
+    expect tab.count(css("td .badge")) == 0
+    expect tab.texts(css("td .team-number")) == ["Team 3", "Team 5"]
+    for width in [820, 769] {
+      tab.resize(width, 1180)
+      expect fits(tab, width)
+    }
+  })
+}
+
 // A browser that's set to Canadian English has longer times, as in "12:39:30 p.m.".
 test "the desk fits every width on any device, with the longest of all that it can show" {
   set_time_limit(3m)

@@ -3,7 +3,7 @@ import test_server { NetworkMode }
 import test_tabs { BrowserTab, css, role }
 import time
 import server/scenarios { becomes_true, wait }
-import ./account { signed_in }
+import ./account { sign_in_by_form, signed_in }
 import ./fixtures {
   correction, entered, leaves, sheet_of, short_round, timing_of, total_of, underway,
 }
@@ -119,24 +119,42 @@ test "a press is warned of just when it's confirmed over 5 seconds later, with b
   })
 }
 
+fn send_both_off_late(tab: BrowserTab) {
+  tab.set_network(:offline)
+  for team in ["Team 1 (Goats)", "Team 2 (Hares)"] {
+    tab.click("Send off {team}")
+    wait(10s)
+  }
+
+  tab.set_network(:ok)
+  wait(10s)
+}
+
 test "each late press has a warning of its own, which only its marshal sees and dismisses" {
   play(() => {
     event = short_round()
     _ = (entered(event, "ann", "Goats"), entered(event, "bo", "Hares"))
     desk = "/events/{event}/desk"
     (tab, other) = (invited("mia", :marshal).0.open_tab(desk), signed_in("admin").open_tab(desk))
-    tab.set_network(:offline)
-    for team in ["Team 1 (Goats)", "Team 2 (Hares)"] {
-      tab.click("Send off {team}")
-      wait(10s)
-    }
-
-    tab.set_network(:ok)
-    wait(10s)
+    send_both_off_late(tab)
     expect warnings(tab).size == 2 and warnings(other).is_empty()
     tab.click("Dismiss the warning about Team 1 (Goats)")
     tab.reload()
     expect warnings(tab).map(it => it.contains("Team 2 (Hares)")) == [true]
+  })
+}
+
+test "warnings follow a marshal to the Events screen, and go when they sign out" {
+  play(() => {
+    event = underway()
+    _ = (entered(event, "ann", "Goats"), entered(event, "bo", "Hares"))
+    tab = invited("mia", :marshal).0.open_tab("/events/{event}/desk")
+    send_both_off_late(tab)
+    tab.click("Events")
+    expect tab.address() == "/" and warnings(tab).size == 2
+    tab.click("Sign out")
+    sign_in_by_form(tab, "mia", "a-password")
+    expect tab.is_visible("On the hill now") and warnings(tab).is_empty()
   })
 }
 

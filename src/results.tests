@@ -4,7 +4,8 @@ import server/scenarios
 import ./account { signed_in }
 import ./events
 import ./fixtures {
-  entered, finished, leaves, move_on, returns, sheet_of, timing_of, underway, walked,
+  disqualifying, entered, finished, leaves, move_on, returns, rule, sheet_of, timing_of, underway,
+  walked,
 }
 import ./main { play }
 import ./people { invited }
@@ -71,6 +72,20 @@ test "teams are placed by total and then by time, and the close shows every shee
     expect tab.texts(css(".unplaced .team-name")) == ["Team 6 Snails"]
     tab.click("1. Team 3 Hares")
     expect tab.is_visible("“yew” isn't the word") and tab.is_visible("The sign said juniper")
+  })
+}
+
+test "the teams with no sheet, and the disqualified, are each listed by name" with test_tabs {
+  play(() => {
+    event = underway()
+    for team in ["Voles", "Owls", "Newts", "Snails", "Hares"] {
+      _ = entered(event, team.lower_ascii(), team)
+    }
+
+    for team in ["Snails", "Hares"] { rule(disqualifying(event, team)) }
+    tab = signed_in("admin").open_tab("/events/{event}/results")
+    expect tab.texts(css(".unplaced .team-number")) == ["Team 3", "Team 2", "Team 1"]
+    expect tab.texts(css(".disqualified .team-number")) == ["Team 5", "Team 4"]
   })
 }
 

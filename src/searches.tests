@@ -56,6 +56,18 @@ test "the desk finds a team by its name, walkers or status, and the standings by
   })
 }
 
+test "a search follows the desk's order, and a number has to be written just so" {
+  play(() => {
+    tab = signed_in("admin").open_tab("/events/{six_teams()}/desk")
+    tab.resize(820, 1180)
+    tab.click(css("th button", text: "Team"))
+    expect found(tab, "oats") == [1, 4]
+    tab.click(css("th button", text: "Team"))
+    expect found(tab, "oats") == [4, 1] and found(tab, "team6") == [6]
+    expect found(tab, "Team 06").is_empty() and found(tab, "#6").is_empty()
+  })
+}
+
 // What may be searched for in each of the six teams, at the desk. The first is its name.
 const wordings: List<List<Text>> = [
   ["goats", "waiting"],

@@ -231,6 +231,20 @@ test "a detour that's longer than the whole walk, before any credit, gets no ver
   })
 }
 
+test "minutes with no last checkpoint are no detour, and the sheet is still taken" with test_tabs {
+  play(() => {
+    event = underway()
+    ann = walked(event, "ann", "Goats", 2h)
+    tab = ann.open_tab("/events/{event}/team")
+    tab.type("Packhorse Bridge", "bracken")
+    tab.type("Minutes that it added", "20")
+    for button in ["Hand in sheet", "Hand it in"] { tab.click(button) }
+    expect ann.send(Server.teams.mine(event)).breakdown?.sheet == sheet_of("bracken")
+    expect tab.texts(css(".total dd"))[0] == "10" and tab.count(css(".verdict")) == 0
+    expect tab.is_visible("Choose a checkpoint, and say roughly how many minutes it added.")
+  })
+}
+
 test "a sheet that couldn't be sent still has its words after a reload" with test_tabs {
   play(() => {
     event = underway()

@@ -80,6 +80,26 @@ test "nothing else can be named with just a character that can't be seen" {
   })
 }
 
+test "an accent with no letter can name anything but a team, and isn't a word or a reason" {
+  play(() => {
+    (olga, name) = (signed_in("admin"), "\u{301}")
+    draft = olga.send(Server.events.create(Details { ..three_valleys(), name }))
+    valley_id = olga.send(Server.courses.add_valley(draft, ValleyForm { name }))
+    olga.send(Server.courses.add_checkpoint(draft, valley_id, CheckpointForm { name, word: "yew" }))
+    olga.send(Server.people.invite(name, "ann@example.com", :hiker))
+    expect anonymous()
+      .send(Server.account.join(name, "cy@example.com", "a-password", none)) succeeds
+
+    event = underway()
+    expect joined("bo").send(Server.teams.enter(event, Entry { name })) fails e
+      and e.message == "Enter a name that can be read."
+    expect olga.send(rewording_sty_head(event, name)) fails e
+      and e.message == "Enter a word that's more than spaces and accents."
+    expect olga.send(Server.rulings.void(event, 5, name)) fails e
+      and e.message == "Enter a reason that can be read."
+  })
+}
+
 test "a box with just a character that can't be seen isn't filled in" with test_tabs {
   play(() => {
     event = underway()
