@@ -4,6 +4,7 @@ import server/backend { Tx, User }
 import server/private_rows { Private }
 import ../share/announcement { Name, Points }
 import ../share/course { Bonus, Checkpoint, CheckpointNumber, Clue, Course, Valley }
+import ../share/reading
 import ./access { Viewer }
 import ./events
 import ./names
@@ -220,13 +221,15 @@ fn find_checkpoint(event: Event, number: CheckpointNumber) -> Size {
 fn words_on(typed: CheckpointForm) -> Posted {
   claim if succeeds { are_as_typed(result, typed) }
 
-  if not words.is_match(typed.word, typed.word) {
+  if not reading.has_spelling(typed.word) {
     fail calls.invalid("Enter a word that's more than spaces and accents.", field: "word")
   }
 
+  // A box of spaces means no second word. One with just a zero-width space isn't a Word either, and
+  // is refused.
   second = Word.of(typed.second_word)
   is_fit = match second {
-    some(word) => words.is_match(word, word)
+    some(word) => reading.has_spelling(word)
     none => typed.second_word.chars.all(it => it.is_space())
   }
 

@@ -5,6 +5,7 @@ import server/private_rows { Private }
 import ../share/course { CheckpointNumber, Course }
 import ../share/decisions { Decision }
 import ../share/entrant { Times }
+import ../share/reading
 import ../share/scoring
 import ./results { Finish }
 import ./roles { Role }
@@ -147,7 +148,7 @@ pub spec fn are_words_free(
 pub spec fn is_name_free(db: State, event_id: Str, team_id: Str, name: Str) -> Bool {
   every id: Text {
     if id != team_id and db.teams.row((event_id, id)) is some(other) {
-      words.spelling(other.entry.name) != words.spelling(name)
+      reading.spelling(other.entry.name) != reading.spelling(name)
     }
   }
 }

@@ -4,6 +4,7 @@ import server/private_rows
 import server/saved_state { Tx }
 import ../share/announcement { Phase }
 import ../share/entrant { Times }
+import ../share/reading
 import ./on_record
 import ./roles { Role }
 import ./state { Event, Ruling, State, Team, whole_course }
@@ -189,9 +190,9 @@ pub fn names_are_distinct(before: State, after: State) -> Bool {
 fn is_only_team_named(db: State, key: (Text, Text), name: Str) -> Bool {
   claim result == on_record.is_name_free(db, key.0, key.1, name)
 
-  wanted = words.spelling(name)
+  wanted = reading.spelling(name)
   for ((_, id), other) in db.teams.all().under(key.0).to_list() {
-    if id != key.1 and words.spelling(other.entry.name) == wanted {
+    if id != key.1 and reading.spelling(other.entry.name) == wanted {
       prove db.teams.row((key.0, id)) == other
       return false
     }

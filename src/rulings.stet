@@ -6,6 +6,7 @@ import ../share/announcement { Minutes }
 import ../share/course { CheckpointNumber }
 import ../share/decisions { Decision, Reason }
 import ../share/entrant { Label }
+import ../share/reading
 import ./access { Viewer }
 import ./account
 import ./on_record
@@ -13,7 +14,6 @@ import ./phases
 import ./roles { Role }
 import ./sheets
 import ./state { Note, Ruling, State, Team, whole_course }
-import ./words
 
 // ## The record
 
@@ -205,7 +205,7 @@ fn check_can_score(db: State, viewer: Viewer, number: CheckpointNumber) {
 }
 
 fn signed(viewer: Viewer, now: Moment, reason: Reason) -> Private<Note> {
-  if words.spelling(reason).is_empty() {
+  if not reading.has_spelling(reason) {
     fail calls.invalid("Enter a reason that can be read.", field: "reason")
   }
 
@@ -292,7 +292,7 @@ spec fn may_rule(db: State, user: User, event_id: Str, reason: Reason) -> Bool {
   user.role >= Role.organizer.rank()
     and db.teams.row((event_id, user.id)) is none
     and db.events.row(event_id)?.phase is some(:underway)
-    and words.spelling(reason) != ""
+    and reading.spelling(reason) != ""
 }
 
 spec fn can_score(db: State, event_id: Str, number: CheckpointNumber) -> Bool {

@@ -3,13 +3,13 @@ import calls { Edit, Seen }
 import server/backend { Now, Tx, User }
 import ../share/decisions { Decision }
 import ../share/entrant { Entry, Times }
+import ../share/reading
 import ./access { Viewer }
 import ./numbers
 import ./on_record
 import ./phases
 import ./sheets { Breakdown }
 import ./state { State, Team }
-import ./words
 
 // `rulings` are those in force on the team.
 pub data OwnTeam {
@@ -116,15 +116,16 @@ fn check_may_enter(db: State, viewer: Viewer, now: Moment) {
 // Two teams whose names read the same would be easy to mix up, even with their numbers.
 fn check_name(db: State, viewer: Viewer, name: Str) {
   claim succeeds
-    == (words.spelling(name) != "" and on_record.is_name_free(db, viewer.event_id, viewer.id, name))
+    == (reading.spelling(name) != ""
+      and on_record.is_name_free(db, viewer.event_id, viewer.id, name))
 
-  wanted = words.spelling(name)
-  if wanted.is_empty() {
+  if not reading.has_spelling(name) {
     fail calls.invalid("Enter a name that can be read.", field: "name")
   }
 
+  wanted = reading.spelling(name)
   for (id, other) in access.teams(db, viewer) {
-    if id != viewer.id and words.spelling(other.entry.name) == wanted {
+    if id != viewer.id and reading.spelling(other.entry.name) == wanted {
       fail calls.invalid("Another team has that name.", field: "name")
     }
   }

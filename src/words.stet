@@ -1,11 +1,9 @@
 // The words that are posted at checkpoints, and how a team's are checked against them.
 import json { Json }
-import text_search
-import unicode
 import server/store
 import ../share/course { CheckpointNumber, Course }
 import ../share/detours { Detour }
-import ../share/unseen { is_unseen }
+import ../share/reading { spelling }
 
 pub type Word = Text
   where not it.is_blank() and it.char_count() <= 40, "Enter a word of up to 40 characters."
@@ -46,18 +44,6 @@ pub fn mark(sheet: Sheet, course: Course, posted: Map<Int, Posted>) -> List<Chec
       and posted.get(number) is some(correct)
       and correct.accepts(typed)
   })
-}
-
-// Words are copied in the rain and typed on phones, so capitals, accents and spaces don't count.
-// Nor does a character that can't be seen. Those and the spaces go first, since one could keep
-// apart the two halves of a letter such as й.
-pub fn spelling(word: Str) -> Text {
-  var letters = ""
-  for letter in word.chars {
-    if not letter.is_space() and not is_unseen(letter) { letters.push_char(letter) }
-  }
-
-  text_search.fold(unicode.name_key(letters))
 }
 
 pub fn is_match(typed: Str, posted: Str) -> Bool {

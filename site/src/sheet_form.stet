@@ -6,7 +6,7 @@ import widgets/dialog
 import ../../share/announcement { Minutes }
 import ../../share/course { Checkpoint, CheckpointNumber, Course }
 import ../../share/detours { Detour }
-import ../../share/unseen { looks_blank }
+import ../../share/reading { is_visible }
 import ../../src/sheets
 import ../../src/words { Answer, Sheet }
 import ./detour_card { CheckpointOptions }
@@ -17,7 +17,7 @@ data Line { key number: CheckpointNumber, word: Answer = "" }
 data Typed { lines: List<Line>, last: CheckpointNumber? = none, minutes: Minutes? = none }
 
 fn Typed.sheet(self) -> Sheet {
-  answered = @lines.filter(line => not looks_blank(line.word))
+  answered = @lines.filter(line => is_visible(line.word))
   Sheet { words: Map.of(answered, line => (Int(line.number), line.word)), detour: @detour() }
 }
 
@@ -33,7 +33,7 @@ fn Typed.detour(self) -> Detour? {
 pub view SheetForm(event_id: Text, course: Course, void: List<CheckpointNumber>) {
   // allow(unchecked-edit): This starts blank, and a sheet never replaces a saved one.
   var draft = Draft.of(Typed { lines: course.checkpoints.map(it => Line { number: it.number }) })
-  live filled = @draft.lines.count(line => not looks_blank(line.word.text()))
+  live filled = @draft.lines.count(line => is_visible(line.word.text()))
   live tally = "{@filled} of {course.checkpoints.size} checkpoints filled in"
 
   // Returns false if the captain thinks better of it.

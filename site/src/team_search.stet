@@ -4,7 +4,7 @@
 // its table just the rows that are found here. The table still searches those, and keeps them all,
 // since each has what was typed in its `found_by`.
 import text_search
-import ../../share/unseen { is_unseen }
+import ../../share/reading { is_unseen }
 
 // `texts` are the team's name, and whatever else may be searched.
 pub fn finds(typed: Str, number: Size, texts: [Text]) -> Bool {
