@@ -2,12 +2,12 @@
 import calls { ExportCall }
 import tasks
 import test_tabs { css }
-import time
 import server/scenarios { TestClient, kill, start, wait }
 import ./account { signed_in }
 import ./desk
 import ./fixtures {
-  correction, entered, leaves, move_on, returns, sheet_of, short_round, timing_of, underway, walked,
+  breakdown_for, entered, hand_in_by_form, leaves, move_on, returns, set_times, sheet_of,
+  short_round, timing_of, today_at, total_of, underway, walked,
 }
 import ./main { play }
 import ./people { id_of, invited }
@@ -18,29 +18,20 @@ import ./teams
 
 with scenarios
 
-// A time on the day that a scene starts.
-fn at(time_of_day: Str) -> Moment {
-  time.parse("2027-03-01T{time_of_day}Z") else panic("not a time")
-}
+fn wait_until(time_of_day: Str) { wait(today_at(time_of_day) - Clock.now(), jumps: 5) }
 
-fn wait_until(time_of_day: Str) { wait(at(time_of_day) - Clock.now(), jumps: 5) }
-
-fn due_at(captain: TestClient, event: Str) -> Moment? {
+fn sheet_due_at(captain: TestClient, event: Str) -> Moment? {
   captain.send(Server.teams.mine(event)).team?.sheet_due_at
-}
-
-fn set_times(event: Str, team: Str, left_at: Moment?, returned_at: Moment?) {
-  _ = signed_in("admin").send(correction(event, timing_of(event, team), left_at, returned_at))
 }
 
 fn more_time(event: Str, team: Str) -> ExportCall<()> {
   Server.desk.give_more_time(event, timing_of(event, team))
 }
 
-// Hands in both words, and returns the team's total.
-fn hand_in(captain: TestClient, event: Str) -> Int? {
+// Returns the team's total.
+fn hand_in_both_words(captain: TestClient, event: Str) -> Int? {
   captain.send(Server.sheets.hand_in(event, sheet_of("heather curlew")))
-  captain.send(Server.teams.mine(event)).breakdown?.score.total
+  total_of(captain, event)
 }
 
 test "a team can't check in, go back out for more words, and hand them in" {
@@ -50,7 +41,7 @@ test "a team can't check in, go back out for more words, and hand them in" {
     wait(1h)
     expect ann.send(Server.sheets.hand_in(event, sheet_of("bracken dipper raven"))) fails e
       and e.message.contains("See a marshal")
-    expect ann.send(Server.teams.mine(event)).breakdown is none
+    expect breakdown_for(ann, event) is none
   })
 }
 
@@ -62,13 +53,14 @@ test "a sheet is taken to the end of the second when it's due, by its own event'
     leaves(event, "Goats")
     wait_until("09:30:00.700")
     returns(event, "Goats")
-    due = at("09:30:00") + 1m * minutes
-    expect due_at(ann, event) == due
+    due = today_at("09:30:00") + 1m * minutes
+    expect sheet_due_at(ann, event) == due
     wait(due + late_by - Clock.now(), jumps: 5)
     if late_by < 1s {
-      expect hand_in(ann, event) == 130
+      expect hand_in_both_words(ann, event) == 130
     } else {
-      expect hand_in(ann, event) fails e and e.message.starts_with("Your sheet is overdue.")
+      expect hand_in_both_words(ann, event) fails e
+        and e.message.starts_with("Your sheet is overdue.")
     }
   })
 }
@@ -78,13 +70,13 @@ test "the time runs from when a return is typed in, and correcting that doesn't 
     event = short_round()
     ann = entered(event, "ann", "Goats")
     wait_until("15:00:00")
-    set_times(event, "Goats", at("10:00:00"), at("13:02:30"))
-    expect due_at(ann, event) == at("15:15:00")
+    set_times(event, "Goats", today_at("10:00:00"), today_at("13:02:30"))
+    expect sheet_due_at(ann, event) == today_at("15:15:00")
     wait_until("15:05:00")
-    set_times(event, "Goats", at("10:00:00"), at("13:01:30"))
-    expect due_at(ann, event) == at("15:15:00")
+    set_times(event, "Goats", today_at("10:00:00"), today_at("13:01:30"))
+    expect sheet_due_at(ann, event) == today_at("15:15:00")
     wait_until("15:10:00")
-    expect hand_in(ann, event) == 126
+    expect hand_in_both_words(ann, event) == 126
   })
 }
 
@@ -93,18 +85,18 @@ test "a check-in that's taken back and made again starts the time afresh" {
   play(() => {
     event = short_round()
     ann = entered(event, "ann", "Goats")
-    set_times(event, "Goats", at("08:00:00"), at("09:00:00"))
+    set_times(event, "Goats", today_at("08:00:00"), today_at("09:00:00"))
     wait_until("09:20:00")
-    set_times(event, "Goats", at("08:00:00"), none)
-    expect due_at(ann, event) is none
+    set_times(event, "Goats", today_at("08:00:00"), none)
+    expect sheet_due_at(ann, event) is none
     wait_until("09:30:00")
     if is_typed {
-      set_times(event, "Goats", at("08:00:00"), at("09:00:00"))
+      set_times(event, "Goats", today_at("08:00:00"), today_at("09:00:00"))
     } else {
       returns(event, "Goats")
     }
 
-    expect due_at(ann, event) == at("09:45:00")
+    expect sheet_due_at(ann, event) == today_at("09:45:00")
   })
 }
 
@@ -112,14 +104,14 @@ test "more time can be given as often as it's needed, and changes no score" {
   play(() => {
     (event, (mia, _)) = (short_round(), invited("mia", :marshal))
     ann = entered(event, "ann", "Goats")
-    set_times(event, "Goats", at("05:00:00"), at("08:01:00"))
+    set_times(event, "Goats", today_at("05:00:00"), today_at("08:01:00"))
     for (asked, due) in [("09:10:00", "09:25:00"), ("09:40:00", "09:55:00")] {
       wait_until(asked)
       mia.send(more_time(event, "Goats"))
-      expect due_at(ann, event) == at(due)
+      expect sheet_due_at(ann, event) == today_at(due)
     }
 
-    expect hand_in(ann, event) == 128
+    expect hand_in_both_words(ann, event) == 128
   })
 }
 
@@ -127,9 +119,9 @@ test "no more time for a captain who asks, a team that's out or done, or a close
   play(() => {
     (olga, event) = (signed_in("admin"), short_round())
     (ann, bo) = (walked(event, "ann", "Goats", 2h), walked(event, "bo", "Hares", 2h))
-    (_, due) = (entered(event, "cy", "Stoats"), due_at(ann, event))
+    (_, due) = (entered(event, "cy", "Stoats"), sheet_due_at(ann, event))
     leaves(event, "Stoats")
-    _ = hand_in(bo, event)
+    _ = hand_in_both_words(bo, event)
     wait(1m)
     for role in Role.all {
       olga.send(Server.people.set_role(id_of(olga, "ann"), role))
@@ -143,7 +135,7 @@ test "no more time for a captain who asks, a team that's out or done, or a close
     move_on(event)
     expect olga.send(more_time(event, "Goats")) fails e
       and e.message.starts_with("This event has closed")
-    expect due_at(ann, event) == due
+    expect sheet_due_at(ann, event) == due
   })
 }
 
@@ -161,7 +153,7 @@ test "an overdue sheet that's sent as two marshals give more time is in just if 
     ]
 
     replies = simulate(only: [], () => tasks.map_index(3, i => requests[i].send()))
-    is_in = ann.send(Server.teams.mine(event)).breakdown is not none
+    is_in = breakdown_for(ann, event) is not none
     expect if is_in { replies[0].status() == 200 } else { replies[0].contains("is overdue") }
     expect replies[1..].any(reply => reply.status() == 200)
     expect replies[1..].all(
@@ -194,9 +186,9 @@ test "a sheet that's a second late is refused and kept, and taken once a marshal
     }
 
     expect desk.texts(css("td .badge")) == ["Back", "Back"]
-    expect hand_in(ann, event) == 130
+    expect hand_in_both_words(ann, event) == 130
     wait_until("13:14:01")
-    for button in ["Hand in sheet", "Hand it in"] { tab.click(button) }
+    hand_in_by_form(tab)
     expect tab.is_visible("Your sheet is overdue. See a marshal, who can give you more time.")
     tab.reload()
     expect (tab.value("Maiden Castle"), tab.value("Burnmoor Tarn")) == ("heather", "curlew")
@@ -215,7 +207,7 @@ test "a sheet that's a second late is refused and kept, and taken once a marshal
     wait_until("13:50:00")
     tab.reload()
     expect tab.has_text(css(".sheet-clock"), "is due at 1:55:00 PM")
-    for button in ["Hand in sheet", "Hand it in"] { tab.click(button) }
+    hand_in_by_form(tab)
     standings = signed_in("admin").send(Server.results.show(event))?.standings else never
     expect standings.map(it => (it.place, it.finish.score.total, it.finish.time_taken))
       == [(1, 130, 2h + 59m), (1, 130, 2h + 59m)]

@@ -1,9 +1,10 @@
 import tasks
 import test_tabs { css }
-import time
 import server/scenarios { wait }
 import ./account { joined, signed_in }
-import ./fixtures { correction, drafted, entered, leaves, move_on, returns, timing_of, underway }
+import ./fixtures {
+  correction, drafted, entered, leaves, move_on, returns, timing_of, today_at, underway,
+}
 import ./main { play }
 import ./people { invited }
 import ./teams
@@ -189,6 +190,6 @@ test "correcting a start keeps a return that another marshal records meanwhile" 
     tab.click("Save times")
     tab.click("Save times")
     times = timing_of(event, "Goats").value.times
-    expect times == Times { left_at: time.parse("2027-03-01T08:00:05Z"), returned_at }
+    expect times == Times { left_at: today_at("08:00:05"), returned_at }
   })
 }

@@ -5,7 +5,7 @@ import server/scenarios { anonymous, checkpoint, wait }
 import ../share/announcement { Name }
 import ../share/entrant { Entry, Members }
 import ./account { joined, mailed_code, sign_in_by_form, signed_in }
-import ./fixtures { correction, entered, six_teams, timing_of, underway }
+import ./fixtures { entered, set_times, six_teams, today_at, underway }
 import ./main { play }
 import ./people
 import ./reset
@@ -31,10 +31,6 @@ fn widths_that_dont_fit(tab: BrowserTab) -> List<Int> {
     tab.resize(width, 800)
     not fits(tab, width)
   })
-}
-
-fn set_times(event: Str, team: Str, left_at: Moment?, returned_at: Moment?) {
-  _ = signed_in("admin").send(correction(event, timing_of(event, team), left_at, returned_at))
 }
 
 // Enters a team whose name and walkers are as long as they may be, and returns its name.
@@ -80,7 +76,7 @@ test "the desk fits a phone held sideways, and every other width" {
 test "a late team's return neither pushes the next one's Check in aside nor moves it down" {
   set_time_limit(2m)
   play(() => {
-    (event, start) = (underway(), time.parse("2027-03-01T09:00:00Z") else never)
+    (event, start) = (underway(), today_at("09:00:00"))
     for name in ["Goats", "Stoats"] {
       _ = entered(event, name.lower_ascii(), name)
       set_times(event, name, start, none)

@@ -1,7 +1,9 @@
-// The event that the scenes share.
+// The event that the scenes share, and every helper that more than one file of them needs. Those
+// for accounts are in account.tests and people.tests.
 import calls { Edit, ExportCall, Seen }
+import test_tabs { BrowserTab, css }
 import time
-import server/scenarios { TestClient, wait }
+import server/scenarios { TestClient, becomes_true, wait }
 import ../share/announcement { Details, HandInMinutes, Minutes, Terms }
 import ../share/course { CheckpointNumber }
 import ../share/decisions { Reason }
@@ -13,9 +15,11 @@ import ./events
 import ./phases
 import ./results
 import ./rulings { ListedRuling }
-import ./sheets
+import ./sheets { Breakdown }
 import ./teams
 import ./words { Sheet, Word }
+
+// ## Events
 
 // It's on the day that a scene starts. Teams have three hours, and lose 2 points a minute.
 pub fn three_valleys() -> Details {
@@ -113,6 +117,8 @@ pub fn short_round(hand_in_time: HandInMinutes = 15) -> Text {
   event
 }
 
+// ## Words
+
 pub fn rewording_sty_head(event: Str, word: Word) -> ExportCall<CheckpointForm> {
   saved = valleys[1].1[1]
   Server.courses.update_checkpoint(event, 5, Edit.of(saved, CheckpointForm { ..saved, word }))
@@ -152,6 +158,8 @@ pub fn give_second(event: Str, number: CheckpointNumber, word: SecondWord) {
   _ = signed_in("admin").send(seconding(event, number, word))
 }
 
+// ## Teams and their times
+
 // Has someone join and enter a team.
 pub fn entered(event: Str, captain: Str, name: Str) -> TestClient {
   client = joined(captain)
@@ -178,6 +186,11 @@ pub fn correction(
   Server.desk.correct(event, team_id, Edit.of(began, TimesForm { left_at, returned_at }))
 }
 
+// Has the organizer type in a team's times.
+pub fn set_times(event: Str, team: Str, left_at: Moment?, returned_at: Moment?) {
+  _ = signed_in("admin").send(correction(event, timing_of(event, team), left_at, returned_at))
+}
+
 pub fn leaves(event: Str, team: Str) {
   _ = signed_in("admin").send(Server.desk.send_off(event, timing_of(event, team)))
 }
@@ -189,7 +202,7 @@ pub fn returns(event: Str, team: Str) {
 // Returns the captain of a new team that has just come back.
 pub fn walked(event: Str, captain: Str, team: Str, time_out: Duration) -> TestClient {
   (client, now) = (entered(event, captain, team), Clock.now())
-  _ = signed_in("admin").send(correction(event, timing_of(event, team), now - time_out, now))
+  set_times(event, team, now - time_out, now)
   client
 }
 
@@ -202,7 +215,7 @@ pub fn finished(event: Str, team: Str, time_out: Duration, typed: Str) -> TestCl
 
 // Teams 1 to 6 have each status in turn.
 pub fn six_teams() -> Text {
-  (olga, event) = (signed_in("admin"), underway())
+  event = underway()
   _ = entered(event, "ann", "Goats")
   joined("bo").send(Server.teams.enter(event, Entry { name: "Hares", members: "Ann and Al" }))
   _ = (
@@ -213,11 +226,13 @@ pub fn six_teams() -> Text {
   wait(16m)
   leaves(event, "Hares")
   now = Clock.now()
-  _ = olga.send(correction(event, timing_of(event, "Owls"), now - 4h, none))
-  _ = olga.send(correction(event, timing_of(event, "Stoats"), now - 2h, now))
+  set_times(event, "Owls", now - 4h, none)
+  set_times(event, "Stoats", now - 2h, now)
   walked(event, "flo", "Route 66", 2h).send(Server.sheets.hand_in(event, sheet_of("bracken")))
   event
 }
+
+// ## Sheets and scores
 
 // `typed` has a word for each checkpoint in turn, or "-" for one that's left out.
 pub fn sheet_of(typed: Str) -> Sheet {
@@ -229,8 +244,19 @@ pub fn sheet_of(typed: Str) -> Sheet {
   sheet
 }
 
+// Presses the button on a sheet, and says yes to its question.
+pub fn hand_in_by_form(tab: BrowserTab) {
+  tab.click("Hand in sheet")
+  tab.click("Hand it in")
+}
+
+// The captain's own breakdown, which is none until their sheet is in.
+pub fn breakdown_for(captain: TestClient, event: Str) -> Breakdown? {
+  captain.send(Server.teams.mine(event)).breakdown
+}
+
 pub fn total_of(captain: TestClient, event: Str) -> Int? {
-  captain.send(Server.teams.mine(event)).breakdown?.score.total
+  breakdown_for(captain, event)?.score.total
 }
 
 // Each team's place, name and total, as an organizer sees them.
@@ -239,11 +265,7 @@ pub fn table_of(event: Str) -> Text {
   standings.map(it => "{it.place} {it.finish.entry.name} {it.finish.score.total}").join(", ")
 }
 
-// Waits for a new second and returns it, so that a call that's sent next is stamped with it.
-pub fn next_second() -> Moment {
-  wait(Clock.now().round_down(1s) + 1s - Clock.now())
-  Clock.now().round_down(1s)
-}
+// ## Rulings
 
 // Has the organizer make or revoke a ruling.
 pub fn rule(call: ExportCall<()>) { signed_in("admin").send(call) }
@@ -271,4 +293,22 @@ pub fn record_of(event: Str) -> List<ListedRuling> {
 
 pub fn revoking(event: Str, number: Size, reason: Reason = "A mistake") -> ExportCall<()> {
   Server.rulings.revoke(event, record_of(event)[number - 1].subject, number, reason)
+}
+
+// ## The clock
+
+// A time on the day that a scene starts, in UTC.
+pub fn today_at(time_of_day: Str) -> Moment {
+  time.parse("2027-03-01T{time_of_day}Z") else panic("not a time")
+}
+
+// Waits for a new second and returns it, so that a call that's sent next is stamped with it.
+pub fn next_second() -> Moment {
+  wait(Clock.now().round_down(1s) + 1s - Clock.now())
+  Clock.now().round_down(1s)
+}
+
+// For a screen that has to follow someone else's change.
+pub fn expect_soon(tab: BrowserTab, text: Str) {
+  expect becomes_true(1m, () => tab.has_text(css("main"), text))
 }

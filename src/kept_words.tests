@@ -3,7 +3,7 @@ import test_server
 import test_tabs { BrowserTab, TabStorageArea, open_blank_tab, open_tab }
 import server/scenarios { anonymous, as_user, becomes_true, checkpoint, wait }
 import ./account { mailed_code, sign_in_by_form, signed_in }
-import ./fixtures { entered, leaves, returns, total_of, underway }
+import ./fixtures { entered, hand_in_by_form, leaves, returns, total_of, underway }
 import ./main { play }
 import ./people { id_of }
 
@@ -62,7 +62,7 @@ test "a captain's words are still there after each way in which a session can en
       expect boxes(tab) == ["bracken", "dipper"]
     }
 
-    for button in ["Hand in sheet", "Hand it in"] { tab.click(button) }
+    hand_in_by_form(tab)
     expect total_of(signed_in("ann"), event) == 30
   })
 }
@@ -145,7 +145,7 @@ test "signing out erases the words, wherever the captain is and whatever came be
         tab.set_network(
           if beforehand is :unanswered { :lost_request(test_server.every_time) } else { :offline }
         )
-        for button in ["Hand in sheet", "Hand it in"] { tab.click(button) }
+        hand_in_by_form(tab)
         wait(if beforehand is :not_sent { 1m } else { 2s })
         if beforehand is :sending_in_other_tab { tab = other } else { other.close() }
       }

@@ -1,19 +1,16 @@
 // A marshal is warned of a Send off or Check in that's confirmed long after its press.
 import test_server { NetworkMode }
 import test_tabs { BrowserTab, css, role }
-import time
 import server/scenarios { becomes_true, wait }
 import ./account { sign_in_by_form, signed_in }
 import ./fixtures {
-  correction, entered, leaves, sheet_of, short_round, timing_of, total_of, underway,
+  entered, leaves, set_times, sheet_of, short_round, timing_of, today_at, total_of, underway,
 }
 import ./main { play }
 import ./people { invited }
 import ./sheets
 
 with scenarios, test_tabs
-
-fn today_at(clock: Str) -> Moment { time.parse("2027-03-01T{clock}Z") else never }
 
 fn warnings(tab: BrowserTab) -> List<Text> { tab.texts(css(".late-press p")) }
 
@@ -24,7 +21,7 @@ test "a marshal is warned of a check-in that a lost signal held up, and can put 
     (ann, _, mia) =
       (entered(event, "ann", "Goats"), entered(event, "bo", "Hares"), invited("mia", :marshal).0)
     left_at = today_at("09:00:00")
-    _ = signed_in("admin").send(correction(event, timing_of(event, "Goats"), left_at, none))
+    set_times(event, "Goats", left_at, none)
     wait(today_at("11:59:40") - Clock.now())
     tab = mia.open_tab("/events/{event}/desk")
     wait(today_at("11:59:45") - Clock.now())

@@ -8,8 +8,8 @@ import ./courses
 import ./desk
 import ./events
 import ./fixtures {
-  allowing, crediting, disqualifying, drafted, entered, finished, id_of_team, move_on, next_second,
-  record_of, revoking, rule, underway,
+  allowing, disqualifying, drafted, entered, finished, id_of_team, move_on, next_second, record_of,
+  revoking, rule, underway,
 }
 import ./main { play }
 import ./people { id_of, invited }

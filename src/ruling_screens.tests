@@ -4,8 +4,8 @@ import server/scenarios { becomes_true, wait }
 import ../share/detours { Detour }
 import ./account { signed_in }
 import ./fixtures {
-  allowing, crediting, disqualifying, entered, finished, leaves, move_on, next_second, record_of,
-  returns, revoking, rule, sheet_of, underway, walked,
+  allowing, crediting, disqualifying, entered, expect_soon, finished, hand_in_by_form, leaves,
+  move_on, record_of, returns, revoking, rule, sheet_of, underway, walked,
 }
 import ./main { play }
 import ./people { invited }
@@ -16,10 +16,6 @@ import ./words { Sheet }
 with scenarios, test_tabs
 
 fn stats(tab: BrowserTab) -> Text { tab.texts(css(".stats dd")).join(" | ") }
-
-pub fn expect_soon(tab: BrowserTab, text: Str) {
-  expect becomes_true(1m, () => tab.has_text(css("main"), text))
-}
 
 test "the course, the sheet and the breakdown mark a void checkpoint, and the possible total follows" {
   play(() => {
@@ -34,7 +30,7 @@ test "the course, the sheet and the breakdown mark a void checkpoint, and the po
     tab.visit("/events/{event}/team")
     expect tab.texts(css(".word-field:has(.void) .marker")) == ["3"]
     tab.type(css(".word-field:has(.void) input"), "raven")
-    for button in ["Hand in sheet", "Hand it in"] { tab.click(button) }
+    hand_in_by_form(tab)
     expect stats(tab)
       == "0 | 0 of 7 proved | 0 | 0 of 3 complete | 0 | Back in time | 0 | of a possible 350"
     expect tab.texts(css("li:has(.void) :is(.marker, small, .earned)"))

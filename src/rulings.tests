@@ -7,9 +7,9 @@ import ./account { signed_in }
 import ./courses
 import ./desk
 import ./fixtures {
-  allowing, correction, crediting, disqualifying, entered, id_of_team, timing_of, finished, leaves,
-  next_second, record_of, returns, revoking, rewording_sty_head, rule, sheet_of, table_of, total_of,
-  underway, walked,
+  allowing, breakdown_for, crediting, disqualifying, entered, finished, id_of_team, leaves,
+  next_second, record_of, returns, revoking, rewording_sty_head, rule, set_times, sheet_of,
+  table_of, timing_of, total_of, underway, walked,
 }
 import ./main { play }
 import ./people { invited }
@@ -95,7 +95,7 @@ test "an allowed checkpoint counts as proved for that team alone, and only once"
 
     rule(allowing(event, "Goats", 5))
     expect table_of(event) == "1 Goats 160, 2 Hares 75"
-    expect goats.send(Server.teams.mine(event)).breakdown?.sheet.words.get(5) == "slat"
+    expect breakdown_for(goats, event)?.sheet.words.get(5) == "slat"
     expect refusal(allowing(event, "Goats", 4)) == "Team 1 (Goats) has already proved checkpoint 4."
     expect refusal(allowing(event, "Goats", 5))
       == "Checkpoint 5 is already allowed for Team 1 (Goats)."
@@ -128,7 +128,7 @@ test "a checkpoint that was left blank can be allowed, and scores whenever it is
 // ## Crediting
 
 fn time_and_total(captain: TestClient, event: Str) -> (Duration, Int) {
-  breakdown = captain.send(Server.teams.mine(event)).breakdown else never
+  breakdown = breakdown_for(captain, event) else never
   (breakdown.time_taken, breakdown.score.total)
 }
 
@@ -173,7 +173,7 @@ test "a credit is 1 to 2,880 whole minutes" {
 
 test "a credit waits for a team to be back, and then counts for a sheet that comes later" {
   play(() => {
-    (olga, event) = (signed_in("admin"), underway())
+    event = underway()
     goats = entered(event, "ann", "Goats")
     leaves(event, "Goats")
     expect refusal(crediting(event, "Goats", 20)) == "Team 1 (Goats) isn't back yet."
@@ -185,9 +185,9 @@ test "a credit waits for a team to be back, and then counts for a sheet that com
     expect goats.send(Server.teams.mine(event)).team?.sheet_due_at == due_at
 
     // The credits outlast a return that's taken back.
-    (seen, now) = (timing_of(event, "Goats"), Clock.now())
-    _ = olga.send(correction(event, seen, seen.value.times.left_at, none))
-    _ = olga.send(correction(event, timing_of(event, "Goats"), now - 3h - 30m, now))
+    (left_at, now) = (timing_of(event, "Goats").value.times.left_at, Clock.now())
+    set_times(event, "Goats", left_at, none)
+    set_times(event, "Goats", now - 3h - 30m, now)
     goats.send(Server.sheets.hand_in(event, sheet_of("- - raven")))
     expect time_and_total(goats, event) == (3h + 10m, 20)
   })

@@ -1,10 +1,9 @@
 // Searching for teams, at the desk and in the standings.
 import test_tabs { BrowserTab, css }
-import time
 import server/scenarios { wait }
 import ../share/announcement { Name }
 import ./account { signed_in }
-import ./fixtures { correction, entered, six_teams, timing_of, underway }
+import ./fixtures { entered, set_times, six_teams, today_at, underway }
 import ./main { play }
 
 with scenarios, test_tabs
@@ -24,16 +23,16 @@ fn found(tab: BrowserTab, typed: Str) -> List<Int> {
 test "a number finds its own team among thirty that are out, and no date or time is searched" {
   set_time_limit(2m)
   play(() => {
-    (olga, event) = (signed_in("admin"), underway())
-    left_at = time.parse("2027-03-01T09:27:20Z") else never
+    event = underway()
+    left_at = today_at("09:27:20")
     wait(left_at - Clock.now())
     for size in 1..=30 {
       name = Name.of("B{"a".repeat(size)}") else never
       _ = entered(event, "captain{size}", name)
-      _ = olga.send(correction(event, timing_of(event, name), left_at, none))
+      set_times(event, name, left_at, none)
     }
 
-    tab = olga.open_tab("/events/{event}/desk")
+    tab = signed_in("admin").open_tab("/events/{event}/desk")
     expect found(tab, "27") == [27] and found(tab, "team 27") == [27]
     expect found(tab, "Team 2") == [2] and found(tab, "20") == [20]
     expect found(tab, "2027").is_empty() and found(tab, "Team 31").is_empty()

@@ -3,10 +3,11 @@ import test_tabs { BrowserTab, css }
 import server/scenarios { kill, start }
 import ../share/detours { Detour }
 import ./account { signed_in }
-import ./fixtures { drafted, finished, give_second, move_on, sheet_of, underway, walked }
+import ./fixtures {
+  drafted, expect_soon, finished, give_second, move_on, sheet_of, underway, walked,
+}
 import ./main { play }
 import ./people { invited }
-import ./ruling_screens { expect_soon }
 import ./sheets
 import ./words { Sheet }
 

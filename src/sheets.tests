@@ -4,24 +4,19 @@ import server/scenarios { TestClient, becomes_true, kill, start, wait }
 import ../share/detours { Detour }
 import ./account { joined, sign_in_by_form, signed_in }
 import ./fixtures {
-  correction, crediting, entered, leaves, move_on, returns, rewording_sty_head, rule, sheet_of,
-  timing_of, underway, walked,
+  breakdown_for, correction, crediting, entered, hand_in_by_form, leaves, move_on, returns,
+  rewording_sty_head, rule, set_times, sheet_of, timing_of, total_of, underway, walked,
 }
 import ./main { play }
-import ./teams
 
 with scenarios
-
-fn own_score(captain: TestClient, event: Str) -> Score? {
-  captain.send(Server.teams.mine(event)).breakdown?.score
-}
 
 test "a word only scores at its own checkpoint" {
   play(() => {
     event = underway()
     ann = walked(event, "ann", "Goats", 3h + 1s)
     ann.send(Server.sheets.hand_in(event, sheet_of("Bracken dipper raven raven juniper ARETE")))
-    expect own_score(ann, event)
+    expect breakdown_for(ann, event)?.score
       == Score { points: 130, bonus: 30, late_minutes: 1, penalty: 2, total: 158 }
   })
 }
@@ -32,7 +27,7 @@ test "a word that was pasted in with a zero-width space still scores" {
     _ = signed_in("admin").send(rewording_sty_head(event, "slate\u{200b}"))
     ann = walked(event, "ann", "Goats", 2h)
     ann.send(Server.sheets.hand_in(event, sheet_of("- - - - slate")))
-    expect own_score(ann, event)?.total == 35
+    expect total_of(ann, event) == 35
   })
 }
 
@@ -48,7 +43,7 @@ test "of two sheets sent at once, one counts, and a third is refused after a res
     start([])
     expect ann.send(Server.sheets.hand_in(event, sheet_of("- - raven"))) fails e
       and e.message == "Your team has already handed in its sheet."
-    expect own_score(ann, event)?.total == if replies[0].status() == 200 { 10 } else { 20 }
+    expect total_of(ann, event) == if replies[0].status() == 200 { 10 } else { 20 }
   })
 }
 
@@ -62,7 +57,7 @@ test "a sheet that's sent again after a crash or a lost reply is taken as the sa
     )
     _ = simulate(() => same_call.post_call(handing_in))
     same_call.send(handing_in)
-    expect own_score(ann, event)?.total == 10
+    expect total_of(ann, event) == 10
   })
 }
 
@@ -87,17 +82,17 @@ test "a score follows a corrected word or time, but its team stays back" {
     (olga, event) = (signed_in("admin"), underway())
     ann = walked(event, "ann", "Goats", 3h + 10m)
     ann.send(Server.sheets.hand_in(event, sheet_of("bracken - - - shale")))
-    expect own_score(ann, event)?.total == 0
+    expect total_of(ann, event) == 0
 
     _ = olga.send(rewording_sty_head(event, "shale"))
-    expect own_score(ann, event)?.total == 25
+    expect total_of(ann, event) == 25
 
     seen = timing_of(event, "Goats")
     left_at = seen.value.times.left_at else never
     expect olga.send(correction(event, seen, left_at, none)) fails e
       and e.message == "Team 1 (Goats) has handed in its sheet, so it needs a time of return."
     _ = olga.send(correction(event, seen, left_at, left_at + 3h))
-    expect own_score(ann, event)?.total == 45
+    expect total_of(ann, event) == 45
   })
 }
 
@@ -118,8 +113,7 @@ test "a captain types their words, keeps them through a reload, and reads the br
     tab.click("Hand in sheet")
     tab.click("Cancel")
     expect tab.value("Sty Head") == "slat"
-    tab.click("Hand in sheet")
-    tab.click("Hand it in")
+    hand_in_by_form(tab)
 
     expect tab.texts(css(".stats dd")).join(" | ")
       == "90 | 3 of 8 proved | +60 | 1 of 3 complete | −10 | 5 min late × 2 | 140 | of a possible 390"
@@ -179,8 +173,7 @@ test "a detour is weighed with the bonus that it completed, and only its late mi
     tab.click("Hand in sheet")
     expect tab.is_visible("Say roughly how many minutes your last checkpoint added.")
     tab.type("Minutes that it added", "40")
-    tab.click("Hand in sheet")
-    tab.click("Hand it in")
+    hand_in_by_form(tab)
 
     // They have 20 + 25 + 45 + 60 − 25 × 2. Without the tarn they'd have been in time with 20 + 25.
     expect tab.is_visible("Yes, it gained 55 points.")
@@ -213,7 +206,7 @@ test "a detour that's longer than the whole walk, before any credit, gets no ver
     tab.type("Burnmoor Tarn", "curlew")
     tab.type("Last checkpoint", "8. Burnmoor Tarn")
     tab.type("Minutes that it added", "900")
-    for button in ["Hand in sheet", "Hand it in"] { tab.click(button) }
+    hand_in_by_form(tab)
     too_long = "A detour can't be longer than the whole walk."
     expect tab.is_visible(too_long) and tab.count(css(".verdict")) == 0
     expect tab.texts(css(".total dd"))[0] == "100"
@@ -238,8 +231,8 @@ test "minutes with no last checkpoint are no detour, and the sheet is still take
     tab = ann.open_tab("/events/{event}/team")
     tab.type("Packhorse Bridge", "bracken")
     tab.type("Minutes that it added", "20")
-    for button in ["Hand in sheet", "Hand it in"] { tab.click(button) }
-    expect ann.send(Server.teams.mine(event)).breakdown?.sheet == sheet_of("bracken")
+    hand_in_by_form(tab)
+    expect breakdown_for(ann, event)?.sheet == sheet_of("bracken")
     expect tab.texts(css(".total dd"))[0] == "10" and tab.count(css(".verdict")) == 0
     expect tab.is_visible("Choose a checkpoint, and say roughly how many minutes it added.")
   })
@@ -252,16 +245,14 @@ test "a sheet that couldn't be sent still has its words after a reload" with tes
     tab = ann.open_tab("/events/{event}/team")
     tab.type("Sty Head", "slate")
     tab.set_network(:offline)
-    tab.click("Hand in sheet")
-    tab.click("Hand it in")
+    hand_in_by_form(tab)
     wait(2m)
     tab.set_network(:ok)
     tab.reload()
     expect tab.value("Sty Head") == "slate"
 
-    tab.click("Hand in sheet")
-    tab.click("Hand it in")
-    expect own_score(ann, event)?.total == 35
+    hand_in_by_form(tab)
+    expect total_of(ann, event) == 35
   })
 }
 
@@ -273,7 +264,7 @@ fn interrupt(edit tab: BrowserTab, ann: TestClient, event: Str, interruption: In
     :second_thoughts => for button in ["Hand in sheet", "Cancel"] { tab.click(button) }
     :no_signal => {
       tab.set_network(:offline)
-      for button in ["Hand in sheet", "Hand it in"] { tab.click(button) }
+      hand_in_by_form(tab)
       wait(1m)
       tab.set_network(:ok)
     }
@@ -283,8 +274,7 @@ fn interrupt(edit tab: BrowserTab, ann: TestClient, event: Str, interruption: In
       tab = ann.open_tab("/events/{event}/team")
     }
     :checked_in_again => {
-      seen = timing_of(event, "Goats")
-      _ = signed_in("admin").send(correction(event, seen, seen.value.times.left_at, none))
+      set_times(event, "Goats", timing_of(event, "Goats").value.times.left_at, none)
       expect becomes_true(1m, () => not tab.is_visible("Hand in sheet"))
       wait(2s)  // A page drops keys for this long after the field that had them has gone.
       returns(event, "Goats")
@@ -307,8 +297,8 @@ test "whatever interrupts a captain, the sheet that they hand in has all that th
     interrupt(edit tab, ann, event, first)
     tab.type("Sty Head", "slate")
     interrupt(edit tab, ann, event, second)
-    for button in ["Hand in sheet", "Hand it in"] { tab.click(button) }
-    expect ann.send(Server.teams.mine(event)).breakdown?.sheet
+    hand_in_by_form(tab)
+    expect breakdown_for(ann, event)?.sheet
       == Sheet { ..sheet_of("- dipper - - slate"), detour: Detour { number: 5, minutes: 20 } }
   })
 }

@@ -4,7 +4,7 @@ import server/scenarios { wait }
 import ../share/announcement { Name }
 import ./account { joined, signed_in }
 import ./courses
-import ./fixtures { correction, entered, leaves, move_on, returns, timing_of, underway }
+import ./fixtures { entered, leaves, move_on, returns, set_times, underway }
 import ./main { play }
 import ./people { invited }
 import ./events
@@ -110,7 +110,7 @@ test "a team's name and walkers can't change while it has a start recorded" {
     returns(event, "Red Kites")
     expect ann.send(editing) fails e and e.message.starts_with("Your team has already left")
 
-    _ = signed_in("admin").send(correction(event, timing_of(event, "Red Kites"), none, none))
+    set_times(event, "Red Kites", none, none)
     expect ann.send(editing) == edited
   })
 }

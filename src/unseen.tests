@@ -8,8 +8,8 @@ import ./account { joined, signed_in }
 import ./courses { CheckpointForm, ValleyForm }
 import ./events
 import ./fixtures {
-  drafted, editing, three_valleys, walked, entered, finished, rewording_sty_head, seconding,
-  total_of, underway,
+  breakdown_for, drafted, editing, entered, finished, hand_in_by_form, rewording_sty_head,
+  seconding, three_valleys, total_of, underway, walked,
 }
 import ./main { play }
 import ./people
@@ -107,7 +107,7 @@ test "a box with just a character that can't be seen isn't filled in" with test_
     tab = ann.open_tab("/events/{event}/team")
     tab.paste("Sty Head", each("\u{200b}", "\u{2800}", "\u{fffb} \u{fffc}"))
     expect tab.value("Sty Head") != "" and tab.is_visible("0 of 8 checkpoints filled in")
-    for button in ["Hand in sheet", "Hand it in"] { tab.click(button) }
-    expect ann.send(Server.teams.mine(event)).breakdown?.sheet.words.size == 0
+    hand_in_by_form(tab)
+    expect breakdown_for(ann, event)?.sheet.words.size == 0
   })
 }

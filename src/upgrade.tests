@@ -12,7 +12,7 @@ import ../share/entrant { Entry, Times }
 import ./account { joined, signed_in }
 import ./courses
 import ./desk
-import ./fixtures { correction, give_second, record_of, sheet_of, table_of, timing_of }
+import ./fixtures { give_second, record_of, set_times, sheet_of, table_of, timing_of }
 import ./main { play }
 import ./results
 import ./state { Submission, UserName }
@@ -138,9 +138,9 @@ test "a team that was already back has 15 minutes from its return, even if that'
     })
 
     start(["DATA=old"])
-    (olga, seen) = (signed_in("admin"), timing_of("e", "Goats"))
+    olga = signed_in("admin")
     expect olga.send(Server.desk.list("e"))[0].sheet_due_at == returned_at + 15m
-    _ = olga.send(correction("e", seen, seen.value.times.left_at, returned_at + 9m))
+    set_times("e", "Goats", returned_at - 2h, returned_at + 9m)
     expect olga.send(Server.desk.list("e"))[0].sheet_due_at == returned_at + 15m
   })
 }
