@@ -2,8 +2,9 @@ import test_tabs { css }
 import server/scenarios
 import ./account { signed_in }
 import ./events
-import ./fixtures { drafted, move_on, rewording_sty_head }
+import ./fixtures { drafted, move_on, rewording_sty_head, three_valleys }
 import ./main { play }
+import ./old_rows { Unchecked, start_on_old_rows }
 import ./people { invited }
 import ./phases
 
@@ -25,6 +26,37 @@ test "a removed checkpoint takes its word with it, and its number isn't used aga
     shown = olga.send(Server.courses.show(event))
     expect shown.words.keys() == [1, 2, 3, 4, 5, 6, 7, 9]
       and shown.words.get(9) == Posted { first: "curlew" }
+  })
+}
+
+// The first 998 are saved directly, since adding them one by one takes minutes in a scene.
+test "a draft that has been given 999 checkpoints takes no more, even if one is removed" {
+  set_time_limit(2m)
+  play(() => {
+    start_on_old_rows<Unchecked>(db => {
+      var course = Course { valleys: [Valley { id: "v", name: "Eskdale", bonus: 30 }] }
+      for number in 1..=998 {
+        cairn = Checkpoint { number, valley_id: "v", name: "Cairn", clue: "", points: 10 }
+        course.checkpoints.push(cairn)
+        db.words.put(("e", number), Private("e", Posted { first: "{number}" }))
+      }
+
+      db.events.put("e", Event { details: three_valleys(), course, last_number: 998 })
+    })
+
+    olga = signed_in("admin")
+    olga.send(Server.courses.add_checkpoint("e", "v", CheckpointForm {
+      name: "Stile",
+      word: "yew",
+    }))
+
+    adding = Server.courses.add_checkpoint("e", "v", CheckpointForm { name: "Gate", word: "ash" })
+    refusal = "This event has used all 999 checkpoint numbers."
+    expect olga.send(adding) fails e and e.message == refusal
+
+    last = copy olga.send(Server.courses.show("e")).course.checkpoints[998]
+    olga.send(Server.courses.remove_checkpoint("e", Seen.of(last)))
+    expect olga.send(adding) fails e and e.message == refusal
   })
 }
 

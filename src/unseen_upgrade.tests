@@ -3,86 +3,56 @@ import calls { Edit }
 import test_tabs { css }
 import server/backend { fake_user }
 import server/private_rows { Private }
-import server/rules
-import server/saved_state
-import server/scenarios { main_host, send_sigterm, start }
-import server/store
+import server/scenarios
 import ../share/announcement { Name }
 import ../share/entrant { Entry, Times }
 import ./account { signed_in }
 import ./courses
 import ./fixtures { editing, sheet_of, three_valleys, underway }
 import ./main { play }
-import ./state { Event, Note, Ruling, Submission, Team, whole_course }
+import ./old_rows { Unchecked, start_on_old_rows }
+import ./state { Event, Note, Ruling, State, Submission, Team, whole_course }
 import ./teams
 import ./words { Posted }
 
 with scenarios
 
-// The saved types are today's, with no rules.
-type State {
-  events: store.Table<Text, Event> = store.Table(),
-  words: store.Table<(Text, Int), Private<Posted>> = store.Table(),
-  teams: store.Table<(Text, Text), Team> = store.Table(),
-  sheets: store.Table<(Text, Text), Private<Submission>> = store.Table(),
-  rulings: store.Table<(Text, Text), List<Ruling>> = store.Table(),
-}
-
-State is store.Tables
-
-State is saved_state.Stored {
-  keeps_members = true
-  keeps_jobs = true
-
-  fn rules(_before: State, _after: State, edit _tx: saved_state.Tx) {}
-}
-
 const names: List<Name> = ["Goats", "Goats\u{2800}", "\u{2800}"]
 
 // Restarts the server on a copy of the usual event, whose id is "e".
-fn start_on_old_rows() {
+fn start_on_braille_blanks() {
   (shown, at) =
     (signed_in("admin").send(Server.courses.show(underway())), Clock.now().round_down(1s))
-  send_sigterm()
-  main_host().run_function(() => {
-    earlier = saved_state.Database<State>.new()
-    with saved_state.Store = earlier.open_in("old", state.store_options) {
-      earlier.change(rules.no_caller(), (db, _) => {
-        var event = Event {
-          details: three_valleys(),
-          phase: :underway,
-          course: shown.course,
-          last_number: 8,
-        }
-
-        event.course.checkpoints[7].name = "\u{2800}"
-        db.events.put("e", event)
-        for number, posted in shown.words { db.words.put(("e", number), Private("e", posted)) }
-        db.words.put(("e", 8), Private("e", Posted { first: "\u{2800}" }))
-
-        times = Times { left_at: at - 2h, returned_at: at }
-        for i, name in names {
-          db.teams.put(("e", "{i}"), Team { entry: Entry { name }, times })
-        }
-
-        submission = Submission { sheet: sheet_of("- - raven\u{2800}"), handed_in_at: at }
-        db.sheets.put(("e", "0"), Private("0", submission))
-
-        made = Private("e", Note { reason: "\u{2800}", author_id: "olga", at })
-        db.rulings.put(("e", whole_course), [Ruling { number: 1, decision: :void(1), made }])
-      })
-
-      earlier.close()
+  start_on_old_rows<Unchecked>(db => {
+    var event = Event {
+      details: three_valleys(),
+      phase: :underway,
+      course: shown.course,
+      last_number: 8,
     }
-  })
 
-  start(["DATA=old"])
+    event.course.checkpoints[7].name = "\u{2800}"
+    db.events.put("e", event)
+    for number, posted in shown.words { db.words.put(("e", number), Private("e", posted)) }
+    db.words.put(("e", 8), Private("e", Posted { first: "\u{2800}" }))
+
+    times = Times { left_at: at - 2h, returned_at: at }
+    for i, name in names {
+      db.teams.put(("e", "{i}"), Team { entry: Entry { name }, times })
+    }
+
+    submission = Submission { sheet: sheet_of("- - raven\u{2800}"), handed_in_at: at }
+    db.sheets.put(("e", "0"), Private("0", submission))
+
+    made = Private("e", Note { reason: "\u{2800}", author_id: "olga", at })
+    db.rulings.put(("e", whole_course), [Ruling { number: 1, decision: :void(1), made }])
+  })
 }
 
 test "names, words and reasons that would now be refused still open, and old sheets are rescored"
     with test_tabs {
   play(() => {
-    start_on_old_rows()
+    start_on_braille_blanks()
     tab = signed_in("admin").open_tab("/events/e")
     expect tab.texts(css(".word")).last() == "\u{2800}"
     tab.click("Marshal's desk")
@@ -95,7 +65,7 @@ test "names, words and reasons that would now be refused still open, and old she
 }
 
 test "two saved teams whose names now count as the same can each still change their walkers" {
-  var db = state.State {}
+  var db = State {}
   db.events.put("e", Event { details: three_valleys(), phase: :entries })
   for i, name in names {
     db.teams.put(("e", "{i}"), Team { entry: Entry { name }, number: i + 1 })
@@ -109,7 +79,7 @@ test "two saved teams whose names now count as the same can each still change th
 
 test "a saved checkpoint whose name and word would now be refused can have its word corrected" {
   play(() => {
-    start_on_old_rows()
+    start_on_braille_blanks()
     expect signed_in("admin").send(editing("e", 8, it => { it.word = "curlew" })).name == "\u{2800}"
   })
 }

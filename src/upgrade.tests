@@ -2,9 +2,8 @@
 // test/repeated_name.stet does that.
 import time
 import server/private_rows { Private }
-import server/rules
 import server/saved_state
-import server/scenarios { main_host, send_sigterm, start }
+import server/scenarios
 import server/store
 import ../share/announcement { Briefing, Minutes, Name, Phase, Points }
 import ../share/course { Checkpoint, CheckpointNumber, Course, Valley }
@@ -14,6 +13,7 @@ import ./courses
 import ./desk
 import ./fixtures { give_second, record_of, set_times, sheet_of, table_of, timing_of }
 import ./main { play }
+import ./old_rows { restart_on_old_rows, start_on_old_rows }
 import ./results
 import ./state { Submission, UserName }
 import ./teams
@@ -52,18 +52,6 @@ State is saved_state.Stored {
   fn rules(_before: State, _after: State, edit _tx: saved_state.Tx) {}
 }
 
-// Stops the server, and saves the rows in a new folder, which `start(["DATA=old"])` then opens.
-fn save_old_rows(save: pure fn(edit State)) {
-  send_sigterm()
-  main_host().run_function(() => {
-    earlier = saved_state.Database<State>.new()
-    with saved_state.Store = earlier.open_in("old", state.store_options) {
-      earlier.change(rules.no_caller(), (db, _) => save(edit db))
-      earlier.close()
-    }
-  })
-}
-
 // Its words, "heather curlew", are worth 130.
 fn State.add_event(edit self, id: Str, phase: Phase) {
   var course = Course { valleys: [Valley { id: "v", name: "Miterdale", bonus: 60 }] }
@@ -87,7 +75,7 @@ fn back_at(name: Name, returned_at: Moment, time_out: Duration = 2h) -> Team {
 test "a closed event with look-alike names starts, with a number for each team and its old score" {
   play(() => {
     day_before = Clock.now().round_down(1s) - 24h
-    save_old_rows(db => {
+    start_on_old_rows<State>(db => {
       db.add_event("e", :closed)
       db.teams.put(("e", "ann"), back_at("Bog Trotters", day_before))
       db.teams.put(("e", "bo"), back_at("Bog  Trotters", day_before, time_out: 3h + 61s))
@@ -98,8 +86,8 @@ test "a closed event with look-alike names starts, with a number for each team a
     })
 
     // The second start changes nothing.
-    for _ in 0..2 {
-      start(["DATA=old"])
+    for is_second in [false, true] {
+      if is_second { restart_on_old_rows() }
       olga = signed_in("admin")
       expect olga.send(Server.desk.list("e")).map(it => (it.timing.number, it.timing.entry.name))
         == [(1, "Bog Trotters"), (2, "Bog  Trotters")]
@@ -115,14 +103,13 @@ test "a closed event with look-alike names starts, with a number for each team a
 
 test "each event's saved teams are numbered from 1, and a new team comes after them" {
   play(() => {
-    save_old_rows(db => {
+    start_on_old_rows<State>(db => {
       for event in ["e", "f"] { db.add_event(event, :entries) }
       db.teams.put(("e", "ann"), Team { entry: Entry { name: "Goats" } })
       db.teams.put(("e", "bo"), Team { entry: Entry { name: "Hares" } })
       db.teams.put(("f", "bo"), Team { entry: Entry { name: "Hares" } })
     })
 
-    start(["DATA=old"])
     joined("cy").send(Server.teams.enter("e", Entry { name: "Owls" }))
     expect ["Goats", "Hares", "Owls"].map(name => timing_of("e", name).value.number) == [1, 2, 3]
     expect timing_of("f", "Hares").value.number == 1
@@ -132,12 +119,11 @@ test "each event's saved teams are numbered from 1, and a new team comes after t
 test "a team that was already back has 15 minutes from its return, even if that's then corrected" {
   play(() => {
     returned_at = Clock.now().round_down(1s) - 10m
-    save_old_rows(db => {
+    start_on_old_rows<State>(db => {
       db.add_event("e", :underway)
       db.teams.put(("e", "ann"), back_at("Goats", returned_at))
     })
 
-    start(["DATA=old"])
     olga = signed_in("admin")
     expect olga.send(Server.desk.list("e"))[0].sheet_due_at == returned_at + 15m
     set_times("e", "Goats", returned_at - 2h, returned_at + 9m)
@@ -148,19 +134,18 @@ test "a team that was already back has 15 minutes from its return, even if that'
 test "a checkpoint that an earlier release saved can be given a second word" {
   play(() => {
     handed_in_at = Clock.now().round_down(1s)
-    save_old_rows(db => {
+    start_on_old_rows<State>(db => {
       db.add_event("e", :underway)
       db.teams.put(("e", "ann"), back_at("Goats", handed_in_at))
       submission = Submission { sheet: sheet_of("heather plover"), handed_in_at }
       db.sheets.put(("e", "ann"), Private("ann", submission))
     })
 
-    start(["DATA=old"])
     expect table_of("e") == "1 Goats 25"
     give_second("e", 2, "plover")
 
     // The saved rows are now a mix of the old kind and the new.
-    start(["DATA=old"])
+    restart_on_old_rows()
     expect table_of("e") == "1 Goats 130"
   })
 }
