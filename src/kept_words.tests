@@ -1,13 +1,102 @@
 // What a captain types on a sheet stays on their device until it's handed in or they sign out.
+// Every test of that goes here, and sheets.tests has what the sheet is then taken as and scores.
 import test_server
 import test_tabs { BrowserTab, TabStorageArea, open_blank_tab, open_tab }
-import server/scenarios { anonymous, as_user, becomes_true, checkpoint, wait }
+import server/scenarios { TestClient, anonymous, as_user, becomes_true, checkpoint, wait }
+import ../share/detours { Detour }
 import ./account { mailed_code, sign_in_by_form, signed_in }
-import ./fixtures { entered, hand_in_by_form, leaves, returns, total_of, underway }
+import ./fixtures {
+  breakdown_for, entered, hand_in_by_form, leaves, returns, set_times, sheet_of, timing_of,
+  total_of, underway, walked,
+}
 import ./main { play }
 import ./people { id_of }
+import ./words { Sheet }
 
 with scenarios, test_tabs
+
+// ## While the captain stays signed in
+
+test "a sheet that couldn't be sent still has its words after a reload" {
+  play(() => {
+    event = underway()
+    ann = walked(event, "ann", "Goats", 2h)
+    tab = ann.open_tab("/events/{event}/team")
+    tab.type("Sty Head", "slate")
+    tab.set_network(:offline)
+    hand_in_by_form(tab)
+    wait(2m)
+    tab.set_network(:ok)
+    tab.reload()
+    expect tab.value("Sty Head") == "slate"
+
+    hand_in_by_form(tab)
+    expect total_of(ann, event) == 35
+  })
+}
+
+type Interruption = reload | second_thoughts | no_signal | other_screen | new_tab | checked_in_again
+
+fn interrupt(edit tab: BrowserTab, ann: TestClient, event: Str, interruption: Interruption) {
+  match interruption {
+    :reload => tab.reload()
+    :second_thoughts => for button in ["Hand in sheet", "Cancel"] { tab.click(button) }
+    :no_signal => {
+      tab.set_network(:offline)
+      hand_in_by_form(tab)
+      wait(1m)
+      tab.set_network(:ok)
+    }
+    :other_screen => for link in ["Course", "My team"] { tab.click(link) }
+    :new_tab => {
+      tab.close()
+      tab = ann.open_tab("/events/{event}/team")
+    }
+    :checked_in_again => {
+      set_times(event, "Goats", timing_of(event, "Goats").value.times.left_at, none)
+      expect becomes_true(1m, () => not tab.is_visible("Hand in sheet"))
+      wait(2s)  // A page drops keys for this long after the field that had them has gone.
+      returns(event, "Goats")
+      expect becomes_true(1m, () => tab.is_visible("Hand in sheet"))
+    }
+  }
+}
+
+test "whatever interrupts a captain, the sheet that they hand in has all that they typed" {
+  set_time_limit(3m)
+  (first, second) = (each(Interruption.all), each(Interruption.all))
+  play(() => {
+    event = underway()
+    ann = walked(event, "ann", "Goats", 2h)
+    var tab = ann.open_tab("/events/{event}/team")
+    tab.type("Ritson's Force", "dipper")
+    tab.type("Last checkpoint", "5. Sty Head")
+    tab.type("Minutes that it added", "20")
+    interrupt(edit tab, ann, event, first)
+    tab.type("Sty Head", "slate")
+    interrupt(edit tab, ann, event, second)
+    hand_in_by_form(tab)
+    expect breakdown_for(ann, event)?.sheet
+      == Sheet { ..sheet_of("- dipper - - slate"), detour: Detour { number: 5, minutes: 20 } }
+  })
+}
+
+test "a sheet that's in is never called unsaved, even if its reply was lost" {
+  play(() => {
+    event = underway()
+    tab = walked(event, "ann", "Goats", 2h).open_tab("/events/{event}/team")
+    tab.type("Sty Head", "slate")
+    tab.click("Hand in sheet")
+    tab.set_network(each(:ok, :lost_reply(1), :lost_reply(100)))
+    tab.click("Hand it in")
+    wait(2m)
+    tab.set_network(:ok)
+    tab.reload()
+    expect tab.is_visible("“slate” is right") and not tab.screen().contains("been saved")
+  })
+}
+
+// ## When a session ends
 
 type Ending = runs_out | password_changed | disabled
 
@@ -106,6 +195,20 @@ test "however a session ends and whoever signs in next, the words are kept for t
 
     sign_in_by_form(tab, "ann", "a-password")
     expect boxes(tab) == ["bracken", "dipper"]
+  })
+}
+
+// ## Signing out
+
+test "signing out takes an unsent sheet off the device" {
+  play(() => {
+    event = underway()
+    tab = walked(event, "ann", "Goats", 2h).open_tab("/events/{event}/team")
+    tab.type("Sty Head", "slate")
+    tab.click("Sign out")
+    sign_in_by_form(tab, "ann", "a-password")
+    tab.visit("/events/{event}/team")
+    expect tab.value("Sty Head") == ""
   })
 }
 

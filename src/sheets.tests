@@ -1,11 +1,13 @@
+// Handing in a sheet, and what it scores. When it's due is in deadlines.tests, and how its words
+// stay on the device until then is in kept_words.tests.
 import tasks
-import test_tabs { BrowserTab, css }
-import server/scenarios { TestClient, becomes_true, kill, start, wait }
+import test_tabs { css }
+import server/scenarios { kill, start, wait }
 import ../share/detours { Detour }
-import ./account { joined, sign_in_by_form, signed_in }
+import ./account { joined, signed_in }
 import ./fixtures {
-  breakdown_for, correction, crediting, entered, hand_in_by_form, leaves, move_on, returns,
-  rewording_sty_head, rule, set_times, sheet_of, timing_of, total_of, underway, walked,
+  breakdown_for, correction, crediting, entered, hand_in_by_form, leaves, move_on,
+  rewording_sty_head, rule, sheet_of, timing_of, total_of, underway, walked,
 }
 import ./main { play }
 
@@ -235,97 +237,5 @@ test "minutes with no last checkpoint are no detour, and the sheet is still take
     expect breakdown_for(ann, event)?.sheet == sheet_of("bracken")
     expect tab.texts(css(".total dd"))[0] == "10" and tab.count(css(".verdict")) == 0
     expect tab.is_visible("Choose a checkpoint, and say roughly how many minutes it added.")
-  })
-}
-
-test "a sheet that couldn't be sent still has its words after a reload" with test_tabs {
-  play(() => {
-    event = underway()
-    ann = walked(event, "ann", "Goats", 2h)
-    tab = ann.open_tab("/events/{event}/team")
-    tab.type("Sty Head", "slate")
-    tab.set_network(:offline)
-    hand_in_by_form(tab)
-    wait(2m)
-    tab.set_network(:ok)
-    tab.reload()
-    expect tab.value("Sty Head") == "slate"
-
-    hand_in_by_form(tab)
-    expect total_of(ann, event) == 35
-  })
-}
-
-type Interruption = reload | second_thoughts | no_signal | other_screen | new_tab | checked_in_again
-
-fn interrupt(edit tab: BrowserTab, ann: TestClient, event: Str, interruption: Interruption) {
-  match interruption {
-    :reload => tab.reload()
-    :second_thoughts => for button in ["Hand in sheet", "Cancel"] { tab.click(button) }
-    :no_signal => {
-      tab.set_network(:offline)
-      hand_in_by_form(tab)
-      wait(1m)
-      tab.set_network(:ok)
-    }
-    :other_screen => for link in ["Course", "My team"] { tab.click(link) }
-    :new_tab => {
-      tab.close()
-      tab = ann.open_tab("/events/{event}/team")
-    }
-    :checked_in_again => {
-      set_times(event, "Goats", timing_of(event, "Goats").value.times.left_at, none)
-      expect becomes_true(1m, () => not tab.is_visible("Hand in sheet"))
-      wait(2s)  // A page drops keys for this long after the field that had them has gone.
-      returns(event, "Goats")
-      expect becomes_true(1m, () => tab.is_visible("Hand in sheet"))
-    }
-  }
-}
-
-test "whatever interrupts a captain, the sheet that they hand in has all that they typed"
-    with test_tabs {
-  set_time_limit(3m)
-  (first, second) = (each(Interruption.all), each(Interruption.all))
-  play(() => {
-    event = underway()
-    ann = walked(event, "ann", "Goats", 2h)
-    var tab = ann.open_tab("/events/{event}/team")
-    tab.type("Ritson's Force", "dipper")
-    tab.type("Last checkpoint", "5. Sty Head")
-    tab.type("Minutes that it added", "20")
-    interrupt(edit tab, ann, event, first)
-    tab.type("Sty Head", "slate")
-    interrupt(edit tab, ann, event, second)
-    hand_in_by_form(tab)
-    expect breakdown_for(ann, event)?.sheet
-      == Sheet { ..sheet_of("- dipper - - slate"), detour: Detour { number: 5, minutes: 20 } }
-  })
-}
-
-test "a sheet that's in is never called unsaved, even if its reply was lost" with test_tabs {
-  play(() => {
-    event = underway()
-    tab = walked(event, "ann", "Goats", 2h).open_tab("/events/{event}/team")
-    tab.type("Sty Head", "slate")
-    tab.click("Hand in sheet")
-    tab.set_network(each(:ok, :lost_reply(1), :lost_reply(100)))
-    tab.click("Hand it in")
-    wait(2m)
-    tab.set_network(:ok)
-    tab.reload()
-    expect tab.is_visible("“slate” is right") and not tab.screen().contains("been saved")
-  })
-}
-
-test "signing out takes an unsent sheet off the device" with test_tabs {
-  play(() => {
-    event = underway()
-    tab = walked(event, "ann", "Goats", 2h).open_tab("/events/{event}/team")
-    tab.type("Sty Head", "slate")
-    tab.click("Sign out")
-    sign_in_by_form(tab, "ann", "a-password")
-    tab.visit("/events/{event}/team")
-    expect tab.value("Sty Head") == ""
   })
 }
