@@ -5,8 +5,10 @@ pub type Members = Text where it.char_count() <= 200, "Keep the list to 200 char
 
 pub data Entry { name: Name, members: Members = "" }
 
-// What a team is known by.
+// What a team is known by, wherever it's named.
 pub data Label { key number: Size, name: Name }
+
+pub fn Label.new(number: Size, entry: Entry) -> Label { Label { number, name: entry.name } }
 
 // For a sentence or a title. The number comes first, where nothing in the name can move it, and the
 // marks that would reverse the rest of the sentence are left out.

@@ -36,7 +36,7 @@ pub data Team {
   number: Size = 0,
 }
 
-pub fn Team.label(self) -> Label { Label { number: @number, name: @entry.name } }
+pub fn Team.label(self) -> Label { Label(@number, @entry) }
 
 // This is none until the team is back. If no start was saved, the time runs from its return.
 pub fn Team.hand_in_start(self) -> Moment? {

@@ -2,8 +2,8 @@
 import calls
 import editing { Draft }
 import icons { Icon }
-import ../../share/entrant { Label }
 import ../../src/desk { TimesForm, Timing }
+import ./labels { Labeled }
 import ./late_presses { send_timed }
 import ./layout { Field, FormButtons, FormDialog }
 import ./loading
@@ -11,7 +11,7 @@ import ./loading
 pub view DeskButtons(event_id: Text, timing: Timing, owes_sheet: Bool) {
   // allow(unchecked-edit): One press has to check in a team that another marshal sent off.
   live seen = calls.Seen.of(timing)
-  live name = Label { number: timing.number, name: timing.entry.name }.text()
+  live name = timing.label().text()
   var is_correcting = false
 
   // The buttons keep their places, so that a double tap on one can't press the next.

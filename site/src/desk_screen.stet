@@ -2,12 +2,13 @@
 import fields
 import extra/data_table
 import ../../share/announcement { Terms }
-import ../../share/entrant { Times }
+import ../../share/entrant { Label, Times }
 import ../../share/scoring
 import ../../src/desk { ListedTeam, Timing }
 import ../../src/events { Listing }
 import ./desk_buttons { DeskButtons }
 import ./event_header { EventHeader }
+import ./labels { Labeled }
 import ./layout { Shell }
 import ./team_name { TeamName }
 import ./team_search
@@ -53,8 +54,7 @@ view DeskScreen(event_id: Text) at "/events/{event_id}/desk" in Shell {
 
 data Row {
   id: Text,
-  number: Size,
-  name: Text,
+  team: Label,
   members: Text,
   status: Status,
   times: Times,
@@ -65,15 +65,22 @@ data Row {
 Row is fields.Fields
 
 fn Row.new(team: ListedTeam, status: Status) -> Row {
-  Timing { team_id, number, entry, times } = team.timing
+  Timing { team_id, entry, times, .. } = team.timing
   sheet_due_at = if team.has_sheet { none } else { team.sheet_due_at }
-  Row { id: team_id, number, name: entry.name, members: entry.members, status, times, sheet_due_at }
+  Row {
+    id: team_id,
+    team: team.timing.label(),
+    members: entry.members,
+    status,
+    times,
+    sheet_due_at,
+  }
 }
 
 // The teams are in the order of their numbers, so that no row moves from under a marshal's finger.
 view DeskTable(listing: Listing, timings: List<Timing>, rows: List<Row>) {
   live columns = [
-    data_table.column("name", "Team", cell_class: "wrap", also_shows: ["found_by"]),
+    data_table.column("team.name", "Team", cell_class: "wrap", also_shows: ["found_by"]),
     data_table.column("status", "Status", cell_class: "card-top"),
     data_table.column("times.left_at", "Left"),
     data_table.column("times.returned_at", "Returned"),
@@ -83,7 +90,11 @@ view DeskTable(listing: Listing, timings: List<Timing>, rows: List<Row>) {
   var query = data_table.Query {}
   live found = rows
     .filter(row => {
-      team_search.finds(@query.search, row.number, [row.name, row.members, row.status.label])
+      team_search.finds(@query.search, row.team.number, [
+        row.team.name,
+        row.members,
+        row.status.label,
+      ])
     })
     .map(row => Row { ..row, found_by: @query.search })
   live table = data_table.table(@found, row => row.id, @columns, @query, on.query: @query = value)
@@ -91,8 +102,8 @@ view DeskTable(listing: Listing, timings: List<Timing>, rows: List<Row>) {
   <data_table.DataTable table={@table} label="Teams" class="teams" empty="No team has entered yet.">
     view cell(row, field) {
       match field {
-        "name" => <div class="two-lines">
-          <b><TeamName number={row.number} name={row.name}/></b><small>{row.members}</small>
+        "team.name" => <div class="two-lines">
+          <b><TeamName team={row.team}/></b><small>{row.members}</small>
         </div>
         "status" => <span class="badge {row.status.tone}">{row.status.label}</span>
         "times.left_at" => "{wording.time_of_day(row.times.left_at)}"

@@ -2,9 +2,10 @@
 import calls
 import editing { Draft }
 import widgets/dialog
-import ../../share/entrant { Entry, Label }
+import ../../share/entrant { Entry }
 import ../../src/events { Listing }
 import ../../src/teams { OwnTeam }
+import ./labels { Labeled }
 import ./layout { Field, FormButtons, FormDialog }
 import ./team_name { TeamName }
 
@@ -33,9 +34,8 @@ pub view TeamHeading(listing: Listing, team: OwnTeam) {
   var is_editing = false
 
   fn withdraw() {
-    label = Label { number: team.number, name: team.entry.name }
     if await dialog.confirm(
-      "Withdraw {label.text()}?",
+      "Withdraw {team.label().text()}?",
       accept: "Withdraw us",
       is_destructive: true,
     ) {
@@ -45,7 +45,7 @@ pub view TeamHeading(listing: Listing, team: OwnTeam) {
 
   <header>
     <hgroup>
-      <h2><TeamName number={team.number} name={team.entry.name}/></h2><p>{team.entry.members}</p>
+      <h2><TeamName team={team.label()}/></h2><p>{team.entry.members}</p>
     </hgroup>
     if listing.phase is not :closed and team.times.left_at is none {
       if team.rulings.is_empty() { <button on.click={await withdraw()}>"Withdraw"</button> }

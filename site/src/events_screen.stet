@@ -63,7 +63,7 @@ view EventCard(listing: Listing) {
       <div class="row">
         <PhaseBadge phase={listing.phase}/>
         if listing.own_team is some(team) {
-          <span class="status primary"><TeamName number={team.number} name={team.name}/></span>
+          <span class="status primary"><TeamName team={team}/></span>
         }
       </div>
     </div>

@@ -8,6 +8,7 @@ import ../../share/scoring { Score }
 import ../../src/events
 import ../../src/results { Disqualified, Standing }
 import ./event_header { EventHeader }
+import ./labels { Labeled }
 import ./layout { Shell }
 import ./ruling_forms { Missed, RulingDialog }
 import ./ruling_marks { TeamRulings }
@@ -38,7 +39,7 @@ view ResultsScreen(event_id: Text) at "/events/{event_id}/results" in Shell {
     if not shown.unplaced.is_empty() {
       <p class="row muted unplaced">
         "No sheet from"
-        for team in shown.unplaced { " "<TeamName number={team.number} name={team.name}/> }
+        for team in shown.unplaced { " "<TeamName team={team}/> }
       </p>
     }
     if not shown.disqualified.is_empty() {
@@ -60,10 +61,10 @@ view DisqualifiedTeams(event_id: Text, teams: List<Disqualified>) {
       " "
       if has_sheet {
         <a href="/events/{event_id}/results/{team_id}">
-          <TeamName number={team.number} name={team.name}/>
+          <TeamName team={team}/>
         </a>
       } else {
-        <TeamName number={team.number} name={team.name}/>
+        <TeamName team={team}/>
       }
     }
   </p>
@@ -75,7 +76,7 @@ view Podium(standings: List<Standing>) {
       <div class="card podium">
         <span class="medal place-{standing.place}">"{standing.place}"</span>
         <div>
-          <h3><TeamName number={standing.finish.number} name={standing.finish.entry.name}/></h3>
+          <h3><TeamName team={standing.finish.label()}/></h3>
           <p class="muted">{wording.points(standing.finish.score.total)}</p>
         </div>
       </div>
@@ -86,8 +87,7 @@ view Podium(standings: List<Standing>) {
 data Row {
   id: Text,
   place: Int,
-  number: Size,
-  name: Text,
+  team: Label,
   time_taken: Duration,
   points: Int,
   bonus: Int,
@@ -99,13 +99,12 @@ data Row {
 Row is fields.Fields
 
 fn Row.new(standing: Standing) -> Row {
-  results.Finish { team_id, number, entry, score, time_taken } = standing.finish
+  results.Finish { team_id, score, time_taken, .. } = standing.finish
   Score { points, bonus, penalty, total, .. } = score
   Row {
     id: team_id,
     place: standing.place,
-    number,
-    name: entry.name,
+    team: standing.finish.label(),
     time_taken,
     points,
     bonus,
@@ -116,7 +115,7 @@ fn Row.new(standing: Standing) -> Row {
 
 view Standings(event_id: Text, standings: List<Standing>, empty: Text) {
   live columns = [
-    data_table.column("name", "Team", cell_class: "wrap", also_shows: ["found_by"]),
+    data_table.column("team.name", "Team", cell_class: "wrap", also_shows: ["found_by"]),
     data_table.column("time_taken", "Time taken", numeric: true),
     data_table.column("points", "Checkpoints"),
     data_table.column("bonus", "Bonuses"),
@@ -126,15 +125,15 @@ view Standings(event_id: Text, standings: List<Standing>, empty: Text) {
   var query = data_table.Query {}
   live found = standings
     .map(standing => Row(standing))
-    .filter(row => team_search.finds(@query.search, row.number, [row.name]))
+    .filter(row => team_search.finds(@query.search, row.team.number, [row.team.name]))
     .map(row => Row { ..row, found_by: @query.search })
   live table = data_table.table(@found, row => row.id, @columns, @query, on.query: @query = value)
 
   <data_table.DataTable table={@table} label="Standings" empty={empty}>
     view cell(row, field) {
       match field {
-        "name" => <a class="row-link" href="/events/{event_id}/results/{row.id}">
-          "{row.place}. "<TeamName number={row.number} name={row.name}/>
+        "team.name" => <a class="row-link" href="/events/{event_id}/results/{row.id}">
+          "{row.place}. "<TeamName team={row.team}/>
         </a>
         "time_taken" => "{wording.stopwatch(row.time_taken)}"
         "points" => "{row.points}"
@@ -157,7 +156,7 @@ view BreakdownScreen(
   <EventHeader overview={@overview}/>
   <header>
     <hgroup>
-      <h2><TeamName number={@breakdown.number} name={@breakdown.entry.name}/></h2>
+      <h2><TeamName team={@breakdown.label()}/></h2>
       <p>{@breakdown.entry.members}</p>
     </hgroup>
     <a class="button ghost" href="/events/{event_id}/results">
@@ -172,7 +171,7 @@ view BreakdownScreen(
       kind={:allow}
       given={Missed {
         team_id,
-        team: Label { number: @breakdown.number, name: @breakdown.entry.name },
+        team: @breakdown.label(),
         number,
         typed: @breakdown.sheet.words.get(number),
       }}

@@ -8,6 +8,7 @@ import ../../src/courses
 import ../../src/desk
 import ../../src/rulings { ListedRuling }
 import ./detour_card { CheckpointOptions }
+import ./labels { Labeled }
 import ./layout { Field, FormButtons, FormDialog }
 import ./wording
 
@@ -73,10 +74,8 @@ view MissedFields(missed: Missed) {
 view TeamField(event_id: Text) {
   var typed = ""
   live teams = Server.desk.list(event_id)
-  live options = @teams?.map(it => combobox.Option {
-    value: it.timing.team_id,
-    label: Label { number: it.timing.number, name: it.timing.entry.name }.text(),
-  })
+  live options =
+    @teams?.map(it => combobox.Option { value: it.timing.team_id, label: it.timing.label().text() })
 
   live matches = @options?.filter(it => text_search.contains(it.label, @typed))
 

@@ -87,7 +87,7 @@ view Record(event_id: Text, record: List<ListedRuling>, may_revoke: Bool) {
       match field {
         "ruling" => <div class="two-lines ruling">
           <b class.revoked={listed.revoked is not none}>"{row.number}. {row.ruling}"</b>
-          if listed.team is some(team) { <TeamName number={team.number} name={team.name}/> }
+          if listed.team is some(team) { <TeamName team={team}/> }
         </div>
         "reason" => <Note note={listed.made}/>
         else => {
