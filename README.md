@@ -81,7 +81,7 @@ Everything at the desk needs a connection, and a Send off or Check in is saved w
 - A press that can't reach the server for 30 seconds isn't saved. The marshal is told so, but not when they pressed, so in a long outage note times on paper and enter them later.
 
 ## Parts
-The desk, the standings, the record of rulings and People are extra/data_table, a ruling's team is picked with widgets/combobox, and the dialogs, menus, toasts and icons are Stet's too. The desk and the standings use the table's search box with a rule of their own, in site/src/team_search.stet. Between a phone's cards and the full table, site/src/desk_screen.css gives each of the desk's rows two lines. It doesn't use the table's cards there, since those are over twice as tall, and put the buttons far below the number. A checkpoint is picked from a plain select, as it is for a detour, since a course is short enough to scroll. An event's sections are links and not widgets/tabs, since each has its own address. The desk's buttons aren't in a menu, since a marshal needs them in one press. The warning of a late press isn't a toast, since several would pile up over those buttons, where these scroll in a strip of their own.
+The desk, the standings, the record of rulings and People are extra/data_table, a ruling's team is picked with widgets/combobox, and the dialogs, menus, toasts and icons are Stet's too. The desk and the standings use the table's search box with a rule of their own, in site/src/team_table.stet. Between a phone's cards and the full table, site/src/desk_screen.css gives each of the desk's rows two lines. It doesn't use the table's cards there, since those are over twice as tall, and put the buttons far below the number. A checkpoint is picked from a plain select, as it is for a detour, since a course is short enough to scroll. An event's sections are links and not widgets/tabs, since each has its own address. The desk's buttons aren't in a menu, since a marshal needs them in one press. The warning of a late press isn't a toast, since several would pile up over those buttons, where these scroll in a strip of their own.
 
 ## Putting it online
 Stet's pages are experimental.

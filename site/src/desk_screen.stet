@@ -2,7 +2,7 @@
 import fields
 import extra/data_table
 import ../../share/announcement { Terms }
-import ../../share/entrant { Label, Times }
+import ../../share/entrant { Times }
 import ../../share/scoring
 import ../../src/desk { ListedTeam, Timing }
 import ../../src/events { Listing }
@@ -11,7 +11,7 @@ import ./event_header { EventHeader }
 import ./labels { Labeled }
 import ./layout { Shell }
 import ./team_name { TeamName }
-import ./team_search
+import ./team_table { TeamTable }
 import ./ticking
 import ./wording
 
@@ -49,84 +49,66 @@ view DeskScreen(event_id: Text) at "/events/{event_id}/desk" in Shell {
       <div><dt>{status.label}</dt><dd>"{@rows.count(row => row.status == status)}"</dd></div>
     }
   </dl>
-  <DeskTable listing={@overview.listing} timings={@teams.map(team => team.timing)} rows={@rows}/>
+  <DeskTable listing={@overview.listing} rows={@rows}/>
 }
 
-data Row {
-  id: Text,
-  team: Label,
-  members: Text,
-  status: Status,
-  times: Times,
-  sheet_due_at: Moment?,
-  found_by: Text = "",
-}
+// `sheet_due_at` is none unless the team is back, and still owes its sheet.
+data Row { timing: Timing, status: Status, sheet_due_at: Moment? }
 
 Row is fields.Fields
 
 fn Row.new(team: ListedTeam, status: Status) -> Row {
-  Timing { team_id, entry, times, .. } = team.timing
   sheet_due_at = if team.has_sheet { none } else { team.sheet_due_at }
-  Row {
-    id: team_id,
-    team: team.timing.label(),
-    members: entry.members,
-    status,
-    times,
-    sheet_due_at,
-  }
+  Row { timing: team.timing, status, sheet_due_at }
 }
 
 // The teams are in the order of their numbers, so that no row moves from under a marshal's finger.
-view DeskTable(listing: Listing, timings: List<Timing>, rows: List<Row>) {
+view DeskTable(listing: Listing, rows: List<Row>) {
   live columns = [
-    data_table.column("team.name", "Team", cell_class: "wrap", also_shows: ["found_by"]),
     data_table.column("status", "Status", cell_class: "card-top"),
-    data_table.column("times.left_at", "Left"),
-    data_table.column("times.returned_at", "Returned"),
+    data_table.column("timing.times.left_at", "Left"),
+    data_table.column("timing.times.returned_at", "Returned"),
     data_table.column("clock", "Clock", has_data: false),
     data_table.column("record", "Record", has_data: false),
   ]
-  var query = data_table.Query {}
-  live found = rows
-    .filter(row => {
-      team_search.finds(@query.search, row.team.number, [
-        row.team.name,
-        row.members,
-        row.status.label,
-      ])
-    })
-    .map(row => Row { ..row, found_by: @query.search })
-  live table = data_table.table(@found, row => row.id, @columns, @query, on.query: @query = value)
 
-  <data_table.DataTable table={@table} label="Teams" class="teams" empty="No team has entered yet.">
+  <TeamTable
+    rows={rows}
+    id_of={row => row.timing.team_id}
+    team_of={row => row.timing.label()}
+    also_searched={row => [row.timing.entry.members, row.status.label]}
+    columns={@columns}
+    label="Teams"
+    empty="No team has entered yet."
+    class="teams"
+  >
     view cell(row, field) {
+      Row { timing, status, sheet_due_at } = row
       match field {
-        "team.name" => <div class="two-lines">
-          <b><TeamName team={row.team}/></b><small>{row.members}</small>
+        "team" => <div class="two-lines">
+          <b><TeamName team={timing.label()}/></b><small>{timing.entry.members}</small>
         </div>
-        "status" => <span class="badge {row.status.tone}">{row.status.label}</span>
-        "times.left_at" => "{wording.time_of_day(row.times.left_at)}"
-        "times.returned_at" => "{wording.time_of_day(row.times.returned_at)}"
+        "status" => <span class="badge {status.tone}">{status.label}</span>
+        "timing.times.left_at" => "{wording.time_of_day(timing.times.left_at)}"
+        "timing.times.returned_at" => "{wording.time_of_day(timing.times.returned_at)}"
         "clock" => <div class="two-lines clock">
-          <span>{clock_text(row.times, listing.details.terms, ticking.now)}</span>
-          if row.sheet_due_at is some(due_at) {
+          <span>{clock_text(timing.times, listing.details.terms, ticking.now)}</span>
+          if sheet_due_at is some(due_at) {
             <span class="muted">"Sheet due {wording.time_of_day(due_at)}"</span>
           }
         </div>
         else => {
-          if listing.phase is :underway
-              and timings.first_where(it => it.team_id == row.id) is some(timing) {
+          if listing.phase is :underway {
             <DeskButtons
               event_id={listing.id}
               timing={timing}
-              owes_sheet={row.sheet_due_at is not none}
+              owes_sheet={sheet_due_at is not none}
             />
           }
         }
       }
     }
-  </data_table.DataTable>
+  </TeamTable>
 }
 
 fn clock_text(times: Times, terms: Terms, now: Moment) -> Text {

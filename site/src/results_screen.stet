@@ -14,7 +14,7 @@ import ./ruling_forms { Missed, RulingDialog }
 import ./ruling_marks { TeamRulings }
 import ./score_card { ScoreCard }
 import ./team_name { TeamName }
-import ./team_search
+import ./team_table { TeamTable }
 import ./wording
 
 view ResultsScreen(event_id: Text) at "/events/{event_id}/results" in Shell {
@@ -87,13 +87,12 @@ view Podium(standings: List<Standing>) {
 data Row {
   id: Text,
   place: Int,
-  team: Label,
+  label: Label,
   time_taken: Duration,
   points: Int,
   bonus: Int,
   penalty: Int,
   total: Int,
-  found_by: Text = "",
 }
 
 Row is fields.Fields
@@ -104,7 +103,7 @@ fn Row.new(standing: Standing) -> Row {
   Row {
     id: team_id,
     place: standing.place,
-    team: standing.finish.label(),
+    label: standing.finish.label(),
     time_taken,
     points,
     bonus,
@@ -115,25 +114,27 @@ fn Row.new(standing: Standing) -> Row {
 
 view Standings(event_id: Text, standings: List<Standing>, empty: Text) {
   live columns = [
-    data_table.column("team.name", "Team", cell_class: "wrap", also_shows: ["found_by"]),
     data_table.column("time_taken", "Time taken", numeric: true),
     data_table.column("points", "Checkpoints"),
     data_table.column("bonus", "Bonuses"),
     data_table.column("penalty", "Penalty"),
     data_table.column("total", "Total", cell_class: "card-top"),
   ]
-  var query = data_table.Query {}
-  live found = standings
-    .map(standing => Row(standing))
-    .filter(row => team_search.finds(@query.search, row.team.number, [row.team.name]))
-    .map(row => Row { ..row, found_by: @query.search })
-  live table = data_table.table(@found, row => row.id, @columns, @query, on.query: @query = value)
+  live rows = standings.map(standing => Row(standing))
 
-  <data_table.DataTable table={@table} label="Standings" empty={empty}>
+  <TeamTable
+    rows={@rows}
+    id_of={row => row.id}
+    team_of={row => row.label}
+    also_searched={_ => []}
+    columns={@columns}
+    label="Standings"
+    empty={empty}
+  >
     view cell(row, field) {
       match field {
-        "team.name" => <a class="row-link" href="/events/{event_id}/results/{row.id}">
-          "{row.place}. "<TeamName team={row.team}/>
+        "team" => <a class="row-link" href="/events/{event_id}/results/{row.id}">
+          "{row.place}. "<TeamName team={row.label}/>
         </a>
         "time_taken" => "{wording.stopwatch(row.time_taken)}"
         "points" => "{row.points}"
@@ -142,7 +143,7 @@ view Standings(event_id: Text, standings: List<Standing>, empty: Text) {
         else => <b>"{row.total}"</b>
       }
     }
-  </data_table.DataTable>
+  </TeamTable>
 }
 
 view BreakdownScreen(
