@@ -164,7 +164,7 @@ export mutation update_checkpoint(
       })
   }
 
-  // So results.second_word_never_lowers applies to this call.
+  // So second_word_proofs.second_word_never_lowers applies to this call.
   claim if succeeds
       and (old db).events.row(event_id)?.phase is some(:underway)
       and was == Posted { first: result.word, second: none } {

@@ -17,6 +17,7 @@ import ./access
 import ./numbers
 import ./people
 import ./routes
+import ./second_word_proofs
 import ./secrecy
 import ./state { database }
 

@@ -7,7 +7,7 @@ import ../share/decisions { Decision }
 import ../share/entrant { Times }
 import ../share/reading
 import ../share/scoring
-import ./results { Finish }
+import ./ranking { Finish }
 import ./roles { Role }
 import ./sheets { Breakdown }
 import ./state { Note, Ruling, State, whole_course }

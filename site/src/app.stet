@@ -3,6 +3,7 @@
 import calls { CallError }
 import ./layout { Layout }
 import ./account_screen
+import ./breakdown_screen
 import ./course_screen
 import ./desk_screen
 import ./events_screen

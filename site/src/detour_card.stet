@@ -1,9 +1,10 @@
 // Says whether a team's last detour paid off, and lets them weigh up any other.
 import ../../share/announcement { Minutes }
-import ../../share/course { CheckpointNumber, Course }
+import ../../share/course { CheckpointNumber }
 import ../../share/decisions
 import ../../share/detours { Detour, Verdict }
 import ../../src/sheets { Breakdown }
+import ./checkpoint_options { CheckpointOptions }
 import ./layout { Field }
 import ./wording
 
@@ -38,14 +39,6 @@ pub view DetourCard(breakdown: Breakdown) {
       <p class="empty">"Choose a checkpoint, and say roughly how many minutes it added."</p>
     }
   </div>
-}
-
-pub view CheckpointOptions(course: Course, void: List<CheckpointNumber>) {
-  <option value="">"Not chosen"</option>
-  for checkpoint in course.checkpoints {
-    mark = if void.has(checkpoint.number) { " (void)" } else { "" }
-    <option value={checkpoint.number}>"{checkpoint.number}.{mark} {checkpoint.name}"</option>
-  }
 }
 
 view VerdictPanel(verdict: Verdict) {

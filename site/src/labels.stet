@@ -3,7 +3,7 @@
 // server's methods, so each gets its `label` here.
 import ../../share/entrant { Label }
 import ../../src/desk { Timing }
-import ../../src/results { Finish }
+import ../../src/ranking { Finish }
 import ../../src/sheets { Breakdown }
 import ../../src/teams { OwnTeam }
 

@@ -1,18 +1,15 @@
-// The standings, and each team's breakdown.
+// An event's results: the podium, the standings, and the teams that have no place.
 import fields
 import icons { Icon }
 import extra/data_table
-import ../../share/course { CheckpointNumber }
 import ../../share/entrant { Label }
 import ../../share/scoring { Score }
 import ../../src/events
-import ../../src/results { Disqualified, Standing }
+import ../../src/ranking { Finish, Standing }
+import ../../src/results { Disqualified }
 import ./event_header { EventHeader }
 import ./labels { Labeled }
 import ./layout { Shell }
-import ./ruling_forms { Missed, RulingDialog }
-import ./ruling_marks { TeamRulings }
-import ./score_card { ScoreCard }
 import ./team_name { TeamName }
 import ./team_table { TeamTable }
 import ./wording
@@ -98,7 +95,7 @@ data Row {
 Row is fields.Fields
 
 fn Row.new(standing: Standing) -> Row {
-  results.Finish { team_id, score, time_taken, .. } = standing.finish
+  Finish { team_id, score, time_taken, .. } = standing.finish
   Score { points, bonus, penalty, total, .. } = score
   Row {
     id: team_id,
@@ -144,39 +141,4 @@ view Standings(event_id: Text, standings: List<Standing>, empty: Text) {
       }
     }
   </TeamTable>
-}
-
-view BreakdownScreen(
-  event_id: Text,
-  team_id: Text,
-) at "/events/{event_id}/results/{team_id}" in Shell {
-  live overview = await Server.events.overview(event_id)
-  live breakdown = await Server.results.of_team(event_id, team_id)
-  var allowing: CheckpointNumber? = none
-
-  <EventHeader overview={@overview}/>
-  <header>
-    <hgroup>
-      <h2><TeamName team={@breakdown.label()}/></h2>
-      <p>{@breakdown.entry.members}</p>
-    </hgroup>
-    <a class="button ghost" href="/events/{event_id}/results">
-      <Icon name={icons.arrow_left}/>"All teams"
-    </a>
-  </header>
-  <TeamRulings rulings={@breakdown.rulings}/>
-  <ScoreCard breakdown={@breakdown} may_allow={@overview.may_rule} on.allow={@allowing = value}/>
-  if @allowing is some(number) {
-    <RulingDialog
-      event_id={event_id}
-      kind={:allow}
-      given={Missed {
-        team_id,
-        team: @breakdown.label(),
-        number,
-        typed: @breakdown.sheet.words.get(number),
-      }}
-      on.close={@allowing = none}
-    />
-  }
 }

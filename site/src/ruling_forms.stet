@@ -7,7 +7,7 @@ import ../../share/entrant { Label }
 import ../../src/courses
 import ../../src/desk
 import ../../src/rulings { ListedRuling }
-import ./detour_card { CheckpointOptions }
+import ./checkpoint_options { CheckpointOptions }
 import ./labels { Labeled }
 import ./layout { Field, FormButtons, FormDialog }
 import ./wording

@@ -9,7 +9,7 @@ import ../../share/detours { Detour }
 import ../../share/reading { is_visible }
 import ../../src/sheets
 import ../../src/words { Answer, Sheet }
-import ./detour_card { CheckpointOptions }
+import ./checkpoint_options { CheckpointOptions }
 import ./layout { Field }
 import ./ruling_marks { VoidBadge }
 
