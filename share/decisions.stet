@@ -1,5 +1,5 @@
-// What an organizer can rule, and what the rulings in force do to a team's day. A day is scored as
-// it always was, from the course that's left, the checkpoints that count and the time taken.
+// What an organizer can rule, and what the rulings in force do to a team's day. They decide the
+// course that's left, the checkpoints that count and the time taken, which scoring.stet scores.
 import ./announcement { Minutes, Terms }
 import ./course { CheckpointNumber, Course }
 import ./scoring
@@ -24,7 +24,7 @@ pub fn course_left(course: Course, void: [CheckpointNumber]) -> Course {
   Course { ..course, checkpoints: course.checkpoints.filter(it => not void.has(it.number)) }
 }
 
-// The checkpoints that a team has proved, by their words or by a ruling.
+// The checkpoints that count for a team: those that it `found`, by a right word, or was allowed.
 pub fn counted(
   course: Course,
   found: [CheckpointNumber],
@@ -67,7 +67,7 @@ pub proof fn void_counts_for_nobody(
   claim not counted(course_left(course, voided(on_course)), found, on_team).has(number)
 }
 
-// With no rulings in force, a day scores what it did before there were any.
+// With no rulings in force, the words and the times alone give the score.
 pub proof fn no_rulings_change_nothing(
   course: Course,
   terms: Terms,

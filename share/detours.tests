@@ -79,11 +79,11 @@ test "the verdict is what two days that are counted by hand would give" (
   expect (verdict.walked.total, verdict.skipped.total) == (walked, skipped)
   expect (verdict.earned, verdict.lost) == (earned - earned_anyway, lost - lost_anyway)
   if walked > skipped {
-    expect (verdict.answer, verdict.gain) == (:paid_off, walked - skipped)
+    expect (verdict.payoff, verdict.gain) == (:paid_off, walked - skipped)
   } else if walked < skipped {
-    expect (verdict.answer, verdict.gain) == (:cost_points, walked - skipped)
+    expect (verdict.payoff, verdict.gain) == (:cost_points, walked - skipped)
   } else {
-    expect (verdict.answer, verdict.gain) == (:no_difference, 0)
+    expect (verdict.payoff, verdict.gain) == (:no_difference, 0)
   }
 }
 
@@ -91,6 +91,6 @@ test "a detour may take the whole day and no more, and is only blamed for the la
   course = course_of([Stop { valley: 1, points: 10, is_found: true }])
   (terms, detour) = (Terms { time_limit: 60, penalty: 3 }, Detour { number: 1, minutes: 62 })
   verdict = weigh(detour, course, terms, [1], 62m, []) else never
-  expect (verdict.answer, verdict.gain, verdict.earned, verdict.lost) == (:paid_off, 11, 17, 6)
+  expect (verdict.payoff, verdict.gain, verdict.earned, verdict.lost) == (:paid_off, 11, 17, 6)
   expect weigh(detour, course, terms, [1], 62m - 1s, []) is none
 }

@@ -33,4 +33,5 @@ pub fn are_in_order(left_at: Moment?, returned_at: Moment?) -> Bool {
 // This is none until the team is back.
 pub fn Times.time_out(self) -> Duration? { (try @returned_at) - (try @left_at) }
 
-pub fn Times.due_at(self, terms: Terms) -> Moment? { (try @left_at) + 1m * terms.time_limit }
+// When its time limit runs out, which is none until the team has left.
+pub fn Times.back_by(self, terms: Terms) -> Moment? { (try @left_at) + 1m * terms.time_limit }

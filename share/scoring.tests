@@ -18,13 +18,13 @@ fn small_course() -> Course {
   }
 }
 
-fn total(found: [CheckpointNumber], time_out: Duration) -> Int {
-  score(small_course(), one_hour, found, time_out).total
+fn total(counted: [CheckpointNumber], time_taken: Duration) -> Int {
+  score(small_course(), one_hour, counted, time_taken).total
 }
 
 test "any part of a late minute counts as a whole one" {
   times = [0s, 60m, 60m + 1us, 60m + 1s, 61m, 61m + 1s]
-  expect times.map(time_out => minutes_late(one_hour, time_out)) == [0, 0, 1, 1, 1, 2]
+  expect times.map(time_taken => minutes_late(one_hour, time_taken)) == [0, 0, 1, 1, 1, 2]
 }
 
 test "a bonus takes the whole valley, and an empty valley has none" {
@@ -43,23 +43,23 @@ test "lateness is taken from the points and the bonuses, down to zero" {
 }
 
 test "the total is what a marshal would count by hand" (has: (Bool, Bool, Bool), seconds: u16) {
-  var found = List<CheckpointNumber>(), expected = 0
+  var counted = List<CheckpointNumber>(), expected = 0
   if has.0 {
-    found.push(1)
+    counted.push(1)
     expected += 10
   }
 
   if has.1 {
-    found.push(2)
+    counted.push(2)
     expected += if has.0 { 45 } else { 20 }
   }
 
   if has.2 {
-    found.push(3)
+    counted.push(3)
     expected += 47
   }
 
   for _ in 3600..Int(seconds) by 60 { expected = max(0, expected - 3) }
 
-  expect total(found, Duration.from_seconds(seconds)) == expected
+  expect total(counted, Duration.from_seconds(seconds)) == expected
 }

@@ -21,7 +21,8 @@ pub data Event {
   phase: Phase = :draft,
   course: Course = Course {},
 
-  // A checkpoint's number is never used again, since its sign may still be out on the hill.
+  // The last number that was given to a checkpoint, and not to a team or a ruling. A checkpoint's
+  // is never used again, since its sign may still be out on the hill.
   last_number: Size = 0,
 }
 

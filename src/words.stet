@@ -24,6 +24,7 @@ pub fn Posted.accepts(self, typed: Str) -> Bool {
   is_match(typed, @first) or (@second is some(second) and is_match(typed, second))
 }
 
+// What a team types in one box of its sheet.
 pub type Answer = Text where it.char_count() <= 40, "No word is longer than 40 characters."
 
 // The words are by checkpoint number, so there's no room for a second guess at one.

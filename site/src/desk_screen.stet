@@ -30,7 +30,7 @@ fn status_of(team: ListedTeam, terms: Terms, now: Moment) -> Status {
     return if now > due_at { :late_sheet } else { :back }
   }
 
-  back_by = team.timing.times.due_at(terms) else return :waiting
+  back_by = team.timing.times.back_by(terms) else return :waiting
   if now > back_by { :overdue } else { :out }
 }
 
@@ -112,7 +112,7 @@ view DeskTable(listing: Listing, rows: List<Row>) {
 }
 
 fn clock_text(times: Times, terms: Terms, now: Moment) -> Text {
-  due_at = times.due_at(terms) else return "—"
-  time_out = times.time_out() else return wording.countdown(due_at - now)
+  back_by = times.back_by(terms) else return "—"
+  time_out = times.time_out() else return wording.countdown(back_by - now)
   "{wording.stopwatch(time_out)}, {wording.lateness(scoring.minutes_late(terms, time_out))}"
 }

@@ -42,11 +42,11 @@ pub view DetourCard(breakdown: Breakdown) {
 }
 
 view VerdictPanel(verdict: Verdict) {
-  Verdict { answer, walked, skipped, gain, earned, lost } = verdict
+  Verdict { payoff, walked, skipped, gain, earned, lost } = verdict
   longest = max(walked.total, skipped.total)
 
   <div class="stack verdict" role="status">
-    match answer {
+    match payoff {
       :paid_off => <h3 class="success">"Yes, it gained {wording.points(gain)}."</h3>
       :cost_points => <h3 class="danger">"No, it cost {wording.points(-gain)}."</h3>
       :no_difference => <h3>"It made no difference."</h3>

@@ -6,8 +6,8 @@ import ./wording
 
 pub view TeamClock(times: Times, terms: Terms) {
   <div class="card team-clock">
-    if times.due_at(terms) is some(due_at) {
-      time_left = due_at - ticking.now
+    if times.back_by(terms) is some(back_by) {
+      time_left = back_by - ticking.now
       <p class="muted">"You left at {wording.time_of_day(times.left_at)}"</p>
       <p class="figure" class.danger={time_left < 0s} role="timer">
         {wording.countdown(time_left)}
@@ -18,7 +18,7 @@ pub view TeamClock(times: Times, terms: Terms) {
         value={terms.time_limit * 60 - time_left.seconds()}
       ></progress>
       <p>
-        "Check in with a marshal by {wording.time_of_day(due_at)}, and then type your words here."
+        "Check in with a marshal by {wording.time_of_day(back_by)}, and then type your words here."
       </p>
     } else {
       <p class="muted">"You're entered"</p>
