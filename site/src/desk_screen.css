@@ -44,7 +44,20 @@
   .teams :global(td:is([data-label=Left], [data-label=Returned]))::before { content: attr(data-label); display: block; color: var(--muted-foreground) }
 }
 
-/* In the full table, a clock wraps if it needs more than the other columns leave on a touch screen,
-   as after a start in the wrong year. They leave less once the buttons are in one line. */
+/* In the full table, a clock wraps if it needs more than the rest of its row leaves, as after a
+   start in the wrong year. These are the rest, in rem, as Chromium draws them on a touch screen:
+
+                                           up to 72rem   wider
+     the page's two margins                     5          5
+     Team, at its narrowest                     9          9
+     Status, as "Sheet overdue"                 7.7        7.7
+     Left and Returned, as "12:16:00 p.m."     15.2       15.2
+     the Clock cell's padding                   1.5        1.5
+     Record                                    12.9       21.9   (style.css puts its buttons in one line)
+     to spare                                   0.7        0.2
+                                               52         60.5
+
+   The table grows no wider than 71rem, which leaves a clock just over 15. If you change a column,
+   change these three numbers to match, and run src/desk_widths.tests. */
 @media (width >= 64rem) { .clock { width: max-content; max-width: calc(100vw - 52rem); white-space: normal } }
 @media (width > 72rem) { .clock { max-width: min(100vw - 60.5rem, 15rem) } }
