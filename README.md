@@ -12,7 +12,7 @@ Start the server from this folder. The two settings add the first organizer.
 1. **Create the event.** Open http://127.0.0.1:8081, and sign in with that address and password. Press *New event*, and call it Spring Round. Give it today's date, a time limit of 60 minutes and 2 points lost per late minute, and press *Create event*.
 2. **Set the course.** With *New valley*, add Mosedale with a bonus of 30. With *New checkpoint*, add Bridge, for 10 points and the word `bracken`, and then Falls, for 20 points and the word `dipper`. Press *Open entries* and then *Start the event*, and confirm each.
 3. **Enter a team.** Open the same address in a private window, and press *Create an account*. Join as ann@example.com, with the code that the server prints in place of a mail. Open Spring Round, press *Enter a team*, and enter the Goats.
-4. **Time it.** In the organizer's window, open *Marshal's desk*. Press *Send off* for the Goats, and then *Check in*.
+4. **Time it.** In the organizer's window, open *Marshal's desk*. Press *Send off* for the Goats, and then *Check in* straight away.
 5. **Hand in its sheet.** Ann's screen now has a box for each checkpoint. Type `bracken` at Bridge and `heron` at Falls, press *Hand in sheet*, and confirm. Her breakdown shows that only the first is right, for a total of 10.
 6. **Add a late team.** Sign Ann out, join as bo@example.com, and enter the Hares. At the desk, press their pencil, and save that they left yesterday at 09:00:00 and returned at 10:04:30. As Bo, hand in `bracken` and `dipper`.
 7. **Close the event.** As the organizer, open *Course*, press *Close the event*, and confirm. *Results* now shows everyone these standings.
@@ -20,7 +20,7 @@ Start the server from this folder. The two settings add the first organizer.
 | Team | Time taken | Checkpoints | Bonuses | Penalty | Total |
 |-|-|-|-|-|-|
 | 1. Team 2 Hares | 1:04:30 | 30 | +30 | −10 | 50 |
-| 2. Team 1 Goats | a few seconds | 10 | 0 | 0 | 10 |
+| 2. Team 1 Goats | under a minute | 10 | 0 | 0 | 10 |
 
 The Hares were four and a half minutes late, which counts as five. What you entered is saved in data/, so delete that folder to start again.
 
