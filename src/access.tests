@@ -8,8 +8,8 @@ import ./account { joined, signed_in }
 import ./courses { ValleyForm }
 import ./desk
 import ./fixtures {
-  allowing, crediting, disqualifying, drafted, editing, entered, finished, id_of_team, leaves,
-  returns, revoking, rewording_sty_head, rule, set_times, sheet_of, timing_of, underway, walked,
+  allowing, correction, crediting, disqualifying, drafted, editing, entered, finished, id_of_team,
+  leaves, returns, revoking, rewording_sty_head, rule, sheet_of, timing_of, underway, walked,
 }
 import ./main { play }
 import ./people { id_of, invited }
@@ -277,7 +277,10 @@ fn set_up_users(name: Str) -> Customer {
   returns(walked_in, name)
   admin.send(Server.desk.give_more_time(walked_in, timing_of(walked_in, name)))
   user.send(Server.sheets.hand_in(walked_in, sheet_of("bracken {name}")))
-  set_times(walked_in, name, Clock.now() - 2h, Clock.now())
+
+  // `set_times` would sign in once more. An account keeps only so many sessions, so that would end
+  // the first user's `admin`, and the test would skip the routes that need it.
+  _ = admin.send(correction(walked_in, timing_of(walked_in, name), Clock.now() - 2h, Clock.now()))
   _ = underway()  // This one is left for the test to enter a team in.
   change_a_draft(admin, name)
   admin.send(Server.rulings.allow(walked_in, id_of(admin, name), 2, "For {name}"))
